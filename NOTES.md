@@ -1,0 +1,25 @@
+# Notes
+
+## Open questions
+SPEC.md leaves these open. Each has the answer that the program uses until the owner gives another.
+
+1. **What is the pattern?** `NNNNNNN.YYYY.CCC-DD`: a serial, a year, a court and two check digits.
+   A number passes if its 16 digits leave 1 when divided by 97. It's invented, as SPEC.md says, so
+   the courts' real 20-digit numbers aren't found.
+2. **What is a page, and its heading?** A form feed ends a page. The heading is the first line after
+   it that isn't blank, or as many such lines as `--heading-lines` says. The top of a file isn't
+   treated as a heading, since it can't fall inside a number. Footers aren't recognized, so a number
+   that a footer interrupts is missed.
+3. **Is a repair shown if it isn't on the docket?** Yes, when another repair of the same text is. The
+   reviewer has to know that the notice may be somebody else's.
+4. **Is other damage repaired?** Only a comma for a dot. A number is missed if it has a wrong digit,
+   a character too many or too few, or a dash other than `-`.
+
+## Rules that must always hold
+1. None of our cases is missed because of stray spaces, line breaks, page breaks or look-alike
+   letters, however many there are.
+2. A number is called certain only if it passes its check with no substituted characters.
+3. When several repairs pass, I'm shown all of them.
+4. A page heading never contributes digits to a number that it falls inside.
+5. Every match includes a case from our docket, and sends me to the right page.
+6. A mistyped docket or a file that couldn't be read never looks like a day with no notices.
