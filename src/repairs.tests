@@ -1,0 +1,27 @@
+import arrays
+
+fn repairs_of(text: Str) -> List<CaseNumber> { repairs(arrays.filled_by(at => text[at])) }
+
+test "digits are their own only repair, if they pass" {
+  expect repairs_of("0012345202610486") == [12345_2026_104_86]
+  expect repairs_of("0012345202610487") == []
+}
+
+test "any number of letters is repaired" {
+  expect repairs_of("OolZ3AS2DZbIQA8G").has(12345_2026_104_86)
+}
+
+test "the check chooses between a letter's two meanings" {
+  expect repairs_of("0012B452026104B6") == [12345_2026_104_86]
+}
+
+test "every repair that passes is returned" {
+  expect repairs_of("001Z3452026104BG") == [12345_2026_104_86, 17345_2026_104_30]
+
+  // This count comes from trying all 65,536 readings in another language.
+  expect repairs_of("BBBBBBBBBBBBBBBB").size == 682
+}
+
+test "a character that resembles no digit has no repair" {
+  expect repairs_of("x012345202610486") == []
+}
