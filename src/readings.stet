@@ -1,0 +1,124 @@
+// The partial readings of case numbers that are under way at one point in a text.
+//
+// A reading may begin at any character, and then takes every character that isn't a gap. So no two
+// have the same length, and one lane for each length holds them all. None is ever dropped for lack
+// of room, and they all advance in the same few instructions.
+import arrays
+import ./case_number { modulus, pattern }
+import ./classes { Digit }
+
+const width = 19  // The characters in the pattern.
+const ring_size = 32
+
+// A set of readings, in which bit k stands for the one that has k + 1 characters.
+type Lengths = u32
+const whole: Lengths = 1 << (width - 1)
+
+// What a byte does to the readings.
+data Move {
+  is_gap: Bool = false,
+  fits: Lengths = 0,     // The places in the pattern where it may stand.
+  digit: Digit? = none,  // Its likelier meaning.
+  is_two_way: Bool = false,
+}
+
+const moves: [Move; 256] = arrays.filled_by(byte => move_for(u8(byte)))
+
+fn move_for(byte: u8) -> Move {
+  as_digit = places_where(symbol => symbol.is_letter())
+  match classes.classify(byte) {
+    :digit(digit) | :look_alike(digit) => Move { fits: as_digit, digit }
+    :two_way(digit, _) => Move { fits: as_digit, digit, is_two_way: true }
+    :dot | :comma => Move { fits: places_where(symbol => symbol == '.') }
+    :dash => Move { fits: places_where(symbol => symbol == '-') }
+    :gap => Move { is_gap: true }
+    :other => Move {}
+  }
+}
+
+fn places_where(test: fn(u8) -> Bool) -> Lengths {
+  var places: Lengths = 0
+  for place, symbol in pattern.bytes {
+    if test(symbol) { places |= u32(1) << place }
+  }
+
+  places
+}
+
+// `worth[digit][k]` is what that digit adds to a remainder when k digits have come before it.
+const worth: [[u8; 16]; 10] =
+  arrays.filled_by(digit => arrays.filled_by(k => u8(digit * 10.pow(15 - k) % modulus)))
+
+pub type Readings {
+  alive: Lengths = 0,
+
+  // Lane k has the running remainder of the reading with k + 1 digits. It takes each letter in its
+  // likelier meaning, and the digits that are still to come as zeros.
+  remainders: [u8; 16] = [0; 16],
+
+  // The latest characters and their offsets in the text, in a ring that the readings share.
+  characters: [u8; ring_size] = [0; ring_size],
+  offsets: [Int; ring_size] = [0; ring_size],
+  count: Size = 0,
+}
+
+pub fn Readings.new() -> Readings { Readings {} }
+
+// Returns true if this byte completes a reading.
+pub inline fn Readings.advance(edit self, byte: u8, offset: Int) -> Bool {
+  move = moves[byte]
+  if move.is_gap { return false }
+
+  @alive = (((@alive & ~whole) << 1) | 1) & move.fits
+  @characters[@count % ring_size] = byte
+  @offsets[@count % ring_size] = offset
+  @count += 1
+  if move.digit is some(digit) { @remainders = with_digit(@remainders, digit) }
+  (@alive & whole) != 0
+}
+
+inline fn with_digit(remainders: [u8; 16], digit: Digit) -> [u8; 16] {
+  var next = worth[digit]
+  for k in 1..16 {
+    sum = next[k] + remainders[k - 1]
+    next[k] = if sum >= modulus { sum - modulus } else { sum }
+  }
+
+  next
+}
+
+// Returns the offset at which each unfinished reading began.
+pub fn Readings.starts(self) -> List<Int> {
+  var starts = List<Int>()
+  for length in 1..width {
+    if ((@alive >> (length - 1)) & 1) == 1 { starts.push(@offsets[(@count - length) % ring_size]) }
+  }
+
+  starts
+}
+
+// A reading that has reached the end of the pattern.
+pub data Reading { characters: [u8; width], offsets: [Int; width], remainder: u8 }
+
+// Returns the reading that the last byte completed.
+pub inline fn Readings.completed(self) -> Reading {
+  require @count >= width
+
+  first = @count - width
+  Reading {
+    characters: arrays.filled_by(place => @characters[(first + place) % ring_size]),
+    offsets: arrays.filled_by(place => @offsets[(first + place) % ring_size]),
+    remainder: @remainders[15],
+  }
+}
+
+// Returns the characters that stand where the pattern has digits.
+pub fn Reading.digits(self) -> [u8; 16] { arrays.filled_by(k => @characters[digit_places[k]]) }
+
+const digit_places: List<Int> =
+  List.filled_by(width, place => place).filter(place => pattern[place].is_letter())
+
+// Returns false if the remainder shows that the reading has no repair.
+pub fn Reading.may_pass(self) -> Bool {
+  @remainder == 1 or @characters.any(character => moves[character].is_two_way)
+}

@@ -1,0 +1,51 @@
+fn read_all(text: Str) -> List<Reading> {
+  var readings = Readings.new(), found = List<Reading>()
+  for offset, byte in text.bytes {
+    if readings.advance(byte, offset) { found.push(readings.completed()) }
+  }
+
+  found
+}
+
+fn starts_after(text: Str) -> List<Int> {
+  var readings = Readings.new()
+  for offset, byte in text.bytes { _ = readings.advance(byte, offset) }
+  readings.starts()
+}
+
+expect width == pattern.size
+
+test "a reading passes over gaps, and knows where its characters were" {
+  [reading] = read_all("nº 00 123\r\n45,2O26.104\u{A0}-\t86.") else panic("expected one reading")
+  expect reading.characters[..] == "0012345,2O26.104-86".bytes
+  expect reading.digits()[..] == "00123452O2610486".bytes
+  expect reading.offsets[0] == 4 and reading.offsets[18] == 28
+  expect reading.may_pass()
+}
+
+test "anything else in a number ends its reading" {
+  stray = each("x", "à", "º", ".", "-", "7")
+  expect read_all("0012345.20{stray}26.104-86") == []
+}
+
+test "readings may overlap" {
+  found = read_all("0012345.2026.104-8612345.2026.104-86")
+  expect found.map(reading => reading.offsets[0]) == [0, 17]
+}
+
+test "a long run of digits keeps only the readings that could still finish" {
+  expect starts_after("7".repeat(100)) == [99, 98, 97, 96, 95, 94, 93]
+  expect starts_after("x 0012345. ") == [2]
+}
+
+test "the running remainder is the remainder of the digits" (earlier: u32, high: u32, low: u32) {
+  value = Int(high) % 100_000_000 * 100_000_000 + Int(low) % 100_000_000
+  digits = value.zero_pad(16)
+  text = "{earlier} {digits[..7]}.{digits[7..11]}.{digits[11..14]}-{digits[14..]}"
+  expect read_all(text).map(reading => Int(reading.remainder)) == [value % 97]
+}
+
+test "a wrong remainder rules a reading out, unless a letter has another meaning" {
+  expect not read_all("OO12345.2026.104-87")[0].may_pass()
+  expect read_all("0012B45.2026.104-86")[0].may_pass()
+}
