@@ -1,0 +1,59 @@
+import ./case_number
+import ./matches { Match }
+
+const two_cases = "0012345.2026.104-86\n0481907.2025.031-32"
+
+fn sift_in_chunks(text: [u8], chunk_size: Int) -> List<Match> {
+  ours = docket.parse(two_cases)
+  var sieve = Sieve.new(), found = List<Match>()
+  for chunk in text.chunks(chunk_size) { found.append(sieve.feed(chunk, ours).matches) }
+  found + sieve.finish(ours).matches
+}
+
+// Describes each match. A test that calls this runs once for each of several chunk sizes.
+fn sift(text: Str) -> Text {
+  sift_in_chunks(text, each(1, 7, 1000)).map(found => describe(found)).join("; ")
+}
+
+fn describe(found: Match) -> Text {
+  numbers = found.numbers.map(number => case_number.text(number)).join(" or ")
+  "{found.verdict.name} {numbers} p{found.sighting.first_page}-{found.sighting.last_page}"
+}
+
+test "spaces and line breaks leave a number certain" {
+  expect sift("nº 00 12345 .20\r\n26.104-\n 8 6.") == "certain 0012345.2026.104-86 p1-1"
+}
+
+test "a substituted character always needs review" {
+  text = each("O012345.2026.104-86", "0012345,2026.104-86", "0012345.2026.104-8b")
+  expect sift(text) == "repaired 0012345.2026.104-86 p1-1"
+}
+
+test "a number that touches another digit needs review" {
+  text = each("90012345.2026.104-86", "0012345.2026.104-861")
+  expect sift(text) == "touches_digit 0012345.2026.104-86 p1-1"
+}
+
+test "digits that only stand near a number don't matter" {
+  expect sift("fls. 12 0012345.2026.104-86 2027") == "certain 0012345.2026.104-86 p1-1"
+}
+
+test "a repair that isn't ours is kept beside one that is" {
+  expect sift("001Z345.2026.104-BG") == "repaired 0012345.2026.104-86 or 0017345.2026.104-30 p1-1"
+}
+
+test "other people's cases, and numbers that fail the check, aren't matches" {
+  expect sift("7000618.2024.210-69, 7OOO618.2024.210-69, 0012345.2026.104-87") == ""
+}
+
+test "each form feed begins a page" {
+  expect sift("0012345.2026.104-86\u{C}\u{C}0481907.2025.031-32")
+    == "certain 0012345.2026.104-86 p1-1; certain 0481907.2025.031-32 p3-3"
+}
+
+test "a match keeps its context across a gap of any length" {
+  text = "{"x".repeat(100)}Autos 00123{" \n".repeat(5000)}45.2026.104-86, réu"
+  [found] = sift_in_chunks(text, each(1, 100, 100_000)) else panic("expected one match")
+  expect found.sighting.before == "{"x".repeat(42)}Autos ".bytes
+  expect found.sighting.after == ", réu".bytes
+}

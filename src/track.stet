@@ -1,0 +1,65 @@
+// Follows the readings through a text that arrives in pieces, and collects the matches.
+import ./docket { Docket }
+import ./matches { Match, Sighting }
+import ./readings { Readings }
+
+// How much text is kept on each side of a match.
+pub const context_bytes = 48
+
+// The bytes `window[from..to]`, which are all on one page. The window has `context_bytes` more on
+// each side, unless the file ends first.
+pub data Piece {
+  window: [u8],
+  window_offset: Size,  // Where the window begins in the file.
+  from: Size,
+  to: Size,
+  page: Int,
+} where from <= to <= window.size
+
+pub data Findings {
+  matches: List<Match> = [],
+  numbers_seen: Int = 0,  // Everything in the shape of a case number, whoever's it is.
+}
+
+// What a match needs to know about the place where its reading began.
+data Origin { page: Int, before: List<u8> }
+
+pub type Track {
+  readings: Readings,
+
+  // The origins of the readings that earlier pieces left unfinished, by their offsets. With these,
+  // no text has to be kept while a reading waits, however long the gap.
+  origins: Map<Int, Origin>,
+}
+
+pub fn Track.new() -> Track { Track { readings: Readings.new(), origins: Map() } }
+
+pub fn Track.sift(edit self, piece: Piece, ours: Docket, edit findings: Findings) {
+  for at in piece.from..piece.to {
+    if @readings.advance(piece.window[at], piece.window_offset + at) {
+      @finish_reading(piece, at + 1, ours, edit findings)
+    }
+  }
+
+  @origins = Map.of(@readings.starts(), start => (start, @origin(start, piece)))
+}
+
+fn Track.finish_reading(self, piece: Piece, end: Size, ours: Docket, edit findings: Findings) {
+  findings.numbers_seen += 1
+  reading = @readings.completed()
+  if not matches.is_ours(reading, ours) { return }
+
+  Origin { page, before } = @origin(reading.offsets[0], piece)
+  after = copy piece.window[end..].first_items(context_bytes)
+  sighting = Sighting { reading, first_page: page, last_page: piece.page, before, after }
+  findings.matches.push(Match.new(sighting))
+}
+
+fn Track.origin(self, start: Int, piece: Piece) -> Origin {
+  at = start - piece.window_offset
+  if at < piece.from {
+    return @origins.get(start) else panic("an unfinished reading's origin is always kept")
+  }
+
+  Origin { page: piece.page, before: copy piece.window[..at].last_items(context_bytes) }
+}
