@@ -37,8 +37,6 @@ pub fn parse(contents: [u8]) -> Docket {
   Docket { labels }
 }
 
-pub fn Docket.size(self) -> Size { @labels.size }
-
 pub fn Docket.has(self, number: CaseNumber) -> Bool { @labels.has(number) }
 
 // Returns none if the case isn't ours, and an empty text if it's ours but has no label.

@@ -4,7 +4,7 @@ const souza = 481907_2025_031_32
 test "a docket has numbers, labels, comments and blank lines" {
   docket =
     parse("\u{FEFF}# Ours\r\n\r\n0012345.2026.104-86\t Silva v. Fone \r\n0481907.2025.031-32")
-  expect docket.size() == 2
+  expect docket.labels.size == 2
   expect docket.label(silva) == "Silva v. Fone"
   expect docket.label(souza) == ""
   expect docket.label(1) is none

@@ -1,15 +1,67 @@
-// sieve DOCKET
+// sieve DOCKET [FILE...]
 import cli
 import io
 import system
-import ./docket
+import ./docket { Docket }
+import ./report
+import ./sieve { Sieve }
+import ./track { Findings }
 
-// Checks a docket.
+// Finds the docket's case numbers in the text of scanned notices.
 data Options {
-  docket: cli.File,  // the firm's cases, with a number and any label on each line
+  docket: cli.File,             // the firm's cases, with a number and any label on each line
+  files: List<cli.FileOrDash>,  // the notices, or standard input if there are none
 }
 
-Options is cli.Cli { docket as "DOCKET" }
+Options is cli.Cli { docket as "DOCKET", files as "FILE" }
+
+type Tally { numbers_seen: Int = 0, certain: Int = 0, for_review: Int = 0, unread_files: Int = 0 }
+
+// This has its own type so that it's never taken for a file that couldn't be read.
+type OutputLost { cause: io.Error }
+
+fn print(text: Str) {
+  io.write_stdout(text) catch cause { fail OutputLost { cause } }
+}
+
+fn print_findings(findings: Findings, name: Str, ours: Docket, edit tally: Tally) {
+  tally.numbers_seen += findings.numbers_seen
+  var rows = ""
+  for found in findings.matches {
+    if found.verdict is :certain { tally.certain += 1 } else { tally.for_review += 1 }
+    rows.add(report.rows(found, name, ours))
+  }
+
+  if not rows.is_empty() { print(rows) }
+}
+
+// A file that can't be read is reported, and doesn't keep the others from being sifted.
+fn sift_file(path: Path?, name: Str, ours: Docket, edit tally: Tally) {
+  seen_earlier = tally.numbers_seen
+  var sieve = Sieve.new()
+  {
+    for chunk in io.reader_or_stdin(path) {
+      print_findings(sieve.feed(chunk, ours), name, ours, edit tally)
+    }
+  } catch io.Error(e) {
+    Log.line("sieve: {e}")
+    tally.unread_files += 1
+    return
+  }
+
+  print_findings(sieve.finish(ours), name, ours, edit tally)
+
+  // This is what a PDF or a picture looks like, if it's given in place of its text.
+  if tally.numbers_seen == seen_earlier { Log.line("sieve: {name}: it has no case numbers at all") }
+}
+
+fn sift_all(options: Options, ours: Docket) -> Tally {
+  var tally = Tally {}
+  print(report.header)
+  if options.files.is_empty() { sift_file(none, "-", ours, edit tally) }
+  for file in options.files { sift_file(file.path(), file.text(), ours, edit tally) }
+  tally
+}
 
 fn main() -> u8 {
   options = cli.read<Options>("sieve") catch e { return cli.report(e) }
@@ -18,6 +70,13 @@ fn main() -> u8 {
     return io.report(2, "sieve: {options.docket}: {system.unquoted_line(e.text())}")
   }
 
-  Log.line("sieve: {ours.size()} cases")
-  0
+  tally = sift_all(options, ours) catch e {
+    return io.report(3, "sieve: the list is incomplete: {e.cause}")
+  }
+
+  Log.line(
+    "sieve: {tally.certain} certain, {tally.for_review} for review, {tally.numbers_seen} seen"
+  )
+  if tally.unread_files == 0 { return 0 }
+  io.report(1, "sieve: the list is incomplete: {tally.unread_files} of the files couldn't be read")
 }

@@ -6,9 +6,78 @@ fn with_tool(scene: fn()) {
   scenarios.run(main, autostart: false, files: [("docket", docket_file)], scene)
 }
 
-test "a good docket is accepted" with scenarios {
+// Returns the rows after the header, with bars for tabs.
+fn rows_for(input: [u8], arguments: Str = "docket") -> List<Text> {
+  result = run_command(arguments, input: input)
+  expect result.exit_code == 0
+  result.stdout.lines()[1..].map(row => row.replace("\t", "|"))
+}
+
+test "a match is listed with its label, file, page and context" with scenarios {
   with_tool(() => {
-    expect run_command("docket") == CommandResult { stderr: "sieve: 2 cases\n" }
+    write_file("day", "Autos 7000618.2024.210-69\n\u{C}Diário\nAutos 00123\n  45.2026.104-86, réu")
+    expect run_command("docket day") == CommandResult {
+      stdout: "verdict\tnumber\tcase\tfile\tpage\treason\tcontext\n"
+        + "certain\t0012345.2026.104-86\tSilva v. Fone\tday\t2\texact\t"
+        + "…Autos 7000618.2024.210-69 Diário Autos [00123 45.2026.104-86], réu…\n",
+      stderr: "sieve: 1 certain, 0 for review, 2 seen\n",
+    }
+  })
+}
+
+test "every repair that passes gets a row" with scenarios {
+  with_tool(() => {
+    expect rows_for("001Z345.2026.104-BG") == [
+      "review|0012345.2026.104-86|Silva v. Fone|-|1|repair 1 of 2|…[001Z345.2026.104-BG]…",
+      "review|0017345.2026.104-30|(not on the docket)|-|1|repair 2 of 2|…[001Z345.2026.104-BG]…",
+    ]
+  })
+}
+
+test "a number that touches a digit says so" with scenarios {
+  with_tool(() => {
+    expect rows_for("0481907.2025.031-321", "docket -")
+      == ["review|0481907.2025.031-32||-|1|touches a digit|…[0481907.2025.031-32]1…"]
+  })
+}
+
+test "the context has whole characters, and nothing that a terminal would obey" with scenarios {
+  with_tool(() => {
+    input = concat(["é".repeat(30), "\u{1B}0481907.2025.031-32", [0xFF], "é".repeat(30)])
+    context = "…{"é".repeat(23)}\u{FFFD}[0481907.2025.031-32]\u{FFFD}{"é".repeat(23)}…"
+    expect rows_for(input) == ["certain|0481907.2025.031-32||-|1|exact|{context}"]
+  })
+}
+
+test "no number runs from one file into the next" with scenarios {
+  with_tool(() => {
+    write_file("a", "\u{C}0012345.2026")
+    write_file("b", ".104-86 0481907.2025.031-32")
+    expect rows_for("", "docket a b")
+      == ["certain|0481907.2025.031-32||b|1|exact|….104-86 [0481907.2025.031-32]…"]
+  })
+}
+
+test "a file that can't be read fails the run, after the others are sifted" with scenarios {
+  with_tool(() => {
+    write_file("day", "0481907.2025.031-32")
+    result = run_command("docket x day")
+    expect result.exit_code == 1 and result.stdout.contains("certain\t0481907.2025.031-32")
+    expect result.stderr.lines() == [
+      "sieve: \"x\": no such file or folder",
+      "sieve: 1 certain, 0 for review, 1 seen",
+      "sieve: the list is incomplete: 1 of the files couldn't be read",
+    ]
+  })
+}
+
+test "a file with nothing like a case number gets a warning" with scenarios {
+  with_tool(() => {
+    write_file("scan", "%PDF-1.7")
+    expect run_command("docket scan") == CommandResult {
+      stdout: report.header,
+      stderr: "sieve: scan: it has no case numbers at all\nsieve: 0 certain, 0 for review, 0 seen\n",
+    }
   })
 }
 

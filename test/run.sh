@@ -19,7 +19,20 @@ expect_text() {
 }
 
 echo '0012345.2026.104-86 Silva v. Fone' > docket
-expect_exit 0 "$PROGRAM" docket
+printf 'Autos 00123\n45.2026.104-86\n' > notices
+expect_exit 0 "$PROGRAM" docket notices
+expect_text out '[00123 45.2026.104-86]'
+
+cat notices | expect_exit 0 "$PROGRAM" docket
+expect_text err '1 certain'
+
+expect_exit 1 "$PROGRAM" docket . notices
+expect_text out certain
+
+if [ -w /dev/full ]; then
+  expect_exit 3 sh -c '"$PROGRAM" docket notices > /dev/full'
+  expect_text err 'the list is incomplete'
+fi
 
 expect_exit 2 "$PROGRAM" missing
 expect_text err 'no such file or folder'
