@@ -1,4 +1,4 @@
-// sieve DOCKET [FILE...]
+// sieve [--heading-lines N] DOCKET [FILE...]
 import cli
 import io
 import system
@@ -11,6 +11,7 @@ import ./track { Findings }
 data Options {
   docket: cli.File,             // the firm's cases, with a number and any label on each line
   files: List<cli.FileOrDash>,  // the notices, or standard input if there are none
+  heading_lines: Size = 1,      // how many lines of heading follow each form feed
 }
 
 Options is cli.Cli { docket as "DOCKET", files as "FILE" }
@@ -36,9 +37,9 @@ fn print_findings(findings: Findings, name: Str, ours: Docket, edit tally: Tally
 }
 
 // A file that can't be read is reported, and doesn't keep the others from being sifted.
-fn sift_file(path: Path?, name: Str, ours: Docket, edit tally: Tally) {
+fn sift_file(path: Path?, name: Str, heading_lines: Size, ours: Docket, edit tally: Tally) {
   seen_earlier = tally.numbers_seen
-  var sieve = Sieve.new()
+  var sieve = Sieve.new(heading_lines)
   {
     for chunk in io.reader_or_stdin(path) {
       print_findings(sieve.feed(chunk, ours), name, ours, edit tally)
@@ -58,8 +59,14 @@ fn sift_file(path: Path?, name: Str, ours: Docket, edit tally: Tally) {
 fn sift_all(options: Options, ours: Docket) -> Tally {
   var tally = Tally {}
   print(report.header)
-  if options.files.is_empty() { sift_file(none, "-", ours, edit tally) }
-  for file in options.files { sift_file(file.path(), file.text(), ours, edit tally) }
+  if options.files.is_empty() {
+    sift_file(none, "-", options.heading_lines, ours, edit tally)
+  }
+
+  for file in options.files {
+    sift_file(file.path(), file.text(), options.heading_lines, ours, edit tally)
+  }
+
   tally
 }
 

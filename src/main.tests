@@ -34,6 +34,15 @@ test "every repair that passes gets a row" with scenarios {
   })
 }
 
+test "a number around a heading is listed with both its pages" with scenarios {
+  with_tool(() => {
+    input = "Autos 04819\n\u{C}Diário\n2\n07.2025.031-32"
+    expect rows_for(input, "docket --heading-lines 2")
+      == ["certain|0481907.2025.031-32||-|1 to 2|exact|…Autos [04819 07.2025.031-32]…"]
+    expect run_command("docket --heading-lines -1").exit_code == 2
+  })
+}
+
 test "a number that touches a digit says so" with scenarios {
   with_tool(() => {
     expect rows_for("0481907.2025.031-321", "docket -")

@@ -3,16 +3,16 @@ import ./matches { Match }
 
 const two_cases = "0012345.2026.104-86\n0481907.2025.031-32"
 
-fn sift_in_chunks(text: [u8], chunk_size: Int) -> List<Match> {
+fn sift_in_chunks(text: [u8], chunk_size: Int, heading_lines: Size = 1) -> List<Match> {
   ours = docket.parse(two_cases)
-  var sieve = Sieve.new(), found = List<Match>()
+  var sieve = Sieve.new(heading_lines), found = List<Match>()
   for chunk in text.chunks(chunk_size) { found.append(sieve.feed(chunk, ours).matches) }
   found + sieve.finish(ours).matches
 }
 
 // Describes each match. A test that calls this runs once for each of several chunk sizes.
-fn sift(text: Str) -> Text {
-  sift_in_chunks(text, each(1, 7, 1000)).map(found => describe(found)).join("; ")
+fn sift(text: Str, heading_lines: Size = 1) -> Text {
+  sift_in_chunks(text, each(1, 7, 1000), heading_lines).map(found => describe(found)).join("; ")
 }
 
 fn describe(found: Match) -> Text {
@@ -56,4 +56,29 @@ test "a match keeps its context across a gap of any length" {
   [found] = sift_in_chunks(text, each(1, 100, 100_000)) else panic("expected one match")
   expect found.sighting.before == "{"x".repeat(42)}Autos ".bytes
   expect found.sighting.after == ", réu".bytes
+}
+
+test "a number continues after a page heading" {
+  heading = each("Diário da Justiça, página 2\n", "2\n", "\n \r\n  17\r\n\r\n", "2\r", "\u{C}3\n")
+  last_page = 2 + heading.count("\u{C}")
+  expect sift("00123\n\u{C}{heading}45.2026.104-86") == "certain 0012345.2026.104-86 p1-{last_page}"
+}
+
+test "a heading never supplies digits, even those that would pass the check" {
+  expect sift("00123\n\u{C}45\n.2026.104-86") == ""
+  expect sift("0012345.2026.104-\n\u{C}86\nIntime-se") == ""
+  expect sift("\u{C}Página 00\n12345.2026.104-86") == ""
+  expect sift("\u{C}00123\ntexto\u{C}45.2026.104-86\n") == ""
+}
+
+test "a number that's wholly in a heading is found, and so is one around it" {
+  expect sift("00123\u{C}Autos 0481907.2025.031-32\n45.2026.104-86")
+    == "certain 0481907.2025.031-32 p2-2; certain 0012345.2026.104-86 p1-2"
+}
+
+test "a heading may have several lines, or none" {
+  text = "00123\u{C}Diário\n\n99\n45.2026.104-86"
+  expect sift(text, heading_lines: 2) == "certain 0012345.2026.104-86 p1-2"
+  expect sift(text, heading_lines: 1) == ""
+  expect sift("00123\u{C}45.2026\n.104-86", heading_lines: 0) == "certain 0012345.2026.104-86 p1-2"
 }
