@@ -1,10 +1,13 @@
+import random
 import ./case_number
+import ./damage
 import ./matches { Match }
+import ./model
 
-const two_cases = "0012345.2026.104-86\n0481907.2025.031-32"
+const our_numbers: List<Text> = damage.numbers[..3]
 
 fn sift_in_chunks(text: [u8], chunk_size: Int, heading_lines: Size = 1) -> List<Match> {
-  ours = docket.parse(two_cases)
+  ours = docket.parse(our_numbers.join("\n"))
   var sieve = Sieve.new(heading_lines), found = List<Match>()
   for chunk in text.chunks(chunk_size) { found.append(sieve.feed(chunk, ours).matches) }
   found + sieve.finish(ours).matches
@@ -81,4 +84,53 @@ test "a heading may have several lines, or none" {
   expect sift(text, heading_lines: 2) == "certain 0012345.2026.104-86 p1-2"
   expect sift(text, heading_lines: 1) == ""
   expect sift("00123\u{C}45.2026\n.104-86", heading_lines: 0) == "certain 0012345.2026.104-86 p1-2"
+}
+
+type HeadingLines = Int where 0 <= it <= 2
+type ChunkSize = Int where 1 <= it <= 400
+
+fn as_model(found: Match) -> model.Expected {
+  sighting = found.sighting
+  model.Expected {
+    end: sighting.reading.offsets[18] + 1,
+    numbers: found.numbers.map(number => Int(number)).sorted(),
+    is_certain: found.verdict is :certain,
+    pages: (sighting.first_page, sighting.last_page),
+    before: sighting.before,
+    after: sighting.after,
+  }
+}
+
+fn expect_same_as_model(text: [u8], chunk_size: Int, heading_lines: Size) {
+  ours = our_numbers.map(written => Int(case_number.parse(written)))
+  expect sift_in_chunks(text, chunk_size, heading_lines).map(found => as_model(found))
+    == model.expected_matches(text, ours, heading_lines)
+}
+
+test "the sieve agrees with a plain model" (seed: u32, size: ChunkSize, lines: HeadingLines) {
+  var rng = random.new(seed)
+  expect_same_as_model(damage.scan(edit rng, lines), size, lines)
+}
+
+test "it agrees about every byte, in place of each character of a number and before it" {
+  var text = List<u8>()
+  at = each(0..19)
+  for byte in 0..256 {
+    text.extend(concat(["x", our_numbers[0][..at], [u8(byte)], our_numbers[0][at..]]))
+    for number in our_numbers {
+      text.extend(concat(["x", number[..at], [u8(byte)], number[at + 1..]]))
+    }
+  }
+
+  expect_same_as_model(text, 4096, 0)
+}
+
+test "none of our cases is missed" (seed: u32, size: ChunkSize, lines: HeadingLines) {
+  var rng = random.new(seed)
+  written = our_numbers[rng.below(3)]
+  lead = "Intime-se o réu. Autos 7 ".repeat(rng.below(9))
+  text = lead + damage.recoverable(edit rng, written, lines)
+  expect sift_in_chunks(text, size, lines).any(found => {
+    found.sighting.reading.offsets[0] == lead.size and found.numbers.has(case_number.parse(written))
+  })
 }

@@ -1,0 +1,71 @@
+// Makes random scans for tests.
+import random
+import ./model
+
+// The first three are on the docket.
+pub const numbers: List<Text> = [
+  "0012345.2026.104-86",
+  "0481907.2025.031-32",
+  "1555088.2026.007-59",
+  "7000618.2024.210-69",
+]
+
+const gaps: List<Text> = [" ", "\n", "\r\n", "\t", "\u{A0}", "  \n\n                              "]
+const headings: List<Text> = ["Diário, p. 12", "7", "45.2026", "-86", "Autos 0481907.2025.031-32"]
+const prose: List<Text> = ["Intime-se", " o réu, ", "nº", "à", "12", "-", ".", "os", "\n", "\u{C}"]
+
+fn one_of(edit rng: random.Rng, texts: [Text]) -> Text { texts[rng.below(texts.size)] }
+
+// Returns a form feed and a heading with that many lines.
+pub fn page_break(edit rng: random.Rng, heading_lines: Int) -> Text {
+  var text = "\u{C}"
+  for _ in 0..heading_lines {
+    if rng.below(3) == 0 { text.add(one_of(edit rng, gaps)) }
+    text.add("{one_of(edit rng, headings)}\n")
+  }
+
+  text
+}
+
+// Does to a number only what the sieve promises to see through.
+pub fn recoverable(edit rng: random.Rng, number: Str, heading_lines: Int) -> Text {
+  letter_odds = rng.below(4)
+  gap_odds = rng.below(4)
+  var text = ""
+  for place, byte in number.bytes {
+    if place > 0 and rng.below(8) < gap_odds { text.add(one_of(edit rng, gaps)) }
+    if place > 0 and rng.below(40) < gap_odds { text.add(page_break(edit rng, heading_lines)) }
+
+    choices = match byte {
+      '.' => ".,"
+      '-' => "-"
+      else => model.spellings[byte - '0'][..]
+    }
+
+    text.add(choices[if rng.below(6) < letter_odds { rng.below(choices.size) } else { 0 }..][..1])
+  }
+
+  text
+}
+
+// Returns prose and numbers, in which some bytes have then been changed, added or removed.
+pub fn scan(edit rng: random.Rng, heading_lines: Int) -> List<u8> {
+  var text = List<u8>()
+  for _ in 0..rng.below(8) {
+    for _ in 0..rng.below(30) * rng.below(2) { text.extend(one_of(edit rng, prose)) }
+    number = one_of(edit rng, numbers)
+    text.extend(recoverable(edit rng, number, heading_lines))
+  }
+
+  for _ in 0..rng.below(4) {
+    if text.is_empty() { break }
+    at = rng.below(text.size)
+    match rng.below(3) {
+      0 => text[at] = u8(rng.below(256))
+      1 => text.insert(at, "\u{C}\n\r0-"[rng.below(5)])
+      else => _ = text.remove(at)
+    }
+  }
+
+  text
+}
