@@ -6,7 +6,11 @@ import ./repairs { repairs }
 
 // Whether any repair of the reading is one of our cases.
 pub fn is_ours(reading: Reading, ours: Docket) -> Bool {
-  reading.may_pass() and repairs(reading.digits()).any(number => ours.has(number))
+  if reading.is_ambiguous() {
+    return repairs(reading.digits()).any(number => ours.has(number))
+  }
+
+  reading.remainder == 1 and ours.has(CaseNumber(reading.likeliest_value()))
 }
 
 // A reading, with the pages that it begins and ends on, and the text on each side of it.

@@ -45,8 +45,11 @@ fn places_where(test: fn(u8) -> Bool) -> Lengths {
   places
 }
 
+type Remainder = u8 where it < modulus
+type Lanes = [Remainder; 16]
+
 // `worth[digit][k]` is what that digit adds to a remainder when k digits have come before it.
-const worth: [[u8; 16]; 10] =
+const worth: [Lanes; 10] =
   arrays.filled_by(digit => arrays.filled_by(k => u8(digit * 10.pow(15 - k) % modulus)))
 
 pub type Readings {
@@ -54,7 +57,7 @@ pub type Readings {
 
   // Lane k has the running remainder of the reading with k + 1 digits. It takes each letter in its
   // likelier meaning, and the digits that are still to come as zeros.
-  remainders: [u8; 16] = [0; 16],
+  remainders: Lanes = [0; 16],
 
   // The latest characters and their offsets in the text, in a ring that the readings share.
   characters: [u8; ring_size] = [0; ring_size],
@@ -64,23 +67,44 @@ pub type Readings {
 
 pub fn Readings.new() -> Readings { Readings {} }
 
-// Returns true if this byte completes a reading.
-pub inline fn Readings.advance(edit self, byte: u8, offset: Int) -> Bool {
-  move = moves[byte]
-  if move.is_gap { return false }
+pub fn Readings.has_completed(self) -> Bool { (@alive & whole) != 0 }
 
-  @alive = (((@alive & ~whole) << 1) | 1) & move.fits
-  @characters[@count % ring_size] = byte
-  @offsets[@count % ring_size] = offset
-  @count += 1
-  if move.digit is some(digit) { @remainders = with_digit(@remainders, digit) }
-  (@alive & whole) != 0
+pub fn Readings.is_empty(self) -> Bool { (@alive & ~whole) == 0 }
+
+// Advances through the text from `from`, and stops after a byte that completes a reading or that
+// can't be in any number. Returns where it stopped.
+pub simd fn Readings.advance(edit self, text: [u8], from: Size, text_offset: Size) -> Size {
+  require from <= text.size
+
+  // The loop works on copies, so that they stay in registers.
+  var alive = @alive & ~whole, remainders = @remainders, count = @count, at = from
+  while at < text.size and (alive & whole) == 0 {
+    byte = text[at]
+    move = moves[byte]
+    at += 1
+    if move.is_gap { continue }
+
+    alive = ((alive << 1) | 1) & move.fits
+    if move.fits == 0 { break }
+
+    @characters[count % ring_size] = byte
+    @offsets[count % ring_size] = text_offset + at - 1
+    count += 1
+    if move.digit is some(digit) { remainders = with_digit(remainders, digit) }
+  }
+
+  (@alive, @remainders, @count) = (alive, remainders, count)
+  at
 }
 
-inline fn with_digit(remainders: [u8; 16], digit: Digit) -> [u8; 16] {
-  var next = worth[digit]
-  for k in 1..16 {
-    sum = next[k] + remainders[k - 1]
+inline fn with_digit(remainders: Lanes, digit: Digit) -> Lanes {
+  var next: Lanes = [0; 16]
+  for k in 0..16 {
+    next[k] = if k == 0 { 0 } else { remainders[k - 1] }
+  }
+
+  for k in 0..16 {
+    sum = next[k] + worth[digit][k]
     next[k] = if sum >= modulus { sum - modulus } else { sum }
   }
 
@@ -118,7 +142,17 @@ pub fn Reading.digits(self) -> [u8; 16] { arrays.filled_by(k => @characters[digi
 const digit_places: List<Int> =
   List.filled_by(width, place => place).filter(place => pattern[place].is_letter())
 
-// Returns false if the remainder shows that the reading has no repair.
-pub fn Reading.may_pass(self) -> Bool {
-  @remainder == 1 or @characters.any(character => moves[character].is_two_way)
+// Whether a letter has two meanings, so that the remainder is only that of one repair.
+pub inline fn Reading.is_ambiguous(self) -> Bool {
+  @characters.count(character => moves[character].is_two_way) > 0
+}
+
+// Returns the digits as one integer, with each letter in its likelier meaning.
+pub inline fn Reading.likeliest_value(self) -> Int {
+  var value = 0
+  for character in @characters {
+    if moves[character].digit is some(digit) { value = value * 10 + digit }
+  }
+
+  value
 }

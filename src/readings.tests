@@ -1,15 +1,17 @@
 fn read_all(text: Str) -> List<Reading> {
   var readings = Readings.new(), found = List<Reading>()
-  for offset, byte in text.bytes {
-    if readings.advance(byte, offset) { found.push(readings.completed()) }
+  var at: Size = 0
+  while at < text.size {
+    at = readings.advance(text, at, 0)
+    if readings.has_completed() { found.push(readings.completed()) }
   }
 
   found
 }
 
 fn starts_after(text: Str) -> List<Int> {
-  var readings = Readings.new()
-  for offset, byte in text.bytes { _ = readings.advance(byte, offset) }
+  var readings = Readings.new(), at: Size = 0
+  while at < text.size { at = readings.advance(text, at, 0) }
   readings.starts()
 }
 
@@ -20,7 +22,7 @@ test "a reading passes over gaps, and knows where its characters were" {
   expect reading.characters[..] == "0012345,2O26.104-86".bytes
   expect reading.digits()[..] == "00123452O2610486".bytes
   expect reading.offsets[0] == 4 and reading.offsets[18] == 28
-  expect reading.may_pass()
+  expect reading.remainder == 1 and reading.likeliest_value() == 12345_2026_104_86
 }
 
 test "anything else in a number ends its reading" {
@@ -45,7 +47,8 @@ test "the running remainder is the remainder of the digits" (earlier: u32, high:
   expect read_all(text).map(reading => Int(reading.remainder)) == [value % 97]
 }
 
-test "a wrong remainder rules a reading out, unless a letter has another meaning" {
-  expect not read_all("OO12345.2026.104-87")[0].may_pass()
-  expect read_all("0012B45.2026.104-86")[0].may_pass()
+test "a wrong remainder is final, unless a letter has another meaning" {
+  wrong = read_all("OO12345.2026.104-87")[0]
+  expect wrong.remainder == 2 and not wrong.is_ambiguous()
+  expect read_all("0012B45.2026.104-86")[0].is_ambiguous()
 }

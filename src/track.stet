@@ -1,6 +1,7 @@
 // Follows the readings through a text that arrives in pieces, and collects the matches.
 import ./docket { Docket }
 import ./matches { Match, Sighting }
+import ./prose
 import ./readings { Readings }
 
 // How much text is kept on each side of a match.
@@ -35,10 +36,12 @@ pub type Track {
 pub fn Track.new() -> Track { Track { readings: Readings.new(), origins: Map() } }
 
 pub fn Track.sift(edit self, piece: Piece, ours: Docket, edit findings: Findings) {
-  for at in piece.from..piece.to {
-    if @readings.advance(piece.window[at], piece.window_offset + at) {
-      @finish_reading(piece, at + 1, ours, edit findings)
-    }
+  text = piece.window[..piece.to]
+  var at = piece.from
+  while at < text.size {
+    if @readings.is_empty() { at += prose.length(text[at..]) }
+    at = @readings.advance(text, at, piece.window_offset)
+    if @readings.has_completed() { @finish_reading(piece, at, ours, edit findings) }
   }
 
   @origins = Map.of(@readings.starts(), start => (start, @origin(start, piece)))

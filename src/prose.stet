@@ -1,0 +1,67 @@
+// Passes quickly over text that can't hold a case number, which is nearly all of a notice.
+import arrays
+import masks
+import ./classes
+
+const characters_before_dash = 16
+
+// A bit for each byte, which is set if its class is `other`. Vector code can read a table this
+// small.
+const other_bits: [u8; 32] = arrays.filled_by(row => {
+  var bits: u8 = 0
+  for k in 0..8 {
+    if classes.classify(u8(row * 8 + k)) is :other { bits |= bit_values[k] }
+  }
+
+  bits
+})
+
+const bit_values: [u8; 8] = [1, 2, 4, 8, 16, 32, 64, 128]
+
+inline fn is_other(byte: u8) -> Bool { (other_bits[byte >> 3] & bit_values[byte & 7]) != 0 }
+
+// Returns how many bytes at the start of the text aren't part of any number, even of one that the
+// text leaves unfinished.
+//
+// A number lies within a run of bytes that aren't `other`. So this looks for the first run that's
+// long enough by the time it has a dash, or else the run that ends the text.
+pub simd fn length(text: [u8]) -> Size {
+  var from: Size = 0
+  loop {
+    dash = next_dash(text, from)
+    start = run_start(text[..dash])
+    if dash == text.size or dash - start >= characters_before_dash { return start }
+    from = dash + 1
+  }
+}
+
+// Finds a dash, or the end of the text. It passes over those that closely follow an `other` byte in
+// the same block, as the dashes in words do.
+inline fn next_dash(text: [u8], from: Size) -> Size {
+  require from <= text.size
+
+  var at = from
+  while at + 64 <= text.size {
+    others = masks.bitmask_x64(k => is_other(text[at + k]))
+    dashes = masks.bitmask_x64(k => text[at + k] == '-') & ~next_16_places(others)
+    if dashes != 0 { return at + masks.first_set_bit(dashes) }
+    at += 64
+  }
+
+  at + text[at..].find_or_end('-')
+}
+
+// Sets the 16 bits above each bit that's set.
+inline fn next_16_places(mask: u64) -> u64 {
+  two = (mask <<% 1) | (mask <<% 2)
+  four = two | (two <<% 2)
+  eight = four | (four <<% 4)
+  eight | (eight <<% 8)
+}
+
+// Returns where the run that ends the text begins.
+inline fn run_start(text: [u8]) -> Size {
+  var start = text.size
+  while start > 0 and not is_other(text[start - 1]) { start -= 1 }
+  start
+}
