@@ -2,7 +2,7 @@
 import ./case_number { CaseNumber }
 import ./docket { Docket }
 import ./readings { Reading }
-import ./repairs { repairs }
+import ./repairs { could_be, repairs }
 
 // Whether any repair of the reading is one of our cases.
 pub fn is_ours(reading: Reading, ours: Docket) -> Bool {
@@ -32,10 +32,30 @@ pub type Match {
   pub readonly numbers: List<CaseNumber>,  // Every repair that passes, whether or not it's ours.
   pub readonly verdict: Verdict,
 }
+  // A certain match has nothing substituted, and its number is the one that was scanned.
+  claim if @verdict is :certain {
+    every character in @sighting.reading.characters { character is '0'..='9' | '.' | '-' }
+  }
+  claim if @verdict is :certain {
+    every number in @numbers {
+      number == decimal(@sighting.reading.digits()) and number % 97 == 1
+    }
+  }
+
+  // No repair that passes is kept from the reviewer.
+  claim every number: CaseNumber {
+    @numbers.has(number) == could_be(@sighting.reading.digits(), number)
+  }
 
 pub fn Match.new(take sighting: Sighting) -> Match {
   numbers = repairs(sighting.reading.digits())
   verdict = verdict_for(sighting)
+  prove every number in numbers {
+    if verdict is :certain { number == decimal(sighting.reading.digits()) }
+  } by {
+    has_one_meaning(sighting.reading.digits(), number)
+  }
+
   Match { sighting, numbers, verdict }
 }
 
@@ -50,3 +70,19 @@ fn verdict_for(sighting: Sighting) -> Verdict {
 }
 
 fn is_digit(neighbor: u8?) -> Bool { neighbor is some('0'..='9') }
+
+spec fn decimal(digits: [u8]) -> Int {
+  last = digits.last() else return 0
+  decimal(digits[..digits.size - 1]) * 10 + Int(last) - Int('0')
+}
+
+proof fn has_one_meaning(characters: [u8], value: Int) {
+  claim if could_be(characters, value)
+      and every character in characters { character is '0'..='9' | '.' | '-' } {
+    value == decimal(characters)
+  }
+
+  if characters.size > 0 {
+    has_one_meaning(characters[..characters.size - 1], value / 10)
+  }
+}

@@ -137,7 +137,12 @@ pub inline fn Readings.completed(self) -> Reading {
 }
 
 // Returns the characters that stand where the pattern has digits.
-pub fn Reading.digits(self) -> [u8; 16] { arrays.filled_by(k => @characters[digit_places[k]]) }
+pub fn Reading.digits(self) -> [u8; 16] {
+  claim result[..]
+    == @characters[..7] + @characters[8..12] + @characters[13..16] + @characters[17..]
+
+  arrays.filled_by(k => @characters[digit_places[k]])
+}
 
 const digit_places: List<Int> =
   List.filled_by(width, place => place).filter(place => pattern[place].is_letter())

@@ -49,6 +49,13 @@ fn Sieve.sift_up_to(edit self, end: Int, ours: Docket) -> Findings {
 fn Sieve.sift_piece(edit self, end: Size, ours: Docket, edit findings: Findings) {
   require @at < end <= @window.size
 
+  // Whatever a heading holds, the readings that are under way in the body don't change.
+  claim if old @heading.lines_left > 0 { identical(@body, old @body) }
+
+  // Every form feed begins a page, and its heading.
+  claim @page == old @page + (old @window)[old @at..@at].count(byte => byte == 0x0C)
+  claim if @page > old @page { @heading.lines_left == @heading_lines }
+
   is_in_heading = @heading.lines_left > 0
   rest = @window[@at..end]
   size = if is_in_heading { rest.find_in_or_end(line_ends) } else { rest.find_or_end(form_feed) }
