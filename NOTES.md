@@ -23,3 +23,20 @@ SPEC.md leaves these open. Each has the answer that the program uses until the o
 4. A page heading never contributes digits to a number that it falls inside.
 5. Every match includes a case from our docket, and sends me to the right page.
 6. A mistyped docket or a file that couldn't be read never looks like a day with no notices.
+
+## Other rules
+- A number that directly touches another digit goes to review, since it may be part of a longer one.
+  A digit that's a space away doesn't count.
+- Tabs and no-break spaces count as spaces. LF, CR LF and CR each end a line of a notice.
+- A number that's wholly inside a heading is listed. One that begins in a heading and ends below it
+  isn't.
+- Each file is separate. Its pages count from 1, and no number continues into the next file.
+- Every mention is listed, in the order that the mentions end.
+- The context is 48 bytes on each side, with white space squeezed. Control characters and bytes that
+  aren't UTF-8 are shown as U+FFFD.
+- One bad line refuses the whole docket, and so does having no cases. A case that's listed twice keeps
+  both labels.
+- A file that can't be read doesn't stop the others. One with nothing in the shape of a case number,
+  such as a PDF, gets a warning, but doesn't change the exit code.
+- A summary on standard error counts the mentions that are certain, those for review, and all the
+  numbers seen, whoever's they are.

@@ -25,6 +25,21 @@ test "a match is listed with its label, file, page and context" with scenarios {
   })
 }
 
+const demo_docket: [u8] = embed "../demo/docket.txt"
+const demo_notices: [u8] = embed "../demo/notices.txt"
+
+test "the demo gives the rows that README.md shows" with scenarios {
+  with_tool(() => {
+    write_file("demo", demo_docket)
+    expect rows_for(demo_notices, "demo").map(row => row.cut_last('|').0.replace("|-|", "|")) == [
+      "certain|1555088.2026.007-59|Lima v. Aérea Sul|1|exact",
+      "certain|0481907.2025.031-32|Souza v. Banco Azul|1 to 2|exact",
+      "review|0012345.2026.104-86|Silva v. Fone|2|repair 1 of 2",
+      "review|0017345.2026.104-30|(not on the docket)|2|repair 2 of 2",
+    ]
+  })
+}
+
 test "every repair that passes gets a row" with scenarios {
   with_tool(() => {
     expect rows_for("001Z345.2026.104-BG") == [
