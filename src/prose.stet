@@ -1,5 +1,4 @@
 // Passes quickly over text that can't hold a case number, which is nearly all of a notice.
-import arrays
 import masks
 import ./classes
 
@@ -7,14 +6,16 @@ const characters_before_dash = 16
 
 // A bit for each byte, which is set if its class is `other`. Vector code can read a table this
 // small.
-const other_bits: [u8; 32] = arrays.filled_by(row => {
-  var bits: u8 = 0
-  for k in 0..8 {
-    if classes.classify(u8(row * 8 + k)) is :other { bits |= bit_values[k] }
+const other_bits: [u8; 32] = other_bits_table()
+
+fn other_bits_table() -> [u8; 32] {
+  var bits = [u8(0); 32]
+  for byte in 0..256 {
+    if classes.classify(u8(byte)) is :other { bits[byte / 8] |= bit_values[byte % 8] }
   }
 
   bits
-})
+}
 
 const bit_values: [u8; 8] = [1, 2, 4, 8, 16, 32, 64, 128]
 

@@ -3,7 +3,6 @@
 // A reading may begin at any character, and then takes every character that isn't a gap. So no two
 // have the same length, and one lane for each length holds them all. None is ever dropped for lack
 // of room, and they all advance in the same few instructions.
-import arrays
 import ./case_number { modulus, pattern }
 import ./classes { Digit }
 
@@ -22,7 +21,13 @@ data Move {
   is_two_way: Bool = false,
 }
 
-const moves: [Move; 256] = arrays.filled_by(byte => move_for(u8(byte)))
+const moves: [Move; 256] = all_moves()
+
+fn all_moves() -> [Move; 256] {
+  var all_bytes = [Move {}; 256]
+  for byte in 0..256 { all_bytes[byte] = move_for(u8(byte)) }
+  all_bytes
+}
 
 fn move_for(byte: u8) -> Move {
   as_digit = places_where(symbol => symbol.is_letter())
@@ -49,8 +54,16 @@ type Remainder = u8 where it < modulus
 type Lanes = [Remainder; 16]
 
 // `worth[digit][k]` is what that digit adds to a remainder when k digits have come before it.
-const worth: [Lanes; 10] =
-  arrays.filled_by(digit => arrays.filled_by(k => u8(digit * 10.pow(15 - k) % modulus)))
+const worth: [Lanes; 10] = worth_table()
+
+fn worth_table() -> [Lanes; 10] {
+  var rows: [Lanes; 10] = [[0; 16]; 10]
+  for digit in 0..10 {
+    for k in 0..16 { rows[digit][k] = u8(digit * 10.pow(15 - k) % modulus) }
+  }
+
+  rows
+}
 
 pub type Readings {
   alive: Lengths = 0,
@@ -128,12 +141,14 @@ pub data Reading { characters: [u8; width], offsets: [Int; width], remainder: u8
 pub inline fn Readings.completed(self) -> Reading {
   require @count >= width
 
-  first = @count - width
-  Reading {
-    characters: arrays.filled_by(place => @characters[(first + place) % ring_size]),
-    offsets: arrays.filled_by(place => @offsets[(first + place) % ring_size]),
-    remainder: @remainders[15],
+  var reading = Reading { characters: [0; width], offsets: [0; width], remainder: @remainders[15] }
+  for place in 0..width {
+    slot = (@count - width + place) % ring_size
+    reading.characters[place] = @characters[slot]
+    reading.offsets[place] = @offsets[slot]
   }
+
+  reading
 }
 
 // Returns the characters that stand where the pattern has digits.
@@ -141,7 +156,9 @@ pub fn Reading.digits(self) -> [u8; 16] {
   claim result[..]
     == @characters[..7] + @characters[8..12] + @characters[13..16] + @characters[17..]
 
-  arrays.filled_by(k => @characters[digit_places[k]])
+  var digits = [u8(0); 16]
+  for k in 0..16 { digits[k] = @characters[digit_places[k]] }
+  digits
 }
 
 const digit_places: List<Int> =

@@ -1,6 +1,8 @@
-import arrays
-
-fn repairs_of(text: Str) -> List<CaseNumber> { repairs(arrays.filled_by(at => text[at])) }
+fn repairs_of(text: Str) -> List<CaseNumber> {
+  var characters = [u8(0); 16]
+  characters.copy_from(text)
+  repairs(characters)
+}
 
 test "digits are their own only repair, if they pass" {
   expect repairs_of("0012345202610486") == [12345_2026_104_86]
