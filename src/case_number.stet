@@ -2,6 +2,7 @@
 
 // Each letter stands for a digit: the serial, the year, the court and the check digits.
 pub const pattern = "NNNNNNN.YYYY.CCC-DD"
+pub const width = 19  // The characters in the pattern.
 pub const modulus = 97
 
 // A number's 16 digits, read as one integer. Only those that pass the check have this type.
@@ -14,22 +15,37 @@ pub table Problem | message: Str {
 
 // Reads a number that's written exactly in the pattern.
 pub fn parse(written: [u8]) -> CaseNumber {
-  if written.size != pattern.size { fail Problem.wrong_pattern }
-
-  var digits = 0
-  for at, symbol in pattern.bytes {
-    if symbol.is_letter() {
-      digit = written[at].to_digit(10) else fail Problem.wrong_pattern
-      digits = digits * 10 + digit
-    } else if written[at] != symbol {
-      fail Problem.wrong_pattern
-    }
+  if written.size != width or written[7] != '.' or written[12] != '.' or written[16] != '-' {
+    fail Problem.wrong_pattern
   }
 
+  serial = field(written[..7])
+  year = field(written[8..12])
+  court = field(written[13..16])
+  check = field(written[17..])
+  digits = ((serial * 10_000 + year) * 1000 + court) * 100 + check
   CaseNumber.of(digits) else fail Problem.wrong_check
 }
 
-pub fn text(number: CaseNumber) -> Text {
-  digits = number.zero_pad(16)
-  "{digits[..7]}.{digits[7..11]}.{digits[11..14]}-{digits[14..]}"
+inline fn field(digits: [u8]) -> Int { digits.parse_digits(10) else fail Problem.wrong_pattern }
+
+// Writes a number in the pattern.
+pub fn spell(number: CaseNumber) -> [u8; width] {
+  var written = [u8(0); width]
+  written.copy_from(pattern)
+  spell_field(number / 1_000_000_000, edit written[..7])
+  spell_field(number / 100_000 % 10_000, edit written[8..12])
+  spell_field(number / 100 % 1000, edit written[13..16])
+  spell_field(number % 100, edit written[17..])
+  written
 }
+
+inline fn spell_field(value: Int, edit digits: [u8]) {
+  var rest = u32(value)
+  for at in reverse 0..digits.size {
+    digits[at] = '0' + u8(rest % 10)
+    rest /= 10
+  }
+}
+
+pub fn text(number: CaseNumber) -> Text { spell(number).utf8_lossy() }

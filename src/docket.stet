@@ -1,7 +1,16 @@
 // The firm's own cases. A docket has a line for each: its number, and then any label.
-import ./case_number { CaseNumber }
+import ./case_number { CaseNumber, width }
 
-pub type Docket { labels: Map<CaseNumber, Text> }
+// Numbers and labels stay where they are in the docket's text, so a case costs only its slot.
+pub type Docket {
+  contents: List<u8>,
+
+  // A hash table with linear probing, which is never full. A slot says where in `contents` a case's
+  // number ends, or has 0 if it's free.
+  slots: List<Size>,
+
+  joined_labels: Map<CaseNumber, List<u8>> = Map(),  // For the cases that are listed twice or more.
+}
 
 pub type Invalid = bad_line(line_number: Int, case_number.Problem) | no_cases
 
@@ -18,26 +27,76 @@ const byte_order_mark: [u8] = [0xEF, 0xBB, 0xBF]
 const blanks = ascii_set(" \t")
 
 // One bad line refuses the whole docket, because a mistyped case would silently never be found.
-pub fn parse(contents: [u8]) -> Docket {
-  var labels = Map<CaseNumber, Text>()
-  for index, line in (contents.strip_prefix(byte_order_mark) else contents).lines() {
+pub fn parse(take contents: List<u8>) -> Docket {
+  most_cases = min(count_line_feeds(contents), contents.size / width) + 1
+  var at: Size = if contents.starts_with(byte_order_mark) { byte_order_mark.size } else { 0 }
+  var docket = Docket { contents, slots: List.filled(most_cases * 4 / 3 + 1, 0) }
+  var line_number = 0, has_cases = false
+  while at < docket.contents.size {
+    line = docket.line_from(at)
+    line_end = at + line.size
+    start = line_end - line.trim_start().size
     entry = line.trim()
+    at = line_end + 1
+    line_number += 1
     if entry.is_empty() or entry.starts_with("#") { continue }
 
-    (written, rest) = entry.cut_in(blanks)
-    number = case_number.parse(written) catch problem { fail Invalid.bad_line(index + 1, problem) }
-    edit label = labels.get_or_insert(number, "")
-    if rest is some(words) {
-      if not label.is_empty() { label.add("; ") }
-      label.add(words.trim().utf8_lossy())
-    }
+    number = leading_number(entry) catch problem { fail Invalid.bad_line(line_number, problem) }
+    docket.add(number, start + width)
+    has_cases = true
   }
 
-  if labels.is_empty() { fail Invalid.no_cases }
-  Docket { labels }
+  if not has_cases { fail Invalid.no_cases }
+  docket
 }
 
-pub fn Docket.has(self, number: CaseNumber) -> Bool { @labels.has(number) }
+simd fn count_line_feeds(text: [u8]) -> Size { text.count(byte => byte == '\n') }
 
-// Returns none if the case isn't ours, and an empty text if it's ours but has no label.
-pub fn Docket.label(self, number: CaseNumber) -> Str? { try @labels.get(number) }
+fn leading_number(entry: [u8]) -> CaseNumber {
+  if entry.size > width and not blanks.has(entry[width]) { fail case_number.Problem.wrong_pattern }
+  case_number.parse(entry.first_items(width))
+}
+
+fn Docket.add(edit self, number: CaseNumber, number_end: Size) {
+  slot = @slot_for(number, @contents[number_end - width..number_end])
+  if @slots[slot] == 0 {
+    @slots[slot] = number_end
+    return
+  }
+
+  first = copy @label_from(@slots[slot])
+  another = copy @label_from(number_end)
+  edit joined = @joined_labels.get_or_insert(number, first)
+  if not joined.is_empty() and not another.is_empty() { joined.extend("; ") }
+  joined.extend(another)
+}
+
+// Returns the slot that has the case, or else the free one where it belongs.
+inline fn Docket.slot_for(self, number: CaseNumber, written: [u8]) -> Size {
+  var slot = Size((u64(number) *% 0x9E37_79B9_7F4A_7C15).mul_high(u64(@slots.size)))
+  loop {
+    end = @slots[slot]
+    if end == 0 or @contents[end - width..end] == written { return slot }
+    slot = if slot + 1 == @slots.size { 0 } else { slot + 1 }
+  }
+}
+
+fn Docket.line_from(self, at: Size) -> [u8] {
+  rest = @contents[at..]
+  rest[..rest.find_or_end('\n')]
+}
+
+fn Docket.label_from(self, number_end: Size) -> [u8] { @line_from(number_end).trim() }
+
+fn Docket.number_end(self, number: CaseNumber) -> Size? {
+  end = @slots[@slot_for(number, case_number.spell(number))]
+  if end == 0 { none } else { end }
+}
+
+pub fn Docket.has(self, number: CaseNumber) -> Bool { @number_end(number) is not none }
+
+// Returns none if the case isn't ours, and no bytes if it's ours but has no label.
+pub fn Docket.label(self, number: CaseNumber) -> [u8]? {
+  if @joined_labels.get(number) is some(joined) { return joined[..] }
+  @label_from(try @number_end(number))
+}

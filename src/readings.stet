@@ -3,10 +3,9 @@
 // A reading may begin at any character, and then takes every character that isn't a gap. So no two
 // have the same length, and one lane for each length holds them all. None is ever dropped for lack
 // of room, and they all advance in the same few instructions.
-import ./case_number { modulus, pattern }
+import ./case_number { modulus, pattern, width }
 import ./classes { Digit }
 
-const width = 19  // The characters in the pattern.
 const ring_size = 32
 
 // A set of readings, in which bit k stands for the one that has k + 1 characters.

@@ -15,8 +15,6 @@ fn starts_after(text: Str) -> List<Int> {
   readings.starts()
 }
 
-expect width == pattern.size
-
 test "a reading passes over gaps, and knows where its characters were" {
   [reading] = read_all("nº 00 123\r\n45,2O26.104\u{A0}-\t86.") else panic("expected one reading")
   expect reading.characters[..] == "0012345,2O26.104-86".bytes

@@ -13,7 +13,7 @@ pub fn rows(found: Match, file: Str, ours: Docket) -> Text {
   shown_context = context(found.sighting)
   var text = ""
   for index, number in found.numbers {
-    label = one_line(ours.label(number) else "(not on the docket)")
+    label = one_line(ours.label(number) else "(not on the docket)".bytes)
     text.add("{verdict}\t{case_number.text(number)}\t{label}\t{place}\t")
     text.add("{reason(found, index)}\t{shown_context}\n")
   }

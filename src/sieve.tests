@@ -7,7 +7,7 @@ import ./model
 const our_numbers: List<Text> = damage.numbers[..3]
 
 fn sift_in_chunks(text: [u8], chunk_size: Int, heading_lines: Size = 1) -> List<Match> {
-  ours = docket.parse(our_numbers.join("\n"))
+  ours = docket.parse(our_numbers.join("\n").into_bytes())
   var sieve = Sieve.new(heading_lines), found = List<Match>()
   for chunk in text.chunks(chunk_size) { found.append(sieve.feed(chunk, ours).matches) }
   found + sieve.finish(ours).matches
