@@ -1,5 +1,6 @@
 // The firm's own cases. A docket has a line for each: its number, and then any label.
 import ./case_number { CaseNumber, width }
+import ./sketch { Shapes, Sketch }
 
 // Numbers and labels stay where they are in the docket's text, so a case costs only its slot.
 pub type Docket {
@@ -9,6 +10,7 @@ pub type Docket {
   // number ends, or has 0 if it's free.
   slots: List<Size>,
 
+  shapes: Shapes,
   joined_labels: Map<CaseNumber, List<u8>> = Map(),  // For the cases that are listed twice or more.
 }
 
@@ -30,7 +32,8 @@ const blanks = ascii_set(" \t")
 pub fn parse(take contents: List<u8>) -> Docket {
   most_cases = min(count_line_feeds(contents), contents.size / width) + 1
   var at: Size = if contents.starts_with(byte_order_mark) { byte_order_mark.size } else { 0 }
-  var docket = Docket { contents, slots: List.filled(most_cases * 4 / 3 + 1, 0) }
+  slots = List<Size>.filled(most_cases * 4 / 3 + 1, 0)
+  var docket = Docket { contents, slots, shapes: Shapes.with_room_for(most_cases) }
   var line_number = 0, has_cases = false
   while at < docket.contents.size {
     line = docket.line_from(at)
@@ -58,7 +61,9 @@ fn leading_number(entry: [u8]) -> CaseNumber {
 }
 
 fn Docket.add(edit self, number: CaseNumber, number_end: Size) {
-  slot = @slot_for(number, @contents[number_end - width..number_end])
+  written = @contents[number_end - width..number_end]
+  @shapes.add(Sketch.of(written))
+  slot = @slot_for(number, written)
   if @slots[slot] == 0 {
     @slots[slot] = number_end
     return
@@ -91,6 +96,11 @@ fn Docket.label_from(self, number_end: Size) -> [u8] { @line_from(number_end).tr
 fn Docket.number_end(self, number: CaseNumber) -> Size? {
   end = @slots[@slot_for(number, case_number.spell(number))]
   if end == 0 { none } else { end }
+}
+
+// Returns false only if no repair of the sketched reading is one of our cases.
+pub inline fn Docket.may_have(self, reading: Sketch) -> Bool {
+  @shapes.may_have(reading) and reading.may_pass()
 }
 
 pub fn Docket.has(self, number: CaseNumber) -> Bool { @number_end(number) is not none }

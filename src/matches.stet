@@ -3,9 +3,11 @@ import ./case_number { CaseNumber }
 import ./docket { Docket }
 import ./readings { Reading }
 import ./repairs { could_be, repairs }
+import ./sketch { Sketch }
 
 // Whether any repair of the reading is one of our cases.
 pub fn is_ours(reading: Reading, ours: Docket) -> Bool {
+  if not ours.may_have(Sketch.of(reading.characters)) { return false }
   if reading.is_ambiguous() {
     return repairs(reading.digits()).any(number => ours.has(number))
   }

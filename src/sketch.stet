@@ -1,0 +1,103 @@
+// A reading in one word, which is enough to rule out nearly every number that isn't ours.
+//
+// The two meanings of a letter are always in the same family of digits. So all the repairs of a
+// reading have the same *shape*, which is the family of each digit, and one look at the docket's
+// shapes answers for them all.
+import ./case_number { modulus, pattern, width }
+import ./classes { Digit }
+
+table family(digit: Digit) -> u64 {
+  0 or 6           => 0
+  1 or 2 or 7      => 1
+  3 or 5 or 8 or 9 => 2
+  4                => 3
+}
+
+claim every byte: u8 {
+  if classes.classify(byte) is :two_way(first, second) { family(first) == family(second) }
+}
+
+// Each character adds to these fields, and a whole pattern of characters can't overflow one.
+// - Bits 0 to 15: the running remainder, not yet reduced, with each letter in its likelier meaning.
+// - Bits 16 to 23: how many letters have two meanings.
+// - Bits 24 to 31: how many characters can't stand in their place.
+// - Bits 32 to 63: the shape.
+pub type Sketch { fields: u64 = 0 }
+
+const one_two_way: u64 = 1 << 16
+const one_misfit: u64 = 1 << 24
+
+// `steps[place][byte]` is what that byte adds in that place of the pattern.
+const steps: [[u64; 256]; width] = all_steps()
+
+fn all_steps() -> [[u64; 256]; width] {
+  var rows = [[u64(0); 256]; width]
+  for place in 0..width {
+    for byte in 0..256 { rows[place][byte] = step(place, u8(byte)) }
+  }
+
+  rows
+}
+
+fn step(place: Size, byte: u8) -> u64 {
+  symbol = pattern[place]
+  match classes.classify(byte) {
+    :digit(digit) | :look_alike(digit) if symbol.is_letter() => digit_step(place, digit)
+    :two_way(digit, _) if symbol.is_letter() => digit_step(place, digit) + one_two_way
+    :dot | :comma if symbol == '.' => 0
+    :dash if symbol == '-' => 0
+    else => one_misfit
+  }
+}
+
+fn digit_step(place: Size, digit: Digit) -> u64 {
+  later_digits = pattern.bytes[place + 1..].count(symbol => symbol.is_letter())
+  u64(digit * 10.pow(later_digits) % modulus) + (family(digit) << (32 + 2 * later_digits))
+}
+
+pub inline fn Sketch.new() -> Sketch { Sketch {} }
+
+// Takes one more character. Each place gets one, in any order.
+pub inline fn Sketch.advance(edit self, place: Size, byte: u8) { @fields += steps[place][byte] }
+
+pub inline fn Sketch.of(characters: [u8]) -> Sketch {
+  require characters.size == width
+
+  var sketch = Sketch.new()
+  for place in 0..width { sketch.advance(place, characters[place]) }
+  sketch
+}
+
+// Whether every character so far may stand in its place.
+pub inline fn Sketch.fits(self) -> Bool { (@fields & (0xFF * one_misfit)) == 0 }
+
+// Whether the check leaves a chance. The remainder is final unless a letter has another meaning.
+pub inline fn Sketch.may_pass(self) -> Bool {
+  (@fields & (0xFF * one_two_way)) != 0 or (@fields & 0xFFFF) % modulus == 1
+}
+
+// A Bloom filter of shapes, in which a shape has three bits of one word. It wrongly has about one
+// in 200 of those that weren't added.
+pub type Shapes { words: List<u64> } where words.size > 0
+
+pub fn Shapes.with_room_for(count: Size) -> Shapes {
+  Shapes { words: List.filled(count / 3 + 1, 0) }
+}
+
+pub inline fn Shapes.add(edit self, sketch: Sketch) {
+  (word, bits) = @place_of(sketch)
+  @words[word] |= bits
+}
+
+pub inline fn Shapes.may_have(self, sketch: Sketch) -> Bool {
+  (word, bits) = @place_of(sketch)
+  (@words[word] & bits) == bits
+}
+
+inline fn Shapes.place_of(self, sketch: Sketch) -> (Size, u64) {
+  hash = (sketch.fields >> 32) *% 0x9E37_79B9_7F4A_7C15
+  word = Size(hash.mul_high(u64(@words.size)))
+  (word, one_bit(hash >> 26) | one_bit(hash >> 32) | one_bit(hash >> 38))
+}
+
+inline fn one_bit(hash: u64) -> u64 { u64(1) << Int(hash & 63) }
