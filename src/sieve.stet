@@ -2,11 +2,10 @@
 //
 // Headings go to one Track and the rest to another. So a number in the body waits while a heading
 // passes, and one that's wholly inside a heading is still found.
-import ./classes
+import ./classes { form_feed }
 import ./docket { Docket }
 import ./track { Findings, Piece, Track, context_bytes }
 
-const form_feed: u8 = 0x0C
 const line_ends = ascii_set("\n\r\u{C}")
 
 pub type Sieve {
