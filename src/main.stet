@@ -6,6 +6,7 @@ import ./docket { Docket }
 import ./report
 import ./sieve { Sieve }
 import ./track { Findings }
+import ./window { Window }
 
 // Finds the docket's case numbers in the text of scanned notices.
 data Options {
@@ -36,21 +37,37 @@ fn print_findings(findings: Findings, name: Str, ours: Docket, edit tally: Tally
   if not rows.is_empty() { print(rows) }
 }
 
+// Sifts the input as it arrives, in the reader's own buffer.
+fn sift_stream(
+  take input: io.Reader,
+  heading_lines: Size,
+  name: Str,
+  ours: Docket,
+  edit tally: Tally,
+) {
+  var sieve = Sieve.new(heading_lines), offset: Size = 0
+  loop {
+    kept = input.buffered().size
+    is_last = input.fill(kept + 1) == kept
+    var findings = Findings {}
+    sieve.sift(Window.new(input.buffered(), offset, is_last), ours, edit findings)
+    print_findings(findings, name, ours, edit tally)
+    if is_last { return }
+
+    next_offset = window.start_for(sieve.position)
+    input.skip(next_offset - offset)
+    offset = next_offset
+  }
+}
+
 // A file that can't be read is reported, and doesn't keep the others from being sifted.
 fn sift_file(path: Path?, name: Str, heading_lines: Size, ours: Docket, edit tally: Tally) {
   seen_earlier = tally.numbers_seen
-  var sieve = Sieve.new(heading_lines)
-  {
-    for chunk in io.reader_or_stdin(path) {
-      print_findings(sieve.feed(chunk, ours), name, ours, edit tally)
-    }
-  } catch io.Error(e) {
+  sift_stream(io.reader_or_stdin(path), heading_lines, name, ours, edit tally) catch io.Error(e) {
     Log.line("sieve: {e}")
     tally.unread_files += 1
     return
   }
-
-  print_findings(sieve.finish(ours), name, ours, edit tally)
 
   // This is what a PDF or a picture looks like, if it's given in place of its text.
   if tally.numbers_seen == seen_earlier { Log.line("sieve: {name}: it has no case numbers at all") }

@@ -8,9 +8,15 @@ const our_numbers: List<Text> = damage.numbers[..3]
 
 fn sift_in_chunks(text: [u8], chunk_size: Int, heading_lines: Size = 1) -> List<Match> {
   ours = docket.parse(our_numbers.join("\n").into_bytes())
-  var sieve = Sieve.new(heading_lines), found = List<Match>()
-  for chunk in text.chunks(chunk_size) { found.append(sieve.feed(chunk, ours).matches) }
-  found + sieve.finish(ours).matches
+  var sieve = Sieve.new(heading_lines), findings = Findings {}, size: Size = 0
+  while sieve.position < text.size {
+    start = window.start_for(sieve.position)
+    is_last = size == text.size
+    size = min(size + chunk_size, text.size)
+    sieve.sift(Window.new(text[start..size], start, is_last), ours, edit findings)
+  }
+
+  findings.matches
 }
 
 // Describes each match. A test that calls this runs once for each of several chunk sizes.

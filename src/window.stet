@@ -1,0 +1,19 @@
+// The part of a file that's in memory.
+
+// How many bytes a window has on each side of those to be sifted, unless the file ends first. They
+// give a match its context, and let vector code look around a mark.
+pub const margin = 64
+
+pub data Window {
+  bytes: [u8],
+  offset: Size,  // Where the bytes begin in the file.
+  end: Size,     // The bytes from here on are only there to be looked at.
+} where end <= bytes.size
+
+// Returns the window for some bytes that more will follow, unless `is_last`.
+pub fn Window.new(bytes: [u8], offset: Size, is_last: Bool) -> Window {
+  Window { bytes, offset, end: if is_last { bytes.size } else { max(bytes.size - margin, 0) } }
+}
+
+// Returns where a window has to begin, if it's to be sifted from `position`.
+pub fn start_for(position: Size) -> Size { max(position - margin, 0) }
