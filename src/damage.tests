@@ -69,3 +69,42 @@ pub fn scan(edit rng: random.Rng, heading_lines: Int) -> List<u8> {
 
   text
 }
+
+const words: List<Text> = [
+  "Intime-se",
+  "o",
+  "réu,",
+  "dos",
+  "isso",
+  "nº",
+  "R$ 4.500,00",
+  "CPF 123.456.789-00",
+  "-",
+  "Cível",
+  "01310-100",
+  "12/03/2026",
+  "fazê-los",
+  "\n",
+  "\r\n",
+  "                    ",
+  "parte",
+  "que",
+]
+
+// Returns pages that are mostly ordinary, with a damaged scan here and there.
+pub fn notices(edit rng: random.Rng, heading_lines: Int, parts: Int) -> List<u8> {
+  var text = List<u8>()
+  for _ in 0..parts {
+    match rng.below(60) {
+      0 => text.extend(scan(edit rng, heading_lines))
+      1..=3 => text.extend(page_break(edit rng, heading_lines))
+      4..=6 => text.extend(recoverable(edit rng, numbers[3], heading_lines))
+      7..=9 => text.extend(one_of(edit rng, numbers))
+      else => text.extend(one_of(edit rng, words))
+    }
+
+    if rng.below(4) > 0 { text.push(' ') }
+  }
+
+  text
+}

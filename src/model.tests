@@ -17,6 +17,20 @@ pub const spellings: List<Text> = [
   "0OoDQG", "1Ili|!T", "2Zz", "3B", "4A", "5Ss", "6bG", "7TZz", "8BSsg", "9qg",
 ]
 
+// Counts everything in the shape of a case number.
+pub fn numbers_seen(text: [u8], heading_lines: Int) -> Int {
+  var count = 0
+  for marks in flows(text, heading_lines) {
+    for start in 0..marks.size - 18 {
+      if digits_of(marks[start..start + 19]) is some(digits) {
+        count += Int(digits.all(byte => spellings.any(letters => letters.bytes.has(byte))))
+      }
+    }
+  }
+
+  count
+}
+
 pub fn expected_matches(text: [u8], ours: [Int], heading_lines: Int) -> List<Expected> {
   var found = List<Expected>()
   for marks in flows(text, heading_lines) {
@@ -56,17 +70,22 @@ fn flows(text: [u8], heading_lines: Int) -> List<List<Mark>> {
   headings + [body]
 }
 
-fn match_at(marks: [Mark], text: [u8]) -> Expected? {
-  scanned = marks.map(mark => mark.byte)
-  if scanned[7] is not '.' | ',' or scanned[12] is not '.' | ',' or scanned[16] != '-' {
+// Returns the characters between the dots and the dash, if those are in their places.
+fn digits_of(marks: [Mark]) -> List<u8>? {
+  if marks[7].byte is not '.' | ',' or marks[12].byte is not '.' | ',' or marks[16].byte != '-' {
     return none
   }
 
-  digits = concat([scanned[..7], scanned[8..12], scanned[13..16], scanned[17..]])
+  scanned = marks.map(mark => mark.byte)
+  concat([scanned[..7], scanned[8..12], scanned[13..16], scanned[17..]])
+}
+
+fn match_at(marks: [Mark], text: [u8]) -> Expected? {
+  digits = try digits_of(marks)
   end = marks[18].offset + 1
   before = copy text[..marks[0].offset].last_items(48)
   after = copy text[end..].first_items(48)
-  is_exact = digits.all(byte => byte.is_digit()) and not scanned.has(',')
+  is_exact = digits.all(byte => byte.is_digit()) and not marks.any(mark => mark.byte == ',')
   neighbors = concat([before.last_items(1), after.first_items(1)])
   Expected {
     end,

@@ -2,7 +2,7 @@
 import masks
 import ./classes
 
-const characters_before_dash = 16
+pub const characters_before_dash = 16
 
 // A bit for each byte, which is set if its class is `other`. Vector code can read a table this
 // small.
@@ -19,7 +19,7 @@ fn other_bits_table() -> [u8; 32] {
 
 const bit_values: [u8; 8] = [1, 2, 4, 8, 16, 32, 64, 128]
 
-inline fn is_other(byte: u8) -> Bool { (other_bits[byte >> 3] & bit_values[byte & 7]) != 0 }
+pub inline fn is_other(byte: u8) -> Bool { (other_bits[byte >> 3] & bit_values[byte & 7]) != 0 }
 
 // Returns how many bytes at the start of the text aren't part of any number, even of one that the
 // text leaves unfinished.
@@ -61,7 +61,7 @@ pub inline fn next_16_places(mask: u64) -> u64 {
 }
 
 // Returns where the run that ends the text begins.
-inline fn run_start(text: [u8]) -> Size {
+pub inline fn run_start(text: [u8]) -> Size {
   var start = text.size
   while start > 0 and not is_other(text[start - 1]) { start -= 1 }
   start

@@ -2,12 +2,12 @@
 //
 // Headings go to one Track and the rest to another. So a number in the body waits while a heading
 // passes, and one that's wholly inside a heading is still found.
-import ./classes { form_feed }
+import ./classes { form_feed, line_ends }
 import ./docket { Docket }
+import ./prose
+import ./skim { Skimmer }
 import ./track { Findings, Piece, Track }
-import ./window { Window }
-
-const line_ends = ascii_set("\n\r\u{C}")
+import ./window { Window, margin }
 
 pub type Sieve {
   heading_lines: Size,              // How many lines a heading has, not counting blank ones.
@@ -22,13 +22,40 @@ type Heading { lines_left: Size, line_has_text: Bool = false, track: Track = Tra
 
 pub fn Sieve.new(heading_lines: Size) -> Sieve { Sieve { heading_lines } }
 
-// Sifts the window from `position` to its end.
+// Sifts the window from `position` to its end. It skims wherever it can, and takes the bytes around
+// each obstacle piece by piece.
 pub fn Sieve.sift(edit self, window: Window, ours: Docket, edit findings: Findings) {
   require window.offset <= @position
 
+  var skimmer = Skimmer.new(window), obstacle: Size = margin - 1
   while @position - window.offset < window.end {
-    @sift_piece(window, window.end, ours, edit findings)
+    at = @position - window.offset
+    if obstacle < at < skimmer.end and @is_at_rest(window) {
+      stretch = skimmer.skim(window.bytes, at, @heading_lines, ours)
+      @page += stretch.pages
+      @position = window.offset + stretch.restart
+      findings.numbers_seen += stretch.numbers
+      obstacle = stretch.obstacle
+    } else {
+      end = if obstacle < skimmer.end { @next_stop(window, max(at, obstacle)) } else { window.end }
+      @sift_piece(window, end, ours, edit findings)
+    }
   }
+}
+
+// Whether the last byte was in a page's body and can't be in any number, so that no reading is
+// under way.
+fn Sieve.is_at_rest(self, window: Window) -> Bool {
+  @heading.lines_left == 0 and prose.is_other(window.bytes[@position - window.offset - 1])
+}
+
+// Returns how far a piece may go, if it isn't to pass a place after `from` where it's at rest.
+fn Sieve.next_stop(self, window: Window, from: Size) -> Size {
+  if @heading.lines_left > 0 { return window.end }
+
+  rest = window.bytes[from..window.end]
+  last = rest.find_where(byte => prose.is_other(byte) or byte == form_feed) else return window.end
+  from + last + 1
 }
 
 // Sifts the rest of a heading's line, or of a page's body, but stops at `end`.

@@ -6,7 +6,7 @@ import ./model
 
 const our_numbers: List<Text> = damage.numbers[..3]
 
-fn sift_in_chunks(text: [u8], chunk_size: Int, heading_lines: Size = 1) -> List<Match> {
+fn findings_in(text: [u8], chunk_size: Int, heading_lines: Size) -> Findings {
   ours = docket.parse(our_numbers.join("\n").into_bytes())
   var sieve = Sieve.new(heading_lines), findings = Findings {}, size: Size = 0
   while sieve.position < text.size {
@@ -16,7 +16,11 @@ fn sift_in_chunks(text: [u8], chunk_size: Int, heading_lines: Size = 1) -> List<
     sieve.sift(Window.new(text[start..size], start, is_last), ours, edit findings)
   }
 
-  findings.matches
+  findings
+}
+
+fn sift_in_chunks(text: [u8], chunk_size: Int, heading_lines: Size = 1) -> List<Match> {
+  findings_in(text, chunk_size, heading_lines).matches
 }
 
 // Describes each match. A test that calls this runs once for each of several chunk sizes.
@@ -109,13 +113,36 @@ fn as_model(found: Match) -> model.Expected {
 
 fn expect_same_as_model(text: [u8], chunk_size: Int, heading_lines: Size) {
   ours = our_numbers.map(written => Int(case_number.parse(written)))
-  expect sift_in_chunks(text, chunk_size, heading_lines).map(found => as_model(found))
+  findings = findings_in(text, chunk_size, heading_lines)
+  expect findings.matches.map(found => as_model(found))
     == model.expected_matches(text, ours, heading_lines)
+  expect findings.numbers_seen == model.numbers_seen(text, heading_lines)
 }
 
 test "the sieve agrees with a plain model" (seed: u32, size: ChunkSize, lines: HeadingLines) {
   var rng = random.new(seed)
   expect_same_as_model(damage.scan(edit rng, lines), size, lines)
+}
+
+test "it agrees where most of the text is skimmed" (
+  seed: u32,
+  size: ChunkSize,
+  lines: HeadingLines,
+) {
+  var rng = random.new(seed)
+  expect_same_as_model(damage.notices(edit rng, lines, 400), size * 16, lines)
+}
+
+test "it agrees about a page break at each place in a number, and near it" {
+  var text = List<u8>()
+  number = each(our_numbers[0], damage.numbers[3])
+  heading = each("\u{C}Diário 3\n", "\u{C}\n  Nr 12\r\n", "\u{C}7\n\u{C}8\n")
+  line = "Vistos. Os 2 {number} dos 3 réus, e mais ninguem."
+  for at in 0..=36 {
+    text.extend(concat([line.bytes[..at], heading, line.bytes[at..]]))
+  }
+
+  expect_same_as_model(text, 4096, each(0, 1))
 }
 
 test "it agrees about every byte, in place of each character of a number and before it" {
