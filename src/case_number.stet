@@ -47,5 +47,3 @@ inline fn spell_field(value: Int, edit digits: [u8]) {
     rest /= 10
   }
 }
-
-pub fn text(number: CaseNumber) -> Text { spell(number).utf8_lossy() }

@@ -2,7 +2,7 @@ expect width == pattern.size
 
 test "a number is read and written in the pattern" {
   expect parse("0012345.2026.104-86") == 12345_2026_104_86
-  expect text(12345_2026_104_86) == "0012345.2026.104-86"
+  expect spell(12345_2026_104_86)[..] == "0012345.2026.104-86".bytes
 }
 
 test "nothing but the pattern is read" {
@@ -23,7 +23,7 @@ test "the check catches any one wrong digit" {
 test "any number reads back as it was written" (serial: u32, rest: u16) {
   body = Int(serial) * 10_000 + Int(rest)
   number = CaseNumber(body * 100 + 98 - body * 100 % 97)
-  expect parse(text(number)) == number
+  expect parse(spell(number)) == number
 }
 
 test "no other byte can stand in any place" {

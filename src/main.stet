@@ -1,6 +1,7 @@
 // sieve [--heading-lines N] DOCKET [FILE...]
 import cli
 import io
+import printf
 import system
 import ./docket { Docket }
 import ./report
@@ -22,19 +23,22 @@ type Tally { numbers_seen: Int = 0, certain: Int = 0, for_review: Int = 0, unrea
 // This has its own type so that it's never taken for a file that couldn't be read.
 type OutputLost { cause: io.Error }
 
-fn print(text: Str) {
+fn print(text: [u8]) {
   io.write_stdout(text) catch cause { fail OutputLost { cause } }
 }
 
 fn print_findings(findings: Findings, name: Str, ours: Docket, edit tally: Tally) {
   tally.numbers_seen += findings.numbers_seen
-  var rows = ""
+  if findings.matches.is_empty() { return }
+
+  shown_name = printf.replace_control_chars(name)
+  var rows = List<u8>()
   for found in findings.matches {
     if found.verdict is :certain { tally.certain += 1 } else { tally.for_review += 1 }
-    rows.add(report.rows(found, name, ours))
+    report.add_rows(edit rows, found, shown_name, ours)
   }
 
-  if not rows.is_empty() { print(rows) }
+  print(rows)
 }
 
 // Sifts the input as it arrives, in the reader's own buffer.

@@ -1,61 +1,63 @@
 // Writes matches as tab-separated rows.
-import printf
 import ./case_number
+import ./cells
 import ./docket { Docket }
 import ./matches { Match, Sighting }
 
 pub const header = "verdict\tnumber\tcase\tfile\tpage\treason\tcontext\n"
 
-// Returns a row for each repair that passes.
-pub fn rows(found: Match, file: Str, ours: Docket) -> Text {
-  verdict = if found.verdict is :certain { "certain" } else { "review" }
-  place = "{printf.replace_control_chars(file)}\t{pages(found.sighting)}"
-  shown_context = context(found.sighting)
-  var text = ""
+// Adds a row for each repair that passes. The file's name has to be safe to show.
+pub fn add_rows(edit out: List<u8>, found: Match, file: Str, ours: Docket) {
   for index, number in found.numbers {
-    label = one_line(ours.label(number) else "(not on the docket)".bytes)
-    text.add("{verdict}\t{case_number.text(number)}\t{label}\t{place}\t")
-    text.add("{reason(found, index)}\t{shown_context}\n")
+    out.extend(if found.verdict is :certain { "certain\t" } else { "review\t" })
+    out.extend(case_number.spell(number))
+    out.push('\t')
+    cells.add(edit out, ours.label(number) else "(not on the docket)".bytes)
+    out.push('\t')
+    out.extend(file)
+    out.push('\t')
+    add_pages(edit out, found.sighting)
+    out.push('\t')
+    add_reason(edit out, found, index)
+    out.push('\t')
+    add_context(edit out, found.sighting)
+    out.push('\n')
   }
-
-  text
 }
 
-fn pages(sighting: Sighting) -> Text {
-  first = sighting.first_page
-  if first == sighting.last_page { "{first}" } else { "{first} to {sighting.last_page}" }
+fn add_pages(edit out: List<u8>, sighting: Sighting) {
+  out.extend_number(sighting.first_page, 10)
+  if sighting.last_page != sighting.first_page {
+    out.extend(" to ")
+    out.extend_number(sighting.last_page, 10)
+  }
 }
 
-fn reason(found: Match, index: Int) -> Text {
+fn add_reason(edit out: List<u8>, found: Match, index: Int) {
   match found.verdict {
-    :certain => "exact"
-    :repaired => "repair {index + 1} of {found.numbers.size}"
-    :touches_digit => "touches a digit"
+    :certain => out.extend("exact")
+    :repaired => out.extend("repair {index + 1} of {found.numbers.size}")
+    :touches_digit => out.extend("touches a digit")
   }
 }
 
 // Shows the number in brackets as it was scanned, with a space wherever it was broken. The leading
 // ellipsis also keeps a spreadsheet from taking a notice's text for a formula.
-fn context(sighting: Sighting) -> Text {
+fn add_context(edit out: List<u8>, sighting: Sighting) {
+  out.extend("…")
+  cells.add_part(edit out, from_first_whole_char(sighting.before))
+  out.push('[')
   offsets = sighting.reading.offsets
-  var scanned = List<u8>()
   for place, character in sighting.reading.characters {
-    if place > 0 and offsets[place] > offsets[place - 1] + 1 { scanned.push(' ') }
-    scanned.push(character)
+    if place > 0 and offsets[place] > offsets[place - 1] + 1 { out.push(' ') }
+    out.push(character)
   }
 
-  before = from_first_whole_char(sighting.before)
-  one_line(concat(["…", before, "[", scanned, "]", sighting.after.trim_partial_char(), "…"]))
+  out.push(']')
+  cells.add_part(edit out, sighting.after.trim_partial_char())
+  out.extend("…")
 }
 
 fn from_first_whole_char(text: [u8]) -> [u8] {
   text[text.find_where(byte => byte is not 0x80..=0xBF) else text.size..]
-}
-
-const white_space = ascii_set(" \t\n\u{B}\u{C}\r")
-
-// Makes any bytes safe to show in one cell.
-fn one_line(text: [u8]) -> Text {
-  words = text.split_in(white_space).filter(word => not word.is_empty())
-  words.map(word => printf.replace_control_chars(word.utf8_lossy())).join(" ")
 }

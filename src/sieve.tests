@@ -29,7 +29,7 @@ fn sift(text: Str, heading_lines: Size = 1) -> Text {
 }
 
 fn describe(found: Match) -> Text {
-  numbers = found.numbers.map(number => case_number.text(number)).join(" or ")
+  numbers = found.numbers.map(number => case_number.spell(number).utf8_lossy()).join(" or ")
   "{found.verdict.name} {numbers} p{found.sighting.first_page}-{found.sighting.last_page}"
 }
 

@@ -1,0 +1,66 @@
+// Makes any bytes safe to show in one cell of a row.
+import masks
+import printf
+
+const white_space = ascii_set(" \t\n\u{B}\u{C}\r")
+
+// Adds a whole cell, without the white space at its ends.
+pub fn add(edit out: List<u8>, text: [u8]) { add_part(edit out, text.trim_chars(white_space)) }
+
+// Adds the text with each run of white space as one space. Control characters and bytes that aren't
+// UTF-8 become U+FFFD.
+pub fn add_part(edit out: List<u8>, text: [u8]) {
+  if add_if_ordinary(edit out, text) { return }
+
+  var at: Size = 0
+  while at < text.size {
+    word = text[at..][..text[at..].find_in_or_end(white_space)]
+    add_word(edit out, word)
+    at += word.size
+    if at < text.size { out.push(' ') }
+    at = text.skip(at, white_space)
+  }
+}
+
+fn add_word(edit out: List<u8>, word: [u8]) {
+  if word.all(byte => byte is '!'..='~') {
+    out.extend(word)
+  } else {
+    out.extend(printf.replace_control_chars(word.utf8_lossy()))
+  }
+}
+
+const row_bytes = 64
+
+// Does the same with vector code, if the text is short and has only white space and the printable
+// characters of Latin-1. Otherwise it adds nothing, and returns false.
+simd fn add_if_ordinary(edit out: List<u8>, text: [u8]) -> Bool {
+  if text.size >= row_bytes { return false }
+
+  var row = [u8('x'); row_bytes]
+  row[..text.size].copy_from(text)
+  white = masks.bitmask_x64(k => (row[k] == ' ') | (row[k] -% '\t' <= '\r' - '\t'))
+  visible = masks.bitmask_x64(k => row[k] -% '!' <= '~' - '!')
+  signs = masks.bitmask_x64(k => row[k] == 0xC2)
+  letters = masks.bitmask_x64(k => row[k] == 0xC3)
+  seconds = masks.bitmask_x64(k => (row[k] & 0xC0) == 0x80)
+  controls = masks.bitmask_x64(k => (row[k] & 0xE0) == 0x80) & (signs <<% 1)
+  if (white | visible | signs | letters | seconds) != u64.max_value()
+      or (signs | letters) <<% 1 != seconds
+      or controls != 0 {
+    return false
+  }
+
+  for k in 0..row_bytes { row[k] = max(row[k], ' ') }
+
+  var repeats = white & (white <<% 1), from: Size = 0
+  while repeats != 0 {
+    at = masks.first_set_bit(repeats)
+    out.extend(row[from..at])
+    from = at + 1
+    repeats = masks.clear_first_set_bit(repeats)
+  }
+
+  out.extend(row[from..text.size])
+  true
+}

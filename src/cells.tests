@@ -1,0 +1,45 @@
+import random
+
+// Does the same job a word at a time.
+fn plain_cell(text: [u8]) -> Text {
+  words = text.split_in(white_space).filter(word => not word.is_empty())
+  words.map(word => printf.replace_control_chars(word.utf8_lossy())).join(" ")
+}
+
+fn expect_same_as_plain(text: [u8]) {
+  var cell = List<u8>(), part = copy "[".bytes
+  add(edit cell, text)
+  expect cell == plain_cell(text).bytes
+
+  add_part(edit part, text)
+  part.push(']')
+  expect part == plain_cell(concat(["[", text, "]"])).bytes
+}
+
+test "it agrees with a plain version about any byte, alone or after another" {
+  first = each("", " ", "x", "\u{80}", "é", "—").bytes.first_items(1)
+  for byte in 0..256 { expect_same_as_plain(concat([first, [u8(byte)]])) }
+}
+
+const pieces: List<Text> = [
+  "réu",
+  "nº",
+  " ",
+  "\r\n",
+  "\u{B}",
+  "\u{A0}",
+  "de",
+  "—",
+  "\u{85}",
+  "\u{202E}",
+]
+
+test "it agrees with a plain version on prose of any size" (seed: u32) {
+  var rng = random.new(seed), text = List<u8>()
+  kinds = 7 + rng.below(4)
+  for _ in 0..rng.below(40) { text.extend(pieces[rng.below(kinds)]) }
+  if rng.below(3) == 0 { text.insert(rng.below(text.size + 1), u8(rng.below(256))) }
+  for size in 0..=text.size { expect_same_as_plain(text[..size]) }
+}
+
+test "it agrees with a plain version on any bytes" (text: List<u8>) { expect_same_as_plain(text) }
