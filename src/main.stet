@@ -1,11 +1,12 @@
 // sieve [--heading-lines N] DOCKET [FILE...]
 import cli
 import io
-import printf
 import system
 import ./docket { Docket }
+import ./listing { Listing, Tally }
 import ./report
 import ./sieve { Sieve }
+import ./spans
 import ./track { Findings }
 import ./window { Window }
 
@@ -18,44 +19,20 @@ data Options {
 
 Options is cli.Cli { docket as "DOCKET", files as "FILE" }
 
-type Tally { numbers_seen: Int = 0, certain: Int = 0, for_review: Int = 0, unread_files: Int = 0 }
+// A shorter file is sifted in less time than it takes to start the other cores.
+const shortest_shared_file = 1024 * 1024
 
-// This has its own type so that it's never taken for a file that couldn't be read.
-type OutputLost { cause: io.Error }
-
-fn print(text: [u8]) {
-  io.write_stdout(text) catch cause { fail OutputLost { cause } }
-}
-
-fn print_findings(findings: Findings, name: Str, ours: Docket, edit tally: Tally) {
-  tally.numbers_seen += findings.numbers_seen
-  if findings.matches.is_empty() { return }
-
-  shown_name = printf.replace_control_chars(name)
-  var rows = List<u8>()
-  for found in findings.matches {
-    if found.verdict is :certain { tally.certain += 1 } else { tally.for_review += 1 }
-    report.add_rows(edit rows, found, shown_name, ours)
-  }
-
-  print(rows)
-}
+type Summary { tally: Tally = Tally {}, unread_files: Int = 0 }
 
 // Sifts the input as it arrives, in the reader's own buffer.
-fn sift_stream(
-  take input: io.Reader,
-  heading_lines: Size,
-  name: Str,
-  ours: Docket,
-  edit tally: Tally,
-) {
+fn sift_stream(take input: io.Reader, heading_lines: Size, ours: Docket, edit rows: Listing) {
   var sieve = Sieve.new(heading_lines), offset: Size = 0
   loop {
     kept = input.buffered().size
     is_last = input.fill(kept + 1) == kept
     var findings = Findings {}
     sieve.sift(Window.new(input.buffered(), offset, is_last), ours, edit findings)
-    print_findings(findings, name, ours, edit tally)
+    rows.add(findings, 0, ours)
     if is_last { return }
 
     next_offset = window.start_for(sieve.position)
@@ -64,31 +41,45 @@ fn sift_stream(
   }
 }
 
-// A file that can't be read is reported, and doesn't keep the others from being sifted.
-fn sift_file(path: Path?, name: Str, heading_lines: Size, ours: Docket, edit tally: Tally) {
-  seen_earlier = tally.numbers_seen
-  sift_stream(io.reader_or_stdin(path), heading_lines, name, ours, edit tally) catch io.Error(e) {
-    Log.line("sieve: {e}")
-    tally.unread_files += 1
-    return
+fn sift_input(path: Path?, heading_lines: Size, ours: Docket, edit rows: Listing) {
+  opened = if path is some(named) { io.open(named) } else { io.open_stdin() }
+  file = take opened else return sift_stream(io.stdin(), heading_lines, ours, edit rows)
+  input = file.reader()
+  if input.size() is some(size) and size >= shortest_shared_file {
+    spans.sift(file, size, heading_lines, ours, edit rows)
+  } else {
+    sift_stream(input, heading_lines, ours, edit rows)
   }
-
-  // This is what a PDF or a picture looks like, if it's given in place of its text.
-  if tally.numbers_seen == seen_earlier { Log.line("sieve: {name}: it has no case numbers at all") }
 }
 
-fn sift_all(options: Options, ours: Docket) -> Tally {
-  var tally = Tally {}
-  print(report.header)
+// A file that can't be read is reported, and doesn't keep the others from being sifted.
+fn sift_file(path: Path?, name: Str, heading_lines: Size, ours: Docket, edit summary: Summary) {
+  var rows = Listing.new(name)
+  {
+    sift_input(path, heading_lines, ours, edit rows)
+
+    // This is what a PDF or a picture looks like, if it's given in place of its text.
+    if rows.tally.numbers_seen == 0 { Log.line("sieve: {name}: it has no case numbers at all") }
+  } catch io.Error(e) {
+    Log.line("sieve: {e}")
+    summary.unread_files += 1
+  }
+
+  summary.tally.add(rows.tally)
+}
+
+fn sift_all(options: Options, ours: Docket) -> Summary {
+  var summary = Summary {}
+  listing.print(report.header)
   if options.files.is_empty() {
-    sift_file(none, "-", options.heading_lines, ours, edit tally)
+    sift_file(none, "-", options.heading_lines, ours, edit summary)
   }
 
   for file in options.files {
-    sift_file(file.path(), file.text(), options.heading_lines, ours, edit tally)
+    sift_file(file.path(), file.text(), options.heading_lines, ours, edit summary)
   }
 
-  tally
+  summary
 }
 
 fn main() -> u8 {
@@ -98,13 +89,13 @@ fn main() -> u8 {
     return io.report(2, "sieve: {options.docket}: {system.unquoted_line(e.text())}")
   }
 
-  tally = sift_all(options, ours) catch e {
+  Summary { tally, unread_files } = sift_all(options, ours) catch e {
     return io.report(3, "sieve: the list is incomplete: {e.cause}")
   }
 
   Log.line(
     "sieve: {tally.certain} certain, {tally.for_review} for review, {tally.numbers_seen} seen"
   )
-  if tally.unread_files == 0 { return 0 }
-  io.report(1, "sieve: the list is incomplete: {tally.unread_files} of the files couldn't be read")
+  if unread_files == 0 { return 0 }
+  io.report(1, "sieve: the list is incomplete: {unread_files} of the files couldn't be read")
 }

@@ -7,7 +7,8 @@ import ./matches { Match, Sighting }
 pub const header = "verdict\tnumber\tcase\tfile\tpage\treason\tcontext\n"
 
 // Adds a row for each repair that passes. The file's name has to be safe to show.
-pub fn add_rows(edit out: List<u8>, found: Match, file: Str, ours: Docket) {
+// `earlier_pages` came before the one that the match calls page 1.
+pub fn add_rows(edit out: List<u8>, found: Match, file: Str, earlier_pages: Int, ours: Docket) {
   for index, number in found.numbers {
     out.extend(if found.verdict is :certain { "certain\t" } else { "review\t" })
     out.extend(case_number.spell(number))
@@ -16,7 +17,7 @@ pub fn add_rows(edit out: List<u8>, found: Match, file: Str, ours: Docket) {
     out.push('\t')
     out.extend(file)
     out.push('\t')
-    add_pages(edit out, found.sighting)
+    add_pages(edit out, found.sighting, earlier_pages)
     out.push('\t')
     add_reason(edit out, found, index)
     out.push('\t')
@@ -25,11 +26,11 @@ pub fn add_rows(edit out: List<u8>, found: Match, file: Str, ours: Docket) {
   }
 }
 
-fn add_pages(edit out: List<u8>, sighting: Sighting) {
-  out.extend_number(sighting.first_page, 10)
+fn add_pages(edit out: List<u8>, sighting: Sighting, earlier_pages: Int) {
+  out.extend_number(earlier_pages + sighting.first_page, 10)
   if sighting.last_page != sighting.first_page {
     out.extend(" to ")
-    out.extend_number(sighting.last_page, 10)
+    out.extend_number(earlier_pages + sighting.last_page, 10)
   }
 }
 

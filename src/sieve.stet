@@ -12,7 +12,7 @@ import ./window { Window, margin }
 pub type Sieve {
   heading_lines: Size,              // How many lines a heading has, not counting blank ones.
   pub readonly position: Size = 0,  // The first byte in the file that hasn't been sifted.
-  page: Int = 1,
+  pub readonly page: Int = 1,
   body: Track = Track.new(),
   heading: Heading = Heading { lines_left: 0 },
 }
@@ -21,6 +21,28 @@ pub type Sieve {
 type Heading { lines_left: Size, line_has_text: Bool = false, track: Track = Track.new() }
 
 pub fn Sieve.new(heading_lines: Size) -> Sieve { Sieve { heading_lines } }
+
+// Returns a sieve at a place after `position` where one that began at the top of the file would be
+// at rest too, or none if it finds no such place in the window. It calls that place's page 1.
+pub fn Sieve.from_next_rest(
+  heading_lines: Size,
+  position: Size,
+  window: Window,
+  ours: Docket,
+) -> Sieve? {
+  require window.offset <= position
+
+  // Any heading that's really under way ends no later than one that begins here.
+  var scout = Sieve { heading_lines, position, heading: Heading { lines_left: heading_lines } }
+  var ignored = Findings {}
+  while scout.position - window.offset < window.end {
+    end = scout.next_stop(window, scout.position - window.offset)
+    scout.sift_piece(window, end, ours, edit ignored)
+    if scout.is_at_rest(window) { return Sieve { heading_lines, position: scout.position } }
+  }
+
+  none
+}
 
 // Sifts the window from `position` to its end. It skims wherever it can, and takes the bytes around
 // each obstacle piece by piece.

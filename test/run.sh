@@ -34,6 +34,17 @@ if [ -w /dev/full ]; then
   expect_text err 'the list is incomplete'
 fi
 
+# A large file is shared among the cores, and a pipe isn't.
+yes 'Intime-se nos autos 0012345.2026.104-86, e' | head -n 50000 | tr , '\f' > large
+cat large | expect_exit 0 "$PROGRAM" docket
+mv out from_pipe
+expect_exit 0 "$PROGRAM" docket < large
+cmp out from_pipe
+expect_text err '50000 certain'
+
+"$PROGRAM" docket large 2> err | head -n 2 > out
+expect_text err 'the list is incomplete'
+
 expect_exit 2 "$PROGRAM" missing
 expect_text err 'no such file or folder'
 

@@ -1,0 +1,72 @@
+import random
+import system { FakeDisk, FakeStdout }
+import ./damage
+
+with Fs, Disk, FileInfo, FileControl = FakeDisk.new(), Stdout = FakeStdout.new()
+
+fn our_docket() -> Docket { docket.parse(damage.numbers[..3].join("\n").into_bytes()) }
+
+// Returns what one sieve prints and counts, when it has the whole text in one window.
+fn in_one_pass(text: [u8], heading_lines: Size) -> (List<u8>, listing.Tally) {
+  var sieve = Sieve.new(heading_lines), findings = Findings {}, rows = Listing.new("day")
+  sieve.sift(Window.new(text, 0, true), our_docket(), edit findings)
+  Stdout.out = []
+  rows.add(findings, 0, our_docket())
+  (Stdout.out, rows.tally)
+}
+
+fn in_spans(text: [u8], heading_lines: Size, sizes: Sizes) -> (List<u8>, listing.Tally) {
+  var rows = Listing.new("day")
+  Fs.files["day"] = copy text
+  Stdout.out = []
+  sift(io.open("day"), text.size, heading_lines, our_docket(), edit rows, sizes)
+  (Stdout.out, rows.tally)
+}
+
+type HeadingLines = Int where 0 <= it <= 3
+
+test "spans of any size give what one pass does" (seed: u32, lines: HeadingLines) {
+  var rng = random.new(seed)
+  text = damage.notices(edit rng, lines, 300)
+  sizes = Sizes {
+    window: 8 + rng.below(500),
+    shortest_span: 1 + rng.below(300),
+    longest_span: 1 + rng.below(1000),
+    most_matches: rng.below(6),
+  }
+
+  expect in_spans(text, lines, sizes) == in_one_pass(text, lines)
+}
+
+test "a span may begin anywhere in a heading, or in the number around it" {
+  text = "Autos 00123\n\u{C}\nNr 04819\nNr 04819\n45.2026.104-86 e 07.2025.031-32, réu"
+  size = each(1..text.size)
+  found = in_spans(text, 2, Sizes { window: size, shortest_span: size, longest_span: size })
+  expect found == in_one_pass(text, 2) and found.1.certain == 1
+}
+
+const small = Sizes { window: 256, shortest_span: 512, longest_span: 512 }
+
+test "a file with no place to rest is still sifted" {
+  text = "0012345.2026.104-86\n".repeat(100)
+  expect in_spans(text, 1, small) == in_one_pass(text, 1)
+}
+
+test "the cores may take their turns in any order" {
+  var rng = random.new(1)
+  text = damage.notices(edit rng, 1, 300)
+  expected = in_one_pass(text, 1)
+  simulate(only: [], () => { expect in_spans(text, 1, small) == expected })
+}
+
+test "a file that has become shorter fails, and what was listed is still counted" {
+  text = "Autos 0012345.2026.104-86, que\n".repeat(100)
+  var rows = Listing.new("day")
+  Fs.files["day"] = copy text.bytes
+  expect sift(io.open("day"), text.size + 1000, 1, our_docket(), edit rows, small) fails io.Error {
+    reason: :busy,
+    ..,
+  }
+
+  expect rows.tally.certain > 90 and rows.tally.certain == Stdout.out.count(byte => byte == '\n')
+}
