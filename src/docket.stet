@@ -100,7 +100,7 @@ fn Docket.number_end(self, number: CaseNumber) -> Size? {
 
 // Returns false only if no repair of the sketched reading is one of our cases.
 pub inline fn Docket.may_have(self, reading: Sketch) -> Bool {
-  @shapes.may_have(reading) and reading.may_pass()
+  @shapes.may_have(reading) & reading.may_pass()
 }
 
 pub fn Docket.has(self, number: CaseNumber) -> Bool { @number_end(number) is not none }

@@ -2,7 +2,6 @@
 // feed, and every dash that could be a case number's. Each number has just one dash.
 import masks
 import ./classes { form_feed }
-import ./prose { next_16_places }
 
 pub const block_bytes = 64
 const group_blocks = 64
@@ -38,31 +37,31 @@ pub simd fn find(text: [u8], from: Size, to: Size) -> List<Size> {
   var found = List<Size>()
   found.reserve((to - from) / 256)
 
-  // A mask for each block of a group. `breaks` begins with one for the block before the group.
-  var breaks = [u64(0); group_blocks + 1], marks = [u64(0); group_blocks]
+  // A bit for each byte of a group. `breaks` begins with those of the block before the group.
+  var breaks = [u8(0); 8 * (group_blocks + 1)], marks = [u8(0); 8 * group_blocks]
   for start in from..to by group_blocks * block_bytes {
     group = text[start..to]
     blocks = min(group.size / block_bytes, group_blocks)
     for block in 0..blocks {
       var row = [u8(0); block_bytes]
       for k in 0..block_bytes { row[k] = group[block * block_bytes + k] }
-      breaks[block + 1] = masks.bitmask_x64(k => is_break(row[k]))
-      marks[block] = masks.bitmask_x64(k => is_dash_or_form_feed(row[k]))
+      breaks.store_le64(8 * block + 8, masks.bitmask_x64(k => is_break(row[k])))
+      marks.store_le64(8 * block, masks.bitmask_x64(k => is_dash_or_form_feed(row[k])))
     }
 
-    for block in blocks..group_blocks { marks[block] = 0 }
+    for block in blocks..group_blocks { marks.store_le64(8 * block, 0) }
 
     // A dash is a break and a form feed isn't, so this only drops dashes.
-    for block in 0..group_blocks {
-      here = breaks[block + 1]
-      marks[block] &= ~(here & (next_16_places(here) | spill_of_16_places(breaks[block])))
+    for word in 0..4 * group_blocks {
+      crowded = crowded_breaks(breaks.load_le16(2 * word + 6), breaks.load_le16(2 * word + 8))
+      marks.store_le16(2 * word, marks.load_le16(2 * word) & ~crowded)
     }
 
-    breaks[0] = breaks[group_blocks]
-    var busy = masks.bitmask_x64(block => marks[block] != 0)
+    breaks.store_le64(0, breaks.load_le64(8 * group_blocks))
+    var busy = masks.bitmask_x64(block => marks.load_le64(8 * block) != 0)
     while busy != 0 {
       block = masks.first_set_bit(busy)
-      var left = marks[block]
+      var left = marks.load_le64(8 * block)
       loop {
         found.push(start + block * block_bytes + masks.first_set_bit(left))
         left = masks.clear_first_set_bit(left)
@@ -76,10 +75,10 @@ pub simd fn find(text: [u8], from: Size, to: Size) -> List<Size> {
   found
 }
 
-// Returns the bits that `next_16_places` would set in the next block's mask.
-inline fn spill_of_16_places(mask: u64) -> u64 {
-  two = (mask >> 48) | (mask >> 49)
-  four = two | (two >> 2)
-  eight = four | (four >> 4)
-  eight | (eight >> 8)
+// Takes the breaks in two runs of 16 bytes, and returns those of the second that have another in
+// the 16 bytes before them. That's all but the first, and the first too if `earlier` has a bit as
+// high.
+inline fn crowded_breaks(earlier: u16, breaks: u16) -> u16 {
+  first = breaks & (0 -% breaks)
+  if earlier < first { breaks ^ first } else { breaks }
 }

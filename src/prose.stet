@@ -53,7 +53,7 @@ inline fn next_dash(text: [u8], from: Size) -> Size {
 }
 
 // Sets the 16 bits above each bit that's set.
-pub inline fn next_16_places(mask: u64) -> u64 {
+inline fn next_16_places(mask: u64) -> u64 {
   two = (mask <<% 1) | (mask <<% 2)
   four = two | (two <<% 2)
   eight = four | (four <<% 4)

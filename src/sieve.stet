@@ -49,7 +49,7 @@ pub fn Sieve.from_next_rest(
 pub fn Sieve.sift(edit self, window: Window, ours: Docket, edit findings: Findings) {
   require window.offset <= @position
 
-  var skimmer = Skimmer.new(window), obstacle: Size = margin - 1
+  var skimmer = Skimmer.new(window, ours), obstacle: Size = margin - 1
   while @position - window.offset < window.end {
     at = @position - window.offset
     if obstacle < at < skimmer.end and @is_at_rest(window) {

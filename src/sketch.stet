@@ -22,16 +22,19 @@ claim every byte: u8 {
 // - Bits 16 to 23: how many letters have two meanings.
 // - Bits 24 to 31: how many characters can't stand in their place.
 // - Bits 32 to 63: the shape.
-pub type Sketch { fields: u64 = 0 }
+pub type Sketch { fields: u64 }
 
 const one_two_way: u64 = 1 << 16
 const one_misfit: u64 = 1 << 24
 
-// `steps[place][byte]` is what that byte adds in that place of the pattern.
-const steps: [[u64; 256]; width] = all_steps()
+// `steps[place][byte]` is what that byte adds in that place of the pattern. The rows are padded so
+// that their digits don't compete for the same few places in the processor's cache.
+const steps: [Row; width] = all_steps()
 
-fn all_steps() -> [[u64; 256]; width] {
-  var rows = [[u64(0); 256]; width]
+type Row = [u64; 256 + 16]
+
+fn all_steps() -> [Row; width] {
+  var rows: [Row; width] = [[0; 256 + 16]; width]
   for place in 0..width {
     for byte in 0..256 { rows[place][byte] = step(place, u8(byte)) }
   }
@@ -55,17 +58,13 @@ fn digit_step(place: Size, digit: Digit) -> u64 {
   u64(digit * 10.pow(later_digits) % modulus) + (family(digit) << (32 + 2 * later_digits))
 }
 
-pub inline fn Sketch.new() -> Sketch { Sketch {} }
-
-// Takes one more character. Each place gets one, in any order.
-pub inline fn Sketch.advance(edit self, place: Size, byte: u8) { @fields += steps[place][byte] }
-
+// Advances a reading through the table, a character at a time.
 pub inline fn Sketch.of(characters: [u8]) -> Sketch {
   require characters.size == width
 
-  var sketch = Sketch.new()
-  for place in 0..width { sketch.advance(place, characters[place]) }
-  sketch
+  var fields: u64 = 0
+  for place in 0..width { fields += steps[place][characters[place]] }
+  Sketch { fields }
 }
 
 // Whether every character so far may stand in its place.
@@ -73,7 +72,7 @@ pub inline fn Sketch.fits(self) -> Bool { (@fields & (0xFF * one_misfit)) == 0 }
 
 // Whether the check leaves a chance. The remainder is final unless a letter has another meaning.
 pub inline fn Sketch.may_pass(self) -> Bool {
-  (@fields & (0xFF * one_two_way)) != 0 or (@fields & 0xFFFF) % modulus == 1
+  ((@fields & (0xFF * one_two_way)) != 0) | ((@fields & 0xFFFF) % modulus == 1)
 }
 
 // A Bloom filter of shapes, in which a shape has three bits of one word. It wrongly has about one

@@ -12,13 +12,42 @@ import ./window { Window, margin }
 
 pub type Skimmer {
   marks: List<Size>,
-  next: Size = 0,          // The first mark that hasn't been passed.
+
+  // The indexes of the marks that need a closer look, and then the count of marks. All the others
+  // are the dashes of unbroken numbers that aren't ours.
+  doubts: List<Size>,
+
+  next_mark: Size = 0,  // These two are the first that haven't been passed.
+  next_doubt: Size = 0,
   pub readonly end: Size,  // It covers the window from `margin` up to here.
 }
 
-pub fn Skimmer.new(window: Window) -> Skimmer {
+pub fn Skimmer.new(window: Window, ours: Docket) -> Skimmer {
   end = max(min(window.end, window.bytes.size - margin), 0).round_down(block_bytes)
-  Skimmer { marks: if end > margin { marks.find(window.bytes, margin, end) } else { [] }, end }
+  found = if end > margin { marks.find(window.bytes, margin, end) } else { [] }
+  doubts = find_doubts(window.bytes, found, ours)
+  Skimmer { marks: found, doubts, end }
+}
+
+// Reads each mark as the dash of a number without gaps.
+simd fn find_doubts(text: [u8], found: [Size], ours: Docket) -> List<Size> {
+  // No branch or address in this loop waits for the docket, so several numbers are under way at
+  // once.
+  var doubts = List<Size>.filled(found.size + 1, 0), count: Size = 0
+  for index, mark in found {
+    reading = Sketch.of(text[mark - characters_before_dash..][..width])
+    doubts[index] = Int((not reading.fits()) | ours.may_have(reading))
+  }
+
+  for index in 0..found.size {
+    is_doubt = doubts[index]
+    doubts[count] = index
+    count += is_doubt
+  }
+
+  doubts[count] = found.size
+  doubts.truncate(count + 1)
+  doubts
 }
 
 // What a skim passed over, and where it stopped.
@@ -39,28 +68,36 @@ pub simd fn Skimmer.skim(
 ) -> Stretch {
   require margin <= from < @end, @end + margin <= text.size
 
-  var next = @next, pages = 0, numbers = 0, passed = from
-  while next < @marks.size and @marks[next] < from { next += 1 }
-  while next < @marks.size {
-    mark = @marks[next]
+  while @next_mark < @marks.size and @marks[@next_mark] < from { @next_mark += 1 }
+  while @doubts[@next_doubt] < @next_mark { @next_doubt += 1 }
+
+  first = @next_mark
+  var doubt = @next_doubt, pages = 0, false_alarms = 0
+  while @marks.get(@doubts[doubt]) is some(mark) {
     if text[mark] == form_feed {
-      if not is_clean_break(text, mark, @marks.get(next + 1) else @end, heading_lines) { break }
+      next_mark = @marks.get(@doubts[doubt] + 1) else @end
+      if not is_clean_break(text, mark, next_mark, heading_lines) { break }
       pages += 1
     } else {
       match read_around(text, mark, ours) {
-        :no_number => {}
-        :not_ours => numbers += 1
+        :no_number => false_alarms += 1
+        :not_ours => {}
         :unsure => break
       }
     }
 
-    passed = mark + 1
-    next += 1
+    doubt += 1
   }
 
-  @next = next
-  obstacle = @marks.get(next) else @end
-  Stretch { pages, numbers, obstacle, restart: passed + prose.run_start(text[passed..obstacle]) }
+  (@next_mark, @next_doubt) = (@doubts[doubt], doubt)
+  passed = if @next_mark > first { @marks[@next_mark - 1] + 1 } else { from }
+  obstacle = @marks.get(@next_mark) else @end
+  Stretch {
+    pages,
+    numbers: @next_mark - first - pages - false_alarms,
+    obstacle,
+    restart: passed + prose.run_start(text[passed..obstacle]),
+  }
 }
 
 type Outcome = no_number | not_ours | unsure
@@ -68,7 +105,7 @@ type Outcome = no_number | not_ours | unsure
 // How far from a dash its number's characters are looked for.
 const reach = 32
 
-// Advances the one reading that has its dash here, outward from the dash and over any gaps.
+// Reads the one number that could have its dash here, over any gaps.
 inline fn read_around(text: [u8], dash: Size, ours: Docket) -> Outcome {
   require reach <= dash, dash + reach < text.size
 
@@ -77,23 +114,22 @@ inline fn read_around(text: [u8], dash: Size, ours: Docket) -> Outcome {
   var after = u64(masks.bitmask_x32(k => not is_plain_gap(near[reach + 1 + k])))
   if before.count_ones() < characters_before_dash or after.count_ones() < 2 { return :unsure }
 
-  var reading = Sketch.new()
-  for k in 0..characters_before_dash {
-    reading.advance(
-      characters_before_dash - 1 - k,
-      near[reach - 1 - (before.trailing_zeros() & 31)],
-    )
+  var characters = [u8('-'); width]
+  for place in reverse 0..characters_before_dash {
+    characters[place] = near[(reach - 1) ^ (before.trailing_zeros() % reach)]
     before = masks.clear_first_set_bit(before)
   }
 
-  if not reading.fits() { return :no_number }
   for place in characters_before_dash + 1..width {
-    reading.advance(place, near[reach + 1 + (after.trailing_zeros() & 31)])
+    characters[place] = near[reach + 1 + after.trailing_zeros() % reach]
     after = masks.clear_first_set_bit(after)
   }
 
-  // What didn't fit may be a form feed, with the check digits on the next page.
-  if not reading.fits() or ours.may_have(reading) { :unsure } else { :not_ours }
+  // The check digits may be on the next page.
+  if characters[width - 2] == form_feed or characters[width - 1] == form_feed { return :unsure }
+
+  reading = Sketch.of(characters)
+  if not reading.fits() { :no_number } else if ours.may_have(reading) { :unsure } else { :not_ours }
 }
 
 // Whether a byte is a gap, and not a form feed.

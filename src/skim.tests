@@ -5,8 +5,9 @@ const theirs = "7000618.2024.210-69"
 // and the text from where it would restart up to the obstacle.
 fn skim(middle: Str, heading_lines: Size = 1) -> (Int, Int, Text) {
   text = "{"x".repeat(margin)}{middle}{"x".repeat(3 * margin)}"
-  var skimmer = Skimmer.new(Window.new(text, 0, false))
-  stretch = skimmer.skim(text, margin, heading_lines, docket.parse(copy ours.bytes))
+  cases = docket.parse(copy ours.bytes)
+  var skimmer = Skimmer.new(Window.new(text, 0, false), cases)
+  stretch = skimmer.skim(text, margin, heading_lines, cases)
   (stretch.pages, stretch.numbers, text[stretch.restart..stretch.obstacle])
 }
 
