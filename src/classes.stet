@@ -36,12 +36,3 @@ pub table classify(byte: u8) -> Class {
   ' ' or '\t'..='\r' or 0xC2 or 0xA0 => :gap
   else                               => :other
 }
-
-// Returns the digits that a byte may stand for.
-pub fn meanings(byte: u8) -> List<Digit> {
-  match classify(byte) {
-    :digit(digit) | :look_alike(digit) => [digit]
-    :two_way(first, second) => [first, second]
-    :dot | :comma | :dash | :gap | :other => []
-  }
-}

@@ -5,34 +5,31 @@ import ./classes
 // Takes the 16 characters that stand where the pattern has digits, and returns every way of reading
 // them that passes the check. Text without look-alike letters has at most one.
 pub fn repairs(characters: [u8; 16]) -> List<CaseNumber> {
-  claim every number in result { could_be(characters, number) }
-  claim every number: CaseNumber {
+  tested claim every number in result { could_be(characters, number) }
+  tested claim every number: CaseNumber {
     if could_be(characters, number) { result.has(number) }
   }
 
-  var values: List<Int> = [0]
-  for at, character in characters {
-    invariant every value: Int { values.has(value) == could_be(characters[..at], value) }
-
-    values = with_next_digit(values, character)
-  }
-
-  values.filter_map(value => CaseNumber.of(value))
+  var found = List<CaseNumber>()
+  add_repairs(edit found, characters, 0, 0)
+  found
 }
 
-fn with_next_digit(values: [Int], character: u8) -> List<Int> {
-  proved require every value in values { value >= 0 }
-  claim every value: Int {
-    result.has(value) == (value >= 0 and values.has(value / 10) and may_mean(character, value % 10))
+// Adds the repairs in which the characters before `from` stand for `start`.
+fn add_repairs(edit found: List<CaseNumber>, characters: [u8; 16], from: Size, start: Int) {
+  var value = start
+  for at in from..16 {
+    match classes.classify(characters[at]) {
+      :digit(digit) | :look_alike(digit) => value = value * 10 + digit
+      :two_way(first, second) => {
+        add_repairs(edit found, characters, at + 1, value * 10 + first)
+        value = value * 10 + second
+      }
+      :dot | :comma | :dash | :gap | :other => return
+    }
   }
 
-  digits = classes.meanings(character)
-  var longer = List<Int>()
-  for value in values {
-    for digit in digits { longer.push(value * 10 + digit) }
-  }
-
-  longer
+  if CaseNumber.of(value) is some(number) { found.push(number) }
 }
 
 // Whether each character may stand for the digit that the value has in its place.

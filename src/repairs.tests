@@ -1,3 +1,5 @@
+import random
+
 fn repairs_of(text: Str) -> List<CaseNumber> {
   var characters = [u8(0); 16]
   characters.copy_from(text)
@@ -26,4 +28,27 @@ test "every repair that passes is returned" {
 
 test "a character that resembles no digit has no repair" {
   expect repairs_of("x012345202610486") == []
+}
+
+// Does the same job with a list of the values of each length.
+fn plain_repairs(characters: [u8; 16]) -> List<CaseNumber> {
+  var values: List<Int> = [0]
+  for character in characters {
+    digits: List<Int> = match classes.classify(character) {
+      :digit(digit) | :look_alike(digit) => [digit]
+      :two_way(first, second) => [first, second]
+      else => []
+    }
+
+    values = values.flat_map(value => digits.map(digit => value * 10 + digit))
+  }
+
+  values.filter_map(value => CaseNumber.of(value))
+}
+
+test "it agrees with a plain version, and in the same order" (seed: u32) {
+  var rng = random.new(seed), characters = [u8(0); 16]
+  choices = "0123456789OlAbZzSsGTBg"
+  for edit character in characters { character = choices[rng.below(choices.size)] }
+  expect repairs(characters) == plain_repairs(characters)
 }
