@@ -3,11 +3,10 @@ import cli
 import io
 import system
 import ./docket { Docket }
-import ./listing { Listing, Tally }
-import ./report
+import ./listing { Listing }
+import ./report { Draft, Tally }
 import ./sieve { Sieve }
 import ./spans
-import ./track { Findings }
 import ./window { Window }
 
 // Finds the docket's case numbers in the text of scanned notices.
@@ -30,9 +29,8 @@ fn sift_stream(take input: io.Reader, heading_lines: Size, ours: Docket, edit ro
   loop {
     kept = input.buffered().size
     is_last = input.fill(kept + 1) == kept
-    var findings = Findings {}
-    sieve.sift(Window.new(input.buffered(), offset, is_last), ours, edit findings)
-    rows.add(findings, 0, ours)
+    findings = sieve.sift(Window.new(input.buffered(), offset, is_last), ours)
+    rows.add(Draft.of(findings, ours), 0)
     if is_last { return }
 
     next_offset = window.start_for(sieve.position)

@@ -46,9 +46,10 @@ pub fn Sieve.from_next_rest(
 
 // Sifts the window from `position` to its end. It skims wherever it can, and takes the bytes around
 // each obstacle piece by piece.
-pub fn Sieve.sift(edit self, window: Window, ours: Docket, edit findings: Findings) {
+pub fn Sieve.sift(edit self, window: Window, ours: Docket) -> Findings {
   require window.offset <= @position
 
+  var findings = Findings {}
   var skimmer = Skimmer.new(window, ours), obstacle: Size = margin - 1
   while @position - window.offset < window.end {
     at = @position - window.offset
@@ -63,6 +64,8 @@ pub fn Sieve.sift(edit self, window: Window, ours: Docket, edit findings: Findin
       @sift_piece(window, end, ours, edit findings)
     }
   }
+
+  findings
 }
 
 // Whether the last byte was in a page's body and can't be in any number, so that no reading is

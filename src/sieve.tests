@@ -13,7 +13,9 @@ fn findings_in(text: [u8], chunk_size: Int, heading_lines: Size) -> Findings {
     start = window.start_for(sieve.position)
     is_last = size == text.size
     size = min(size + chunk_size, text.size)
-    sieve.sift(Window.new(text[start..size], start, is_last), ours, edit findings)
+    more = sieve.sift(Window.new(text[start..size], start, is_last), ours)
+    findings.matches += more.matches
+    findings.numbers_seen += more.numbers_seen
   }
 
   findings

@@ -1,14 +1,14 @@
 // Sifts a large file on every core, with the same result as one pass from its start.
 //
 // Each core takes a span of the file, and begins at the first place in it where a sieve is sure to
-// be at rest. A relay takes their findings in order, and itself sifts whatever lies between them.
+// be at rest. A relay takes their rows in order, and itself sifts whatever lies between them.
 // That's usually about a line.
 import cores
 import io
 import ./docket { Docket }
 import ./listing { Listing }
+import ./report { Draft }
 import ./sieve { Sieve }
-import ./track { Findings }
 import ./window { Window, margin }
 
 type ByteCount = Size where it > 0
@@ -19,8 +19,9 @@ pub data Sizes {
   shortest_span: ByteCount = 256 * 1024,
   longest_span: ByteCount = 4 * 1024 * 1024,
 
-  // A core that has this many leaves the rest of its span to the relay, which prints as it goes.
-  most_matches: Size = 1000,
+  // A core that has this many bytes of rows leaves the rest of its span to the relay, which prints
+  // as it goes.
+  longest_draft: Size = 128 * 1024,
 }
 
 data Job { file: read io.File, size: Size, heading_lines: Size, ours: read Docket, sizes: Sizes }
@@ -66,20 +67,20 @@ fn Job.next_span(self, edit from: Size, core_count: Int) -> Span? {
 }
 
 // What one core did with a span. Its pages count from 1 at `start`.
-data Leg { start: Size, findings: Findings, sieve: Sieve }
+data Leg { start: Size, draft: Draft, sieve: Sieve }
 
 fn Job.sift_span(self, span: Span) -> Leg? {
-  var buffer = Buffer {}, findings = Findings {}
+  var buffer = Buffer {}, draft = Draft.new()
   buffer.load(span, self)
   var sieve = try Sieve.from_next_rest(@heading_lines, span.from, buffer.window(), @ours)
   start = sieve.position
   loop {
-    sieve.sift(buffer.window(), @ours, edit findings)
-    if sieve.position == span.to or findings.matches.size >= @sizes.most_matches { break }
+    draft.add(sieve.sift(buffer.window(), @ours), @ours)
+    if sieve.position == span.to or draft.size() >= @sizes.longest_draft { break }
     buffer.load(Span { from: sieve.position, to: span.to }, self)
   }
 
-  Leg { start, findings, sieve }
+  Leg { start, draft, sieve }
 }
 
 // Holds one window at a time.
@@ -113,7 +114,7 @@ fn Relay.take_over(edit self, take leg: Leg, job: Job) {
   if @failure is not none { return }
 
   @earlier_pages += @sieve.page - 1
-  @listing.add(leg.findings, @earlier_pages, job.ours)
+  @listing.add(leg.draft, @earlier_pages)
   @sieve = leg.sieve
 }
 
@@ -125,8 +126,7 @@ fn Relay.catch_up(edit self, to: Size, job: Job) {
       return
     }
 
-    var findings = Findings {}
-    @sieve.sift(buffer.window(), job.ours, edit findings)
-    @listing.add(findings, @earlier_pages, job.ours)
+    findings = @sieve.sift(buffer.window(), job.ours)
+    @listing.add(Draft.of(findings, job.ours), @earlier_pages)
   }
 }

@@ -7,15 +7,15 @@ with Fs, Disk, FileInfo, FileControl = FakeDisk.new(), Stdout = FakeStdout.new()
 fn our_docket() -> Docket { docket.parse(damage.numbers[..3].join("\n").into_bytes()) }
 
 // Returns what one sieve prints and counts, when it has the whole text in one window.
-fn in_one_pass(text: [u8], heading_lines: Size) -> (List<u8>, listing.Tally) {
-  var sieve = Sieve.new(heading_lines), findings = Findings {}, rows = Listing.new("day")
-  sieve.sift(Window.new(text, 0, true), our_docket(), edit findings)
+fn in_one_pass(text: [u8], heading_lines: Size) -> (List<u8>, report.Tally) {
+  var sieve = Sieve.new(heading_lines), rows = Listing.new("day")
+  findings = sieve.sift(Window.new(text, 0, true), our_docket())
   Stdout.out = []
-  rows.add(findings, 0, our_docket())
+  rows.add(Draft.of(findings, our_docket()), 0)
   (Stdout.out, rows.tally)
 }
 
-fn in_spans(text: [u8], heading_lines: Size, sizes: Sizes) -> (List<u8>, listing.Tally) {
+fn in_spans(text: [u8], heading_lines: Size, sizes: Sizes) -> (List<u8>, report.Tally) {
   var rows = Listing.new("day")
   Fs.files["day"] = copy text
   Stdout.out = []
@@ -32,7 +32,7 @@ test "spans of any size give what one pass does" (seed: u32, lines: HeadingLines
     window: 8 + rng.below(500),
     shortest_span: 1 + rng.below(300),
     longest_span: 1 + rng.below(1000),
-    most_matches: rng.below(6),
+    longest_draft: rng.below(1000),
   }
 
   expect in_spans(text, lines, sizes) == in_one_pass(text, lines)
