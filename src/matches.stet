@@ -1,5 +1,6 @@
 // Decides whether a reading concerns the firm, and how sure that is.
 import ./case_number { CaseNumber }
+import ./context { Context }
 import ./docket { Docket }
 import ./readings { Reading }
 import ./repairs { could_be, repairs }
@@ -20,8 +21,8 @@ pub data Sighting {
   reading: Reading,
   first_page: Int,
   last_page: Int,
-  before: List<u8>,
-  after: List<u8>,
+  before: Context,
+  after: Context,
 }
 
 pub type Verdict =
@@ -64,7 +65,7 @@ pub fn Match.new(take sighting: Sighting) -> Match {
 fn verdict_for(sighting: Sighting) -> Verdict {
   if not sighting.reading.characters.all(character => character is '0'..='9' | '.' | '-') {
     :repaired
-  } else if is_digit(sighting.before.last()) or is_digit(sighting.after.first()) {
+  } else if is_digit(sighting.before.text().last()) or is_digit(sighting.after.text().first()) {
     :touches_digit
   } else {
     :certain

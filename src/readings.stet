@@ -3,6 +3,7 @@
 // A reading may begin at any character, and then takes every character that isn't a gap. So no two
 // have the same length, and one lane for each length holds them all. None is ever dropped for lack
 // of room, and they all advance in the same few instructions.
+import masks
 import ./case_number { modulus, pattern, width }
 import ./classes { Digit }
 
@@ -125,9 +126,12 @@ inline fn with_digit(remainders: Lanes, digit: Digit) -> Lanes {
 
 // Returns the offset at which each unfinished reading began.
 pub fn Readings.starts(self) -> List<Int> {
-  var starts = List<Int>()
-  for length in 1..width {
-    if ((@alive >> (length - 1)) & 1) == 1 { starts.push(@offsets[(@count - length) % ring_size]) }
+  var starts = List<Int>(), left = u64(@alive & ~whole)
+  starts.reserve(left.count_ones())
+  while left != 0 {
+    length = masks.first_set_bit(left) + 1
+    starts.push(@offsets[(@count - length) % ring_size])
+    left = masks.clear_first_set_bit(left)
   }
 
   starts

@@ -95,7 +95,7 @@ fn add_reason(edit out: List<u8>, found: Match, index: Int) {
 // ellipsis also keeps a spreadsheet from taking a notice's text for a formula.
 fn add_context(edit out: List<u8>, sighting: Sighting) {
   out.extend("…")
-  cells.add_part(edit out, from_first_whole_char(sighting.before))
+  cells.add_part(edit out, from_first_whole_char(sighting.before.text()))
   out.push('[')
   offsets = sighting.reading.offsets
   for place, character in sighting.reading.characters {
@@ -104,7 +104,7 @@ fn add_context(edit out: List<u8>, sighting: Sighting) {
   }
 
   out.push(']')
-  cells.add_part(edit out, sighting.after.trim_partial_char())
+  cells.add_part(edit out, sighting.after.text().trim_partial_char())
   out.extend("…")
 }
 

@@ -69,8 +69,8 @@ test "each form feed begins a page" {
 test "a match keeps its context across a gap of any length" {
   text = "{"x".repeat(100)}Autos 00123{" \n".repeat(5000)}45.2026.104-86, réu"
   [found] = sift_in_chunks(text, each(1, 100, 100_000)) else panic("expected one match")
-  expect found.sighting.before == "{"x".repeat(42)}Autos ".bytes
-  expect found.sighting.after == ", réu".bytes
+  expect found.sighting.before.text() == "{"x".repeat(42)}Autos ".bytes
+  expect found.sighting.after.text() == ", réu".bytes
 }
 
 test "a number continues after a page heading" {
@@ -108,8 +108,8 @@ fn as_model(found: Match) -> model.Expected {
     numbers: found.numbers.map(number => Int(number)).sorted(),
     is_certain: found.verdict is :certain,
     pages: (sighting.first_page, sighting.last_page),
-    before: sighting.before,
-    after: sighting.after,
+    before: copy sighting.before.text(),
+    after: copy sighting.after.text(),
   }
 }
 

@@ -1,13 +1,11 @@
 // Follows the readings through a text that arrives in pieces, and collects the matches.
+import ./context { Context }
 import ./docket { Docket }
 import ./matches { Match, Sighting }
 import ./prose
 import ./readings { Readings }
 
-// How much text is kept on each side of a match.
-pub const context_bytes = 48
-
-// The bytes `window[from..to]`, which are all on one page. The window has `context_bytes` more on
+// The bytes `window[from..to]`, which are all on one page. The window has a context's worth more on
 // each side, unless the file ends first.
 pub data Piece {
   window: [u8],
@@ -23,28 +21,30 @@ pub data Findings {
 }
 
 // What a match needs to know about the place where its reading began.
-data Origin { page: Int, before: List<u8> }
+data Origin { offset: Int, page: Int, before: Context }
 
 pub type Track {
   readings: Readings,
 
-  // The origins of the readings that earlier pieces left unfinished, by their offsets. With these,
-  // no text has to be kept while a reading waits, however long the gap.
-  origins: Map<Int, Origin>,
+  // The origins of the readings that earlier pieces left unfinished. With these, no text has to be
+  // kept while a reading waits, however long the gap.
+  origins: List<Origin>,
 }
 
-pub fn Track.new() -> Track { Track { readings: Readings.new(), origins: Map() } }
+pub fn Track.new() -> Track { Track { readings: Readings.new(), origins: [] } }
 
 pub fn Track.sift(edit self, piece: Piece, ours: Docket, edit findings: Findings) {
   text = piece.window[..piece.to]
   var at = piece.from
   while at < text.size {
-    if @readings.is_empty() { at += prose.length(text[at..]) }
     at = @readings.advance(text, at, piece.window_offset)
     if @readings.has_completed() { @finish_reading(piece, at, ours, edit findings) }
+    if @readings.is_empty() and at < text.size { at += prose.length(text[at..]) }
   }
 
-  @origins = Map.of(@readings.starts(), start => (start, @origin(start, piece)))
+  if not @readings.is_empty() {
+    @origins = @readings.starts().map(start => @origin(start, piece))
+  }
 }
 
 fn Track.finish_reading(self, piece: Piece, end: Size, ours: Docket, edit findings: Findings) {
@@ -52,8 +52,8 @@ fn Track.finish_reading(self, piece: Piece, end: Size, ours: Docket, edit findin
   reading = @readings.completed()
   if not matches.is_ours(reading, ours) { return }
 
-  Origin { page, before } = @origin(reading.offsets[0], piece)
-  after = copy piece.window[end..].first_items(context_bytes)
+  Origin { page, before, .. } = @origin(reading.offsets[0], piece)
+  after = context.after(piece.window, end)
   sighting = Sighting { reading, first_page: page, last_page: piece.page, before, after }
   findings.matches.push(Match.new(sighting))
 }
@@ -61,8 +61,9 @@ fn Track.finish_reading(self, piece: Piece, end: Size, ours: Docket, edit findin
 fn Track.origin(self, start: Int, piece: Piece) -> Origin {
   at = start - piece.window_offset
   if at < piece.from {
-    return @origins.get(start) else panic("an unfinished reading's origin is always kept")
+    return @origins.first_where(origin => origin.offset == start)
+      else panic("an unfinished reading's origin is always kept")
   }
 
-  Origin { page: piece.page, before: copy piece.window[..at].last_items(context_bytes) }
+  Origin { offset: start, page: piece.page, before: context.before(piece.window, at) }
 }
