@@ -6,13 +6,14 @@ import ./sketch { Shapes, Sketch }
 pub type Docket {
   contents: List<u8>,
 
-  // A hash table with linear probing, which is never full. A slot says where in `contents` a case's
-  // number ends, or has 0 if it's free.
-  slots: List<Size>,
-
+  slots: List<Slot>,  // A hash table with linear probing, which is never full.
   shapes: Shapes,
   joined_labels: Map<CaseNumber, List<u8>> = Map(),  // For the cases that are listed twice or more.
 }
+
+// Where in the contents a case's number ends, times 256, plus a byte of its hash, which saves most
+// looks at other cases' text. A free slot has 0.
+type Slot = u64
 
 pub type Invalid = bad_line(line_number: Int, case_number.Problem) | no_cases
 
@@ -32,7 +33,7 @@ const blanks = ascii_set(" \t")
 pub fn parse(take contents: List<u8>) -> Docket {
   most_cases = min(count_line_feeds(contents), contents.size / width) + 1
   var at: Size = if contents.starts_with(byte_order_mark) { byte_order_mark.size } else { 0 }
-  slots = List<Size>.filled(most_cases * 4 / 3 + 1, 0)
+  slots = List<Slot>.filled(most_cases * 4 / 3 + 1, 0)
   var docket = Docket { contents, slots, shapes: Shapes.with_room_for(most_cases) }
   var line_number = 0, has_cases = false
   while at < docket.contents.size {
@@ -65,11 +66,11 @@ fn Docket.add(edit self, number: CaseNumber, number_end: Size) {
   @shapes.add(Sketch.of(written))
   slot = @slot_for(number, written)
   if @slots[slot] == 0 {
-    @slots[slot] = number_end
+    @slots[slot] = (u64(number_end) << 8) | (hash(number) & 0xFF)
     return
   }
 
-  first = copy @label_from(@slots[slot])
+  first = copy @label_from(Size(@slots[slot] >> 8))
   another = copy @label_from(number_end)
   edit joined = @joined_labels.get_or_insert(number, first)
   if not joined.is_empty() and not another.is_empty() { joined.extend("; ") }
@@ -78,13 +79,16 @@ fn Docket.add(edit self, number: CaseNumber, number_end: Size) {
 
 // Returns the slot that has the case, or else the free one where it belongs.
 inline fn Docket.slot_for(self, number: CaseNumber, written: [u8]) -> Size {
-  var slot = Size((u64(number) *% 0x9E37_79B9_7F4A_7C15).mul_high(u64(@slots.size)))
+  var slot = Size(hash(number).mul_high(u64(@slots.size)))
   loop {
-    end = @slots[slot]
-    if end == 0 or @contents[end - width..end] == written { return slot }
+    end = Size(@slots[slot] >> 8)
+    has_same_byte = ((@slots[slot] ^ hash(number)) & 0xFF) == 0
+    if end == 0 or (has_same_byte and @contents[end - width..end] == written) { return slot }
     slot = if slot + 1 == @slots.size { 0 } else { slot + 1 }
   }
 }
+
+inline fn hash(number: CaseNumber) -> u64 { u64(number) *% 0x9E37_79B9_7F4A_7C15 }
 
 fn Docket.line_from(self, at: Size) -> [u8] {
   rest = @contents[at..]
@@ -94,7 +98,7 @@ fn Docket.line_from(self, at: Size) -> [u8] {
 fn Docket.label_from(self, number_end: Size) -> [u8] { @line_from(number_end).trim() }
 
 fn Docket.number_end(self, number: CaseNumber) -> Size? {
-  end = @slots[@slot_for(number, case_number.spell(number))]
+  end = Size(@slots[@slot_for(number, case_number.spell(number))] >> 8)
   if end == 0 { none } else { end }
 }
 

@@ -2,12 +2,14 @@
 //
 // Headings go to one Track and the rest to another. So a number in the body waits while a heading
 // passes, and one that's wholly inside a heading is still found.
-import ./classes { form_feed, line_ends }
+import ./classes { form_feed }
 import ./docket { Docket }
 import ./prose
 import ./skim { Skimmer }
 import ./track { Findings, Piece, Track }
 import ./window { Window, margin }
+
+const line_ends = ascii_set("\n\r\u{C}")
 
 pub type Sieve {
   heading_lines: Size,              // How many lines a heading has, not counting blank ones.

@@ -3,7 +3,7 @@
 // reports a match, and only has to be right about what it passes over.
 import masks
 import ./case_number { width }
-import ./classes { form_feed, line_ends }
+import ./classes { form_feed }
 import ./docket { Docket }
 import ./marks { block_bytes }
 import ./prose { characters_before_dash }
@@ -145,7 +145,7 @@ inline fn is_clean_break(text: [u8], feed: Size, next_mark: Size, heading_lines:
   var body = feed + 1
   for _ in 0..heading_lines {
     while body < next_mark and is_plain_gap(text[body]) { body += 1 }
-    body += text[body..next_mark].find_in_or_end(line_ends) + 1
+    body = line_end(text, body, next_mark) + 1
     if body > next_mark { return false }
   }
 
@@ -153,4 +153,16 @@ inline fn is_clean_break(text: [u8], feed: Size, next_mark: Size, heading_lines:
   run_before = masks.bitmask_x32(k => prose.is_other(text[feed - reach + k])).leading_zeros()
   run_after = masks.bitmask_x32(k => prose.is_other(text[body + k])).trailing_zeros()
   run_before + run_after < width
+}
+
+// Returns where the next line ends, or else any place from `limit` on.
+inline fn line_end(text: [u8], from: Size, limit: Size) -> Size {
+  require limit + reach <= text.size
+
+  for at in from..limit by reach {
+    ends = masks.bitmask_x32(k => (text[at + k] == '\n') | (text[at + k] == '\r'))
+    if ends != 0 { return at + ends.trailing_zeros() }
+  }
+
+  limit
 }
