@@ -1,6 +1,6 @@
 // The firm's own cases. A docket has a line for each: its number, and then any label.
 import ./case_number { CaseNumber, width }
-import ./sketch { Shapes, Sketch }
+import ./sketch { Shape, Shapes, Sketch }
 
 // Numbers and labels stay where they are in the docket's text, so a case costs only its slot.
 pub type Docket {
@@ -63,7 +63,7 @@ fn leading_number(entry: [u8]) -> CaseNumber {
 
 fn Docket.add(edit self, number: CaseNumber, number_end: Size) {
   written = @contents[number_end - width..number_end]
-  @shapes.add(Sketch.of(written))
+  @shapes.add(Sketch.of(written).shape())
   slot = @slot_for(number, written)
   if @slots[slot] == 0 {
     @slots[slot] = (u64(number_end) << 8) | (hash(number) & 0xFF)
@@ -104,8 +104,10 @@ fn Docket.number_end(self, number: CaseNumber) -> Size? {
 
 // Returns false only if no repair of the sketched reading is one of our cases.
 pub inline fn Docket.may_have(self, reading: Sketch) -> Bool {
-  @shapes.may_have(reading) & reading.may_pass()
+  @may_have_shape(reading.shape()) and reading.may_pass()
 }
+
+pub inline fn Docket.may_have_shape(self, shape: Shape) -> Bool { @shapes.may_have(shape) }
 
 pub fn Docket.has(self, number: CaseNumber) -> Bool { @number_end(number) is not none }
 

@@ -6,7 +6,7 @@
 import ./case_number { modulus, pattern, width }
 import ./classes { Digit }
 
-table family(digit: Digit) -> u64 {
+pub table family(digit: Digit) -> u64 {
   0 or 6           => 0
   1 or 2 or 7      => 1
   3 or 5 or 8 or 9 => 2
@@ -75,6 +75,10 @@ pub inline fn Sketch.may_pass(self) -> Bool {
   ((@fields & (0xFF * one_two_way)) != 0) | ((@fields & 0xFFFF) % modulus == 1)
 }
 
+pub type Shape = u32
+
+pub inline fn Sketch.shape(self) -> Shape { u32(@fields >> 32) }
+
 // A Bloom filter of shapes, in which a shape has three bits of one word. It wrongly has about one
 // in 200 of those that weren't added.
 pub type Shapes { words: List<u64> } where words.size > 0
@@ -83,18 +87,18 @@ pub fn Shapes.with_room_for(count: Size) -> Shapes {
   Shapes { words: List.filled(count / 3 + 1, 0) }
 }
 
-pub inline fn Shapes.add(edit self, sketch: Sketch) {
-  (word, bits) = @place_of(sketch)
+pub inline fn Shapes.add(edit self, shape: Shape) {
+  (word, bits) = @place_of(shape)
   @words[word] |= bits
 }
 
-pub inline fn Shapes.may_have(self, sketch: Sketch) -> Bool {
-  (word, bits) = @place_of(sketch)
+pub inline fn Shapes.may_have(self, shape: Shape) -> Bool {
+  (word, bits) = @place_of(shape)
   (@words[word] & bits) == bits
 }
 
-inline fn Shapes.place_of(self, sketch: Sketch) -> (Size, u64) {
-  hash = (sketch.fields >> 32) *% 0x9E37_79B9_7F4A_7C15
+inline fn Shapes.place_of(self, shape: Shape) -> (Size, u64) {
+  hash = u64(shape) *% 0x9E37_79B9_7F4A_7C15
   word = Size(hash.mul_high(u64(@words.size)))
   (word, one_bit(hash >> 26) | one_bit(hash >> 32) | one_bit(hash >> 38))
 }

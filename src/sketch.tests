@@ -21,7 +21,7 @@ test "a wrong remainder rules a number out, unless a letter has another meaning"
 test "no way of misreading one of our numbers rules it out" (seed: u32) {
   var rng = random.new(seed), shapes = Shapes.with_room_for(100)
   var scanned = any_number(edit rng)
-  shapes.add(Sketch.of(scanned))
+  shapes.add(Sketch.of(scanned).shape())
   odds = rng.below(9)
   for edit byte in scanned {
     if byte.is_digit() and rng.below(8) < odds {
@@ -31,14 +31,14 @@ test "no way of misreading one of our numbers rules it out" (seed: u32) {
   }
 
   sketch = Sketch.of(scanned)
-  expect sketch.fits() and sketch.may_pass() and shapes.may_have(sketch)
+  expect sketch.fits() and sketch.may_pass() and shapes.may_have(sketch.shape())
 }
 
 test "nearly all other numbers are ruled out" {
   var rng = random.new(1), shapes = Shapes.with_room_for(3000), let_through = 0
-  for _ in 0..3000 { shapes.add(Sketch.of(any_number(edit rng))) }
+  for _ in 0..3000 { shapes.add(Sketch.of(any_number(edit rng)).shape()) }
   for _ in 0..3000 {
-    let_through += Int(shapes.may_have(Sketch.of(any_number(edit rng))))
+    let_through += Int(shapes.may_have(Sketch.of(any_number(edit rng)).shape()))
   }
 
   expect let_through < 30

@@ -5,6 +5,7 @@ import masks
 import ./case_number { width }
 import ./classes { form_feed }
 import ./docket { Docket }
+import ./lanes
 import ./marks { block_bytes }
 import ./prose { characters_before_dash }
 import ./sketch { Sketch }
@@ -14,7 +15,7 @@ pub type Skimmer {
   marks: List<Size>,
 
   // The indexes of the marks that need a closer look, and then the count of marks. All the others
-  // are the dashes of unbroken numbers that aren't ours.
+  // are the dashes of numbers that aren't ours.
   doubts: List<Size>,
 
   next_mark: Size = 0,  // These two are the first that haven't been passed.
@@ -29,24 +30,18 @@ pub fn Skimmer.new(window: Window, ours: Docket) -> Skimmer {
   Skimmer { marks: found, doubts, end }
 }
 
-// Reads each mark as the dash of a number without gaps.
-simd fn find_doubts(text: [u8], found: [Size], ours: Docket) -> List<Size> {
-  // No branch or address in this loop waits for the docket, so several numbers are under way at
-  // once.
-  var doubts = List<Size>.filled(found.size + 1, 0), count: Size = 0
-  for index, mark in found {
-    reading = Sketch.of(text[mark - characters_before_dash..][..width])
-    doubts[index] = Int((not reading.fits()) | ours.may_have(reading))
+fn find_doubts(text: [u8], found: [Size], ours: Docket) -> List<Size> {
+  var doubts = List<Size>()
+  doubts.reserve(found.size / 2 + 1)
+  for first in 0..found.size by lanes.count {
+    var left = lanes.doubts(text, found[first..].first_items(lanes.count), ours)
+    while left != 0 {
+      doubts.push(first + masks.first_set_bit(left))
+      left = masks.clear_first_set_bit(left)
+    }
   }
 
-  for index in 0..found.size {
-    is_doubt = doubts[index]
-    doubts[count] = index
-    count += is_doubt
-  }
-
-  doubts[count] = found.size
-  doubts.truncate(count + 1)
+  doubts.push(found.size)
   doubts
 }
 

@@ -15,7 +15,8 @@ type ByteCount = Size where it > 0
 
 // Tests make these small.
 pub data Sizes {
-  window: ByteCount = 64 * 1024,  // It stays in the processor's cache from the read to the sifting.
+  // It stays in the processor's cache from the read to the sifting.
+  window: ByteCount = 128 * 1024,
   shortest_span: ByteCount = 256 * 1024,
   longest_span: ByteCount = 4 * 1024 * 1024,
 
