@@ -56,11 +56,8 @@ pub fn Sieve.sift(edit self, window: Window, ours: Docket) -> Findings {
   while @position - window.offset < window.end {
     at = @position - window.offset
     if obstacle < at < skimmer.end and @is_at_rest(window) {
-      stretch = skimmer.skim(window.bytes, at, @heading_lines, ours)
-      @page += stretch.pages
-      @position = window.offset + stretch.restart
-      findings.numbers_seen += stretch.numbers
-      obstacle = stretch.obstacle
+      stop = skimmer.skim(window, at, @page, @heading_lines, ours, edit findings)
+      (@page, @position, obstacle) = (stop.page, window.offset + stop.restart, stop.obstacle)
     } else {
       end = if obstacle < skimmer.end { @next_stop(window, max(at, obstacle)) } else { window.end }
       @sift_piece(window, end, ours, edit findings)

@@ -70,9 +70,11 @@ pub inline fn Sketch.of(characters: [u8]) -> Sketch {
 // Whether every character so far may stand in its place.
 pub inline fn Sketch.fits(self) -> Bool { (@fields & (0xFF * one_misfit)) == 0 }
 
+pub inline fn Sketch.remainder(self) -> u8 { u8((@fields & 0xFFFF) % modulus) }
+
 // Whether the check leaves a chance. The remainder is final unless a letter has another meaning.
 pub inline fn Sketch.may_pass(self) -> Bool {
-  ((@fields & (0xFF * one_two_way)) != 0) | ((@fields & 0xFFFF) % modulus == 1)
+  ((@fields & (0xFF * one_two_way)) != 0) | (@remainder() == 1)
 }
 
 pub type Shape = u32

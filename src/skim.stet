@@ -1,14 +1,17 @@
-// Goes from mark to mark through the ordinary parts of a window, counting pages and other people's
-// numbers. It stops at anything else, and leaves that to the full set of readings. So it never
-// reports a match, and only has to be right about what it passes over.
+// Goes from mark to mark through the ordinary parts of a window, in which every number is near its
+// dash and on one page. It stops at anything else, and leaves that to the full set of readings.
 import masks
 import ./case_number { width }
 import ./classes { form_feed }
+import ./context
 import ./docket { Docket }
 import ./lanes
 import ./marks { block_bytes }
+import ./matches { Match, Sighting }
 import ./prose { characters_before_dash }
+import ./readings { Reading }
 import ./sketch { Sketch }
+import ./track { Findings }
 import ./window { Window, margin }
 
 pub type Skimmer {
@@ -45,86 +48,102 @@ fn find_doubts(text: [u8], found: [Size], ours: Docket) -> List<Size> {
   doubts
 }
 
-// What a skim passed over, and where it stopped.
-pub data Stretch {
-  pages: Int,
-  numbers: Int,
+// Where a skim stopped.
+pub data Stop {
+  page: Int,
   obstacle: Size,  // The mark that it couldn't pass, or else the skimmer's end.
-  restart: Size,   // It's in a page's body, and every number that begins before it was counted.
+  restart: Size,   // It's in that page's body, and every number that begins before it was found.
 }
 
-// The byte before `from` has to be in a page's body, and of the class `other`.
+// The byte before `from` has to be in the body of `first_page`, and of the class `other`.
 pub simd fn Skimmer.skim(
   edit self,
-  text: [u8],
+  window: Window,
   from: Size,
+  first_page: Int,
   heading_lines: Size,
   ours: Docket,
-) -> Stretch {
-  require margin <= from < @end, @end + margin <= text.size
+  edit findings: Findings,
+) -> Stop {
+  require margin <= from < @end, @end + margin <= window.bytes.size
 
   while @next_mark < @marks.size and @marks[@next_mark] < from { @next_mark += 1 }
   while @doubts[@next_doubt] < @next_mark { @next_doubt += 1 }
 
+  text = window.bytes
   first = @next_mark
-  var doubt = @next_doubt, pages = 0, false_alarms = 0
+  var doubt = @next_doubt, page = first_page, not_numbers = 0
   while @marks.get(@doubts[doubt]) is some(mark) {
     if text[mark] == form_feed {
       next_mark = @marks.get(@doubts[doubt] + 1) else @end
       if not is_clean_break(text, mark, next_mark, heading_lines) { break }
-      pages += 1
+      page += 1
+      not_numbers += 1
     } else {
-      match read_around(text, mark, ours) {
-        :no_number => false_alarms += 1
-        :not_ours => {}
-        :unsure => break
-      }
+      places = places_around(text, mark) else break
+      if not read_number(window, places, page, ours, edit findings.matches) { not_numbers += 1 }
     }
 
     doubt += 1
   }
 
   (@next_mark, @next_doubt) = (@doubts[doubt], doubt)
+  findings.numbers_seen += @next_mark - first - not_numbers
   passed = if @next_mark > first { @marks[@next_mark - 1] + 1 } else { from }
   obstacle = @marks.get(@next_mark) else @end
-  Stretch {
-    pages,
-    numbers: @next_mark - first - pages - false_alarms,
-    obstacle,
-    restart: passed + prose.run_start(text[passed..obstacle]),
-  }
+  Stop { page, obstacle, restart: passed + prose.run_start(text[passed..obstacle]) }
 }
 
-type Outcome = no_number | not_ours | unsure
-
-// How far from a dash its number's characters are looked for.
+// How far from a mark the skimmer looks.
 const reach = 32
 
-// Reads the one number that could have its dash here, over any gaps.
-inline fn read_around(text: [u8], dash: Size, ours: Docket) -> Outcome {
+// Returns where the characters are of the one number that could have this dash. Returns none if a
+// gap is too long to see across, or the check digits may be on the next page.
+inline fn places_around(text: [u8], dash: Size) -> [Int; width]? {
   require reach <= dash, dash + reach < text.size
 
-  near = text[dash - reach..dash + reach + 1]
-  var before = u64(masks.bitmask_x32(k => not is_plain_gap(near[reach - 1 - k])))
-  var after = u64(masks.bitmask_x32(k => not is_plain_gap(near[reach + 1 + k])))
-  if before.count_ones() < characters_before_dash or after.count_ones() < 2 { return :unsure }
+  var before = u64(masks.bitmask_x32(k => not is_plain_gap(text[dash - 1 - k])))
+  var after = u64(masks.bitmask_x32(k => not is_plain_gap(text[dash + 1 + k])))
+  if before.count_ones() < characters_before_dash or after.count_ones() < 2 { return none }
 
-  var characters = [u8('-'); width]
+  var places: [Int; width] = [dash; width]
   for place in reverse 0..characters_before_dash {
-    characters[place] = near[(reach - 1) ^ (before.trailing_zeros() % reach)]
+    places[place] = dash - 1 - masks.first_set_bit(before)
     before = masks.clear_first_set_bit(before)
   }
 
   for place in characters_before_dash + 1..width {
-    characters[place] = near[reach + 1 + after.trailing_zeros() % reach]
+    places[place] = dash + 1 + masks.first_set_bit(after)
+    if text[places[place]] == form_feed { return none }
     after = masks.clear_first_set_bit(after)
   }
 
-  // The check digits may be on the next page.
-  if characters[width - 2] == form_feed or characters[width - 1] == form_feed { return :unsure }
+  places
+}
 
-  reading = Sketch.of(characters)
-  if not reading.fits() { :no_number } else if ours.may_have(reading) { :unsure } else { :not_ours }
+// Returns whether the characters in those places are a number, and adds a match if it's ours.
+inline fn read_number(
+  window: Window,
+  places: [Int; width],
+  page: Int,
+  ours: Docket,
+  edit found: List<Match>,
+) -> Bool {
+  var characters = [u8(0); width], offsets = places
+  for place in 0..width { characters[place] = window.bytes[places[place]] }
+  sketched = Sketch.of(characters)
+  if not sketched.fits() { return false }
+  if not ours.may_have(sketched) { return true }
+
+  for edit offset in offsets { offset += window.offset }
+  reading = Reading { characters, offsets, remainder: sketched.remainder() }
+  if matches.is_ours(reading, ours) {
+    before = context.before(window.bytes, places[0])
+    after = context.after(window.bytes, places[width - 1] + 1)
+    found.push(Match.new(Sighting { reading, first_page: page, last_page: page, before, after }))
+  }
+
+  true
 }
 
 // Whether a byte is a gap, and not a form feed.

@@ -1,14 +1,20 @@
 const ours = "0012345.2026.104-86"
 const theirs = "7000618.2024.210-69"
 
+fn skim_findings(middle: Str, heading_lines: Size) -> (Stop, Findings, Text) {
+  text = "{"x".repeat(margin)}{middle}{"x".repeat(3 * margin)}"
+  cases = docket.parse(copy ours.bytes)
+  all = Window.new(text, 1000, false)
+  var skimmer = Skimmer.new(all, cases), findings = Findings {}
+  stop = skimmer.skim(all, margin, 1, heading_lines, cases, edit findings)
+  (stop, findings, text[stop.restart..stop.obstacle])
+}
+
 // Skims the text, between two stretches of prose. Returns the pages and the numbers that it passed,
 // and the text from where it would restart up to the obstacle.
 fn skim(middle: Str, heading_lines: Size = 1) -> (Int, Int, Text) {
-  text = "{"x".repeat(margin)}{middle}{"x".repeat(3 * margin)}"
-  cases = docket.parse(copy ours.bytes)
-  var skimmer = Skimmer.new(Window.new(text, 0, false), cases)
-  stretch = skimmer.skim(text, margin, heading_lines, cases)
-  (stretch.pages, stretch.numbers, text[stretch.restart..stretch.obstacle])
+  (stop, findings, left) = skim_findings(middle, heading_lines)
+  (stop.page - 1, findings.numbers_seen, left)
 }
 
 test "a plain gap is any gap but a form feed" {
@@ -22,14 +28,18 @@ test "it counts pages and other people's numbers, however they're broken or misr
   expect skim("0012345.2026.104-87, e 123.456.789.012.345-67") == (0, 1, "")
 }
 
-test "it stops before a number that may be ours" {
-  expect skim("{theirs}, e 00123 45.2026.104-86") == (0, 1, " 00123 45.2026.104")
-  expect skim("{theirs} {ours}") == (0, 1, "69 0012345.2026.104")
+test "it finds our numbers, on their pages" {
+  (_, findings, left) =
+    skim_findings("{ours} {theirs}, e\u{C}Diário\nvistos 00123   45.2026.104-86", 1)
+  expect findings.numbers_seen == 3 and left == ""
+  expect findings.matches.map(found => found.sighting.first_page) == [1, 2]
+  expect findings.matches[0].sighting.reading.offsets[0] == 1000 + margin
 }
 
 test "it stops before a gap that's too long to see across" {
   gap = " ".repeat(17)
   expect skim("7000618{gap}.2024.210-69") == (0, 0, "7000618{gap}.2024.210")
+  expect skim("{theirs} 7000618{gap}.2024.210-69") == (0, 1, "69 7000618{gap}.2024.210")
 }
 
 test "it stops at a page break that a number may cross, or that has one in its heading" {
