@@ -33,6 +33,12 @@ pub fn Draft.of(findings: Findings, ours: Docket) -> Draft {
   draft
 }
 
+pub fn Draft.clear(edit self) {
+  @text.clear()
+  @blanks.clear()
+  @tally = Tally {}
+}
+
 pub fn Draft.size(self) -> Size { @text.size }
 
 // Adds a row for each repair of each match.

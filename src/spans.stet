@@ -54,6 +54,21 @@ pub fn sift(
   if relay.failure is some(failure) { fail failure }
 }
 
+// Drafts are used again, because memory that one core allocates and another frees piles up in the
+// allocator's caches.
+locked port Spares = SpareDrafts { borrow, give_back }
+
+default Spares = SpareDrafts {}
+
+type SpareDrafts { drafts: List<Draft> = [] }
+
+fn SpareDrafts.borrow(edit self) -> Draft { @drafts.pop() else Draft.new() }
+
+fn SpareDrafts.give_back(edit self, take draft: Draft) {
+  draft.clear()
+  @drafts.push(draft)
+}
+
 data Span { from: Size, to: Size }
 
 // Spans get shorter toward the end, so that the cores finish together.
@@ -71,10 +86,11 @@ fn Job.next_span(self, edit from: Size, core_count: Int) -> Span? {
 data Leg { start: Size, draft: Draft, sieve: Sieve }
 
 fn Job.sift_span(self, span: Span) -> Leg? {
-  var buffer = Buffer {}, draft = Draft.new()
+  var buffer = Buffer {}
   buffer.load(span, self)
   var sieve = try Sieve.from_next_rest(@heading_lines, span.from, buffer.window(), @ours)
   start = sieve.position
+  var draft = Spares.borrow()
   loop {
     draft.add(sieve.sift(buffer.window(), @ours), @ours)
     if sieve.position == span.to or draft.size() >= @sizes.longest_draft { break }
@@ -116,7 +132,8 @@ fn Relay.take_over(edit self, take leg: Leg, job: Job) {
 
   @earlier_pages += @sieve.page - 1
   @listing.add(leg.draft, @earlier_pages)
-  @sieve = leg.sieve
+  @sieve = take leg.sieve
+  Spares.give_back(take leg.draft)
 }
 
 fn Relay.catch_up(edit self, to: Size, job: Job) {
