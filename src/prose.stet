@@ -60,6 +60,19 @@ inline fn next_16_places(mask: u64) -> u64 {
   eight | (eight <<% 8)
 }
 
+// Returns how many bytes come before the first that's `other` or a form feed.
+pub simd fn run_length(text: [u8]) -> Size {
+  var at: Size = 0
+  while at + 32 <= text.size {
+    stops = masks.bitmask_x32(k => is_other(text[at + k]) | (text[at + k] == classes.form_feed))
+    if stops != 0 { return at + stops.trailing_zeros() }
+    at += 32
+  }
+
+  while at < text.size and not is_other(text[at]) and text[at] != classes.form_feed { at += 1 }
+  at
+}
+
 // Returns where the run that ends the text begins.
 pub inline fn run_start(text: [u8]) -> Size {
   var start = text.size

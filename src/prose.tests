@@ -33,3 +33,9 @@ test "it agrees with a plain version" (seed: u32) {
   text = damage.scan(edit rng, 1)
   for from in 0..text.size by 5 { expect length(text[from..]) == plain_length(text[from..]) }
 }
+
+test "a run's length is counted up to prose or a form feed" {
+  run = "0 ".repeat(35)[..each(0..70)]
+  expect run_length("{run}{each("", "x", "\u{C}")}") == run.size
+  expect run_length("{run}{each("é", "\u{C}")}{"0".repeat(40)}") == run.size
+}

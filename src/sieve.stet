@@ -77,9 +77,7 @@ fn Sieve.is_at_rest(self, window: Window) -> Bool {
 fn Sieve.next_stop(self, window: Window, from: Size) -> Size {
   if @heading.lines_left > 0 { return window.end }
 
-  rest = window.bytes[from..window.end]
-  last = rest.find_where(byte => prose.is_other(byte) or byte == form_feed) else return window.end
-  from + last + 1
+  min(from + prose.run_length(window.bytes[from..window.end]) + 1, window.end)
 }
 
 // Sifts the rest of a heading's line, or of a page's body, but stops at `end`.

@@ -79,9 +79,11 @@ pub simd fn Skimmer.skim(
       if not is_clean_break(text, mark, next_mark, heading_lines) { break }
       page += 1
       not_numbers += 1
-    } else {
-      places = places_around(text, mark) else break
+    } else if places_around(text, mark) is some(places) {
       if not read_number(window, places, page, ours, edit findings.matches) { not_numbers += 1 }
+    } else {
+      if not follows_prose(text, mark) { break }
+      not_numbers += 1
     }
 
     doubt += 1
@@ -119,6 +121,16 @@ inline fn places_around(text: [u8], dash: Size) -> [Int; width]? {
   }
 
   places
+}
+
+// Whether there's prose before a dash, with too few characters since then for a number.
+inline fn follows_prose(text: [u8], dash: Size) -> Bool {
+  require reach <= dash <= text.size
+
+  others = masks.bitmask_x32(k => prose.is_other(text[dash - 1 - k]))
+  characters = masks.bitmask_x32(k => not is_plain_gap(text[dash - 1 - k]))
+  since = ~others & (others -% 1)
+  others != 0 and (characters & since).count_ones() < characters_before_dash
 }
 
 // Returns whether the characters in those places are a number, and adds a match if it's ours.

@@ -38,6 +38,7 @@ test "it finds our numbers, on their pages" {
 
 test "it stops before a gap that's too long to see across" {
   gap = " ".repeat(17)
+  expect skim("Autor{gap}- 12") == (0, 0, "")
   expect skim("7000618{gap}.2024.210-69") == (0, 0, "7000618{gap}.2024.210")
   expect skim("{theirs} 7000618{gap}.2024.210-69") == (0, 1, "69 7000618{gap}.2024.210")
 }
