@@ -5,20 +5,50 @@ import ./classes
 // Takes the 16 characters that stand where the pattern has digits, and returns every way of reading
 // them that passes the check. Text without look-alike letters has at most one.
 pub fn repairs(characters: [u8; 16]) -> List<CaseNumber> {
-  tested claim every number in result { could_be(characters, number) }
-  tested claim every number: CaseNumber {
+  claim every number in result { could_be(characters, number) }
+  claim every number: CaseNumber {
     if could_be(characters, number) { result.has(number) }
   }
 
   var found = List<CaseNumber>()
   add_repairs(edit found, characters, 0, 0)
+  prove every number: CaseNumber {
+    if could_be(characters, number) { first_digits(number, 0) == 0 }
+  } by {
+    each_start_could_be(characters, number, 0)
+  }
+
   found
 }
 
 // Adds the repairs in which the characters before `from` stand for `start`.
 fn add_repairs(edit found: List<CaseNumber>, characters: [u8; 16], from: Size, start: Int) {
+  proved require from <= 16 and could_be(characters[..from], start)
+  decreases 16 - from
+  claim every number: CaseNumber {
+    found.has(number)
+      == ((old found).has(number)
+        or (could_be(characters, number) and first_digits(number, from) == start))
+  }
+
   var value = start
   for at in from..16 {
+    invariant could_be(characters[..at], value)
+    invariant every number: CaseNumber {
+      (found.has(number) or (could_be(characters, number) and first_digits(number, at) == value))
+        == ((old found).has(number)
+          or (could_be(characters, number) and first_digits(number, from) == start))
+    }
+
+    prove every number: CaseNumber {
+      if could_be(characters, number) {
+        may_mean(characters[at], first_digits(number, at + 1) % 10)
+          and first_digits(number, at + 1) >= 0
+      }
+    } by {
+      each_start_could_be(characters, number, at + 1)
+    }
+
     match classes.classify(characters[at]) {
       :digit(digit) | :look_alike(digit) => value = value * 10 + digit
       :two_way(first, second) => {
@@ -48,4 +78,19 @@ spec fn may_mean(character: u8, digit: Int) -> Bool {
     :two_way(first, second) => digit == first or digit == second
     else => false
   }
+}
+
+// Returns the first `count` of a value's 16 digits.
+spec fn first_digits(value: Int, count: Int) -> Int {
+  decreases 16 - count
+
+  if count >= 16 { value } else { first_digits(value, count + 1) / 10 }
+}
+
+proof fn each_start_could_be(characters: [u8; 16], value: Int, count: Int) {
+  require 0 <= count <= 16
+  decreases 16 - count
+  claim if could_be(characters, value) { could_be(characters[..count], first_digits(value, count)) }
+
+  if count < 16 { each_start_could_be(characters, value, count + 1) }
 }
