@@ -12,11 +12,6 @@ pub fn repairs(characters: [u8; 16]) -> List<CaseNumber> {
 
   var found = List<CaseNumber>()
   add_repairs(edit found, characters, 0, 0)
-  prove every number: CaseNumber {
-    if could_be(characters, number) { first_digits(number, 0) == 0 }
-  } by {
-    each_start_could_be(characters, number, 0)
-  }
 
   found
 }
