@@ -1,6 +1,6 @@
 // The text on one side of a match. It's held in place, so that keeping it allocates nothing.
 
-const most_bytes = 48
+pub const most_bytes = 48
 
 pub type Context { bytes: [u8; most_bytes], size: Size } where size <= most_bytes
 

@@ -73,6 +73,13 @@ test "a match keeps its context across a gap of any length" {
   expect found.sighting.after.text() == ", réu".bytes
 }
 
+test "a match keeps its context when its check digits are far beyond the end of a window" {
+  number = "0012345.2026.104-{" ".repeat(30)}86"
+  for lead in 300..450 {
+    expect_same_as_model("{"x".repeat(lead)}{number}{"y".repeat(300)}", 512, 1)
+  }
+}
+
 test "a number continues after a page heading" {
   heading = each("Diário da Justiça, página 2\n", "2\n", "\n \r\n  17\r\n\r\n", "2\r", "\u{C}3\n")
   last_page = 2 + heading.count("\u{C}")

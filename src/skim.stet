@@ -99,6 +99,9 @@ pub simd fn Skimmer.skim(
 // How far from a mark the skimmer looks.
 const reach = 32
 
+// A number that ends that far beyond the window's end still has its context in the window.
+claim reach + context.most_bytes <= margin
+
 // Returns where the characters are of the one number that could have this dash. Returns none if a
 // gap is too long to see across, or the check digits may be on the next page.
 inline fn places_around(text: [u8], dash: Size) -> [Int; width]? {

@@ -2,7 +2,7 @@
 
 // How many bytes a window has on each side of those to be sifted, unless the file ends first. They
 // give a match its context, and let vector code look around a mark.
-pub const margin = 64
+pub const margin = 128
 
 pub data Window {
   bytes: [u8],
