@@ -57,12 +57,15 @@ def write_pile(docket, copies):
 docket = [new_number() for _ in range(20_000)]
 with open("docket", "w") as file:
     file.writelines(f"{number} Client {index}\n" for index, number in enumerate(docket))
-expected = write_pile(docket, 64 * int(sys.argv[1] if len(sys.argv) > 1 else 1))
+copies = 64 * int(sys.argv[1] if len(sys.argv) > 1 else 1)
+expected = write_pile(docket, copies)
 
 start = time.monotonic()
-output = subprocess.check_output([os.environ["PROGRAM"], "docket", "pile"], encoding="utf-8")
+command = [os.environ["PROGRAM"], "docket", "pile"]
+run = subprocess.run(command, check=True, capture_output=True, encoding="utf-8")
 print(f"{os.path.getsize('pile') / 1e6:.0f} MB in {time.monotonic() - start:.2f} s")
 
-rows = [line.split("\t") for line in output.split("\n")[1:-1]]
+rows = [line.split("\t") for line in run.stdout.split("\n")[1:-1]]
 ours = [(row[0], row[1], int(row[4].split()[0])) for row in rows if row[2].startswith("Client")]
 assert len(expected) > 1000 and ours == expected, "the list differs from what was planted"
+assert run.stderr.endswith(f" {NOTICES * copies} seen\n"), run.stderr
