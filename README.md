@@ -31,24 +31,35 @@ That prints these rows, separated by tabs. The file and most of the context are 
 | May be scanned as | O o D Q G | I l i \| ! T | Z z | B | A | S s | b G | T Z z | B S s g | q g |
 
 ## How it works
-Vector code skips the prose (src/prose.stet). The remaining bytes go through a table of classes, and
-advance every partial reading at once, each with its running remainder (src/readings.stet). There's
-room for one reading of each length, so none is ever dropped. A letter's second meaning is only tried
-once a reading is complete (src/repairs.stet).
+1. A large file is cut into spans, which all the cores read and sift (src/spans.stet). Set
+   `STET_CORES` to use fewer. A pipe or a small file takes one core.
+2. Vector code skips the prose, and marks each form feed and each dash that could be a number's
+   (src/marks.stet).
+3. The readings at those dashes advance through a table of classes, 64 side by side, each with its
+   running remainder (src/lanes.stet). Each also carries a *shape* that all its repairs share, so one
+   look at the docket rules out nearly every number that isn't ours (src/sketch.stet).
+4. The marks that are left get a closer look, one at a time (src/skim.stet). A letter's second meaning
+   is only tried for a number whose shape may be on the docket (src/repairs.stet).
+5. Where a number may cross a page break or a long gap, every partial reading is followed byte by
+   byte (src/readings.stet). There's room for one of each length, so none is ever dropped.
 
-On one core of a Xeon, 925 MB of notices with 1.5 million numbers take about a second against a docket
-of 20,000 cases. Memory doesn't grow with the notices. The slowest text is a number written wholly in
-letters that have two meanings, which takes about 0.4 ms.
+`bench/load.py FOLDER` writes a docket of 20,000 cases, and 500 MB of notices with 800,000 numbers.
+On four cores of a Xeon, with the file in memory, they take about 0.04 s, of which over half is the
+system's reading. That's 0.06 s without AVX-512, and 0.14 s on one core. The peak is 5 to 7 MB, and
+doesn't grow with the notices, though a file of nothing but our own cases takes 17 MB.
 
 ## What's proved
 - A match is marked certain only if the characters found for it are all digits, dots and dashes, and
   its number is then exactly those digits and passes the check.
 - A match holds every repair of its characters that passes the check, by the table above, and no others.
-- Each form feed begins a page and a heading. While the sieve is in a heading, a number that's under
-  way in the body doesn't change.
+- Where the sieve goes byte by byte, each form feed begins a page and a heading, and a number that's
+  under way in the body doesn't change while the heading passes. Choosing those places is only tested,
+  and so is counting the pages elsewhere.
 
 ## What's only tested
-Finding the characters, the running remainders, telling where a heading ends, comparing with the
-docket, a match's page and context, and printing the rows. Tests compare the matches with those of a
-plain model, on randomly damaged scans in chunks of random sizes, and check that 230 MB of notices
-give exactly the cases that were planted. Indexes and sums that aren't proved are checked at run time.
+Finding the characters, the running remainders, ruling numbers out by their shape, telling where a
+heading ends, joining the spans, comparing with the docket, a match's page and context, and printing
+the rows. Tests compare the matches with those of a plain model, on randomly damaged scans in chunks
+of random sizes. They compare spans of random sizes with one pass, and the vector code, the docket,
+the repairs and the cleaning of text with plain versions. A script checks that 230 MB of notices give
+exactly the cases that were planted. Indexes and sums that aren't proved are checked at run time.
