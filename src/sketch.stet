@@ -5,6 +5,7 @@
 // shapes answers for them all.
 import ./case_number { modulus, pattern, width }
 import ./classes { Digit }
+import ./scanned { all_fit, fits, is_two_way, likelier, likeliest }
 
 pub table family(digit: Digit) -> u64 {
   0 or 6           => 0
@@ -43,6 +44,8 @@ fn all_steps() -> [Row; width] {
 }
 
 fn step(place: Size, byte: u8) -> u64 {
+  claim is_step(result, place, byte)
+
   symbol = pattern[place]
   match classes.classify(byte) {
     :digit(digit) | :look_alike(digit) if symbol.is_letter() => digit_step(place, digit)
@@ -54,6 +57,13 @@ fn step(place: Size, byte: u8) -> u64 {
 }
 
 fn digit_step(place: Size, digit: Digit) -> u64 {
+  proved require place < width and place is not 7 | 12 | 16
+  claim result
+      == digit * 10.power(scanned.later_digits(place)) % modulus
+        + Int(family(digit)) * 4.power(scanned.later_digits(place)) * (1 << 32) by {
+    cases place
+  }
+
   later_digits = pattern.bytes[place + 1..].count(symbol => symbol.is_letter())
   u64(digit * 10.pow(later_digits) % modulus) + (family(digit) << (32 + 2 * later_digits))
 }
@@ -61,9 +71,23 @@ fn digit_step(place: Size, digit: Digit) -> u64 {
 // Advances a reading through the table, a character at a time.
 pub inline fn Sketch.of(characters: [u8]) -> Sketch {
   require characters.size == width
+  claim result.fits() == all_fit(characters)
+  claim if all_fit(characters) {
+    result.remainder() == likeliest(characters) % modulus
+      and result.shape() == shape_of(characters)
+      and result.may_pass()
+        == (likeliest(characters) % modulus == 1 or characters.any(each => is_two_way(each)))
+  }
 
   var fields: u64 = 0
-  for place in 0..width { fields += steps[place][characters[place]] }
+  for place in 0..width {
+    invariant is_sketch(fields, characters[..place])
+
+    proof step_is_in_table(place, characters[place])
+    proof adds_step(fields, characters[..place + 1], steps[place][characters[place]])
+    fields += steps[place][characters[place]]
+  }
+
   Sketch { fields }
 }
 
@@ -106,3 +130,58 @@ inline fn Shapes.place_of(self, shape: Shape) -> (Size, u64) {
 }
 
 inline fn one_bit(hash: u64) -> u64 { u64(1) << Int(hash & 63) }
+
+// The families of the characters' likelier meanings, in two bits each.
+pub spec fn shape_of(characters: [u8]) -> Int {
+  last = characters.last() else return 0
+  shape_of(characters[..characters.size - 1]) + shape_part(last, characters.size - 1)
+}
+
+pub spec fn shape_part(character: u8, place: Int) -> Int {
+  Int(family(likelier(character))) * 4.power(scanned.later_digits(place))
+}
+
+spec fn is_step(fields: u64, place: Int, byte: u8) -> Bool {
+  if fits(byte, place) {
+    fields
+      == scanned.worth(byte, place) % modulus
+        + Int(is_two_way(byte)) * one_two_way
+        + shape_part(byte, place) * (1 << 32)
+  } else {
+    fields == one_misfit
+  }
+}
+
+spec fn is_sketch(fields: Int, characters: [u8]) -> Bool {
+  sum = fields % 65536
+  two_ways = fields / 65536 % 256
+  misfits = fields / 16777216 % 256
+  sum <= 96 * characters.size
+    and two_ways <= characters.size
+    and misfits <= characters.size
+    and (misfits == 0) == all_fit(characters)
+    and if misfits == 0 {
+      sum % modulus == likeliest(characters) % modulus
+        and (two_ways > 0) == characters.any(each => is_two_way(each))
+        and fields / 4294967296 == shape_of(characters)
+    }
+}
+
+proof fn adds_step(fields: u64, characters: [u8], added: u64) {
+  require 0 < characters.size <= width
+  require is_sketch(fields, characters[..characters.size - 1])
+  require is_step(added, characters.size - 1, characters[characters.size - 1])
+  claim is_sketch(Int(fields) + Int(added), characters)
+}
+
+const has_every_step: Bool = every place in 0..width {
+  every byte in 0..256 { steps[place][byte] == step(place, u8(byte)) }
+}
+
+proof fn step_is_in_table(place: Int, byte: u8) {
+  require 0 <= place < width
+  claim is_step(steps[place][byte], place, byte)
+
+  prove has_every_step
+  prove steps[place][byte] == step(place, byte)
+}
