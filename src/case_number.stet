@@ -1,4 +1,7 @@
 // The pattern of a case number, and its check.
+part proofs/case_number
+
+import ./scanned { spells }
 
 // Each letter stands for a digit: the serial, the year, the court and the check digits.
 pub const pattern = "NNNNNNN.YYYY.CCC-DD"
@@ -15,6 +18,8 @@ pub table Problem | message: Str {
 
 // Reads a number that's written exactly in the pattern.
 pub fn parse(written: [u8]) -> CaseNumber {
+  claim if succeeds { spells(written, result) }
+
   if written.size != width or written[7] != '.' or written[12] != '.' or written[16] != '-' {
     fail Problem.wrong_pattern
   }
@@ -23,6 +28,7 @@ pub fn parse(written: [u8]) -> CaseNumber {
   year = field(written[8..12])
   court = field(written[13..16])
   check = field(written[17..])
+  proof scanned.fields_add_up(written)
   digits = ((serial * 10_000 + year) * 1000 + court) * 100 + check
   CaseNumber.of(digits) else fail Problem.wrong_check
 }
@@ -31,19 +37,31 @@ inline fn field(digits: [u8]) -> Int { digits.parse_digits(10) else fail Problem
 
 // Writes a number in the pattern.
 pub fn spell(number: CaseNumber) -> [u8; width] {
+  claim spells(result, number)
+
   var written = [u8(0); width]
   written.copy_from(pattern)
   spell_field(number / 1_000_000_000, edit written[..7])
   spell_field(number / 100_000 % 10_000, edit written[8..12])
   spell_field(number / 100 % 1000, edit written[13..16])
   spell_field(number % 100, edit written[17..])
+  proof scanned.fields_add_up(written)
+  proof scanned.has_one_repair(written, number)
   written
 }
 
 inline fn spell_field(value: Int, edit digits: [u8]) {
+  proved require 0 <= value < 10.power(digits.size)
+  claim every digit in digits { digit is '0'..='9' }
+  claim value_of_digits(digits, 10) == value
+
   var rest = u32(value)
   for at in reverse 0..digits.size {
+    invariant rest < 10.power(at) and (every digit in digits[at..] { digit is '0'..='9' })
+    invariant rest * 10.power(digits.size - at) + value_of_digits(digits[at..], 10) == value
+
     digits[at] = '0' + u8(rest % 10)
+    proof first_digit_adds(digits[at..])
     rest /= 10
   }
 }

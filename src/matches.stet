@@ -4,13 +4,32 @@ import ./context { Context }
 import ./docket { Docket }
 import ./readings { Reading }
 import ./repairs { could_be, repairs }
+import ./scanned { is_repair, likeliest }
 import ./sketch { Sketch }
 
 // Whether any repair of the reading is one of our cases.
 pub fn is_ours(reading: Reading, ours: Docket) -> Bool {
+  claim if reading.is_valid() { result == ours.wants(reading.characters) }
+
+  proof if ours.wants(reading.characters) { docket.lets_through(ours, reading.characters) }
   if not ours.may_have(Sketch.of(reading.characters)) { return false }
   if reading.is_ambiguous() {
+    prove reading.digits()[..] == scanned.digits_of(reading.characters)
+    prove every number: CaseNumber {
+      if reading.is_valid() {
+        is_repair(reading.characters, number) == could_be(reading.digits(), number)
+      }
+    }
+
     return repairs(reading.digits()).any(number => ours.has(number))
+  }
+
+  prove every number: Int {
+    if reading.is_valid() {
+      is_repair(reading.characters, number) == (number == likeliest(reading.characters))
+    }
+  } by {
+    scanned.has_one_repair(reading.characters, number)
   }
 
   reading.remainder == 1 and ours.has(CaseNumber(reading.likeliest_value()))

@@ -3,9 +3,12 @@
 // A reading may begin at any character, and then takes every character that isn't a gap. So no two
 // have the same length, and one lane for each length holds them all. None is ever dropped for lack
 // of room, and they all advance in the same few instructions.
+part proofs/readings
+
 import masks
 import ./case_number { modulus, pattern, width }
 import ./classes { Digit }
+import ./scanned { all_fit, fits, is_two_way, likelier, likeliest }
 
 const ring_size = 32
 
@@ -140,6 +143,11 @@ pub fn Readings.starts(self) -> List<Int> {
 // A reading that has reached the end of the pattern.
 pub data Reading { characters: [u8; width], offsets: [Int; width], remainder: u8 }
 
+// Whether it follows the pattern, and its running remainder is the remainder of its digits.
+pub spec fn Reading.is_valid(self) -> Bool {
+  all_fit(@characters) and @remainder == likeliest(@characters) % modulus
+}
+
 // Returns the reading that the last byte completed.
 pub inline fn Readings.completed(self) -> Reading {
   require @count >= width
@@ -169,15 +177,29 @@ const digit_places: List<Int> =
 
 // Whether a letter has two meanings, so that the remainder is only that of one repair.
 pub inline fn Reading.is_ambiguous(self) -> Bool {
+  claim result == @characters.any(character => is_two_way(character))
+
+  prove every character in @characters { moves[character].is_two_way == is_two_way(character) } by {
+    move_follows_class(character)
+  }
+
   @characters.count(character => moves[character].is_two_way) > 0
 }
 
 // Returns the digits as one integer, with each letter in its likelier meaning.
 pub inline fn Reading.likeliest_value(self) -> Int {
+  claim if all_fit(@characters) { result == likeliest(@characters) }
+
   var value = 0
-  for character in @characters {
+  for place, character in @characters {
+    invariant if all_fit(@characters) {
+      value == scanned.decimal(scanned.digits_among(@characters, place))
+    }
+
+    proof move_follows_class(character)
     if moves[character].digit is some(digit) { value = value * 10 + digit }
   }
 
+  proof if all_fit(@characters) { scanned.likeliest_is_decimal(@characters, width) }
   value
 }

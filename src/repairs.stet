@@ -67,7 +67,7 @@ pub spec fn could_be(characters: [u8], value: Int) -> Bool {
     and could_be(characters[..characters.size - 1], value / 10)
 }
 
-spec fn may_mean(character: u8, digit: Int) -> Bool {
+pub spec fn may_mean(character: u8, digit: Int) -> Bool {
   match classes.classify(character) {
     :digit(only) | :look_alike(only) => digit == only
     :two_way(first, second) => digit == first or digit == second

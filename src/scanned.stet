@@ -1,8 +1,10 @@
 // What the 19 characters of a scanned number say. The claims on the sieve use these words, and none
 // of this is compiled.
+part proofs/scanned
+
 import ./case_number { width }
 import ./classes { Digit }
-import ./repairs { could_be }
+import ./repairs { could_be, may_mean }
 
 // Whether a character may stand in that place of the pattern.
 pub spec fn fits(character: u8, place: Int) -> Bool {
@@ -21,11 +23,23 @@ pub spec fn all_fit(characters: [u8]) -> Bool {
 
 // Whether the characters could be a scan of the number.
 pub spec fn is_repair(characters: [u8], number: Int) -> Bool {
-  characters.size == width
-    and could_be(
-      characters[..7] + characters[8..12] + characters[13..16] + characters[17..],
-      number,
-    )
+  opaque
+
+  characters.size == width and all_fit(characters) and could_be(digits_of(characters), number)
+}
+
+pub spec fn digits_of(characters: [u8]) -> [u8] {
+  require characters.size == width
+
+  characters[..7] + characters[8..12] + characters[13..16] + characters[17..]
+}
+
+// Whether the characters are the number, with nothing substituted.
+pub spec fn spells(characters: [u8], number: Int) -> Bool {
+  opaque
+
+  is_repair(characters, number)
+    and every character in characters { character is '0'..='9' | '.' | '-' }
 }
 
 // A character's likelier meaning, or 0 if it isn't a digit.

@@ -3,6 +3,8 @@
 // The two meanings of a letter are always in the same family of digits. So all the repairs of a
 // reading have the same *shape*, which is the family of each digit, and one look at the docket's
 // shapes answers for them all.
+part proofs/sketch
+
 import ./case_number { modulus, pattern, width }
 import ./classes { Digit }
 import ./scanned { all_fit, fits, is_two_way, likelier, likeliest }
@@ -114,12 +116,27 @@ pub fn Shapes.with_room_for(count: Size) -> Shapes {
 }
 
 pub inline fn Shapes.add(edit self, shape: Shape) {
+  claim @has(shape)
+  claim every other: Shape {
+    if (old self).has(other) { @has(other) }
+  }
+
   (word, bits) = @place_of(shape)
   @words[word] |= bits
 }
 
 pub inline fn Shapes.may_have(self, shape: Shape) -> Bool {
+  claim result == @has(shape)
+
   (word, bits) = @place_of(shape)
+  (@words[word] & bits) == bits
+}
+
+pub spec fn Shapes.has(self, shape: Int) -> Bool {
+  opaque
+
+  if not 0 <= shape < 1 << 32 { return false }
+  (word, bits) = @place_of(u32(shape))
   (@words[word] & bits) == bits
 }
 
@@ -139,49 +156,4 @@ pub spec fn shape_of(characters: [u8]) -> Int {
 
 pub spec fn shape_part(character: u8, place: Int) -> Int {
   Int(family(likelier(character))) * 4.power(scanned.later_digits(place))
-}
-
-spec fn is_step(fields: u64, place: Int, byte: u8) -> Bool {
-  if fits(byte, place) {
-    fields
-      == scanned.worth(byte, place) % modulus
-        + Int(is_two_way(byte)) * one_two_way
-        + shape_part(byte, place) * (1 << 32)
-  } else {
-    fields == one_misfit
-  }
-}
-
-spec fn is_sketch(fields: Int, characters: [u8]) -> Bool {
-  sum = fields % 65536
-  two_ways = fields / 65536 % 256
-  misfits = fields / 16777216 % 256
-  sum <= 96 * characters.size
-    and two_ways <= characters.size
-    and misfits <= characters.size
-    and (misfits == 0) == all_fit(characters)
-    and if misfits == 0 {
-      sum % modulus == likeliest(characters) % modulus
-        and (two_ways > 0) == characters.any(each => is_two_way(each))
-        and fields / 4294967296 == shape_of(characters)
-    }
-}
-
-proof fn adds_step(fields: u64, characters: [u8], added: u64) {
-  require 0 < characters.size <= width
-  require is_sketch(fields, characters[..characters.size - 1])
-  require is_step(added, characters.size - 1, characters[characters.size - 1])
-  claim is_sketch(Int(fields) + Int(added), characters)
-}
-
-const has_every_step: Bool = every place in 0..width {
-  every byte in 0..256 { steps[place][byte] == step(place, u8(byte)) }
-}
-
-proof fn step_is_in_table(place: Int, byte: u8) {
-  require 0 <= place < width
-  claim is_step(steps[place][byte], place, byte)
-
-  prove has_every_step
-  prove steps[place][byte] == step(place, byte)
 }
