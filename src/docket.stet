@@ -1,4 +1,6 @@
 // The firm's own cases. A docket has a line for each: its number, and then any label.
+part proofs/docket
+
 import ./case_number { CaseNumber, width }
 import ./scanned { is_repair, spells }
 import ./sketch { Shape, Shapes, Sketch, shape_of }
@@ -58,6 +60,21 @@ const blanks = ascii_set(" \t")
 
 // One bad line refuses the whole docket, because a mistyped case would silently never be found.
 pub fn parse(take contents: List<u8>) -> Docket {
+  // Every line that isn't blank or a comment gives a case, there's at least one, and no others.
+  claim if succeeds {
+    every at in 0..contents.size {
+      if begins_entry(contents, at) { result.lists_entry(contents, at) }
+    }
+  }
+
+  claim if succeeds {
+    any number: CaseNumber { result.lists(number) }
+  }
+
+  claim every number: CaseNumber {
+    if succeeds and result.lists(number) { is_entry(contents, number) }
+  }
+
   most_cases = min(count_line_feeds(contents), contents.size / width) + 1
   var at: Size = if contents.starts_with(byte_order_mark) { byte_order_mark.size } else { 0 }
   slots = List<Slot>.filled(most_cases * 4 / 3 + 1, 0)
@@ -71,16 +88,33 @@ pub fn parse(take contents: List<u8>) -> Docket {
 
   var line_number = 0, has_cases = false
   while at < docket.contents.size {
+    invariant docket.contents == old contents
+    invariant at >= text_start(old contents)
+      and (at > docket.contents.size or is_line_start(old contents, at))
+    invariant every earlier in 0..min(at, docket.contents.size) {
+      if begins_entry(old contents, earlier) { docket.lists_entry(old contents, earlier) }
+    }
+
+    invariant if has_cases {
+      any number: CaseNumber { docket.lists(number) }
+    }
+
+    invariant every number: CaseNumber {
+      if docket.lists(number) { is_entry(old contents, number) }
+    }
+
     line = docket.line_from(at)
     line_end = at + line.size
     start = line_end - line.trim_start().size
     entry = line.trim()
+    proof has_one_entry(old contents, at, start, line_end)
     at = line_end + 1
     line_number += 1
     if entry.is_empty() or entry.starts_with("#") { continue }
 
     number = leading_number(entry) catch problem { fail Invalid.bad_line(line_number, problem) }
     docket.add(number, start + width)
+    prove docket.lists(number)
     has_cases = true
   }
 
@@ -88,9 +122,52 @@ pub fn parse(take contents: List<u8>) -> Docket {
   docket
 }
 
+// Whether this is the first byte of its line that isn't white space, and the line isn't a comment.
+spec fn begins_entry(contents: [u8], at: Int) -> Bool {
+  opaque
+
+  text_start(contents) <= at < contents.size
+    and not contents[at].is_space()
+    and contents[at] != '#'
+    and is_indent(contents, at)
+}
+
+// Whether a line has only white space before this place.
+spec fn is_indent(contents: [u8], at: Int) -> Bool {
+  text_start(contents) <= at <= contents.size
+    and (is_line_start(contents, at)
+      or (contents[at - 1].is_space() and is_indent(contents, at - 1)))
+}
+
+spec fn is_line_start(contents: [u8], at: Int) -> Bool {
+  at == text_start(contents) or (0 < at <= contents.size and contents[at - 1] == '\n')
+}
+
+spec fn text_start(contents: [u8]) -> Int {
+  if byte_order_mark.is_prefix_of(contents) { 3 } else { 0 }
+}
+
+spec fn is_entry(contents: [u8], number: Int) -> Bool {
+  any at in 0..contents.size {
+    begins_entry(contents, at) and is_written_at(contents, at, number)
+  }
+}
+
+spec fn Docket.lists_entry(self, contents: [u8], at: Int) -> Bool {
+  any number: CaseNumber { is_written_at(contents, at, number) and @lists(number) }
+}
+
+spec fn is_written_at(contents: [u8], at: Int, number: Int) -> Bool {
+  opaque
+
+  0 <= at <= contents.size - width and spells(contents[at..at + width], number)
+}
+
 simd fn count_line_feeds(text: [u8]) -> Size { text.count(byte => byte == '\n') }
 
 fn leading_number(entry: [u8]) -> CaseNumber {
+  claim if succeeds { entry.size >= width and spells(entry[..width], result) }
+
   if entry.size > width and not blanks.has(entry[width]) { fail case_number.Problem.wrong_pattern }
   case_number.parse(entry.first_items(width))
 }
@@ -177,31 +254,6 @@ pub inline fn Docket.may_have_shape(self, shape: Shape) -> Bool {
 
 pub spec fn Docket.has_shape(self, shape: Int) -> Bool { @shapes.has(shape) }
 
-// Neither its shape nor its remainder rules out a reading that has a repair on the docket.
-pub proof fn lets_through(ours: Docket, characters: [u8]) {
-  require ours.wants(characters)
-  claim characters.size == width and scanned.all_fit(characters)
-  claim ours.has_shape(shape_of(characters))
-  claim scanned.likeliest(characters) % 97 == 1 or characters.any(each => scanned.is_two_way(each))
-
-  prove every number: CaseNumber {
-    if is_repair(characters, number) and ours.lists(number) {
-      ours.has_shape(shape_of(characters))
-        and (scanned.likeliest(characters) == number
-          or characters.any(each => scanned.is_two_way(each)))
-    }
-  } by {
-    if ours.cases.find(number) is some(at) {
-      end = Int(ours.slots[at] >> 8)
-      sketch.repairs_share_shape(characters, ours.contents[end - width..end], number)
-    }
-
-    if not characters.any(each => scanned.is_two_way(each)) {
-      scanned.has_one_repair(characters, number)
-    }
-  }
-}
-
 pub fn Docket.has(self, number: CaseNumber) -> Bool {
   claim result == @lists(number)
 
@@ -212,26 +264,4 @@ pub fn Docket.has(self, number: CaseNumber) -> Bool {
 pub fn Docket.label(self, number: CaseNumber) -> [u8]? {
   if @joined_labels.get(number) is some(joined) { return joined[..] }
   @label_from(try @number_end(number))
-}
-
-spec fn is_slot_for(slot: Slot, number: Int, contents: [u8], shapes: Shapes) -> Bool {
-  end = Int(slot >> 8)
-  CaseNumber.of(number) is some(case)
-    and width <= end <= contents.size
-    and spells(contents[end - width..end], number)
-    and (slot & 0xFF) == (hash(case) & 0xFF)
-    and shapes.has(shape_of(contents[end - width..end]))
-}
-
-spec fn home_of(number: Int, slots: Size) -> Int {
-  opaque
-
-  case = CaseNumber.of(number) else return 0
-  Int(hash(case).mul_high(u64(slots)))
-}
-
-// Whether a search from one slot to another passes this one, going round the table's end if need
-// be.
-spec fn is_on_way(slot: Int, from: Int, to: Int) -> Bool {
-  if from <= to { from <= slot < to } else { slot >= from or slot < to }
 }
