@@ -8,6 +8,7 @@ part proofs/readings
 import masks
 import ./case_number { modulus, pattern, width }
 import ./classes { Digit }
+import ./mentions { Flow, Mention }
 import ./scanned { all_fit, fits, is_two_way, likelier, likeliest }
 
 const ring_size = 32
@@ -79,9 +80,38 @@ pub type Readings {
   characters: [u8; ring_size] = [0; ring_size],
   offsets: [Int; ring_size] = [0; ring_size],
   count: Size = 0,
+
+  // All that has gone into the ring.
+  taken: ProofOnly<List<u8>> = proof_only([]),
+  taken_at: ProofOnly<List<Int>> = proof_only([]),
+}
+  claim is_in_ring(@characters, @offsets, @count, @taken, @taken_at)
+
+  // Each reading follows the pattern, and its running remainder is the remainder of its digits.
+  claim are_running(@alive, @remainders, @taken)
+
+// Whether each unfinished reading is what the flow has before `at`.
+pub spec fn Readings.are_from(self, flow: Flow, at: Int) -> Bool {
+  are_in_flow(@alive & ~whole, @taken, @taken_at, flow, at)
 }
 
-pub fn Readings.new() -> Readings { Readings {} }
+// Whether the mention is still to come at `at`, or is one of the unfinished readings.
+pub spec fn Readings.await(self, mention: Mention, at: Int) -> Bool {
+  is_awaited(@alive & ~whole, mention, at)
+}
+
+// The characters that the last byte completed.
+pub spec fn Readings.last_mention(self, flow: Flow) -> Mention {
+  require @has_completed()
+
+  Mention { flow, characters: @taken[@count - width..], offsets: @taken_at[@count - width..] }
+}
+
+pub fn Readings.new() -> Readings {
+  claim result.is_empty()
+
+  Readings {}
+}
 
 pub fn Readings.has_completed(self) -> Bool { (@alive & whole) != 0 }
 
@@ -91,29 +121,83 @@ pub fn Readings.is_empty(self) -> Bool { (@alive & ~whole) == 0 }
 // can't be in any number. Returns where it stopped.
 pub simd fn Readings.advance(edit self, text: [u8], from: Size, text_offset: Size) -> Size {
   require from <= text.size
+  claim from <= result <= text.size
+
+  // It makes nothing up.
+  claim every flow: Flow {
+    if flow.includes(text, text_offset, from, text.size)
+        and (old self).are_from(flow, text_offset + from) {
+      @are_from(flow, text_offset + result)
+        and if @has_completed() {
+          @last_mention(flow).is_real() and @last_mention(flow).end() == text_offset + result
+        }
+    }
+  }
+
+  // It drops no mention.
+  claim every mention: Mention {
+    if mention.flow.includes(text, text_offset, from, text.size)
+        and (old self).await(mention, text_offset + from) {
+      if mention.end() == text_offset + result {
+        @has_completed()
+      } else {
+        @await(mention, text_offset + result)
+      }
+    }
+  }
+
+  claim if @has_completed() { from < result }
 
   // The loop works on copies, so that they stay in registers.
   var alive = @alive & ~whole, remainders = @remainders, count = @count, at = from
+  spec var taken = @taken, taken_at = @taken_at
   while at < text.size and (alive & whole) == 0 {
+    invariant is_in_ring(@characters, @offsets, count, taken, taken_at)
+    invariant are_running(alive, remainders, taken)
+    invariant if (alive & whole) != 0 { from < at and taken_at.last() == text_offset + at - 1 }
+    invariant every flow: Flow {
+      if flow.includes(text, text_offset, from, text.size)
+          and (old self).are_from(flow, text_offset + from) {
+        are_in_flow(alive, taken, taken_at, flow, text_offset + at)
+      }
+    }
+
+    invariant every mention: Mention {
+      if mention.flow.includes(text, text_offset, from, text.size)
+          and (old self).await(mention, text_offset + from) {
+        is_kept(alive, mention, text_offset + at)
+      }
+    }
+
     byte = text[at]
     move = moves[byte]
+    proof move_follows_class(byte)
+    proof byte_is_read(alive, taken, taken_at, byte, text_offset + at)
     at += 1
     if move.is_gap { continue }
 
+    spec earlier = (alive, remainders)
     alive = ((alive << 1) | 1) & move.fits
     if move.fits == 0 { break }
 
+    proof ring_takes(@characters, @offsets, count, taken, taken_at, byte, text_offset + at - 1)
     @characters[count % ring_size] = byte
     @offsets[count % ring_size] = text_offset + at - 1
     count += 1
     if move.digit is some(digit) { remainders = with_digit(remainders, digit) }
+    proof remainders_run(earlier.0, earlier.1, taken, byte, remainders)
+    spec taken = taken + [byte]
+    spec taken_at = taken_at + [text_offset + at - 1]
   }
 
   (@alive, @remainders, @count) = (alive, remainders, count)
+  (@taken, @taken_at) = (proof_only(taken), proof_only(taken_at))
   at
 }
 
 inline fn with_digit(remainders: Lanes, digit: Digit) -> Lanes {
+  claim adds_digit(remainders, digit, result)
+
   var next: Lanes = [0; 16]
   for k in 0..16 {
     next[k] = if k == 0 { 0 } else { remainders[k - 1] }
@@ -129,10 +213,39 @@ inline fn with_digit(remainders: Lanes, digit: Digit) -> Lanes {
 
 // Returns the offset at which each unfinished reading began.
 pub fn Readings.starts(self) -> List<Int> {
+  claim every flow: Flow {
+    every at: Int {
+      if @are_from(flow, at) {
+        every start in result { start < at }
+      }
+    }
+  }
+
   var starts = List<Int>(), left = u64(@alive & ~whole)
   starts.reserve(left.count_ones())
   while left != 0 {
+    invariant every place in 0..64 {
+      if has_bit(left, place) { has_bit(@alive & ~whole, place) and place < width }
+    }
+
+    invariant every flow: Flow {
+      every at: Int {
+        if @are_from(flow, at) {
+          every start in starts { start < at }
+        }
+      }
+    }
+
     length = masks.first_set_bit(left) + 1
+    prove length <= @count and @offsets[(@count - length) % ring_size] == @taken_at[@count - length]
+    prove every flow: Flow {
+      every at: Int {
+        if @are_from(flow, at) { @taken_at[@count - length] < at }
+      }
+    } by {
+      mentions.begins_before_end(flow, @taken[@count - length..], @taken_at[@count - length..], at)
+    }
+
     starts.push(@offsets[(@count - length) % ring_size])
     left = masks.clear_first_set_bit(left)
   }
@@ -143,6 +256,10 @@ pub fn Readings.starts(self) -> List<Int> {
 // A reading that has reached the end of the pattern.
 pub data Reading { characters: [u8; width], offsets: [Int; width], remainder: u8 }
 
+pub spec fn Reading.in_flow(self, flow: Flow) -> Mention {
+  Mention { flow, characters: @characters, offsets: @offsets }
+}
+
 // Whether it follows the pattern, and its running remainder is the remainder of its digits.
 pub spec fn Reading.is_valid(self) -> Bool {
   all_fit(@characters) and @remainder == likeliest(@characters) % modulus
@@ -151,6 +268,10 @@ pub spec fn Reading.is_valid(self) -> Bool {
 // Returns the reading that the last byte completed.
 pub inline fn Readings.completed(self) -> Reading {
   require @count >= width
+  claim if @has_completed() { result.is_valid() }
+  claim every flow: Flow {
+    if @has_completed() { result.in_flow(flow) == @last_mention(flow) }
+  }
 
   var reading = Reading { characters: [0; width], offsets: [0; width], remainder: @remainders[15] }
   for place in 0..width {

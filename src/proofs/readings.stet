@@ -24,3 +24,195 @@ proof fn move_follows_class(byte: u8) {
   prove moves_are_right
   prove is_move_for(moves[byte], byte)
 }
+
+spec fn is_in_ring(
+  characters: [u8; ring_size],
+  offsets: [Int; ring_size],
+  count: Int,
+  taken: [u8],
+  taken_at: [Int],
+) -> Bool {
+  opaque
+
+  claim if result { taken.size == count and taken_at.size == count }
+
+  taken.size == count and taken_at.size == count and every at in max(count - ring_size, 0)..count {
+    characters[at % ring_size] == taken[at] and offsets[at % ring_size] == taken_at[at]
+  }
+}
+
+proof fn ring_takes(
+  characters: [u8; ring_size],
+  offsets: [Int; ring_size],
+  count: Size,
+  taken: [u8],
+  taken_at: [Int],
+  byte: u8,
+  offset: Int,
+) {
+  require is_in_ring(characters, offsets, count, taken, taken_at)
+  claim every new_characters: [u8; ring_size] {
+    every new_offsets: [Int; ring_size] {
+      if new_characters == characters.with_item_at(count % ring_size, byte)
+          and new_offsets == offsets.with_item_at(count % ring_size, offset) {
+        is_in_ring(new_characters, new_offsets, count + 1, taken + [byte], taken_at + [offset])
+      }
+    }
+  }
+}
+
+spec fn are_running(alive: Lengths, remainders: Lanes, taken: [u8]) -> Bool {
+  opaque
+
+  claim if result { alive < 2 * whole and (alive < whole or taken.size >= width) }
+
+  alive < 2 * whole and every place in 0..width {
+    if has_bit(alive, place) {
+      place < taken.size and is_running(taken[taken.size - 1 - place..], remainders)
+    }
+  }
+}
+
+spec fn is_running(characters: [u8], remainders: Lanes) -> Bool {
+  0 < characters.size <= width
+    and all_fit(characters)
+    and remainders[15 - scanned.digits_left(characters.size)] == likeliest(characters) % modulus
+}
+
+spec fn adds_digit(remainders: Lanes, digit: Digit, next: Lanes) -> Bool {
+  opaque
+
+  every k in 0..16 {
+    next[k] == ((if k == 0 { 0 } else { remainders[k - 1] }) + worth[digit][k]) % modulus
+  }
+}
+
+spec fn advanced(alive: Lengths, byte: u8) -> Lengths {
+  claim every place in 0..width {
+    has_bit(result, place) == (fits(byte, place) and (place == 0 or has_bit(alive, place - 1)))
+  }
+
+  claim result < 2 * whole
+
+  move_follows_class(byte)
+  ((alive <<% 1) | 1) & moves[byte].fits
+}
+
+const worths_are_right: Bool = every digit in 0..10 {
+  every k in 0..16 { worth[digit][k] == digit * 10.pow(15 - k) % modulus }
+}
+
+proof fn remainders_run(alive: Lengths, remainders: Lanes, taken: [u8], byte: u8, next: Lanes) {
+  require are_running(alive, remainders, taken)
+  require if fits(byte, 0) {
+    adds_digit(remainders, likelier(byte), next)
+  } else {
+    next == remainders
+  }
+
+  claim are_running(advanced(alive, byte), next, taken + [byte])
+
+  prove every place in 0..width {
+    if has_bit(advanced(alive, byte), place) {
+      place <= taken.size and is_running((taken + [byte])[taken.size - place..], next)
+    }
+  } by {
+    remainder_runs(taken[taken.size - place..], remainders, byte, next)
+    prove (taken + [byte])[taken.size - place..] == taken[taken.size - place..] + [byte]
+  }
+}
+
+proof fn remainder_runs(characters: [u8], remainders: Lanes, byte: u8, next: Lanes) {
+  require characters.size == 0 or is_running(characters, remainders), fits(byte, characters.size)
+  require if fits(byte, 0) {
+    adds_digit(remainders, likelier(byte), next)
+  } else {
+    next == remainders
+  }
+
+  claim is_running(characters + [byte], next)
+
+  spec place = characters.size
+  prove likeliest(characters + [byte]) == likeliest(characters) + scanned.worth(byte, place)
+  if fits(byte, 0) {
+    spec k = 15 - scanned.later_digits(place)
+    prove worths_are_right
+    prove worth[likelier(byte)][k] == likelier(byte) * 10.pow(15 - k) % modulus
+    prove worth[likelier(byte)][k] == scanned.worth(byte, place) % modulus by { cases place }
+    prove next[k] == (likeliest(characters) % modulus + worth[likelier(byte)][k]) % modulus
+  } else {
+    prove scanned.worth(byte, place) == 0
+  }
+}
+
+spec fn are_in_flow(alive: Lengths, taken: [u8], taken_at: [Int], flow: Flow, at: Int) -> Bool {
+  every place in 0..width {
+    if has_bit(alive, place) {
+      place < taken.size
+        and taken.size == taken_at.size
+        and flow.has(taken[taken.size - 1 - place..], taken_at[taken.size - 1 - place..], at)
+    }
+  }
+}
+
+spec fn is_awaited(alive: Lengths, mention: Mention, at: Int) -> Bool {
+  mention.is_real() and at < mention.end() and every place in 0..width - 1 {
+    if mention.offsets[place] < at <= mention.offsets[place + 1] { has_bit(alive, place) }
+  }
+}
+
+spec fn is_kept(alive: Lengths, mention: Mention, at: Int) -> Bool {
+  if mention.end() == at { (alive & whole) != 0 } else { is_awaited(alive, mention, at) }
+}
+
+proof fn byte_is_read(alive: Lengths, taken: [u8], taken_at: [Int], byte: u8, at: Int) {
+  require (alive & whole) == 0, taken.size == taken_at.size
+
+  spec next = if mentions.is_gap(byte) { alive } else { advanced(alive, byte) }
+  claim every flow: Flow {
+    if flow.byte(at) == byte and are_in_flow(alive, taken, taken_at, flow, at) {
+      if mentions.is_gap(byte) {
+        are_in_flow(alive, taken, taken_at, flow, at + 1)
+      } else {
+        are_in_flow(next, taken + [byte], taken_at + [at], flow, at + 1)
+      }
+    }
+  } by {
+    prove every place in 0..width {
+      if has_bit(next, place) {
+        if mentions.is_gap(byte) {
+          flow.has(taken[taken.size - 1 - place..], taken_at[taken.size - 1 - place..], at + 1)
+        } else {
+          place <= taken.size
+            and flow.has(
+              (taken + [byte])[taken.size - place..],
+              (taken_at + [at])[taken.size - place..],
+              at + 1,
+            )
+        }
+      }
+    } by {
+      if mentions.is_gap(byte) {
+        mentions.reads_on(
+          flow,
+          taken[taken.size - 1 - place..],
+          taken_at[taken.size - 1 - place..],
+          at,
+        )
+      } else {
+        mentions.reads_on(flow, taken[taken.size - place..], taken_at[taken.size - place..], at)
+        prove (taken + [byte])[taken.size - place..] == taken[taken.size - place..] + [byte]
+        prove (taken_at + [at])[taken.size - place..] == taken_at[taken.size - place..] + [at]
+      }
+    }
+  }
+
+  claim every mention: Mention {
+    if mention.flow.byte(at) == byte and is_kept(alive, mention, at) {
+      is_kept(next, mention, at + 1)
+    }
+  } by {
+    mentions.is_in_order(mention)
+    if mention.offsets[0] <= at { mentions.is_gap_or_character(mention, at) }
+  }
+}

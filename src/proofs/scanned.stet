@@ -50,7 +50,7 @@ pub proof fn likeliest_is_decimal(characters: [u8], count: Int) {
   unfold worth(characters[count - 1], count - 1)
 }
 
-spec fn digits_left(count: Int) -> Int {
+pub spec fn digits_left(count: Int) -> Int {
   max(16 - count + Int(count > 7) + Int(count > 12) + Int(count > 16), 0)
 }
 

@@ -1,0 +1,118 @@
+// What it means for a file to mention a number, and on which page. This is what the sieve is proved
+// against, so it's written from NOTES.md, a byte at a time. None of it is compiled.
+part proofs/mentions
+
+import ./case_number { width }
+import ./classes { form_feed }
+import ./scanned { all_fit }
+
+// A whole file of notices, and the setting that it's read with.
+pub spec data File { bytes: List<u8>, heading_lines: Size }
+
+// Each form feed ends a page.
+pub spec fn File.page_at(self, at: Int) -> Int {
+  opaque
+
+  1 + @bytes[..at.clamp(0, @bytes.size)].count(byte => byte == form_feed)
+}
+
+// How much of a page's heading is still to come. In a page's body, no lines are left.
+pub spec data Heading { lines_left: Int, line_has_text: Bool }
+
+// The heading is the first lines after a form feed that aren't blank.
+pub spec fn File.heading_at(self, at: Int) -> Heading {
+  claim 0 <= result.lines_left <= @heading_lines
+  claim if result.line_has_text { result.lines_left > 0 }
+
+  if not 0 < at <= @bytes.size { return Heading { lines_left: 0, line_has_text: false } }
+
+  earlier = @heading_at(at - 1)
+  byte = @bytes[at - 1]
+  if byte == form_feed {
+    Heading { lines_left: @heading_lines, line_has_text: false }
+  } else if earlier.line_has_text and byte is '\n' | '\r' {
+    Heading { lines_left: earlier.lines_left - 1, line_has_text: false }
+  } else if earlier.lines_left > 0 and not is_gap(byte) {
+    Heading { lines_left: earlier.lines_left, line_has_text: true }
+  } else {
+    earlier
+  }
+}
+
+pub spec fn File.is_in_heading(self, at: Int) -> Bool { @heading_at(at).lines_left > 0 }
+
+pub spec fn is_gap(byte: u8) -> Bool { classes.classify(byte) is :gap }
+
+// A file has two *flows* of text, its body and its headings. A number lies wholly in one of them.
+pub spec data Flow { file: File, is_headings: Bool }
+
+// To the body, a heading is all gaps. To a heading, the body and the next page can't be in a
+// number.
+pub spec fn Flow.byte(self, at: Int) -> u8 {
+  opaque
+
+  byte = @file.bytes.get(at) else return 'x'
+  if @is_headings {
+    if @file.is_in_heading(at) and byte != form_feed { byte } else { 'x' }
+  } else {
+    if @file.is_in_heading(at) { ' ' } else { byte }
+  }
+}
+
+// Whether the flow has these characters at these offsets, in order, with nothing but gaps between
+// them or after them up to `end`, and they follow the pattern as far as they go.
+pub spec fn Flow.has(self, characters: [u8], offsets: [Int], end: Int) -> Bool {
+  opaque
+
+  characters.size == offsets.size and all_fit(characters) and every place in 0..offsets.size {
+    next = if place + 1 < offsets.size { offsets[place + 1] } else { end }
+    @byte(offsets[place]) == characters[place]
+      and offsets[place] < next
+      and @has_only_gaps(offsets[place] + 1, next)
+  }
+}
+
+pub spec fn Flow.has_only_gaps(self, from: Int, to: Int) -> Bool {
+  every at in from..to { is_gap(@byte(at)) }
+}
+
+// Characters in the shape of a case number, and where they're said to be.
+pub spec data Mention { flow: Flow, characters: List<u8>, offsets: List<Int> }
+  where characters.size == width and offsets.size == width
+
+pub spec fn Mention.is_real(self) -> Bool { @flow.has(@characters, @offsets, @end()) }
+
+pub spec fn Mention.end(self) -> Int { @offsets[width - 1] + 1 }
+
+// A real mention's characters are the file's own, in order. A heading gives none to a number in the
+// body, and a number that has one from a heading has all of them from that heading.
+pub proof fn is_from_the_file(mention: Mention) {
+  require mention.is_real()
+
+  spec file = mention.flow.file
+  claim every place, at in mention.offsets {
+    file.bytes.get(at) == mention.characters[place]
+      and file.is_in_heading(at) == mention.flow.is_headings
+  }
+
+  claim every place in 1..width { mention.offsets[place - 1] < mention.offsets[place] }
+  claim if mention.flow.is_headings {
+    every at in mention.offsets[0]..mention.end() {
+      file.is_in_heading(at) and file.bytes.get(at) != form_feed
+    }
+  }
+
+  // Only gaps and headings come between them.
+  claim every at in mention.offsets[0]..mention.end() {
+    mention.offsets.has(at)
+      or (file.bytes.get(at) is some(byte) and is_gap(byte))
+      or (file.is_in_heading(at) and not mention.flow.is_headings)
+  }
+
+  prove every at in mention.offsets[0]..mention.end() {
+    (mention.offsets.has(at) and classes.classify(mention.flow.byte(at)) is not :other)
+      or is_gap(mention.flow.byte(at))
+  } by {
+    is_gap_or_character(mention, at)
+  }
+}

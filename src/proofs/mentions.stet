@@ -1,0 +1,79 @@
+// Lemmas for mentions.stet.
+part of mentions
+
+// Whether `text[from..to]` is that part of the flow, if the text begins at `offset`.
+pub spec fn Flow.includes(self, text: [u8], offset: Int, from: Int, to: Int) -> Bool {
+  0 <= from and to <= text.size and every at in from..to { @byte(offset + at) == text[at] }
+}
+
+// Returns the last of a mention's characters, up to `place`, that doesn't come after `at`.
+pub spec fn place_before(mention: Mention, at: Int, place: Int) -> Int {
+  require 0 <= place < width
+  claim 0 <= result <= place
+  claim result == 0 or mention.offsets[result] <= at
+  claim result == place or at < mention.offsets[result + 1]
+
+  if place == 0 or mention.offsets[place] <= at {
+    place
+  } else {
+    place_before(mention, at, place - 1)
+  }
+}
+
+// A mention's characters are in order, and so are at least as far apart as their places.
+pub proof fn is_in_order(mention: Mention) {
+  require mention.is_real()
+  claim every last in 0..width {
+    every first in 0..=last {
+      mention.offsets[last] - mention.offsets[first] >= last - first
+    }
+  }
+
+  prove every last in 0..width {
+    every first in 0..=last {
+      mention.offsets[last] - mention.offsets[first] >= last - first
+    }
+  }
+}
+
+// Each byte in a mention is a gap or one of its characters.
+pub proof fn is_gap_or_character(mention: Mention, at: Int) {
+  require mention.is_real(), mention.offsets[0] <= at < mention.end()
+
+  spec place = place_before(mention, at, width - 1)
+  claim if at == mention.offsets[place] {
+    scanned.fits(mention.flow.byte(at), place)
+  } else {
+    is_gap(mention.flow.byte(at))
+  }
+}
+
+// Two mentions that share a character, in the same place, are the same.
+pub proof fn is_unique(first: Mention, second: Mention, place: Int) {
+  require first.is_real(), second.is_real(), first.flow == second.flow
+  require 0 <= place < width, first.offsets[place] == second.offsets[place]
+  claim first.offsets == second.offsets and first.characters == second.characters
+
+  prove every later in place..width { first.offsets[later] == second.offsets[later] }
+  prove every back in 0..=place { first.offsets[place - back] == second.offsets[place - back] }
+  prove every each in 0..width { first.offsets[each] == second.offsets[each] } by {
+    if each < place {
+      prove first.offsets[place - (place - each)] == second.offsets[place - (place - each)]
+    }
+  }
+}
+
+pub proof fn reads_on(flow: Flow, characters: [u8], offsets: [Int], at: Int) {
+  require (characters.size == 0 and offsets.size == 0) or flow.has(characters, offsets, at)
+  claim if is_gap(flow.byte(at)) { flow.has(characters, offsets, at + 1) }
+  claim if scanned.fits(flow.byte(at), characters.size) {
+    flow.has(characters + [flow.byte(at)], offsets + [at], at + 1)
+  }
+}
+
+pub proof fn begins_before_end(flow: Flow, characters: [u8], offsets: [Int], end: Int) {
+  require flow.has(characters, offsets, end), offsets.size > 0
+  claim offsets[0] < end
+
+  prove every place in 0..offsets.size { offsets[0] <= offsets[place] }
+}
