@@ -2,6 +2,7 @@
 import ./case_number { CaseNumber }
 import ./context { Context }
 import ./docket { Docket }
+import ./mentions { File, Flow, Mention }
 import ./readings { Reading }
 import ./repairs { could_be, repairs }
 import ./scanned { is_repair, likeliest }
@@ -69,7 +70,25 @@ pub type Match {
     @numbers.has(number) == could_be(@sighting.reading.digits(), number)
   }
 
+// Whether the file really mentions it, on the pages that it gives, and it includes one of our
+// cases. `earlier_pages` came before the one that it calls page 1.
+pub spec fn Match.is_right(self, file: File, earlier_pages: Int, ours: Docket) -> Bool {
+  opaque
+
+  reading = @sighting.reading
+  (reading.in_flow(file.body()).is_real() or reading.in_flow(file.headings()).is_real())
+    and earlier_pages + @sighting.first_page == file.page_at(reading.offsets[0])
+    and earlier_pages + @sighting.last_page == file.page_at(reading.offsets[18])
+    and any number in @numbers { ours.lists(number) }
+}
+
+pub spec fn Match.is_of(self, mention: Mention) -> Bool {
+  @sighting.reading.in_flow(mention.flow) == mention
+}
+
 pub fn Match.new(take sighting: Sighting) -> Match {
+  claim result.sighting == sighting
+
   numbers = repairs(sighting.reading.digits())
   verdict = verdict_for(sighting)
   prove every number in numbers {
@@ -106,5 +125,21 @@ proof fn has_one_meaning(characters: [u8], value: Int) {
 
   if characters.size > 0 {
     has_one_meaning(characters[..characters.size - 1], value / 10)
+  }
+}
+
+pub proof fn is_right_if(found: Match, flow: Flow, earlier_pages: Int, ours: Docket) {
+  spec reading = found.sighting.reading
+
+  require reading.in_flow(flow).is_real(), ours.wants(reading.characters)
+  require earlier_pages + found.sighting.first_page == flow.file.page_at(reading.offsets[0])
+  require earlier_pages + found.sighting.last_page == flow.file.page_at(reading.offsets[18])
+
+  claim found.is_right(flow.file, earlier_pages, ours)
+
+  prove flow == flow.file.body() or flow == flow.file.headings()
+  prove reading.digits()[..] == scanned.digits_of(reading.characters)
+  prove every number: CaseNumber {
+    if is_repair(reading.characters, number) { found.numbers.has(number) }
   }
 }

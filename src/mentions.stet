@@ -43,8 +43,14 @@ pub spec fn File.is_in_heading(self, at: Int) -> Bool { @heading_at(at).lines_le
 
 pub spec fn is_gap(byte: u8) -> Bool { classes.classify(byte) is :gap }
 
+pub spec fn ends_run(byte: u8) -> Bool { classes.classify(byte) is :other }
+
 // A file has two *flows* of text, its body and its headings. A number lies wholly in one of them.
 pub spec data Flow { file: File, is_headings: Bool }
+
+pub spec fn File.body(self) -> Flow { Flow { file: self, is_headings: false } }
+
+pub spec fn File.headings(self) -> Flow { Flow { file: self, is_headings: true } }
 
 // To the body, a heading is all gaps. To a heading, the body and the next page can't be in a
 // number.

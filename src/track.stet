@@ -1,7 +1,10 @@
 // Follows the readings through a text that arrives in pieces, and collects the matches.
+part proofs/track
+
 import ./context { Context }
 import ./docket { Docket }
 import ./matches { Match, Sighting }
+import ./mentions { File, Flow, Mention }
 import ./prose
 import ./readings { Readings }
 
@@ -15,9 +18,30 @@ pub data Piece {
   page: Int,
 } where from <= to <= window.size
 
+// Whether its bytes are that part of the flow, and are all on one page.
+pub spec fn Piece.is_in(self, flow: Flow) -> Bool {
+  flow.includes(@window, @window_offset, @from, @to)
+    and every at in @start()..@window_offset + @to {
+      flow.file.page_at(at) == flow.file.page_at(@start())
+    }
+}
+
+spec fn Piece.start(self) -> Int { @window_offset + @from }
+
+// How many of the file's pages came before the one that the piece calls page 1.
+pub spec fn Piece.earlier_pages(self, file: File) -> Int { file.page_at(@start()) - @page }
+
 pub data Findings {
   matches: List<Match> = [],
   numbers_seen: Int = 0,  // Everything in the shape of a case number, whoever's it is.
+}
+
+pub spec fn are_right(found: [Match], file: File, earlier_pages: Int, ours: Docket) -> Bool {
+  every each in found { each.is_right(file, earlier_pages, ours) }
+}
+
+pub spec fn include(found: [Match], mention: Mention) -> Bool {
+  any each in found { each.is_of(mention) }
 }
 
 // What a match needs to know about the place where its reading began.
@@ -31,15 +55,82 @@ pub type Track {
   origins: List<Origin>,
 }
 
+// Whether its readings are what the flow has before `at`, and it knows which pages they began on.
+pub spec fn Track.follows(self, flow: Flow, at: Int, earlier_pages: Int) -> Bool {
+  opaque
+
+  @readings.are_from(flow, at) and @knows_pages(flow.file, earlier_pages)
+}
+
+spec fn Track.knows_pages(self, file: File, earlier_pages: Int) -> Bool {
+  every origin in @origins { earlier_pages + origin.page == file.page_at(origin.offset) }
+}
+
+// Whether the mention is still to come at `at`, or is under way.
+pub spec fn Track.awaits(self, mention: Mention, at: Int) -> Bool {
+  opaque
+
+  @readings.await(mention, at)
+}
+
 pub fn Track.new() -> Track { Track { readings: Readings.new(), origins: [] } }
 
 pub fn Track.sift(edit self, piece: Piece, ours: Docket, edit findings: Findings) {
+  spec start = piece.window_offset + piece.from
+  spec end = piece.window_offset + piece.to
+  claim (old findings).matches.is_prefix_of(findings.matches)
+
+  // Each match that it adds is right.
+  claim every flow: Flow {
+    earlier = piece.earlier_pages(flow.file)
+    if piece.is_in(flow)
+        and (old self).follows(flow, start, earlier)
+        and are_right((old findings).matches, flow.file, earlier, ours) {
+      @follows(flow, end, earlier) and are_right(findings.matches, flow.file, earlier, ours)
+    }
+  }
+
+  // It misses none of our cases.
+  claim every mention: Mention {
+    if piece.is_in(mention.flow)
+        and (old self).follows(mention.flow, start, piece.earlier_pages(mention.flow.file))
+        and (old self).awaits(mention, start)
+        and ours.wants(mention.characters) {
+      @awaits(mention, end) or include(findings.matches, mention)
+    }
+  }
+
   text = piece.window[..piece.to]
   var at = piece.from
   while at < text.size {
+    invariant piece.from <= at <= piece.to and @origins == old @origins
+    invariant (old findings).matches.is_prefix_of(findings.matches)
+    invariant every flow: Flow {
+      earlier = piece.earlier_pages(flow.file)
+      if piece.is_in(flow) and (old self).follows(flow, start, earlier) {
+        @readings.are_from(flow, piece.window_offset + at)
+          and if are_right((old findings).matches, flow.file, earlier, ours) {
+            are_right(findings.matches, flow.file, earlier, ours)
+          }
+      }
+    }
+
+    invariant every mention: Mention {
+      if piece.is_in(mention.flow)
+          and (old self).follows(mention.flow, start, piece.earlier_pages(mention.flow.file))
+          and (old self).awaits(mention, start)
+          and ours.wants(mention.characters) {
+        @readings.await(mention, piece.window_offset + at) or include(findings.matches, mention)
+      }
+    }
+
     at = @readings.advance(text, at, piece.window_offset)
     if @readings.has_completed() { @finish_reading(piece, at, ours, edit findings) }
-    if @readings.is_empty() and at < text.size { at += prose.length(text[at..]) }
+    if @readings.is_empty() and at < text.size {
+      length = prose.length(text[at..])
+      proof prose_has_no_mention(@readings, text, piece.window_offset, at, length)
+      at += length
+    }
   }
 
   if not @readings.is_empty() {
@@ -48,17 +139,65 @@ pub fn Track.sift(edit self, piece: Piece, ours: Docket, edit findings: Findings
 }
 
 fn Track.finish_reading(self, piece: Piece, end: Size, ours: Docket, edit findings: Findings) {
+  proved require @readings.has_completed() and piece.from < end <= piece.to
+  claim (old findings).matches.is_prefix_of(findings.matches)
+  claim every flow: Flow {
+    earlier = piece.earlier_pages(flow.file)
+    if @has_read(flow, piece, end) and are_right((old findings).matches, flow.file, earlier, ours) {
+      are_right(findings.matches, flow.file, earlier, ours)
+    }
+  }
+
+  claim every mention: Mention {
+    if @has_read(mention.flow, piece, end)
+        and mention.is_real()
+        and mention.end() == piece.window_offset + end
+        and ours.wants(mention.characters) {
+      include(findings.matches, mention)
+    }
+  }
+
   findings.numbers_seen += 1
   reading = @readings.completed()
+  prove every mention: Mention {
+    if @has_read(mention.flow, piece, end)
+        and mention.is_real()
+        and mention.end() == piece.window_offset + end {
+      reading.in_flow(mention.flow) == mention
+    }
+  } by {
+    mentions.is_unique(mention, reading.in_flow(mention.flow), 18)
+  }
+
   if not matches.is_ours(reading, ours) { return }
 
   Origin { page, before, .. } = @origin(reading.offsets[0], piece)
   after = context.after(piece.window, end)
   sighting = Sighting { reading, first_page: page, last_page: piece.page, before, after }
-  findings.matches.push(Match.new(sighting))
+  found = Match.new(sighting)
+  prove every flow: Flow {
+    if @has_read(flow, piece, end) {
+      found.is_right(flow.file, piece.earlier_pages(flow.file), ours)
+    }
+  } by {
+    mentions.is_in_order(reading.in_flow(flow))
+    matches.is_right_if(found, flow, piece.earlier_pages(flow.file), ours)
+  }
+
+  findings.matches.push(found)
 }
 
 fn Track.origin(self, start: Int, piece: Piece) -> Origin {
+  claim result.offset == start
+  claim every flow: Flow {
+    earlier = piece.earlier_pages(flow.file)
+    if piece.is_in(flow)
+        and @knows_pages(flow.file, earlier)
+        and start < piece.window_offset + piece.to {
+      earlier + result.page == flow.file.page_at(start)
+    }
+  }
+
   at = start - piece.window_offset
   if at < piece.from {
     return @origins.first_where(origin => origin.offset == start)

@@ -77,3 +77,23 @@ pub proof fn begins_before_end(flow: Flow, characters: [u8], offsets: [Int], end
 
   prove every place in 0..offsets.size { offsets[0] <= offsets[place] }
 }
+
+// A mention lies in one run, and has one dash.
+pub proof fn has_no_other(mention: Mention) {
+  require mention.is_real()
+  claim every at in mention.offsets[0]..mention.end() {
+    not ends_run(mention.flow.byte(at))
+      and (mention.flow.byte(at) == '-') == (at == mention.offsets[16])
+  } by {
+    is_gap_or_character(mention, at)
+    is_in_order(mention)
+  }
+}
+
+pub proof fn place_is_found(mention: Mention, at: Int) {
+  require mention.offsets[0] < at < mention.end()
+  claim any place in 0..width - 1 { mention.offsets[place] < at <= mention.offsets[place + 1] }
+
+  spec place = place_before(mention, at - 1, width - 1)
+  prove mention.offsets[place] < at <= mention.offsets[place + 1]
+}

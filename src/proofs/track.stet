@@ -1,0 +1,41 @@
+// Lemmas for track.stet.
+part of track
+
+// Whether the reading that's just been completed is a mention that ends at that place in the piece.
+spec fn Track.has_read(self, flow: Flow, piece: Piece, end: Int) -> Bool {
+  piece.is_in(flow)
+    and @knows_pages(flow.file, piece.earlier_pages(flow.file))
+    and @readings.has_completed()
+    and @readings.last_mention(flow).is_real()
+    and @readings.last_mention(flow).end() == piece.window_offset + end
+}
+
+proof fn prose_has_no_mention(none_yet: Readings, text: [u8], offset: Int, from: Int, length: Int) {
+  require none_yet.is_empty(), 0 <= from <= from + length <= text.size
+  require length == 0 or mentions.ends_run(text[from + length - 1])
+  require prose.has_only_short_runs(text[from..], 0, length)
+  claim every flow: Flow { none_yet.are_from(flow, offset + from + length) }
+  claim every mention: Mention {
+    if mention.flow.includes(text, offset, from, text.size)
+        and none_yet.await(mention, offset + from) {
+      none_yet.await(mention, offset + from + length)
+    }
+  } by {
+    mentions.is_in_order(mention)
+    mentions.has_no_other(mention)
+    prove offset + from <= mention.offsets[0] by {
+      if mention.offsets[0] < offset + from { mentions.place_is_found(mention, offset + from) }
+    }
+
+    if mention.offsets[0] < offset + from + length {
+      prove mention.flow.byte(offset + from + length - 1) == text[from + length - 1]
+      spec dash = mention.offsets[16] - offset
+      prove mention.flow.byte(offset + dash) == '-' and text[from..][dash - from] == '-'
+      prove every at in dash - 16..dash {
+        not mentions.ends_run(text[at]) and mention.flow.byte(offset + at) == text[at]
+      }
+
+      prove not prose.is_in_short_run(text[from..], dash - from)
+    }
+  }
+}
