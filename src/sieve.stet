@@ -2,11 +2,15 @@
 //
 // Headings go to one Track and the rest to another. So a number in the body waits while a heading
 // passes, and one that's wholly inside a heading is still found.
+part proofs/sieve
+
 import ./classes { form_feed }
 import ./docket { Docket }
+import ./matches { Match }
+import ./mentions { File, Mention }
 import ./prose
 import ./skim { Skimmer }
-import ./track { Findings, Piece, Track }
+import ./track { Findings, Piece, Track, are_right, include }
 import ./window { Window, margin }
 
 const line_ends = ascii_set("\n\r\u{C}")
@@ -21,6 +25,66 @@ pub type Sieve {
 
 // The current page's heading, which has ended if it has no lines left.
 type Heading { lines_left: Size, line_has_text: Bool = false, track: Track = Track.new() }
+
+// Whether it's right about the file at its position: about the heading, and the readings under way.
+pub spec fn Sieve.follows(self, file: File) -> Bool {
+  opaque
+
+  file.heading_lines == @heading_lines
+    and @heading.state() == file.heading_at(@position)
+    and @body.follows(file.body(), @position, @earlier_pages(file))
+    and (@heading.lines_left == 0
+      or @heading.track.follows(file.headings(), @position, @earlier_pages(file)))
+}
+
+spec fn Heading.state(self) -> mentions.Heading {
+  mentions.Heading { lines_left: @lines_left, line_has_text: @line_has_text }
+}
+
+// How many of the file's pages came before the one that it calls page 1.
+pub spec fn Sieve.earlier_pages(self, file: File) -> Int { file.page_at(@position) - @page }
+
+// Whether the mention is still to come, or is under way.
+pub spec fn Sieve.awaits(self, mention: Mention) -> Bool {
+  opaque
+
+  if not mention.flow.is_headings {
+    @body.awaits(mention, @position)
+  } else if @heading.lines_left > 0 {
+    @heading.track.awaits(mention, @position)
+  } else {
+    mention.is_real() and @position <= mention.offsets[0]
+  }
+}
+
+// Whether, in taking the matches from `had` to `found`, it has added none that's wrong and missed
+// none of our cases, for any file that the window is in and that it followed before.
+pub spec fn Sieve.has_sifted(
+  self,
+  before: Sieve,
+  window: Window,
+  had: [Match],
+  found: [Match],
+  ours: Docket,
+) -> Bool {
+  had.is_prefix_of(found)
+    and (every file: File {
+      earlier = before.earlier_pages(file)
+      if window.is_in(file) and before.follows(file) {
+        @follows(file)
+          and @earlier_pages(file) == earlier
+          and if are_right(had, file, earlier, ours) { are_right(found, file, earlier, ours) }
+      }
+    })
+    and (every mention: Mention {
+      if window.is_in(mention.flow.file)
+          and before.follows(mention.flow.file)
+          and before.awaits(mention)
+          and ours.wants(mention.characters) {
+        @awaits(mention) or include(found, mention)
+      }
+    })
+}
 
 pub fn Sieve.new(heading_lines: Size) -> Sieve { Sieve { heading_lines } }
 
@@ -94,6 +158,9 @@ fn Sieve.sift_piece(edit self, window: Window, end: Size, ours: Docket, edit fin
     )
   claim if @page > old @page { @heading.lines_left == @heading_lines }
 
+  claim old @position < @position <= window.offset + end and @heading_lines == old @heading_lines
+  claim @has_sifted(old self, window, (old findings).matches, findings.matches, ours)
+
   is_in_heading = @heading.lines_left > 0
   from = @position - window.offset
   rest = window.bytes[from..end]
@@ -110,14 +177,34 @@ fn Sieve.sift_piece(edit self, window: Window, end: Size, ours: Docket, edit fin
   }
 
   @position += size
-  if to == end { return }
+  proof piece_is_sifted(
+    old self,
+    self,
+    window,
+    piece,
+    (old findings).matches,
+    findings.matches,
+    ours,
+  )
+  if to < end { @pass_break(window.bytes[to]) }
+}
+
+// Passes the form feed or the end of a heading's line at which a piece stopped.
+inline fn Sieve.pass_break(edit self, byte: u8) {
+  proved require byte == form_feed or (@heading.lines_left > 0 and byte is '\n' | '\r')
+  claim @position == old @position + 1 and @page == old @page + Int(byte == form_feed)
+  claim identical(@body, old @body) and @heading_lines == old @heading_lines
+  claim if byte == form_feed { @heading.lines_left == @heading_lines }
+  claim @has_passed(old self, byte)
 
   @position += 1
-  if window.bytes[to] == form_feed {
+  if byte == form_feed {
     @page += 1
     @heading = Heading { lines_left: @heading_lines }
   } else if @heading.line_has_text {
     @heading.lines_left -= 1
     @heading.line_has_text = false
   }
+
+  proof break_is_passed(old self, self, byte)
 }

@@ -26,7 +26,7 @@ pub spec fn Piece.is_in(self, flow: Flow) -> Bool {
     }
 }
 
-spec fn Piece.start(self) -> Int { @window_offset + @from }
+pub spec fn Piece.start(self) -> Int { @window_offset + @from }
 
 // How many of the file's pages came before the one that the piece calls page 1.
 pub spec fn Piece.earlier_pages(self, file: File) -> Int { file.page_at(@start()) - @page }
@@ -73,33 +73,48 @@ pub spec fn Track.awaits(self, mention: Mention, at: Int) -> Bool {
   @readings.await(mention, at)
 }
 
-pub fn Track.new() -> Track { Track { readings: Readings.new(), origins: [] } }
+pub fn Track.new() -> Track {
+  claim result.is_new()
+
+  Track { readings: Readings.new(), origins: [] }
+}
+
+// Whether, in taking the matches from `had` to `found`, it has added none that's wrong, and has
+// missed none of our cases that it awaited before the piece.
+pub spec fn Track.has_sifted(
+  self,
+  before: Track,
+  piece: Piece,
+  had: [Match],
+  found: [Match],
+  ours: Docket,
+) -> Bool {
+  start = piece.start()
+  end = piece.window_offset + piece.to
+  had.is_prefix_of(found)
+    and (every flow: Flow {
+      earlier = piece.earlier_pages(flow.file)
+      if piece.is_in(flow) and before.follows(flow, start, earlier) {
+        @follows(flow, end, earlier)
+          and if are_right(had, flow.file, earlier, ours) {
+            are_right(found, flow.file, earlier, ours)
+          }
+      }
+    })
+    and (every mention: Mention {
+      if piece.is_in(mention.flow)
+          and before.follows(mention.flow, start, piece.earlier_pages(mention.flow.file))
+          and before.awaits(mention, start)
+          and ours.wants(mention.characters) {
+        @awaits(mention, end) or include(found, mention)
+      }
+    })
+}
 
 pub fn Track.sift(edit self, piece: Piece, ours: Docket, edit findings: Findings) {
-  spec start = piece.window_offset + piece.from
-  spec end = piece.window_offset + piece.to
-  claim (old findings).matches.is_prefix_of(findings.matches)
+  claim @has_sifted(old self, piece, (old findings).matches, findings.matches, ours)
 
-  // Each match that it adds is right.
-  claim every flow: Flow {
-    earlier = piece.earlier_pages(flow.file)
-    if piece.is_in(flow)
-        and (old self).follows(flow, start, earlier)
-        and are_right((old findings).matches, flow.file, earlier, ours) {
-      @follows(flow, end, earlier) and are_right(findings.matches, flow.file, earlier, ours)
-    }
-  }
-
-  // It misses none of our cases.
-  claim every mention: Mention {
-    if piece.is_in(mention.flow)
-        and (old self).follows(mention.flow, start, piece.earlier_pages(mention.flow.file))
-        and (old self).awaits(mention, start)
-        and ours.wants(mention.characters) {
-      @awaits(mention, end) or include(findings.matches, mention)
-    }
-  }
-
+  spec start = piece.start()
   text = piece.window[..piece.to]
   var at = piece.from
   while at < text.size {

@@ -1,4 +1,5 @@
 // The part of a file that's in memory.
+import ./mentions { File }
 
 // How many bytes a window has on each side of those to be sifted, unless the file ends first. They
 // give a match its context, and let vector code look around a mark.
@@ -9,6 +10,12 @@ pub data Window {
   offset: Size,  // Where the bytes begin in the file.
   end: Size,     // The bytes from here on are only there to be looked at.
 } where end <= bytes.size
+
+// Whether its bytes are that part of the file.
+pub spec fn Window.is_in(self, file: File) -> Bool {
+  @offset + @bytes.size <= file.bytes.size
+    and every at, byte in @bytes { file.bytes[@offset + at] == byte }
+}
 
 // Returns the window for some bytes that more will follow, unless `is_last`.
 pub fn Window.new(bytes: [u8], offset: Size, is_last: Bool) -> Window {

@@ -97,3 +97,48 @@ pub proof fn place_is_found(mention: Mention, at: Int) {
   spec place = place_before(mention, at - 1, width - 1)
   prove mention.offsets[place] < at <= mention.offsets[place + 1]
 }
+
+pub proof fn pages_add_up(file: File, from: Int, to: Int) {
+  require 0 <= from <= to <= file.bytes.size
+  claim file.page_at(to)
+    == file.page_at(from) + file.bytes[from..to].count(byte => byte == form_feed)
+}
+
+pub spec fn File.has_no_feed(self, from: Int, to: Int) -> Bool {
+  0 <= from <= to <= @bytes.size and every at in from..to { @bytes[at] != form_feed }
+}
+
+// Until the next form feed, the page stays the same, and a heading that has ended doesn't return.
+pub proof fn stays_on_page(file: File, from: Int, to: Int) {
+  require file.has_no_feed(from, to)
+  claim every at in from..=to { file.page_at(at) == file.page_at(from) } by {
+    pages_add_up(file, from, at)
+  }
+
+  claim if not file.is_in_heading(from) {
+    every at in from..=to { not file.is_in_heading(at) }
+  }
+
+  claim if file.bytes.get(to) == form_feed { file.page_at(to + 1) == file.page_at(from) + 1 }
+
+  prove every at in from..=to {
+    file.heading_at(at).lines_left <= file.heading_at(from).lines_left
+  }
+
+  pages_add_up(file, from, to)
+  if to < file.bytes.size { pages_add_up(file, to, to + 1) }
+}
+
+pub proof fn stays_on_line(file: File, from: Int, to: Int) {
+  require file.has_no_feed(from, to), file.is_in_heading(from)
+  require every at in from..to { file.bytes[at] is not '\n' | '\r' }
+  decreases to - from
+  claim every at in from..=to {
+    file.heading_at(at).lines_left == file.heading_at(from).lines_left
+  }
+
+  claim file.heading_at(to).line_has_text
+    == (file.heading_at(from).line_has_text or any at in from..to { not is_gap(file.bytes[at]) })
+
+  if from < to { stays_on_line(file, from, to - 1) }
+}

@@ -216,3 +216,25 @@ proof fn byte_is_read(alive: Lengths, taken: [u8], taken_at: [Int], byte: u8, at
     if mention.offsets[0] <= at { mentions.is_gap_or_character(mention, at) }
   }
 }
+
+pub proof fn are_from_over_gaps(all: Readings, flow: Flow, from: Int, to: Int) {
+  require all.are_from(flow, from), from <= to, flow.has_only_gaps(from, to)
+  decreases to - from
+  claim all.are_from(flow, to)
+
+  if from < to {
+    byte_is_read(all.alive & ~whole, all.taken, all.taken_at, flow.byte(from), from)
+    are_from_over_gaps(all, flow, from + 1, to)
+  }
+}
+
+pub proof fn none_is_under_way(all: Readings, flow: Flow, from: Int, to: Int) {
+  require all.are_from(flow, from), mentions.ends_run(flow.byte(from - 1))
+  claim all.are_from(flow, to)
+
+  prove every place in 0..width { not has_bit(all.alive & ~whole, place) } by {
+    spec first = all.count - 1 - place
+    prove flow.has(all.taken[first..], all.taken_at[first..], from)
+    prove fits(all.taken[first..][place], place) and all.taken_at[first..][place] < from
+  }
+}

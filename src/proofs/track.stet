@@ -39,3 +39,44 @@ proof fn prose_has_no_mention(none_yet: Readings, text: [u8], offset: Int, from:
     }
   }
 }
+
+pub spec fn Track.is_new(self) -> Bool { @readings.is_empty() and @origins.is_empty() }
+
+pub proof fn new_track_follows(track: Track, flow: Flow, at: Int, earlier_pages: Int) {
+  require track.is_new()
+  claim track.follows(flow, at, earlier_pages)
+}
+
+// Any track awaits a mention that hasn't begun, and none awaits one that has ended.
+pub proof fn awaits_if_to_come(track: Track, mention: Mention, at: Int) {
+  about track.awaits(mention, at)
+  claim if mention.is_real() and at <= mention.offsets[0] { track.awaits(mention, at) }
+  claim if track.awaits(mention, at) { mention.is_real() and at < mention.end() }
+
+  if mention.is_real() { mentions.is_in_order(mention) }
+}
+
+pub proof fn follows_over_gaps(track: Track, flow: Flow, from: Int, to: Int, earlier_pages: Int) {
+  require track.follows(flow, from, earlier_pages), from <= to, flow.has_only_gaps(from, to)
+  claim track.follows(flow, to, earlier_pages)
+
+  readings.are_from_over_gaps(track.readings, flow, from, to)
+}
+
+pub proof fn awaits_over_gaps(track: Track, mention: Mention, from: Int, to: Int) {
+  require track.awaits(mention, from), from <= to, mention.flow.has_only_gaps(from, to)
+  claim track.awaits(mention, to)
+
+  mentions.is_in_order(mention)
+  prove every place in 0..19 { not from <= mention.offsets[place] < to } by {
+    prove not mentions.is_gap(mention.flow.byte(mention.offsets[place]))
+  }
+}
+
+// After a byte that ends a run, no reading is under way.
+pub proof fn follows_from_rest(track: Track, flow: Flow, from: Int, to: Int, earlier_pages: Int) {
+  require track.follows(flow, from, earlier_pages), mentions.ends_run(flow.byte(from - 1))
+  claim track.follows(flow, to, earlier_pages)
+
+  readings.none_is_under_way(track.readings, flow, from, to)
+}

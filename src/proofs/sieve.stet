@@ -1,0 +1,186 @@
+// Lemmas for sieve.stet.
+part of sieve
+
+// What the file says of a piece that's all in a page's body, or on one line of its heading.
+spec fn is_piece_of(file: File, piece: Piece, is_in_heading: Bool) -> Bool {
+  from = piece.window_offset + piece.from
+  to = piece.window_offset + piece.to
+  file.page_at(to) == file.page_at(from)
+    and file.heading_at(to).lines_left == file.heading_at(from).lines_left
+    and if is_in_heading {
+      piece.is_in(file.headings())
+        and file.body().has_only_gaps(from, to)
+        and file.heading_at(to).line_has_text
+          == (file.heading_at(from).line_has_text or has_text(piece))
+    } else {
+      piece.is_in(file.body()) and every at in from..to { not file.is_in_heading(at) }
+    }
+}
+
+proof fn piece_is_in_flow(file: File, window: Window, piece: Piece) {
+  spec from = piece.window_offset + piece.from
+  spec to = piece.window_offset + piece.to
+
+  require window.is_in(file), piece.window == window.bytes, piece.window_offset == window.offset
+  require every at in piece.from..piece.to {
+    window.bytes[at] != form_feed
+      and not (file.is_in_heading(from) and window.bytes[at] is '\n' | '\r')
+  }
+
+  claim is_piece_of(file, piece, file.is_in_heading(from))
+
+  prove every at in from..to { file.bytes[at] == window.bytes[at - window.offset] }
+  mentions.stays_on_page(file, from, to)
+  if file.is_in_heading(from) { mentions.stays_on_line(file, from, to) }
+}
+
+proof fn piece_is_sifted(
+  before: Sieve,
+  after: Sieve,
+  window: Window,
+  piece: Piece,
+  had: [Match],
+  found: [Match],
+  ours: Docket,
+) {
+  spec is_in_heading = before.heading.lines_left > 0
+
+  require piece.window == window.bytes, piece.window_offset == window.offset
+  require before.position == window.offset + piece.from, after.position == window.offset + piece.to
+  require before.page == piece.page == after.page, after.heading_lines == before.heading_lines
+  require after.heading.lines_left == before.heading.lines_left
+  require every at in piece.from..piece.to {
+    window.bytes[at] != form_feed and not (is_in_heading and window.bytes[at] is '\n' | '\r')
+  }
+
+  require if is_in_heading {
+    identical(after.body, before.body)
+      and after.heading.track.has_sifted(before.heading.track, piece, had, found, ours)
+      and after.heading.line_has_text == (before.heading.line_has_text or has_text(piece))
+  } else {
+    identical(after.heading, before.heading)
+      and after.body.has_sifted(before.body, piece, had, found, ours)
+  }
+
+  claim after.has_sifted(before, window, had, found, ours)
+
+  prove every file: File {
+    if window.is_in(file) and before.follows(file) { is_piece_of(file, piece, is_in_heading) }
+  } by {
+    piece_is_in_flow(file, window, piece)
+  }
+
+  prove every file: File {
+    if window.is_in(file) and before.follows(file) {
+      earlier = before.earlier_pages(file)
+      after.follows(file)
+        and after.earlier_pages(file) == earlier
+        and if are_right(had, file, earlier, ours) { are_right(found, file, earlier, ours) }
+    }
+  } by {
+    spec earlier = before.earlier_pages(file)
+    prove is_piece_of(file, piece, is_in_heading)
+    prove piece.earlier_pages(file) == earlier == after.earlier_pages(file)
+    prove after.heading.state() == file.heading_at(after.position)
+    if is_in_heading {
+      track.follows_over_gaps(after.body, file.body(), before.position, after.position, earlier)
+      prove piece.is_in(file.headings())
+      prove after.heading.track.follows(file.headings(), after.position, earlier)
+    } else {
+      prove piece.is_in(file.body())
+      prove after.body.follows(file.body(), after.position, earlier)
+    }
+
+    prove after.follows(file)
+  }
+
+  prove every mention: Mention {
+    if window.is_in(mention.flow.file)
+        and before.follows(mention.flow.file)
+        and before.awaits(mention)
+        and ours.wants(mention.characters) {
+      after.awaits(mention) or include(found, mention)
+    }
+  } by {
+    spec file = mention.flow.file
+    prove is_piece_of(file, piece, is_in_heading)
+    prove piece.earlier_pages(file) == before.earlier_pages(file)
+    prove mention.flow == if mention.flow.is_headings { file.headings() } else { file.body() }
+    if is_in_heading and not mention.flow.is_headings {
+      track.awaits_over_gaps(after.body, mention, before.position, after.position)
+    }
+
+    if not is_in_heading and mention.flow.is_headings { mentions.is_from_the_file(mention) }
+  }
+}
+
+spec fn has_text(piece: Piece) -> Bool {
+  any at in piece.from..piece.to { not mentions.is_gap(piece.window[at]) }
+}
+
+spec fn Sieve.has_passed(self, before: Sieve, byte: u8) -> Bool {
+  (every file: File {
+    if file.bytes.get(before.position) == byte and before.follows(file) {
+      @follows(file) and @earlier_pages(file) == before.earlier_pages(file)
+    }
+  })
+    and every mention: Mention {
+      if mention.flow.file.bytes.get(before.position) == byte
+          and before.follows(mention.flow.file)
+          and before.awaits(mention) {
+        @awaits(mention)
+      }
+    }
+}
+
+proof fn break_is_passed(before: Sieve, after: Sieve, byte: u8) {
+  spec from = before.position
+
+  require after.position == from + 1, after.page == before.page + Int(byte == form_feed)
+  require identical(after.body, before.body), after.heading_lines == before.heading_lines
+  require not after.heading.line_has_text
+  require if byte == form_feed {
+    after.heading.lines_left == after.heading_lines and after.heading.track.is_new()
+  } else {
+    byte is '\n' | '\r'
+      and before.heading.lines_left > 0
+      and identical(after.heading.track, before.heading.track)
+      and after.heading.lines_left == before.heading.lines_left - Int(before.heading.line_has_text)
+  }
+
+  claim after.has_passed(before, byte)
+
+  prove every file: File {
+    if file.bytes.get(from) == byte and before.follows(file) {
+      after.follows(file) and after.earlier_pages(file) == before.earlier_pages(file)
+    }
+  } by {
+    spec earlier = before.earlier_pages(file)
+    mentions.pages_add_up(file, from, from + 1)
+    prove after.earlier_pages(file) == earlier
+    track.follows_over_gaps(after.body, file.body(), from, from + 1, earlier)
+    if byte == form_feed {
+      track.new_track_follows(after.heading.track, file.headings(), from + 1, earlier)
+    } else {
+      track.follows_over_gaps(after.heading.track, file.headings(), from, from + 1, earlier)
+    }
+  }
+
+  prove every mention: Mention {
+    if mention.flow.file.bytes.get(from) == byte
+        and before.follows(mention.flow.file)
+        and before.awaits(mention) {
+      after.awaits(mention)
+    }
+  } by {
+    if not mention.flow.is_headings {
+      track.awaits_over_gaps(after.body, mention, from, from + 1)
+    } else {
+      if byte != form_feed {
+        track.awaits_over_gaps(after.heading.track, mention, from, from + 1)
+      }
+
+      mentions.is_from_the_file(mention)
+    }
+  }
+}
