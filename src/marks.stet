@@ -1,5 +1,7 @@
 // Finds the few bytes of a notice that need a look, with vector code. These *marks* are every form
 // feed, and every dash that could be a case number's. Each number has just one dash.
+part proofs/marks
+
 import masks
 import ./classes { form_feed }
 
@@ -22,17 +24,49 @@ fn breaks_table() -> [u8; 64] {
   chosen
 }
 
-inline fn is_break(byte: u8) -> Bool { breaks_by_low_bits[byte & 63] == byte }
+inline fn is_break(byte: u8) -> Bool {
+  claim if result { is_foreign(byte) } by { prove breaks_are_foreign }
+
+  breaks_by_low_bits[byte & 63] == byte
+}
+
+const breaks_are_foreign: Bool =
+  breaks_by_low_bits.all(byte => classes.classify(byte) is :other | :dash)
 
 // The two differ in the same bits, so this takes one comparison.
 inline fn is_dash_or_form_feed(byte: u8) -> Bool {
+  claim result == (byte == '-' or byte == form_feed)
+
   min(byte, byte ^ ('-' ^ form_feed)) == form_feed
+}
+
+// Whether this is a form feed, or a dash with no byte in the 16 before it that a number can't have.
+pub spec fn needs_look(text: [u8], at: Int) -> Bool {
+  opaque
+
+  text.get(at) == form_feed
+    or (text.get(at) == '-'
+      and every earlier in max(at - 16, 0)..at { not is_foreign(text[earlier]) })
+}
+
+pub spec fn is_foreign(byte: u8) -> Bool { classes.classify(byte) is :other | :dash }
+
+// Whether the marks are in order, and nothing between them in `text[from..to]` needs a look.
+pub spec fn are_marks(found: [Size], text: [u8], from: Int, to: Int) -> Bool {
+  opaque
+
+  (every mark in found { from <= mark < to }) and every index in 0..=found.size {
+    after = if index == 0 { from } else { found[index - 1] + 1 }
+    before = found.get(index).map(mark => Int(mark)) else to
+    after <= before and every at in after..before { not needs_look(text, at) }
+  }
 }
 
 // Returns where the marks are in the blocks of `text[from..to]`, in order. A dash is left out only
 // if there's a break in the 16 bytes before it.
 pub simd fn find(text: [u8], from: Size, to: Size) -> List<Size> {
   require from <= to <= text.size, (to - from) % block_bytes == 0
+  claim are_marks(result, text, from, to)
 
   var found = List<Size>()
   found.reserve((to - from) / 256)
@@ -40,45 +74,135 @@ pub simd fn find(text: [u8], from: Size, to: Size) -> List<Size> {
   // A bit for each byte of a group. `breaks` begins with those of the block before the group.
   var breaks = [u8(0); 8 * (group_blocks + 1)], marks = [u8(0); 8 * group_blocks]
   for start in from..to by group_blocks * block_bytes {
+    invariant are_marks(found, text, from, min(start, to))
+    invariant if start < to { are_breaks(breaks, text, start, 0) }
+
     group = text[start..to]
     blocks = min(group.size / block_bytes, group_blocks)
+    spec size = blocks * block_bytes
     for block in 0..blocks {
+      invariant are_breaks(breaks, text, start, block * block_bytes)
+      invariant has_needed(marks, text, start, block * block_bytes)
+
       var row = [u8(0); block_bytes]
       for k in 0..block_bytes { row[k] = group[block * block_bytes + k] }
-      breaks.store_le64(8 * block + 8, masks.bitmask_x64(k => is_break(row[k])))
-      marks.store_le64(8 * block, masks.bitmask_x64(k => is_dash_or_form_feed(row[k])))
+      set_block(edit breaks, block + 1, masks.bitmask_x64(k => is_break(row[k])))
+      set_block(edit marks, block, masks.bitmask_x64(k => is_dash_or_form_feed(row[k])))
     }
 
-    for block in blocks..group_blocks { marks.store_le64(8 * block, 0) }
+    for block in blocks..group_blocks {
+      invariant has_needed(marks, text, start, size) and is_clear(marks, size, block * block_bytes)
+
+      set_block(edit marks, block, 0)
+    }
 
     // A dash is a break and a form feed isn't, so this only drops dashes.
     for word in 0..4 * group_blocks {
+      invariant has_needed(marks, text, start, size) and is_clear(marks, size, 8 * marks.size)
+
       crowded = crowded_breaks(breaks.load_le16(2 * word + 6), breaks.load_le16(2 * word + 8))
+      spec was = marks
       marks.store_le16(2 * word, marks.load_le16(2 * word) & ~crowded)
+      proof crowded_are_dropped(was, marks, breaks, word, crowded, text, start, size)
     }
 
-    breaks.store_le64(0, breaks.load_le64(8 * group_blocks))
-    var busy = masks.bitmask_x64(block => marks.load_le64(8 * block) != 0)
-    while busy != 0 {
-      block = masks.first_set_bit(busy)
-      var left = marks.load_le64(8 * block)
-      loop {
-        found.push(start + block * block_bytes + masks.first_set_bit(left))
-        left = masks.clear_first_set_bit(left)
-        if left == 0 { break }
-      }
-
-      busy = masks.clear_first_set_bit(busy)
-    }
+    spec was = breaks
+    set_block(edit breaks, 0, breaks.load_le64(8 * group_blocks))
+    proof block_has_bits(was, group_blocks)
+    spec had = found
+    add_marks(edit found, marks, start)
+    proof group_is_added(had, found[had.size..], marks, text, from, start, size)
+    prove found == had + found[had.size..]
+    prove start + size == min(start + 4096, to)
+    prove are_marks(found, text, from, start + size)
   }
 
   found
+}
+
+inline fn set_block(edit bits: [u8], block: Size, word: u64) {
+  require 8 * block + 8 <= bits.size
+  claim every at in 0..8 * bits.size {
+    is_set(bits, at)
+      == if 64 * block <= at < 64 * block + 64 {
+        has_bit(word, at - 64 * block)
+      } else {
+        is_set(old bits, at)
+      }
+  }
+
+  bits.store_le64(8 * block, word)
+  proof block_has_bits(bits, block)
+}
+
+// Adds where each of a group's bits is.
+inline fn add_marks(edit found: List<Size>, marks: [u8; 8 * group_blocks], start: Size) {
+  claim (old found).is_prefix_of(found)
+  claim lists_bits(found[old found.size..], marks, start, 8 * marks.size)
+
+  var busy = masks.bitmask_x64(block => marks.load_le64(8 * block) != 0)
+  spec var done = 0
+  while busy != 0 {
+    invariant 0 <= done <= group_blocks and (old found).is_prefix_of(found)
+    invariant every block in 0..64 {
+      has_bit(busy, block) == (block >= done and marks.load_le64(8 * block) != 0)
+    }
+
+    invariant lists_bits(found[old found.size..], marks, start, 64 * done)
+
+    block = masks.first_set_bit(busy)
+    proof blocks_are_clear(marks, done, block)
+    proof bits_go_on(found[old found.size..], marks, start, 64 * done, 64 * block)
+    proof block_has_bits(marks, block)
+    var left = marks.load_le64(8 * block)
+    spec var next = 0
+    loop {
+      invariant left != 0 and 0 <= next < 64 and (old found).is_prefix_of(found)
+      invariant every k in 0..64 {
+        has_bit(left, k) == (k >= next and is_set(marks, 64 * block + k))
+      }
+
+      invariant lists_bits(found[old found.size..], marks, start, 64 * block + next)
+
+      spec bit = masks.first_set_bit(left)
+      prove every at in 64 * block + next..64 * block + bit { not is_set(marks, at) } by {
+        prove not has_bit(left, at - 64 * block)
+      }
+
+      proof bits_go_on(found[old found.size..], marks, start, 64 * block + next, 64 * block + bit)
+      spec had = found
+      found.push(start + block * block_bytes + masks.first_set_bit(left))
+      prove found[old found.size..] == had[old found.size..] + [start + 64 * block + bit]
+      spec next = bit + 1
+      left = masks.clear_first_set_bit(left)
+      if left == 0 { break }
+    }
+
+    prove every at in 64 * block + next..64 * block + 64 { not is_set(marks, at) } by {
+      prove not has_bit(left, at - 64 * block)
+    }
+
+    proof bits_go_on(found[old found.size..], marks, start, 64 * block + next, 64 * block + 64)
+    spec done = block + 1
+    busy = masks.clear_first_set_bit(busy)
+  }
+
+  proof blocks_are_clear(marks, done, 64)
+  proof bits_go_on(found[old found.size..], marks, start, 64 * done, 64 * 64)
 }
 
 // Takes the breaks in two runs of 16 bytes, and returns those of the second that have another in
 // the 16 bytes before them. That's all but the first, and the first too if `earlier` has a bit as
 // high.
 inline fn crowded_breaks(earlier: u16, breaks: u16) -> u16 {
+  claim every k in 0..16 {
+    if has_bit(result, k) {
+      has_bit(breaks, k) and any j in 0..16 {
+        if j < k { has_bit(breaks, j) } else { has_bit(earlier, j) }
+      }
+    }
+  } by bits
+
   first = breaks & (0 -% breaks)
   if earlier < first { breaks ^ first } else { breaks }
 }
