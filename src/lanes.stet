@@ -1,11 +1,15 @@
 // Advances 64 readings side by side, one in each lane of a vector. Each is the reading whose dash
 // would be at a certain mark, and it carries its running remainder and its shape.
+part proofs/lanes
+
 import masks
 import ./case_number { modulus }
 import ./classes { Digit, form_feed }
 import ./docket { Docket }
+import ./mentions { are_places_around, characters_at, is_space }
 import ./prose { characters_before_dash }
-import ./sketch { Shape }
+import ./scanned { all_fit, fits, is_two_way, likelier, likeliest }
+import ./sketch { Shape, shape_of }
 
 pub const count = 64
 
@@ -65,27 +69,65 @@ fn by_place(entry: fn(Int, Digit) -> u8) -> [[u8; 16]; 16] {
   rows
 }
 
+// Whether this is the dash of a number with only spaces in it, and no repair that's on the docket.
+pub spec fn is_theirs(text: [u8], mark: Int, ours: Docket) -> Bool {
+  opaque
+
+  any places: List<Int> {
+    are_places_around(places, text, mark)
+      and all_fit(characters_at(places, text))
+      and not ours.wants(characters_at(places, text))
+  }
+}
+
 // Returns a bit for each mark, which is clear only if that's the dash of a number that isn't ours.
 // If this were a `simd fn`, `advance` would be inlined in it and lose its version for AVX-512.
 pub fn doubts(text: [u8], marks: [Size], ours: Docket) -> u64 {
   require marks.size <= count
+  claim every lane in 0..count {
+    if lane < marks.size {
+      has_bit(result, lane) or is_theirs(text, marks[lane], ours)
+    } else {
+      not has_bit(result, lane)
+    }
+  }
 
   var gathered = [[u8(0); 8 * count]; words]
   for lane, mark in marks {
+    invariant every earlier in 0..lane {
+      is_gathered(gathered, earlier, text, marks[earlier], words)
+    }
+
     near = text[mark - dash_column..][..columns]
     for word in 0..words {
+      invariant every earlier in 0..lane {
+        is_gathered(gathered, earlier, text, marks[earlier], words)
+      }
+
+      invariant is_gathered(gathered, lane, text, mark, word)
+
       gathered[word].store_le64(8 * lane, near.load_le64(8 * word))
+      proof loads_same(gathered[word], 8 * lane, near, 8 * word)
     }
   }
 
   var shapes: [Shape; count] = [0; count]
-  (fits, may_pass) = advance(gathered, edit shapes)
-  (~fits | (may_pass & on_docket(shapes, marks.size, ours)))
-    & masks.bitmask_x64(lane => lane < marks.size)
+  (fitting, may_pass) = advance(gathered, edit shapes)
+  may_be_ours = on_docket(shapes, marks.size, ours)
+  prove every lane in 0..marks.size {
+    if has_bit(fitting, lane) and not (has_bit(may_pass, lane) and has_bit(may_be_ours, lane)) {
+      is_theirs(text, marks[lane], ours)
+    }
+  } by {
+    lane_is_theirs(gathered, lane, text, marks[lane], ours)
+  }
+
+  (~fitting | (may_pass & may_be_ours)) & masks.bitmask_x64(lane => lane < marks.size)
 }
 
 simd fn on_docket(shapes: [Shape; count], used: Size, ours: Docket) -> u64 {
   require used <= count
+  claim every lane in 0..used { has_bit(result, lane) == ours.has_shape(shapes[lane]) }
 
   var answers: Row = [0; count]
   for lane in 0..used { answers[lane] = u8(Int(ours.may_have_shape(shapes[lane]))) }
@@ -94,8 +136,20 @@ simd fn on_docket(shapes: [Shape; count], used: Size, ours: Docket) -> u64 {
 
 // Sets each reading's shape. Returns which readings fit the pattern, and which may pass the check.
 simd fn advance(gathered: [[u8; 8 * count]; words], edit shapes: [Shape; count]) -> (u64, u64) {
+  claim every lane in 0..count {
+    if has_bit(result.0, lane) {
+      is_sketched(reading_in(gathered, lane), shapes[lane], has_bit(result.1, lane))
+    }
+  }
+
   var codes: [Row; columns] = [[0; count]; columns]
   for column in 0..columns {
+    invariant every earlier in 0..column {
+      every lane in 0..count {
+        codes[earlier][lane] == code_of(byte_in(gathered, lane, earlier))
+      }
+    }
+
     var row: Row = [0; count]
     for lane in 0..count {
       row[lane] = min(gathered[column / 8][8 * lane + column % 8], 0x7F)
@@ -104,17 +158,41 @@ simd fn advance(gathered: [[u8; 8 * count]; words], edit shapes: [Shape; count])
     for lane in 0..count { codes[column][lane] = ascii_code(row[lane]) }
   }
 
-  for _ in 0..most_gaps { close_nearest_gaps(edit codes) }
+  for round in 0..most_gaps {
+    invariant are_codes(codes, gathered, round)
+
+    spec was = codes
+    close_nearest_gaps(edit codes)
+    proof round_is_done(was, codes, gathered, round)
+  }
 
   var flags: Row = [0; count], remainders: Row = [0; count], quarters: [Row; 4] = [[0; count]; 4]
   for place in 0..16 {
+    invariant every lane in 0..count {
+      Lane.of(flags, remainders, quarters, lane).has_read(reading_in(gathered, lane), place)
+    }
+
     column = most_gaps + place + Int(place >= 7) + Int(place >= 11) + Int(place >= 14)
+    spec was = (flags, remainders, quarters)
     for lane in 0..count {
+      invariant every each in 0..count {
+        earlier = Lane.of(was.0, was.1, was.2, each)
+        Lane.of(flags, remainders, quarters, each)
+          == if each < lane { earlier.after(codes[column][each], place) } else { earlier }
+      }
+
       code = codes[column][lane]
       flags[lane] |= code
       sum = remainders[lane] + worth[place][code & 15]
       remainders[lane] = min(sum, sum -% modulus)
       quarters[place / 4][lane] |= families[place][code & 15]
+    }
+
+    prove every lane in 0..count {
+      Lane.of(flags, remainders, quarters, lane).has_read(reading_in(gathered, lane), place + 1)
+    } by {
+      reading_has_codes(codes, gathered, lane)
+      digit_is_read(Lane.of(was.0, was.1, was.2, lane), reading_in(gathered, lane), place)
     }
   }
 
@@ -123,28 +201,68 @@ simd fn advance(gathered: [[u8; 8 * count]; words], edit shapes: [Shape; count])
     shapes[lane] = (high << 16) | (u32(quarters[2][lane]) << 8) | u32(quarters[3][lane])
   }
 
-  fits = masks.bitmask_x64(lane => (flags[lane] & not_digit_flag) == 0)
+  fitting = masks.bitmask_x64(lane => (flags[lane] & not_digit_flag) == 0)
     & masks.bitmask_x64(lane => codes[most_gaps + 7][lane] == dot)
     & masks.bitmask_x64(lane => codes[most_gaps + 12][lane] == dot)
     & masks.bitmask_x64(lane => codes[dash_column][lane] == dash)
   may_pass = masks.bitmask_x64(lane => remainders[lane] == 1)
     | masks.bitmask_x64(lane => (flags[lane] & two_way_flag) != 0)
-  (fits, may_pass)
+  prove every lane in 0..count {
+    if has_bit(fitting, lane) {
+      is_sketched(reading_in(gathered, lane), shapes[lane], has_bit(may_pass, lane))
+    }
+  } by {
+    reading_has_codes(codes, gathered, lane)
+    lane_is_done(
+      Lane.of(flags, remainders, quarters, lane),
+      reading_in(gathered, lane),
+      shapes[lane],
+    )
+  }
+
+  (fitting, may_pass)
 }
 
 inline fn ascii_code(byte: u8) -> u8 {
+  claim if byte < 128 { result == code_for(byte) } by { prove codes_are_right }
+
   if byte < 64 { low_codes[byte & 63] } else { high_codes[byte & 63] }
 }
 
 // Drops the gap that's nearest to the dash on each side, by moving what lies beyond it one closer.
 inline fn close_nearest_gaps(edit codes: [Row; columns]) {
+  claim is_closed(codes, old codes, 0, columns)
+
   var before: Row = [0; count], after: Row = [0; count]
-  for column in reverse 1..dash_column { pull(edit codes, column, column - 1, edit before) }
-  for column in dash_column + 1..columns - 1 { pull(edit codes, column, column + 1, edit after) }
+  for column in reverse 1..dash_column {
+    invariant is_closed(codes, old codes, column, dash_column)
+    invariant every lane in 0..count {
+      (before[lane] != 0) == has_gap(old codes, lane, column, dash_column)
+    }
+
+    pull(edit codes, column, column - 1, edit before)
+  }
+
+  for column in dash_column + 1..columns - 1 {
+    invariant is_closed(codes, old codes, 0, column)
+    invariant every lane in 0..count {
+      (after[lane] != 0) == has_gap(old codes, lane, dash_column + 1, column)
+    }
+
+    pull(edit codes, column, column + 1, edit after)
+  }
 }
 
 // Fills a column from the one beyond it, in the lanes that have met a gap by now.
 inline fn pull(edit codes: [Row; columns], column: Size, beyond: Size, edit has_met_gap: Row) {
+  proved require column < columns, beyond < columns, column != beyond
+  claim every other in 0..columns { other == column or codes[other] == (old codes)[other] }
+  claim every lane in 0..count {
+    has_met = (old has_met_gap)[lane] != 0 or (old codes)[column][lane] == gap
+    (has_met_gap[lane] != 0) == has_met
+      and codes[column][lane] == (old codes)[if has_met { beyond } else { column }][lane]
+  }
+
   for lane in 0..count {
     has_met_gap[lane] |= if codes[column][lane] == gap { 0xFF } else { 0 }
     codes[column][lane] = if has_met_gap[lane] != 0 {

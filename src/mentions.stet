@@ -45,6 +45,26 @@ pub spec fn is_gap(byte: u8) -> Bool { classes.classify(byte) is :gap }
 
 pub spec fn ends_run(byte: u8) -> Bool { classes.classify(byte) is :other }
 
+// A gap that isn't a form feed.
+pub spec fn is_space(byte: u8) -> Bool { is_gap(byte) and byte != form_feed }
+
+// Whether these are the places of the 19 nearest bytes around a dash that aren't spaces.
+pub spec fn are_places_around(places: [Int], text: [u8], dash: Int) -> Bool {
+  opaque
+
+  places.size == width
+    and places[16] == dash
+    and (every at in places { text.get(at) is some(byte) and not is_space(byte) })
+    and every place in 1..width {
+      places[place - 1] < places[place]
+        and every at in places[place - 1] + 1..places[place] { is_space(text[at]) }
+    }
+}
+
+pub spec fn characters_at(places: [Int], text: [u8]) -> [u8] {
+  places.map(at => text.get(at) else 0)
+}
+
 // A file has two *flows* of text, its body and its headings. A number lies wholly in one of them.
 pub spec data Flow { file: File, is_headings: Bool }
 
