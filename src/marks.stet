@@ -49,17 +49,22 @@ pub spec fn needs_look(text: [u8], at: Int) -> Bool {
       and every earlier in max(at - 16, 0)..at { not is_foreign(text[earlier]) })
 }
 
+spec fn is_dash_or_feed(text: [u8], at: Int) -> Bool {
+  text.get(at) == '-' or text.get(at) == form_feed
+}
+
 pub spec fn is_foreign(byte: u8) -> Bool { classes.classify(byte) is :other | :dash }
 
 // Whether the marks are in order, and nothing between them in `text[from..to]` needs a look.
 pub spec fn are_marks(found: [Size], text: [u8], from: Int, to: Int) -> Bool {
   opaque
 
-  (every mark in found { from <= mark < to }) and every index in 0..=found.size {
-    after = if index == 0 { from } else { found[index - 1] + 1 }
-    before = found.get(index).map(mark => Int(mark)) else to
-    after <= before and every at in after..before { not needs_look(text, at) }
-  }
+  (every mark in found { from <= mark < to and is_dash_or_feed(text, mark) })
+    and every index in 0..=found.size {
+      after = if index == 0 { from } else { found[index - 1] + 1 }
+      before = found.get(index).map(mark => Int(mark)) else to
+      after <= before and every at in after..before { not needs_look(text, at) }
+    }
 }
 
 // Returns where the marks are in the blocks of `text[from..to]`, in order. A dash is left out only

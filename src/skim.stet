@@ -1,5 +1,7 @@
 // Goes from mark to mark through the ordinary parts of a window, in which every number is near its
 // dash and on one page. It stops at anything else, and leaves that to the full set of readings.
+part proofs/skim
+
 import masks
 import ./case_number { width }
 import ./classes { form_feed }
@@ -8,10 +10,12 @@ import ./docket { Docket }
 import ./lanes
 import ./marks { block_bytes }
 import ./matches { Match, Sighting }
+import ./mentions { File, Mention, are_places_around, characters_at, ends_run, is_space }
 import ./prose { characters_before_dash }
 import ./readings { Reading }
+import ./scanned { all_fit }
 import ./sketch { Sketch }
-import ./track { Findings }
+import ./track { Findings, are_right, include }
 import ./window { Window, margin }
 
 pub type Skimmer {
@@ -27,6 +31,8 @@ pub type Skimmer {
 }
 
 pub fn Skimmer.new(window: Window, ours: Docket) -> Skimmer {
+  claim result.is_for(window, ours) and result.is_behind(0) and result.end <= window.end
+
   end = max(min(window.end, window.bytes.size - margin), 0).round_down(block_bytes)
   found = if end > margin { marks.find(window.bytes, margin, end) } else { [] }
   doubts = find_doubts(window.bytes, found, ours)
@@ -34,14 +40,43 @@ pub fn Skimmer.new(window: Window, ours: Docket) -> Skimmer {
 }
 
 fn find_doubts(text: [u8], found: [Size], ours: Docket) -> List<Size> {
+  claim result.last() == found.size
+    and are_doubts(result[..result.size - 1], found, text, ours, found.size)
+
   var doubts = List<Size>()
   doubts.reserve(found.size / 2 + 1)
   for first in 0..found.size by lanes.count {
+    invariant are_doubts(doubts, found, text, ours, min(first, found.size))
+
     var left = lanes.doubts(text, found[first..].first_items(lanes.count), ours)
+    spec var next: Int = first
+    spec end = min(first + lanes.count, found.size)
     while left != 0 {
+      invariant first <= next <= end and are_doubts(doubts, found, text, ours, next)
+      invariant every lane in 0..lanes.count {
+        if next <= first + lane < end {
+          has_bit(left, lane) or lanes.is_theirs(text, found[first + lane], ours)
+        } else {
+          not has_bit(left, lane)
+        }
+      }
+
+      spec doubt = first + masks.first_set_bit(left)
+      prove every index in next..doubt { lanes.is_theirs(text, found[index], ours) } by {
+        prove not has_bit(left, index - first)
+      }
+
+      proof doubts_go_on(doubts, found, text, ours, next, doubt)
       doubts.push(first + masks.first_set_bit(left))
       left = masks.clear_first_set_bit(left)
+      spec next = doubt + 1
     }
+
+    prove every index in next..end { lanes.is_theirs(text, found[index], ours) } by {
+      prove not has_bit(left, index - first)
+    }
+
+    proof doubts_go_on(doubts, found, text, ours, next, end)
   }
 
   doubts.push(found.size)
@@ -106,6 +141,11 @@ claim reach + context.most_bytes <= margin
 // gap is too long to see across, or the check digits may be on the next page.
 inline fn places_around(text: [u8], dash: Size) -> [Int; width]? {
   require reach <= dash, dash + reach < text.size
+  claim if text[dash] == '-' and result is some(places) {
+    are_places_around(places, text, dash)
+      and text[places[17]] != form_feed
+      and text[places[18]] != form_feed
+  }
 
   var before = u64(masks.bitmask_x32(k => not is_plain_gap(text[dash - 1 - k])))
   var after = u64(masks.bitmask_x32(k => not is_plain_gap(text[dash + 1 + k])))
@@ -113,12 +153,52 @@ inline fn places_around(text: [u8], dash: Size) -> [Int; width]? {
 
   var places: [Int; width] = [dash; width]
   for place in reverse 0..characters_before_dash {
+    invariant before.count_ones() >= place and dash - reach <= places[place] <= dash
+    invariant every later in characters_before_dash..width { places[later] == dash }
+    invariant every k in 0..64 {
+      has_bit(before, k)
+        == (dash - reach <= dash - 1 - k < places[place] and not is_space(text[dash - 1 - k]))
+    }
+
+    invariant every later in place..characters_before_dash {
+      are_neighbors(text, places[later], places[later + 1]) and not is_space(text[places[later]])
+    }
+
+    proof clearing_takes_one(before)
     places[place] = dash - 1 - masks.first_set_bit(before)
+    prove every at in places[place] + 1..places[place + 1] { is_space(text[at]) } by {
+      prove not has_bit(before, dash - 1 - at)
+    }
+
     before = masks.clear_first_set_bit(before)
   }
 
   for place in characters_before_dash + 1..width {
+    invariant after.count_ones() >= width - place
+      and dash <= places[place - 1] <= dash + reach
+      and places[characters_before_dash] == dash
+    invariant every k in 0..64 {
+      has_bit(after, k)
+        == (places[place - 1] < dash + 1 + k <= dash + reach and not is_space(text[dash + 1 + k]))
+    }
+
+    invariant every earlier in 0..place - 1 {
+      are_neighbors(text, places[earlier], places[earlier + 1])
+    }
+
+    invariant every earlier in 0..place {
+      earlier == characters_before_dash
+        or (text.get(places[earlier]) is some(byte)
+          and not is_space(byte)
+          and (earlier < characters_before_dash or byte != form_feed))
+    }
+
+    proof clearing_takes_one(after)
     places[place] = dash + 1 + masks.first_set_bit(after)
+    prove every at in places[place - 1] + 1..places[place] { is_space(text[at]) } by {
+      prove not has_bit(after, at - dash - 1)
+    }
+
     if text[places[place]] == form_feed { return none }
     after = masks.clear_first_set_bit(after)
   }
@@ -129,10 +209,22 @@ inline fn places_around(text: [u8], dash: Size) -> [Int; width]? {
 // Whether there's prose before a dash, with too few characters since then for a number.
 inline fn follows_prose(text: [u8], dash: Size) -> Bool {
   require reach <= dash <= text.size
+  claim if result { is_after_prose(text, dash) }
 
   others = masks.bitmask_x32(k => prose.is_other(text[dash - 1 - k]))
   characters = masks.bitmask_x32(k => not is_plain_gap(text[dash - 1 - k]))
   since = ~others & (others -% 1)
+  proof if others != 0 {
+    ones_count_characters(characters, text, dash, others.trailing_zeros())
+  }
+
+  prove if others != 0 {
+    since == low_bits(others.trailing_zeros())
+      and has_bit(others, others.trailing_zeros())
+      and others.trailing_zeros() < 32
+  } by bits
+
+  prove if others != 0 { ends_run(text[dash - 1 - others.trailing_zeros()]) }
   others != 0 and (characters & since).count_ones() < characters_before_dash
 }
 
@@ -144,8 +236,13 @@ inline fn read_number(
   ours: Docket,
   edit found: List<Match>,
 ) -> Bool {
+  claim result == all_fit(characters_at(places, window.bytes))
+  claim is_read(window, places, page, ours, old found, found)
+
   var characters = [u8(0); width], offsets = places
   for place in 0..width { characters[place] = window.bytes[places[place]] }
+  prove characters[..] == characters_at(places, window.bytes)
+  proof if ours.wants(characters) { docket.lets_through(ours, characters) }
   sketched = Sketch.of(characters)
   if not sketched.fits() { return false }
   if not ours.may_have(sketched) { return true }
@@ -162,7 +259,11 @@ inline fn read_number(
 }
 
 // Whether a byte is a gap, and not a form feed.
-inline fn is_plain_gap(byte: u8) -> Bool { (gaps_by_low_bits[byte & 15] == byte) | (byte == 0xA0) }
+inline fn is_plain_gap(byte: u8) -> Bool {
+  claim result == is_space(byte)
+
+  (gaps_by_low_bits[byte & 15] == byte) | (byte == 0xA0)
+}
 
 const gaps_by_low_bits: [u8; 16] = [' ', 0, 0xC2, 0, 0, 0, 0, 0, 0, '\t', '\n', 0x0B, 0, '\r', 0, 0]
 
@@ -170,26 +271,61 @@ const gaps_by_low_bits: [u8; 16] = [' ', 0, 0xC2, 0, 0, 0, 0, 0, 0, '\t', '\n', 
 // it.
 inline fn is_clean_break(text: [u8], feed: Size, next_mark: Size, heading_lines: Size) -> Bool {
   require reach <= feed < next_mark, next_mark + reach <= text.size
+  proved require text[feed] == form_feed
+    and every at in feed + 1..next_mark { text[at] != form_feed }
+  claim if result {
+    any rest in feed + 1..=next_mark { is_clean_to(text, feed, rest, heading_lines) }
+  }
 
   var body = feed + 1
-  for _ in 0..heading_lines {
-    while body < next_mark and is_plain_gap(text[body]) { body += 1 }
+  spec page = File { bytes: text, heading_lines }
+  for line in 0..heading_lines {
+    invariant feed < body <= next_mark and is_heading_to(page, feed, body, heading_lines - line)
+
+    while body < next_mark and is_plain_gap(text[body]) {
+      invariant feed < body <= next_mark and is_heading_to(page, feed, body, heading_lines - line)
+
+      body += 1
+    }
+
+    spec line_start = body
     body = line_end(text, body, next_mark) + 1
     if body > next_mark { return false }
+    proof line_is_passed(page, feed, line_start, body - 1)
   }
 
   if body + width > next_mark { return false }
-  run_before = masks.bitmask_x32(k => prose.is_other(text[feed - reach + k])).leading_zeros()
-  run_after = masks.bitmask_x32(k => prose.is_other(text[body + k])).trailing_zeros()
+  others_before = masks.bitmask_x32(k => prose.is_other(text[feed - reach + k]))
+  others_after = masks.bitmask_x32(k => prose.is_other(text[body + k]))
+  (run_before, run_after) = (others_before.leading_zeros(), others_after.trailing_zeros())
+  prove if run_before < 32 { has_bit(others_before, 31 - run_before) } by bits
+  prove if run_after < 32 { has_bit(others_after, run_after) } by bits
+  prove if run_before + run_after < width {
+    is_clean_around(page, feed - 1 - run_before, feed, body, body + run_after + 1)
+      and is_clean_to(text, feed, body + run_after + 1, heading_lines)
+  }
+
   run_before + run_after < width
 }
 
 // Returns where the next line ends, or else any place from `limit` on.
 inline fn line_end(text: [u8], from: Size, limit: Size) -> Size {
   require limit + reach <= text.size
+  claim if result < limit {
+    from <= result
+      and text[result] is '\n' | '\r'
+      and every at in from..result { text[at] is not '\n' | '\r' }
+  }
 
   for at in from..limit by reach {
+    invariant every earlier in from..min(at, limit) { text[earlier] is not '\n' | '\r' }
+
     ends = masks.bitmask_x32(k => (text[at + k] == '\n') | (text[at + k] == '\r'))
+    prove if ends != 0 { ends.trailing_zeros() == masks.first_set_bit(ends) } by bits
+    prove every earlier in at..at + reach {
+      has_bit(ends, earlier - at) == (text[earlier] is '\n' | '\r')
+    }
+
     if ends != 0 { return at + ends.trailing_zeros() }
   }
 

@@ -20,7 +20,11 @@ spec fn are_breaks(bits: [u8], text: [u8], start: Int, size: Int) -> Bool {
 
 spec fn has_needed(bits: [u8], text: [u8], start: Int, size: Int) -> Bool {
   every at in 0..size {
-    if needs_look(text, start + at) { is_set(bits, at) }
+    if is_set(bits, at) {
+      is_dash_or_feed(text, start + at)
+    } else {
+      not needs_look(text, start + at)
+    }
   }
 }
 
