@@ -90,7 +90,55 @@ pub data Stop {
   restart: Size,   // It's in that page's body, and every number that begins before it was found.
 }
 
-// The byte before `from` has to be in the body of `first_page`, and of the class `other`.
+// What a skim begins with.
+pub spec data Start {
+  window: Window,
+  from: Size,
+  page: Int,
+  heading_lines: Size,
+  ours: Docket,
+  found: List<Match>,
+}
+
+// Whether the window is in this file, and the byte before `from` is in a page's body there.
+pub spec fn Start.is_in(self, file: File) -> Bool {
+  @window.is_in(file)
+    and file.heading_lines == @heading_lines
+    and not file.is_in_heading(@window.offset + @from - 1)
+}
+
+pub spec fn Start.earlier_pages(self, file: File) -> Int {
+  file.page_at(@window.offset + @from) - @page
+}
+
+// Whether a skim that has come to `at` has counted each form feed once, is in a page's body, has
+// found no match that's wrong, and has found each of our cases that begins on the way.
+pub spec fn Start.has_reached(self, at: Int, page: Int, found: [Match]) -> Bool {
+  opaque
+
+  0 < @from <= at <= @window.bytes.size
+    and marks.is_foreign(@window.bytes[at - 1])
+    and page == @page + @window.bytes[@from..at].count(byte => byte == form_feed)
+    and @found.is_prefix_of(found)
+    and (every file: File {
+      if @is_in(file) {
+        not file.is_in_heading(@window.offset + at - 1)
+          and if are_right(@found, file, @earlier_pages(file), @ours) {
+            are_right(found, file, @earlier_pages(file), @ours)
+          }
+      }
+    })
+    and every mention: Mention {
+      if @is_in(mention.flow.file)
+          and mention.is_real()
+          and @ours.wants(mention.characters)
+          and @from <= mention.offsets[0] - @window.offset < at {
+        include(found, mention)
+      }
+    }
+}
+
+// The byte before `from` has to be in the body of `first_page`.
 pub simd fn Skimmer.skim(
   edit self,
   window: Window,
@@ -100,7 +148,20 @@ pub simd fn Skimmer.skim(
   ours: Docket,
   edit findings: Findings,
 ) -> Stop {
+  spec start = Start {
+    window,
+    from,
+    page: first_page,
+    heading_lines,
+    ours,
+    found: (old findings).matches,
+  }
+
   require margin <= from < @end, @end + margin <= window.bytes.size
+  proved require @is_for(window, ours), @is_behind(from), ends_run(window.bytes[from - 1])
+  claim @is_for(window, ours), @is_behind(result.obstacle), @end == old @end
+  claim result.restart <= result.obstacle <= @end
+  claim start.has_reached(result.restart, result.page, findings.matches)
 
   while @next_mark < @marks.size and @marks[@next_mark] < from { @next_mark += 1 }
   while @doubts[@next_doubt] < @next_mark { @next_doubt += 1 }
@@ -108,27 +169,60 @@ pub simd fn Skimmer.skim(
   text = window.bytes
   first = @next_mark
   var doubt = @next_doubt, page = first_page, not_numbers = 0
+
+  // The marks before `done` have been dealt with, and so has the text before `reached`.
+  spec var done: Int = first, reached: Int = from
+  proof skim_begins(start)
   while @marks.get(@doubts[doubt]) is some(mark) {
+    invariant @is_between(done, reached, from, first) and @has_no_doubt_before(doubt, done)
+    invariant start.has_reached(reached, page, findings.matches)
+    invariant ends_run(text[reached - 1]) or (done > first and reached == @marks[done - 1] + 1)
+
+    proof theirs_are_passed(start, self, first, doubt, done, reached, page, findings.matches)
+    spec reached = @after_marks(done, @doubts[doubt], reached)
+    spec done = @doubts[doubt]
+    proof is_quiet_around(self, window, ours, done, reached, from, first)
+    spec had = findings.matches
     if text[mark] == form_feed {
       next_mark = @marks.get(@doubts[doubt] + 1) else @end
       if not is_clean_break(text, mark, next_mark, heading_lines) { break }
+      spec rest = clean_rest(text, mark, next_mark, heading_lines)
+      proof break_is_passed(start, reached, page, had, mark, rest)
+      spec reached = rest
       page += 1
       not_numbers += 1
     } else if places_around(text, mark) is some(places) {
       if not read_number(window, places, page, ours, edit findings.matches) { not_numbers += 1 }
+      proof number_is_passed(start, reached, page, had, mark, places, findings.matches)
+      spec reached = mark + 1
     } else {
       if not follows_prose(text, mark) { break }
+      proof prose_is_passed(start, reached, page, had, mark)
+      spec reached = mark + 1
       not_numbers += 1
     }
 
+    spec done = done + 1
     doubt += 1
   }
 
+  proof theirs_are_passed(start, self, first, doubt, done, reached, page, findings.matches)
+  spec reached = @after_marks(done, @doubts[doubt], reached)
+  proof is_quiet_around(self, window, ours, @doubts[doubt], reached, from, first)
   (@next_mark, @next_doubt) = (@doubts[doubt], doubt)
   findings.numbers_seen += @next_mark - first - not_numbers
   passed = if @next_mark > first { @marks[@next_mark - 1] + 1 } else { from }
   obstacle = @marks.get(@next_mark) else @end
-  Stop { page, obstacle, restart: passed + prose.run_start(text[passed..obstacle]) }
+  restart = passed + prose.run_start(text[passed..obstacle])
+  prove reached <= restart by {
+    if reached > passed { prove ends_run(text[passed..obstacle][reached - 1 - passed]) }
+  }
+
+  proof if reached < restart {
+    byte_is_passed(start, reached, page, findings.matches, restart - 1, findings.matches)
+  }
+
+  Stop { page, obstacle, restart }
 }
 
 // How far from a mark the skimmer looks.
