@@ -41,6 +41,11 @@ pub spec fn File.heading_at(self, at: Int) -> Heading {
 
 pub spec fn File.is_in_heading(self, at: Int) -> Bool { @heading_at(at).lines_left > 0 }
 
+// Whether the last byte was in a page's body, and can't be in any number.
+pub spec fn File.is_at_rest(self, at: Int) -> Bool {
+  @bytes.get(at - 1) is some(byte) and ends_run(byte) and not @is_in_heading(at - 1)
+}
+
 pub spec fn is_gap(byte: u8) -> Bool { classes.classify(byte) is :gap }
 
 pub spec fn ends_run(byte: u8) -> Bool { classes.classify(byte) is :other }

@@ -86,7 +86,25 @@ pub spec fn Sieve.has_sifted(
     })
 }
 
-pub fn Sieve.new(heading_lines: Size) -> Sieve { Sieve { heading_lines } }
+// Whether it follows the file from here on, and awaits every mention that hasn't begun.
+pub spec fn Sieve.is_ready_for(self, file: File) -> Bool {
+  @follows(file) and every mention: Mention {
+    if mention.flow.file == file and mention.is_real() and @position <= mention.offsets[0] {
+      @awaits(mention)
+    }
+  }
+}
+
+pub fn Sieve.new(heading_lines: Size) -> Sieve {
+  claim result.position == 0 and result.page == 1
+  claim every file: File {
+    if file.heading_lines == heading_lines { result.is_ready_for(file) }
+  } by {
+    new_is_ready(result, file)
+  }
+
+  Sieve { heading_lines }
+}
 
 // Returns a sieve at a place after `position` where one that began at the top of the file would be
 // at rest too, or none if it finds no such place in the window. It calls that place's page 1.
@@ -97,13 +115,30 @@ pub fn Sieve.from_next_rest(
   ours: Docket,
 ) -> Sieve? {
   require window.offset <= position
+  claim if result is some(sieve) {
+    position < sieve.position <= window.offset + window.end and sieve.page == 1
+  }
+
+  claim every file: File {
+    if result is some(sieve) and window.is_in(file) and file.heading_lines == heading_lines {
+      sieve.is_ready_for(file) and file.is_at_rest(sieve.position)
+    }
+  } by {
+    if result is some(sieve) { new_is_ready(sieve, file) }
+  }
 
   // Any heading that's really under way ends no later than one that begins here.
   var scout = Sieve { heading_lines, position, heading: Heading { lines_left: heading_lines } }
   var ignored = Findings {}
   while scout.position - window.offset < window.end {
+    invariant position <= scout.position and scout.heading_lines == heading_lines
+    invariant every file: File {
+      if window.is_in(file) and file.heading_lines == heading_lines { scout.outlasts_heading(file) }
+    }
+
     end = scout.next_stop(window, scout.position - window.offset)
     scout.sift_piece(window, end, ours, edit ignored)
+    proof rests_with_file(scout, window)
     if scout.is_at_rest(window) { return Sieve { heading_lines, position: scout.position } }
   }
 
@@ -114,18 +149,31 @@ pub fn Sieve.from_next_rest(
 // each obstacle piece by piece.
 pub fn Sieve.sift(edit self, window: Window, ours: Docket) -> Findings {
   require window.offset <= @position
+  claim @position == max(old @position, window.offset + window.end)
+  claim @has_sifted(old self, window, [], result.matches, ours)
 
   var findings = Findings {}
   var skimmer = Skimmer.new(window, ours), obstacle: Size = margin - 1
   while @position - window.offset < window.end {
+    invariant old @position <= @position <= max(old @position, window.offset + window.end)
+    invariant skimmer.is_for(window, ours)
+      and skimmer.is_behind(obstacle)
+      and skimmer.end <= window.end
+    invariant @has_sifted(old self, window, [], findings.matches, ours)
+
+    spec before = self
+    spec had = findings.matches
     at = @position - window.offset
     if obstacle < at < skimmer.end and @is_at_rest(window) {
       stop = skimmer.skim(window, at, @page, @heading_lines, ours, edit findings)
       (@page, @position, obstacle) = (stop.page, window.offset + stop.restart, stop.obstacle)
+      proof skim_is_sifted(before, self, window, had, findings.matches, ours)
     } else {
       end = if obstacle < skimmer.end { @next_stop(window, max(at, obstacle)) } else { window.end }
       @sift_piece(window, end, ours, edit findings)
     }
+
+    proof sifts_add_up(old self, before, self, window, had, findings.matches, ours)
   }
 
   findings
@@ -160,6 +208,9 @@ fn Sieve.sift_piece(edit self, window: Window, end: Size, ours: Docket, edit fin
 
   claim old @position < @position <= window.offset + end and @heading_lines == old @heading_lines
   claim @has_sifted(old self, window, (old findings).matches, findings.matches, ours)
+  claim every file: File {
+    if window.is_in(file) and (old self).outlasts_heading(file) { @outlasts_heading(file) }
+  }
 
   is_in_heading = @heading.lines_left > 0
   from = @position - window.offset
@@ -186,6 +237,12 @@ fn Sieve.sift_piece(edit self, window: Window, end: Size, ours: Docket, edit fin
     findings.matches,
     ours,
   )
+  prove every file: File {
+    if window.is_in(file) and (old self).outlasts_heading(file) { @outlasts_heading(file) }
+  } by {
+    piece_outlasts_heading(old self, self, window, piece, file)
+  }
+
   if to < end { @pass_break(window.bytes[to]) }
 }
 
@@ -196,6 +253,11 @@ inline fn Sieve.pass_break(edit self, byte: u8) {
   claim identical(@body, old @body) and @heading_lines == old @heading_lines
   claim if byte == form_feed { @heading.lines_left == @heading_lines }
   claim @has_passed(old self, byte)
+  claim every file: File {
+    if file.bytes.get(old @position) == byte and (old self).outlasts_heading(file) {
+      @outlasts_heading(file)
+    }
+  }
 
   @position += 1
   if byte == form_feed {

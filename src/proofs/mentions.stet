@@ -142,3 +142,11 @@ pub proof fn stays_on_line(file: File, from: Int, to: Int) {
 
   if from < to { stays_on_line(file, from, to - 1) }
 }
+
+pub proof fn none_crosses_rest(mention: Mention, at: Int) {
+  require mention.is_real(), mention.flow.file.is_at_rest(at)
+  claim mention.end() < at or at <= mention.offsets[0]
+
+  has_no_other(mention)
+  prove ends_run(mention.flow.byte(at - 1))
+}

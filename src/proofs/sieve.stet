@@ -184,3 +184,175 @@ proof fn break_is_passed(before: Sieve, after: Sieve, byte: u8) {
     }
   }
 }
+
+// A sieve awaits only real mentions that end beyond its position.
+pub proof fn awaits_only_what_is_ahead(sieve: Sieve, mention: Mention) {
+  require sieve.awaits(mention)
+  claim mention.is_real() and sieve.position < mention.end()
+
+  track.awaits_if_to_come(sieve.body, mention, sieve.position)
+  track.awaits_if_to_come(sieve.heading.track, mention, sieve.position)
+  mentions.is_in_order(mention)
+}
+
+proof fn awaits_what_is_to_come(sieve: Sieve, mention: Mention) {
+  require mention.is_real(), sieve.position <= mention.offsets[0]
+  claim sieve.awaits(mention)
+
+  track.awaits_if_to_come(sieve.body, mention, sieve.position)
+  track.awaits_if_to_come(sieve.heading.track, mention, sieve.position)
+}
+
+proof fn new_is_ready(sieve: Sieve, file: File) {
+  require sieve.body.is_new(), sieve.heading.lines_left == 0, not sieve.heading.line_has_text
+  require sieve.heading_lines == file.heading_lines,
+    sieve.position == 0 or file.is_at_rest(sieve.position)
+  claim sieve.is_ready_for(file)
+
+  track.new_track_follows(sieve.body, file.body(), sieve.position, sieve.earlier_pages(file))
+  prove every mention: Mention {
+    if mention.is_real() and sieve.position <= mention.offsets[0] { sieve.awaits(mention) }
+  } by {
+    awaits_what_is_to_come(sieve, mention)
+  }
+}
+
+// Whether the heading that the file really has here ends no later than the one that it supposes.
+spec fn Sieve.outlasts_heading(self, file: File) -> Bool {
+  real = file.heading_at(@position)
+  file.heading_lines == @heading_lines
+    and (real.lines_left < @heading.lines_left
+      or (real.lines_left == @heading.lines_left
+        and (real.line_has_text or not @heading.line_has_text)))
+}
+
+proof fn piece_outlasts_heading(
+  before: Sieve,
+  after: Sieve,
+  window: Window,
+  piece: Piece,
+  file: File,
+) {
+  spec is_in_heading = before.heading.lines_left > 0
+
+  require window.is_in(file), before.outlasts_heading(file)
+  require piece.window == window.bytes, piece.window_offset == window.offset
+  require before.position == window.offset + piece.from, after.position == window.offset + piece.to
+  require after.heading_lines == before.heading_lines,
+    after.heading.lines_left == before.heading.lines_left
+  require every at in piece.from..piece.to {
+    window.bytes[at] != form_feed and not (is_in_heading and window.bytes[at] is '\n' | '\r')
+  }
+
+  require after.heading.line_has_text
+    == (before.heading.line_has_text or (is_in_heading and has_text(piece)))
+
+  claim after.outlasts_heading(file)
+
+  piece_is_in_flow(file, window, piece)
+}
+
+proof fn rests_with_file(sieve: Sieve, window: Window) {
+  spec at = sieve.position - window.offset
+  claim every file: File {
+    if window.is_in(file)
+        and sieve.outlasts_heading(file)
+        and sieve.heading.lines_left == 0
+        and window.bytes.get(at - 1) is some(byte)
+        and mentions.ends_run(byte) {
+      file.is_at_rest(sieve.position)
+    }
+  } by {
+    prove file.bytes[window.offset + (at - 1)] == window.bytes[at - 1]
+  }
+}
+
+proof fn skim_is_sifted(
+  before: Sieve,
+  after: Sieve,
+  window: Window,
+  had: [Match],
+  found: [Match],
+  ours: Docket,
+) {
+  spec from = before.position - window.offset
+  spec to = after.position - window.offset
+
+  require 0 < from <= window.bytes.size,
+    before.heading.lines_left == 0,
+    mentions.ends_run(window.bytes[from - 1])
+
+  spec start = skim.Start {
+    window,
+    from,
+    page: before.page,
+    heading_lines: before.heading_lines,
+    ours,
+    found: had,
+  }
+
+  require start.has_reached(to, after.page, found)
+  require identical(after, Sieve { ..before, position: after.position, page: after.page })
+
+  claim after.has_sifted(before, window, had, found, ours)
+
+  rests_with_file(before, window)
+  prove every file: File {
+    if window.is_in(file) and before.follows(file) {
+      file.is_at_rest(before.position) and start.is_in(file)
+    }
+  } by {
+    prove before.outlasts_heading(file)
+  }
+
+  prove every file: File {
+    if window.is_in(file) and before.follows(file) {
+      earlier = before.earlier_pages(file)
+      after.follows(file)
+        and after.earlier_pages(file) == earlier
+        and if are_right(had, file, earlier, ours) { are_right(found, file, earlier, ours) }
+    }
+  } by {
+    spec earlier = before.earlier_pages(file)
+    prove start.is_in(file) and start.earlier_pages(file) == earlier
+    mentions.pages_add_up(file, before.position, after.position)
+    prove every at in window.offset..window.offset + window.bytes.size {
+      file.bytes[at] == window.bytes[at - window.offset]
+    }
+
+    prove file.bytes[before.position..after.position] == window.bytes[from..to]
+    prove after.earlier_pages(file) == earlier
+    prove not file.is_in_heading(after.position - 1) and file.bytes[after.position - 1] != form_feed
+    prove after.heading.state() == file.heading_at(after.position)
+    track.follows_from_rest(after.body, file.body(), before.position, after.position, earlier)
+    prove after.follows(file)
+  }
+
+  prove every mention: Mention {
+    if window.is_in(mention.flow.file)
+        and before.follows(mention.flow.file)
+        and before.awaits(mention)
+        and ours.wants(mention.characters) {
+      after.awaits(mention) or include(found, mention)
+    }
+  } by {
+    awaits_only_what_is_ahead(before, mention)
+    mentions.none_crosses_rest(mention, before.position)
+    prove start.is_in(mention.flow.file)
+    if after.position <= mention.offsets[0] { awaits_what_is_to_come(after, mention) }
+  }
+}
+
+proof fn sifts_add_up(
+  first: Sieve,
+  second: Sieve,
+  third: Sieve,
+  window: Window,
+  had: [Match],
+  found: [Match],
+  ours: Docket,
+) {
+  require second.has_sifted(first, window, [], had, ours),
+    third.has_sifted(second, window, had, found, ours)
+  claim third.has_sifted(first, window, [], found, ours)
+}
