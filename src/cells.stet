@@ -4,16 +4,34 @@ import printf
 
 const white_space = ascii_set(" \t\n\u{B}\u{C}\r")
 
+// Whether the text has no tab, line end or other ASCII control that could begin a cell or a row.
+pub spec fn is_cell(text: [u8]) -> Bool {
+  every byte in text { byte >= ' ' }
+}
+
+// Whether `now` is `was` and then some more of one cell.
+pub spec fn continues(was: [u8], now: [u8]) -> Bool {
+  was.is_prefix_of(now) and every at in was.size..now.size { now[at] >= ' ' }
+}
+
 // Adds a whole cell, without the white space at its ends.
-pub fn add(edit out: List<u8>, text: [u8]) { add_part(edit out, text.trim_chars(white_space)) }
+pub fn add(edit out: List<u8>, text: [u8]) {
+  claim continues(old out, out)
+
+  add_part(edit out, text.trim_chars(white_space))
+}
 
 // Adds the text with each run of white space as one space. Control characters and bytes that aren't
 // UTF-8 become U+FFFD.
 pub fn add_part(edit out: List<u8>, text: [u8]) {
+  claim continues(old out, out)
+
   if add_if_ordinary(edit out, text) { return }
 
   var at: Size = 0
   while at < text.size {
+    invariant continues(old out, out)
+
     word = text[at..][..text[at..].find_in_or_end(white_space)]
     add_word(edit out, word)
     at += word.size
@@ -23,6 +41,8 @@ pub fn add_part(edit out: List<u8>, text: [u8]) {
 }
 
 fn add_word(edit out: List<u8>, word: [u8]) {
+  claim continues(old out, out)
+
   if word.all(byte => byte is '!'..='~') {
     out.extend(word)
   } else {
@@ -35,6 +55,8 @@ const row_bytes = 64
 // Does the same with vector code, if the text is short and has only white space and the printable
 // characters of Latin-1. Otherwise it adds nothing, and returns false.
 simd fn add_if_ordinary(edit out: List<u8>, text: [u8]) -> Bool {
+  claim continues(old out, out)
+
   if text.size >= row_bytes { return false }
 
   var row = [u8('x'); row_bytes]
@@ -55,6 +77,8 @@ simd fn add_if_ordinary(edit out: List<u8>, text: [u8]) -> Bool {
 
   var repeats = white & (white <<% 1), from: Size = 0
   while repeats != 0 {
+    invariant continues(old out, out)
+
     at = masks.first_set_bit(repeats)
     out.extend(row[from..at])
     from = at + 1

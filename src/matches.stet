@@ -55,6 +55,8 @@ pub type Match {
   pub readonly numbers: List<CaseNumber>,  // Every repair that passes, whether or not it's ours.
   pub readonly verdict: Verdict,
 }
+  claim scanned.all_fit(@sighting.reading.characters)
+
   // A certain match has nothing substituted, and its number is the one that was scanned.
   claim if @verdict is :certain {
     every character in @sighting.reading.characters { character is '0'..='9' | '.' | '-' }
@@ -87,6 +89,7 @@ pub spec fn Match.is_of(self, mention: Mention) -> Bool {
 }
 
 pub fn Match.new(take sighting: Sighting) -> Match {
+  proved require scanned.all_fit(sighting.reading.characters)
   claim result.sighting == sighting
 
   numbers = repairs(sighting.reading.digits())

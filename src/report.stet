@@ -1,8 +1,12 @@
 // Writes matches as tab-separated rows.
+part proofs/report
+
 import ./case_number
 import ./cells
 import ./docket { Docket }
 import ./matches { Match, Sighting }
+import ./rows { Row }
+import ./scanned
 import ./track { Findings }
 
 pub const header = "verdict\tnumber\tcase\tfile\tpage\treason\tcontext\n"
@@ -21,6 +25,17 @@ pub type Draft {
   text: List<u8> = [],
   blanks: List<Blank> = [],
   pub readonly tally: Tally = Tally {},
+  pub readonly matches: ProofOnly<List<Match>> = proof_only([]),
+  drafted: ProofOnly<List<Row>> = proof_only([]),
+}
+  claim rows.are_for(@drafted, @matches)
+  claim is_draft_of(@text, @blanks, @drafted)
+
+// Its rows, if `earlier_pages` came before the one that the matches call page 1.
+pub spec fn Draft.rows(self, earlier_pages: Int) -> [Row] {
+  claim rows.are_for(result, @matches)
+
+  @drafted.map(row => Row { ..row, earlier_pages })
 }
 
 data Blank { at: Size, first_page: Int, last_page: Int }
@@ -28,51 +43,111 @@ data Blank { at: Size, first_page: Int, last_page: Int }
 pub fn Draft.new() -> Draft { Draft {} }
 
 pub fn Draft.of(findings: Findings, ours: Docket) -> Draft {
+  claim result.matches == findings.matches
+
   var draft = Draft {}
   draft.add(findings, ours)
   draft
 }
 
 pub fn Draft.clear(edit self) {
+  claim @matches.is_empty()
+
   @text.clear()
   @blanks.clear()
   @tally = Tally {}
+  (@matches, @drafted) = (proof_only([]), proof_only([]))
 }
 
-pub fn Draft.size(self) -> Size { @text.size }
+pub fn Draft.size(self) -> Size {
+  claim if result == 0 { @drafted.is_empty() }
+
+  @text.size
+}
 
 // Adds a row for each repair of each match.
 pub fn Draft.add(edit self, findings: Findings, ours: Docket) {
+  claim @matches == old @matches + findings.matches
+
   @tally.numbers_seen += findings.numbers_seen
-  for found in findings.matches {
-    if found.verdict is :certain { @tally.certain += 1 } else { @tally.for_review += 1 }
-    for index in 0..found.numbers.size { @add_row(found, index, ours) }
+  for done, found in findings.matches {
+    invariant @matches == old @matches + findings.matches[..done]
+
+    @add_match(found, ours)
   }
 }
 
-fn Draft.add_row(edit self, found: Match, index: Size, ours: Docket) {
+fn Draft.add_match(edit self, found: Match, ours: Docket) {
+  claim @matches == old @matches + [found]
+
+  if found.verdict is :certain { @tally.certain += 1 } else { @tally.for_review += 1 }
+  for index in 0..found.numbers.size {
+    invariant every row in @drafted { row.is_well_formed() }
+    invariant is_draft_of(@text, @blanks, @drafted) and @matches == old @matches
+    invariant @drafted.map(row => (row.found, row.number))
+      == (old @drafted).map(row => (row.found, row.number))
+        + found.numbers[..index].map(number => (found, number))
+
+    add_row(edit @text, edit @blanks, edit @drafted, found, index, ours)
+  }
+
+  @matches = proof_only(@matches + [found])
+}
+
+fn add_row(
+  edit out: List<u8>,
+  edit blanks: List<Blank>,
+  edit drafted: ProofOnly<List<Row>>,
+  found: Match,
+  index: Size,
+  ours: Docket,
+) {
+  proved require is_draft_of(out, blanks, drafted)
+  claim is_draft_of(out, blanks, drafted)
+  claim drafted.last() is some(row)
+    and drafted == old drafted + [row]
+    and row.is_well_formed()
+    and row.found == found
+    and found.numbers.get(index) == row.number
+
   number = found.numbers[index]
-  edit out = @text
   out.extend(if found.verdict is :certain { "certain\t" } else { "review\t" })
-  out.extend(case_number.spell(number))
+  written = case_number.spell(number)
+  out.extend(written)
   out.push('\t')
+  spec before_label = out
   cells.add(edit out, ours.label(number) else "(not on the docket)".bytes)
+  spec label = added(before_label, out)
   out.push('\t')
   Sighting { first_page, last_page, .. } = found.sighting
-  @blanks.push(Blank { at: out.size, first_page, last_page })
+  blanks.push(Blank { at: out.size, first_page, last_page })
   out.push('\t')
+  spec before_reason = out
   add_reason(edit out, found, index)
+  spec reason = added(before_reason, out)
   out.push('\t')
+  spec before_context = out
   add_context(edit out, found.sighting)
+  spec context = added(before_context, out)
   out.push('\n')
+  spec row = Row { found, number, earlier_pages: 0, written, label, reason, context }
+  prove out == old out + row.head() + row.tail()
+  proof row_is_drafted(old out, old blanks, drafted, row)
+  drafted = proof_only(drafted + [row])
 }
 
 // Returns the whole rows. The file's name has to be safe to show, and `earlier_pages` came before
 // the one that the matches call page 1.
 pub fn Draft.fill_in(self, file: Str, earlier_pages: Int) -> List<u8> {
+  claim result == rows.text_of(@rows(earlier_pages), file.bytes)
+
+  spec all = @rows(earlier_pages)
   var out = List<u8>(), from: Size = 0
   out.reserve(@text.size + @blanks.size * (file.size + 8))
-  for blank in @blanks {
+  for done, blank in @blanks {
+    invariant is_filled_to(out, from, self, done, rows.text_of(all[..done], file.bytes))
+
+    spec was = out
     out.extend(@text[from..blank.at])
     out.extend(file)
     out.push('\t')
@@ -82,14 +157,19 @@ pub fn Draft.fill_in(self, file: Str, earlier_pages: Int) -> List<u8> {
       out.extend_number(earlier_pages + blank.last_page, 10)
     }
 
+    prove out == was + @text[from..blank.at] + file.bytes + "\t".bytes + all[done].pages()
+    proof blank_is_filled(was, from, self, done, all, file.bytes, earlier_pages)
     from = blank.at
   }
 
+  prove @drafted[..@blanks.size] == @drafted and all[..@blanks.size] == all
   out.extend(@text[from..])
   out
 }
 
 fn add_reason(edit out: List<u8>, found: Match, index: Int) {
+  claim cells.continues(old out, out)
+
   match found.verdict {
     :certain => out.extend("exact")
     :repaired => out.extend("repair {index + 1} of {found.numbers.size}")
@@ -100,11 +180,15 @@ fn add_reason(edit out: List<u8>, found: Match, index: Int) {
 // Shows the number in brackets as it was scanned, with a space wherever it was broken. The leading
 // ellipsis also keeps a spreadsheet from taking a notice's text for a formula.
 fn add_context(edit out: List<u8>, sighting: Sighting) {
+  claim if scanned.all_fit(sighting.reading.characters) { cells.continues(old out, out) }
+
   out.extend("…")
   cells.add_part(edit out, from_first_whole_char(sighting.before.text()))
   out.push('[')
   offsets = sighting.reading.offsets
   for place, character in sighting.reading.characters {
+    invariant if scanned.all_fit(sighting.reading.characters) { cells.continues(old out, out) }
+
     if place > 0 and offsets[place] > offsets[place - 1] + 1 { out.push(' ') }
     out.push(character)
   }

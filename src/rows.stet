@@ -1,0 +1,93 @@
+// What a printed row says. The claims on the report use these words, and none of this is compiled.
+import ./case_number { CaseNumber }
+import ./cells { is_cell }
+import ./docket { Docket }
+import ./matches { Match }
+import ./mentions { File, Mention }
+import ./scanned { is_repair, spells }
+
+// One repair of a match, and the cells that are written for it.
+pub spec data Row {
+  found: Match,
+  number: CaseNumber,
+  earlier_pages: Int,  // Those before the one that the match calls page 1.
+  written: List<u8>,
+  label: List<u8>,
+  reason: List<u8>,
+  context: List<u8>,
+}
+
+pub spec fn Row.is_well_formed(self) -> Bool {
+  @found.numbers.has(@number)
+    and spells(@written, @number)
+    and is_cell(@label)
+    and is_cell(@reason)
+    and is_cell(@context)
+}
+
+pub spec fn Row.text(self, file_name: [u8]) -> [u8] {
+  @head() + file_name + "\t".bytes + @pages() + @tail()
+}
+
+pub spec fn Row.head(self) -> [u8] {
+  (if @found.verdict is :certain { "certain\t".bytes } else { "review\t".bytes })
+    + @written
+    + "\t".bytes
+    + @label
+    + "\t".bytes
+}
+
+pub spec fn Row.pages(self) -> [u8] {
+  first = @earlier_pages + @found.sighting.first_page
+  last = @earlier_pages + @found.sighting.last_page
+  if first == last {
+    signed_decimal(first)
+  } else {
+    signed_decimal(first) + " to ".bytes + signed_decimal(last)
+  }
+}
+
+pub spec fn Row.tail(self) -> [u8] { "\t".bytes + @reason + "\t".bytes + @context + "\n".bytes }
+
+pub spec fn text_of(all: [Row], file_name: [u8]) -> [u8] {
+  all.flat_map(row => row.text(file_name))
+}
+
+// Whether there's one row for each repair of each match, in order.
+pub spec fn are_for(all: [Row], found: [Match]) -> Bool {
+  (every row in all { row.is_well_formed() })
+    and all.map(row => (row.found, row.number))
+      == found.flat_map(each => each.numbers.map(number => (each, number)))
+}
+
+// A row only says "certain" if the number that it gives is what was scanned, character for
+// character, and passes the check.
+pub proof fn certain_row_is_as_scanned(row: Row, file_name: [u8]) {
+  require row.is_well_formed(), "certain".bytes.is_prefix_of(row.text(file_name))
+  claim ("certain\t".bytes + row.found.sighting.reading.characters + "\t".bytes).is_prefix_of(
+    row.text(file_name)
+  )
+  claim spells(row.found.sighting.reading.characters, row.number) and row.number % 97 == 1
+
+  spec reading = row.found.sighting.reading
+  prove row.text(file_name)[0] == 'c' and row.found.verdict is :certain
+  prove reading.digits()[..] == scanned.digits_of(reading.characters)
+  prove spells(reading.characters, row.number)
+  scanned.spelling_is_unique(reading.characters, row.number, row.written, row.number)
+}
+
+// No notice, label or file name can forge a row, or push a cell into another column.
+pub proof fn row_is_one_line(row: Row, file_name: [u8]) {
+  require row.is_well_formed(), is_cell(file_name)
+  claim row.text(file_name).count(byte => byte == '\n') == 1 and row.text(file_name).last() == '\n'
+  claim row.text(file_name).count(byte => byte == '\t') == 6
+
+  prove is_cell(row.written) and is_cell(row.pages())
+  prove every cell in [row.written, row.label, file_name, row.pages(), row.reason, row.context] {
+    cell.count(byte => byte == '\n') == 0 and cell.count(byte => byte == '\t') == 0
+  }
+
+  prove "certain\t".bytes.count(byte => byte == '\t') == 1
+    and "review\t".bytes.count(byte => byte == '\t') == 1
+  prove row.head().count(byte => byte == '\t') == 3 and row.tail().count(byte => byte == '\t') == 2
+}
