@@ -1,7 +1,9 @@
 // Prints one file's matches, and counts them.
 import io
 import printf
+import ./cells
 import ./report { Draft, Tally }
+import ./rows { Row }
 
 // This has its own type so that it's never taken for a file that couldn't be read.
 pub data OutputLost { cause: io.Error }
@@ -10,14 +12,27 @@ pub fn print(text: [u8]) {
   io.write_stdout(text) catch cause { fail OutputLost { cause } }
 }
 
-pub type Listing { file_name: Text, pub readonly tally: Tally = Tally {} }
+pub type Listing {
+  pub readonly file_name: Text,
+  pub readonly tally: Tally = Tally {},
+  pub readonly listed: ProofOnly<List<Row>> = proof_only([]),
+}
+  claim cells.is_cell(@file_name.bytes)
 
 pub fn Listing.new(file_name: Str) -> Listing {
+  claim result.listed.is_empty()
+
   Listing { file_name: printf.replace_control_chars(file_name) }
 }
 
 // `earlier_pages` came before the one that the draft calls page 1.
 pub fn Listing.add(edit self, draft: Draft, earlier_pages: Int) {
+  claim @file_name == old @file_name and @listed == old @listed + draft.rows(earlier_pages)
+  claim if succeeds {
+    io.printed() == rows.text_of(draft.rows(earlier_pages), @file_name.bytes)
+  }
+
   @tally.add(draft.tally)
+  @listed = proof_only(@listed + draft.rows(earlier_pages))
   if draft.size() > 0 { print(draft.fill_in(@file_name, earlier_pages)) }
 }

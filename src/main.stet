@@ -4,7 +4,9 @@ import io
 import system
 import ./docket { Docket }
 import ./listing { Listing }
+import ./mentions { File }
 import ./report { Draft, Tally }
+import ./rows
 import ./sieve { Sieve }
 import ./spans
 import ./window { Window }
@@ -23,14 +25,85 @@ const shortest_shared_file = 1024 * 1024
 
 type Summary { tally: Tally = Tally {}, unread_files: Int = 0 }
 
+// Whether each read of that name has agreed with the file, which is to be read with this setting.
+spec fn is_input(name: Str, file: File, heading_lines: Size) -> Bool {
+  io.holds(name, file.bytes)
+    and file.bytes.size <= system.no_limit
+    and file.heading_lines == heading_lines
+}
+
 // Sifts the input as it arrives, in the reader's own buffer.
-fn sift_stream(take input: io.Reader, heading_lines: Size, ours: Docket, edit rows: Listing) {
+fn sift_stream(take input: io.Reader, heading_lines: Size, ours: Docket, edit list: Listing) {
+  proved require list.listed.is_empty() and input.position() == 0 and input.end == system.no_limit
+  claim never uses files except [files.read]
+
+  // It prints the rows that it lists and nothing else, and those are exactly the file's.
+  claim if succeeds {
+    io.printed() == rows.text_of(list.listed, list.file_name.bytes)
+  }
+
+  claim every file: File {
+    if succeeds and is_input(input.name, file, heading_lines) {
+      rows.are_complete(list.listed, file, ours)
+    }
+  }
+
   var sieve = Sieve.new(heading_lines), offset: Size = 0
+  prove every file: File {
+    if file.heading_lines == heading_lines { rows.keep_up([], sieve, 0, file, ours) }
+  } by {
+    rows.none_keep_up(sieve, file, ours)
+  }
+
+  spec name = input.name
   loop {
+    invariant input.name == name and list.file_name == (old list).file_name
+    invariant input.position() == offset and input.end == system.no_limit
+    invariant io.printed() == rows.text_of(list.listed, list.file_name.bytes)
+    invariant every file: File {
+      if is_input(name, file, heading_lines) { offset <= file.bytes.size }
+    }
+
+    invariant every file: File {
+      if is_input(name, file, heading_lines) { rows.keep_up(list.listed, sieve, 0, file, ours) }
+    }
+
+    spec before = sieve
+    spec had = list.listed
     kept = input.buffered().size
     is_last = input.fill(kept + 1) == kept
-    findings = sieve.sift(Window.new(input.buffered(), offset, is_last), ours)
-    rows.add(Draft.of(findings, ours), 0)
+    buffered = Window.new(input.buffered(), offset, is_last)
+    prove every file: File {
+      if is_input(name, file, heading_lines) {
+        rows.keep_up(had, sieve, 0, file, ours)
+          and buffered.is_in(file)
+          and (not is_last or offset + buffered.end == file.bytes.size)
+      }
+    }
+
+    findings = sieve.sift(buffered, ours)
+    draft = Draft.of(findings, ours)
+    list.add(draft, 0)
+    prove every file: File {
+      if is_input(name, file, heading_lines) {
+        rows.keep_up(list.listed, sieve, 0, file, ours)
+          and if is_last { rows.are_complete(list.listed, file, ours) }
+      }
+    } by {
+      rows.keep_up_with_window(
+        had,
+        draft.rows(0),
+        findings.matches,
+        before,
+        sieve,
+        buffered,
+        0,
+        file,
+        ours,
+      )
+      if is_last { rows.keep_up_to_the_end(list.listed, sieve, 0, file, ours) }
+    }
+
     if is_last { return }
 
     next_offset = window.start_for(sieve.position)
@@ -39,31 +112,33 @@ fn sift_stream(take input: io.Reader, heading_lines: Size, ours: Docket, edit ro
   }
 }
 
-fn sift_input(path: Path?, heading_lines: Size, ours: Docket, edit rows: Listing) {
+fn sift_input(path: Path?, heading_lines: Size, ours: Docket, edit list: Listing) {
+  proved require list.listed.is_empty()
+
   opened = if path is some(named) { io.open(named) } else { io.open_stdin() }
-  file = take opened else return sift_stream(io.stdin(), heading_lines, ours, edit rows)
+  file = take opened else return sift_stream(io.stdin(), heading_lines, ours, edit list)
   input = file.reader()
   if input.size() is some(size) and size >= shortest_shared_file {
-    spans.sift(file, size, heading_lines, ours, edit rows)
+    spans.sift(file, size, heading_lines, ours, edit list)
   } else {
-    sift_stream(input, heading_lines, ours, edit rows)
+    sift_stream(input, heading_lines, ours, edit list)
   }
 }
 
 // A file that can't be read is reported, and doesn't keep the others from being sifted.
 fn sift_file(path: Path?, name: Str, heading_lines: Size, ours: Docket, edit summary: Summary) {
-  var rows = Listing.new(name)
+  var list = Listing.new(name)
   {
-    sift_input(path, heading_lines, ours, edit rows)
+    sift_input(path, heading_lines, ours, edit list)
 
     // This is what a PDF or a picture looks like, if it's given in place of its text.
-    if rows.tally.numbers_seen == 0 { Log.line("sieve: {name}: it has no case numbers at all") }
+    if list.tally.numbers_seen == 0 { Log.line("sieve: {name}: it has no case numbers at all") }
   } catch io.Error(e) {
     Log.line("sieve: {e}")
     summary.unread_files += 1
   }
 
-  summary.tally.add(rows.tally)
+  summary.tally.add(list.tally)
 }
 
 fn sift_all(options: Options, ours: Docket) -> Summary {

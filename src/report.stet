@@ -34,6 +34,7 @@ pub type Draft {
 // Its rows, if `earlier_pages` came before the one that the matches call page 1.
 pub spec fn Draft.rows(self, earlier_pages: Int) -> [Row] {
   claim rows.are_for(result, @matches)
+    and every row in result { row.earlier_pages == earlier_pages }
 
   @drafted.map(row => Row { ..row, earlier_pages })
 }

@@ -1,10 +1,15 @@
 // What a printed row says. The claims on the report use these words, and none of this is compiled.
+part proofs/rows
+
 import ./case_number { CaseNumber }
 import ./cells { is_cell }
 import ./docket { Docket }
 import ./matches { Match }
 import ./mentions { File, Mention }
 import ./scanned { is_repair, spells }
+import ./sieve { Sieve }
+import ./track
+import ./window { Window }
 
 // One repair of a match, and the cells that are written for it.
 pub spec data Row {
@@ -58,6 +63,35 @@ pub spec fn are_for(all: [Row], found: [Match]) -> Bool {
   (every row in all { row.is_well_formed() })
     and all.map(row => (row.found, row.number))
       == found.flat_map(each => each.numbers.map(number => (each, number)))
+}
+
+// Whether each row is of a real mention in the file that includes one of our cases, on its pages.
+pub spec fn are_right(all: [Row], file: File, ours: Docket) -> Bool {
+  every row in all {
+    row.is_well_formed() and row.found.is_right(file, row.earlier_pages, ours)
+  }
+}
+
+// Whether each of the mention's repairs that passes the check has a row.
+pub spec fn show(all: [Row], mention: Mention) -> Bool {
+  opaque
+
+  every number: CaseNumber {
+    if is_repair(mention.characters, number) {
+      any row in all { row.found.is_of(mention) and row.number == number }
+    }
+  }
+}
+
+// Whether the rows are right, and show every mention in the file that could be one of our cases.
+pub spec fn are_complete(all: [Row], file: File, ours: Docket) -> Bool {
+  are_right(all, file, ours) and every mention: Mention {
+    if concerns(mention, file, ours) { show(all, mention) }
+  }
+}
+
+pub spec fn concerns(mention: Mention, file: File, ours: Docket) -> Bool {
+  mention.flow.file == file and mention.is_real() and ours.wants(mention.characters)
 }
 
 // A row only says "certain" if the number that it gives is what was scanned, character for

@@ -1,0 +1,125 @@
+// Lemmas for rows.stet.
+part of rows
+
+// Whether the rows are right, and show each of our mentions but those that the sieve still awaits.
+pub spec fn keep_up(
+  all: [Row],
+  so_far: Sieve,
+  earlier_pages: Int,
+  file: File,
+  ours: Docket,
+) -> Bool {
+  opaque
+
+  so_far.follows(file)
+    and so_far.earlier_pages(file) == earlier_pages
+    and are_right(all, file, ours)
+    and every mention: Mention {
+      if concerns(mention, file, ours) { show(all, mention) or so_far.awaits(mention) }
+    }
+}
+
+pub proof fn none_keep_up(fresh: Sieve, file: File, ours: Docket) {
+  require fresh.position == 0, fresh.page == 1, fresh.is_ready_for(file)
+  claim keep_up([], fresh, 0, file, ours)
+
+  prove every mention: Mention {
+    if mention.is_real() { 0 <= mention.offsets[0] }
+  } by {
+    mentions.is_from_the_file(mention)
+  }
+}
+
+pub proof fn keep_up_to_the_end(
+  all: [Row],
+  done: Sieve,
+  earlier_pages: Int,
+  file: File,
+  ours: Docket,
+) {
+  require keep_up(all, done, earlier_pages, file, ours), done.position >= file.bytes.size
+  claim are_complete(all, file, ours)
+
+  prove every mention: Mention {
+    if concerns(mention, file, ours) { not done.awaits(mention) }
+  } by {
+    if done.awaits(mention) { sieve.awaits_only_what_is_ahead(done, mention) }
+    mentions.is_from_the_file(mention)
+    prove file.bytes.get(mention.offsets[18]) is not none
+  }
+}
+
+pub proof fn follow_matches(
+  had: [Row],
+  added: [Row],
+  found: [Match],
+  earlier_pages: Int,
+  file: File,
+  ours: Docket,
+) {
+  require are_for(added, found), every row in added { row.earlier_pages == earlier_pages }
+  require are_right(had, file, ours), track.are_right(found, file, earlier_pages, ours)
+  claim are_right(had + added, file, ours)
+  claim every mention: Mention {
+    if show(had, mention) or track.include(found, mention) { show(had + added, mention) }
+  } by {
+    if not show(had, mention) {
+      prove every each in found {
+        if each.is_of(mention) { show(had + added, mention) }
+      } by {
+        match_is_shown(had, added, found, each, mention)
+      }
+    }
+  }
+
+  prove every index, row in added { found.has(row.found) } by {
+    prove added.map(each => (each.found, each.number))[index] == (row.found, row.number)
+    repairs_are_of_matches(found, row.found, row.number)
+  }
+}
+
+proof fn repairs_are_of_matches(found: [Match], one: Match, number: CaseNumber) {
+  claim found.flat_map(each => each.numbers.map(repair => (each, repair))).has((one, number))
+    == (found.has(one) and one.numbers.has(number))
+
+  if found.last() is some(last) {
+    repairs_are_of_matches(found[..found.size - 1], one, number)
+    prove found == found[..found.size - 1] + [last]
+  }
+}
+
+proof fn match_is_shown(had: [Row], added: [Row], found: [Match], one: Match, mention: Mention) {
+  require are_for(added, found), found.has(one), one.is_of(mention)
+  claim show(had + added, mention)
+
+  spec reading = one.sighting.reading
+  prove reading.digits()[..] == scanned.digits_of(reading.characters)
+  prove every number: CaseNumber {
+    if is_repair(mention.characters, number) {
+      any row in added { row.found == one and row.number == number }
+    }
+  } by {
+    prove one.numbers.has(number)
+    repairs_are_of_matches(found, one, number)
+  }
+}
+
+pub proof fn keep_up_with_window(
+  had: [Row],
+  added: [Row],
+  found: [Match],
+  before: Sieve,
+  after: Sieve,
+  piece: Window,
+  earlier_pages: Int,
+  file: File,
+  ours: Docket,
+) {
+  require keep_up(had, before, earlier_pages, file, ours),
+    piece.is_in(file),
+    after.has_sifted(before, piece, [], found, ours)
+  require are_for(added, found), every row in added { row.earlier_pages == earlier_pages }
+  claim keep_up(had + added, after, earlier_pages, file, ours)
+
+  follow_matches(had, added, found, earlier_pages, file, ours)
+}
