@@ -4,7 +4,7 @@ import io
 import system
 import ./docket { Docket }
 import ./listing { Listing }
-import ./mentions { File }
+import ./mentions { File, is_input }
 import ./report { Draft, Tally }
 import ./rows
 import ./sieve { Sieve }
@@ -24,13 +24,6 @@ Options is cli.Cli { docket as "DOCKET", files as "FILE" }
 const shortest_shared_file = 1024 * 1024
 
 type Summary { tally: Tally = Tally {}, unread_files: Int = 0 }
-
-// Whether each read of that name has agreed with the file, which is to be read with this setting.
-spec fn is_input(name: Str, file: File, heading_lines: Size) -> Bool {
-  io.holds(name, file.bytes)
-    and file.bytes.size <= system.no_limit
-    and file.heading_lines == heading_lines
-}
 
 // Sifts the input as it arrives, in the reader's own buffer.
 fn sift_stream(take input: io.Reader, heading_lines: Size, ours: Docket, edit list: Listing) {

@@ -2,12 +2,21 @@
 // against, so it's written from NOTES.md, a byte at a time. None of it is compiled.
 part proofs/mentions
 
+import io
+import system
 import ./case_number { width }
 import ./classes { form_feed }
 import ./scanned { all_fit }
 
 // A whole file of notices, and the setting that it's read with.
 pub spec data File { bytes: List<u8>, heading_lines: Size }
+
+// Whether each read of that name has agreed with the file, which is to be read with this setting.
+pub spec fn is_input(name: Str, file: File, heading_lines: Size) -> Bool {
+  io.holds(name, file.bytes)
+    and file.bytes.size <= system.no_limit
+    and file.heading_lines == heading_lines
+}
 
 // Each form feed ends a page.
 pub spec fn File.page_at(self, at: Int) -> Int {

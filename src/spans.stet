@@ -3,12 +3,18 @@
 // Each core takes a span of the file, and begins at the first place in it where a sieve is sure to
 // be at rest. A relay takes their rows in order, and itself sifts whatever lies between them.
 // That's usually about a line.
+part proofs/spans
+
 import cores
 import io
 import ./docket { Docket }
 import ./listing { Listing }
+import ./matches { Match }
+import ./mentions { File, Mention, is_input }
 import ./report { Draft }
+import ./rows
 import ./sieve { Sieve }
+import ./track { are_right, include }
 import ./window { Window, margin }
 
 type ByteCount = Size where it > 0
@@ -27,6 +33,9 @@ pub data Sizes {
 
 data Job { file: read io.File, size: Size, heading_lines: Size, ours: read Docket, sizes: Sizes }
 
+// Whether this is the file that's being sifted, and it hasn't changed between reads.
+spec fn Job.is_reading(self, file: File) -> Bool { is_input(@file.name, file, @heading_lines) }
+
 // Lists the matches in the file's first `size` bytes.
 pub fn sift(
   file: io.File,
@@ -36,22 +45,22 @@ pub fn sift(
   edit listing: Listing,
   sizes: Sizes = Sizes {},
 ) {
+  claim if succeeds { Relay.finish returned _ }
+
   job = Job { file, size, heading_lines, ours, sizes }
   core_count = cores.count()
-  var (relay, _) = cores.fold_stream(
+  (relay, _) = cores.fold_stream(
     Size(0),
     (edit from) => job.next_span(edit from, core_count),
     :in_order,
-    Relay { sieve: Sieve.new(heading_lines), listing },
+    Relay.new(listing, job),
     (take span) => job.sift_span(span) catch _ { none },  // The relay tries again, and reports it.
     (edit so_far, take leg) => {
       if take leg is some(finished) { so_far.take_over(finished, job) }
     },
   )
 
-  relay.catch_up(size, job)
-  listing = relay.listing
-  if relay.failure is some(failure) { fail failure }
+  relay.finish(job, edit listing)
 }
 
 // Drafts are used again, because memory that one core allocates and another frees piles up in the
@@ -64,10 +73,7 @@ type SpareDrafts { drafts: List<Draft> = [] }
 
 fn SpareDrafts.borrow(edit self) -> Draft { @drafts.pop() else Draft.new() }
 
-fn SpareDrafts.give_back(edit self, take draft: Draft) {
-  draft.clear()
-  @drafts.push(draft)
-}
+fn SpareDrafts.give_back(edit self, take draft: Draft) { @drafts.push(draft) }
 
 data Span { from: Size, to: Size }
 
@@ -85,14 +91,56 @@ fn Job.next_span(self, edit from: Size, core_count: Int) -> Span? {
 // What one core did with a span. Its pages count from 1 at `start`.
 data Leg { start: Size, draft: Draft, sieve: Sieve }
 
+// Whether it begins at rest, has only right matches, and has or awaits each of ours from there on.
+spec fn Leg.is_right(self, file: File, ours: Docket) -> Bool {
+  opaque
+
+  earlier_pages = file.page_at(@start) - 1
+  file.is_at_rest(@start)
+    and @sieve.follows(file)
+    and @sieve.earlier_pages(file) == earlier_pages
+    and are_right(@draft.matches, file, earlier_pages, ours)
+    and every mention: Mention {
+      if rows.concerns(mention, file, ours) and @start <= mention.offsets[0] {
+        include(@draft.matches, mention) or @sieve.awaits(mention)
+      }
+    }
+}
+
 fn Job.sift_span(self, span: Span) -> Leg? {
+  claim every file: File {
+    if succeeds and result is some(leg) and @is_reading(file) { leg.is_right(file, @ours) }
+  }
+
   var buffer = Buffer {}
   buffer.load(span, self)
   var sieve = try Sieve.from_next_rest(@heading_lines, span.from, buffer.window(), @ours)
   start = sieve.position
   var draft = Spares.borrow()
+  draft.clear()
   loop {
-    draft.add(sieve.sift(buffer.window(), @ours), @ours)
+    invariant every file: File {
+      if @is_reading(file) {
+        buffer.is_in(file) and Leg { start, draft, sieve }.is_right(file, @ours)
+      }
+    }
+
+    spec before = Leg { start, draft, sieve }
+    findings = sieve.sift(buffer.window(), @ours)
+    draft.add(findings, @ours)
+    prove every file: File {
+      if @is_reading(file) { Leg { start, draft, sieve }.is_right(file, @ours) }
+    } by {
+      leg_goes_on(
+        before,
+        Leg { start, draft, sieve },
+        buffer.window(),
+        findings.matches,
+        file,
+        @ours,
+      )
+    }
+
     if sieve.position == span.to or draft.size() >= @sizes.longest_draft { break }
     buffer.load(Span { from: sieve.position, to: span.to }, self)
   }
@@ -103,8 +151,19 @@ fn Job.sift_span(self, span: Span) -> Leg? {
 // Holds one window at a time.
 type Buffer { bytes: List<u8> = [], offset: Size = 0, end: Size = 0 }
 
+spec fn Buffer.is_in(self, file: File) -> Bool {
+  @end <= @bytes.size and Window { bytes: @bytes, offset: @offset, end: @end }.is_in(file)
+}
+
 // Reads the first window of a span.
 fn Buffer.load(edit self, span: Span, job: Job) {
+  require span.from < span.to <= job.size
+  claim never uses files except [files.read]
+  claim if succeeds { @offset + @end <= span.to }
+  claim every file: File {
+    if succeeds and job.is_reading(file) { @is_in(file) }
+  }
+
   end = min(span.from + job.sizes.window, span.to)
   @offset = window.start_for(span.from)
   @end = end - @offset
@@ -126,25 +185,121 @@ type Relay {
   failure: io.Error? = none,  // It's kept here because a fold that fails drops the listing's tally.
 }
 
+// Whether its rows are right, its pages add up, and it has listed or awaits each of our mentions.
+spec fn Relay.keeps_up(self, file: File, ours: Docket) -> Bool {
+  rows.keep_up(@listing.listed, @sieve, @earlier_pages, file, ours)
+}
+
+fn Relay.new(take listing: Listing, job: Job) -> Relay {
+  claim every file: File {
+    if listing.listed.is_empty() and file.heading_lines == job.heading_lines {
+      result.keeps_up(file, job.ours)
+    }
+  } by {
+    rows.none_keep_up(result.sieve, file, job.ours)
+  }
+
+  Relay { sieve: Sieve.new(job.heading_lines), listing }
+}
+
 fn Relay.take_over(edit self, take leg: Leg, job: Job) {
+  require @sieve.position <= leg.start
+  claim if old @failure is not none { @failure is not none }
+  claim every file: File {
+    if succeeds
+        and job.is_reading(file)
+        and (old self).keeps_up(file, job.ours)
+        and leg.is_right(file, job.ours) {
+      @keeps_up(file, job.ours)
+    }
+  }
+
+  spec taken = leg
   @catch_up(leg.start, job)
   if @failure is not none { return }
 
+  spec before = self
   @earlier_pages += @sieve.page - 1
   @listing.add(leg.draft, @earlier_pages)
   @sieve = take leg.sieve
   Spares.give_back(take leg.draft)
+  prove every file: File {
+    if before.keeps_up(file, job.ours) and taken.is_right(file, job.ours) {
+      @keeps_up(file, job.ours)
+    }
+  } by {
+    leg_is_taken(before, taken, self, file, job.ours)
+  }
+}
+
+// Sifts what the last leg left, and hands the listing back.
+fn Relay.finish(take self, job: Job, edit listing: Listing) {
+  claim if @failure is not none { fails }
+  claim every file: File {
+    if succeeds
+        and job.is_reading(file)
+        and file.bytes.size == job.size
+        and @keeps_up(file, job.ours) {
+      rows.are_complete(listing.listed, file, job.ours)
+    }
+  }
+
+  @catch_up(job.size, job)
+  prove every file: File {
+    if @failure is none and file.bytes.size == job.size and @keeps_up(file, job.ours) {
+      rows.are_complete(@listing.listed, file, job.ours)
+    }
+  } by {
+    rows.keep_up_to_the_end(@listing.listed, @sieve, @earlier_pages, file, job.ours)
+  }
+
+  listing = @listing
+  if @failure is some(failure) { fail failure }
 }
 
 fn Relay.catch_up(edit self, to: Size, job: Job) {
+  claim if succeeds and @failure is none {
+    old @failure is none and @sieve.position == max(old @sieve.position, to)
+  }
+
+  claim if old @failure is not none { @failure is not none }
+  claim every file: File {
+    if succeeds and job.is_reading(file) and (old self).keeps_up(file, job.ours) {
+      @keeps_up(file, job.ours)
+    }
+  }
+
   var buffer = Buffer {}
   while @sieve.position < to and @failure is none {
+    invariant old @sieve.position <= @sieve.position <= max(old @sieve.position, to)
+      and @failure == old @failure
+    invariant every file: File {
+      if job.is_reading(file) and (old self).keeps_up(file, job.ours) { @keeps_up(file, job.ours) }
+    }
+
+    spec before = self
     buffer.load(Span { from: @sieve.position, to }, job) catch failure {
       @failure = failure
       return
     }
 
     findings = @sieve.sift(buffer.window(), job.ours)
-    @listing.add(Draft.of(findings, job.ours), @earlier_pages)
+    draft = Draft.of(findings, job.ours)
+    @listing.add(draft, @earlier_pages)
+    prove every file: File {
+      if job.is_reading(file) and before.keeps_up(file, job.ours) { @keeps_up(file, job.ours) }
+    } by {
+      rows.keep_up_with_window(
+        before.listing.listed,
+        draft.rows(@earlier_pages),
+        findings.matches,
+        before.sieve,
+        @sieve,
+        buffer.window(),
+        @earlier_pages,
+        file,
+        job.ours,
+      )
+    }
   }
 }
