@@ -8,7 +8,9 @@ import ./rows { Row }
 // This has its own type so that it's never taken for a file that couldn't be read.
 pub data OutputLost { cause: io.Error }
 
-pub fn print(text: [u8]) {
+pub fn print_header() { print(report.header) }
+
+fn print(text: [u8]) {
   io.write_stdout(text) catch cause { fail OutputLost { cause } }
 }
 

@@ -20,6 +20,14 @@ data Options {
 
 Options is cli.Cli { docket as "DOCKET", files as "FILE" }
 
+// Nothing else can print what looks like a row.
+claim never uses Stdout except [listing.print_header, Listing.add, cli.read, cli.report]
+
+// Notices are only ever sifted against a docket that was accepted.
+claim before sift_all(_, ours) {
+  last docket.parse returned parsed and identical(parsed, ours)
+}
+
 // A shorter file is sifted in less time than it takes to start the other cores.
 const shortest_shared_file = 1024 * 1024
 
@@ -108,6 +116,8 @@ fn sift_stream(take input: io.Reader, heading_lines: Size, ours: Docket, edit li
 fn sift_input(path: Path?, heading_lines: Size, ours: Docket, edit list: Listing) {
   proved require list.listed.is_empty()
 
+  claim if succeeds { sift_stream returned _ or spans.sift returned _ }
+
   opened = if path is some(named) { io.open(named) } else { io.open_stdin() }
   file = take opened else return sift_stream(io.stdin(), heading_lines, ours, edit list)
   input = file.reader()
@@ -120,6 +130,11 @@ fn sift_input(path: Path?, heading_lines: Size, ours: Docket, edit list: Listing
 
 // A file that can't be read is reported, and doesn't keep the others from being sifted.
 fn sift_file(path: Path?, name: Str, heading_lines: Size, ours: Docket, edit summary: Summary) {
+  claim sift_input(path, heading_lines) called
+  claim if succeeds {
+    summary.unread_files == old summary.unread_files + Int(sift_input failed _)
+  }
+
   var list = Listing.new(name)
   {
     sift_input(path, heading_lines, ours, edit list)
@@ -135,8 +150,11 @@ fn sift_file(path: Path?, name: Str, heading_lines: Size, ours: Docket, edit sum
 }
 
 fn sift_all(options: Options, ours: Docket) -> Summary {
+  claim if succeeds { sift_file.calls.size == max(options.files.size, 1) }
+  claim if succeeds and result.unread_files == 0 { sift_input never failed }
+
   var summary = Summary {}
-  listing.print(report.header)
+  listing.print_header()
   if options.files.is_empty() {
     sift_file(none, "-", options.heading_lines, ours, edit summary)
   }
@@ -149,6 +167,12 @@ fn sift_all(options: Options, ours: Docket) -> Summary {
 }
 
 fn main() -> u8 {
+  // Exit code 0 means that the docket was accepted and every input was sifted to its end, unless
+  // only help was asked for.
+  claim if result == 0 {
+    cli.read failed _ or (sift_all returned _ and sift_input never failed)
+  }
+
   options = cli.read<Options>("sieve") catch e { return cli.report(e) }
   contents = io.read(options.docket.path()) catch e { return io.report(2, "sieve: {e}") }
   ours = docket.parse(contents) catch e {
