@@ -34,6 +34,7 @@ SPEC.md leaves these open. Each has the answer that the program uses until the o
 - Every mention is listed, in the order that the mentions end.
 - The context is 48 bytes on each side, with white space squeezed. Control characters and bytes that
   aren't UTF-8 are shown as U+FFFD.
+- LF, CR LF and CR each end a line of the docket too.
 - One bad line refuses the whole docket, and so does having no cases. A case that's listed twice keeps
   both labels.
 - A file that can't be read doesn't stop the others. One with nothing in the shape of a case number,

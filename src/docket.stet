@@ -58,6 +58,9 @@ pub Invalid is Shown {
 const byte_order_mark: [u8] = [0xEF, 0xBB, 0xBF]
 const blanks = ascii_set(" \t")
 
+// If a lone CR didn't end a line, the cases after it would be taken for part of a label.
+const line_ends = ascii_set("\n\r")
+
 // One bad line refuses the whole docket, because a mistyped case would silently never be found.
 pub fn parse(take contents: List<u8>) -> Docket {
   // Every line that isn't blank or a comment gives a case, there's at least one, and no others.
@@ -75,7 +78,7 @@ pub fn parse(take contents: List<u8>) -> Docket {
     if succeeds and result.lists(number) { is_entry(contents, number) }
   }
 
-  most_cases = min(count_line_feeds(contents), contents.size / width) + 1
+  most_cases = min(count_line_ends(contents), contents.size / width) + 1
   var at: Size = if contents.starts_with(byte_order_mark) { byte_order_mark.size } else { 0 }
   slots = List<Slot>.filled(most_cases * 4 / 3 + 1, 0)
   spec cases = slots.map(_ => 0)
@@ -108,7 +111,7 @@ pub fn parse(take contents: List<u8>) -> Docket {
     start = line_end - line.trim_start().size
     entry = line.trim()
     proof has_one_entry(old contents, at, start, line_end)
-    at = line_end + 1
+    at = line_end + if docket.contents[line_end..].starts_with("\r\n") { 2 } else { 1 }
     line_number += 1
     if entry.is_empty() or entry.starts_with("#") { continue }
 
@@ -140,7 +143,7 @@ spec fn is_indent(contents: [u8], at: Int) -> Bool {
 }
 
 spec fn is_line_start(contents: [u8], at: Int) -> Bool {
-  at == text_start(contents) or (0 < at <= contents.size and contents[at - 1] == '\n')
+  at == text_start(contents) or (0 < at <= contents.size and contents[at - 1] is '\n' | '\r')
 }
 
 spec fn text_start(contents: [u8]) -> Int {
@@ -163,7 +166,7 @@ spec fn is_written_at(contents: [u8], at: Int, number: Int) -> Bool {
   0 <= at <= contents.size - width and spells(contents[at..at + width], number)
 }
 
-simd fn count_line_feeds(text: [u8]) -> Size { text.count(byte => byte == '\n') }
+simd fn count_line_ends(text: [u8]) -> Size { text.count(byte => (byte == '\n') | (byte == '\r')) }
 
 fn leading_number(entry: [u8]) -> CaseNumber {
   claim if succeeds { entry.size >= width and spells(entry[..width], result) }
@@ -229,7 +232,7 @@ inline fn hash(number: CaseNumber) -> u64 { u64(number) *% 0x9E37_79B9_7F4A_7C15
 
 fn Docket.line_from(self, at: Size) -> [u8] {
   rest = @contents[at..]
-  rest[..rest.find_or_end('\n')]
+  rest[..rest.find_in_or_end(line_ends)]
 }
 
 fn Docket.label_from(self, number_end: Size) -> [u8] { @line_from(number_end).trim() }

@@ -14,6 +14,21 @@ test "a docket has numbers, labels, comments and blank lines" {
   expect docket.label(1) is none
 }
 
+test "LF, CR LF and CR each end a line, so no case hides in a label or a comment" {
+  end = each("\n", "\r\n", "\r")
+  lines = "0012345.2026.104-86 Silva{end}# Closed?{end}0481907.2025.031-32 Souza{end}"
+  docket = parse_text(lines)
+  expect docket.label(silva) == "Silva".bytes and docket.label(souza) == "Souza".bytes
+  expect parse_text("{lines}{end}typo") fails :bad_line(5, :wrong_pattern)
+}
+
+test "a docket has room for all its cases, however its lines end" {
+  cases = List.filled_by(200, index => nth_case(index))
+  lines = cases.map(number => case_number.spell(number).utf8_lossy())
+  docket = parse_text(lines.join(each("\n", "\r\n", "\r")))
+  expect cases.all(number => docket.has(number)) and not docket.has(nth_case(200))
+}
+
 test "a case that's listed twice keeps both labels" {
   docket = parse_text("0012345.2026.104-86 Ana\n0012345.2026.104-86\n0012345.2026.104-86 Rui")
   expect docket.label(silva) == "Ana; Rui".bytes
@@ -28,7 +43,8 @@ test "a mistyped or empty docket is refused" {
 // Does the same job with a Map, and a copy of each label.
 fn plain_parse(contents: [u8]) -> Map<CaseNumber, List<u8>> {
   var labels = Map<CaseNumber, List<u8>>()
-  for index, line in (contents.strip_prefix(byte_order_mark) else contents).lines() {
+  text = (contents.strip_prefix(byte_order_mark) else contents).replace("\r\n", "\n")
+  for index, line in text.replace("\r", "\n").lines() {
     entry = line.trim()
     if entry.is_empty() or entry.starts_with("#") { continue }
 

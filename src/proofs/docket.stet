@@ -51,8 +51,8 @@ spec fn is_on_way(slot: Int, from: Int, to: Int) -> Bool {
 proof fn has_one_entry(contents: [u8], from: Int, start: Int, to: Int) {
   require text_start(contents) <= from <= start <= to <= contents.size,
     is_line_start(contents, from)
-  require every at in from..to { contents[at] != '\n' }
-  require to == contents.size or contents[to] == '\n'
+  require every at in from..to { contents[at] is not '\n' | '\r' }
+  require to == contents.size or contents[to] is '\n' | '\r'
   require every at in from..start { contents[at].is_space() }
   require start == to or not contents[start].is_space()
   claim every at in from..=to {
