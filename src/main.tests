@@ -1,5 +1,8 @@
 // These tests run the real main on a simulated machine.
+import random
 import server/scenarios { CommandResult, run_command, write_file }
+import ./damage
+import ./model
 
 fn with_tool(scene: fn()) {
   docket_file = "0012345.2026.104-86 Silva v. Fone\n0481907.2025.031-32\n"
@@ -115,5 +118,60 @@ test "a docket that's missing or mistyped stops the run" with scenarios {
       exit_code: 2,
       stderr: "sieve: typo: line 1: the check digits don't match the rest of the number\n",
     }
+  })
+}
+
+const labels: List<(Int, Text)> = [(12345_2026_104_86, "Silva v. Fone"), (481907_2025_031_32, "")]
+
+// Returns the first five cells of each of a match's rows, sorted by number.
+fn model_rows(expected: model.Expected) -> List<Text> {
+  verdict = if expected.is_certain { "certain" } else { "review" }
+  (first, last) = expected.pages
+  pages = if first == last { "{first}" } else { "{first} to {last}" }
+  expected.numbers.map(number => {
+    digits = number.zero_pad(16)
+    written = "{digits[..7]}.{digits[7..11]}.{digits[11..14]}-{digits[14..]}"
+    label = labels.first_where(case => case.0 == number).map(case => case.1)
+    "{verdict}|{written}|{label else "(not on the docket)"}|day|{pages}"
+  })
+}
+
+type HeadingLines = Int where 0 <= it <= 2
+
+test "the rows and the summary are the model's, with each mention once and in order" (
+  seed: u32,
+  lines: HeadingLines,
+) with scenarios {
+  var rng = random.new(seed)
+  text = concat([damage.notices(edit rng, lines, 150), damage.scan(edit rng, lines)])
+  mentions = model.expected_matches(text, labels.map(case => case.0), lines)
+  with_tool(() => {
+    write_file("day", text)
+    result = run_command("docket day --heading-lines {lines}")
+    var left = result.stdout.lines()[1..].map(row => row.split('\t').list()[..5].join("|"))
+    for mention in mentions {
+      later = left.split_off(min(mention.numbers.size, left.size))
+      expect left.sorted() == model_rows(mention)
+      left = later
+    }
+
+    certain = mentions.count(mention => mention.is_certain)
+    seen = model.numbers_seen(text, lines)
+    expect result.exit_code == 0 and left == []
+    expect result.stderr.ends_with(
+      "sieve: {certain} certain, {mentions.size - certain} for review, {seen} seen\n"
+    )
+  })
+}
+
+test "whatever fails, exit code 0 means that the whole list was printed" with scenarios {
+  with_tool(() => {
+    write_file("a", "Autos 0481907.2025.031-32")
+    write_file("b", "Autos 00123\u{C}Diário\n45.2026.104-86")
+    whole = run_command("docket a b")
+    expect whole.exit_code == 0 and whole.stdout.lines().size == 3
+
+    result = simulate(() => run_command("docket a b"))
+    expect (result.exit_code == 0) == (result == whole)
   })
 }

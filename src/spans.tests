@@ -70,3 +70,21 @@ test "a file that has become shorter fails, and what was listed is still counted
 
   expect rows.tally.certain > 90 and rows.tally.certain == Stdout.out.count(byte => byte == '\n')
 }
+
+test "whichever reads fail, it lists the whole file or else fails after a start of that list" {
+  var rng = random.new(2)
+  text = damage.notices(edit rng, 1, 150)
+  (whole, _) = in_one_pass(text, 1)
+  Fs.files["day"] = copy text
+  file = io.open("day")
+  Stdout.out = []
+
+  var rows = Listing.new("day")
+  is_read = simulate(() => {
+    sift(file, text.size, 1, our_docket(), edit rows, small) catch _ { return false }
+    true
+  })
+
+  expect whole.count(byte => byte == '\n') > 5
+  expect if is_read { Stdout.out == whole } else { whole.starts_with(Stdout.out) }
+}

@@ -42,6 +42,14 @@ expect_exit 0 "$PROGRAM" docket < large
 cmp out from_pipe
 expect_text err '50000 certain'
 
+# The setting reaches every core. With any other, these numbers aren't found.
+yes 'Intime-se nos autos 00123,Caderno 3;12;45.2026.104-86 e' | head -n 30000 | tr ',;' '\f\n' > broken
+expect_exit 0 "$PROGRAM" docket broken --heading-lines 2
+expect_text err '30000 certain'
+expect_text out '30000 to 30001'
+expect_exit 0 "$PROGRAM" docket broken
+expect_text err ' 0 certain'
+
 "$PROGRAM" docket large 2> err | head -n 2 > out
 expect_text err 'the list is incomplete'
 
