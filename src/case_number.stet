@@ -46,7 +46,6 @@ pub fn spell(number: CaseNumber) -> [u8; width] {
   spell_field(number / 100 % 1000, edit written[13..16])
   spell_field(number % 100, edit written[17..])
   proof scanned.fields_add_up(written)
-  proof scanned.has_one_repair(written, number)
   written
 }
 
@@ -57,7 +56,6 @@ inline fn spell_field(value: Int, edit digits: [u8]) {
 
   var rest = u32(value)
   for at in reverse 0..digits.size {
-    invariant rest < 10.power(at) and (every digit in digits[at..] { digit is '0'..='9' })
     invariant rest * 10.power(digits.size - at) + value_of_digits(digits[at..], 10) == value
 
     digits[at] = '0' + u8(rest % 10)

@@ -30,8 +30,6 @@ pub fn add_part(edit out: List<u8>, text: [u8]) {
 
   var at: Size = 0
   while at < text.size {
-    invariant continues(old out, out)
-
     word = text[at..][..text[at..].find_in_or_end(white_space)]
     add_word(edit out, word)
     at += word.size
@@ -77,8 +75,6 @@ simd fn add_if_ordinary(edit out: List<u8>, text: [u8]) -> Bool {
 
   var repeats = white & (white <<% 1), from: Size = 0
   while repeats != 0 {
-    invariant continues(old out, out)
-
     at = masks.first_set_bit(repeats)
     out.extend(row[from..at])
     from = at + 1

@@ -94,20 +94,9 @@ pub fn doubts(text: [u8], marks: [Size], ours: Docket) -> u64 {
 
   var gathered = [[u8(0); 8 * count]; words]
   for lane, mark in marks {
-    invariant every earlier in 0..lane {
-      is_gathered(gathered, earlier, text, marks[earlier], words)
-    }
-
     near = text[mark - dash_column..][..columns]
     for word in 0..words {
-      invariant every earlier in 0..lane {
-        is_gathered(gathered, earlier, text, marks[earlier], words)
-      }
-
-      invariant is_gathered(gathered, lane, text, mark, word)
-
       gathered[word].store_le64(8 * lane, near.load_le64(8 * word))
-      proof loads_same(gathered[word], 8 * lane, near, 8 * word)
     }
   }
 
@@ -144,12 +133,6 @@ simd fn advance(gathered: [[u8; 8 * count]; words], edit shapes: [Shape; count])
 
   var codes: [Row; columns] = [[0; count]; columns]
   for column in 0..columns {
-    invariant every earlier in 0..column {
-      every lane in 0..count {
-        codes[earlier][lane] == code_of(byte_in(gathered, lane, earlier))
-      }
-    }
-
     var row: Row = [0; count]
     for lane in 0..count {
       row[lane] = min(gathered[column / 8][8 * lane + column % 8], 0x7F)
@@ -159,6 +142,7 @@ simd fn advance(gathered: [[u8; 8 * count]; words], edit shapes: [Shape; count])
   }
 
   for round in 0..most_gaps {
+    // Each column has the code of the byte that `sources` says has moved there.
     invariant are_codes(codes, gathered, round)
 
     spec was = codes
@@ -191,7 +175,6 @@ simd fn advance(gathered: [[u8; 8 * count]; words], edit shapes: [Shape; count])
     prove every lane in 0..count {
       Lane.of(flags, remainders, quarters, lane).has_read(reading_in(gathered, lane), place + 1)
     } by {
-      reading_has_codes(codes, gathered, lane)
       digit_is_read(Lane.of(was.0, was.1, was.2, lane), reading_in(gathered, lane), place)
     }
   }

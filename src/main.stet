@@ -50,12 +50,7 @@ fn sift_stream(take input: io.Reader, heading_lines: Size, ours: Docket, edit li
   }
 
   var sieve = Sieve.new(heading_lines), offset: Size = 0
-  prove every file: File {
-    if file.heading_lines == heading_lines { rows.keep_up([], sieve, 0, file, ours) }
-  } by {
-    rows.none_keep_up(sieve, file, ours)
-  }
-
+  proof rows.none_keep_up(sieve, ours)
   spec name = input.name
   loop {
     invariant input.name == name and list.file_name == (old list).file_name
@@ -82,29 +77,10 @@ fn sift_stream(take input: io.Reader, heading_lines: Size, ours: Docket, edit li
       }
     }
 
-    findings = sieve.sift(buffered, ours)
-    draft = Draft.of(findings, ours)
+    draft = Draft.of(sieve.sift(buffered, ours), ours)
     list.add(draft, 0)
-    prove every file: File {
-      if is_input(name, file, heading_lines) {
-        rows.keep_up(list.listed, sieve, 0, file, ours)
-          and if is_last { rows.are_complete(list.listed, file, ours) }
-      }
-    } by {
-      rows.keep_up_with_window(
-        had,
-        draft.rows(0),
-        findings.matches,
-        before,
-        sieve,
-        buffered,
-        0,
-        file,
-        ours,
-      )
-      if is_last { rows.keep_up_to_the_end(list.listed, sieve, 0, file, ours) }
-    }
-
+    proof rows.keep_up_with_window(had, draft, before, sieve, buffered, 0, ours)
+    proof rows.keep_up_to_the_end(list.listed, sieve, 0, ours)
     if is_last { return }
 
     next_offset = window.start_for(sieve.position)

@@ -95,11 +95,7 @@ pub simd fn find(text: [u8], from: Size, to: Size) -> List<Size> {
       set_block(edit marks, block, masks.bitmask_x64(k => is_dash_or_form_feed(row[k])))
     }
 
-    for block in blocks..group_blocks {
-      invariant has_needed(marks, text, start, size) and is_clear(marks, size, block * block_bytes)
-
-      set_block(edit marks, block, 0)
-    }
+    for block in blocks..group_blocks { set_block(edit marks, block, 0) }
 
     // A dash is a break and a form feed isn't, so this only drops dashes.
     for word in 0..4 * group_blocks {
@@ -116,10 +112,14 @@ pub simd fn find(text: [u8], from: Size, to: Size) -> List<Size> {
     proof block_has_bits(was, group_blocks)
     spec had = found
     add_marks(edit found, marks, start)
-    proof group_is_added(had, found[had.size..], marks, text, from, start, size)
-    prove found == had + found[had.size..]
-    prove start + size == min(start + 4096, to)
-    prove are_marks(found, text, from, start + size)
+
+    // Every byte that needs a look still has its bit, so the list has it now.
+    proof {
+      group_is_added(had, found[had.size..], marks, text, from, start, size)
+      prove found == had + found[had.size..]
+      prove start + size == min(start + group_blocks * block_bytes, to)
+      prove are_marks(found, text, from, start + size)
+    }
   }
 
   found
@@ -148,7 +148,6 @@ inline fn add_marks(edit found: List<Size>, marks: [u8; 8 * group_blocks], start
   var busy = masks.bitmask_x64(block => marks.load_le64(8 * block) != 0)
   spec var done = 0
   while busy != 0 {
-    invariant 0 <= done <= group_blocks and (old found).is_prefix_of(found)
     invariant every block in 0..64 {
       has_bit(busy, block) == (block >= done and marks.load_le64(8 * block) != 0)
     }
@@ -157,7 +156,6 @@ inline fn add_marks(edit found: List<Size>, marks: [u8; 8 * group_blocks], start
 
     block = masks.first_set_bit(busy)
     proof blocks_are_clear(marks, done, block)
-    proof bits_go_on(found[old found.size..], marks, start, 64 * done, 64 * block)
     proof block_has_bits(marks, block)
     var left = marks.load_le64(8 * block)
     spec var next = 0
@@ -169,16 +167,8 @@ inline fn add_marks(edit found: List<Size>, marks: [u8; 8 * group_blocks], start
 
       invariant lists_bits(found[old found.size..], marks, start, 64 * block + next)
 
-      spec bit = masks.first_set_bit(left)
-      prove every at in 64 * block + next..64 * block + bit { not is_set(marks, at) } by {
-        prove not has_bit(left, at - 64 * block)
-      }
-
-      proof bits_go_on(found[old found.size..], marks, start, 64 * block + next, 64 * block + bit)
-      spec had = found
       found.push(start + block * block_bytes + masks.first_set_bit(left))
-      prove found[old found.size..] == had[old found.size..] + [start + 64 * block + bit]
-      spec next = bit + 1
+      spec next = masks.first_set_bit(left) + 1
       left = masks.clear_first_set_bit(left)
       if left == 0 { break }
     }
@@ -187,13 +177,11 @@ inline fn add_marks(edit found: List<Size>, marks: [u8; 8 * group_blocks], start
       prove not has_bit(left, at - 64 * block)
     }
 
-    proof bits_go_on(found[old found.size..], marks, start, 64 * block + next, 64 * block + 64)
     spec done = block + 1
     busy = masks.clear_first_set_bit(busy)
   }
 
   proof blocks_are_clear(marks, done, 64)
-  proof bits_go_on(found[old found.size..], marks, start, 64 * done, 64 * 64)
 }
 
 // Takes the breaks in two runs of 16 bytes, and returns those of the second that have another in

@@ -139,10 +139,4 @@ pub proof fn is_right_if(found: Match, flow: Flow, earlier_pages: Int, ours: Doc
   require earlier_pages + found.sighting.last_page == flow.file.page_at(reading.offsets[18])
 
   claim found.is_right(flow.file, earlier_pages, ours)
-
-  prove flow == flow.file.body() or flow == flow.file.headings()
-  prove reading.digits()[..] == scanned.digits_of(reading.characters)
-  prove every number: CaseNumber {
-    if is_repair(reading.characters, number) { found.numbers.has(number) }
-  }
 }

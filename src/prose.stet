@@ -41,8 +41,6 @@ pub simd fn length(text: [u8]) -> Size {
 
   var from: Size = 0
   loop {
-    invariant from <= text.size and has_only_short_runs(text, 0, from)
-
     dash = next_dash(text, from)
     start = run_start(text[..dash])
     if dash == text.size or dash - start >= characters_before_dash { return start }

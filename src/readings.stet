@@ -180,7 +180,6 @@ pub simd fn Readings.advance(edit self, text: [u8], from: Size, text_offset: Siz
     alive = ((alive << 1) | 1) & move.fits
     if move.fits == 0 { break }
 
-    proof ring_takes(@characters, @offsets, count, taken, taken_at, byte, text_offset + at - 1)
     @characters[count % ring_size] = byte
     @offsets[count % ring_size] = text_offset + at - 1
     count += 1
@@ -226,14 +225,6 @@ pub fn Readings.starts(self) -> List<Int> {
   while left != 0 {
     invariant every place in 0..64 {
       if has_bit(left, place) { has_bit(@alive & ~whole, place) and place < width }
-    }
-
-    invariant every flow: Flow {
-      every at: Int {
-        if @are_from(flow, at) {
-          every start in starts { start < at }
-        }
-      }
     }
 
     length = masks.first_set_bit(left) + 1

@@ -71,11 +71,7 @@ pub fn Draft.add(edit self, findings: Findings, ours: Docket) {
   claim @matches == old @matches + findings.matches
 
   @tally.numbers_seen += findings.numbers_seen
-  for done, found in findings.matches {
-    invariant @matches == old @matches + findings.matches[..done]
-
-    @add_match(found, ours)
-  }
+  for found in findings.matches { @add_match(found, ours) }
 }
 
 fn Draft.add_match(edit self, found: Match, ours: Docket) {
@@ -84,7 +80,6 @@ fn Draft.add_match(edit self, found: Match, ours: Docket) {
   if found.verdict is :certain { @tally.certain += 1 } else { @tally.for_review += 1 }
   for index in 0..found.numbers.size {
     invariant every row in @drafted { row.is_well_formed() }
-    invariant is_draft_of(@text, @blanks, @drafted) and @matches == old @matches
     invariant @drafted.map(row => (row.found, row.number))
       == (old @drafted).map(row => (row.found, row.number))
         + found.numbers[..index].map(number => (found, number))
@@ -132,7 +127,6 @@ fn add_row(
   spec context = added(before_context, out)
   out.push('\n')
   spec row = Row { found, number, earlier_pages: 0, written, label, reason, context }
-  prove out == old out + row.head() + row.tail()
   proof row_is_drafted(old out, old blanks, drafted, row)
   drafted = proof_only(drafted + [row])
 }
@@ -146,6 +140,7 @@ pub fn Draft.fill_in(self, file: Str, earlier_pages: Int) -> List<u8> {
   var out = List<u8>(), from: Size = 0
   out.reserve(@text.size + @blanks.size * (file.size + 8))
   for done, blank in @blanks {
+    // The earlier rows are whole, but for what follows the last blank.
     invariant is_filled_to(out, from, self, done, rows.text_of(all[..done], file.bytes))
 
     spec was = out
@@ -163,7 +158,6 @@ pub fn Draft.fill_in(self, file: Str, earlier_pages: Int) -> List<u8> {
     from = blank.at
   }
 
-  prove @drafted[..@blanks.size] == @drafted and all[..@blanks.size] == all
   out.extend(@text[from..])
   out
 }

@@ -6,6 +6,7 @@ import ./cells { is_cell }
 import ./docket { Docket }
 import ./matches { Match }
 import ./mentions { File, Mention }
+import ./report { Draft }
 import ./scanned { is_repair, spells }
 import ./sieve { Sieve }
 import ./track
@@ -105,8 +106,6 @@ pub proof fn certain_row_is_as_scanned(row: Row, file_name: [u8]) {
 
   spec reading = row.found.sighting.reading
   prove row.text(file_name)[0] == 'c' and row.found.verdict is :certain
-  prove reading.digits()[..] == scanned.digits_of(reading.characters)
-  prove spells(reading.characters, row.number)
   scanned.spelling_is_unique(reading.characters, row.number, row.written, row.number)
 }
 

@@ -99,8 +99,6 @@ pub fn Sieve.new(heading_lines: Size) -> Sieve {
   claim result.position == 0 and result.page == 1
   claim every file: File {
     if file.heading_lines == heading_lines { result.is_ready_for(file) }
-  } by {
-    new_is_ready(result, file)
   }
 
   Sieve { heading_lines }
@@ -123,8 +121,6 @@ pub fn Sieve.from_next_rest(
     if result is some(sieve) and window.is_in(file) and file.heading_lines == heading_lines {
       sieve.is_ready_for(file) and file.is_at_rest(sieve.position)
     }
-  } by {
-    if result is some(sieve) { new_is_ready(sieve, file) }
   }
 
   // Any heading that's really under way ends no later than one that begins here.
@@ -138,7 +134,6 @@ pub fn Sieve.from_next_rest(
 
     end = scout.next_stop(window, scout.position - window.offset)
     scout.sift_piece(window, end, ours, edit ignored)
-    proof rests_with_file(scout, window)
     if scout.is_at_rest(window) { return Sieve { heading_lines, position: scout.position } }
   }
 
@@ -155,10 +150,11 @@ pub fn Sieve.sift(edit self, window: Window, ours: Docket) -> Findings {
   var findings = Findings {}
   var skimmer = Skimmer.new(window, ours), obstacle: Size = margin - 1
   while @position - window.offset < window.end {
-    invariant old @position <= @position <= max(old @position, window.offset + window.end)
     invariant skimmer.is_for(window, ours)
       and skimmer.is_behind(obstacle)
       and skimmer.end <= window.end
+
+    // A skim and a piece each keep this, so they can take turns in any way.
     invariant @has_sifted(old self, window, [], findings.matches, ours)
 
     spec before = self
@@ -172,8 +168,6 @@ pub fn Sieve.sift(edit self, window: Window, ours: Docket) -> Findings {
       end = if obstacle < skimmer.end { @next_stop(window, max(at, obstacle)) } else { window.end }
       @sift_piece(window, end, ours, edit findings)
     }
-
-    proof sifts_add_up(old self, before, self, window, had, findings.matches, ours)
   }
 
   findings

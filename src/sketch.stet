@@ -83,6 +83,7 @@ pub inline fn Sketch.of(characters: [u8]) -> Sketch {
 
   var fields: u64 = 0
   for place in 0..width {
+    // No field has spilled into the next, so each says what it should of the characters so far.
     invariant is_sketch(fields, characters[..place])
 
     proof step_is_in_table(place, characters[place])

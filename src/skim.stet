@@ -46,8 +46,6 @@ fn find_doubts(text: [u8], found: [Size], ours: Docket) -> List<Size> {
   var doubts = List<Size>()
   doubts.reserve(found.size / 2 + 1)
   for first in 0..found.size by lanes.count {
-    invariant are_doubts(doubts, found, text, ours, min(first, found.size))
-
     var left = lanes.doubts(text, found[first..].first_items(lanes.count), ours)
     spec var next: Int = first
     spec end = min(first + lanes.count, found.size)
@@ -62,21 +60,11 @@ fn find_doubts(text: [u8], found: [Size], ours: Docket) -> List<Size> {
       }
 
       spec doubt = first + masks.first_set_bit(left)
-      prove every index in next..doubt { lanes.is_theirs(text, found[index], ours) } by {
-        prove not has_bit(left, index - first)
-      }
-
       proof doubts_go_on(doubts, found, text, ours, next, doubt)
       doubts.push(first + masks.first_set_bit(left))
       left = masks.clear_first_set_bit(left)
       spec next = doubt + 1
     }
-
-    prove every index in next..end { lanes.is_theirs(text, found[index], ours) } by {
-      prove not has_bit(left, index - first)
-    }
-
-    proof doubts_go_on(doubts, found, text, ours, next, end)
   }
 
   doubts.push(found.size)
@@ -214,9 +202,6 @@ pub simd fn Skimmer.skim(
   passed = if @next_mark > first { @marks[@next_mark - 1] + 1 } else { from }
   obstacle = @marks.get(@next_mark) else @end
   restart = passed + prose.run_start(text[passed..obstacle])
-  prove reached <= restart by {
-    if reached > passed { prove ends_run(text[passed..obstacle][reached - 1 - passed]) }
-  }
 
   proof if reached < restart {
     byte_is_passed(start, reached, page, findings.matches, restart - 1, findings.matches)
@@ -393,7 +378,6 @@ inline fn is_clean_break(text: [u8], feed: Size, next_mark: Size, heading_lines:
   others_after = masks.bitmask_x32(k => prose.is_other(text[body + k]))
   (run_before, run_after) = (others_before.leading_zeros(), others_after.trailing_zeros())
   prove if run_before < 32 { has_bit(others_before, 31 - run_before) } by bits
-  prove if run_after < 32 { has_bit(others_after, run_after) } by bits
   prove if run_before + run_after < width {
     is_clean_around(page, feed - 1 - run_before, feed, body, body + run_after + 1)
       and is_clean_to(text, feed, body + run_after + 1, heading_lines)
@@ -415,10 +399,6 @@ inline fn line_end(text: [u8], from: Size, limit: Size) -> Size {
     invariant every earlier in from..min(at, limit) { text[earlier] is not '\n' | '\r' }
 
     ends = masks.bitmask_x32(k => (text[at + k] == '\n') | (text[at + k] == '\r'))
-    prove if ends != 0 { ends.trailing_zeros() == masks.first_set_bit(ends) } by bits
-    prove every earlier in at..at + reach {
-      has_bit(ends, earlier - at) == (text[earlier] is '\n' | '\r')
-    }
 
     if ends != 0 { return at + ends.trailing_zeros() }
   }

@@ -125,22 +125,8 @@ fn Job.sift_span(self, span: Span) -> Leg? {
       }
     }
 
-    spec before = Leg { start, draft, sieve }
     findings = sieve.sift(buffer.window(), @ours)
     draft.add(findings, @ours)
-    prove every file: File {
-      if @is_reading(file) { Leg { start, draft, sieve }.is_right(file, @ours) }
-    } by {
-      leg_goes_on(
-        before,
-        Leg { start, draft, sieve },
-        buffer.window(),
-        findings.matches,
-        file,
-        @ours,
-      )
-    }
-
     if sieve.position == span.to or draft.size() >= @sizes.longest_draft { break }
     buffer.load(Span { from: sieve.position, to: span.to }, self)
   }
@@ -196,7 +182,7 @@ fn Relay.new(take listing: Listing, job: Job) -> Relay {
       result.keeps_up(file, job.ours)
     }
   } by {
-    rows.none_keep_up(result.sieve, file, job.ours)
+    rows.none_keep_up(result.sieve, job.ours)
   }
 
   Relay { sieve: Sieve.new(job.heading_lines), listing }
@@ -245,14 +231,7 @@ fn Relay.finish(take self, job: Job, edit listing: Listing) {
   }
 
   @catch_up(job.size, job)
-  prove every file: File {
-    if @failure is none and file.bytes.size == job.size and @keeps_up(file, job.ours) {
-      rows.are_complete(@listing.listed, file, job.ours)
-    }
-  } by {
-    rows.keep_up_to_the_end(@listing.listed, @sieve, @earlier_pages, file, job.ours)
-  }
-
+  proof rows.keep_up_to_the_end(@listing.listed, @sieve, @earlier_pages, job.ours)
   listing = @listing
   if @failure is some(failure) { fail failure }
 }
@@ -271,35 +250,16 @@ fn Relay.catch_up(edit self, to: Size, job: Job) {
 
   var buffer = Buffer {}
   while @sieve.position < to and @failure is none {
-    invariant old @sieve.position <= @sieve.position <= max(old @sieve.position, to)
-      and @failure == old @failure
-    invariant every file: File {
-      if job.is_reading(file) and (old self).keeps_up(file, job.ours) { @keeps_up(file, job.ours) }
-    }
-
-    spec before = self
+    spec before = @sieve
+    spec had = @listing.listed
     buffer.load(Span { from: @sieve.position, to }, job) catch failure {
       @failure = failure
       return
     }
 
-    findings = @sieve.sift(buffer.window(), job.ours)
-    draft = Draft.of(findings, job.ours)
+    piece = buffer.window()
+    draft = Draft.of(@sieve.sift(piece, job.ours), job.ours)
     @listing.add(draft, @earlier_pages)
-    prove every file: File {
-      if job.is_reading(file) and before.keeps_up(file, job.ours) { @keeps_up(file, job.ours) }
-    } by {
-      rows.keep_up_with_window(
-        before.listing.listed,
-        draft.rows(@earlier_pages),
-        findings.matches,
-        before.sieve,
-        @sieve,
-        buffer.window(),
-        @earlier_pages,
-        file,
-        job.ours,
-      )
-    }
+    proof rows.keep_up_with_window(had, draft, before, @sieve, piece, @earlier_pages, job.ours)
   }
 }

@@ -196,7 +196,6 @@ fn Track.finish_reading(self, piece: Piece, end: Size, ours: Docket, edit findin
     }
   } by {
     mentions.is_in_order(reading.in_flow(flow))
-    matches.is_right_if(found, flow, piece.earlier_pages(flow.file), ours)
   }
 
   findings.matches.push(found)

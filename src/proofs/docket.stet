@@ -58,6 +58,4 @@ proof fn has_one_entry(contents: [u8], from: Int, start: Int, to: Int) {
   claim every at in from..=to {
     begins_entry(contents, at) == (at == start and start < to and contents[at] != '#')
   }
-
-  prove every at in from..=to { is_indent(contents, at) == (at <= start) }
 }

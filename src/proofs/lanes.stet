@@ -1,4 +1,4 @@
-// Lemmas for lanes.stet.
+// Each lane is followed by itself: which byte is in each column, and then what it adds up to.
 part of lanes
 
 type Gathered = [[u8; 8 * count]; words]
@@ -128,13 +128,6 @@ proof fn sources_are_in_order(gathered: Gathered, lane: Int, rounds: Int) {
     prove every column in 0..columns {
       now[column] == earlier[column + shift(gathered, lane, earlier, column)]
     }
-
-    prove every column in rounds + 1..columns - rounds {
-      low = column - 1 + shift(gathered, lane, earlier, column - 1)
-      high = column + shift(gathered, lane, earlier, column)
-      high == low + 1
-        or (high == low + 2 and code_of(byte_in(gathered, lane, earlier[low + 1])) == gap)
-    }
   }
 }
 
@@ -221,14 +214,11 @@ proof fn digit_is_read(lane: Lane, characters: [u8], place: Int) {
 
   spec character = characters[done]
   spec later = characters_before(place + 1)
-  prove ((next.flags & not_digit_flag) == 0)
-    == ((lane.flags & not_digit_flag) == 0 and fits(character, 0))
   if all_fit(characters) {
     spec digit = likelier(character)
     prove fits(character, done) and fits(character, 0)
     prove ((next.flags & two_way_flag) != 0)
       == ((lane.flags & two_way_flag) != 0 or is_two_way(character))
-    prove scanned.later_digits(done) == 15 - place
     prove likeliest(characters[..done + 1])
       == likeliest(characters[..done]) + scanned.worth(character, done)
     prove shape_of(characters[..done + 1])
@@ -237,16 +227,11 @@ proof fn digit_is_read(lane: Lane, characters: [u8], place: Int) {
       prove fits(characters[done + 1], done + 1)
         and likelier(characters[done + 1]) == 0
         and not is_two_way(characters[done + 1])
-      prove likeliest(characters[..later]) == likeliest(characters[..done + 1]) by {
-        unfold scanned.worth(characters[done + 1], done + 1)
-      }
-
-      prove shape_of(characters[..later]) == shape_of(characters[..done + 1])
+      prove likeliest(characters[..later]) == likeliest(characters[..done + 1])
     }
 
     digit_is_in_tables(digit, place)
     prove worth[place][digit] == scanned.worth(character, done) % modulus
-    prove next.remainder == (lane.remainder + worth[place][digit]) % modulus
     prove next.remainder == likeliest(characters[..later]) % modulus
     family_is_added(lane, next, Int(sketch.family(digit)), place)
   }
@@ -256,13 +241,9 @@ proof fn digit_is_in_tables(digit: Digit, place: Int) {
   require 0 <= place < 16
   claim worth[place][digit] == digit * 10.power(15 - place) % modulus by {
     prove digit_tables_are_right
-    cases place
   }
 
-  claim families[place][digit] == Int(sketch.family(digit)) * 4.power(3 - place % 4) by {
-    prove digit_tables_are_right
-    cases place
-  }
+  claim families[place][digit] == Int(sketch.family(digit)) * 4.power(3 - place % 4)
 }
 
 proof fn family_is_added(lane: Lane, next: Lane, family: Int, place: Int) {
@@ -293,8 +274,6 @@ proof fn lane_is_done(lane: Lane, characters: [u8], shape: Int) {
       and code_of(characters[16]) == dash {
     is_sketched(characters, shape, lane.remainder == 1 or (lane.flags & two_way_flag) != 0)
   }
-
-  prove characters[..19] == characters
 }
 
 proof fn lane_is_theirs(gathered: Gathered, lane: Int, text: [u8], mark: Int, ours: Docket) {
@@ -314,9 +293,6 @@ proof fn lane_is_theirs(gathered: Gathered, lane: Int, text: [u8], mark: Int, ou
   }
 
   prove characters_at(places, text) == characters
-  prove every at in mark - dash_column..mark - dash_column + columns {
-    text.get(at) == byte_in(gathered, lane, at - mark + dash_column)
-  }
 
   prove are_places_around(places, text, mark)
   if ours.wants(characters) { docket.lets_through(ours, characters) }

@@ -1,4 +1,4 @@
-// Lemmas for marks.stet.
+// What the bits of a group stand for, and why the list has each one.
 part of marks
 
 spec fn is_set(bits: [u8], at: Int) -> Bool {
@@ -38,20 +38,10 @@ spec fn lists_bits(found: [Int], bits: [u8], start: Int, count: Int) -> Bool {
     }
 }
 
-proof fn bits_go_on(found: [Int], bits: [u8], start: Int, from: Int, to: Int) {
-  require lists_bits(found, bits, start, from), from <= to, is_clear(bits, from, to)
-  claim lists_bits(found, bits, start, to)
-  claim if is_set(bits, to) { lists_bits(found + [start + to], bits, start, to + 1) }
-}
-
 proof fn block_has_bits(bits: [u8], block: Int) {
   require 0 <= block, 8 * block + 8 <= bits.size
   claim every k in 0..64 {
     has_bit(bits.load_le64(8 * block), k) == is_set(bits, 64 * block + k)
-  } by {
-    loaded_word_has_bytes(bits, 8 * block)
-    prove has_bit(bits.load_le64(8 * block), k)
-      == has_bit(byte_of(bits.load_le64(8 * block), k / 8), k % 8)
   }
 
   claim every at in 64 * block..64 * block + 64 {
@@ -63,17 +53,13 @@ proof fn quarter_has_bits(bits: [u8], word: Int) {
   require 0 <= word, 2 * word + 2 <= bits.size
   claim every k in 0..16 {
     has_bit(bits.load_le16(2 * word), k) == is_set(bits, 16 * word + k)
-  } by {
-    loads_16(bits, 2 * word)
-    prove bits.load_le16(2 * word) == bits[2 * word] + 256 * bits[2 * word + 1]
-    cases k
   }
 }
 
 proof fn blocks_are_clear(bits: [u8], from: Int, to: Int) {
   require 0 <= from <= to, 8 * to <= bits.size
   require every block in from..to { bits.load_le64(8 * block) == 0 }
-  claim every at in 64 * from..64 * to { not is_set(bits, at) } by { block_has_bits(bits, at / 64) }
+  claim every at in 64 * from..64 * to { not is_set(bits, at) }
 }
 
 proof fn crowded_are_dropped(
@@ -99,21 +85,10 @@ proof fn crowded_are_dropped(
   quarter_has_bits(now, word)
   quarter_has_bits(breaks, word + 3)
   quarter_has_bits(breaks, word + 4)
-  prove every at in 0..4096 {
-    is_set(now, at)
-      == (is_set(was, at) and not (at / 16 == word and has_bit(crowded, at - 16 * word)))
-  } by {
-    if at / 16 == word {
-      prove has_bit(now.load_le16(2 * word), at - 16 * word)
-        == (has_bit(was.load_le16(2 * word), at - 16 * word)
-          and not has_bit(crowded, at - 16 * word))
-    }
-  }
 
   prove every k in 0..16 {
     if has_bit(crowded, k) and 16 * word < size { not needs_look(text, start + 16 * word + k) }
   } by {
-    prove is_set(breaks, 64 + 16 * word + k)
     prove any at in 48 + 16 * word + k..64 + 16 * word + k { is_set(breaks, at) }
   }
 }

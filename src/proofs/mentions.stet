@@ -28,12 +28,6 @@ pub proof fn is_in_order(mention: Mention) {
       mention.offsets[last] - mention.offsets[first] >= last - first
     }
   }
-
-  prove every last in 0..width {
-    every first in 0..=last {
-      mention.offsets[last] - mention.offsets[first] >= last - first
-    }
-  }
 }
 
 // Each byte in a mention is a gap or one of its characters.
@@ -56,11 +50,6 @@ pub proof fn is_unique(first: Mention, second: Mention, place: Int) {
 
   prove every later in place..width { first.offsets[later] == second.offsets[later] }
   prove every back in 0..=place { first.offsets[place - back] == second.offsets[place - back] }
-  prove every each in 0..width { first.offsets[each] == second.offsets[each] } by {
-    if each < place {
-      prove first.offsets[place - (place - each)] == second.offsets[place - (place - each)]
-    }
-  }
 }
 
 pub proof fn reads_on(flow: Flow, characters: [u8], offsets: [Int], at: Int) {
@@ -74,8 +63,6 @@ pub proof fn reads_on(flow: Flow, characters: [u8], offsets: [Int], at: Int) {
 pub proof fn begins_before_end(flow: Flow, characters: [u8], offsets: [Int], end: Int) {
   require flow.has(characters, offsets, end), offsets.size > 0
   claim offsets[0] < end
-
-  prove every place in 0..offsets.size { offsets[0] <= offsets[place] }
 }
 
 // A mention lies in one run, and has one dash.
@@ -86,16 +73,12 @@ pub proof fn has_no_other(mention: Mention) {
       and (mention.flow.byte(at) == '-') == (at == mention.offsets[16])
   } by {
     is_gap_or_character(mention, at)
-    is_in_order(mention)
   }
 }
 
 pub proof fn place_is_found(mention: Mention, at: Int) {
   require mention.offsets[0] < at < mention.end()
   claim any place in 0..width - 1 { mention.offsets[place] < at <= mention.offsets[place + 1] }
-
-  spec place = place_before(mention, at - 1, width - 1)
-  prove mention.offsets[place] < at <= mention.offsets[place + 1]
 }
 
 pub proof fn pages_add_up(file: File, from: Int, to: Int) {
@@ -111,22 +94,13 @@ pub spec fn File.has_no_feed(self, from: Int, to: Int) -> Bool {
 // Until the next form feed, the page stays the same, and a heading that has ended doesn't return.
 pub proof fn stays_on_page(file: File, from: Int, to: Int) {
   require file.has_no_feed(from, to)
-  claim every at in from..=to { file.page_at(at) == file.page_at(from) } by {
-    pages_add_up(file, from, at)
-  }
+  claim every at in from..=to { file.page_at(at) == file.page_at(from) }
 
   claim if not file.is_in_heading(from) {
     every at in from..=to { not file.is_in_heading(at) }
   }
 
   claim if file.bytes.get(to) == form_feed { file.page_at(to + 1) == file.page_at(from) + 1 }
-
-  prove every at in from..=to {
-    file.heading_at(at).lines_left <= file.heading_at(from).lines_left
-  }
-
-  pages_add_up(file, from, to)
-  if to < file.bytes.size { pages_add_up(file, to, to + 1) }
 }
 
 pub proof fn stays_on_line(file: File, from: Int, to: Int) {

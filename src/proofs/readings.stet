@@ -1,4 +1,4 @@
-// Lemmas for readings.stet.
+// Why the readings stay true to the text, and drop no mention, as each byte is read.
 part of readings
 
 const moves_are_right: Bool = every byte in 0..256 { is_move_for(moves[byte], u8(byte)) }
@@ -38,26 +38,6 @@ spec fn is_in_ring(
 
   taken.size == count and taken_at.size == count and every at in max(count - ring_size, 0)..count {
     characters[at % ring_size] == taken[at] and offsets[at % ring_size] == taken_at[at]
-  }
-}
-
-proof fn ring_takes(
-  characters: [u8; ring_size],
-  offsets: [Int; ring_size],
-  count: Size,
-  taken: [u8],
-  taken_at: [Int],
-  byte: u8,
-  offset: Int,
-) {
-  require is_in_ring(characters, offsets, count, taken, taken_at)
-  claim every new_characters: [u8; ring_size] {
-    every new_offsets: [Int; ring_size] {
-      if new_characters == characters.with_item_at(count % ring_size, byte)
-          and new_offsets == offsets.with_item_at(count % ring_size, offset) {
-        is_in_ring(new_characters, new_offsets, count + 1, taken + [byte], taken_at + [offset])
-      }
-    }
   }
 }
 
@@ -118,7 +98,6 @@ proof fn remainders_run(alive: Lengths, remainders: Lanes, taken: [u8], byte: u8
     }
   } by {
     remainder_runs(taken[taken.size - place..], remainders, byte, next)
-    prove (taken + [byte])[taken.size - place..] == taken[taken.size - place..] + [byte]
   }
 }
 
@@ -133,15 +112,12 @@ proof fn remainder_runs(characters: [u8], remainders: Lanes, byte: u8, next: Lan
   claim is_running(characters + [byte], next)
 
   spec place = characters.size
-  prove likeliest(characters + [byte]) == likeliest(characters) + scanned.worth(byte, place)
   if fits(byte, 0) {
     spec k = 15 - scanned.later_digits(place)
     prove worths_are_right
     prove worth[likelier(byte)][k] == likelier(byte) * 10.pow(15 - k) % modulus
-    prove worth[likelier(byte)][k] == scanned.worth(byte, place) % modulus by { cases place }
+    prove worth[likelier(byte)][k] == scanned.worth(byte, place) % modulus
     prove next[k] == (likeliest(characters) % modulus + worth[likelier(byte)][k]) % modulus
-  } else {
-    prove scanned.worth(byte, place) == 0
   }
 }
 
@@ -192,17 +168,8 @@ proof fn byte_is_read(alive: Lengths, taken: [u8], taken_at: [Int], byte: u8, at
         }
       }
     } by {
-      if mentions.is_gap(byte) {
-        mentions.reads_on(
-          flow,
-          taken[taken.size - 1 - place..],
-          taken_at[taken.size - 1 - place..],
-          at,
-        )
-      } else {
+      if mentions.is_gap(byte) {} else {
         mentions.reads_on(flow, taken[taken.size - place..], taken_at[taken.size - place..], at)
-        prove (taken + [byte])[taken.size - place..] == taken[taken.size - place..] + [byte]
-        prove (taken_at + [at])[taken.size - place..] == taken_at[taken.size - place..] + [at]
       }
     }
   }

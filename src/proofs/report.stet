@@ -35,9 +35,6 @@ proof fn row_is_drafted(text: [u8], blanks: [Blank], drafted: [Row], row: Row) {
       is_draft_of(text + row.head() + row.tail(), blanks + [blank], drafted + [row])
     }
   }
-
-  prove every index in 0..=drafted.size { (drafted + [row])[..index] == drafted[..index] }
-  prove drafted[..drafted.size] == drafted
 }
 
 // Whether `out` is `whole`, but for the rest of the draft's first `count` rows, which is at `from`.
@@ -74,9 +71,6 @@ proof fn blank_is_filled(
   prove draft.drafted == draft.drafted[..count] + [row] + draft.drafted[count + 1..]
   prove draft.text == earlier + row.head() + row.tail() + drafted_text(draft.drafted[count + 1..])
   prove at == earlier.size + row.head().size
-  prove draft.text[from..at] == earlier[from..] + row.head()
-  prove drafted_text(draft.drafted[..count + 1])[at..] == row.tail()
-  prove all[count].head() == row.head() and all[count].tail() == row.tail()
   prove rows.text_of(all[..count + 1], file_name)
     == rows.text_of(all[..count], file_name) + all[count].text(file_name)
 }

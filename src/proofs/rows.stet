@@ -19,33 +19,19 @@ pub spec fn keep_up(
     }
 }
 
-pub proof fn none_keep_up(fresh: Sieve, file: File, ours: Docket) {
-  require fresh.position == 0, fresh.page == 1, fresh.is_ready_for(file)
-  claim keep_up([], fresh, 0, file, ours)
-
-  prove every mention: Mention {
-    if mention.is_real() { 0 <= mention.offsets[0] }
-  } by {
-    mentions.is_from_the_file(mention)
+pub proof fn none_keep_up(fresh: Sieve, ours: Docket) {
+  require fresh.position == 0, fresh.page == 1
+  claim every file: File {
+    if fresh.is_ready_for(file) { keep_up([], fresh, 0, file, ours) }
   }
 }
 
-pub proof fn keep_up_to_the_end(
-  all: [Row],
-  done: Sieve,
-  earlier_pages: Int,
-  file: File,
-  ours: Docket,
-) {
-  require keep_up(all, done, earlier_pages, file, ours), done.position >= file.bytes.size
-  claim are_complete(all, file, ours)
-
-  prove every mention: Mention {
-    if concerns(mention, file, ours) { not done.awaits(mention) }
-  } by {
-    if done.awaits(mention) { sieve.awaits_only_what_is_ahead(done, mention) }
-    mentions.is_from_the_file(mention)
-    prove file.bytes.get(mention.offsets[18]) is not none
+// At the end of the file, nothing is left to await.
+pub proof fn keep_up_to_the_end(all: [Row], done: Sieve, earlier_pages: Int, ours: Docket) {
+  claim every file: File {
+    if keep_up(all, done, earlier_pages, file, ours) and done.position >= file.bytes.size {
+      are_complete(all, file, ours)
+    }
   }
 }
 
@@ -71,55 +57,43 @@ pub proof fn follow_matches(
       }
     }
   }
-
-  prove every index, row in added { found.has(row.found) } by {
-    prove added.map(each => (each.found, each.number))[index] == (row.found, row.number)
-    repairs_are_of_matches(found, row.found, row.number)
-  }
 }
 
 proof fn repairs_are_of_matches(found: [Match], one: Match, number: CaseNumber) {
   claim found.flat_map(each => each.numbers.map(repair => (each, repair))).has((one, number))
     == (found.has(one) and one.numbers.has(number))
 
-  if found.last() is some(last) {
-    repairs_are_of_matches(found[..found.size - 1], one, number)
-    prove found == found[..found.size - 1] + [last]
-  }
+  if found.last() is some(last) { repairs_are_of_matches(found[..found.size - 1], one, number) }
 }
 
 proof fn match_is_shown(had: [Row], added: [Row], found: [Match], one: Match, mention: Mention) {
   require are_for(added, found), found.has(one), one.is_of(mention)
   claim show(had + added, mention)
 
-  spec reading = one.sighting.reading
-  prove reading.digits()[..] == scanned.digits_of(reading.characters)
   prove every number: CaseNumber {
     if is_repair(mention.characters, number) {
       any row in added { row.found == one and row.number == number }
     }
   } by {
-    prove one.numbers.has(number)
     repairs_are_of_matches(found, one, number)
   }
 }
 
 pub proof fn keep_up_with_window(
   had: [Row],
-  added: [Row],
-  found: [Match],
+  draft: Draft,
   before: Sieve,
   after: Sieve,
   piece: Window,
   earlier_pages: Int,
-  file: File,
   ours: Docket,
 ) {
-  require keep_up(had, before, earlier_pages, file, ours),
-    piece.is_in(file),
-    after.has_sifted(before, piece, [], found, ours)
-  require are_for(added, found), every row in added { row.earlier_pages == earlier_pages }
-  claim keep_up(had + added, after, earlier_pages, file, ours)
-
-  follow_matches(had, added, found, earlier_pages, file, ours)
+  require after.has_sifted(before, piece, [], draft.matches, ours)
+  claim every file: File {
+    if keep_up(had, before, earlier_pages, file, ours) and piece.is_in(file) {
+      keep_up(had + draft.rows(earlier_pages), after, earlier_pages, file, ours)
+    }
+  } by {
+    follow_matches(had, draft.rows(earlier_pages), draft.matches, earlier_pages, file, ours)
+  }
 }

@@ -12,8 +12,6 @@ pub proof fn has_one_repair(characters: [u8], number: Int) {
   prove digits_among(characters, width) == digits_of(characters) by {
     unfold digits_among(characters, width) 20
   }
-
-  prove characters[..width] == characters
 }
 
 // The same as `likeliest`, for characters with no dots or dash among them.
@@ -90,8 +88,6 @@ proof fn digits_share_meanings(first: [u8], second: [u8], value: Int, at: Int) {
 
   if at < first.size - 1 {
     digits_share_meanings(first[..first.size - 1], second[..second.size - 1], value / 10, at)
-  } else {
-    prove may_mean(first[at], value % 10) and may_mean(second[at], value % 10)
   }
 }
 
@@ -111,19 +107,8 @@ pub proof fn fields_add_up(characters: [u8]) {
   field_adds(characters, 8, 12)
   field_adds(characters, 13, 16)
   field_adds(characters, 17, 19)
-  prove likeliest(characters[..8]) == likeliest(characters[..7]) by {
-    unfold worth(characters[7], 7)
-  }
 
-  prove likeliest(characters[..13]) == likeliest(characters[..12]) by {
-    unfold worth(characters[12], 12)
-  }
-
-  prove likeliest(characters[..17]) == likeliest(characters[..16]) by {
-    unfold worth(characters[16], 16)
-  }
-
-  prove characters[..19] == characters
+  prove likeliest(characters[..17]) == likeliest(characters[..16])
 }
 
 proof fn field_adds(characters: [u8], from: Int, to: Int) {
@@ -131,17 +116,8 @@ proof fn field_adds(characters: [u8], from: Int, to: Int) {
   require every place in from..to { characters[place] is '0'..='9' and place is not 7 | 12 | 16 }
   decreases to - from
   claim likeliest(characters[..to])
-      == likeliest(characters[..from])
-        + value_of_digits(characters[from..to], 10) * 10.power(digits_left(to)) by {
-    cases to
-  }
+    == likeliest(characters[..from])
+      + value_of_digits(characters[from..to], 10) * 10.power(digits_left(to))
 
-  if from < to {
-    field_adds(characters, from, to - 1)
-    unfold worth(characters[to - 1], to - 1)
-    prove value_of_digits(characters[from..to], 10)
-      == value_of_digits(characters[from..to - 1], 10) * 10 + likelier(characters[to - 1])
-    prove likeliest(characters[..to])
-      == likeliest(characters[..to - 1]) + worth(characters[to - 1], to - 1)
-  }
+  if from < to { field_adds(characters, from, to - 1) }
 }

@@ -1,4 +1,4 @@
-// Lemmas for sieve.stet.
+// Why a piece, a break and a skim each keep `Sieve.has_sifted`.
 part of sieve
 
 // What the file says of a piece that's all in a page's body, or on one line of its heading.
@@ -29,7 +29,6 @@ proof fn piece_is_in_flow(file: File, window: Window, piece: Piece) {
 
   claim is_piece_of(file, piece, file.is_in_heading(from))
 
-  prove every at in from..to { file.bytes[at] == window.bytes[at - window.offset] }
   mentions.stays_on_page(file, from, to)
   if file.is_in_heading(from) { mentions.stays_on_line(file, from, to) }
 }
@@ -79,19 +78,10 @@ proof fn piece_is_sifted(
     }
   } by {
     spec earlier = before.earlier_pages(file)
-    prove is_piece_of(file, piece, is_in_heading)
     prove piece.earlier_pages(file) == earlier == after.earlier_pages(file)
-    prove after.heading.state() == file.heading_at(after.position)
     if is_in_heading {
       track.follows_over_gaps(after.body, file.body(), before.position, after.position, earlier)
-      prove piece.is_in(file.headings())
-      prove after.heading.track.follows(file.headings(), after.position, earlier)
-    } else {
-      prove piece.is_in(file.body())
-      prove after.body.follows(file.body(), after.position, earlier)
     }
-
-    prove after.follows(file)
   }
 
   prove every mention: Mention {
@@ -102,10 +92,6 @@ proof fn piece_is_sifted(
       after.awaits(mention) or include(found, mention)
     }
   } by {
-    spec file = mention.flow.file
-    prove is_piece_of(file, piece, is_in_heading)
-    prove piece.earlier_pages(file) == before.earlier_pages(file)
-    prove mention.flow == if mention.flow.is_headings { file.headings() } else { file.body() }
     if is_in_heading and not mention.flow.is_headings {
       track.awaits_over_gaps(after.body, mention, before.position, after.position)
     }
@@ -156,12 +142,8 @@ proof fn break_is_passed(before: Sieve, after: Sieve, byte: u8) {
     }
   } by {
     spec earlier = before.earlier_pages(file)
-    mentions.pages_add_up(file, from, from + 1)
-    prove after.earlier_pages(file) == earlier
     track.follows_over_gaps(after.body, file.body(), from, from + 1, earlier)
-    if byte == form_feed {
-      track.new_track_follows(after.heading.track, file.headings(), from + 1, earlier)
-    } else {
+    if byte == form_feed {} else {
       track.follows_over_gaps(after.heading.track, file.headings(), from, from + 1, earlier)
     }
   }
@@ -182,38 +164,6 @@ proof fn break_is_passed(before: Sieve, after: Sieve, byte: u8) {
 
       mentions.is_from_the_file(mention)
     }
-  }
-}
-
-// A sieve awaits only real mentions that end beyond its position.
-pub proof fn awaits_only_what_is_ahead(sieve: Sieve, mention: Mention) {
-  require sieve.awaits(mention)
-  claim mention.is_real() and sieve.position < mention.end()
-
-  track.awaits_if_to_come(sieve.body, mention, sieve.position)
-  track.awaits_if_to_come(sieve.heading.track, mention, sieve.position)
-  mentions.is_in_order(mention)
-}
-
-proof fn awaits_what_is_to_come(sieve: Sieve, mention: Mention) {
-  require mention.is_real(), sieve.position <= mention.offsets[0]
-  claim sieve.awaits(mention)
-
-  track.awaits_if_to_come(sieve.body, mention, sieve.position)
-  track.awaits_if_to_come(sieve.heading.track, mention, sieve.position)
-}
-
-proof fn new_is_ready(sieve: Sieve, file: File) {
-  require sieve.body.is_new(), sieve.heading.lines_left == 0, not sieve.heading.line_has_text
-  require sieve.heading_lines == file.heading_lines,
-    sieve.position == 0 or file.is_at_rest(sieve.position)
-  claim sieve.is_ready_for(file)
-
-  track.new_track_follows(sieve.body, file.body(), sieve.position, sieve.earlier_pages(file))
-  prove every mention: Mention {
-    if mention.is_real() and sieve.position <= mention.offsets[0] { sieve.awaits(mention) }
-  } by {
-    awaits_what_is_to_come(sieve, mention)
   }
 }
 
@@ -252,21 +202,6 @@ proof fn piece_outlasts_heading(
   piece_is_in_flow(file, window, piece)
 }
 
-proof fn rests_with_file(sieve: Sieve, window: Window) {
-  spec at = sieve.position - window.offset
-  claim every file: File {
-    if window.is_in(file)
-        and sieve.outlasts_heading(file)
-        and sieve.heading.lines_left == 0
-        and window.bytes.get(at - 1) is some(byte)
-        and mentions.ends_run(byte) {
-      file.is_at_rest(sieve.position)
-    }
-  } by {
-    prove file.bytes[window.offset + (at - 1)] == window.bytes[at - 1]
-  }
-}
-
 proof fn skim_is_sifted(
   before: Sieve,
   after: Sieve,
@@ -296,15 +231,6 @@ proof fn skim_is_sifted(
 
   claim after.has_sifted(before, window, had, found, ours)
 
-  rests_with_file(before, window)
-  prove every file: File {
-    if window.is_in(file) and before.follows(file) {
-      file.is_at_rest(before.position) and start.is_in(file)
-    }
-  } by {
-    prove before.outlasts_heading(file)
-  }
-
   prove every file: File {
     if window.is_in(file) and before.follows(file) {
       earlier = before.earlier_pages(file)
@@ -314,18 +240,8 @@ proof fn skim_is_sifted(
     }
   } by {
     spec earlier = before.earlier_pages(file)
-    prove start.is_in(file) and start.earlier_pages(file) == earlier
-    mentions.pages_add_up(file, before.position, after.position)
-    prove every at in window.offset..window.offset + window.bytes.size {
-      file.bytes[at] == window.bytes[at - window.offset]
-    }
 
-    prove file.bytes[before.position..after.position] == window.bytes[from..to]
-    prove after.earlier_pages(file) == earlier
-    prove not file.is_in_heading(after.position - 1) and file.bytes[after.position - 1] != form_feed
-    prove after.heading.state() == file.heading_at(after.position)
     track.follows_from_rest(after.body, file.body(), before.position, after.position, earlier)
-    prove after.follows(file)
   }
 
   prove every mention: Mention {
@@ -336,23 +252,6 @@ proof fn skim_is_sifted(
       after.awaits(mention) or include(found, mention)
     }
   } by {
-    awaits_only_what_is_ahead(before, mention)
     mentions.none_crosses_rest(mention, before.position)
-    prove start.is_in(mention.flow.file)
-    if after.position <= mention.offsets[0] { awaits_what_is_to_come(after, mention) }
   }
-}
-
-proof fn sifts_add_up(
-  first: Sieve,
-  second: Sieve,
-  third: Sieve,
-  window: Window,
-  had: [Match],
-  found: [Match],
-  ours: Docket,
-) {
-  require second.has_sifted(first, window, [], had, ours),
-    third.has_sifted(second, window, had, found, ours)
-  claim third.has_sifted(first, window, [], found, ours)
 }

@@ -57,7 +57,4 @@ pub proof fn repairs_share_shape(first: [u8], second: [u8], number: Int) {
   } by {
     scanned.repairs_share_meanings(first, second, number, place)
   }
-
-  prove every count in 0..=width { shape_of(first[..count]) == shape_of(second[..count]) }
-  prove first[..width] == first and second[..width] == second
 }

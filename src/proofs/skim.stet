@@ -1,4 +1,4 @@
-// Lemmas for skim.stet.
+// Why a skim may pass each kind of mark. Each step keeps `Start.has_reached`.
 part of skim
 
 // Whether its marks and its doubts are those of this window.
@@ -76,10 +76,7 @@ proof fn ones_count_characters(characters: u32, text: [u8], dash: Int, count: In
   if count > 0 {
     ones_count_characters(characters, text, dash, count - 1)
     prove (characters & low_bits(count)).count_ones()
-        == (characters & low_bits(count - 1)).count_ones()
-          + Int(has_bit(characters, count - 1)) by {
-      cases count
-    }
+      == (characters & low_bits(count - 1)).count_ones() + Int(has_bit(characters, count - 1))
   }
 }
 
@@ -231,7 +228,6 @@ proof fn theirs_are_passed(
     spec text = start.window.bytes
     spec dash = skimmer.marks[index]
     is_quiet_around(skimmer, start.window, start.ours, index, at, start.from, first)
-    prove lanes.is_theirs(text, dash, start.ours)
     prove every places: List<Int> {
       if are_places_around(places, text, dash)
           and all_fit(characters_at(places, text))
@@ -265,10 +261,6 @@ proof fn is_in_body(start: Start, at: Int, page: Int, found: [Match], to: Int, f
       and ends_run(file.headings().byte(each))
   }
 
-  prove every each in offset..offset + start.window.bytes.size {
-    file.bytes[each] == start.window.bytes[each - offset]
-  }
-
   mentions.stays_on_page(file, offset + at - 1, offset + to)
   mentions.pages_add_up(file, offset + start.from, offset + at)
   prove file.bytes[offset + start.from..offset + at] == start.window.bytes[start.from..at]
@@ -294,8 +286,6 @@ proof fn has_later_dash(
 
   is_in_body(start, at, page, found, to, mention.flow.file)
   mentions.is_from_the_file(mention)
-  mentions.is_in_order(mention)
-  prove mention.flow == mention.flow.file.body()
   if mention.offsets[16] < offset + to { dash_needs_look(mention, start.window) }
 }
 
@@ -311,12 +301,6 @@ proof fn dash_needs_look(mention: Mention, window: Window) {
 
   mentions.is_in_order(mention)
   mentions.has_no_other(mention)
-  spec dash = mention.offsets[16] - window.offset
-  prove every at in dash - 16..dash { not marks.is_foreign(window.bytes[at]) } by {
-    prove mention.flow.byte(window.offset + at) == window.bytes[at]
-  }
-
-  prove mention.flow.byte(window.offset + dash) == '-'
 }
 
 // A skim may pass a dash or a byte that ends a run, once any number that has that dash is listed.
@@ -347,9 +331,7 @@ proof fn byte_is_passed(
 
   claim start.has_reached(byte_at + 1, page, found)
 
-  prove every each in at..=byte_at { text[each] != form_feed }
   prove text[start.from..byte_at + 1] == text[start.from..at] + text[at..byte_at + 1]
-  prove text[at..byte_at + 1].count(byte => byte == form_feed) == 0
   prove every file: File {
     if start.is_in(file) { not file.is_in_heading(offset + byte_at) }
   } by {
@@ -369,10 +351,6 @@ proof fn byte_is_passed(
       is_in_body(start, at, page, had, byte_at + 1, mention.flow.file)
       mentions.is_in_order(mention)
       mentions.has_no_other(mention)
-      prove mention.flow.byte(offset + byte_at) == text[byte_at] == '-'
-      prove start.has_dash(mention, at, byte_at)
-    } else {
-      prove include(had, mention)
     }
   }
 }
@@ -404,13 +382,6 @@ proof fn prose_is_passed(start: Start, at: Int, page: Int, found: [Match], dash:
     mentions.is_in_order(mention)
     mentions.has_no_other(mention)
     spec first = mention.offsets[0] - offset
-    prove every each in first..dash { not ends_run(text[each]) } by {
-      prove mention.flow.byte(offset + each) == text[each]
-    }
-
-    prove every place in 0..16 { not is_space(text[mention.offsets[place] - offset]) } by {
-      prove scanned.fits(mention.flow.byte(mention.offsets[place]), place)
-    }
 
     characters_are_counted(text, mention.offsets.map(each => each - offset), 0)
     prove every each in 0..first {
@@ -432,13 +403,7 @@ proof fn characters_are_counted(text: [u8], places: [Int], from: Int) {
   decreases 16 - from
   claim text[places[from]..places[16]].count(byte => not is_space(byte)) >= 16 - from
 
-  if from < 16 {
-    characters_are_counted(text, places, from + 1)
-    prove text[places[from]..places[16]]
-      == [text[places[from]]]
-        + text[places[from] + 1..places[from + 1]]
-        + text[places[from + 1]..places[16]]
-  }
+  if from < 16 { characters_are_counted(text, places, from + 1) }
 }
 
 proof fn number_is_passed(
@@ -461,15 +426,12 @@ proof fn number_is_passed(
 
   claim start.has_reached(dash + 1, page, found)
 
-  prove dash < places[17] < places[18] < text.size
-  prove every each in at..=places[18] { text[each] != form_feed }
   prove every file: File {
     if start.is_in(file) and are_right(had, file, start.earlier_pages(file), start.ours) {
       are_right(found, file, start.earlier_pages(file), start.ours)
     }
   } by {
     if start.ours.wants(characters) {
-      docket.lets_through(start.ours, characters)
       is_in_body(start, at, page, had, places[18] + 1, file)
       spec added = found[had.size]
       places_are_a_mention(added.sighting.reading.in_flow(file.body()), start.window, at, places)
@@ -484,7 +446,6 @@ proof fn number_is_passed(
   } by {
     is_in_body(start, at, page, had, places[18] + 1, mention.flow.file)
     mention_is_in_places(mention, start.window, at, places)
-    prove found[had.size].is_of(mention)
   }
 
   byte_is_passed(start, at, page, had, dash, found)
@@ -506,11 +467,7 @@ proof fn places_are_a_mention(mention: Mention, window: Window, at: Int, places:
 
   claim mention.is_real() and at <= places[0] <= places[18]
 
-  prove every place in 0..width { scanned.fits(text[places[place]], place) }
   prove every back in 0..=16 { at <= places[16 - back] <= places[16] }
-  prove every place in 0..width { at <= places[place] <= places[18] } by {
-    if place < 16 { prove at <= places[16 - (16 - place)] <= places[16] }
-  }
 
   prove every place in 1..width {
     mention.flow.has_only_gaps(mention.offsets[place - 1] + 1, mention.offsets[place])
@@ -532,14 +489,8 @@ proof fn mention_is_in_places(mention: Mention, window: Window, at: Int, places:
   claim mention.offsets == places.map(each => offset + each)
     and mention.characters == characters_at(places, text)
 
-  mentions.is_in_order(mention)
-  prove places[16] < places[17] < places[18]
   prove every place in 0..width { mention.offsets[place] == offset + places[place] } by {
     place_is_same(mention, window, at, places, place)
-  }
-
-  prove every place in 0..width {
-    places[place] <= places[18] and mention.characters[place] == text[places[place]]
   }
 }
 
@@ -561,17 +512,9 @@ proof fn place_is_same(mention: Mention, window: Window, at: Int, places: [Int],
   claim mention.offsets[place] == offset + places[place]
 
   mentions.is_in_order(mention)
-  prove places[16] < places[17] < places[18]
   prove not mentions.is_gap(mention.flow.byte(mention.offsets[place]))
   if place != 16 {
     place_is_same(mention, window, at, places, if place < 16 { place + 1 } else { place - 1 })
-    prove if places[place] >= at {
-      not mentions.is_gap(mention.flow.byte(offset + places[place]))
-    }
-
-    prove if mention.offsets[place] <= offset + places[18] {
-      not is_space(text[mention.offsets[place] - offset])
-    }
   }
 }
 
@@ -647,8 +590,6 @@ proof fn clean_break_is_passed(
   claim start.has_reached(rest, page + 1, found)
 
   prove every each in at..rest { each == feed or text[each] != form_feed }
-  prove text[start.from..rest]
-    == text[start.from..at] + text[at..feed] + [form_feed] + text[feed + 1..rest]
   prove text[at..feed].count(byte => byte == form_feed) == 0
     and text[feed + 1..rest].count(byte => byte == form_feed) == 0
   prove every file: File {
@@ -661,9 +602,7 @@ proof fn clean_break_is_passed(
     prove every each in offset + feed + 1..offset + rest {
       file.is_in_heading(each) == (each < offset + body)
     } by {
-      spec local = File { bytes: text, heading_lines: start.heading_lines }
       heading_is_local(file, start.window, feed, each - offset)
-      mentions.stays_on_page(local, body, rest)
     }
   }
 
@@ -689,8 +628,6 @@ proof fn heading_is_local(file: File, window: Window, feed: Int, at: Int) {
   decreases at - feed
   claim file.heading_at(window.offset + at)
     == File { bytes: window.bytes, heading_lines: file.heading_lines }.heading_at(at)
-
-  prove file.bytes[window.offset + (at - 1)] == window.bytes[at - 1]
 
   if at > feed + 1 { heading_is_local(file, window, feed, at - 1) }
 }
@@ -727,14 +664,11 @@ proof fn none_is_near_break(
   claim first >= offset + rest
 
   if first < offset + rest {
-    prove every each in offset..offset + text.size { file.bytes[each] == text[each - offset] }
     mentions.is_from_the_file(mention)
     mentions.is_in_order(mention)
     mentions.has_no_other(mention)
     prove ends_run(mention.flow.byte(offset + rest - 1))
-    prove mention.end() < offset + rest
     if mention.flow.is_headings {
-      prove first > offset + feed
       dash_needs_look(mention, window)
     } else if first <= offset + feed {
       prove first > offset + other by {
@@ -746,15 +680,6 @@ proof fn none_is_near_break(
       } by {
         prove scanned.fits(mention.characters[place], place)
       }
-
-      spec last = mentions.place_before(mention, offset + feed, width - 1)
-      prove last < 16
-        and mention.offsets[last] < offset + feed
-        and mention.offsets[last + 1] >= offset + body
-      prove mention.offsets[last] - first >= last
-        and mention.offsets[18] - mention.offsets[last + 1] >= 17 - last
-    } else {
-      prove first >= offset + body and mention.offsets[18] - first >= 18
     }
   }
 }

@@ -28,24 +28,13 @@ proof fn prose_has_no_mention(none_yet: Readings, text: [u8], offset: Int, from:
     }
 
     if mention.offsets[0] < offset + from + length {
-      prove mention.flow.byte(offset + from + length - 1) == text[from + length - 1]
       spec dash = mention.offsets[16] - offset
       prove mention.flow.byte(offset + dash) == '-' and text[from..][dash - from] == '-'
-      prove every at in dash - 16..dash {
-        not mentions.ends_run(text[at]) and mention.flow.byte(offset + at) == text[at]
-      }
-
-      prove not prose.is_in_short_run(text[from..], dash - from)
     }
   }
 }
 
 pub spec fn Track.is_new(self) -> Bool { @readings.is_empty() and @origins.is_empty() }
-
-pub proof fn new_track_follows(track: Track, flow: Flow, at: Int, earlier_pages: Int) {
-  require track.is_new()
-  claim track.follows(flow, at, earlier_pages)
-}
 
 // Any track awaits a mention that hasn't begun, and none awaits one that has ended.
 pub proof fn awaits_if_to_come(track: Track, mention: Mention, at: Int) {
@@ -68,9 +57,7 @@ pub proof fn awaits_over_gaps(track: Track, mention: Mention, from: Int, to: Int
   claim track.awaits(mention, to)
 
   mentions.is_in_order(mention)
-  prove every place in 0..19 { not from <= mention.offsets[place] < to } by {
-    prove not mentions.is_gap(mention.flow.byte(mention.offsets[place]))
-  }
+  prove every place in 0..19 { not from <= mention.offsets[place] < to }
 }
 
 // After a byte that ends a run, no reading is under way.
