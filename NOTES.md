@@ -14,6 +14,8 @@ SPEC.md leaves these open. Each has the answer that the program uses until the o
    reviewer has to know that the notice may be somebody else's.
 4. **Is other damage repaired?** Only a comma for a dot. A number is missed if it has a wrong digit,
    a character too many or too few, or a dash other than `-`.
+5. **Is a second number on a line of the docket a case?** No, it's part of the label, which may cite a
+   related case. So if two lines are joined by mistake, the second case is missed with no warning.
 
 ## Rules that must always hold
 1. None of our cases is missed because of stray spaces, line breaks, page breaks or look-alike

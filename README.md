@@ -49,17 +49,51 @@ system's reading. That's 0.06 s without AVX-512, and 0.14 s on one core. The pea
 doesn't grow with the notices, though a file of nothing but our own cases takes 17 MB.
 
 ## What's proved
-- A match is marked certain only if the characters found for it are all digits, dots and dashes, and
-  its number is then exactly those digits and passes the check.
-- A match holds every repair of its characters that passes the check, by the table above, and no others.
-- Where the sieve goes byte by byte, each form feed begins a page and a heading, and a number that's
-  under way in the body doesn't change while the heading passes. Choosing those places is only tested,
-  and so is counting the pages elsewhere.
+The claims are about a *mention*: 19 characters that follow the pattern, with nothing between them but
+spaces, line breaks and page headings, however many. src/mentions.stet defines that, and pages and
+headings, a byte at a time. src/rows.stet defines a row. The rules are numbered as in NOTES.md.
+
+For a pipe or a file under 1 MB, these hold from the bytes that are read to the bytes that are printed.
+They cover the vector code and the skim as well as the byte-by-byte path.
+
+1. Every mention that has a repair on the docket is listed. No mark, lane, shape or running remainder
+   rules one out.
+2. A row only says `certain` if its number is what was scanned, character for character, and passes
+   the check.
+3. A listed mention has a row for every repair that passes the check, and for no other number.
+4. A row's characters are the file's own, in order. Either none of them is in a heading, or all are in
+   the same one.
+5. Every listed mention has a repair on the docket, and its rows give the pages that it begins and
+   ends on. Each form feed counts once.
+
+For any input:
+- A docket is only accepted if it has a case, and each line that isn't blank or a comment begins with
+  a number that passes the check. Its cases are then exactly those numbers.
+- Apart from `--help`, the exit code is only 0 if the docket was accepted and no input failed (rule 6).
+- A row is one line of seven cells, whatever a notice, a label or a file's name holds.
+
+### Where the proofs stop
+- **For a larger file, each step is proved, but the loop that runs them is only tested.** A core's
+  rows are right for its span. The relay keeps rules 1 to 5 when it takes them over or sifts what lies
+  between, and has listed everything if it finishes without a failure. The `cores.fold_stream` in
+  `spans.sift` joins those steps. That the spans arrive in order is checked at run time.
+- **The table of look-alikes and gaps is taken as given** (`classify`), since the claims use it too. A
+  test compares it with the model's own, for every byte.
+- **A file mustn't change while it's read.** A large one is read up to the size that it had when it
+  was opened.
+- **They're about runs that end without a panic.** Indexes and sums that aren't proved are checked at
+  run time, and so is that a reading's first page is still on record. A panic exits with 101.
+
+The lemmas are in src/proofs/. `stet prove --list-claims` lists the claims.
 
 ## What's only tested
-Finding the characters, the running remainders, ruling numbers out by their shape, telling where a
-heading ends, joining the spans, comparing with the docket, a match's page and context, and printing
-the rows. Tests compare the matches with those of a plain model, on randomly damaged scans in chunks
-of random sizes. They compare spans of random sizes with one pass, and the vector code, the docket,
-the repairs and the cleaning of text with plain versions. A script checks that 230 MB of notices give
-exactly the cases that were planted. Indexes and sums that aren't proved are checked at run time.
+- That a mention is listed just once and in order, and that an exact one is called certain unless it
+  touches a digit.
+- A row's label, reason and context, the summary and the warnings.
+- That a good docket is accepted, that the files and options on the command line are the ones that are
+  used, and which exit code a failure gets.
+
+Tests compare the matches and the printed rows with those of a plain model, on randomly damaged scans.
+They compare spans of random sizes with one pass, and the vector code, the docket, the repairs and the
+cleaning of text with plain versions. The command and the spans also run while reads fail. A script
+checks that 230 MB of notices give exactly the cases that were planted.
