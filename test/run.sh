@@ -29,6 +29,11 @@ expect_text err '1 certain'
 expect_exit 1 "$PROGRAM" docket . notices
 expect_text out certain
 
+# The list goes to the file out, which a pattern such as * names too once it exists.
+expect_exit 1 "$PROGRAM" docket notices out
+expect_text err '1 certain'
+expect_text err 'out: the list is being written to it'
+
 if [ -w /dev/full ]; then
   expect_exit 3 sh -c '"$PROGRAM" docket notices > /dev/full'
   expect_text err 'the list is incomplete'
