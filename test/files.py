@@ -1,0 +1,49 @@
+#!/usr/bin/env python3
+# Runs $PROGRAM on files that something else is using, which takes real files and streams.
+import itertools
+import os
+import subprocess
+
+PROGRAM = os.environ["PROGRAM"]
+SILVA = b"Autos 0012345.2026.104-86, que\n"
+LINE_COUNTS = [20_000, 60_000]  # One core takes the first size, and they all share the second.
+ROUTES = ["name", "link", "hard link", "standard input", "/dev/stdin"]
+
+
+def write(name, contents):
+    with open(name, "wb") as file:
+        file.write(contents)
+
+
+def start(route, before, after, output):
+    """Starts the program on some files, of which it reaches 'day' by that route."""
+    if os.path.lexists("alias"):
+        os.remove("alias")
+    (os.link if route == "hard link" else os.symlink)("day", "alias")
+    name = {"name": "day", "standard input": "-", "/dev/stdin": route}.get(route, "alias")
+    with open("day", "rb") as day:
+        command = [PROGRAM, "docket", *before, name, *after]
+        return subprocess.Popen(command, stdin=day, stdout=output, stderr=subprocess.PIPE)
+
+
+def check_list_is_not_an_input(route, line_count, mode, is_first):
+    """Wherever the list goes, it has only the other notices' rows, and the run says so."""
+    write("other", SILVA)
+    expected = subprocess.run([PROGRAM, "docket", "other"], capture_output=True, check=True).stdout
+    write("day", SILVA * line_count)
+    with open("day", mode) as output:
+        earlier_size = output.tell()
+        run = start(route, *(([], ["other"]) if is_first else (["other"], [])), output)
+    messages = run.communicate()[1]
+    with open("day", "rb") as output:
+        is_right = output.read()[earlier_size:] == expected
+    assert is_right and run.returncode == 1, (route, line_count, mode, is_first, messages)
+
+
+write("docket", b"0012345.2026.104-86 Silva\n0481907.2025.031-32 Souza\n")
+for case in itertools.product(ROUTES, LINE_COUNTS, ["wb", "ab"], [False, True]):
+    check_list_is_not_an_input(*case)
+
+# A device may be on both sides, as a terminal is.
+with open(os.devnull, "wb") as output:
+    subprocess.run([PROGRAM, "docket", os.devnull], stdout=output, stderr=output, check=True)
