@@ -89,6 +89,16 @@ fn sift_stream(take input: io.Reader, heading_lines: Size, ours: Docket, edit li
   }
 }
 
+// An input that the list is being written to. Its rows would be taken for notices.
+type IsOutput {}
+
+// Where the system won't say what standard output is, the notices are still sifted.
+fn is_output(input: io.Stat) -> Bool {
+  input.kind is :file
+    and (io.stat("/dev/stdout") catch _ { none }) is some(output)
+    and output.is_same_file(input)
+}
+
 fn sift_input(path: Path?, heading_lines: Size, ours: Docket, edit list: Listing) {
   proved require list.listed.is_empty()
 
@@ -96,6 +106,8 @@ fn sift_input(path: Path?, heading_lines: Size, ours: Docket, edit list: Listing
 
   opened = if path is some(named) { io.open(named) } else { io.open_stdin() }
   file = take opened else return sift_stream(io.stdin(), heading_lines, ours, edit list)
+  if is_output(file.stat()) { fail IsOutput {} }
+
   input = file.reader()
   if input.size() is some(size) and size >= shortest_shared_file {
     spans.sift(file, size, heading_lines, ours, edit list)
@@ -117,8 +129,13 @@ fn sift_file(path: Path?, name: Str, heading_lines: Size, ours: Docket, edit sum
 
     // This is what a PDF or a picture looks like, if it's given in place of its text.
     if list.tally.numbers_seen == 0 { Log.line("sieve: {name}: it has no case numbers at all") }
-  } catch io.Error(e) {
-    Log.line("sieve: {e}")
+  } catch e {
+    match e {
+      io.Error(cause) => Log.line("sieve: {cause}")
+      IsOutput(_) => Log.line("sieve: {name}: the list is being written to it")
+      listing.OutputLost(lost) => fail lost
+    }
+
     summary.unread_files += 1
   }
 
