@@ -58,6 +58,14 @@ expect_text err ' 0 certain'
 "$PROGRAM" docket large 2> err | head -n 2 > out
 expect_text err 'the list is incomplete'
 
+# The full pipe holds the sieve up while the file is written again, with its last notice first.
+echo '0481907.2025.031-32 Souza' | cat docket - > both
+yes 'Autos 0012345.2026.104-86, que' | head -n 20000 > silva
+echo 'Autos 0481907.2025.031-32, que' > souza
+cat silva souza > day
+"$PROGRAM" both day 2> err | { head -n 2; cat souza silva > day; cat; } > out
+expect_text err 'the list is incomplete'
+
 expect_exit 2 "$PROGRAM" missing
 expect_text err 'no such file or folder'
 
