@@ -41,6 +41,7 @@ SPEC.md leaves these open. Each has the answer that the program uses until the o
   both labels.
 - A file that can't be read doesn't stop the others. One with nothing in the shape of a case number,
   such as a PDF, gets a warning, but doesn't change the exit code.
-- The file that the list is being written to isn't sifted, and counts as one that can't be read.
+- The file that the list is being written to isn't sifted, and counts as one that can't be read. So does
+  a file whose size or time changes while it's sifted, though its rows have been listed by then.
 - A summary on standard error counts the mentions that are certain, those for review, and all the
   numbers seen, whoever's they are.

@@ -79,8 +79,8 @@ For any input:
   `spans.sift` joins those steps. That the spans arrive in order is checked at run time.
 - **The table of look-alikes and gaps is taken as given** (`classify`), since the claims use it too. A
   test compares it with the model's own, for every byte.
-- **A file mustn't change while it's read.** A large one is read up to the size that it had when it
-  was opened.
+- **They assume that a file doesn't change while it's read.** If its size or its time has changed by
+  the end, the run fails.
 - **They're about runs that end without a panic.** Indexes and sums that aren't proved are checked at
   run time, and so is that a reading's first page is still on record. A panic exits with 101.
 

@@ -106,7 +106,8 @@ fn sift_input(path: Path?, heading_lines: Size, ours: Docket, edit list: Listing
 
   opened = if path is some(named) { io.open(named) } else { io.open_stdin() }
   file = take opened else return sift_stream(io.stdin(), heading_lines, ours, edit list)
-  if is_output(file.stat()) { fail IsOutput {} }
+  at_first = file.stat()
+  if is_output(at_first) { fail IsOutput {} }
 
   input = file.reader()
   if input.size() is some(size) and size >= shortest_shared_file {
@@ -114,6 +115,9 @@ fn sift_input(path: Path?, heading_lines: Size, ours: Docket, edit list: Listing
   } else {
     sift_stream(input, heading_lines, ours, edit list)
   }
+
+  // The reads may have seen part of one version and part of another, or stopped at an earlier end.
+  if at_first.kind is :file and file.stat() != at_first { fail file.error(:changed) }
 }
 
 // A file that can't be read is reported, and doesn't keep the others from being sifted.

@@ -55,6 +55,12 @@ expect_text out '30000 to 30001'
 expect_exit 0 "$PROGRAM" docket broken
 expect_text err ' 0 certain'
 
+# A named pipe's time changes with every write, and that's no failure.
+mkfifo fifo
+cat large > fifo &
+expect_exit 0 "$PROGRAM" docket fifo
+expect_text err '50000 certain'
+
 "$PROGRAM" docket large 2> err | head -n 2 > out
 expect_text err 'the list is incomplete'
 
@@ -63,6 +69,7 @@ echo '0481907.2025.031-32 Souza' | cat docket - > both
 yes 'Autos 0012345.2026.104-86, que' | head -n 20000 > silva
 echo 'Autos 0481907.2025.031-32, que' > souza
 cat silva souza > day
+touch -t 202001010000 day
 "$PROGRAM" both day 2> err | { head -n 2; cat souza silva > day; cat; } > out
 expect_text err 'the list is incomplete'
 
