@@ -92,14 +92,19 @@ fn sift_stream(take input: io.Reader, heading_lines: Size, ours: Docket, edit li
 // An input that the list is being written to. Its rows would be taken for notices.
 type IsOutput {}
 
-// Where the system won't say what standard output is, the notices are still sifted.
-fn is_output(input: io.Stat) -> Bool {
-  input.kind is :file
-    and (io.stat("/dev/stdout") catch _ { none }) is some(output)
-    and output.is_same_file(input)
+// Returns none if the list goes to a pipe or a terminal, or if the system won't say where it goes.
+fn output_file() -> io.Stat? {
+  output = try (io.stat("/dev/stdout") catch _ { none })
+  if output.kind is :file { output } else { none }
 }
 
-fn sift_input(path: Path?, heading_lines: Size, ours: Docket, edit list: Listing) {
+fn sift_input(
+  path: Path?,
+  heading_lines: Size,
+  ours: Docket,
+  output: io.Stat?,
+  edit list: Listing,
+) {
   proved require list.listed.is_empty()
 
   claim if succeeds { sift_stream returned _ or spans.sift returned _ }
@@ -107,7 +112,7 @@ fn sift_input(path: Path?, heading_lines: Size, ours: Docket, edit list: Listing
   opened = if path is some(named) { io.open(named) } else { io.open_stdin() }
   file = take opened else return sift_stream(io.stdin(), heading_lines, ours, edit list)
   at_first = file.stat()
-  if is_output(at_first) { fail IsOutput {} }
+  if output is some(written) and written.is_same_file(at_first) { fail IsOutput {} }
 
   input = file.reader()
   if input.size() is some(size) and size >= shortest_shared_file {
@@ -121,7 +126,14 @@ fn sift_input(path: Path?, heading_lines: Size, ours: Docket, edit list: Listing
 }
 
 // A file that can't be read is reported, and doesn't keep the others from being sifted.
-fn sift_file(path: Path?, name: Str, heading_lines: Size, ours: Docket, edit summary: Summary) {
+fn sift_file(
+  path: Path?,
+  name: Str,
+  heading_lines: Size,
+  ours: Docket,
+  output: io.Stat?,
+  edit summary: Summary,
+) {
   claim sift_input(path, heading_lines) called
   claim if succeeds {
     summary.unread_files == old summary.unread_files + Int(sift_input failed _)
@@ -129,7 +141,7 @@ fn sift_file(path: Path?, name: Str, heading_lines: Size, ours: Docket, edit sum
 
   var list = Listing.new(name)
   {
-    sift_input(path, heading_lines, ours, edit list)
+    sift_input(path, heading_lines, ours, output, edit list)
 
     // This is what a PDF or a picture looks like, if it's given in place of its text.
     if list.tally.numbers_seen == 0 { Log.line("sieve: {name}: it has no case numbers at all") }
@@ -151,13 +163,14 @@ fn sift_all(options: Options, ours: Docket) -> Summary {
   claim if succeeds and result.unread_files == 0 { sift_input never failed }
 
   var summary = Summary {}
+  output = output_file()
   listing.print_header()
   if options.files.is_empty() {
-    sift_file(none, "-", options.heading_lines, ours, edit summary)
+    sift_file(none, "-", options.heading_lines, ours, output, edit summary)
   }
 
   for file in options.files {
-    sift_file(file.path(), file.text(), options.heading_lines, ours, edit summary)
+    sift_file(file.path(), file.text(), options.heading_lines, ours, output, edit summary)
   }
 
   summary
