@@ -121,6 +121,17 @@ test "a docket that's missing or mistyped stops the run" with scenarios {
   })
 }
 
+test "a number that's only in a label gets a warning" with scenarios {
+  with_tool(() => {
+    write_file("joined", "# Ours\n0012345.2026.104-86 Silva0481907.2025.031-32 Souza\n")
+    expect run_command("joined", input: "Autos 0481907.2025.031-32") == CommandResult {
+      stdout: report.header,
+      stderr: "sieve: joined: line 2: 0481907.2025.031-32 is only in a label, and isn't searched for\n"
+        + "sieve: 0 certain, 0 for review, 1 seen\n",
+    }
+  })
+}
+
 const labels: List<(Int, Text)> = [(12345_2026_104_86, "Silva v. Fone"), (481907_2025_031_32, "")]
 
 // Returns the first five cells of each of a match's rows, sorted by number.
