@@ -132,6 +132,40 @@ test "a number that's only in a label gets a warning" with scenarios {
   })
 }
 
+const line_ends: List<Text> = [
+  "\n",
+  "\r\n",
+  "\r",
+  "",
+  " ",
+  "\t",
+  "; ",
+  "\u{B}",
+  "\u{C}",
+  "\u{2028}",
+]
+
+const short_labels: List<Text> = [" Ana", " Rui v. Sul-Norte", " 2026-1", " -", "\t"]
+
+test "whatever parts a docket's cases, each is searched for or else named in a warning" (seed: u32)
+    with scenarios {
+  var rng = random.new(seed), contents = ""
+  cases = List.filled_by(5, _ => damage.numbers[rng.below(damage.numbers.size)])
+  for number in cases {
+    contents.add(number + short_labels[rng.below(short_labels.size)])
+    contents.add(line_ends[rng.below(line_ends.size)])
+  }
+
+  with_tool(() => {
+    write_file("cases", contents)
+    result = run_command("cases", input: damage.numbers.join(" e "))
+    expect result.exit_code == 0
+    for number in cases {
+      expect result.stdout.contains("certain\t{number}") != result.stderr.contains(number)
+    }
+  })
+}
+
 const labels: List<(Int, Text)> = [(12345_2026_104_86, "Silva v. Fone"), (481907_2025_031_32, "")]
 
 // Returns the first five cells of each of a match's rows, sorted by number.
