@@ -15,7 +15,9 @@ SPEC.md leaves these open. Each has the answer that the program uses until the o
 4. **Is other damage repaired?** Only a comma for a dot. A number is missed if it has a wrong digit,
    a character too many or too few, or a dash other than `-`.
 5. **Is a second number on a line of the docket a case?** No, it's part of the label, which may cite a
-   related case. So if two lines are joined by mistake, the second case is missed with no warning.
+   related case. Two lines that were joined by mistake look the same, so such a number gets a warning
+   unless it also has a line of its own. The exit code stays 0. The alternative is to refuse the
+   docket. A number in a comment gets no warning, even if its line was joined to the comment.
 
 ## Rules that must always hold
 1. None of our cases is missed because of stray spaces, line breaks, page breaks or look-alike

@@ -12,7 +12,8 @@ pub type Docket {
   slots: List<Slot>,  // A hash table with linear probing, which is never full.
   shapes: Shapes,
   joined_labels: Map<CaseNumber, List<u8>> = Map(),  // For the cases that are listed twice or more.
-  cases: ProofOnly<List<Int>>,                       // The number in each slot, or 0.
+  citations: List<Citation> = [],
+  cases: ProofOnly<List<Int>>,  // The number in each slot, or 0.
 }
   claim @cases.size == @slots.size
   claim every at, slot in @slots {
@@ -43,6 +44,9 @@ pub spec fn Docket.wants(self, characters: [u8]) -> Bool {
 // Where in the contents a case's number ends, times 256, plus a byte of its hash, which saves most
 // looks at other cases' text. A free slot has 0.
 type Slot = u64
+
+// A case number inside a label.
+pub data Citation { line_number: Int, number: CaseNumber }
 
 pub type Invalid = bad_line(line_number: Int, case_number.Problem) | no_cases
 
@@ -116,6 +120,11 @@ pub fn parse(take contents: List<u8>) -> Docket {
     if entry.is_empty() or entry.starts_with("#") { continue }
 
     number = leading_number(entry) catch problem { fail Invalid.bad_line(line_number, problem) }
+    cited = numbers_in(entry[width..])
+    for other in cited {
+      docket.citations.push(Citation { line_number, number: other })
+    }
+
     docket.add(number, start + width)
     prove docket.lists(number)
     has_cases = true
@@ -173,6 +182,16 @@ fn leading_number(entry: [u8]) -> CaseNumber {
 
   if entry.size > width and not blanks.has(entry[width]) { fail case_number.Problem.wrong_pattern }
   case_number.parse(entry.first_items(width))
+}
+
+fn numbers_in(label: [u8]) -> List<CaseNumber> {
+  var numbers = List<CaseNumber>()
+  for end in width..=label.size {
+    number = case_number.parse(label[end - width..end]) catch _ { continue }
+    numbers.push(number)
+  }
+
+  numbers
 }
 
 fn Docket.add(edit self, number: CaseNumber, number_end: Size) {
@@ -267,4 +286,10 @@ pub fn Docket.has(self, number: CaseNumber) -> Bool {
 pub fn Docket.label(self, number: CaseNumber) -> [u8]? {
   if @joined_labels.get(number) is some(joined) { return joined[..] }
   @label_from(try @number_end(number))
+}
+
+// Returns the numbers that a label has, but that no line begins with. Each may be a related case,
+// or one of ours whose line was joined to the one before.
+pub fn Docket.unlisted_citations(self) -> List<Citation> {
+  @citations.filter(citation => not @has(citation.number))
 }

@@ -2,6 +2,7 @@
 import cli
 import io
 import system
+import ./case_number
 import ./docket { Docket }
 import ./listing { Listing }
 import ./mentions { File, is_input }
@@ -176,6 +177,15 @@ fn sift_all(options: Options, ours: Docket) -> Summary {
   summary
 }
 
+fn warn_of_citations(name: Str, ours: Docket) {
+  for citation in ours.unlisted_citations() {
+    number = case_number.spell(citation.number).utf8_lossy()
+    Log.line(
+      "sieve: {name}: line {citation.line_number}: {number} is only in a label, and isn't searched for"
+    )
+  }
+}
+
 fn main() -> u8 {
   // Exit code 0 means that the docket was accepted and every input was sifted to its end, unless
   // only help was asked for.
@@ -189,6 +199,7 @@ fn main() -> u8 {
     return io.report(2, "sieve: {options.docket}: {system.unquoted_line(e.text())}")
   }
 
+  warn_of_citations(options.docket.text(), ours)
   Summary { tally, unread_files } = sift_all(options, ours) catch e {
     return io.report(3, "sieve: the list is incomplete: {e.cause}")
   }
