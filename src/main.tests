@@ -61,6 +61,13 @@ test "a number around a heading is listed with both its pages" with scenarios {
   })
 }
 
+test "a thin space or a narrow no-break space is a space" with scenarios {
+  with_tool(() => {
+    expect rows_for("04819\u{2009}07.2025.\u{202F}031-32")
+      == ["certain|0481907.2025.031-32||-|1|exact|…[04819 07.2025. 031-32]…"]
+  })
+}
+
 test "a number that touches a digit says so" with scenarios {
   with_tool(() => {
     expect rows_for("0481907.2025.031-321", "docket -")
