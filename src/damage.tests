@@ -108,3 +108,25 @@ pub fn notices(edit rng: random.Rng, heading_lines: Int, parts: Int) -> List<u8>
 
   text
 }
+
+// Unicode's white space of three bytes, which is all that's above U+00A0, and its zero-width
+// spaces.
+pub const wide_spaces: List<Char> = List
+  .filled_by(0x1_0000, code => Char.of(u32(code)) else 'x')
+  .filter(each => Int(each) > 0xA0 and (each.is_space() or each is '\u{200B}' | '\u{FEFF}'))
+
+// Scatters those in the text. It also returns the text with as many bytes of ASCII in their places.
+pub fn with_wide_spaces(edit rng: random.Rng, text: [u8]) -> (List<u8>, List<u8>) {
+  var wide = List<u8>(), plain = List<u8>()
+  for byte in text {
+    wide.push(byte)
+    plain.push(byte)
+    if byte < 0x80 and rng.below(6) == 0 {
+      space = wide_spaces[rng.below(wide_spaces.size)]
+      wide.extend("{space}")
+      plain.extend(if space is '\u{2028}' | '\u{2029}' { "\n\n\n" } else { "   " })
+    }
+  }
+
+  (wide, plain)
+}

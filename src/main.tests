@@ -216,6 +216,18 @@ test "the rows and the summary are the model's, with each mention once and in or
   })
 }
 
+test "any of Unicode's spaces and line ends gives the rows that an ASCII one does" (
+  seed: u32,
+  lines: HeadingLines,
+) with scenarios {
+  var rng = random.new(seed)
+  (wide, plain) = damage.with_wide_spaces(edit rng, damage.notices(edit rng, lines, 600))
+  with_tool(() => {
+    arguments = "docket --heading-lines {lines}"
+    expect run_command(arguments, input: wide) == run_command(arguments, input: plain)
+  })
+}
+
 test "whatever fails, exit code 0 means that the whole list was printed" with scenarios {
   with_tool(() => {
     write_file("a", "Autos 0481907.2025.031-32")

@@ -38,6 +38,13 @@ test "spans of any size give what one pass does" (seed: u32, lines: HeadingLines
   expect in_spans(text, lines, sizes) == in_one_pass(text, lines)
 }
 
+test "a span or a window may begin or end inside a wide space" (seed: u32, lines: HeadingLines) {
+  var rng = random.new(seed)
+  (wide, plain) = damage.with_wide_spaces(edit rng, damage.notices(edit rng, lines, 200))
+  sizes = Sizes { window: 8 + rng.below(300), shortest_span: 1, longest_span: 1 + rng.below(1000) }
+  expect in_spans(wide, lines, sizes) == in_one_pass(plain, lines)
+}
+
 test "a span may begin anywhere in a heading, or in the number around it" {
   text = "Autos 00123\n\u{C}\nNr 04819\nNr 04819\n45.2026.104-86 e 07.2025.031-32, réu"
   size = each(1..text.size)
