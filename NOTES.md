@@ -31,14 +31,15 @@ SPEC.md leaves these open. Each has the answer that the program uses until the o
 ## Other rules
 - A number that directly touches another digit goes to review, since it may be part of a longer one.
   A digit that's a space away doesn't count.
-- Tabs and no-break spaces count as spaces. LF, CR LF and CR each end a line of a notice.
+- Tabs and all of Unicode's spaces count as spaces, even the no-break and zero-width ones. LF, CR LF,
+  CR, U+2028 and U+2029 each end a line of a notice. The control character U+0085 doesn't.
 - A number that's wholly inside a heading is listed. One that begins in a heading and ends below it
   isn't.
 - Each file is separate. Its pages count from 1, and no number continues into the next file.
 - Every mention is listed, in the order that the mentions end.
 - The context is 48 bytes on each side, with white space squeezed. Control characters and bytes that
   aren't UTF-8 are shown as U+FFFD.
-- LF, CR LF and CR each end a line of the docket too.
+- LF, CR LF and CR each end a line of the docket.
 - One bad line refuses the whole docket, and so does having no cases. A case that's listed twice keeps
   both labels.
 - A file that can't be read doesn't stop the others. One with nothing in the shape of a case number,

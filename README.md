@@ -32,7 +32,8 @@ That prints these rows, separated by tabs. The file and most of the context are 
 
 ## How it works
 1. A large file is cut into spans, which all the cores read and sift (src/spans.stet). Set
-   `STET_CORES` to use fewer. A pipe or a small file takes one core.
+   `STET_CORES` to use fewer. A pipe or a small file takes one core. As the bytes are read,
+   Unicode's wide spaces become ASCII ones (src/spaces.stet).
 2. Vector code skips the prose, and marks each form feed and each dash that could be a number's
    (src/marks.stet).
 3. The readings at those dashes advance through a table of classes, 64 side by side, each with its
@@ -77,8 +78,8 @@ For any input:
   rows are right for its span. The relay keeps rules 1 to 5 when it takes them over or sifts what lies
   between, and has listed everything if it finishes without a failure. The `cores.fold_stream` in
   `spans.sift` joins those steps. That the spans arrive in order is checked at run time.
-- **The table of look-alikes and gaps is taken as given** (`classify`), since the claims use it too. A
-  test compares it with the model's own, for every byte.
+- **The tables of look-alikes and spaces are taken as given** (`classify` and `stand_in`), since the
+  claims use them too. Tests compare the first with the model's own, and the second with Unicode's.
 - **They assume that a file doesn't change while it's read.** If its size or its time has changed by
   the end, the run fails.
 - **They're about runs that end without a panic.** Indexes and sums that aren't proved are checked at

@@ -9,6 +9,7 @@ import ./mentions { File, is_input }
 import ./report { Draft, Tally }
 import ./rows
 import ./sieve { Sieve }
+import ./spaces
 import ./spans
 import ./window { Window }
 
@@ -34,7 +35,7 @@ const shortest_shared_file = 1024 * 1024
 
 type Summary { tally: Tally = Tally {}, unread_files: Int = 0 }
 
-// Sifts the input as it arrives, in the reader's own buffer.
+// Sifts the input as it arrives.
 fn sift_stream(take input: io.Reader, heading_lines: Size, ours: Docket, edit list: Listing) {
   proved require list.listed.is_empty() and input.position() == 0 and input.end == system.no_limit
   claim never uses files except [files.read]
@@ -50,7 +51,7 @@ fn sift_stream(take input: io.Reader, heading_lines: Size, ours: Docket, edit li
     }
   }
 
-  var sieve = Sieve.new(heading_lines), offset: Size = 0
+  var sieve = Sieve.new(heading_lines), offset: Size = 0, text = List<u8>()
   proof rows.none_keep_up(sieve, ours)
   spec name = input.name
   loop {
@@ -69,12 +70,15 @@ fn sift_stream(take input: io.Reader, heading_lines: Size, ours: Docket, edit li
     spec had = list.listed
     kept = input.buffered().size
     is_last = input.fill(kept + 1) == kept
-    buffered = Window.new(input.buffered(), offset, is_last)
+    text.clear()
+    text.extend(input.buffered())
+    spaces.make_plain(edit text)
+    buffered = Window.inside(text, offset, is_last)
     prove every file: File {
       if is_input(name, file, heading_lines) {
         rows.keep_up(had, sieve, 0, file, ours)
           and buffered.is_in(file)
-          and (not is_last or offset + buffered.end == file.bytes.size)
+          and (not is_last or buffered.offset + buffered.end == file.bytes.size)
       }
     }
 
@@ -84,7 +88,7 @@ fn sift_stream(take input: io.Reader, heading_lines: Size, ours: Docket, edit li
     proof rows.keep_up_to_the_end(list.listed, sieve, 0, ours)
     if is_last { return }
 
-    next_offset = window.start_for(sieve.position)
+    next_offset = window.read_start_for(sieve.position)
     input.skip(next_offset - offset)
     offset = next_offset
   }

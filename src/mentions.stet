@@ -7,13 +7,15 @@ import system
 import ./case_number { width }
 import ./classes { form_feed }
 import ./scanned { all_fit }
+import ./spaces
 
-// A whole file of notices, and the setting that it's read with.
-pub spec data File { bytes: List<u8>, heading_lines: Size }
+// A whole file of notices with its wide spaces made plain, and the setting that it's read with.
+pub spec data File { bytes: List<u8>, heading_lines: Size, as_stored: List<u8> = [] }
 
 // Whether each read of that name has agreed with the file, which is to be read with this setting.
 pub spec fn is_input(name: Str, file: File, heading_lines: Size) -> Bool {
-  io.holds(name, file.bytes)
+  io.holds(name, file.as_stored)
+    and spaces.is_plain_of(file.bytes, file.as_stored)
     and file.bytes.size <= system.no_limit
     and file.heading_lines == heading_lines
 }

@@ -14,6 +14,7 @@ import ./mentions { File, Mention, is_input }
 import ./report { Draft }
 import ./rows
 import ./sieve { Sieve }
+import ./spaces { overhang }
 import ./track { are_right, include }
 import ./window { Window, margin }
 
@@ -34,7 +35,9 @@ pub data Sizes {
 data Job { file: read io.File, size: Size, heading_lines: Size, ours: read Docket, sizes: Sizes }
 
 // Whether this is the file that's being sifted, and it hasn't changed between reads.
-spec fn Job.is_reading(self, file: File) -> Bool { is_input(@file.name, file, @heading_lines) }
+spec fn Job.is_reading(self, file: File) -> Bool {
+  is_input(@file.name, file, @heading_lines) and file.bytes.size == @size
+}
 
 // Lists the matches in the file's first `size` bytes.
 pub fn sift(
@@ -135,33 +138,40 @@ fn Job.sift_span(self, span: Span) -> Leg? {
 }
 
 // Holds one window at a time.
-type Buffer { bytes: List<u8> = [], offset: Size = 0, end: Size = 0 }
-
-spec fn Buffer.is_in(self, file: File) -> Bool {
-  @end <= @bytes.size and Window { bytes: @bytes, offset: @offset, end: @end }.is_in(file)
+type Buffer {
+  bytes: List<u8> = [],
+  offset: Size = 0,  // Where the bytes begin in the file, and where the part to be sifted ends.
+  end: Size = 0,
+  is_last: Bool = false,
 }
+
+spec fn Buffer.is_in(self, file: File) -> Bool { @window().is_in(file) }
 
 // Reads the first window of a span.
 fn Buffer.load(edit self, span: Span, job: Job) {
   require span.from < span.to <= job.size
   claim never uses files except [files.read]
-  claim if succeeds { @offset + @end <= span.to }
+  claim if succeeds { @end <= span.to }
   claim every file: File {
     if succeeds and job.is_reading(file) { @is_in(file) }
   }
 
-  end = min(span.from + job.sizes.window, span.to)
-  @offset = window.start_for(span.from)
-  @end = end - @offset
-  size = min(end + margin, job.size) - @offset
+  @end = min(span.from + job.sizes.window, span.to)
+  @offset = window.read_start_for(span.from)
+  size = min(@end + margin + overhang, job.size) - @offset
+  @is_last = @offset + size == job.size
   @bytes.truncate(size)
   @bytes.grow_to(size, 0)
 
   // A file that has become shorter mustn't pass for one that was read to its end.
   if job.file.read_at(@offset, edit @bytes) < size { fail job.file.error(:busy) }
+  spaces.make_plain(edit @bytes)
 }
 
-fn Buffer.window(self) -> Window { Window { bytes: @bytes, offset: @offset, end: @end } }
+fn Buffer.window(self) -> Window {
+  whole = Window.inside(@bytes, @offset, @is_last)
+  Window { ..whole, end: @end - whole.offset }
+}
 
 // Everything before its sieve's position has been listed.
 type Relay {
@@ -222,10 +232,7 @@ fn Relay.take_over(edit self, take leg: Leg, job: Job) {
 fn Relay.finish(take self, job: Job, edit listing: Listing) {
   claim if @failure is not none { fails }
   claim every file: File {
-    if succeeds
-        and job.is_reading(file)
-        and file.bytes.size == job.size
-        and @keeps_up(file, job.ours) {
+    if succeeds and job.is_reading(file) and @keeps_up(file, job.ours) {
       rows.are_complete(listing.listed, file, job.ours)
     }
   }

@@ -1,5 +1,6 @@
 // The part of a file that's in memory.
 import ./mentions { File }
+import ./spaces { overhang }
 
 // How many bytes a window has on each side of those to be sifted, unless the file ends first. They
 // give a match its context, and let vector code look around a mark.
@@ -24,3 +25,14 @@ pub fn Window.new(bytes: [u8], offset: Size, is_last: Bool) -> Window {
 
 // Returns where a window has to begin, if it's to be sifted from `position`.
 pub fn start_for(position: Size) -> Size { max(position - margin, 0) }
+
+// Returns where a read has to begin, for that window to be inside it.
+pub fn read_start_for(position: Size) -> Size { max(start_for(position) - overhang, 0) }
+
+// Returns the window in some bytes that were read and then made plain. It leaves out each end that
+// isn't the file's, since the read may have cut a wide space there.
+pub fn Window.inside(plain: [u8], offset: Size, is_last: Bool) -> Window {
+  from = if offset == 0 { 0 } else { overhang }
+  to = if is_last { plain.size } else { max(plain.size - overhang, from) }
+  Window.new(plain[from..to], offset + from, is_last)
+}
