@@ -9,15 +9,20 @@ SPEC.md leaves these open. Each has the answer that the program uses until the o
 2. **What is a page, and its heading?** A form feed ends a page. The heading is the first line after
    it that isn't blank, or as many such lines as `--heading-lines` says. The top of a file isn't
    treated as a heading, since it can't fall inside a number. Footers aren't recognized, so a number
-   that a footer interrupts is missed.
+   that a footer interrupts is missed, even if the footer is just a page number. So is one that's
+   broken on the first line of a page that has no heading. A `--footer-lines` could mend the first.
 3. **Is a repair shown if it isn't on the docket?** Yes, when another repair of the same text is. The
    reviewer has to know that the notice may be somebody else's.
 4. **Is other damage repaired?** Only a comma for a dot. A number is missed if it has a wrong digit,
-   a character too many or too few, or a dash other than `-`.
+   a character too many or too few, a dash other than `-`, or a hyphen that was added where its line
+   broke. There's no warning. The alternative is to list the last two for review.
 5. **Is a second number on a line of the docket a case?** No, it's part of the label, which may cite a
    related case. Two lines that were joined by mistake look the same, so such a number gets a warning
    unless it also has a line of its own. The exit code stays 0. The alternative is to refuse the
    docket. A number in a comment gets no warning, even if its line was joined to the comment.
+6. **Should a file with no case numbers fail the run?** No, since it may be a quiet day. It gets a
+   warning, and the exit code stays 0. So a script that only looks at the code takes an empty file, a
+   PDF or UTF-16 text for a day with no notices. A PDF with a number in its title gets no warning.
 
 ## Rules that must always hold
 1. None of our cases is missed because of stray spaces, line breaks, page breaks or look-alike
@@ -42,8 +47,7 @@ SPEC.md leaves these open. Each has the answer that the program uses until the o
 - LF, CR LF and CR each end a line of the docket.
 - One bad line refuses the whole docket, and so does having no cases. A case that's listed twice keeps
   both labels.
-- A file that can't be read doesn't stop the others. One with nothing in the shape of a case number,
-  such as a PDF, gets a warning, but doesn't change the exit code.
+- A file that can't be read doesn't stop the others.
 - The file that the list is being written to isn't sifted, and counts as one that can't be read. So does
   a file whose size or time changes while it's sifted, though its rows have been listed by then.
 - A summary on standard error counts the mentions that are certain, those for review, and all the

@@ -22,9 +22,12 @@ That prints these rows, separated by tabs. The file and most of the context are 
 - **The notices** are any number of UTF-8 text files, or standard input. A form feed ends each page.
 - **A page's heading** is the first line after the form feed that isn't blank. Set `--heading-lines N`
   if your headings are longer, or to 0 if there are none. With the wrong setting, numbers that are
-  broken near the top of a page are missed.
+  broken near the top of a page are missed. If it's too low, the rest of a heading may also be taken
+  for part of a number. Footers aren't recognized.
 - **The exit code** is 0 if everything was read, even with no matches. It's 1 if a file couldn't be
-  read, 2 for a bad docket or option, and 3 if the list couldn't be written.
+  read, 2 for a bad docket or option, and 3 if the list couldn't be written. It's also 1 if a file
+  changed during the run, or is the one that the list goes to. Read the warnings on standard error too,
+  since they don't change the code. A pipe whose writer failed looks like one that finished.
 
 | Digit | 0 | 1 | 2 | 3 | 4 | 5 | 6 | 7 | 8 | 9 |
 |-|-|-|-|-|-|-|-|-|-|-|
@@ -69,7 +72,7 @@ They cover the vector code and the skim as well as the byte-by-byte path.
 
 For any input:
 - A docket is only accepted if it has a case, and each line that isn't blank or a comment begins with
-  a number that passes the check. Its cases are then exactly those numbers.
+  a number that passes the check. Its cases are then exactly those numbers, and none from a label.
 - Apart from `--help`, the exit code is only 0 if the docket was accepted and no input failed (rule 6).
 - A row is one line of seven cells, whatever a notice, a label or a file's name holds.
 
@@ -91,10 +94,12 @@ The lemmas are in src/proofs/. `stet prove --list-claims` lists the claims.
 - That a mention is listed just once and in order, and that an exact one is called certain unless it
   touches a digit.
 - A row's label, reason and context, the summary and the warnings.
+- That a file fails if it changes during the run, or is the one that the list goes to.
 - That a good docket is accepted, that the files and options on the command line are the ones that are
   used, and which exit code a failure gets.
 
 Tests compare the matches and the printed rows with those of a plain model, on randomly damaged scans.
 They compare spans of random sizes with one pass, and the vector code, the docket, the repairs and the
 cleaning of text with plain versions. The command and the spans also run while reads fail. A script
-checks that 230 MB of notices give exactly the cases that were planted.
+checks that 230 MB of notices give exactly the cases that were planted, and another changes files
+while they're sifted.
