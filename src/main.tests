@@ -115,6 +115,41 @@ test "a file with nothing like a case number gets a warning" with scenarios {
   })
 }
 
+test "a PDF, UTF-16 text and bare form feeds fail the run, and are still sifted" with scenarios {
+  with_tool(() => {
+    write_file("pdf", "%PDF-1.7\n/Title (0481907.2025.031-32)\n")
+    write_file("wide", "Autos 0012345.2026.104-86\n".bytes.flat_map(byte => [byte, 0]))
+    write_file("blank", "\u{C} \n\u{C}\r\n\u{C}")
+    write_file("quiet", "Sem expediente hoje.\n")
+    write_file("good", "Autos 0012345.2026.104-86 fim\n")
+    result = run_command("docket pdf wide blank quiet good")
+    expect result.exit_code == 1
+    expect result.stdout.replace("\t", "|").lines()[1..] == [
+      "certain|0481907.2025.031-32||pdf|1|exact|…%PDF-1.7 /Title ([0481907.2025.031-32]) …",
+      "certain|0012345.2026.104-86|Silva v. Fone|good|1|exact|…Autos [0012345.2026.104-86] fim …",
+    ]
+    expect result.stderr.lines() == [
+      "sieve: pdf: it's a PDF, and not text",
+      "sieve: wide: it has a zero byte, so it isn't UTF-8 text",
+      "sieve: blank: it's empty or blank",
+      "sieve: quiet: it has no case numbers at all",
+      "sieve: 2 certain, 0 for review, 2 seen",
+      "sieve: the list is incomplete: 3 of the files couldn't be read",
+    ]
+  })
+}
+
+test "empty standard input fails the run" with scenarios {
+  with_tool(() => {
+    expect run_command("docket") == CommandResult {
+      exit_code: 1,
+      stdout: report.header,
+      stderr: "sieve: -: it's empty or blank\nsieve: 0 certain, 0 for review, 0 seen\n"
+        + "sieve: the list is incomplete: 1 of the files couldn't be read\n",
+    }
+  })
+}
+
 test "a docket that's missing or mistyped stops the run" with scenarios {
   with_tool(() => {
     expect run_command("x")
