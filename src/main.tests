@@ -150,6 +150,27 @@ test "empty standard input fails the run" with scenarios {
   })
 }
 
+const file_starts: List<Text> = ["", "", "", "%PDF-", "%PDF", " %PDF-", "\u{FEFF}%PDF-"]
+const file_middles: List<Text> = ["", "", "\u{0}", "\u{0}", "x", "à", "—", "0481907.2025.031-32"]
+
+test "a file fails just if it isn't text, and is sifted either way" (seed: u32) with scenarios {
+  var rng = random.new(seed)
+  blanks = " \t\n\u{B}\u{C}\r\u{A0}".char_list() + damage.wide_spaces
+  var text = file_starts[rng.below(file_starts.size)]
+  lead = [0, 1020, 5000][rng.below(3)] + rng.below(6)
+  while text.size < lead { text.push_char(blanks[rng.below(blanks.size)]) }
+  text.add(file_middles[rng.below(file_middles.size)])
+  for _ in 0..rng.below(3) { text.push_char(blanks[rng.below(blanks.size)]) }
+
+  with_tool(() => {
+    write_file("day", text)
+    for result in [run_command("docket day"), run_command("docket", input: text)] {
+      expect result.exit_code == if model.is_text(text, blanks) { 0 } else { 1 }
+      expect result.stdout.contains("certain") == text.contains("031-32")
+    }
+  })
+}
+
 test "a docket that's missing or mistyped stops the run" with scenarios {
   with_tool(() => {
     expect run_command("x")

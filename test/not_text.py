@@ -1,0 +1,53 @@
+#!/usr/bin/env python3
+# Checks that $PROGRAM knows which files aren't text, whatever their size and however they arrive.
+import itertools
+import os
+import subprocess
+import time
+
+COMMAND = [os.environ["PROGRAM"], "docket"]
+SILVA = b"Autos 0012345.2026.104-86\n"
+BLANKS = " \t\r\n\f\u00a0\u2009\u2028\ufeff".encode()
+
+
+def cases(padding):
+    """Returns some files, each with a word of the reason that it fails, if it should."""
+    return [
+        (b"%PDF-1.7\n" + padding + SILVA, b"PDF"),
+        (b"%PDF 1.7\n" + padding + SILVA, None),
+        (b"x" + b"%PDF-" * (len(padding) // 5), None),
+        (b" " * 1023 + b"\0" + padding + SILVA, b"zero byte"),
+        (b" " * 1024 + b"\0" * len(padding), None),
+        (padding, b"blank"),
+        (padding + b"x", None),
+        (padding + SILVA + padding, None),
+    ]
+
+
+def by_name(contents):
+    with open("day", "wb") as file:
+        file.write(contents)
+    run = subprocess.run([*COMMAND, "day"], capture_output=True)
+    return run.returncode, run.stdout, run.stderr
+
+
+def by_slow_pipe(contents):
+    pipe = subprocess.PIPE
+    run = subprocess.Popen(COMMAND, stdin=pipe, stdout=pipe, stderr=pipe, bufsize=0)
+    for at in range(12):
+        run.stdin.write(contents[at : at + 1])
+        time.sleep(0.002)
+    rows, messages = run.communicate(contents[12:])
+    return run.returncode, rows, messages
+
+
+with open("docket", "wb") as file:
+    file.write(b"0012345.2026.104-86 Silva\n")
+
+# One core takes the first size, and they all share the second.
+for copies, route in itertools.product([1, 100_000], [by_name, by_slow_pipe]):
+    for contents, reason in cases(BLANKS * copies):
+        code, rows, messages = route(contents)
+        is_right = code == 0 if reason is None else code == 1 and reason in messages
+        is_sifted = rows.count(b"\ncertain") == contents.count(SILVA)
+        assert is_right and is_sifted, (copies, route.__name__, contents[:12], messages)
