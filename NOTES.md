@@ -20,9 +20,6 @@ SPEC.md leaves these open. Each has the answer that the program uses until the o
    related case. Two lines that were joined by mistake look the same, so such a number gets a warning
    unless it also has a line of its own. The exit code stays 0. The alternative is to refuse the
    docket. A number in a comment gets no warning, even if its line was joined to the comment.
-6. **Should a file with no case numbers fail the run?** No, since it may be a quiet day. It gets a
-   warning, and the exit code stays 0. So a script that only looks at the code takes an empty file, a
-   PDF or UTF-16 text for a day with no notices. A PDF with a number in its title gets no warning.
 
 ## Rules that must always hold
 1. None of our cases is missed because of stray spaces, line breaks, page breaks or look-alike
@@ -31,7 +28,9 @@ SPEC.md leaves these open. Each has the answer that the program uses until the o
 3. When several repairs pass, I'm shown all of them.
 4. A page heading never contributes digits to a number that it falls inside.
 5. Every match includes a case from our docket, and sends me to the right page.
-6. A mistyped docket or a file that couldn't be read never looks like a day with no notices.
+6. A mistyped docket or a file that couldn't be read never looks like a day with no notices. Nor does
+   a file that isn't text: one that begins with `%PDF-`, has a zero byte in its first 1,024 bytes, or
+   has nothing but spaces, line ends and form feeds.
 
 ## Other rules
 - A number that directly touches another digit goes to review, since it may be part of a longer one.

@@ -24,6 +24,8 @@ That prints these rows, separated by tabs. The file and most of the context are 
   if your headings are longer, or to 0 if there are none. With the wrong setting, numbers that are
   broken near the top of a page are missed. If it's too low, the rest of a heading may also be taken
   for part of a number. Footers aren't recognized.
+- **A file that isn't text** is still sifted, but counts as one that couldn't be read. That's one that
+  begins with `%PDF-`, has a zero byte in its first 1,024 bytes, or is empty or blank.
 - **The exit code** is 0 if everything was read, even with no matches. It's 1 if a file couldn't be
   read, 2 for a bad docket or option, and 3 if the list couldn't be written. It's also 1 if a file
   changed during the run, or is the one that the list goes to. Read the warnings on standard error too,
@@ -74,6 +76,7 @@ For any input:
 - A docket is only accepted if it has a case, and each line that isn't blank or a comment begins with
   a number that passes the check. Its cases are then exactly those numbers, and none from a label.
 - Apart from `--help`, the exit code is only 0 if the docket was accepted and no input failed (rule 6).
+  An input of the three kinds that aren't text always fails, and no other is taken for one of them.
 - A row is one line of seven cells, whatever a notice, a label or a file's name holds.
 
 ### Where the proofs stop

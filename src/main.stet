@@ -4,6 +4,7 @@ import io
 import system
 import ./case_number
 import ./docket { Docket }
+import ./inspection { Flaw, Inspection, is_text }
 import ./listing { Listing }
 import ./mentions { File, is_input }
 import ./report { Draft, Tally }
@@ -35,8 +36,13 @@ const shortest_shared_file = 1024 * 1024
 
 type Summary { tally: Tally = Tally {}, unread_files: Int = 0 }
 
-// Sifts the input as it arrives.
-fn sift_stream(take input: io.Reader, heading_lines: Size, ours: Docket, edit list: Listing) {
+// Sifts the input as it arrives. Returns why it isn't text, if it isn't.
+fn sift_stream(
+  take input: io.Reader,
+  heading_lines: Size,
+  ours: Docket,
+  edit list: Listing,
+) -> Flaw? {
   proved require list.listed.is_empty() and input.position() == 0 and input.end == system.no_limit
   claim never uses files except [files.read]
 
@@ -47,11 +53,12 @@ fn sift_stream(take input: io.Reader, heading_lines: Size, ours: Docket, edit li
 
   claim every file: File {
     if succeeds and is_input(input.name, file, heading_lines) {
-      rows.are_complete(list.listed, file, ours)
+      rows.are_complete(list.listed, file, ours) and (result is none) == is_text(file)
     }
   }
 
   var sieve = Sieve.new(heading_lines), offset: Size = 0, text = List<u8>()
+  var inspection = Inspection.new()
   proof rows.none_keep_up(sieve, ours)
   spec name = input.name
   loop {
@@ -59,7 +66,9 @@ fn sift_stream(take input: io.Reader, heading_lines: Size, ours: Docket, edit li
     invariant input.position() == offset and input.end == system.no_limit
     invariant io.printed() == rows.text_of(list.listed, list.file_name.bytes)
     invariant every file: File {
-      if is_input(name, file, heading_lines) { offset <= file.bytes.size }
+      if is_input(name, file, heading_lines) {
+        offset <= file.bytes.size and inspection.follows(file)
+      }
     }
 
     invariant every file: File {
@@ -82,11 +91,12 @@ fn sift_stream(take input: io.Reader, heading_lines: Size, ours: Docket, edit li
       }
     }
 
+    inspection.look_at(buffered)
     draft = Draft.of(sieve.sift(buffered, ours), ours)
     list.add(draft, 0)
     proof rows.keep_up_with_window(had, draft, before, sieve, buffered, 0, ours)
     proof rows.keep_up_to_the_end(list.listed, sieve, 0, ours)
-    if is_last { return }
+    if is_last { return inspection.flaw() }
 
     next_offset = window.read_start_for(sieve.position)
     input.skip(next_offset - offset)
@@ -112,22 +122,30 @@ fn sift_input(
 ) {
   proved require list.listed.is_empty()
 
-  claim if succeeds { sift_stream returned _ or spans.sift returned _ }
+  claim if succeeds {
+    sift_stream returned none or (spans.sift returned _ and spans.find_flaw returned none)
+  }
 
   opened = if path is some(named) { io.open(named) } else { io.open_stdin() }
-  file = take opened else return sift_stream(io.stdin(), heading_lines, ours, edit list)
+  file = take opened else {
+    if sift_stream(io.stdin(), heading_lines, ours, edit list) is some(flaw) { fail flaw }
+    return
+  }
+
   at_first = file.stat()
   if output is some(written) and written.is_same_file(at_first) { fail IsOutput {} }
 
   input = file.reader()
-  if input.size() is some(size) and size >= shortest_shared_file {
+  found = if input.size() is some(size) and size >= shortest_shared_file {
     spans.sift(file, size, heading_lines, ours, edit list)
+    spans.find_flaw(file, size, heading_lines, ours)
   } else {
     sift_stream(input, heading_lines, ours, edit list)
   }
 
   // The reads may have seen part of one version and part of another, or stopped at an earlier end.
   if at_first.kind is :file and file.stat() != at_first { fail file.error(:changed) }
+  if found is some(flaw) { fail flaw }
 }
 
 // A file that can't be read is reported, and doesn't keep the others from being sifted.
@@ -148,11 +166,12 @@ fn sift_file(
   {
     sift_input(path, heading_lines, ours, output, edit list)
 
-    // This is what a PDF or a picture looks like, if it's given in place of its text.
+    // It may be a quiet day, or a scan that came out as nonsense.
     if list.tally.numbers_seen == 0 { Log.line("sieve: {name}: it has no case numbers at all") }
   } catch e {
     match e {
       io.Error(cause) => Log.line("sieve: {cause}")
+      Flaw(flaw) => Log.line("sieve: {name}: {flaw.message}")
       IsOutput(_) => Log.line("sieve: {name}: the list is being written to it")
       listing.OutputLost(lost) => fail lost
     }
@@ -191,8 +210,8 @@ fn warn_of_citations(name: Str, ours: Docket) {
 }
 
 fn main() -> u8 {
-  // Exit code 0 means that the docket was accepted and every input was sifted to its end, unless
-  // only help was asked for.
+  // Exit code 0 means that the docket was accepted and every input was text and was sifted to its
+  // end, unless only help was asked for.
   claim if result == 0 {
     cli.read failed _ or (sift_all returned _ and sift_input never failed)
   }

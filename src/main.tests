@@ -107,7 +107,7 @@ test "a file that can't be read fails the run, after the others are sifted" with
 
 test "a file with nothing like a case number gets a warning" with scenarios {
   with_tool(() => {
-    write_file("scan", "%PDF-1.7")
+    write_file("scan", "Sem expediente hoje.")
     expect run_command("docket scan") == CommandResult {
       stdout: report.header,
       stderr: "sieve: scan: it has no case numbers at all\nsieve: 0 certain, 0 for review, 0 seen\n",

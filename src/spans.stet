@@ -8,6 +8,7 @@ part proofs/spans
 import cores
 import io
 import ./docket { Docket }
+import ./inspection { Flaw, Inspection, is_text }
 import ./listing { Listing }
 import ./matches { Match }
 import ./mentions { File, Mention, is_input }
@@ -64,6 +65,28 @@ pub fn sift(
   )
 
   relay.finish(job, edit listing)
+}
+
+// Returns why the file isn't text, if it isn't. One small read nearly always settles that.
+pub fn find_flaw(file: io.File, size: Size, heading_lines: Size, ours: Docket) -> Flaw? {
+  claim every whole: File {
+    if succeeds and is_input(file.name, whole, heading_lines) and whole.bytes.size == size {
+      (result is none) == is_text(whole)
+    }
+  }
+
+  job = Job { file, size, heading_lines, ours, sizes: Sizes { window: 4096 } }
+  var inspection = Inspection.new(), buffer = Buffer {}
+  while inspection.position < size and not inspection.is_settled() {
+    invariant every whole: File {
+      if job.is_reading(whole) { inspection.follows(whole) }
+    }
+
+    buffer.load(Span { from: inspection.position, to: size }, job)
+    inspection.look_at(buffer.window())
+  }
+
+  inspection.flaw()
 }
 
 // Drafts are used again, because memory that one core allocates and another frees piles up in the

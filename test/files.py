@@ -91,6 +91,7 @@ changes = [overwrite, extend, cut, cut_and_refill, leave_alone]
 for case in itertools.product(ROUTES, LINE_COUNTS, changes):
     check_change_is_not_silent(*case)
 
-# A device may be on both sides, as a terminal is.
+# A device may be on both sides, as a terminal is. This one is read, and found to be empty.
 with open(os.devnull, "wb") as output:
-    subprocess.run([PROGRAM, "docket", os.devnull], stdout=output, stderr=output, check=True)
+    run = subprocess.run([PROGRAM, "docket", os.devnull], stdout=output, stderr=subprocess.PIPE)
+assert run.returncode == 1 and b"it's empty or blank" in run.stderr, run.stderr

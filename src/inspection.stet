@@ -1,0 +1,72 @@
+// Finds out whether a file isn't text, so that it never looks like a day with no notices.
+import ./classes
+import ./mentions { File, is_gap }
+import ./window { Window }
+
+pub table Flaw | message: LogLine {
+  pdf          | "it's a PDF, and not text"
+  zero_byte    | "it has a zero byte, so it isn't UTF-8 text"
+  blank        | "it's empty or blank"
+}
+
+pub spec fn is_text(file: File) -> Bool {
+  not "%PDF-".bytes.is_prefix_of(file.bytes)
+    and (every at in 0..min(file.bytes.size, 1024) { file.bytes[at] != 0 })
+    and any at in 0..file.bytes.size { not is_gap(file.bytes[at]) }
+}
+
+const pdf_start = "%PDF-"
+const head_bytes = 1024  // A zero byte only counts among these.
+
+pub type Inspection {
+  pub readonly position: Size = 0,  // The first byte in the file that it hasn't seen.
+  is_pdf: Bool = false,
+  has_zero: Bool = false,
+  is_blank: Bool = true,
+}
+
+// Whether it's right about the bytes before its position.
+pub spec fn Inspection.follows(self, file: File) -> Bool {
+  opaque
+
+  @position <= file.bytes.size
+    and @is_pdf == (@position >= pdf_start.size and pdf_start.bytes.is_prefix_of(file.bytes))
+    and @has_zero == (any at in 0..min(@position, head_bytes) { file.bytes[at] == 0 })
+    and @is_blank == every at in 0..@position { is_gap(file.bytes[at]) }
+}
+
+pub fn Inspection.new() -> Inspection {
+  claim result.position == 0
+  claim every file: File { result.follows(file) }
+
+  Inspection {}
+}
+
+// Takes a file's windows in order. Each has a margin before its new bytes, so the one that
+// completes a PDF's start has all of it.
+pub fn Inspection.look_at(edit self, window: Window) {
+  require window.offset == 0 or max(window.offset, pdf_start.size) <= @position
+  claim @position == max(old @position, window.offset + window.end)
+  claim every file: File {
+    if window.is_in(file) and (old self).follows(file) { @follows(file) }
+  }
+
+  text = window.bytes[..window.end]
+  if window.offset == 0 and text.starts_with(pdf_start) { @is_pdf = true }
+  if text.first_items(max(head_bytes - window.offset, 0)).has(0) { @has_zero = true }
+  @is_blank = @is_blank and text.all(byte => classes.classify(byte) is :gap)
+  @position = max(@position, window.offset + window.end)
+}
+
+// Whether the rest of the file can make no difference.
+pub fn Inspection.is_settled(self) -> Bool { @position >= head_bytes and not @is_blank }
+
+pub fn Inspection.flaw(self) -> Flaw? {
+  claim every file: File {
+    if @follows(file) and (@is_settled() or @position >= file.bytes.size) {
+      (result is none) == is_text(file)
+    }
+  }
+
+  if @is_pdf { :pdf } else if @has_zero { :zero_byte } else if @is_blank { :blank } else { none }
+}
