@@ -195,6 +195,20 @@ test "a number that's only in a label gets a warning" with scenarios {
   })
 }
 
+test "a case that's joined to a comment gets a warning, and a retired one doesn't" with scenarios {
+  with_tool(() => {
+    write_file(
+      "joined",
+      "1555088.2026.007-59 Lima\n# 0481907.2025.031-32 Souza\n# end of list0012345.2026.104-86 Silva\n",
+    )
+    expect run_command("joined", input: "Autos 0012345.2026.104-86 fim\n") == CommandResult {
+      stdout: report.header,
+      stderr: "sieve: joined: line 3: 0012345.2026.104-86 is only in a comment, and isn't searched for\n"
+        + "sieve: 0 certain, 0 for review, 1 seen\n",
+    }
+  })
+}
+
 const line_ends: List<Text> = [
   "\n",
   "\r\n",
