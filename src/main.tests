@@ -243,6 +243,37 @@ test "whatever parts a docket's cases, each is searched for or else named in a w
   })
 }
 
+const retirements: List<Text> = ["#", "# ", " \t#\t  ", "#\u{A0}", "# \u{2009}"]
+const comments: List<Text> = ["# end", "#-", "## ", "# #", "# 2026 ", "#\u{C}", "#\u{2028}", "# à"]
+
+test "a number in a comment is named unless it's retired there, or searched for" (seed: u32)
+    with scenarios {
+  var rng = random.new(seed), contents = "{damage.numbers[0]}\n", warnings = ""
+  for line in 2..8 {
+    is_retired = rng.below(2) == 0
+    starts = if is_retired { retirements } else { comments }
+    contents.add(starts[rng.below(starts.size)])
+    for index in 0..rng.below(3) {
+      number = damage.numbers[rng.below(damage.numbers.size)]
+      contents.add(number + short_labels[rng.below(short_labels.size)])
+      if number != damage.numbers[0] and not (is_retired and index == 0) {
+        warnings.add(
+          "sieve: cases: line {line}: {number} is only in a comment, and isn't searched for\n"
+        )
+      }
+    }
+
+    contents.add("\n")
+  }
+
+  with_tool(() => {
+    write_file("cases", contents)
+    result = run_command("cases", input: damage.numbers.join(" e "))
+    expect result.exit_code == 0
+    expect result.stderr == warnings + "sieve: 1 certain, 0 for review, 4 seen\n"
+  })
+}
+
 const labels: List<(Int, Text)> = [(12345_2026_104_86, "Silva v. Fone"), (481907_2025_031_32, "")]
 
 // Returns the first five cells of each of a match's rows, sorted by number.
