@@ -16,10 +16,6 @@ SPEC.md leaves these open. Each has the answer that the program uses until the o
 4. **Is other damage repaired?** Only a comma for a dot. A number is missed if it has a wrong digit,
    a character too many or too few, a dash other than `-`, or a hyphen that was added where its line
    broke. There's no warning. The alternative is to list the last two for review.
-5. **Is a second number on a line of the docket a case?** No, it's part of the label, which may cite a
-   related case. Two lines that were joined by mistake look the same, so such a number gets a warning
-   unless it also has a line of its own. The exit code stays 0. The alternative is to refuse the
-   docket. A number in a comment gets no warning, even if its line was joined to the comment.
 
 ## Rules that must always hold
 1. None of our cases is missed because of stray spaces, line breaks, page breaks or look-alike
@@ -46,6 +42,9 @@ SPEC.md leaves these open. Each has the answer that the program uses until the o
 - LF, CR LF and CR each end a line of the docket.
 - One bad line refuses the whole docket, and so does having no cases. A case that's listed twice keeps
   both labels.
+- A number in a label or a comment isn't a case. It gets a warning unless it also has a line of its own,
+  since two lines may have been joined. There's none for a retired case, which has only spaces between
+  it and its line's `#`.
 - A file that can't be read doesn't stop the others.
 - The file that the list is being written to isn't sifted, and counts as one that can't be read. So does
   a file whose size or time changes while it's sifted, though its rows have been listed by then.

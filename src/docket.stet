@@ -2,8 +2,10 @@
 part proofs/docket
 
 import ./case_number { CaseNumber, width }
+import ./classes { form_feed }
 import ./scanned { is_repair, spells }
 import ./sketch { Shape, Shapes, Sketch, shape_of }
+import ./spaces
 
 // Numbers and labels stay where they are in the docket's text, so a case costs only its slot.
 pub type Docket {
@@ -45,8 +47,9 @@ pub spec fn Docket.wants(self, characters: [u8]) -> Bool {
 // looks at other cases' text. A free slot has 0.
 type Slot = u64
 
-// A case number inside a label.
-pub data Citation { line_number: Int, number: CaseNumber }
+// A case number inside a label or a comment.
+pub data Citation { line_number: Int, number: CaseNumber, place: Place }
+pub type Place = label | comment
 
 pub type Invalid = bad_line(line_number: Int, case_number.Problem) | no_cases
 
@@ -93,7 +96,7 @@ pub fn parse(take contents: List<u8>) -> Docket {
     cases: proof_only(cases),
   }
 
-  var line_number = 0, has_cases = false
+  var line_number = 0, has_cases = false, citations = List<Citation>()
   while at < docket.contents.size {
     invariant docket.contents == old contents
     invariant at >= text_start(old contents)
@@ -117,20 +120,17 @@ pub fn parse(take contents: List<u8>) -> Docket {
     proof has_one_entry(old contents, at, start, line_end)
     at = line_end + if docket.contents[line_end..].starts_with("\r\n") { 2 } else { 1 }
     line_number += 1
+    citations += citations_in(entry, line_number)
     if entry.is_empty() or entry.starts_with("#") { continue }
 
     number = leading_number(entry) catch problem { fail Invalid.bad_line(line_number, problem) }
-    cited = numbers_in(entry[width..])
-    for other in cited {
-      docket.citations.push(Citation { line_number, number: other })
-    }
-
     docket.add(number, start + width)
     prove docket.lists(number)
     has_cases = true
   }
 
   if not has_cases { fail Invalid.no_cases }
+  docket.citations = citations
   docket
 }
 
@@ -184,14 +184,26 @@ fn leading_number(entry: [u8]) -> CaseNumber {
   case_number.parse(entry.first_items(width))
 }
 
-fn numbers_in(label: [u8]) -> List<CaseNumber> {
-  var numbers = List<CaseNumber>()
-  for end in width..=label.size {
-    number = case_number.parse(label[end - width..end]) catch _ { continue }
-    numbers.push(number)
+fn citations_in(entry: [u8], line_number: Int) -> List<Citation> {
+  place: Place = if entry.starts_with("#") { :comment } else { :label }
+
+  // The line's own case isn't a citation, and nor is one that's retired by a `#` and some spaces.
+  first = if place is :label { width } else { "#".size + leading_spaces(entry[1..]) + 1 }
+  var citations = List<Citation>()
+  for start in first..=entry.size - width {
+    number = case_number.parse(entry[start..start + width]) catch _ { continue }
+    citations.push(Citation { line_number, number, place })
   }
 
-  numbers
+  citations
+}
+
+// Returns how many bytes of spaces the text begins with.
+fn leading_spaces(text: [u8]) -> Size {
+  var plain = copy text
+  spaces.make_plain(edit plain)
+  plain.find_where(byte => classes.classify(byte) is not :gap or byte == '\n' or byte == form_feed)
+    else text.size
 }
 
 fn Docket.add(edit self, number: CaseNumber, number_end: Size) {
@@ -288,8 +300,8 @@ pub fn Docket.label(self, number: CaseNumber) -> [u8]? {
   @label_from(try @number_end(number))
 }
 
-// Returns the numbers that a label has, but that no line begins with. Each may be a related case,
-// or one of ours whose line was joined to the one before.
+// Returns the numbers that a label or a comment has, but that no line begins with. Each may be a
+// related case, or one of ours whose line was joined to the one before.
 pub fn Docket.unlisted_citations(self) -> List<Citation> {
   @citations.filter(citation => not @has(citation.number))
 }
