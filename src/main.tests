@@ -68,6 +68,29 @@ test "a thin space or a narrow no-break space is a space" with scenarios {
   })
 }
 
+test "another dash, or a stray one, is a repair that's shown as it was scanned" with scenarios {
+  with_tool(() => {
+    for scanned in [
+      "0481907.2025.031–32",
+      "04819-\n07.2025.031-32",
+      "04819\u{AD}\n07.2025.031-32",
+      "0481907.2025.031-\n-32",
+    ] {
+      context = "…Autos [{scanned.replace("\n", " ")}] — fim …"
+      expect rows_for("Autos {scanned} — fim\n")
+        == ["review|0481907.2025.031-32||-|1|repair 1 of 1|{context}"]
+    }
+  })
+}
+
+test "a dash beside a number is no repair, and a longer run ends one" with scenarios {
+  with_tool(() => {
+    expect rows_for("Autos –0481907.2025.031-\n32- fim\n")
+      == ["certain|0481907.2025.031-32||-|1|exact|…Autos –[0481907.2025.031- 32]- fim …"]
+    expect rows_for("Autos 00123-\n-45.2026.104-86 e 0481907.2025.031---32 fim\n") == []
+  })
+}
+
 test "a number that touches a digit says so" with scenarios {
   with_tool(() => {
     expect rows_for("0481907.2025.031-321", "docket -")
