@@ -31,20 +31,32 @@ pub fn page_break(edit rng: random.Rng, heading_lines: Int) -> Text {
 pub fn recoverable(edit rng: random.Rng, number: Str, heading_lines: Int) -> Text {
   letter_odds = rng.below(4)
   gap_odds = rng.below(4)
+  dash_odds = rng.below(3)
   var text = ""
   for place, byte in number.bytes {
-    if place > 0 and rng.below(8) < gap_odds { text.add(one_of(edit rng, gaps)) }
-    if place > 0 and rng.below(40) < gap_odds { text.add(page_break(edit rng, heading_lines)) }
+    if place > 0 { text.add(maybe_gap(edit rng, gap_odds, heading_lines)) }
 
-    choices = match byte {
-      '.' => ".,"
-      '-' => "-"
-      else => model.spellings[byte - '0'][..]
+    // One on each side of the number's own dash would make three.
+    if place > 0 and byte != '-' and rng.below(16) < dash_odds {
+      text.add(one_of(edit rng, model.dashes))
+      text.add(maybe_gap(edit rng, gap_odds, heading_lines))
     }
 
-    text.add(choices[if rng.below(6) < letter_odds { rng.below(choices.size) } else { 0 }..][..1])
+    if byte == '-' {
+      text.add(if rng.below(4) < dash_odds { one_of(edit rng, model.dashes) } else { "-" })
+    } else {
+      choices = if byte == '.' { ".," } else { model.spellings[byte - '0'][..] }
+      text.add(choices[if rng.below(6) < letter_odds { rng.below(choices.size) } else { 0 }..][..1])
+    }
   }
 
+  text
+}
+
+fn maybe_gap(edit rng: random.Rng, odds: Int, heading_lines: Int) -> Text {
+  var text = ""
+  if rng.below(8) < odds { text.add(one_of(edit rng, gaps)) }
+  if rng.below(40) < odds { text.add(page_break(edit rng, heading_lines)) }
   text
 }
 
@@ -60,9 +72,10 @@ pub fn scan(edit rng: random.Rng, heading_lines: Int) -> List<u8> {
   for _ in 0..rng.below(4) {
     if text.is_empty() { break }
     at = rng.below(text.size)
-    match rng.below(3) {
+    match rng.below(4) {
       0 => text[at] = u8(rng.below(256))
       1 => text.insert(at, "\u{C}\n\r0-"[rng.below(5)])
+      2 => text = concat([text[..at], one_of(edit rng, model.dashes), " -", text[at..]])
       else => _ = text.remove(at)
     }
   }
@@ -80,6 +93,9 @@ const words: List<Text> = [
   "R$ 4.500,00",
   "CPF 123.456.789-00",
   "-",
+  "—",
+  "- - --",
+  "12-03-2026",
   "Cível",
   "01310-100",
   "12/03/2026",

@@ -324,10 +324,11 @@ test "the rows and the summary are the model's, with each mention once and in or
   with_tool(() => {
     write_file("day", text)
     result = run_command("docket day --heading-lines {lines}")
-    var left = result.stdout.lines()[1..].map(row => row.split('\t').list()[..5].join("|"))
+    var left = copy result.stdout.lines()[1..]
     for mention in mentions {
       later = left.split_off(min(mention.numbers.size, left.size))
-      expect left.sorted() == model_rows(mention)
+      expect left.map(row => row.split('\t').list()[..5].join("|")).sorted() == model_rows(mention)
+      expect left.all(row => row.bytes.contains(concat(["[", mention.in_brackets, "]"])))
       left = later
     }
 

@@ -1,6 +1,8 @@
 // A slow and plain version of the sieve, written from SPEC.md and NOTES.md. It holds the whole
 // text, tries every position and every repair, and shares no code or table with the real one.
 
+import ./damage
+
 pub data Expected {
   end: Int,
   numbers: List<Int>,
@@ -8,9 +10,23 @@ pub data Expected {
   pages: (Int, Int),
   before: List<u8>,
   after: List<u8>,
+  in_brackets: List<u8> = [],
 }
 
-data Mark { byte: u8, offset: Int, page: Int }
+// A visible byte, or else a dash of that size, whose byte is given as `-`.
+data Mark { byte: u8, offset: Int, size: Int, page: Int }
+
+pub const dashes: List<Text> = [
+  "-",
+  "\u{2010}",
+  "\u{2011}",
+  "\u{2012}",
+  "\u{2013}",
+  "\u{2014}",
+  "\u{2015}",
+  "\u{2212}",
+  "\u{AD}",
+]
 
 // For each digit, what a scanner may write for it.
 pub const spellings: List<Text> = [
@@ -18,30 +34,39 @@ pub const spellings: List<Text> = [
 ]
 
 // Counts everything in the shape of a case number.
-pub fn numbers_seen(text: [u8], heading_lines: Int) -> Int {
-  var count = 0
-  for marks in flows(text, heading_lines) {
-    for start in 0..marks.size - 18 {
-      if digits_of(marks[start..start + 19]) is some(digits) {
-        count += Int(digits.all(byte => spellings.any(letters => letters.bytes.has(byte))))
-      }
-    }
-  }
-
-  count
+pub fn numbers_seen(stored: [u8], heading_lines: Int) -> Int {
+  numbers_in(without_wide_spaces(stored), heading_lines).size
 }
 
-pub fn expected_matches(text: [u8], ours: [Int], heading_lines: Int) -> List<Expected> {
-  var found = List<Expected>()
+pub fn expected_matches(stored: [u8], ours: [Int], heading_lines: Int) -> List<Expected> {
+  text = without_wide_spaces(stored)
+  numbers_in(text, heading_lines)
+    .map(marks => match_for(marks, text))
+    .filter(expected => expected.numbers.any(number => ours.has(number)))
+    .sorted_by(expected => expected.end)
+}
+
+fn without_wide_spaces(stored: [u8]) -> List<u8> {
+  var text = copy stored
+  for space in damage.wide_spaces {
+    text = text.replace("{space}", if space is '\u{2028}' | '\u{2029}' { "\n\n\n" } else { "   " })
+  }
+
+  text
+}
+
+// Returns the marks of each number, with any stray dashes.
+fn numbers_in(text: [u8], heading_lines: Int) -> List<List<Mark>> {
+  var numbers = List<List<Mark>>()
   for marks in flows(text, heading_lines) {
-    for start in 0..marks.size - 18 {
-      if match_at(marks[start..start + 19], text) is some(expected) {
-        if expected.numbers.any(number => ours.has(number)) { found.push(expected) }
+    for start in 0..marks.size {
+      if number_length(marks[start..]) is some(length) {
+        numbers.push(copy marks[start..][..length])
       }
     }
   }
 
-  found.sorted_by(expected => expected.end)
+  numbers
 }
 
 // Returns the visible characters of each heading, and then those of the rest of the text.
@@ -50,14 +75,7 @@ fn flows(text: [u8], heading_lines: Int) -> List<List<Mark>> {
   for index, page in text.split_bytes("\u{C}") {
     var heading = List<Mark>(), lines_seen = 0
     for line in page.replace("\r", "\n").split('\n') {
-      var marks = List<Mark>()
-      for at, byte in line {
-        is_blank = " \t\u{B}\u{A0}".bytes.has(byte)
-        if not is_blank {
-          marks.push(Mark { byte, offset: offset + at, page: index + 1 })
-        }
-      }
-
+      marks = marks_in(line, offset, index + 1)
       offset += line.size + 1
       if marks.is_empty() { continue }
       lines_seen += 1
@@ -70,30 +88,65 @@ fn flows(text: [u8], heading_lines: Int) -> List<List<Mark>> {
   headings + [body]
 }
 
-// Returns the characters between the dots and the dash, if those are in their places.
-fn digits_of(marks: [Mark]) -> List<u8>? {
-  if marks[7].byte is not '.' | ',' or marks[12].byte is not '.' | ',' or marks[16].byte != '-' {
-    return none
+fn marks_in(line: [u8], offset: Int, page: Int) -> List<Mark> {
+  var marks = List<Mark>(), at = 0
+  while at < line.size {
+    size = dashes.first_where(dash => line[at..].starts_with(dash))?.size else 1
+    byte = if size > 1 { u8('-') } else { line[at] }
+    if not " \t\u{B}\u{A0}".bytes.has(byte) {
+      marks.push(Mark { byte, offset: offset + at, size, page })
+    }
+
+    at += size
   }
 
-  scanned = marks.map(mark => mark.byte)
-  concat([scanned[..7], scanned[8..12], scanned[13..16], scanned[17..]])
+  marks
 }
 
-fn match_at(marks: [Mark], text: [u8]) -> Expected? {
-  digits = try digits_of(marks)
-  end = marks[18].offset + 1
-  before = copy text[..marks[0].offset].last_items(48)
+// If the marks begin with a number, returns how many of them it takes.
+fn number_length(marks: [Mark]) -> Int? {
+  var at = 0
+  for place, symbol in "0000000.0000.00000".bytes {
+    run = try marks[at..].find_where(mark => mark.byte != '-')
+    is_allowed = match place {
+      0 => run == 0
+      16 => run is 1 | 2
+      else => run <= 1
+    }
+
+    byte = marks[at + run].byte
+    fits = if symbol == '.' { byte is '.' | ',' } else { may_be_digit(byte) }
+    if not (is_allowed and fits) { return none }
+    at += run + 1
+  }
+
+  at
+}
+
+fn may_be_digit(byte: u8) -> Bool { spellings.any(letters => letters.bytes.has(byte)) }
+
+fn match_for(marks: [Mark], text: [u8]) -> Expected {
+  (first, last) = (marks[0], marks[marks.size - 1])
+  var in_brackets = List<u8>(), end = first.offset
+  for mark in marks {
+    if mark.offset > end { in_brackets.push(' ') }
+    end = mark.offset + mark.size
+    in_brackets.extend(text[mark.offset..end])
+  }
+
+  digits = marks.map(mark => mark.byte).filter(byte => may_be_digit(byte))
+  before = copy text[..first.offset].last_items(48)
   after = copy text[end..].first_items(48)
-  is_exact = digits.all(byte => byte.is_digit()) and not marks.any(mark => mark.byte == ',')
+  is_exact = marks.size == 19 and in_brackets.all(byte => "0123456789.- ".bytes.has(byte))
   neighbors = concat([before.last_items(1), after.first_items(1)])
   Expected {
     end,
     numbers: values_of(digits).filter(value => value % 97 == 1).sorted(),
     is_certain: is_exact and not neighbors.any(byte => byte.is_digit()),
-    pages: (marks[0].page, marks[18].page),
+    pages: (first.page, last.page),
     before,
     after,
+    in_brackets,
   }
 }
 

@@ -3,11 +3,14 @@ import ./case_number
 import ./damage
 import ./matches { Match }
 import ./model
+import ./spaces
 
 const our_numbers: List<Text> = damage.numbers[..3]
 
-fn findings_in(text: [u8], chunk_size: Int, heading_lines: Size) -> Findings {
+fn findings_in(stored: [u8], chunk_size: Int, heading_lines: Size) -> Findings {
   ours = docket.parse(our_numbers.join("\n").into_bytes())
+  var text = copy stored
+  spaces.make_plain(edit text)
   var sieve = Sieve.new(heading_lines), findings = Findings {}, size: Size = 0
   while sieve.position < text.size {
     start = window.start_for(sieve.position)
@@ -125,6 +128,7 @@ fn expect_same_as_model(text: [u8], chunk_size: Int, heading_lines: Size) {
   findings = findings_in(text, chunk_size, heading_lines)
   expect findings.matches.map(found => as_model(found))
     == model.expected_matches(text, ours, heading_lines)
+      .map(each => model.Expected { ..each, in_brackets: [] })
   expect findings.numbers_seen == model.numbers_seen(text, heading_lines)
 }
 
@@ -165,6 +169,29 @@ test "it agrees about every byte, in place of each character of a number and bef
   }
 
   expect_same_as_model(text, 4096, 0)
+}
+
+test "it agrees about each run of dashes, at each place in a number and around it" {
+  var text = ""
+  number = damage.numbers[each(0, 3)].replace("-", each("-", ""))
+  gap = each("", "\n", "\u{C}7\n")
+  for dash in model.dashes {
+    for at in 0..=number.size {
+      for length in 1..=3 {
+        text.add("Autos nº {number[..at]}{(dash + gap).repeat(length)}{number[at..]} e ")
+      }
+    }
+  }
+
+  expect_same_as_model(text, 4096, 1)
+}
+
+test "one number's own dash may be a stray in the next" {
+  expect_same_as_model(
+    "x".repeat(each(0, 300)) + "7000618.2024.001-2345.2026.104-86" + "x".repeat(300),
+    4096,
+    1,
+  )
 }
 
 test "none of our cases is missed" (seed: u32, size: ChunkSize, lines: HeadingLines) {

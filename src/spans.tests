@@ -7,7 +7,9 @@ with Fs, Disk, FileInfo, FileControl = FakeDisk.new(), Stdout = FakeStdout.new()
 fn our_docket() -> Docket { docket.parse(damage.numbers[..3].join("\n").into_bytes()) }
 
 // Returns what one sieve prints and counts, when it has the whole text in one window.
-fn in_one_pass(text: [u8], heading_lines: Size) -> (List<u8>, report.Tally) {
+fn in_one_pass(stored: [u8], heading_lines: Size) -> (List<u8>, report.Tally) {
+  var text = copy stored
+  spaces.make_plain(edit text)
   var sieve = Sieve.new(heading_lines), rows = Listing.new("day")
   findings = sieve.sift(Window.new(text, 0, true), our_docket())
   Stdout.out = []
