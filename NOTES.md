@@ -13,14 +13,12 @@ SPEC.md leaves these open. Each has the answer that the program uses until the o
    broken on the first line of a page that has no heading. A `--footer-lines` could mend the first.
 3. **Is a repair shown if it isn't on the docket?** Yes, when another repair of the same text is. The
    reviewer has to know that the notice may be somebody else's.
-4. **Is other damage repaired?** Only a comma for a dot. A number is missed if it has a wrong digit,
-   a character too many or too few, a dash other than `-`, or a hyphen that was added where its line
-   broke. There's no warning. The alternative is to list the last two for review.
 
 ## Rules that must always hold
 1. None of our cases is missed because of stray spaces, line breaks, page breaks or look-alike
-   letters, however many there are.
-2. A number is called certain only if it passes its check with no substituted characters.
+   letters, however many there are. Nor is one missed because of a dash that README.md calls a repair.
+2. A number is called certain only if it passes its check with no substituted characters, no stray
+   dash, and `-` for its own.
 3. When several repairs pass, I'm shown all of them.
 4. A page heading never contributes digits to a number that it falls inside.
 5. Every match includes a case from our docket, and sends me to the right page.

@@ -18,6 +18,10 @@ That prints these rows, separated by tabs. The file and most of the context are 
 
 - **A case number** is `NNNNNNN.YYYY.CCC-DD`, and passes its check if its 16 digits leave 1 when
   divided by 97.
+- **A dash** is `-`, U+2010 to U+2015, U+2212 or the soft hyphen U+00AD, and any of them may stand for
+  the number's own. A stray one inside a number is passed over if it stands alone, or is one of two at
+  the place of the number's own. A longer run ends the number, whatever spaces or breaks are in it. A
+  stray dash, or an own one other than `-`, is a repair, as a comma for a dot is.
 - **The docket** has a number on each line, and then any label. Lines that begin with `#` are comments.
 - **The notices** are any number of UTF-8 text files, or standard input. A form feed ends each page.
 - **A page's heading** is the first line after the form feed that isn't blank. Set `--heading-lines N`

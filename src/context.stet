@@ -1,4 +1,5 @@
 // The text on one side of a match. It's held in place, so that keeping it allocates nothing.
+import ./dashes
 
 pub const most_bytes = 48
 
@@ -15,3 +16,10 @@ inline fn copy_of(text: [u8]) -> Context {
 }
 
 pub inline fn Context.text(self) -> [u8] { @bytes[..@size] }
+
+// Returns it with its dashes as they were scanned.
+pub inline fn Context.as_scanned(self) -> Context {
+  var restored = self
+  dashes.restore(edit restored.bytes)
+  restored
+}

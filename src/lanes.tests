@@ -15,7 +15,7 @@ fn nearest(outward: [u8], wanted: Size) -> List<u8> {
 fn plain_is_doubt(text: [u8], mark: Size, ours: Docket) -> Bool {
   before = nearest(text[mark - dash_column..mark].reversed(), 16).reversed()
   characters = concat([before, [text[mark]], nearest(text[mark + 1..], 2)])
-  if characters.size < 19 { return true }
+  if characters.size < 19 or not characters.is_ascii() { return true }
 
   reading = Sketch.of(characters)
   not reading.fits() or ours.may_have(reading)

@@ -1,14 +1,16 @@
 // Finds the few bytes of a notice that need a look, with vector code. These *marks* are every form
-// feed, and every dash that could be a case number's. Each number has just one dash.
+// feed, and every dash that could be a case number's own.
 part proofs/marks
 
 import masks
 import ./classes { form_feed }
+import ./dashes { is_dash }
+import ./mentions { ends_run }
 
 pub const block_bytes = 64
 const group_blocks = 64
 
-// A *break* is a byte that can't be among the 16 characters before a number's dash. A table this
+// A *break* is a byte that can't be in a number. A table this
 // small takes one instruction to read, but of the bytes that share their low 6 bits, it can only
 // have one. A break that's left out just lets a few more dashes through.
 const breaks_by_low_bits: [u8; 64] = breaks_table()
@@ -17,43 +19,37 @@ fn breaks_table() -> [u8; 64] {
   var chosen = [u8(0); 64]
 
   // A later byte replaces an earlier one, so letters win over the bytes of accents.
-  for byte in concat([List.filled_by(192, k => u8(255 - k)), "/-"]) {
-    if classes.classify(byte) is :other | :dash { chosen[byte & 63] = byte }
+  for byte in concat([List.filled_by(192, k => u8(255 - k)), "/"]) {
+    if classes.classify(byte) is :other { chosen[byte & 63] = byte }
   }
 
   chosen
 }
 
 inline fn is_break(byte: u8) -> Bool {
-  claim if result { is_foreign(byte) } by { prove breaks_are_foreign }
+  claim if result { ends_run(byte) } by { prove breaks_end_runs }
 
   breaks_by_low_bits[byte & 63] == byte
 }
 
-const breaks_are_foreign: Bool =
-  breaks_by_low_bits.all(byte => classes.classify(byte) is :other | :dash)
+const breaks_end_runs: Bool = breaks_by_low_bits.all(byte => classes.classify(byte) is :other)
 
-// The two differ in the same bits, so this takes one comparison.
-inline fn is_dash_or_form_feed(byte: u8) -> Bool {
-  claim result == (byte == '-' or byte == form_feed)
-
-  min(byte, byte ^ ('-' ^ form_feed)) == form_feed
-}
-
-// Whether this is a form feed, or a dash with no byte in the 16 before it that a number can't have.
+// Whether this is a form feed, or a dash that doesn't directly follow another, and has no byte in
+// the 16 before it that a number can't have.
 pub spec fn needs_look(text: [u8], at: Int) -> Bool {
   opaque
 
   text.get(at) == form_feed
-    or (text.get(at) == '-'
-      and every earlier in max(at - 16, 0)..at { not is_foreign(text[earlier]) })
+    or (has_dash(text, at)
+      and not has_dash(text, at - 1)
+      and every earlier in max(at - 16, 0)..at { not ends_run(text[earlier]) })
 }
+
+spec fn has_dash(text: [u8], at: Int) -> Bool { text.get(at) is some(byte) and is_dash(byte) }
 
 spec fn is_dash_or_feed(text: [u8], at: Int) -> Bool {
-  text.get(at) == '-' or text.get(at) == form_feed
+  has_dash(text, at) or text.get(at) == form_feed
 }
-
-pub spec fn is_foreign(byte: u8) -> Bool { classes.classify(byte) is :other | :dash }
 
 // Whether the marks are in order, and nothing between them in `text[from..to]` needs a look.
 pub spec fn are_marks(found: [Size], text: [u8], from: Int, to: Int) -> Bool {
@@ -68,7 +64,7 @@ pub spec fn are_marks(found: [Size], text: [u8], from: Int, to: Int) -> Bool {
 }
 
 // Returns where the marks are in the blocks of `text[from..to]`, in order. A dash is left out only
-// if there's a break in the 16 bytes before it.
+// if there's a break in the 16 bytes before it, or another dash just before it.
 pub simd fn find(text: [u8], from: Size, to: Size) -> List<Size> {
   require from <= to <= text.size, (to - from) % block_bytes == 0
   claim are_marks(result, text, from, to)
@@ -77,7 +73,8 @@ pub simd fn find(text: [u8], from: Size, to: Size) -> List<Size> {
   found.reserve((to - from) / 256)
 
   // A bit for each byte of a group. `breaks` begins with those of the block before the group.
-  var breaks = [u8(0); 8 * (group_blocks + 1)], marks = [u8(0); 8 * group_blocks]
+  var breaks = [u8(0); 8 * (group_blocks + 1)]
+  var marks = [u8(0); 8 * group_blocks], feeds = [u8(0); 8 * group_blocks]
   for start in from..to by group_blocks * block_bytes {
     invariant are_marks(found, text, from, min(start, to))
     invariant if start < to { are_breaks(breaks, text, start, 0) }
@@ -92,18 +89,24 @@ pub simd fn find(text: [u8], from: Size, to: Size) -> List<Size> {
       var row = [u8(0); block_bytes]
       for k in 0..block_bytes { row[k] = group[block * block_bytes + k] }
       set_block(edit breaks, block + 1, masks.bitmask_x64(k => is_break(row[k])))
-      set_block(edit marks, block, masks.bitmask_x64(k => is_dash_or_form_feed(row[k])))
+      set_block(edit marks, block, masks.bitmask_x64(k => is_dash(row[k])))
+      set_block(edit feeds, block, masks.bitmask_x64(k => row[k] == form_feed))
     }
 
-    for block in blocks..group_blocks { set_block(edit marks, block, 0) }
+    for block in blocks..group_blocks {
+      set_block(edit marks, block, 0)
+      set_block(edit feeds, block, 0)
+    }
 
-    // A dash is a break and a form feed isn't, so this only drops dashes.
+    // So far the marks are all the dashes. This drops most of them, and adds the form feeds.
     for word in 0..4 * group_blocks {
       invariant has_needed(marks, text, start, size) and is_clear(marks, size, 8 * marks.size)
 
-      crowded = crowded_breaks(breaks.load_le16(2 * word + 6), breaks.load_le16(2 * word + 8))
+      crowded = after_breaks(breaks.load_le16(2 * word + 6), breaks.load_le16(2 * word + 8))
+      all_dashes = marks.load_le16(2 * word)
+      kept = all_dashes & ~(all_dashes <<% 1) & ~crowded
       spec was = marks
-      marks.store_le16(2 * word, marks.load_le16(2 * word) & ~crowded)
+      marks.store_le16(2 * word, kept | feeds.load_le16(2 * word))
       proof crowded_are_dropped(was, marks, breaks, word, crowded, text, start, size)
     }
 
@@ -184,18 +187,20 @@ inline fn add_marks(edit found: List<Size>, marks: [u8; 8 * group_blocks], start
   proof blocks_are_clear(marks, done, 64)
 }
 
-// Takes the breaks in two runs of 16 bytes, and returns those of the second that have another in
-// the 16 bytes before them. That's all but the first, and the first too if `earlier` has a bit as
-// high.
-inline fn crowded_breaks(earlier: u16, breaks: u16) -> u16 {
+// Takes the breaks in two runs of 16 bytes, and returns the bytes of the second that have a break
+// in the 16 before them. Those are above its own first break, or no higher than the last in
+// `earlier`.
+inline fn after_breaks(earlier: u16, breaks: u16) -> u16 {
   claim every k in 0..16 {
     if has_bit(result, k) {
-      has_bit(breaks, k) and any j in 0..16 {
+      any j in 0..16 {
         if j < k { has_bit(breaks, j) } else { has_bit(earlier, j) }
       }
     }
   } by bits
 
-  first = breaks & (0 -% breaks)
-  if earlier < first { breaks ^ first } else { breaks }
+  two = earlier | (earlier >> 1)
+  four = two | (two >> 2)
+  eight = four | (four >> 4)
+  eight | (eight >> 8) | ((breaks | (0 -% breaks)) <<% 1)
 }

@@ -6,16 +6,19 @@ fn plain_find(text: [u8], from: Size, to: Size) -> List<Size> {
   var found = List<Size>()
   for at in from..to {
     follows_break = text[max(at - 16, from)..at].any(byte => is_break(byte))
-    if text[at] == form_feed or (text[at] == '-' and not follows_break) { found.push(at) }
+    follows_dash = (at - from) % 16 > 0 and is_dash(text[at - 1])
+    if text[at] == form_feed or (is_dash(text[at]) and not follows_break and not follows_dash) {
+      found.push(at)
+    }
   }
 
   found
 }
 
-test "a break is never one of the bytes before a number's dash" {
+test "a break is never one of the bytes of a number" {
   for byte in 0..256 {
-    if is_break(u8(byte)) { expect classes.classify(u8(byte)) is :other | :dash }
-    expect is_dash_or_form_feed(u8(byte)) == (byte == 0x2D or byte == 0x0C)
+    if is_break(u8(byte)) { expect classes.classify(u8(byte)) is :other }
+    expect is_dash(u8(byte)) == (classes.classify(u8(byte)) is :dash)
   }
 }
 

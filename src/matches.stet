@@ -47,7 +47,7 @@ pub data Sighting {
 
 pub type Verdict =
   | certain
-  | repaired       // A letter stands for a digit, or a comma for a dot.
+  | repaired  // A letter stands for a digit, or a comma for a dot, or a dash is stray or isn't `-`.
   | touches_digit  // It may be part of a longer number.
 
 pub type Match {
@@ -103,8 +103,11 @@ pub fn Match.new(take sighting: Sighting) -> Match {
   Match { sighting, numbers, verdict }
 }
 
+pub fn Match.start(self) -> Int { @sighting.reading.offsets[0] }
+
 fn verdict_for(sighting: Sighting) -> Verdict {
-  if not sighting.reading.characters.all(character => character is '0'..='9' | '.' | '-') {
+  if not sighting.reading.characters.all(character => character is '0'..='9' | '.' | '-')
+      or sighting.reading.strays.any(stray => stray is not none) {
     :repaired
   } else if is_digit(sighting.before.text().last()) or is_digit(sighting.after.text().first()) {
     :touches_digit

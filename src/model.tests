@@ -35,19 +35,20 @@ pub const spellings: List<Text> = [
 
 // Counts everything in the shape of a case number.
 pub fn numbers_seen(stored: [u8], heading_lines: Int) -> Int {
-  numbers_in(without_wide_spaces(stored), heading_lines).size
+  numbers_in(as_shown(stored), heading_lines).size
 }
 
 pub fn expected_matches(stored: [u8], ours: [Int], heading_lines: Int) -> List<Expected> {
-  text = without_wide_spaces(stored)
+  text = as_shown(stored)
   numbers_in(text, heading_lines)
     .map(marks => match_for(marks, text))
     .filter(expected => expected.numbers.any(number => ours.has(number)))
     .sorted_by(expected => expected.end)
 }
 
-fn without_wide_spaces(stored: [u8]) -> List<u8> {
-  var text = copy stored
+// A context shows all the bytes from 0xF7 up as U+FFFD, so it needn't keep them apart.
+fn as_shown(stored: [u8]) -> List<u8> {
+  var text = stored.map(byte => min(byte, 0xF7))
   for space in damage.wide_spaces {
     text = text.replace("{space}", if space is '\u{2028}' | '\u{2029}' { "\n\n\n" } else { "   " })
   }
@@ -135,7 +136,7 @@ fn match_for(marks: [Mark], text: [u8]) -> Expected {
   }
 
   digits = marks.map(mark => mark.byte).filter(byte => may_be_digit(byte))
-  before = copy text[..first.offset].last_items(48)
+  before = without_cut_start(text[..first.offset].last_items(48))
   after = copy text[end..].first_items(48)
   is_exact = marks.size == 19 and in_brackets.all(byte => "0123456789.- ".bytes.has(byte))
   neighbors = concat([before.last_items(1), after.first_items(1)])
@@ -148,6 +149,11 @@ fn match_for(marks: [Mark], text: [u8]) -> Expected {
     after,
     in_brackets,
   }
+}
+
+// A context doesn't show the tail of a character that it cuts.
+pub fn without_cut_start(context: [u8]) -> List<u8> {
+  if context.first() is some(0x80..=0xBF) { without_cut_start(context[1..]) } else { copy context }
 }
 
 fn values_of(digits: [u8]) -> List<Int> {

@@ -1,6 +1,7 @@
 // Passes quickly over text that can't hold a case number, which is nearly all of a notice.
 import masks
 import ./classes
+import ./dashes { is_dash }
 import ./mentions { ends_run }
 
 pub const characters_before_dash = 16
@@ -51,7 +52,7 @@ pub simd fn length(text: [u8]) -> Size {
 // Whether every dash in this part of the text is too near the start of its run to be a number's.
 pub spec fn has_only_short_runs(text: [u8], from: Int, to: Int) -> Bool {
   every at in max(from, 0)..min(to, text.size) {
-    if text[at] == '-' { is_in_short_run(text, at) }
+    if is_dash(text[at]) { is_in_short_run(text, at) }
   }
 }
 
@@ -71,16 +72,16 @@ inline fn next_dash(text: [u8], from: Size) -> Size {
     invariant has_only_short_runs(text, from, at)
 
     others = masks.bitmask_x64(k => is_other(text[at + k]))
-    dashes = masks.bitmask_x64(k => text[at + k] == '-') & ~next_16_places(others)
+    found = masks.bitmask_x64(k => is_dash(text[at + k])) & ~next_16_places(others)
     prove every k in 0..64 {
-      if text[at + k] == '-' and not has_bit(dashes, k) { is_in_short_run(text, at + k) }
+      if is_dash(text[at + k]) and not has_bit(found, k) { is_in_short_run(text, at + k) }
     }
 
-    if dashes != 0 { return at + masks.first_set_bit(dashes) }
+    if found != 0 { return at + masks.first_set_bit(found) }
     at += 64
   }
 
-  at + text[at..].find_or_end('-')
+  text[at..].find_where(byte => is_dash(byte)).map(found => at + found) else text.size
 }
 
 // Sets the 16 bits above each bit that's set.

@@ -6,7 +6,7 @@ fn plain_length(text: [u8]) -> Int {
   var start = 0
   for at, byte in text {
     if classes.classify(byte) is :other { start = at + 1 }
-    if byte == '-' and at - start >= 16 { break }
+    if classes.classify(byte) is :dash and at - start >= 16 { break }
   }
 
   start

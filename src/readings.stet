@@ -1,17 +1,18 @@
 // The partial readings of case numbers that are under way at one point in a text.
 //
-// A reading may begin at any character, and then takes every character that isn't a gap. So no two
-// have the same length, and one lane for each length holds them all. None is ever dropped for lack
-// of room, and they all advance in the same few instructions.
+// A reading may begin at any character, and then takes every character that isn't a gap or a
+// stray dash. So no two have the same length, and one lane for each length holds them all. None is
+// ever dropped for lack of room, and they all advance in the same few instructions.
 part proofs/readings
 
 import masks
 import ./case_number { modulus, pattern, width }
 import ./classes { Digit }
+import ./dashes { is_dash, scanned_size }
 import ./mentions { Flow, Mention }
 import ./scanned { all_fit, fits, is_two_way, likelier, likeliest }
 
-const ring_size = 32
+const ring_size = 64  // There's room for a stray dash after every character.
 
 // A set of readings, in which bit k stands for the one that has k + 1 characters.
 type Lengths = u32
@@ -21,6 +22,7 @@ const whole: Lengths = 1 << (width - 1)
 data Move {
   is_gap: Bool = false,
   fits: Lengths = 0,     // The places in the pattern where it may stand.
+  strays: Lengths = 0,   // The readings that may pass over it as a stray dash.
   digit: Digit? = none,  // Its likelier meaning.
   is_two_way: Bool = false,
 }
@@ -39,7 +41,11 @@ fn move_for(byte: u8) -> Move {
     :digit(digit) | :look_alike(digit) => Move { fits: as_digit, digit }
     :two_way(digit, _) => Move { fits: as_digit, digit, is_two_way: true }
     :dot | :comma => Move { fits: places_where(symbol => symbol == '.') }
-    :dash => Move { fits: places_where(symbol => symbol == '-') }
+    :dash => {
+      // Of two dashes at the place of a number's own, the second is the stray.
+      own = places_where(symbol => symbol == '-')
+      Move { fits: own, strays: ~(own >> 1) }
+    }
     :gap => Move { is_gap: true }
     :other => Move {}
   }
@@ -52,6 +58,13 @@ fn places_where(test: fn(u8) -> Bool) -> Lengths {
   }
 
   places
+}
+
+pub inline fn may_stand(byte: u8, place: Size) -> Bool {
+  require place < width
+  claim result == fits(byte, place) by { move_follows_class(byte) }
+
+  ((moves[byte].fits >> place) & 1) != 0
 }
 
 type Remainder = u8 where it < modulus
@@ -71,12 +84,14 @@ fn worth_table() -> [Lanes; 10] {
 
 pub type Readings {
   alive: Lengths = 0,
+  fresh: Lengths = 0,  // Those that have passed over no dash since their last character.
 
   // Lane k has the running remainder of the reading with k + 1 digits. It takes each letter in its
   // likelier meaning, and the digits that are still to come as zeros.
   remainders: Lanes = [0; 16],
 
-  // The latest characters and their offsets in the text, in a ring that the readings share.
+  // The latest characters, stray dashes included, and their offsets in the text, in a ring that the
+  // readings share.
   characters: [u8; ring_size] = [0; ring_size],
   offsets: [Int; ring_size] = [0; ring_size],
   count: Size = 0,
@@ -149,7 +164,8 @@ pub simd fn Readings.advance(edit self, text: [u8], from: Size, text_offset: Siz
   claim if @has_completed() { from < result }
 
   // The loop works on copies, so that they stay in registers.
-  var alive = @alive & ~whole, remainders = @remainders, count = @count, at = from
+  var alive = @alive & ~whole, fresh = @fresh & ~whole
+  var remainders = @remainders, count = @count, at = from
   spec var taken = @taken, taken_at = @taken_at
   while at < text.size and (alive & whole) == 0 {
     invariant is_in_ring(@characters, @offsets, count, taken, taken_at)
@@ -177,7 +193,9 @@ pub simd fn Readings.advance(edit self, text: [u8], from: Size, text_offset: Siz
     if move.is_gap { continue }
 
     spec earlier = (alive, remainders)
-    alive = ((alive << 1) | 1) & move.fits
+    passing_over = fresh & move.strays
+    fresh = ((alive << 1) | 1) & move.fits
+    alive = fresh | passing_over
     if move.fits == 0 { break }
 
     @characters[count % ring_size] = byte
@@ -189,7 +207,7 @@ pub simd fn Readings.advance(edit self, text: [u8], from: Size, text_offset: Siz
     spec taken_at = taken_at + [text_offset + at - 1]
   }
 
-  (@alive, @remainders, @count) = (alive, remainders, count)
+  (@alive, @fresh, @remainders, @count) = (alive, fresh, remainders, count)
   (@taken, @taken_at) = (proof_only(taken), proof_only(taken_at))
   at
 }
@@ -208,6 +226,14 @@ inline fn with_digit(remainders: Lanes, digit: Digit) -> Lanes {
   }
 
   next
+}
+
+// Returns which of the characters that were taken stands in that place of a reading, if that's the
+// reading's last before `end`.
+inline fn Readings.index_before(self, end: Size, place: Size) -> Size {
+  is_stray = is_dash(@characters[(end - 1) % ring_size])
+    and (pattern[place] != '-' or is_dash(@characters[(end - 2) % ring_size]))
+  end - 1 - Int(is_stray)
 }
 
 // Returns the offset at which each unfinished reading began.
@@ -237,7 +263,9 @@ pub fn Readings.starts(self) -> List<Int> {
       mentions.begins_before_end(flow, @taken[@count - length..], @taken_at[@count - length..], at)
     }
 
-    starts.push(@offsets[(@count - length) % ring_size])
+    var index = @count
+    for place in reverse 0..length { index = @index_before(index, place) }
+    starts.push(@offsets[index % ring_size])
     left = masks.clear_first_set_bit(left)
   }
 
@@ -245,7 +273,14 @@ pub fn Readings.starts(self) -> List<Int> {
 }
 
 // A reading that has reached the end of the pattern.
-pub data Reading { characters: [u8; width], offsets: [Int; width], remainder: u8 }
+pub data Reading {
+  characters: [u8; width],
+  offsets: [Int; width],
+  remainder: u8,
+  strays: [Stray?; width] = [none; width],  // The dash that it passed over after each character.
+}
+
+pub data Stray { dash: u8, is_after_gap: Bool, is_before_gap: Bool } where is_dash(dash)
 
 pub spec fn Reading.in_flow(self, flow: Flow) -> Mention {
   Mention { flow, characters: @characters, offsets: @offsets }
@@ -265,13 +300,28 @@ pub inline fn Readings.completed(self) -> Reading {
   }
 
   var reading = Reading { characters: [0; width], offsets: [0; width], remainder: @remainders[15] }
-  for place in 0..width {
-    slot = (@count - width + place) % ring_size
-    reading.characters[place] = @characters[slot]
-    reading.offsets[place] = @offsets[slot]
+  var end = @count
+  for place in reverse 0..width {
+    index = @index_before(end, place)
+    reading.characters[place] = @characters[index % ring_size]
+    reading.offsets[place] = @offsets[index % ring_size]
+    if index + 1 < end {
+      reading.strays[place] = Stray {
+        dash: @characters[(index + 1) % ring_size],
+        is_after_gap: @has_gap_after(index),
+        is_before_gap: @has_gap_after(index + 1),
+      }
+    }
+
+    end = index
   }
 
   reading
+}
+
+fn Readings.has_gap_after(self, index: Size) -> Bool {
+  end = @offsets[index % ring_size] + scanned_size(@characters[index % ring_size])
+  end < @offsets[(index + 1) % ring_size]
 }
 
 // Returns the characters that stand where the pattern has digits.

@@ -24,8 +24,18 @@ test "a reading passes over gaps, and knows where its characters were" {
 }
 
 test "anything else in a number ends its reading" {
-  stray = each("x", "à", "º", ".", "-", "7")
+  stray = each("x", "à", "º", ".", "--", "7")
   expect read_all("0012345.20{stray}26.104-86") == []
+}
+
+test "a reading passes over a dash after each character, and knows where it began" {
+  text = "-0-0-1-2-3-4-5-.-2-0-2-6-.-1-0-4- -8- "
+  [reading] = read_all(text + "6-") else panic("expected one reading")
+  expect reading.characters[..] == "0012345.2026.104-86".bytes and reading.remainder == 1
+  expect reading.strays.count(stray => stray is not none) == 17
+  expect reading.strays[16] == Stray { dash: '-', is_after_gap: true, is_before_gap: false }
+  expect reading.strays[17] == Stray { dash: '-', is_after_gap: false, is_before_gap: true }
+  expect starts_after(text) == [35, 1]
 }
 
 test "readings may overlap" {

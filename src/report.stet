@@ -3,6 +3,7 @@ part proofs/report
 
 import ./case_number
 import ./cells
+import ./dashes { add_as_scanned, scanned_size }
 import ./docket { Docket }
 import ./matches { Match, Sighting }
 import ./rows { Row }
@@ -178,18 +179,25 @@ fn add_context(edit out: List<u8>, sighting: Sighting) {
   claim if scanned.all_fit(sighting.reading.characters) { cells.continues(old out, out) }
 
   out.extend("…")
-  cells.add_part(edit out, from_first_whole_char(sighting.before.text()))
+  cells.add_part(edit out, from_first_whole_char(sighting.before.as_scanned().text()))
   out.push('[')
   offsets = sighting.reading.offsets
   for place, character in sighting.reading.characters {
     invariant if scanned.all_fit(sighting.reading.characters) { cells.continues(old out, out) }
 
-    if place > 0 and offsets[place] > offsets[place - 1] + 1 { out.push(' ') }
-    out.push(character)
+    add_as_scanned(edit out, character)
+    if sighting.reading.strays[place] is some(stray) {
+      if stray.is_after_gap { out.push(' ') }
+      add_as_scanned(edit out, stray.dash)
+      if stray.is_before_gap { out.push(' ') }
+    } else if offsets.get(place + 1) is some(next)
+        and next > offsets[place] + scanned_size(character) {
+      out.push(' ')
+    }
   }
 
   out.push(']')
-  cells.add_part(edit out, sighting.after.text().trim_partial_char())
+  cells.add_part(edit out, sighting.after.as_scanned().text().trim_partial_char())
   out.extend("…")
 }
 

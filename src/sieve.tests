@@ -118,8 +118,8 @@ fn as_model(found: Match) -> model.Expected {
     numbers: found.numbers.map(number => Int(number)).sorted(),
     is_certain: found.verdict is :certain,
     pages: (sighting.first_page, sighting.last_page),
-    before: copy sighting.before.text(),
-    after: copy sighting.after.text(),
+    before: model.without_cut_start(sighting.before.as_scanned().text()),
+    after: copy sighting.after.as_scanned().text(),
   }
 }
 

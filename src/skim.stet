@@ -1,11 +1,13 @@
 // Goes from mark to mark through the ordinary parts of a window, in which every number is near its
-// dash and on one page. It stops at anything else, and leaves that to the full set of readings.
+// dash and on one page, and has no stray dash. It stops at anything else, and leaves that to the
+// full set of readings.
 part proofs/skim
 
 import masks
 import ./case_number { width }
 import ./classes { form_feed }
 import ./context
+import ./dashes { is_dash }
 import ./docket { Docket }
 import ./lanes
 import ./marks { block_bytes }
@@ -105,7 +107,7 @@ pub spec fn Start.has_reached(self, at: Int, page: Int, found: [Match]) -> Bool 
   opaque
 
   0 < @from <= at <= @window.bytes.size
-    and marks.is_foreign(@window.bytes[at - 1])
+    and ends_run(@window.bytes[at - 1])
     and page == @page + @window.bytes[@from..at].count(byte => byte == form_feed)
     and @found.is_prefix_of(found)
     and (every file: File {
@@ -156,7 +158,8 @@ pub simd fn Skimmer.skim(
 
   text = window.bytes
   first = @next_mark
-  var doubt = @next_doubt, page = first_page, not_numbers = 0
+  earlier_matches = findings.matches.size
+  var doubt = @next_doubt, page = first_page, not_numbers = List<Size>()
 
   // The marks before `done` have been dealt with, and so has the text before `reached`.
   spec var done: Int = first, reached: Int = from
@@ -178,16 +181,12 @@ pub simd fn Skimmer.skim(
       proof break_is_passed(start, reached, page, had, mark, rest)
       spec reached = rest
       page += 1
-      not_numbers += 1
-    } else if places_around(text, mark) is some(places) {
-      if not read_number(window, places, page, ours, edit findings.matches) { not_numbers += 1 }
-      proof number_is_passed(start, reached, page, had, mark, places, findings.matches)
-      spec reached = mark + 1
+      not_numbers.push(mark)
+    } else if follows_misfit(text, mark) {
+      not_numbers.push(mark)
     } else {
-      if not follows_prose(text, mark) { break }
-      proof prose_is_passed(start, reached, page, had, mark)
-      spec reached = mark + 1
-      not_numbers += 1
+      places = places_around(text, mark) else break
+      if not read_number(window, places, page, ours, edit findings.matches) { break }
     }
 
     spec done = done + 1
@@ -198,13 +197,16 @@ pub simd fn Skimmer.skim(
   spec reached = @after_marks(done, @doubts[doubt], reached)
   proof is_quiet_around(self, window, ours, @doubts[doubt], reached, from, first)
   (@next_mark, @next_doubt) = (@doubts[doubt], doubt)
-  findings.numbers_seen += @next_mark - first - not_numbers
-  passed = if @next_mark > first { @marks[@next_mark - 1] + 1 } else { from }
   obstacle = @marks.get(@next_mark) else @end
-  restart = passed + prose.run_start(text[passed..obstacle])
 
-  proof if reached < restart {
-    byte_is_passed(start, reached, page, findings.matches, restart - 1, findings.matches)
+  // Any dash in the obstacle's run may be a stray in a later number, so it gives all of that run
+  // back.
+  restart = from + prose.run_start(text[from..obstacle])
+  findings.numbers_seen += @marks[first..@next_mark].partition_point(mark => mark < restart)
+    - not_numbers.partition_point(mark => mark < restart)
+  while findings.matches.size > earlier_matches
+      and findings.matches[findings.matches.size - 1].start() >= window.offset + restart {
+    _ = findings.matches.pop()
   }
 
   Stop { page, obstacle, restart }
@@ -285,26 +287,20 @@ inline fn places_around(text: [u8], dash: Size) -> [Int; width]? {
   places
 }
 
-// Whether there's prose before a dash, with too few characters since then for a number.
-inline fn follows_prose(text: [u8], dash: Size) -> Bool {
+// Whether a dash can't be a number's own, because a character before it doesn't fit the pattern.
+inline fn follows_misfit(text: [u8], dash: Size) -> Bool {
   require reach <= dash <= text.size
-  claim if result { is_after_prose(text, dash) }
 
-  others = masks.bitmask_x32(k => prose.is_other(text[dash - 1 - k]))
-  characters = masks.bitmask_x32(k => not is_plain_gap(text[dash - 1 - k]))
-  since = ~others & (others -% 1)
-  proof if others != 0 {
-    ones_count_characters(characters, text, dash, others.trailing_zeros())
+  var place: Size = characters_before_dash - 1
+  for at in reverse dash - reach..dash {
+    byte = text[at]
+    if is_plain_gap(byte) or (is_dash(byte) and place < characters_before_dash - 1) { continue }
+    if not readings.may_stand(byte, place) { return byte != form_feed }
+    if place == 0 { break }
+    place -= 1
   }
 
-  prove if others != 0 {
-    since == low_bits(others.trailing_zeros())
-      and has_bit(others, others.trailing_zeros())
-      and others.trailing_zeros() < 32
-  } by bits
-
-  prove if others != 0 { ends_run(text[dash - 1 - others.trailing_zeros()]) }
-  others != 0 and (characters & since).count_ones() < characters_before_dash
+  false
 }
 
 // Returns whether the characters in those places are a number, and adds a match if it's ours.

@@ -40,7 +40,16 @@ test "it stops before a gap that's too long to see across" {
   gap = " ".repeat(17)
   expect skim("Autor{gap}- 12") == (0, 0, "")
   expect skim("7000618{gap}.2024.210-69") == (0, 0, "7000618{gap}.2024.210")
-  expect skim("{theirs} 7000618{gap}.2024.210-69") == (0, 1, "69 7000618{gap}.2024.210")
+  expect skim("{theirs} 7000618{gap}.2024.210-69") == (0, 0, "{theirs} 7000618{gap}.2024.210")
+  expect skim("{theirs} e7000618{gap}.2024.210-69") == (0, 1, "7000618{gap}.2024.210")
+}
+
+test "it passes rules and dates, and gives back the run that has a number with a stray dash" {
+  expect skim(each("-", "- ", "12-03-2026 ").repeat(70)) == (0, 0, "")
+
+  (_, findings, left) = skim_findings("{ours} e {ours} 70006-18.2024.210-69", 1)
+  expect findings.matches.size == 1 and findings.numbers_seen == 1
+  expect left == " {ours} 70006-18.2024.210"
 }
 
 test "it stops at a page break that a number may cross, or that has one in its heading" {

@@ -1,34 +1,50 @@
-// Unicode's *wide* spaces and line ends take three bytes in UTF-8, and share each of them with
-// other characters, so no table of bytes can pass over them. They're made *plain* as soon as
-// they're read, by putting three of ASCII's in their place, which keeps every offset as it was.
+// Unicode's *wide* spaces, line ends and dashes take up to three bytes in UTF-8, and share each of
+// them with other characters, so no table of bytes can tell them apart. They're made *plain* as
+// soon as they're read, by putting as many other bytes in their place, which keeps every offset as
+// it was.
 import masks
+import ./dashes { filler, first_code }
 
-// How far a wide space may reach beyond a byte of it.
+// How far a wide character may reach beyond a byte of it.
 pub const overhang = 2
 
-table stand_in(first: u8, second: u8, third: u8) -> u8? {
-  0xE1 | 0x9A | 0x80                => ' '   // U+1680
-  0xE2 | 0x80 | 0x80..=0x8B or 0xAF => ' '   // U+2000 to U+200B, and U+202F
-  0xE2 | 0x80 | 0xA8 or 0xA9        => '\n'  // U+2028 and U+2029
-  0xE2 | 0x81 | 0x9F                => ' '   // U+205F
-  0xE3 | 0x80 | 0x80                => ' '   // U+3000
-  0xEF | 0xBB | 0xBF                => ' '   // U+FEFF
+// What takes the place of a character's first byte, and of each of the rest.
+data StandIn { first: u8, rest: u8, size: Size = 3 }
+
+const space = StandIn { first: ' ', rest: ' ' }
+const line_end = StandIn { first: '\n', rest: '\n' }
+
+fn dash(index: u8, size: Size = 3) -> StandIn {
+  StandIn { first: first_code + index, rest: filler, size }
+}
+
+table stand_in(first: u8, second: u8, third: u8) -> StandIn? {
+  0xE1 | 0x9A | 0x80                => space               // U+1680
+  0xE2 | 0x80 | 0x80..=0x8B or 0xAF => space               // U+2000 to U+200B, and U+202F
+  0xE2 | 0x80 | 0xA8 or 0xA9        => line_end            // U+2028 and U+2029
+  0xE2 | 0x81 | 0x9F                => space               // U+205F
+  0xE3 | 0x80 | 0x80                => space               // U+3000
+  0xEF | 0xBB | 0xBF                => space               // U+FEFF
+  0xE2 | 0x80 | 0x90..=0x95         => dash(third - 0x90)  // U+2010 to U+2015
+  0xE2 | 0x88 | 0x92                => dash(6)             // U+2212
+  0xC2 | 0xAD | _                   => dash(7, size: 2)    // U+00AD
   _    | _    | _                   => none
 }
 
-const lowest_first_byte: u8 = 0xE1
-
-spec fn stand_in_at(text: [u8], at: Int) -> u8? {
-  if 0 <= at < text.size - overhang { stand_in(text[at], text[at + 1], text[at + 2]) } else { none }
+spec fn stand_in_at(text: [u8], at: Int) -> StandIn? {
+  stand_in(text.get(at) else 0, text.get(at + 1) else 0, text.get(at + 2) else 0)
 }
 
-// The text's byte, unless it's part of a wide space.
+// What takes the place of a byte that's inside a wide character, and isn't its first.
+spec fn rest_at(text: [u8], at: Int) -> u8? {
+  if stand_in_at(text, at - 1) is some(wide) { return wide.rest }
+  if stand_in_at(text, at - 2) is some(wide) and wide.size == 3 { wide.rest } else { none }
+}
+
+// The text's byte, unless it's part of a wide character. One that would pass for a dash's code
+// becomes another that isn't UTF-8 either.
 pub spec fn plain_byte(text: [u8], at: Int) -> u8 {
-  stand_in_at(text, at)
-    else stand_in_at(text, at - 1)
-    else stand_in_at(text, at - 2)
-    else text.get(at)
-    else 0
+  stand_in_at(text, at)?.first else rest_at(text, at) else min(text.get(at) else 0, first_code - 1)
 }
 
 pub spec fn is_plain_of(plain: [u8], text: [u8]) -> Bool {
@@ -39,35 +55,58 @@ pub simd fn make_plain(edit text: [u8]) {
   claim is_plain_of(text, old text)
 
   var at = next_candidate(text, 0)
-  while at < text.size - overhang {
+  while at < text.size {
     invariant every each, byte in text {
       byte == if each < at { plain_byte(old text, each) } else { (old text)[each] }
     }
 
-    invariant stand_in_at(old text, at - 1) is none and stand_in_at(old text, at - 2) is none
+    invariant rest_at(old text, at) is none
 
-    if stand_in(text[at], text[at + 1], text[at + 2]) is some(byte) {
-      text[at..at + 3].fill(byte)
-      at = next_candidate(text, at + 3)
+    if stand_in(text[at], text.get(at + 1) else 0, text.get(at + 2) else 0) is some(wide) {
+      text[at] = wide.first
+      text[at + 1] = wide.rest
+      text[at + wide.size - 1] = wide.rest
+      at = next_candidate(text, at + wide.size)
     } else {
+      text[at] = min(text[at], first_code - 1)
       at = next_candidate(text, at + 1)
     }
   }
 }
 
-// Finds a byte that may begin a wide space, or the end of the text. Portuguese letters have none.
+// Whether a byte may have to be replaced, given the next one. Portuguese letters have none that
+// may.
+inline fn is_candidate(byte: u8, next: u8) -> Bool {
+  claim result == (byte >= 0xE1 or (byte == 0xC2 and next == 0xAD))
+
+  min((byte ^ 0xC2) | (next ^ 0xAD), u8(0xE1).saturating_sub(byte)) == 0
+}
+
+spec fn has_no_candidate(text: [u8], from: Int, to: Int) -> Bool {
+  every at in from..to {
+    not is_candidate(text.get(at) else 0, text.get(at + 1) else 0)
+  }
+}
+
+// Finds such a byte, or the end of the text.
 inline fn next_candidate(text: [u8], from: Size) -> Size {
   require from <= text.size
-  claim from <= result <= text.size and every at in from..result { text[at] < lowest_first_byte }
+  claim from <= result <= text.size and has_no_candidate(text, from, result)
 
   var at = from
-  while at + 64 <= text.size {
-    invariant every earlier in from..at { text[earlier] < lowest_first_byte }
+  while at + 64 < text.size {
+    invariant has_no_candidate(text, from, at)
 
-    found = masks.bitmask_x64(k => text[at + k] >= lowest_first_byte)
+    found = masks.bitmask_x64(k => is_candidate(text[at + k], text[at + k + 1]))
     if found != 0 { return at + masks.first_set_bit(found) }
     at += 64
   }
 
-  text[at..].find_where(byte => byte >= lowest_first_byte).map(found => at + found) else text.size
+  while at < text.size and not is_candidate(text[at], text.get(at + 1) else 0) {
+    invariant has_no_candidate(text, from, at)
+
+    at += 1
+  }
+
+  at
 }

@@ -14,7 +14,7 @@ spec fn is_clear(bits: [u8], from: Int, to: Int) -> Bool {
 // Whether only breaks have a bit, in the block before `start` and the `size` bytes from there.
 spec fn are_breaks(bits: [u8], text: [u8], start: Int, size: Int) -> Bool {
   every at in 0..64 + size {
-    if is_set(bits, at) { text.get(start - 64 + at) is some(byte) and is_foreign(byte) }
+    if is_set(bits, at) { text.get(start - 64 + at) is some(byte) and ends_run(byte) }
   }
 }
 
@@ -76,7 +76,7 @@ proof fn crowded_are_dropped(
   require are_breaks(breaks, text, start, size),
     has_needed(was, text, start, size),
     is_clear(was, size, 4096)
-  require crowded == crowded_breaks(breaks.load_le16(2 * word + 6), breaks.load_le16(2 * word + 8))
+  require crowded == after_breaks(breaks.load_le16(2 * word + 6), breaks.load_le16(2 * word + 8))
   require now.load_le16(2 * word) == was.load_le16(2 * word) & ~crowded
   require every at in 0..512 { at / 2 == word or now[at] == was[at] }
   claim has_needed(now, text, start, size) and is_clear(now, size, 4096)

@@ -54,32 +54,6 @@ proof fn clearing_takes_one(mask: u64) {
   claim mask != 0 and masks.clear_first_set_bit(mask).count_ones() == mask.count_ones() - 1
 }
 
-spec fn is_after_prose(text: [u8], dash: Int) -> Bool {
-  dash <= text.size and any at in 0..dash {
-    ends_run(text[at])
-      and text[at + 1..dash].count(byte => not is_space(byte)) < characters_before_dash
-  }
-}
-
-spec fn low_bits(count: Int) -> u32 {
-  require 0 <= count < 32
-
-  (u32(1) <<% count) -% 1
-}
-
-proof fn ones_count_characters(characters: u32, text: [u8], dash: Int, count: Int) {
-  require 0 <= count < 32, 32 <= dash <= text.size
-  require every k in 0..32 { has_bit(characters, k) == not is_space(text[dash - 1 - k]) }
-  claim (characters & low_bits(count)).count_ones()
-    == text[dash - count..dash].count(byte => not is_space(byte))
-
-  if count > 0 {
-    ones_count_characters(characters, text, dash, count - 1)
-    prove (characters & low_bits(count)).count_ones()
-      == (characters & low_bits(count - 1)).count_ones() + Int(has_bit(characters, count - 1))
-  }
-}
-
 // Whether `found` has one more match than `had`, for the characters in those places, if they're
 // ours.
 spec fn is_read(
@@ -316,7 +290,7 @@ proof fn byte_is_passed(
   spec text = start.window.bytes
 
   require start.has_reached(at, page, had), is_quiet(text, at, byte_at), byte_at < text.size
-  require marks.is_foreign(text[byte_at]), had.is_prefix_of(found)
+  require ends_run(text[byte_at]), had.is_prefix_of(found)
   require every file: File {
     if start.is_in(file) and are_right(had, file, start.earlier_pages(file), start.ours) {
       are_right(found, file, start.earlier_pages(file), start.ours)
@@ -362,48 +336,6 @@ spec fn Start.has_dash(self, mention: Mention, at: Int, dash: Int) -> Bool {
     and mention.flow == mention.flow.file.body()
     and @window.offset + at <= mention.offsets[0]
     and mention.offsets[16] == @window.offset + dash
-}
-
-proof fn prose_is_passed(start: Start, at: Int, page: Int, found: [Match], dash: Int) {
-  spec offset = start.window.offset
-  spec text = start.window.bytes
-
-  require start.has_reached(at, page, found),
-    is_quiet(text, at, dash),
-    text.get(dash) == '-',
-    is_after_prose(text, dash)
-
-  claim start.has_reached(dash + 1, page, found)
-
-  prove every mention: Mention {
-    if start.has_dash(mention, at, dash) { not is_after_prose(text, dash) }
-  } by {
-    is_in_body(start, at, page, found, dash, mention.flow.file)
-    mentions.is_in_order(mention)
-    mentions.has_no_other(mention)
-    spec first = mention.offsets[0] - offset
-
-    characters_are_counted(text, mention.offsets.map(each => each - offset), 0)
-    prove every each in 0..first {
-      text[each + 1..dash].count(byte => not is_space(byte)) >= 16
-    } by {
-      prove text[each + 1..dash] == text[each + 1..first] + text[first..dash]
-    }
-  }
-
-  byte_is_passed(start, at, page, found, dash, found)
-}
-
-proof fn characters_are_counted(text: [u8], places: [Int], from: Int) {
-  require places.size == width, 0 <= from <= 16, 0 <= places[16] <= text.size
-  require every place in 0..16 {
-    0 <= places[place] < places[place + 1] <= places[16] and not is_space(text[places[place]])
-  }
-
-  decreases 16 - from
-  claim text[places[from]..places[16]].count(byte => not is_space(byte)) >= 16 - from
-
-  if from < 16 { characters_are_counted(text, places, from + 1) }
 }
 
 proof fn number_is_passed(
@@ -457,7 +389,7 @@ proof fn places_are_a_mention(mention: Mention, window: Window, at: Int, places:
   require places.size == width,
     are_places_around(places, text, places[16]),
     0 < at <= places[16],
-    marks.is_foreign(text[at - 1])
+    ends_run(text[at - 1])
   require mention.characters == characters_at(places, text),
     mention.offsets == places.map(each => window.offset + each),
     all_fit(mention.characters)
