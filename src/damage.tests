@@ -1,5 +1,6 @@
 // Makes random scans for tests.
 import random
+import ./layout { Layout }
 import ./model
 
 // The first three are on the docket.
@@ -17,9 +18,9 @@ const prose: List<Text> = ["Intime-se", " o réu, ", "nº", "à", "12", "-", "."
 fn one_of(edit rng: random.Rng, texts: [Text]) -> Text { texts[rng.below(texts.size)] }
 
 // Returns a form feed and a heading with that many lines.
-pub fn page_break(edit rng: random.Rng, heading_lines: Int) -> Text {
+pub fn page_break(edit rng: random.Rng, layout: Layout) -> Text {
   var text = "\u{C}"
-  for _ in 0..heading_lines {
+  for _ in 0..layout.heading_lines {
     if rng.below(3) == 0 { text.add(one_of(edit rng, gaps)) }
     text.add("{one_of(edit rng, headings)}\n")
   }
@@ -28,18 +29,18 @@ pub fn page_break(edit rng: random.Rng, heading_lines: Int) -> Text {
 }
 
 // Does to a number only what the sieve promises to see through.
-pub fn recoverable(edit rng: random.Rng, number: Str, heading_lines: Int) -> Text {
+pub fn recoverable(edit rng: random.Rng, number: Str, layout: Layout) -> Text {
   letter_odds = rng.below(4)
   gap_odds = rng.below(4)
   dash_odds = rng.below(3)
   var text = ""
   for place, byte in number.bytes {
-    if place > 0 { text.add(maybe_gap(edit rng, gap_odds, heading_lines)) }
+    if place > 0 { text.add(maybe_gap(edit rng, gap_odds, layout)) }
 
     // One on each side of the number's own dash would make three.
     if place > 0 and byte != '-' and rng.below(16) < dash_odds {
       text.add(one_of(edit rng, model.dashes))
-      text.add(maybe_gap(edit rng, gap_odds, heading_lines))
+      text.add(maybe_gap(edit rng, gap_odds, layout))
     }
 
     if byte == '-' {
@@ -53,20 +54,20 @@ pub fn recoverable(edit rng: random.Rng, number: Str, heading_lines: Int) -> Tex
   text
 }
 
-fn maybe_gap(edit rng: random.Rng, odds: Int, heading_lines: Int) -> Text {
+fn maybe_gap(edit rng: random.Rng, odds: Int, layout: Layout) -> Text {
   var text = ""
   if rng.below(8) < odds { text.add(one_of(edit rng, gaps)) }
-  if rng.below(40) < odds { text.add(page_break(edit rng, heading_lines)) }
+  if rng.below(40) < odds { text.add(page_break(edit rng, layout)) }
   text
 }
 
 // Returns prose and numbers, in which some bytes have then been changed, added or removed.
-pub fn scan(edit rng: random.Rng, heading_lines: Int) -> List<u8> {
+pub fn scan(edit rng: random.Rng, layout: Layout) -> List<u8> {
   var text = List<u8>()
   for _ in 0..rng.below(8) {
     for _ in 0..rng.below(30) * rng.below(2) { text.extend(one_of(edit rng, prose)) }
     number = one_of(edit rng, numbers)
-    text.extend(recoverable(edit rng, number, heading_lines))
+    text.extend(recoverable(edit rng, number, layout))
   }
 
   for _ in 0..rng.below(4) {
@@ -108,13 +109,13 @@ const words: List<Text> = [
 ]
 
 // Returns pages that are mostly ordinary, with a damaged scan here and there.
-pub fn notices(edit rng: random.Rng, heading_lines: Int, parts: Int) -> List<u8> {
+pub fn notices(edit rng: random.Rng, layout: Layout, parts: Int) -> List<u8> {
   var text = List<u8>()
   for _ in 0..parts {
     match rng.below(60) {
-      0 => text.extend(scan(edit rng, heading_lines))
-      1..=3 => text.extend(page_break(edit rng, heading_lines))
-      4..=6 => text.extend(recoverable(edit rng, numbers[3], heading_lines))
+      0 => text.extend(scan(edit rng, layout))
+      1..=3 => text.extend(page_break(edit rng, layout))
+      4..=6 => text.extend(recoverable(edit rng, numbers[3], layout))
       7..=9 => text.extend(one_of(edit rng, numbers))
       else => text.extend(one_of(edit rng, words))
     }

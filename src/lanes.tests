@@ -1,5 +1,6 @@
 import random
 import ./damage
+import ./layout { Layout }
 import ./sketch { Sketch }
 
 fn our_docket() -> Docket { docket.parse(damage.numbers[..3].join("\n").into_bytes()) }
@@ -54,7 +55,8 @@ test "it agrees with a plain version about every byte in each place" {
 
 test "it agrees with a plain version on damaged scans" (seed: u32) {
   var rng = random.new(seed)
-  text = concat(["x".repeat(columns), damage.notices(edit rng, 1, 400), "x".repeat(columns)])
+  text =
+    concat(["x".repeat(columns), damage.notices(edit rng, Layout {}, 400), "x".repeat(columns)])
   marks = List.filled_by(text.size, at => Size(at)).filter(at => text[at] is '-' | 0x0C)
   expect_same_as_plain(text, marks)
 }

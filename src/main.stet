@@ -5,6 +5,7 @@ import system
 import ./case_number
 import ./docket { Docket }
 import ./inspection { Flaw, Inspection, is_text }
+import ./layout { Layout }
 import ./listing { Listing }
 import ./mentions { File, is_input }
 import ./report { Draft, Tally }
@@ -37,12 +38,7 @@ const shortest_shared_file = 1024 * 1024
 type Summary { tally: Tally = Tally {}, unread_files: Int = 0 }
 
 // Sifts the input as it arrives. Returns why it isn't text, if it isn't.
-fn sift_stream(
-  take input: io.Reader,
-  heading_lines: Size,
-  ours: Docket,
-  edit list: Listing,
-) -> Flaw? {
+fn sift_stream(take input: io.Reader, layout: Layout, ours: Docket, edit list: Listing) -> Flaw? {
   proved require list.listed.is_empty() and input.position() == 0 and input.end == system.no_limit
   claim never uses files except [files.read]
 
@@ -52,12 +48,12 @@ fn sift_stream(
   }
 
   claim every file: File {
-    if succeeds and is_input(input.name, file, heading_lines) {
+    if succeeds and is_input(input.name, file, layout) {
       rows.are_complete(list.listed, file, ours) and (result is none) == is_text(file)
     }
   }
 
-  var sieve = Sieve.new(heading_lines), offset: Size = 0, text = List<u8>()
+  var sieve = Sieve.new(layout), offset: Size = 0, text = List<u8>()
   var inspection = Inspection.new()
   proof rows.none_keep_up(sieve, ours)
   spec name = input.name
@@ -66,13 +62,11 @@ fn sift_stream(
     invariant input.position() == offset and input.end == system.no_limit
     invariant io.printed() == rows.text_of(list.listed, list.file_name.bytes)
     invariant every file: File {
-      if is_input(name, file, heading_lines) {
-        offset <= file.bytes.size and inspection.follows(file)
-      }
+      if is_input(name, file, layout) { offset <= file.bytes.size and inspection.follows(file) }
     }
 
     invariant every file: File {
-      if is_input(name, file, heading_lines) { rows.keep_up(list.listed, sieve, 0, file, ours) }
+      if is_input(name, file, layout) { rows.keep_up(list.listed, sieve, 0, file, ours) }
     }
 
     spec before = sieve
@@ -84,7 +78,7 @@ fn sift_stream(
     spaces.make_plain(edit text)
     buffered = Window.inside(text, offset, is_last)
     prove every file: File {
-      if is_input(name, file, heading_lines) {
+      if is_input(name, file, layout) {
         rows.keep_up(had, sieve, 0, file, ours)
           and buffered.is_in(file)
           and (not is_last or buffered.offset + buffered.end == file.bytes.size)
@@ -113,13 +107,7 @@ fn output_file() -> io.Stat? {
   if output.kind is :file { output } else { none }
 }
 
-fn sift_input(
-  path: Path?,
-  heading_lines: Size,
-  ours: Docket,
-  output: io.Stat?,
-  edit list: Listing,
-) {
+fn sift_input(path: Path?, layout: Layout, ours: Docket, output: io.Stat?, edit list: Listing) {
   proved require list.listed.is_empty()
 
   claim if succeeds {
@@ -128,7 +116,7 @@ fn sift_input(
 
   opened = if path is some(named) { io.open(named) } else { io.open_stdin() }
   file = take opened else {
-    if sift_stream(io.stdin(), heading_lines, ours, edit list) is some(flaw) { fail flaw }
+    if sift_stream(io.stdin(), layout, ours, edit list) is some(flaw) { fail flaw }
     return
   }
 
@@ -137,10 +125,10 @@ fn sift_input(
 
   input = file.reader()
   found = if input.size() is some(size) and size >= shortest_shared_file {
-    spans.sift(file, size, heading_lines, ours, edit list)
-    spans.find_flaw(file, size, heading_lines, ours)
+    spans.sift(file, size, layout, ours, edit list)
+    spans.find_flaw(file, size, layout, ours)
   } else {
-    sift_stream(input, heading_lines, ours, edit list)
+    sift_stream(input, layout, ours, edit list)
   }
 
   // The reads may have seen part of one version and part of another, or stopped at an earlier end.
@@ -152,19 +140,19 @@ fn sift_input(
 fn sift_file(
   path: Path?,
   name: Str,
-  heading_lines: Size,
+  layout: Layout,
   ours: Docket,
   output: io.Stat?,
   edit summary: Summary,
 ) {
-  claim sift_input(path, heading_lines) called
+  claim sift_input(path, layout) called
   claim if succeeds {
     summary.unread_files == old summary.unread_files + Int(sift_input failed _)
   }
 
   var list = Listing.new(name)
   {
-    sift_input(path, heading_lines, ours, output, edit list)
+    sift_input(path, layout, ours, output, edit list)
 
     // It may be a quiet day, or a scan that came out as nonsense.
     if list.tally.numbers_seen == 0 { Log.line("sieve: {name}: it has no case numbers at all") }
@@ -187,14 +175,13 @@ fn sift_all(options: Options, ours: Docket) -> Summary {
   claim if succeeds and result.unread_files == 0 { sift_input never failed }
 
   var summary = Summary {}
+  layout = Layout { heading_lines: options.heading_lines }
   output = output_file()
   listing.print_header()
-  if options.files.is_empty() {
-    sift_file(none, "-", options.heading_lines, ours, output, edit summary)
-  }
+  if options.files.is_empty() { sift_file(none, "-", layout, ours, output, edit summary) }
 
   for file in options.files {
-    sift_file(file.path(), file.text(), options.heading_lines, ours, output, edit summary)
+    sift_file(file.path(), file.text(), layout, ours, output, edit summary)
   }
 
   summary

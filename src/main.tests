@@ -318,9 +318,10 @@ test "the rows and the summary are the model's, with each mention once and in or
   seed: u32,
   lines: HeadingLines,
 ) with scenarios {
+  layout = Layout { heading_lines: lines }
   var rng = random.new(seed)
-  text = concat([damage.notices(edit rng, lines, 150), damage.scan(edit rng, lines)])
-  mentions = model.expected_matches(text, labels.map(case => case.0), lines)
+  text = concat([damage.notices(edit rng, layout, 150), damage.scan(edit rng, layout)])
+  mentions = model.expected_matches(text, labels.map(case => case.0), layout)
   with_tool(() => {
     write_file("day", text)
     result = run_command("docket day --heading-lines {lines}")
@@ -333,7 +334,7 @@ test "the rows and the summary are the model's, with each mention once and in or
     }
 
     certain = mentions.count(mention => mention.is_certain)
-    seen = model.numbers_seen(text, lines)
+    seen = model.numbers_seen(text, layout)
     expect result.exit_code == 0 and left == []
     expect result.stderr.ends_with(
       "sieve: {certain} certain, {mentions.size - certain} for review, {seen} seen\n"
@@ -345,8 +346,9 @@ test "any of Unicode's spaces and line ends gives the rows that an ASCII one doe
   seed: u32,
   lines: HeadingLines,
 ) with scenarios {
+  layout = Layout { heading_lines: lines }
   var rng = random.new(seed)
-  (wide, plain) = damage.with_wide_spaces(edit rng, damage.notices(edit rng, lines, 600))
+  (wide, plain) = damage.with_wide_spaces(edit rng, damage.notices(edit rng, layout, 600))
   with_tool(() => {
     arguments = "docket --heading-lines {lines}"
     expect run_command(arguments, input: wide) == run_command(arguments, input: plain)

@@ -1,5 +1,6 @@
 import random
 import ./damage
+import ./layout { Layout }
 
 // Does the same job a byte at a time.
 fn plain_find(text: [u8], from: Size, to: Size) -> List<Size> {
@@ -35,7 +36,7 @@ test "a break counts for 16 bytes, wherever blocks and groups divide them" {
 
 test "it agrees with a plain version" (seed: u32) {
   var rng = random.new(seed), text = List<u8>()
-  for _ in 0..rng.below(30) { text.extend(damage.scan(edit rng, 1)) }
+  for _ in 0..rng.below(30) { text.extend(damage.scan(edit rng, Layout {})) }
   from = text.size % block_bytes
   expect find(text, from, text.size) == plain_find(text, from, text.size)
 }

@@ -6,18 +6,19 @@ import io
 import system
 import ./case_number { width }
 import ./classes { form_feed }
+import ./layout { Layout }
 import ./scanned { all_fit }
 import ./spaces
 
-// A whole file of notices with its wide spaces made plain, and the setting that it's read with.
-pub spec data File { bytes: List<u8>, heading_lines: Size, as_stored: List<u8> = [] }
+// A whole file of notices with its wide spaces made plain, and the layout that it's read with.
+pub spec data File { bytes: List<u8>, layout: Layout, as_stored: List<u8> = [] }
 
-// Whether each read of that name has agreed with the file, which is to be read with this setting.
-pub spec fn is_input(name: Str, file: File, heading_lines: Size) -> Bool {
+// Whether each read of that name has agreed with the file, which is to be read with this layout.
+pub spec fn is_input(name: Str, file: File, layout: Layout) -> Bool {
   io.holds(name, file.as_stored)
     and spaces.is_plain_of(file.bytes, file.as_stored)
     and file.bytes.size <= system.no_limit
-    and file.heading_lines == heading_lines
+    and file.layout == layout
 }
 
 // Each form feed ends a page.
@@ -32,7 +33,7 @@ pub spec data Heading { lines_left: Int, line_has_text: Bool }
 
 // The heading is the first lines after a form feed that aren't blank.
 pub spec fn File.heading_at(self, at: Int) -> Heading {
-  claim 0 <= result.lines_left <= @heading_lines
+  claim 0 <= result.lines_left <= @layout.heading_lines
   claim if result.line_has_text { result.lines_left > 0 }
 
   if not 0 < at <= @bytes.size { return Heading { lines_left: 0, line_has_text: false } }
@@ -40,7 +41,7 @@ pub spec fn File.heading_at(self, at: Int) -> Heading {
   earlier = @heading_at(at - 1)
   byte = @bytes[at - 1]
   if byte == form_feed {
-    Heading { lines_left: @heading_lines, line_has_text: false }
+    Heading { lines_left: @layout.heading_lines, line_has_text: false }
   } else if earlier.line_has_text and byte is '\n' | '\r' {
     Heading { lines_left: earlier.lines_left - 1, line_has_text: false }
   } else if earlier.lines_left > 0 and not is_gap(byte) {

@@ -2,6 +2,7 @@
 // text, tries every position and every repair, and shares no code or table with the real one.
 
 import ./damage
+import ./layout { Layout }
 
 pub data Expected {
   end: Int,
@@ -34,13 +35,13 @@ pub const spellings: List<Text> = [
 ]
 
 // Counts everything in the shape of a case number.
-pub fn numbers_seen(stored: [u8], heading_lines: Int) -> Int {
-  numbers_in(as_shown(stored), heading_lines).size
+pub fn numbers_seen(stored: [u8], layout: Layout) -> Int {
+  numbers_in(as_shown(stored), layout).size
 }
 
-pub fn expected_matches(stored: [u8], ours: [Int], heading_lines: Int) -> List<Expected> {
+pub fn expected_matches(stored: [u8], ours: [Int], layout: Layout) -> List<Expected> {
   text = as_shown(stored)
-  numbers_in(text, heading_lines)
+  numbers_in(text, layout)
     .map(marks => match_for(marks, text))
     .filter(expected => expected.numbers.any(number => ours.has(number)))
     .sorted_by(expected => expected.end)
@@ -57,9 +58,9 @@ fn as_shown(stored: [u8]) -> List<u8> {
 }
 
 // Returns the marks of each number, with any stray dashes.
-fn numbers_in(text: [u8], heading_lines: Int) -> List<List<Mark>> {
+fn numbers_in(text: [u8], layout: Layout) -> List<List<Mark>> {
   var numbers = List<List<Mark>>()
-  for marks in flows(text, heading_lines) {
+  for marks in flows(text, layout) {
     for start in 0..marks.size {
       if number_length(marks[start..]) is some(length) {
         numbers.push(copy marks[start..][..length])
@@ -71,7 +72,7 @@ fn numbers_in(text: [u8], heading_lines: Int) -> List<List<Mark>> {
 }
 
 // Returns the visible characters of each heading, and then those of the rest of the text.
-fn flows(text: [u8], heading_lines: Int) -> List<List<Mark>> {
+fn flows(text: [u8], layout: Layout) -> List<List<Mark>> {
   var headings = List<List<Mark>>(), body = List<Mark>(), offset = 0
   for index, page in text.split_bytes("\u{C}") {
     var heading = List<Mark>(), lines_seen = 0
@@ -80,7 +81,11 @@ fn flows(text: [u8], heading_lines: Int) -> List<List<Mark>> {
       offset += line.size + 1
       if marks.is_empty() { continue }
       lines_seen += 1
-      if index > 0 and lines_seen <= heading_lines { heading += marks } else { body += marks }
+      if index > 0 and lines_seen <= layout.heading_lines {
+        heading += marks
+      } else {
+        body += marks
+      }
     }
 
     headings.push(heading)

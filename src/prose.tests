@@ -1,5 +1,6 @@
 import random
 import ./damage
+import ./layout { Layout }
 
 // Does the same job a byte at a time.
 fn plain_length(text: [u8]) -> Int {
@@ -30,7 +31,7 @@ test "the table of bits agrees with the classes" {
 
 test "it agrees with a plain version" (seed: u32) {
   var rng = random.new(seed)
-  text = damage.scan(edit rng, 1)
+  text = damage.scan(edit rng, Layout {})
   for from in 0..text.size by 5 { expect length(text[from..]) == plain_length(text[from..]) }
 }
 

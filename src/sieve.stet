@@ -6,6 +6,7 @@ part proofs/sieve
 
 import ./classes { form_feed }
 import ./docket { Docket }
+import ./layout { Layout }
 import ./matches { Match }
 import ./mentions { File, Mention }
 import ./prose
@@ -16,7 +17,7 @@ import ./window { Window, margin }
 const line_ends = ascii_set("\n\r\u{C}")
 
 pub type Sieve {
-  heading_lines: Size,              // How many lines a heading has, not counting blank ones.
+  layout: Layout,
   pub readonly position: Size = 0,  // The first byte in the file that hasn't been sifted.
   pub readonly page: Int = 1,
   body: Track = Track.new(),
@@ -30,7 +31,7 @@ type Heading { lines_left: Size, line_has_text: Bool = false, track: Track = Tra
 pub spec fn Sieve.follows(self, file: File) -> Bool {
   opaque
 
-  file.heading_lines == @heading_lines
+  file.layout == @layout
     and @heading.state() == file.heading_at(@position)
     and @body.follows(file.body(), @position, @earlier_pages(file))
     and (@heading.lines_left == 0
@@ -95,19 +96,19 @@ pub spec fn Sieve.is_ready_for(self, file: File) -> Bool {
   }
 }
 
-pub fn Sieve.new(heading_lines: Size) -> Sieve {
+pub fn Sieve.new(layout: Layout) -> Sieve {
   claim result.position == 0 and result.page == 1
   claim every file: File {
-    if file.heading_lines == heading_lines { result.is_ready_for(file) }
+    if file.layout == layout { result.is_ready_for(file) }
   }
 
-  Sieve { heading_lines }
+  Sieve { layout }
 }
 
 // Returns a sieve at a place after `position` where one that began at the top of the file would be
 // at rest too, or none if it finds no such place in the window. It calls that place's page 1.
 pub fn Sieve.from_next_rest(
-  heading_lines: Size,
+  layout: Layout,
   position: Size,
   window: Window,
   ours: Docket,
@@ -118,23 +119,23 @@ pub fn Sieve.from_next_rest(
   }
 
   claim every file: File {
-    if result is some(sieve) and window.is_in(file) and file.heading_lines == heading_lines {
+    if result is some(sieve) and window.is_in(file) and file.layout == layout {
       sieve.is_ready_for(file) and file.is_at_rest(sieve.position)
     }
   }
 
   // Any heading that's really under way ends no later than one that begins here.
-  var scout = Sieve { heading_lines, position, heading: Heading { lines_left: heading_lines } }
+  var scout = Sieve { layout, position, heading: Heading { lines_left: layout.heading_lines } }
   var ignored = Findings {}
   while scout.position - window.offset < window.end {
-    invariant position <= scout.position and scout.heading_lines == heading_lines
+    invariant position <= scout.position and scout.layout == layout
     invariant every file: File {
-      if window.is_in(file) and file.heading_lines == heading_lines { scout.outlasts_heading(file) }
+      if window.is_in(file) and file.layout == layout { scout.outlasts_heading(file) }
     }
 
     end = scout.next_stop(window, scout.position - window.offset)
     scout.sift_piece(window, end, ours, edit ignored)
-    if scout.is_at_rest(window) { return Sieve { heading_lines, position: scout.position } }
+    if scout.is_at_rest(window) { return Sieve { layout, position: scout.position } }
   }
 
   none
@@ -161,7 +162,7 @@ pub fn Sieve.sift(edit self, window: Window, ours: Docket) -> Findings {
     spec had = findings.matches
     at = @position - window.offset
     if obstacle < at < skimmer.end and @is_at_rest(window) {
-      stop = skimmer.skim(window, at, @page, @heading_lines, ours, edit findings)
+      stop = skimmer.skim(window, at, @page, @layout, ours, edit findings)
       (@page, @position, obstacle) = (stop.page, window.offset + stop.restart, stop.obstacle)
       proof skim_is_sifted(before, self, window, had, findings.matches, ours)
     } else {
@@ -198,9 +199,9 @@ fn Sieve.sift_piece(edit self, window: Window, end: Size, ours: Docket, edit fin
     == old @page + window.bytes[old @position - window.offset..@position - window.offset].count(
       byte => byte == 0x0C
     )
-  claim if @page > old @page { @heading.lines_left == @heading_lines }
+  claim if @page > old @page { @heading.lines_left == @layout.heading_lines }
 
-  claim old @position < @position <= window.offset + end and @heading_lines == old @heading_lines
+  claim old @position < @position <= window.offset + end and @layout == old @layout
   claim @has_sifted(old self, window, (old findings).matches, findings.matches, ours)
   claim every file: File {
     if window.is_in(file) and (old self).outlasts_heading(file) { @outlasts_heading(file) }
@@ -244,8 +245,8 @@ fn Sieve.sift_piece(edit self, window: Window, end: Size, ours: Docket, edit fin
 inline fn Sieve.pass_break(edit self, byte: u8) {
   proved require byte == form_feed or (@heading.lines_left > 0 and byte is '\n' | '\r')
   claim @position == old @position + 1 and @page == old @page + Int(byte == form_feed)
-  claim identical(@body, old @body) and @heading_lines == old @heading_lines
-  claim if byte == form_feed { @heading.lines_left == @heading_lines }
+  claim identical(@body, old @body) and @layout == old @layout
+  claim if byte == form_feed { @heading.lines_left == @layout.heading_lines }
   claim @has_passed(old self, byte)
   claim every file: File {
     if file.bytes.get(old @position) == byte and (old self).outlasts_heading(file) {
@@ -256,7 +257,7 @@ inline fn Sieve.pass_break(edit self, byte: u8) {
   @position += 1
   if byte == form_feed {
     @page += 1
-    @heading = Heading { lines_left: @heading_lines }
+    @heading = Heading { lines_left: @layout.heading_lines }
   } else if @heading.line_has_text {
     @heading.lines_left -= 1
     @heading.line_has_text = false

@@ -7,11 +7,11 @@ import ./spaces
 
 const our_numbers: List<Text> = damage.numbers[..3]
 
-fn findings_in(stored: [u8], chunk_size: Int, heading_lines: Size) -> Findings {
+fn findings_in(stored: [u8], chunk_size: Int, layout: Layout) -> Findings {
   ours = docket.parse(our_numbers.join("\n").into_bytes())
   var text = copy stored
   spaces.make_plain(edit text)
-  var sieve = Sieve.new(heading_lines), findings = Findings {}, size: Size = 0
+  var sieve = Sieve.new(layout), findings = Findings {}, size: Size = 0
   while sieve.position < text.size {
     start = window.start_for(sieve.position)
     is_last = size == text.size
@@ -24,13 +24,15 @@ fn findings_in(stored: [u8], chunk_size: Int, heading_lines: Size) -> Findings {
   findings
 }
 
-fn sift_in_chunks(text: [u8], chunk_size: Int, heading_lines: Size = 1) -> List<Match> {
-  findings_in(text, chunk_size, heading_lines).matches
+fn sift_in_chunks(text: [u8], chunk_size: Int, layout: Layout = Layout {}) -> List<Match> {
+  findings_in(text, chunk_size, layout).matches
 }
 
 // Describes each match. A test that calls this runs once for each of several chunk sizes.
 fn sift(text: Str, heading_lines: Size = 1) -> Text {
-  sift_in_chunks(text, each(1, 7, 1000), heading_lines).map(found => describe(found)).join("; ")
+  sift_in_chunks(text, each(1, 7, 1000), Layout { heading_lines })
+    .map(found => describe(found))
+    .join("; ")
 }
 
 fn describe(found: Match) -> Text {
@@ -79,7 +81,7 @@ test "a match keeps its context across a gap of any length" {
 test "a match keeps its context when its check digits are far beyond the end of a window" {
   number = "0012345.2026.104-{" ".repeat(30)}86"
   for lead in 300..450 {
-    expect_same_as_model("{"x".repeat(lead)}{number}{"y".repeat(300)}", 512, 1)
+    expect_same_as_model("{"x".repeat(lead)}{number}{"y".repeat(300)}", 512, Layout {})
   }
 }
 
@@ -123,18 +125,19 @@ fn as_model(found: Match) -> model.Expected {
   }
 }
 
-fn expect_same_as_model(text: [u8], chunk_size: Int, heading_lines: Size) {
+fn expect_same_as_model(text: [u8], chunk_size: Int, layout: Layout) {
   ours = our_numbers.map(written => Int(case_number.parse(written)))
-  findings = findings_in(text, chunk_size, heading_lines)
+  findings = findings_in(text, chunk_size, layout)
   expect findings.matches.map(found => as_model(found))
-    == model.expected_matches(text, ours, heading_lines)
+    == model.expected_matches(text, ours, layout)
       .map(each => model.Expected { ..each, in_brackets: [] })
-  expect findings.numbers_seen == model.numbers_seen(text, heading_lines)
+  expect findings.numbers_seen == model.numbers_seen(text, layout)
 }
 
 test "the sieve agrees with a plain model" (seed: u32, size: ChunkSize, lines: HeadingLines) {
+  layout = Layout { heading_lines: lines }
   var rng = random.new(seed)
-  expect_same_as_model(damage.scan(edit rng, lines), size, lines)
+  expect_same_as_model(damage.scan(edit rng, layout), size, layout)
 }
 
 test "it agrees where most of the text is skimmed" (
@@ -142,8 +145,9 @@ test "it agrees where most of the text is skimmed" (
   size: ChunkSize,
   lines: HeadingLines,
 ) {
+  layout = Layout { heading_lines: lines }
   var rng = random.new(seed)
-  expect_same_as_model(damage.notices(edit rng, lines, 400), size * 16, lines)
+  expect_same_as_model(damage.notices(edit rng, layout, 400), size * 16, layout)
 }
 
 test "it agrees about a page break at each place in a number, and near it" {
@@ -155,7 +159,7 @@ test "it agrees about a page break at each place in a number, and near it" {
     text.extend(concat([line.bytes[..at], heading, line.bytes[at..]]))
   }
 
-  expect_same_as_model(text, 4096, each(0, 1))
+  expect_same_as_model(text, 4096, Layout { heading_lines: each(0, 1) })
 }
 
 test "it agrees about every byte, in place of each character of a number and before it" {
@@ -168,7 +172,7 @@ test "it agrees about every byte, in place of each character of a number and bef
     }
   }
 
-  expect_same_as_model(text, 4096, 0)
+  expect_same_as_model(text, 4096, Layout { heading_lines: 0 })
 }
 
 test "it agrees about each run of dashes, at each place in a number and around it" {
@@ -183,23 +187,24 @@ test "it agrees about each run of dashes, at each place in a number and around i
     }
   }
 
-  expect_same_as_model(text, 4096, 1)
+  expect_same_as_model(text, 4096, Layout {})
 }
 
 test "one number's own dash may be a stray in the next" {
   expect_same_as_model(
     "x".repeat(each(0, 300)) + "7000618.2024.001-2345.2026.104-86" + "x".repeat(300),
     4096,
-    1,
+    Layout {},
   )
 }
 
 test "none of our cases is missed" (seed: u32, size: ChunkSize, lines: HeadingLines) {
+  layout = Layout { heading_lines: lines }
   var rng = random.new(seed)
   written = our_numbers[rng.below(3)]
   lead = "Intime-se o réu. Autos 7 ".repeat(rng.below(9))
-  text = lead + damage.recoverable(edit rng, written, lines)
-  expect sift_in_chunks(text, size, lines).any(found => {
+  text = lead + damage.recoverable(edit rng, written, layout)
+  expect sift_in_chunks(text, size, layout).any(found => {
     found.sighting.reading.offsets[0] == lead.size and found.numbers.has(case_number.parse(written))
   })
 }

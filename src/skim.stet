@@ -10,6 +10,7 @@ import ./context
 import ./dashes { is_dash }
 import ./docket { Docket }
 import ./lanes
+import ./layout { Layout }
 import ./marks { block_bytes }
 import ./matches { Match, Sighting }
 import ./mentions { File, Mention, are_places_around, characters_at, ends_run, is_space }
@@ -85,7 +86,7 @@ pub spec data Start {
   window: Window,
   from: Size,
   page: Int,
-  heading_lines: Size,
+  layout: Layout,
   ours: Docket,
   found: List<Match>,
 }
@@ -93,7 +94,7 @@ pub spec data Start {
 // Whether the window is in this file, and the byte before `from` is in a page's body there.
 pub spec fn Start.is_in(self, file: File) -> Bool {
   @window.is_in(file)
-    and file.heading_lines == @heading_lines
+    and file.layout == @layout
     and not file.is_in_heading(@window.offset + @from - 1)
 }
 
@@ -134,18 +135,11 @@ pub simd fn Skimmer.skim(
   window: Window,
   from: Size,
   first_page: Int,
-  heading_lines: Size,
+  layout: Layout,
   ours: Docket,
   edit findings: Findings,
 ) -> Stop {
-  spec start = Start {
-    window,
-    from,
-    page: first_page,
-    heading_lines,
-    ours,
-    found: (old findings).matches,
-  }
+  spec start = Start { window, from, page: first_page, layout, ours, found: (old findings).matches }
 
   require margin <= from < @end, @end + margin <= window.bytes.size
   proved require @is_for(window, ours), @is_behind(from), ends_run(window.bytes[from - 1])
@@ -176,8 +170,8 @@ pub simd fn Skimmer.skim(
     spec had = findings.matches
     if text[mark] == form_feed {
       next_mark = @marks.get(@doubts[doubt] + 1) else @end
-      if not is_clean_break(text, mark, next_mark, heading_lines) { break }
-      spec rest = clean_rest(text, mark, next_mark, heading_lines)
+      if not is_clean_break(text, mark, next_mark, layout) { break }
+      spec rest = clean_rest(text, mark, next_mark, layout)
       proof break_is_passed(start, reached, page, had, mark, rest)
       spec reached = rest
       page += 1
@@ -344,21 +338,23 @@ const gaps_by_low_bits: [u8; 16] = [' ', 0, 0xC2, 0, 0, 0, 0, 0, 0, '\t', '\n', 
 
 // Whether no number is in this page's heading, or on both sides of it, or even seems to begin in
 // it.
-inline fn is_clean_break(text: [u8], feed: Size, next_mark: Size, heading_lines: Size) -> Bool {
+inline fn is_clean_break(text: [u8], feed: Size, next_mark: Size, layout: Layout) -> Bool {
   require reach <= feed < next_mark, next_mark + reach <= text.size
   proved require text[feed] == form_feed
     and every at in feed + 1..next_mark { text[at] != form_feed }
   claim if result {
-    any rest in feed + 1..=next_mark { is_clean_to(text, feed, rest, heading_lines) }
+    any rest in feed + 1..=next_mark { is_clean_to(text, feed, rest, layout) }
   }
 
   var body = feed + 1
-  spec page = File { bytes: text, heading_lines }
-  for line in 0..heading_lines {
-    invariant feed < body <= next_mark and is_heading_to(page, feed, body, heading_lines - line)
+  spec page = File { bytes: text, layout }
+  for line in 0..layout.heading_lines {
+    invariant feed < body <= next_mark
+      and is_heading_to(page, feed, body, layout.heading_lines - line)
 
     while body < next_mark and is_plain_gap(text[body]) {
-      invariant feed < body <= next_mark and is_heading_to(page, feed, body, heading_lines - line)
+      invariant feed < body <= next_mark
+        and is_heading_to(page, feed, body, layout.heading_lines - line)
 
       body += 1
     }
@@ -376,7 +372,7 @@ inline fn is_clean_break(text: [u8], feed: Size, next_mark: Size, heading_lines:
   prove if run_before < 32 { has_bit(others_before, 31 - run_before) } by bits
   prove if run_before + run_after < width {
     is_clean_around(page, feed - 1 - run_before, feed, body, body + run_after + 1)
-      and is_clean_to(text, feed, body + run_after + 1, heading_lines)
+      and is_clean_to(text, feed, body + run_after + 1, layout)
   }
 
   run_before + run_after < width

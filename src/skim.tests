@@ -6,7 +6,7 @@ fn skim_findings(middle: Str, heading_lines: Size) -> (Stop, Findings, Text) {
   cases = docket.parse(copy ours.bytes)
   all = Window.new(text, 1000, false)
   var skimmer = Skimmer.new(all, cases), findings = Findings {}
-  stop = skimmer.skim(all, margin, 1, heading_lines, cases, edit findings)
+  stop = skimmer.skim(all, margin, 1, Layout { heading_lines }, cases, edit findings)
   (stop, findings, text[stop.restart..stop.obstacle])
 }
 

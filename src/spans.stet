@@ -9,6 +9,7 @@ import cores
 import io
 import ./docket { Docket }
 import ./inspection { Flaw, Inspection, is_text }
+import ./layout { Layout }
 import ./listing { Listing }
 import ./matches { Match }
 import ./mentions { File, Mention, is_input }
@@ -33,25 +34,25 @@ pub data Sizes {
   longest_draft: Size = 128 * 1024,
 }
 
-data Job { file: read io.File, size: Size, heading_lines: Size, ours: read Docket, sizes: Sizes }
+data Job { file: read io.File, size: Size, layout: Layout, ours: read Docket, sizes: Sizes }
 
 // Whether this is the file that's being sifted, and it hasn't changed between reads.
 spec fn Job.is_reading(self, file: File) -> Bool {
-  is_input(@file.name, file, @heading_lines) and file.bytes.size == @size
+  is_input(@file.name, file, @layout) and file.bytes.size == @size
 }
 
 // Lists the matches in the file's first `size` bytes.
 pub fn sift(
   file: io.File,
   size: Size,
-  heading_lines: Size,
+  layout: Layout,
   ours: Docket,
   edit listing: Listing,
   sizes: Sizes = Sizes {},
 ) {
   claim if succeeds { Relay.finish returned _ }
 
-  job = Job { file, size, heading_lines, ours, sizes }
+  job = Job { file, size, layout, ours, sizes }
   core_count = cores.count()
   (relay, _) = cores.fold_stream(
     Size(0),
@@ -68,14 +69,14 @@ pub fn sift(
 }
 
 // Returns why the file isn't text, if it isn't. One small read nearly always settles that.
-pub fn find_flaw(file: io.File, size: Size, heading_lines: Size, ours: Docket) -> Flaw? {
+pub fn find_flaw(file: io.File, size: Size, layout: Layout, ours: Docket) -> Flaw? {
   claim every whole: File {
-    if succeeds and is_input(file.name, whole, heading_lines) and whole.bytes.size == size {
+    if succeeds and is_input(file.name, whole, layout) and whole.bytes.size == size {
       (result is none) == is_text(whole)
     }
   }
 
-  job = Job { file, size, heading_lines, ours, sizes: Sizes { window: 4096 } }
+  job = Job { file, size, layout, ours, sizes: Sizes { window: 4096 } }
   var inspection = Inspection.new(), buffer = Buffer {}
   while inspection.position < size and not inspection.is_settled() {
     invariant every whole: File {
@@ -140,7 +141,7 @@ fn Job.sift_span(self, span: Span) -> Leg? {
 
   var buffer = Buffer {}
   buffer.load(span, self)
-  var sieve = try Sieve.from_next_rest(@heading_lines, span.from, buffer.window(), @ours)
+  var sieve = try Sieve.from_next_rest(@layout, span.from, buffer.window(), @ours)
   start = sieve.position
   var draft = Spares.borrow()
   draft.clear()
@@ -211,14 +212,12 @@ spec fn Relay.keeps_up(self, file: File, ours: Docket) -> Bool {
 
 fn Relay.new(take listing: Listing, job: Job) -> Relay {
   claim every file: File {
-    if listing.listed.is_empty() and file.heading_lines == job.heading_lines {
-      result.keeps_up(file, job.ours)
-    }
+    if listing.listed.is_empty() and file.layout == job.layout { result.keeps_up(file, job.ours) }
   } by {
     rows.none_keep_up(result.sieve, job.ours)
   }
 
-  Relay { sieve: Sieve.new(job.heading_lines), listing }
+  Relay { sieve: Sieve.new(job.layout), listing }
 }
 
 fn Relay.take_over(edit self, take leg: Leg, job: Job) {

@@ -7,29 +7,30 @@ with Fs, Disk, FileInfo, FileControl = FakeDisk.new(), Stdout = FakeStdout.new()
 fn our_docket() -> Docket { docket.parse(damage.numbers[..3].join("\n").into_bytes()) }
 
 // Returns what one sieve prints and counts, when it has the whole text in one window.
-fn in_one_pass(stored: [u8], heading_lines: Size) -> (List<u8>, report.Tally) {
+fn in_one_pass(stored: [u8], layout: Layout) -> (List<u8>, report.Tally) {
   var text = copy stored
   spaces.make_plain(edit text)
-  var sieve = Sieve.new(heading_lines), rows = Listing.new("day")
+  var sieve = Sieve.new(layout), rows = Listing.new("day")
   findings = sieve.sift(Window.new(text, 0, true), our_docket())
   Stdout.out = []
   rows.add(Draft.of(findings, our_docket()), 0)
   (Stdout.out, rows.tally)
 }
 
-fn in_spans(text: [u8], heading_lines: Size, sizes: Sizes) -> (List<u8>, report.Tally) {
+fn in_spans(text: [u8], layout: Layout, sizes: Sizes) -> (List<u8>, report.Tally) {
   var rows = Listing.new("day")
   Fs.files["day"] = copy text
   Stdout.out = []
-  sift(io.open("day"), text.size, heading_lines, our_docket(), edit rows, sizes)
+  sift(io.open("day"), text.size, layout, our_docket(), edit rows, sizes)
   (Stdout.out, rows.tally)
 }
 
 type HeadingLines = Int where 0 <= it <= 3
 
 test "spans of any size give what one pass does" (seed: u32, lines: HeadingLines) {
+  layout = Layout { heading_lines: lines }
   var rng = random.new(seed)
-  text = damage.notices(edit rng, lines, 300)
+  text = damage.notices(edit rng, layout, 300)
   sizes = Sizes {
     window: 8 + rng.below(500),
     shortest_span: 1 + rng.below(300),
@@ -37,60 +38,69 @@ test "spans of any size give what one pass does" (seed: u32, lines: HeadingLines
     longest_draft: rng.below(1000),
   }
 
-  expect in_spans(text, lines, sizes) == in_one_pass(text, lines)
+  expect in_spans(text, layout, sizes) == in_one_pass(text, layout)
 }
 
 test "a span or a window may begin or end inside a wide space" (seed: u32, lines: HeadingLines) {
+  layout = Layout { heading_lines: lines }
   var rng = random.new(seed)
-  (wide, plain) = damage.with_wide_spaces(edit rng, damage.notices(edit rng, lines, 200))
+  (wide, plain) = damage.with_wide_spaces(edit rng, damage.notices(edit rng, layout, 200))
   sizes = Sizes { window: 8 + rng.below(300), shortest_span: 1, longest_span: 1 + rng.below(1000) }
-  expect in_spans(wide, lines, sizes) == in_one_pass(plain, lines)
+  expect in_spans(wide, layout, sizes) == in_one_pass(plain, layout)
 }
 
 test "a span may begin anywhere in a heading, or in the number around it" {
   text = "Autos 00123\n\u{C}\nNr 04819\nNr 04819\n45.2026.104-86 e 07.2025.031-32, réu"
   size = each(1..text.size)
-  found = in_spans(text, 2, Sizes { window: size, shortest_span: size, longest_span: size })
-  expect found == in_one_pass(text, 2) and found.1.certain == 1
+  found = in_spans(
+    text,
+    Layout { heading_lines: 2 },
+    Sizes { window: size, shortest_span: size, longest_span: size },
+  )
+  expect found == in_one_pass(text, Layout { heading_lines: 2 }) and found.1.certain == 1
 }
 
 const small = Sizes { window: 256, shortest_span: 512, longest_span: 512 }
 
 test "a file with no place to rest is still sifted" {
   text = "0012345.2026.104-86\n".repeat(100)
-  expect in_spans(text, 1, small) == in_one_pass(text, 1)
+  expect in_spans(text, Layout {}, small) == in_one_pass(text, Layout {})
 }
 
 test "the cores may take their turns in any order" {
   var rng = random.new(1)
-  text = damage.notices(edit rng, 1, 300)
-  expected = in_one_pass(text, 1)
-  simulate(only: [], () => { expect in_spans(text, 1, small) == expected })
+  text = damage.notices(edit rng, Layout {}, 300)
+  expected = in_one_pass(text, Layout {})
+  simulate(only: [], () => { expect in_spans(text, Layout {}, small) == expected })
 }
 
 test "a file that has become shorter fails, and what was listed is still counted" {
   text = "Autos 0012345.2026.104-86, que\n".repeat(100)
   var rows = Listing.new("day")
   Fs.files["day"] = copy text.bytes
-  expect sift(io.open("day"), text.size + 1000, 1, our_docket(), edit rows, small) fails io.Error {
-    reason: :busy,
-    ..,
-  }
+  expect sift(
+    io.open("day"),
+    text.size + 1000,
+    Layout {},
+    our_docket(),
+    edit rows,
+    small,
+  ) fails io.Error { reason: :busy, .. }
 
   expect rows.tally.certain > 90 and rows.tally.certain == Stdout.out.count(byte => byte == '\n')
 }
 
 test "whichever reads fail, it lists the whole file or else fails after a start of that list" {
   var rng = random.new(2)
-  text = damage.notices(edit rng, 1, 150)
-  (whole, _) = in_one_pass(text, 1)
+  text = damage.notices(edit rng, Layout {}, 150)
+  (whole, _) = in_one_pass(text, Layout {})
   Fs.files["day"] = copy text
   file = io.open("day")
   Stdout.out = []
 
   var rows = Listing.new("day")
   is_read = simulate(() => {
-    sift(file, text.size, 1, our_docket(), edit rows, small) catch _ { return false }
+    sift(file, text.size, Layout {}, our_docket(), edit rows, small) catch _ { return false }
     true
   })
 

@@ -46,7 +46,7 @@ proof fn piece_is_sifted(
 
   require piece.window == window.bytes, piece.window_offset == window.offset
   require before.position == window.offset + piece.from, after.position == window.offset + piece.to
-  require before.page == piece.page == after.page, after.heading_lines == before.heading_lines
+  require before.page == piece.page == after.page, after.layout == before.layout
   require after.heading.lines_left == before.heading.lines_left
   require every at in piece.from..piece.to {
     window.bytes[at] != form_feed and not (is_in_heading and window.bytes[at] is '\n' | '\r')
@@ -123,10 +123,10 @@ proof fn break_is_passed(before: Sieve, after: Sieve, byte: u8) {
   spec from = before.position
 
   require after.position == from + 1, after.page == before.page + Int(byte == form_feed)
-  require identical(after.body, before.body), after.heading_lines == before.heading_lines
+  require identical(after.body, before.body), after.layout == before.layout
   require not after.heading.line_has_text
   require if byte == form_feed {
-    after.heading.lines_left == after.heading_lines and after.heading.track.is_new()
+    after.heading.lines_left == after.layout.heading_lines and after.heading.track.is_new()
   } else {
     byte is '\n' | '\r'
       and before.heading.lines_left > 0
@@ -170,7 +170,7 @@ proof fn break_is_passed(before: Sieve, after: Sieve, byte: u8) {
 // Whether the heading that the file really has here ends no later than the one that it supposes.
 spec fn Sieve.outlasts_heading(self, file: File) -> Bool {
   real = file.heading_at(@position)
-  file.heading_lines == @heading_lines
+  file.layout == @layout
     and (real.lines_left < @heading.lines_left
       or (real.lines_left == @heading.lines_left
         and (real.line_has_text or not @heading.line_has_text)))
@@ -188,8 +188,7 @@ proof fn piece_outlasts_heading(
   require window.is_in(file), before.outlasts_heading(file)
   require piece.window == window.bytes, piece.window_offset == window.offset
   require before.position == window.offset + piece.from, after.position == window.offset + piece.to
-  require after.heading_lines == before.heading_lines,
-    after.heading.lines_left == before.heading.lines_left
+  require after.layout == before.layout, after.heading.lines_left == before.heading.lines_left
   require every at in piece.from..piece.to {
     window.bytes[at] != form_feed and not (is_in_heading and window.bytes[at] is '\n' | '\r')
   }
@@ -221,7 +220,7 @@ proof fn skim_is_sifted(
     window,
     from,
     page: before.page,
-    heading_lines: before.heading_lines,
+    layout: before.layout,
     ours,
     found: had,
   }

@@ -97,12 +97,12 @@ proof fn line_is_passed(file: File, feed: Int, from: Int, end: Int) {
 
 // Whether the run of the body that a page break falls in is too short for a number, and ends just
 // before `rest`.
-spec fn is_clean_to(text: [u8], feed: Int, rest: Int, heading_lines: Size) -> Bool {
+spec fn is_clean_to(text: [u8], feed: Int, rest: Int, layout: Layout) -> Bool {
   opaque
 
   any other in 0..feed {
     any body in feed + 1..rest {
-      is_clean_around(File { bytes: text, heading_lines }, other, feed, body, rest)
+      is_clean_around(File { bytes: text, layout }, other, feed, body, rest)
     }
   }
 }
@@ -451,15 +451,15 @@ proof fn place_is_same(mention: Mention, window: Window, at: Int, places: [Int],
 }
 
 // Where the run ends that a clean page break falls in.
-spec fn clean_rest(text: [u8], feed: Int, next_mark: Int, heading_lines: Size) -> Int {
-  require any rest in feed + 1..=next_mark { is_clean_to(text, feed, rest, heading_lines) }
+spec fn clean_rest(text: [u8], feed: Int, next_mark: Int, layout: Layout) -> Int {
+  require any rest in feed + 1..=next_mark { is_clean_to(text, feed, rest, layout) }
   decreases next_mark - feed
-  claim feed < result <= next_mark and is_clean_to(text, feed, result, heading_lines)
+  claim feed < result <= next_mark and is_clean_to(text, feed, result, layout)
 
-  if is_clean_to(text, feed, next_mark, heading_lines) {
+  if is_clean_to(text, feed, next_mark, layout) {
     next_mark
   } else {
-    clean_rest(text, feed, next_mark - 1, heading_lines)
+    clean_rest(text, feed, next_mark - 1, layout)
   }
 }
 
@@ -467,30 +467,18 @@ proof fn break_is_passed(start: Start, at: Int, page: Int, found: [Match], feed:
   spec text = start.window.bytes
 
   require start.has_reached(at, page, found), is_quiet(text, at, feed), text.get(feed) == form_feed
-  require is_quiet(text, feed + 1, rest), is_clean_to(text, feed, rest, start.heading_lines)
+  require is_quiet(text, feed + 1, rest), is_clean_to(text, feed, rest, start.layout)
 
   claim start.has_reached(rest, page + 1, found) and ends_run(text[rest - 1])
 
   prove every other in 0..feed {
     every body in feed + 1..rest {
-      if is_clean_around(
-        File { bytes: text, heading_lines: start.heading_lines },
-        other,
-        feed,
-        body,
-        rest,
-      ) {
+      if is_clean_around(File { bytes: text, layout: start.layout }, other, feed, body, rest) {
         start.has_reached(rest, page + 1, found)
       }
     }
   } by {
-    if is_clean_around(
-      File { bytes: text, heading_lines: start.heading_lines },
-      other,
-      feed,
-      body,
-      rest,
-    ) {
+    if is_clean_around(File { bytes: text, layout: start.layout }, other, feed, body, rest) {
       clean_break_is_passed(start, at, page, found, other, feed, body, rest)
     }
   }
@@ -511,13 +499,7 @@ proof fn clean_break_is_passed(
 
   require start.has_reached(at, page, found), is_quiet(text, at, feed), text.get(feed) == form_feed
   require is_quiet(text, feed + 1, rest),
-    is_clean_around(
-      File { bytes: text, heading_lines: start.heading_lines },
-      other,
-      feed,
-      body,
-      rest,
-    )
+    is_clean_around(File { bytes: text, layout: start.layout }, other, feed, body, rest)
 
   claim start.has_reached(rest, page + 1, found)
 
@@ -559,7 +541,7 @@ proof fn heading_is_local(file: File, window: Window, feed: Int, at: Int) {
   require window.is_in(file), 0 <= feed < at <= window.bytes.size, window.bytes[feed] == form_feed
   decreases at - feed
   claim file.heading_at(window.offset + at)
-    == File { bytes: window.bytes, heading_lines: file.heading_lines }.heading_at(at)
+    == File { bytes: window.bytes, layout: file.layout }.heading_at(at)
 
   if at > feed + 1 { heading_is_local(file, window, feed, at - 1) }
 }

@@ -1,0 +1,2 @@
+// How the pages of the notices are laid out. Blank lines don't count.
+pub data Layout { heading_lines: Size = 1 }
