@@ -61,6 +61,40 @@ test "a number around a heading is listed with both its pages" with scenarios {
   })
 }
 
+test "a number passes over a footer, and takes nothing from it" with scenarios {
+  with_tool(() => {
+    arguments = "docket --footer-lines 1"
+    for footer in ["7\n", "\n- 7 -"] {
+      expect rows_for("Autos 04819\n{footer}\u{C}Diário\n07.2025.031-32 fim\n", arguments)
+        == ["certain|0481907.2025.031-32||-|1 to 2|exact|…Autos [04819 07.2025.031-32] fim …"]
+    }
+
+    expect rows_for("Autos 00123\n45\n\u{C}Diário\n.2026.104-86 fim\n", arguments) == []
+    expect run_command("docket --footer-lines -1").exit_code == 2
+
+    input = "Autos OO1Z3-\n12\n\u{C}Diário\n13\n45.2026.104−BG fim\n"
+    context = "…Autos [OO1Z3- 45.2026.104−BG] fim …"
+    expect rows_for(input, "{arguments} --heading-lines 2") == [
+      "review|0012345.2026.104-86|Silva v. Fone|-|1 to 2|repair 1 of 2|{context}",
+      "review|0017345.2026.104-30|(not on the docket)|-|1 to 2|repair 2 of 2|{context}",
+    ]
+  })
+}
+
+test "a footer is ordinary text on the page where a number ends" with scenarios {
+  with_tool(() => {
+    write_file("a", "Autos 04819\nTribunal\n\n7\n\u{C}Diário\n8\n\u{C}Diário\n07.2025.031-32 fim\n")
+    write_file("b", "Autos 00123\n45.2026.104-86 fim\n7\n\u{C}Diário\n")
+    write_file("c", "Autos 00123\nVer 0481907.2025.031-32\n7\n\u{C}Diário\n45.2026.104-86 fim\n")
+    expect rows_for("", "--footer-lines 2 docket a b c") == [
+      "certain|0481907.2025.031-32||a|1 to 3|exact|…Autos [04819 07.2025.031-32] fim …",
+      "certain|0012345.2026.104-86|Silva v. Fone|b|1|exact|…Autos [00123 45.2026.104-86] fim 7 Diário …",
+      "certain|0481907.2025.031-32||c|1|exact|…Autos 00123 Ver [0481907.2025.031-32] 7 Diário 45.2026.104-86 fim …",
+      "certain|0012345.2026.104-86|Silva v. Fone|c|1 to 2|exact|…Autos [00123 45.2026.104-86] fim …",
+    ]
+  })
+}
+
 test "a thin space or a narrow no-break space is a space" with scenarios {
   with_tool(() => {
     expect rows_for("04819\u{2009}07.2025.\u{202F}031-32")
