@@ -11,15 +11,35 @@ pub const numbers: List<Text> = [
   "7000618.2024.210-69",
 ]
 
+pub type LineCount = Int where 0 <= it <= 3
+
 const gaps: List<Text> = [" ", "\n", "\r\n", "\t", "\u{A0}", "  \n\n                              "]
 const headings: List<Text> = ["Diário, p. 12", "7", "45.2026", "-86", "Autos 0481907.2025.031-32"]
+
+const footers: List<Text> = [
+  "7",
+  "86",
+  "   - 7 -",
+  "Tribunal",
+  ".2026.104-86",
+  "Ver 1555088.2026.007-59",
+  "nº 00123",
+]
+
+const line_ends: List<Text> = ["\n", "\r", "\r\n"]
 const prose: List<Text> = ["Intime-se", " o réu, ", "nº", "à", "12", "-", ".", "os", "\n", "\u{C}"]
 
 fn one_of(edit rng: random.Rng, texts: [Text]) -> Text { texts[rng.below(texts.size)] }
 
-// Returns a form feed and a heading with that many lines.
+// Returns a footer, a form feed and a heading.
 pub fn page_break(edit rng: random.Rng, layout: Layout) -> Text {
-  var text = "\u{C}"
+  var text = ""
+  for _ in 0..layout.footer_lines {
+    text.add(one_of(edit rng, line_ends) + one_of(edit rng, footers))
+    if rng.below(2) == 0 { text.add(one_of(edit rng, gaps)) }
+  }
+
+  text.add("\u{C}")
   for _ in 0..layout.heading_lines {
     if rng.below(3) == 0 { text.add(one_of(edit rng, gaps)) }
     text.add("{one_of(edit rng, headings)}\n")

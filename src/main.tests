@@ -346,19 +346,18 @@ fn model_rows(expected: model.Expected) -> List<Text> {
   })
 }
 
-type HeadingLines = Int where 0 <= it <= 2
-
 test "the rows and the summary are the model's, with each mention once and in order" (
   seed: u32,
-  lines: HeadingLines,
+  heading_lines: damage.LineCount,
+  footer_lines: damage.LineCount,
 ) with scenarios {
-  layout = Layout { heading_lines: lines }
+  layout = Layout { heading_lines, footer_lines }
   var rng = random.new(seed)
   text = concat([damage.notices(edit rng, layout, 150), damage.scan(edit rng, layout)])
   mentions = model.expected_matches(text, labels.map(case => case.0), layout)
   with_tool(() => {
     write_file("day", text)
-    result = run_command("docket day --heading-lines {lines}")
+    result = run_command("docket day --heading-lines {heading_lines} --footer-lines {footer_lines}")
     var left = copy result.stdout.lines()[1..]
     for mention in mentions {
       later = left.split_off(min(mention.numbers.size, left.size))
@@ -378,13 +377,14 @@ test "the rows and the summary are the model's, with each mention once and in or
 
 test "any of Unicode's spaces and line ends gives the rows that an ASCII one does" (
   seed: u32,
-  lines: HeadingLines,
+  heading_lines: damage.LineCount,
+  footer_lines: damage.LineCount,
 ) with scenarios {
-  layout = Layout { heading_lines: lines }
+  layout = Layout { heading_lines, footer_lines }
   var rng = random.new(seed)
   (wide, plain) = damage.with_wide_spaces(edit rng, damage.notices(edit rng, layout, 600))
   with_tool(() => {
-    arguments = "docket --heading-lines {lines}"
+    arguments = "docket --heading-lines {heading_lines} --footer-lines {footer_lines}"
     expect run_command(arguments, input: wide) == run_command(arguments, input: plain)
   })
 }

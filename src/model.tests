@@ -59,40 +59,52 @@ fn as_shown(stored: [u8]) -> List<u8> {
 
 // Returns the marks of each number, with any stray dashes.
 fn numbers_in(text: [u8], layout: Layout) -> List<List<Mark>> {
+  var numbers = List<List<Mark>>(), earlier = List<Mark>()
+  for page in pages(text, layout) {
+    numbers += numbers_ending_in(page.heading, [])
+    numbers += numbers_ending_in(page.middle + page.footer, earlier)
+    earlier += page.middle
+  }
+
+  numbers
+}
+
+fn numbers_ending_in(last: [Mark], earlier: [Mark]) -> List<List<Mark>> {
+  lead = earlier.last_items(2 * 19)  // No number has more marks than this.
+  marks = lead + last
   var numbers = List<List<Mark>>()
-  for marks in flows(text, layout) {
-    for start in 0..marks.size {
-      if number_length(marks[start..]) is some(length) {
-        numbers.push(copy marks[start..][..length])
-      }
+  for start in 0..marks.size {
+    if number_length(marks[start..]) is some(length) and start + length > lead.size {
+      numbers.push(copy marks[start..][..length])
     }
   }
 
   numbers
 }
 
-// Returns the visible characters of each heading, and then those of the rest of the text.
-fn flows(text: [u8], layout: Layout) -> List<List<Mark>> {
-  var headings = List<List<Mark>>(), body = List<Mark>(), offset = 0
+data Page { heading: List<Mark>, middle: List<Mark>, footer: List<Mark> }
+
+fn pages(text: [u8], layout: Layout) -> List<Page> {
+  var all = List<Page>(), offset = 0
   for index, page in text.split_bytes("\u{C}") {
-    var heading = List<Mark>(), lines_seen = 0
+    var lines = List<List<Mark>>()
     for line in page.replace("\r", "\n").split('\n') {
       marks = marks_in(line, offset, index + 1)
       offset += line.size + 1
-      if marks.is_empty() { continue }
-      lines_seen += 1
-      if index > 0 and lines_seen <= layout.heading_lines {
-        heading += marks
-      } else {
-        body += marks
-      }
+      if not marks.is_empty() { lines.push(marks) }
     }
 
-    headings.push(heading)
+    has_form_feed = offset <= text.size
+    var middle = lines.split_off(if index > 0 { min(layout.heading_lines, lines.size) } else { 0 })
+    footer_lines = if has_form_feed { min(layout.footer_lines, middle.size) } else { 0 }
+    footer = middle.split_off(middle.size - footer_lines)
+    all.push(Page { heading: joined(lines), middle: joined(middle), footer: joined(footer) })
   }
 
-  headings + [body]
+  all
 }
+
+fn joined(lines: [List<Mark>]) -> List<Mark> { lines.flat_map(line => line) }
 
 fn marks_in(line: [u8], offset: Int, page: Int) -> List<Mark> {
   var marks = List<Mark>(), at = 0

@@ -110,7 +110,6 @@ test "a heading may have several lines, or none" {
   expect sift("00123\u{C}45.2026\n.104-86", heading_lines: 0) == "certain 0012345.2026.104-86 p1-2"
 }
 
-type HeadingLines = Int where 0 <= it <= 2
 type ChunkSize = Int where 1 <= it <= 400
 
 fn as_model(found: Match) -> model.Expected {
@@ -134,8 +133,13 @@ fn expect_same_as_model(text: [u8], chunk_size: Int, layout: Layout) {
   expect findings.numbers_seen == model.numbers_seen(text, layout)
 }
 
-test "the sieve agrees with a plain model" (seed: u32, size: ChunkSize, lines: HeadingLines) {
-  layout = Layout { heading_lines: lines }
+test "the sieve agrees with a plain model" (
+  seed: u32,
+  size: ChunkSize,
+  heading_lines: damage.LineCount,
+  footer_lines: damage.LineCount,
+) {
+  layout = Layout { heading_lines, footer_lines }
   var rng = random.new(seed)
   expect_same_as_model(damage.scan(edit rng, layout), size, layout)
 }
@@ -143,9 +147,10 @@ test "the sieve agrees with a plain model" (seed: u32, size: ChunkSize, lines: H
 test "it agrees where most of the text is skimmed" (
   seed: u32,
   size: ChunkSize,
-  lines: HeadingLines,
+  heading_lines: damage.LineCount,
+  footer_lines: damage.LineCount,
 ) {
-  layout = Layout { heading_lines: lines }
+  layout = Layout { heading_lines, footer_lines }
   var rng = random.new(seed)
   expect_same_as_model(damage.notices(edit rng, layout, 400), size * 16, layout)
 }
@@ -160,6 +165,25 @@ test "it agrees about a page break at each place in a number, and near it" {
   }
 
   expect_same_as_model(text, 4096, Layout { heading_lines: each(0, 1) })
+}
+
+test "it agrees about a footer at each place in a number, and near it" {
+  var text = List<u8>()
+  number = each(our_numbers[0], damage.numbers[3])
+  footer = each(
+    "\n12\n",
+    "\r  Tribunal",
+    "\n\nVer {our_numbers[1]}\n \n",
+    "\n{"Fórum ".repeat(200)}",
+    "\n7\u{C}Diário\nem branco\n",
+  )
+
+  line = "Vistos.\nOs 2 {number} dos 3 réus,\ne mais\nninguem."
+  for at in 0..=36 {
+    text.extend(concat([line.bytes[..at], footer, "\u{C}Diário 3\n", line.bytes[at..]]))
+  }
+
+  expect_same_as_model(text, each(700, 4096), Layout { footer_lines: each(1, 2, 1 << 56) })
 }
 
 test "it agrees about every byte, in place of each character of a number and before it" {
@@ -198,8 +222,13 @@ test "one number's own dash may be a stray in the next" {
   )
 }
 
-test "none of our cases is missed" (seed: u32, size: ChunkSize, lines: HeadingLines) {
-  layout = Layout { heading_lines: lines }
+test "none of our cases is missed" (
+  seed: u32,
+  size: ChunkSize,
+  heading_lines: damage.LineCount,
+  footer_lines: damage.LineCount,
+) {
+  layout = Layout { heading_lines, footer_lines }
   var rng = random.new(seed)
   written = our_numbers[rng.below(3)]
   lead = "Intime-se o réu. Autos 7 ".repeat(rng.below(9))
@@ -207,4 +236,19 @@ test "none of our cases is missed" (seed: u32, size: ChunkSize, lines: HeadingLi
   expect sift_in_chunks(text, size, layout).any(found => {
     found.sighting.reading.offsets[0] == lead.size and found.numbers.has(case_number.parse(written))
   })
+}
+
+test "footers make no difference to the numbers that lie on one page" (
+  seed: u32,
+  size: ChunkSize,
+  footer_lines: damage.LineCount,
+) {
+  var rng = random.new(seed)
+  text = damage.notices(edit rng, Layout { footer_lines }, 400)
+  expect on_one_page(sift_in_chunks(text, size * 16, Layout { footer_lines }))
+    == on_one_page(sift_in_chunks(text, size * 16))
+}
+
+fn on_one_page(found: [Match]) -> List<Match> {
+  found.filter(each => each.sighting.first_page == each.sighting.last_page)
 }

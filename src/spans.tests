@@ -25,10 +25,12 @@ fn in_spans(text: [u8], layout: Layout, sizes: Sizes) -> (List<u8>, report.Tally
   (Stdout.out, rows.tally)
 }
 
-type HeadingLines = Int where 0 <= it <= 3
-
-test "spans of any size give what one pass does" (seed: u32, lines: HeadingLines) {
-  layout = Layout { heading_lines: lines }
+test "spans of any size give what one pass does" (
+  seed: u32,
+  heading_lines: damage.LineCount,
+  footer_lines: damage.LineCount,
+) {
+  layout = Layout { heading_lines, footer_lines }
   var rng = random.new(seed)
   text = damage.notices(edit rng, layout, 300)
   sizes = Sizes {
@@ -41,8 +43,12 @@ test "spans of any size give what one pass does" (seed: u32, lines: HeadingLines
   expect in_spans(text, layout, sizes) == in_one_pass(text, layout)
 }
 
-test "a span or a window may begin or end inside a wide space" (seed: u32, lines: HeadingLines) {
-  layout = Layout { heading_lines: lines }
+test "a span or a window may begin or end inside a wide space" (
+  seed: u32,
+  heading_lines: damage.LineCount,
+  footer_lines: damage.LineCount,
+) {
+  layout = Layout { heading_lines, footer_lines }
   var rng = random.new(seed)
   (wide, plain) = damage.with_wide_spaces(edit rng, damage.notices(edit rng, layout, 200))
   sizes = Sizes { window: 8 + rng.below(300), shortest_span: 1, longest_span: 1 + rng.below(1000) }
@@ -58,6 +64,14 @@ test "a span may begin anywhere in a heading, or in the number around it" {
     Sizes { window: size, shortest_span: size, longest_span: size },
   )
   expect found == in_one_pass(text, Layout { heading_lines: 2 }) and found.1.certain == 1
+}
+
+test "a span may begin anywhere in a footer, or on a page that's all footer" {
+  text = "Autos\n00123\nTribunal\n\nFórum 7\n\u{C}Diário\nem branco\n\u{C}Diário\n45.2026.104-86 e\nque\nfim\n"
+  layout = Layout { footer_lines: 2 }
+  size = each(1..text.size)
+  found = in_spans(text, layout, Sizes { window: size, shortest_span: size, longest_span: size })
+  expect found == in_one_pass(text, layout) and found.1.certain == 1
 }
 
 const small = Sizes { window: 256, shortest_span: 512, longest_span: 512 }

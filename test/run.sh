@@ -55,6 +55,10 @@ expect_text out '30000 to 30001'
 expect_exit 0 "$PROGRAM" docket broken
 expect_text err ' 0 certain'
 
+yes 'Intime-se;nos autos 00123;Forum;7,Caderno;45.2026.104-86 e' | head -n 30000 | tr ',;' '\f\n' > broken
+expect_exit 0 "$PROGRAM" docket broken --footer-lines 2
+expect_text err '30000 certain'
+
 # A named pipe's time changes with every write, and that's no failure.
 mkfifo fifo
 cat large > fifo &
