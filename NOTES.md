@@ -1,38 +1,31 @@
 # Notes
 
 ## Open questions
-SPEC.md leaves these open. Each has the answer that the program uses until the owner gives another.
-
-1. **What is the pattern?** `NNNNNNN.YYYY.CCC-DD`: a serial, a year, a court and two check digits.
-   A number passes if its 16 digits leave 1 when divided by 97. It's invented, as SPEC.md says, so
-   the courts' real 20-digit numbers aren't found.
-2. **What is a page, and its heading?** A form feed ends a page. The heading is the first line after
-   it that isn't blank, or as many such lines as `--heading-lines` says. The top of a file isn't
-   treated as a heading, since it can't fall inside a number. Footers aren't recognized, so a number
-   that a footer interrupts is missed, even if the footer is just a page number. So is one that's
-   broken on the first line of a page that has no heading. A `--footer-lines` could mend the first.
-3. **Is a repair shown if it isn't on the docket?** Yes, when another repair of the same text is. The
-   reviewer has to know that the notice may be somebody else's.
+None.
 
 ## Rules that must always hold
-1. None of our cases is missed because of stray spaces, line breaks, page breaks or look-alike
-   letters, however many there are. Nor is one missed because of a dash that README.md calls a repair.
+1. None of our cases is missed because of stray spaces, line breaks, page breaks, footers or
+   look-alike letters, however many there are, or of the dashes that README.md calls repairs.
 2. A number is called certain only if it passes its check with no substituted characters, no stray
    dash, and `-` for its own.
 3. When several repairs pass, I'm shown all of them.
-4. A page heading never contributes digits to a number that it falls inside.
+4. A page's heading or footer never contributes digits to a number that it falls inside.
 5. Every match includes a case from our docket, and sends me to the right page.
 6. A mistyped docket or a file that couldn't be read never looks like a day with no notices. Nor does
    a file that isn't text: one that begins with `%PDF-`, has a zero byte in its first 1,024 bytes, or
    has nothing but spaces, line ends and form feeds.
 
 ## Other rules
+- A repair that isn't on the docket is shown when another repair of the same text is.
+- The top of a file has no heading.
 - A number that directly touches another digit goes to review, since it may be part of a longer one.
   A digit that's a space away doesn't count.
 - Tabs and all of Unicode's spaces count as spaces, even the no-break and zero-width ones. LF, CR LF,
   CR, U+2028 and U+2029 each end a line of a notice. The control character U+0085 doesn't.
 - A number that's wholly inside a heading is listed. One that begins in a heading and ends below it
   isn't.
+- A number that begins in a footer and goes on past the form feed isn't listed. If a footer completes
+  a number, and the next page does too, those are two mentions.
 - Each file is separate. Its pages count from 1, and no number continues into the next file.
 - Every mention is listed, in the order that the mentions end.
 - The context is 48 bytes on each side, with white space squeezed. Control characters and bytes that

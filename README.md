@@ -1,7 +1,8 @@
 # Case Number Sieve
 
 Finds a firm's case numbers in the text of scanned legal notices, despite stray spaces, line breaks,
-page headings and letters mistaken for digits. It lists each match with its page and context.
+dashes, page headings, footers and letters mistaken for digits. It lists each match with its page and
+context.
 
 ## Running it
     stet build -o tmp/sieve
@@ -25,9 +26,11 @@ That prints these rows, separated by tabs. The file and most of the context are 
 - **The docket** has a number on each line, and then any label. Lines that begin with `#` are comments.
 - **The notices** are any number of UTF-8 text files, or standard input. A form feed ends each page.
 - **A page's heading** is the first line after the form feed that isn't blank. Set `--heading-lines N`
-  if your headings are longer, or to 0 if there are none. With the wrong setting, numbers that are
-  broken near the top of a page are missed. If it's too low, the rest of a heading may also be taken
-  for part of a number. Footers aren't recognized.
+  if your headings are longer, or to 0 if there are none.
+- **A page's footer** is its last `--footer-lines N` lines that aren't blank or its heading, or all of
+  them if it has fewer. N is 0 by default, and a last page with no form feed has no footer. A number
+  that carries on to a later page passes over the footer, which isn't a repair. On the page where a
+  number ends, the footer is ordinary text.
 - **A file that isn't text** is still sifted, but counts as one that couldn't be read. That's one that
   begins with `%PDF-`, has a zero byte in its first 1,024 bytes, or is empty or blank.
 - **The exit code** is 0 if everything was read, even with no matches. It's 1 if a file couldn't be
@@ -39,10 +42,25 @@ That prints these rows, separated by tabs. The file and most of the context are 
 |-|-|-|-|-|-|-|-|-|-|-|
 | May be scanned as | O o D Q G | I l i \| ! T | Z z | B | A | S s | b G | T Z z | B S s g | q g |
 
+## Limits
+These are missed, with no warning:
+- A number that's broken across a page with no heading or no footer, or a shorter one than the options
+  say. Lines of the body are then passed over in its place. That also loses a number that's broken
+  between the first two lines of a page with no heading.
+- A number that's broken across a longer heading or footer than the options say. The extra lines count
+  as body, so their digits may even be taken for the number's.
+- A number with a wrong, lost or extra digit, a lost dot or dash, too long a run of dashes, or any other
+  stray character.
+- A number in any other pattern, such as the courts' real one of 20 digits.
+
+Any other file that isn't text, or a scan that came out as nonsense, only gets a warning if it has no
+numbers, and exits with 0. Blank pages in a file that has some text get none. Nor does a case that's
+joined to a docket's bare `#`, since it looks retired.
+
 ## How it works
 1. A large file is cut into spans, which all the cores read and sift (src/spans.stet). Set
    `STET_CORES` to use fewer. A pipe or a small file takes one core. As the bytes are read,
-   Unicode's wide spaces become ASCII ones (src/spaces.stet).
+   Unicode's wide spaces become ASCII ones, and its dashes one-byte codes (src/spaces.stet).
 2. Vector code skips the prose, and marks each form feed and each dash that could be a number's
    (src/marks.stet).
 3. The readings at those dashes advance through a table of classes, 64 side by side, each with its
@@ -50,8 +68,11 @@ That prints these rows, separated by tabs. The file and most of the context are 
    look at the docket rules out nearly every number that isn't ours (src/sketch.stet).
 4. The marks that are left get a closer look, one at a time (src/skim.stet). A letter's second meaning
    is only tried for a number whose shape may be on the docket (src/repairs.stet).
-5. Where a number may cross a page break or a long gap, every partial reading is followed byte by
-   byte (src/readings.stet). There's room for one of each length, so none is ever dropped.
+5. Where a number may cross a page break, a long gap or a stray dash, every partial reading is
+   followed byte by byte (src/readings.stet). There's room for one of each length, so none is ever
+   dropped.
+6. The readings are saved before each line that may begin a footer, and taken up again at the form
+   feed (src/body.stet). The skim looks ahead for each footer instead (src/footers.stet).
 
 `bench/load.py FOLDER` writes a docket of 20,000 cases, and 500 MB of notices with 800,000 numbers.
 On four cores of a Xeon, with the file in memory, they take about 0.04 s, of which over half is the

@@ -2,7 +2,7 @@
 # Writes the load that the sieve is tuned for: FOLDER/docket, with 20,000 labelled cases, and
 # FOLDER/pile, with about 500 MB of notices.
 #
-#     bench/load.py FOLDER [MEGABYTES]
+#     bench/load.py FOLDER [MEGABYTES [FOOTER_LINES]]
 import random
 import sys
 
@@ -55,7 +55,10 @@ def with_letters(number):
 
 
 def page_break(page):
-    return f"\n\fDiário da Justiça Eletrônico - Caderno 3 - Edição 4127 - Página {page}\n"
+    footer = ["Publicação Oficial do Tribunal de Justiça - Lei nº 11.419/06\n"] * footer_lines
+    if footer:
+        footer[-1] = f"{page - 1:>33}\n"
+    return f"\n{''.join(footer)}\fDiário da Justiça Eletrônico - Caderno 3 - Edição 4127 - Página {page}\n"
 
 
 def block(docket):
@@ -88,6 +91,7 @@ def block(docket):
 
 folder = sys.argv[1]
 megabytes = int(sys.argv[2]) if len(sys.argv) > 2 else 500
+footer_lines = int(sys.argv[3]) if len(sys.argv) > 3 else 0
 docket = [new_number() for _ in range(20_000)]
 with open(f"{folder}/docket", "w", encoding="utf-8") as file:
     for index, number in enumerate(docket):

@@ -36,3 +36,10 @@ pub table classify(byte: u8) -> Class {
   ' ' or '\t'..='\r' or 0xC2 or 0xA0 => :gap
   else                               => :other
 }
+
+// In vector code, this is far quicker than the table.
+pub inline fn is_gap(byte: u8) -> Bool {
+  claim result == (classify(byte) is :gap)
+
+  ((byte & 0x7F) == ' ') | (byte -% '\t' <= '\r' - '\t') | (byte == 0xC2)
+}

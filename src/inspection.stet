@@ -54,7 +54,7 @@ pub fn Inspection.look_at(edit self, window: Window) {
   text = window.bytes[..window.end]
   if window.offset == 0 and text.starts_with(pdf_start) { @is_pdf = true }
   if text.first_items(max(head_bytes - window.offset, 0)).has(0) { @has_zero = true }
-  @is_blank = @is_blank and text.all(byte => classes.classify(byte) is :gap)
+  @is_blank = @is_blank and text.all(byte => classes.is_gap(byte))
   @position = max(@position, window.offset + window.end)
 }
 

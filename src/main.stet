@@ -1,4 +1,4 @@
-// sieve [--heading-lines N] DOCKET [FILE...]
+// sieve [--heading-lines N] [--footer-lines N] DOCKET [FILE...]
 import cli
 import io
 import system
@@ -20,6 +20,7 @@ data Options {
   docket: cli.File,             // the firm's cases, with a number and any label on each line
   files: List<cli.FileOrDash>,  // the notices, or standard input if there are none
   heading_lines: Size = 1,      // how many lines of heading follow each form feed
+  footer_lines: Size = 0,       // how many lines of footer come before each form feed
 }
 
 Options is cli.Cli { docket as "DOCKET", files as "FILE" }
@@ -175,7 +176,7 @@ fn sift_all(options: Options, ours: Docket) -> Summary {
   claim if succeeds and result.unread_files == 0 { sift_input never failed }
 
   var summary = Summary {}
-  layout = Layout { heading_lines: options.heading_lines }
+  layout = Layout { heading_lines: options.heading_lines, footer_lines: options.footer_lines }
   output = output_file()
   listing.print_header()
   if options.files.is_empty() { sift_file(none, "-", layout, ours, output, edit summary) }

@@ -12,6 +12,7 @@ import ./dashes { is_dash, scanned_size }
 import ./mentions { Flow, Mention }
 import ./scanned { all_fit, fits, is_two_way, likelier, likeliest }
 
+const dash_place = 16
 const ring_size = 64  // There's room for a stray dash after every character.
 
 // A set of readings, in which bit k stands for the one that has k + 1 characters.
@@ -228,12 +229,13 @@ inline fn with_digit(remainders: Lanes, digit: Digit) -> Lanes {
   next
 }
 
-// Returns which of the characters that were taken stands in that place of a reading, if that's the
-// reading's last before `end`.
-inline fn Readings.index_before(self, end: Size, place: Size) -> Size {
-  is_stray = is_dash(@characters[(end - 1) % ring_size])
-    and (pattern[place] != '-' or is_dash(@characters[(end - 2) % ring_size]))
-  end - 1 - Int(is_stray)
+// Whether the last character before `end` is a stray dash, to a reading that has then got to
+// `place`.
+inline fn Readings.ends_in_stray(self, end: Size, place: Size) -> Bool {
+  proved require place < end and place < width
+
+  is_dash(@characters[(end - 1) % ring_size])
+    and (place != dash_place or is_dash(@characters[(end - 2) % ring_size]))
 }
 
 // Returns the offset at which each unfinished reading began.
@@ -264,7 +266,7 @@ pub fn Readings.starts(self) -> List<Int> {
     }
 
     var index = @count
-    for place in reverse 0..length { index = @index_before(index, place) }
+    for place in reverse 0..length { index -= 1 + Int(@ends_in_stray(index, place)) }
     starts.push(@offsets[index % ring_size])
     left = masks.clear_first_set_bit(left)
   }
@@ -302,21 +304,25 @@ pub inline fn Readings.completed(self) -> Reading {
   var reading = Reading { characters: [0; width], offsets: [0; width], remainder: @remainders[15] }
   var end = @count
   for place in reverse 0..width {
-    index = @index_before(end, place)
-    reading.characters[place] = @characters[index % ring_size]
-    reading.offsets[place] = @offsets[index % ring_size]
-    if index + 1 < end {
-      reading.strays[place] = Stray {
-        dash: @characters[(index + 1) % ring_size],
-        is_after_gap: @has_gap_after(index),
-        is_before_gap: @has_gap_after(index + 1),
-      }
+    if @ends_in_stray(end, place) {
+      end -= 1
+      reading.strays[place] = @stray_at(end)
     }
 
-    end = index
+    end -= 1
+    reading.characters[place] = @characters[end % ring_size]
+    reading.offsets[place] = @offsets[end % ring_size]
   }
 
   reading
+}
+
+fn Readings.stray_at(self, index: Size) -> Stray {
+  Stray {
+    dash: @characters[index % ring_size],
+    is_after_gap: @has_gap_after(index - 1),
+    is_before_gap: @has_gap_after(index),
+  }
 }
 
 fn Readings.has_gap_after(self, index: Size) -> Bool {

@@ -1,11 +1,13 @@
 // Takes one file in windows of any size, and divides it into pages and their headings.
 //
-// Headings go to one Track and the rest to another. So a number in the body waits while a heading
-// passes, and one that's wholly inside a heading is still found.
+// Headings go to a Track of their own, and the rest to the Body. So a number in the body waits
+// while a heading passes, and one that's wholly inside a heading is still found.
 part proofs/sieve
 
+import ./body { Body }
 import ./classes { form_feed }
 import ./docket { Docket }
+import ./footers { Footer }
 import ./layout { Layout }
 import ./matches { Match }
 import ./mentions { File, Mention }
@@ -20,7 +22,7 @@ pub type Sieve {
   layout: Layout,
   pub readonly position: Size = 0,  // The first byte in the file that hasn't been sifted.
   pub readonly page: Int = 1,
-  body: Track = Track.new(),
+  body: Body,
   heading: Heading = Heading { lines_left: 0 },
 }
 
@@ -33,7 +35,7 @@ pub spec fn Sieve.follows(self, file: File) -> Bool {
 
   file.layout == @layout
     and @heading.state() == file.heading_at(@position)
-    and @body.follows(file.body(), @position, @earlier_pages(file))
+    and @body.track.follows(file.body(), @position, @earlier_pages(file))
     and (@heading.lines_left == 0
       or @heading.track.follows(file.headings(), @position, @earlier_pages(file)))
 }
@@ -50,7 +52,7 @@ pub spec fn Sieve.awaits(self, mention: Mention) -> Bool {
   opaque
 
   if not mention.flow.is_headings {
-    @body.awaits(mention, @position)
+    @body.track.awaits(mention, @position)
   } else if @heading.lines_left > 0 {
     @heading.track.awaits(mention, @position)
   } else {
@@ -102,7 +104,7 @@ pub fn Sieve.new(layout: Layout) -> Sieve {
     if file.layout == layout { result.is_ready_for(file) }
   }
 
-  Sieve { layout }
+  Sieve { layout, body: Body.new(layout.footer_lines, line_has_text: false) }
 }
 
 // Returns a sieve at a place after `position` where one that began at the top of the file would be
@@ -124,18 +126,34 @@ pub fn Sieve.from_next_rest(
     }
   }
 
+  in_line = Body.new(layout.footer_lines, line_has_text: true)
+
   // Any heading that's really under way ends no later than one that begins here.
-  var scout = Sieve { layout, position, heading: Heading { lines_left: layout.heading_lines } }
-  var ignored = Findings {}
+  var scout = Sieve {
+    layout,
+    position,
+    body: in_line,
+    heading: Heading { lines_left: layout.heading_lines },
+  }
+
+  var ignored = Findings {}, footer_end: Size = 0
   while scout.position - window.offset < window.end {
     invariant position <= scout.position and scout.layout == layout
     invariant every file: File {
       if window.is_in(file) and file.layout == layout { scout.outlasts_heading(file) }
     }
 
-    end = scout.next_stop(window, scout.position - window.offset)
+    end = scout.next_stop(window, max(scout.position - window.offset, min(footer_end, window.end)))
     scout.sift_piece(window, end, ours, edit ignored)
-    if scout.is_at_rest(window) { return Sieve { layout, position: scout.position } }
+    if not scout.is_after_prose(window) { continue }
+
+    at = scout.position - window.offset
+    footer = footers.find(window, at - 1, layout)
+    if at <= footer.top {
+      return Sieve { layout, position: scout.position, body: in_line }
+    }
+
+    footer_end = footer.end
   }
 
   none
@@ -150,6 +168,7 @@ pub fn Sieve.sift(edit self, window: Window, ours: Docket) -> Findings {
 
   var findings = Findings {}
   var skimmer = Skimmer.new(window, ours), obstacle: Size = margin - 1
+  var footer = Footer { top: 0, end: 0 }
   while @position - window.offset < window.end {
     invariant skimmer.is_for(window, ours)
       and skimmer.is_behind(obstacle)
@@ -161,8 +180,14 @@ pub fn Sieve.sift(edit self, window: Window, ours: Docket) -> Findings {
     spec before = self
     spec had = findings.matches
     at = @position - window.offset
-    if obstacle < at < skimmer.end and @is_at_rest(window) {
-      stop = skimmer.skim(window, at, @page, @layout, ours, edit findings)
+    if obstacle < at < skimmer.end and @is_after_prose(window) {
+      if footer.end < at { footer = footers.find(window, at - 1, @layout) }
+      if footer.top < at {
+        obstacle = footer.end
+        continue
+      }
+
+      stop = skimmer.skim(window, at, @page, footer, @layout, ours, edit findings)
       (@page, @position, obstacle) = (stop.page, window.offset + stop.restart, stop.obstacle)
       proof skim_is_sifted(before, self, window, had, findings.matches, ours)
     } else {
@@ -174,9 +199,9 @@ pub fn Sieve.sift(edit self, window: Window, ours: Docket) -> Findings {
   findings
 }
 
-// Whether the last byte was in a page's body and can't be in any number, so that no reading is
-// under way.
-fn Sieve.is_at_rest(self, window: Window) -> Bool {
+// Whether the last byte was in a page's body and can't be in any number. If it's also above the
+// footer, the sieve is at rest, with no reading under way.
+fn Sieve.is_after_prose(self, window: Window) -> Bool {
   @heading.lines_left == 0 and prose.is_other(window.bytes[@position - window.offset - 1])
 }
 
@@ -257,6 +282,7 @@ inline fn Sieve.pass_break(edit self, byte: u8) {
   @position += 1
   if byte == form_feed {
     @page += 1
+    @body.pass_form_feed()
     @heading = Heading { lines_left: @layout.heading_lines }
   } else if @heading.line_has_text {
     @heading.lines_left -= 1

@@ -9,6 +9,7 @@ import ./classes { form_feed }
 import ./context
 import ./dashes { is_dash }
 import ./docket { Docket }
+import ./footers { Footer }
 import ./lanes
 import ./layout { Layout }
 import ./marks { block_bytes }
@@ -129,12 +130,13 @@ pub spec fn Start.has_reached(self, at: Int, page: Int, found: [Match]) -> Bool 
     }
 }
 
-// The byte before `from` has to be in the body of `first_page`.
+// The byte before `from` has to be in the body of `first_page`, and above its footer.
 pub simd fn Skimmer.skim(
   edit self,
   window: Window,
   from: Size,
   first_page: Int,
+  first_footer: Footer,
   layout: Layout,
   ours: Docket,
   edit findings: Findings,
@@ -154,6 +156,7 @@ pub simd fn Skimmer.skim(
   first = @next_mark
   earlier_matches = findings.matches.size
   var doubt = @next_doubt, page = first_page, not_numbers = List<Size>()
+  var rest = from, footer = first_footer  // A place on the page where the file is at rest.
 
   // The marks before `done` have been dealt with, and so has the text before `reached`.
   spec var done: Int = first, reached: Int = from
@@ -170,10 +173,13 @@ pub simd fn Skimmer.skim(
     spec had = findings.matches
     if text[mark] == form_feed {
       next_mark = @marks.get(@doubts[doubt] + 1) else @end
-      if not is_clean_break(text, mark, next_mark, layout) { break }
-      spec rest = clean_rest(text, mark, next_mark, layout)
-      proof break_is_passed(start, reached, page, had, mark, rest)
-      spec reached = rest
+      next_rest = rest_after_break(text, min(footer.top, mark), mark, next_mark, layout) else break
+      next_footer = footers.find(window, next_rest - 1, layout)
+
+      // A number may pass over the whole of a page that's all footer.
+      if next_footer.top < next_rest { break }
+      proof break_is_passed(start, reached, page, had, mark, next_rest)
+      (rest, footer) = (next_rest, next_footer)
       page += 1
       not_numbers.push(mark)
     } else if follows_misfit(text, mark) {
@@ -193,9 +199,9 @@ pub simd fn Skimmer.skim(
   (@next_mark, @next_doubt) = (@doubts[doubt], doubt)
   obstacle = @marks.get(@next_mark) else @end
 
-  // Any dash in the obstacle's run may be a stray in a later number, so it gives all of that run
-  // back.
-  restart = from + prose.run_start(text[from..obstacle])
+  // It gives back all of the obstacle's run, since a dash there may be a stray in a later number.
+  // It gives back a footer too, since a number may be under way above it.
+  restart = rest + prose.run_start(text[rest..min(obstacle, footer.top)])
   findings.numbers_seen += @marks[first..@next_mark].partition_point(mark => mark < restart)
     - not_numbers.partition_point(mark => mark < restart)
   while findings.matches.size > earlier_matches
@@ -336,15 +342,18 @@ inline fn is_plain_gap(byte: u8) -> Bool {
 
 const gaps_by_low_bits: [u8; 16] = [' ', 0, 0xC2, 0, 0, 0, 0, 0, 0, '\t', '\n', 0x0B, 0, '\r', 0, 0]
 
-// Whether no number is in this page's heading, or on both sides of it, or even seems to begin in
-// it.
-inline fn is_clean_break(text: [u8], feed: Size, next_mark: Size, layout: Layout) -> Bool {
-  require reach <= feed < next_mark, next_mark + reach <= text.size
+// Returns where the first run of the new page's body ends. Returns none if a number may be in the
+// heading, or go on after it from above the footer, or even seems to begin in it.
+inline fn rest_after_break(
+  text: [u8],
+  footer_top: Size,
+  feed: Size,
+  next_mark: Size,
+  layout: Layout,
+) -> Size? {
+  require reach <= footer_top <= feed < next_mark, next_mark + reach <= text.size
   proved require text[feed] == form_feed
     and every at in feed + 1..next_mark { text[at] != form_feed }
-  claim if result {
-    any rest in feed + 1..=next_mark { is_clean_to(text, feed, rest, layout) }
-  }
 
   var body = feed + 1
   spec page = File { bytes: text, layout }
@@ -361,12 +370,12 @@ inline fn is_clean_break(text: [u8], feed: Size, next_mark: Size, layout: Layout
 
     spec line_start = body
     body = line_end(text, body, next_mark) + 1
-    if body > next_mark { return false }
+    if body > next_mark { return none }
     proof line_is_passed(page, feed, line_start, body - 1)
   }
 
-  if body + width > next_mark { return false }
-  others_before = masks.bitmask_x32(k => prose.is_other(text[feed - reach + k]))
+  if body + width > next_mark { return none }
+  others_before = masks.bitmask_x32(k => prose.is_other(text[footer_top - reach + k]))
   others_after = masks.bitmask_x32(k => prose.is_other(text[body + k]))
   (run_before, run_after) = (others_before.leading_zeros(), others_after.trailing_zeros())
   prove if run_before < 32 { has_bit(others_before, 31 - run_before) } by bits
@@ -375,7 +384,7 @@ inline fn is_clean_break(text: [u8], feed: Size, next_mark: Size, layout: Layout
       and is_clean_to(text, feed, body + run_after + 1, layout)
   }
 
-  run_before + run_after < width
+  if run_before + run_after < width { body + run_after + 1 } else { none }
 }
 
 // Returns where the next line ends, or else any place from `limit` on.

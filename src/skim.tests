@@ -1,19 +1,32 @@
 const ours = "0012345.2026.104-86"
 const theirs = "7000618.2024.210-69"
 
-fn skim_findings(middle: Str, heading_lines: Size) -> (Stop, Findings, Text) {
-  text = "{"x".repeat(margin)}{middle}{"x".repeat(3 * margin)}"
+fn skim_findings(
+  middle: Str,
+  heading_lines: Size,
+  footer_lines: Size = 0,
+) -> (Stop, Findings, Text) {
+  text = "{"x".repeat(margin)}{middle}{"x".repeat(3 * margin)}\nx"
   cases = docket.parse(copy ours.bytes)
   all = Window.new(text, 1000, false)
   var skimmer = Skimmer.new(all, cases), findings = Findings {}
-  stop = skimmer.skim(all, margin, 1, Layout { heading_lines }, cases, edit findings)
+  layout = Layout { heading_lines, footer_lines }
+  stop = skimmer.skim(
+    all,
+    margin,
+    1,
+    footers.find(all, margin - 1, layout),
+    layout,
+    cases,
+    edit findings,
+  )
   (stop, findings, text[stop.restart..stop.obstacle])
 }
 
 // Skims the text, between two stretches of prose. Returns the pages and the numbers that it passed,
 // and the text from where it would restart up to the obstacle.
-fn skim(middle: Str, heading_lines: Size = 1) -> (Int, Int, Text) {
-  (stop, findings, left) = skim_findings(middle, heading_lines)
+fn skim(middle: Str, heading_lines: Size = 1, footer_lines: Size = 0) -> (Int, Int, Text) {
+  (stop, findings, left) = skim_findings(middle, heading_lines, footer_lines)
   (stop.page - 1, findings.numbers_seen, left)
 }
 
@@ -62,4 +75,11 @@ test "it stops at a page break that a number may cross, or that has one in its h
 
 test "it passes a heading of any number of lines" {
   expect skim("\u{C} \nDiário\r\n\r\n2\nvistos {theirs}", heading_lines: each(0..3)) == (1, 1, "")
+}
+
+test "it passes a footer, unless a number may go on from above it" {
+  next_page = "\u{C}Diário\n18.2024 e"
+  expect skim("\nVer {theirs}{next_page}", footer_lines: 1) == (1, 1, "")
+  expect skim("1234567 70006\nVer {theirs}{next_page}", footer_lines: 1)
+    == (0, 0, "1234567 70006\nVer {theirs}")
 }

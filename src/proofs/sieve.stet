@@ -58,7 +58,7 @@ proof fn piece_is_sifted(
       and after.heading.line_has_text == (before.heading.line_has_text or has_text(piece))
   } else {
     identical(after.heading, before.heading)
-      and after.body.has_sifted(before.body, piece, had, found, ours)
+      and after.body.track.has_sifted(before.body.track, piece, had, found, ours)
   }
 
   claim after.has_sifted(before, window, had, found, ours)
@@ -80,7 +80,13 @@ proof fn piece_is_sifted(
     spec earlier = before.earlier_pages(file)
     prove piece.earlier_pages(file) == earlier == after.earlier_pages(file)
     if is_in_heading {
-      track.follows_over_gaps(after.body, file.body(), before.position, after.position, earlier)
+      track.follows_over_gaps(
+        after.body.track,
+        file.body(),
+        before.position,
+        after.position,
+        earlier,
+      )
     }
   }
 
@@ -93,7 +99,7 @@ proof fn piece_is_sifted(
     }
   } by {
     if is_in_heading and not mention.flow.is_headings {
-      track.awaits_over_gaps(after.body, mention, before.position, after.position)
+      track.awaits_over_gaps(after.body.track, mention, before.position, after.position)
     }
 
     if not is_in_heading and mention.flow.is_headings { mentions.is_from_the_file(mention) }
@@ -142,7 +148,7 @@ proof fn break_is_passed(before: Sieve, after: Sieve, byte: u8) {
     }
   } by {
     spec earlier = before.earlier_pages(file)
-    track.follows_over_gaps(after.body, file.body(), from, from + 1, earlier)
+    track.follows_over_gaps(after.body.track, file.body(), from, from + 1, earlier)
     if byte == form_feed {} else {
       track.follows_over_gaps(after.heading.track, file.headings(), from, from + 1, earlier)
     }
@@ -156,7 +162,7 @@ proof fn break_is_passed(before: Sieve, after: Sieve, byte: u8) {
     }
   } by {
     if not mention.flow.is_headings {
-      track.awaits_over_gaps(after.body, mention, from, from + 1)
+      track.awaits_over_gaps(after.body.track, mention, from, from + 1)
     } else {
       if byte != form_feed {
         track.awaits_over_gaps(after.heading.track, mention, from, from + 1)
@@ -240,7 +246,7 @@ proof fn skim_is_sifted(
   } by {
     spec earlier = before.earlier_pages(file)
 
-    track.follows_from_rest(after.body, file.body(), before.position, after.position, earlier)
+    track.follows_from_rest(after.body.track, file.body(), before.position, after.position, earlier)
   }
 
   prove every mention: Mention {

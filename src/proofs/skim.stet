@@ -450,19 +450,6 @@ proof fn place_is_same(mention: Mention, window: Window, at: Int, places: [Int],
   }
 }
 
-// Where the run ends that a clean page break falls in.
-spec fn clean_rest(text: [u8], feed: Int, next_mark: Int, layout: Layout) -> Int {
-  require any rest in feed + 1..=next_mark { is_clean_to(text, feed, rest, layout) }
-  decreases next_mark - feed
-  claim feed < result <= next_mark and is_clean_to(text, feed, result, layout)
-
-  if is_clean_to(text, feed, next_mark, layout) {
-    next_mark
-  } else {
-    clean_rest(text, feed, next_mark - 1, layout)
-  }
-}
-
 proof fn break_is_passed(start: Start, at: Int, page: Int, found: [Match], feed: Int, rest: Int) {
   spec text = start.window.bytes
 
