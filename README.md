@@ -81,19 +81,20 @@ doesn't grow with the notices, though a file of nothing but our own cases takes 
 
 ## What's proved
 The claims are about a *mention*: 19 characters that follow the pattern, with nothing between them but
-spaces, line breaks and page headings, however many. src/mentions.stet defines that, and pages and
-headings, a byte at a time. src/rows.stet defines a row. The rules are numbered as in NOTES.md.
+spaces, line breaks, headings, footers and the stray dashes described above. src/mentions.stet defines
+that, and pages, headings and footers, a byte at a time. src/rows.stet defines a row. The rules are
+numbered as in NOTES.md.
 
 For a pipe or a file under 1 MB, these hold from the bytes that are read to the bytes that are printed.
 They cover the vector code and the skim as well as the byte-by-byte path.
 
 1. Every mention that has a repair on the docket is listed. No mark, lane, shape or running remainder
    rules one out.
-2. A row only says `certain` if its number is what was scanned, character for character, and passes
-   the check.
+2. A row only says `certain` if its number is what was scanned, character for character, with no
+   stray dash, and passes the check.
 3. A listed mention has a row for every repair that passes the check, and for no other number.
 4. A row's characters are the file's own, in order. Either none of them is in a heading, or all are in
-   the same one.
+   the same one. None is in a footer, except on the page where the number ends.
 5. Every listed mention has a repair on the docket, and its rows give the pages that it begins and
    ends on. Each form feed counts once.
 
@@ -109,8 +110,8 @@ For any input:
   rows are right for its span. The relay keeps rules 1 to 5 when it takes them over or sifts what lies
   between, and has listed everything if it finishes without a failure. The `cores.fold_stream` in
   `spans.sift` joins those steps. That the spans arrive in order is checked at run time.
-- **The tables of look-alikes and spaces are taken as given** (`classify` and `stand_in`), since the
-  claims use them too. Tests compare the first with the model's own, and the second with Unicode's.
+- **The tables of look-alikes, spaces and dashes are taken as given** (`classify` and `stand_in`), since
+  the claims use them too. Tests compare them with the model's own lists, and with Unicode's spaces.
 - **They assume that a file doesn't change while it's read.** If its size or its time has changed by
   the end, the run fails.
 - **They're about runs that end without a panic.** Indexes and sums that aren't proved are checked at
@@ -121,6 +122,7 @@ The lemmas are in src/proofs/. `stet prove --list-claims` lists the claims.
 ## What's only tested
 - That a mention is listed just once and in order, and that an exact one is called certain unless it
   touches a digit.
+- That a number on one page gets the same rows with `--footer-lines` as without.
 - A row's label, reason and context, the summary and the warnings.
 - That a file fails if it changes during the run, or is the one that the list goes to.
 - That a good docket is accepted, that the files and options on the command line are the ones that are
@@ -129,5 +131,5 @@ The lemmas are in src/proofs/. `stet prove --list-claims` lists the claims.
 Tests compare the matches and the printed rows with those of a plain model, on randomly damaged scans.
 They compare spans of random sizes with one pass, and the vector code, the docket, the repairs and the
 cleaning of text with plain versions. The command and the spans also run while reads fail. A script
-checks that 230 MB of notices give exactly the cases that were planted, and another changes files
-while they're sifted.
+checks that 230 MB of notices give exactly the cases that were planted. Others change files while
+they're sifted, and try files that aren't text at each size and through a slow pipe.

@@ -84,7 +84,8 @@ pub simd fn find(text: [u8], from: Size, to: Size) -> List<Size> {
     spec size = blocks * block_bytes
     for block in 0..blocks {
       invariant are_breaks(breaks, text, start, block * block_bytes)
-      invariant has_needed(marks, text, start, block * block_bytes)
+      invariant are_dashes(marks, text, start, 0, block * block_bytes)
+      invariant are_feeds(feeds, text, start, block * block_bytes)
 
       var row = [u8(0); block_bytes]
       for k in 0..block_bytes { row[k] = group[block * block_bytes + k] }
@@ -94,20 +95,26 @@ pub simd fn find(text: [u8], from: Size, to: Size) -> List<Size> {
     }
 
     for block in blocks..group_blocks {
+      invariant are_dashes(marks, text, start, 0, size)
+        and is_clear(marks, size, block * block_bytes)
+      invariant are_feeds(feeds, text, start, size) and is_clear(feeds, size, block * block_bytes)
+
       set_block(edit marks, block, 0)
       set_block(edit feeds, block, 0)
     }
 
     // So far the marks are all the dashes. This drops most of them, and adds the form feeds.
     for word in 0..4 * group_blocks {
-      invariant has_needed(marks, text, start, size) and is_clear(marks, size, 8 * marks.size)
+      invariant has_needed(marks, text, start, min(16 * word, size))
+      invariant are_dashes(marks, text, start, 16 * word, size)
+        and is_clear(marks, size, 8 * marks.size)
 
       crowded = after_breaks(breaks.load_le16(2 * word + 6), breaks.load_le16(2 * word + 8))
       all_dashes = marks.load_le16(2 * word)
       kept = all_dashes & ~(all_dashes <<% 1) & ~crowded
       spec was = marks
       marks.store_le16(2 * word, kept | feeds.load_le16(2 * word))
-      proof crowded_are_dropped(was, marks, breaks, word, crowded, text, start, size)
+      proof crowded_are_dropped(was, marks, breaks, feeds, word, crowded, text, start, size)
     }
 
     spec was = breaks

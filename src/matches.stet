@@ -57,9 +57,13 @@ pub type Match {
 }
   claim scanned.all_fit(@sighting.reading.characters)
 
-  // A certain match has nothing substituted, and its number is the one that was scanned.
+  // A certain match has nothing substituted and no stray dash, and its number is the one that was
+  // scanned.
   claim if @verdict is :certain {
     every character in @sighting.reading.characters { character is '0'..='9' | '.' | '-' }
+  }
+  claim if @verdict is :certain {
+    every stray in @sighting.reading.strays { stray is none }
   }
   claim if @verdict is :certain {
     every number in @numbers {
@@ -78,7 +82,7 @@ pub spec fn Match.is_right(self, file: File, earlier_pages: Int, ours: Docket) -
   opaque
 
   reading = @sighting.reading
-  (reading.in_flow(file.body()).is_real() or reading.in_flow(file.headings()).is_real())
+  (any flow: Flow { flow.file == file and reading.is_in(flow) })
     and earlier_pages + @sighting.first_page == file.page_at(reading.offsets[0])
     and earlier_pages + @sighting.last_page == file.page_at(reading.offsets[18])
     and any number in @numbers { ours.lists(number) }
@@ -137,7 +141,7 @@ proof fn has_one_meaning(characters: [u8], value: Int) {
 pub proof fn is_right_if(found: Match, flow: Flow, earlier_pages: Int, ours: Docket) {
   spec reading = found.sighting.reading
 
-  require reading.in_flow(flow).is_real(), ours.wants(reading.characters)
+  require reading.is_in(flow), ours.wants(reading.characters)
   require earlier_pages + found.sighting.first_page == flow.file.page_at(reading.offsets[0])
   require earlier_pages + found.sighting.last_page == flow.file.page_at(reading.offsets[18])
 

@@ -6,6 +6,7 @@ import io
 import system
 import ./case_number { width }
 import ./classes { form_feed }
+import ./dashes { is_dash }
 import ./layout { Layout }
 import ./scanned { all_fit }
 import ./spaces
@@ -53,9 +54,41 @@ pub spec fn File.heading_at(self, at: Int) -> Heading {
 
 pub spec fn File.is_in_heading(self, at: Int) -> Bool { @heading_at(at).lines_left > 0 }
 
-// Whether the last byte was in a page's body, and can't be in any number.
+// Whether a line has more than gaps before this place.
+pub spec fn File.line_has_text(self, at: Int) -> Bool {
+  if not 0 < at <= @bytes.size { return false }
+
+  byte = @bytes[at - 1]
+  not is_gap(byte) or (byte is not '\n' | '\r' and byte != form_feed and @line_has_text(at - 1))
+}
+
+// How many lines that aren't blank begin from here to the next form feed. With no form feed there's
+// no footer, so the end of the file counts for a whole one.
+pub spec fn File.lines_to_come(self, at: Int) -> Int {
+  decreases @bytes.size - at
+  claim result >= 0
+
+  if not 0 <= at < @bytes.size { return @layout.footer_lines }
+  if @bytes[at] == form_feed { return 0 }
+
+  Int(not is_gap(@bytes[at]) and not @line_has_text(at)) + @lines_to_come(at + 1)
+}
+
+// The footer is the text of the last lines before a form feed that aren't blank, and aren't the
+// heading.
+pub spec fn File.is_in_footer(self, at: Int) -> Bool {
+  @bytes.get(at) is some(byte)
+    and not is_gap(byte)
+    and @lines_to_come(at + 1) < @layout.footer_lines
+    and not @is_in_heading(at)
+}
+
+// Whether the last byte was between a page's heading and its footer, and can't be in any number.
 pub spec fn File.is_at_rest(self, at: Int) -> Bool {
-  @bytes.get(at - 1) is some(byte) and ends_run(byte) and not @is_in_heading(at - 1)
+  @bytes.get(at - 1) is some(byte)
+    and ends_run(byte)
+    and not @is_in_heading(at - 1)
+    and not @is_in_footer(at - 1)
 }
 
 pub spec fn is_gap(byte: u8) -> Bool { classes.classify(byte) is :gap }
@@ -82,28 +115,36 @@ pub spec fn characters_at(places: [Int], text: [u8]) -> [u8] {
   places.map(at => text.get(at) else 0)
 }
 
-// A file has two *flows* of text, its body and its headings. A number lies wholly in one of them.
-pub spec data Flow { file: File, is_headings: Bool }
+// A number lies wholly in one *flow* of a file's text. That's its headings, or else its body as far
+// as some last page, without the footers of the pages before that one.
+pub spec data Flow { file: File, is_headings: Bool, last_page: Int }
+  where not is_headings or last_page == 0
 
-pub spec fn File.body(self) -> Flow { Flow { file: self, is_headings: false } }
+pub spec fn File.body(self, last_page: Int) -> Flow {
+  Flow { file: self, is_headings: false, last_page }
+}
 
-pub spec fn File.headings(self) -> Flow { Flow { file: self, is_headings: true } }
+pub spec fn File.headings(self) -> Flow { Flow { file: self, is_headings: true, last_page: 0 } }
 
-// To the body, a heading is all gaps. To a heading, the body and the next page can't be in a
-// number.
+// To the body, a heading or an earlier footer is all gaps. To a heading, the body and the next page
+// can't be in a number.
 pub spec fn Flow.byte(self, at: Int) -> u8 {
   opaque
 
   byte = @file.bytes.get(at) else return 'x'
   if @is_headings {
     if @file.is_in_heading(at) and byte != form_feed { byte } else { 'x' }
+  } else if @file.page_at(at) > @last_page {
+    'x'
+  } else if @file.is_in_heading(at) or (@file.is_in_footer(at) and @file.page_at(at) < @last_page) {
+    ' '
   } else {
-    if @file.is_in_heading(at) { ' ' } else { byte }
+    byte
   }
 }
 
-// Whether the flow has these characters at these offsets, in order, with nothing but gaps between
-// them or after them up to `end`, and they follow the pattern as far as they go.
+// Whether the flow has these characters at these offsets, in order, with nothing but gaps and stray
+// dashes between them or after them up to `end`, and they follow the pattern as far as they go.
 pub spec fn Flow.has(self, characters: [u8], offsets: [Int], end: Int) -> Bool {
   opaque
 
@@ -111,7 +152,15 @@ pub spec fn Flow.has(self, characters: [u8], offsets: [Int], end: Int) -> Bool {
     next = if place + 1 < offsets.size { offsets[place + 1] } else { end }
     @byte(offsets[place]) == characters[place]
       and offsets[place] < next
-      and @has_only_gaps(offsets[place] + 1, next)
+      and @may_pass_over(offsets[place] + 1, next, place)
+  }
+}
+
+// One stray dash may follow each character. Of two dashes after the court, the first counts as the
+// number's own, so none is stray before that.
+pub spec fn Flow.may_pass_over(self, from: Int, to: Int, after_place: Int) -> Bool {
+  every at in from..to {
+    is_gap(@byte(at)) or (is_dash(@byte(at)) and after_place != 15 and @has_only_gaps(from, at))
   }
 }
 
@@ -145,16 +194,25 @@ pub proof fn is_from_the_file(mention: Mention) {
     }
   }
 
-  // Only gaps and headings come between them.
-  claim every at in mention.offsets[0]..mention.end() {
-    mention.offsets.has(at)
-      or (file.bytes.get(at) is some(byte) and is_gap(byte))
-      or (file.is_in_heading(at) and not mention.flow.is_headings)
+  // A footer gives none to a number that goes on to a later page.
+  claim every at in mention.offsets {
+    if file.is_in_footer(at) { file.page_at(at) == file.page_at(mention.end() - 1) }
+  } by {
+    pages_add_up(file, at, mention.end() - 1)
   }
 
+  // Only gaps, dashes, headings and footers come between them.
+  claim every at in mention.offsets[0]..mention.end() {
+    mention.offsets.has(at)
+      or (file.bytes.get(at) is some(byte) and (is_gap(byte) or is_dash(byte)))
+      or ((file.is_in_heading(at) or file.is_in_footer(at)) and not mention.flow.is_headings)
+  }
+
+  is_in_order(mention)
   prove every at in mention.offsets[0]..mention.end() {
     (mention.offsets.has(at) and classes.classify(mention.flow.byte(at)) is not :other)
       or is_gap(mention.flow.byte(at))
+      or is_dash(mention.flow.byte(at))
   } by {
     is_gap_or_character(mention, at)
   }

@@ -104,7 +104,7 @@ pub type Readings {
   claim is_in_ring(@characters, @offsets, @count, @taken, @taken_at)
 
   // Each reading follows the pattern, and its running remainder is the remainder of its digits.
-  claim are_running(@alive, @remainders, @taken)
+  claim are_running(@alive, @fresh, @remainders, @taken)
 
 // Whether each unfinished reading is what the flow has before `at`.
 pub spec fn Readings.are_from(self, flow: Flow, at: Int) -> Bool {
@@ -113,14 +113,25 @@ pub spec fn Readings.are_from(self, flow: Flow, at: Int) -> Bool {
 
 // Whether the mention is still to come at `at`, or is one of the unfinished readings.
 pub spec fn Readings.await(self, mention: Mention, at: Int) -> Bool {
-  is_awaited(@alive & ~whole, mention, at)
+  is_awaited(@alive & ~whole, @fresh & ~whole, mention, at)
 }
 
 // The characters that the last byte completed.
 pub spec fn Readings.last_mention(self, flow: Flow) -> Mention {
   require @has_completed()
 
-  Mention { flow, characters: @taken[@count - width..], offsets: @taken_at[@count - width..] }
+  Mention {
+    flow,
+    characters: characters_of(@taken, width),
+    offsets: offsets_of(@taken, @taken_at, width),
+  }
+}
+
+// Whether those are a mention in the flow that ends there, with no dash but those that were taken.
+pub spec fn Readings.has_read(self, flow: Flow, end: Int) -> Bool {
+  @has_completed()
+    and is_in_flow(@taken, @taken_at, width, flow, end)
+    and @last_mention(flow).end() == end
 }
 
 pub fn Readings.new() -> Readings {
@@ -144,9 +155,7 @@ pub simd fn Readings.advance(edit self, text: [u8], from: Size, text_offset: Siz
     if flow.includes(text, text_offset, from, text.size)
         and (old self).are_from(flow, text_offset + from) {
       @are_from(flow, text_offset + result)
-        and if @has_completed() {
-          @last_mention(flow).is_real() and @last_mention(flow).end() == text_offset + result
-        }
+        and if @has_completed() { @has_read(flow, text_offset + result) }
     }
   }
 
@@ -170,8 +179,11 @@ pub simd fn Readings.advance(edit self, text: [u8], from: Size, text_offset: Siz
   spec var taken = @taken, taken_at = @taken_at
   while at < text.size and (alive & whole) == 0 {
     invariant is_in_ring(@characters, @offsets, count, taken, taken_at)
-    invariant are_running(alive, remainders, taken)
-    invariant if (alive & whole) != 0 { from < at and taken_at.last() == text_offset + at - 1 }
+    invariant are_running(alive, fresh, remainders, taken)
+    invariant if (alive & whole) != 0 {
+      from < at and offsets_of(taken, taken_at, width)[width - 1] == text_offset + at - 1
+    }
+
     invariant every flow: Flow {
       if flow.includes(text, text_offset, from, text.size)
           and (old self).are_from(flow, text_offset + from) {
@@ -182,28 +194,31 @@ pub simd fn Readings.advance(edit self, text: [u8], from: Size, text_offset: Siz
     invariant every mention: Mention {
       if mention.flow.includes(text, text_offset, from, text.size)
           and (old self).await(mention, text_offset + from) {
-        is_kept(alive, mention, text_offset + at)
+        is_kept(alive, fresh, mention, text_offset + at)
       }
     }
 
     byte = text[at]
     move = moves[byte]
     proof move_follows_class(byte)
-    proof byte_is_read(alive, taken, taken_at, byte, text_offset + at)
+    prove taken.size == taken_at.size and are_fresh(alive, fresh, taken)
+    proof byte_is_read(alive, fresh, taken, taken_at, byte, text_offset + at)
     at += 1
     if move.is_gap { continue }
 
-    spec earlier = (alive, remainders)
+    spec earlier = (alive, fresh, remainders)
     passing_over = fresh & move.strays
     fresh = ((alive << 1) | 1) & move.fits
     alive = fresh | passing_over
+    prove alive == survivors(earlier.0, earlier.1, byte) and fresh == advanced(earlier.0, byte)
+    prove if move.fits == 0 { alive == 0 }
     if move.fits == 0 { break }
 
     @characters[count % ring_size] = byte
     @offsets[count % ring_size] = text_offset + at - 1
     count += 1
     if move.digit is some(digit) { remainders = with_digit(remainders, digit) }
-    proof remainders_run(earlier.0, earlier.1, taken, byte, remainders)
+    proof remainders_run(earlier.0, earlier.1, earlier.2, taken, taken_at, byte, remainders)
     spec taken = taken + [byte]
     spec taken_at = taken_at + [text_offset + at - 1]
   }
@@ -232,7 +247,8 @@ inline fn with_digit(remainders: Lanes, digit: Digit) -> Lanes {
 // Whether the last character before `end` is a stray dash, to a reading that has then got to
 // `place`.
 inline fn Readings.ends_in_stray(self, end: Size, place: Size) -> Bool {
-  proved require place < end and place < width
+  proved require place < end <= @count and @count - end < 2 * width
+  claim result == is_after_stray(@taken[..end], place + 1)
 
   is_dash(@characters[(end - 1) % ring_size])
     and (place != dash_place or is_dash(@characters[(end - 2) % ring_size]))
@@ -256,17 +272,35 @@ pub fn Readings.starts(self) -> List<Int> {
     }
 
     length = masks.first_set_bit(left) + 1
-    prove length <= @count and @offsets[(@count - length) % ring_size] == @taken_at[@count - length]
-    prove every flow: Flow {
-      every at: Int {
-        if @are_from(flow, at) { @taken_at[@count - length] < at }
-      }
-    } by {
-      mentions.begins_before_end(flow, @taken[@count - length..], @taken_at[@count - length..], at)
+    var index = @count
+    for place in reverse 0..length {
+      invariant index <= @count and has_enough(@taken[..index], place)
+      invariant offsets_of(@taken, @taken_at, length)[0]
+        == if place == 0 {
+          @taken_at.get(index) else 0
+        } else {
+          offsets_of(@taken[..index], @taken_at[..index], place)[0]
+        }
+
+      invariant length - place <= @count - index <= 2 * (length - place)
+
+      proof last_is_picked(@taken, @taken_at, index, place + 1)
+      index -= 1 + Int(@ends_in_stray(index, place))
     }
 
-    var index = @count
-    for place in reverse 0..length { index -= 1 + Int(@ends_in_stray(index, place)) }
+    prove every flow: Flow {
+      every at: Int {
+        if @are_from(flow, at) { @offsets[index % ring_size] < at }
+      }
+    } by {
+      mentions.begins_before_end(
+        flow,
+        characters_of(@taken, length),
+        offsets_of(@taken, @taken_at, length),
+        at,
+      )
+    }
+
     starts.push(@offsets[index % ring_size])
     left = masks.clear_first_set_bit(left)
   }
@@ -288,6 +322,13 @@ pub spec fn Reading.in_flow(self, flow: Flow) -> Mention {
   Mention { flow, characters: @characters, offsets: @offsets }
 }
 
+// Whether the flow mentions it, and has no stray dash in it that it doesn't know of.
+pub spec fn Reading.is_in(self, flow: Flow) -> Bool {
+  @in_flow(flow).is_real() and every place in 0..width - 1 {
+    if @strays[place] is none { flow.has_only_gaps(@offsets[place] + 1, @offsets[place + 1]) }
+  }
+}
+
 // Whether it follows the pattern, and its running remainder is the remainder of its digits.
 pub spec fn Reading.is_valid(self) -> Bool {
   all_fit(@characters) and @remainder == likeliest(@characters) % modulus
@@ -295,15 +336,23 @@ pub spec fn Reading.is_valid(self) -> Bool {
 
 // Returns the reading that the last byte completed.
 pub inline fn Readings.completed(self) -> Reading {
-  require @count >= width
-  claim if @has_completed() { result.is_valid() }
+  proved require @has_completed()
+  claim result.is_valid()
   claim every flow: Flow {
-    if @has_completed() { result.in_flow(flow) == @last_mention(flow) }
+    every at: Int {
+      if @has_read(flow, at) { result.is_in(flow) and result.in_flow(flow).end() == at }
+    }
   }
 
   var reading = Reading { characters: [0; width], offsets: [0; width], remainder: @remainders[15] }
   var end = @count
   for place in reverse 0..width {
+    invariant end <= @count and has_enough(@taken[..end], place)
+    invariant @count - end <= 2 * (width - place)
+    invariant is_unpacked(reading, @taken, @taken_at, end, place)
+
+    spec was = (reading, end)
+    proof last_is_picked(@taken, @taken_at, end, place + 1)
     if @ends_in_stray(end, place) {
       end -= 1
       reading.strays[place] = @stray_at(end)
@@ -312,6 +361,7 @@ pub inline fn Readings.completed(self) -> Reading {
     end -= 1
     reading.characters[place] = @characters[end % ring_size]
     reading.offsets[place] = @offsets[end % ring_size]
+    proof place_is_unpacked(was.0, reading, @taken, @taken_at, was.1, end, place)
   }
 
   reading

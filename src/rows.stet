@@ -5,7 +5,7 @@ import ./case_number { CaseNumber }
 import ./cells { is_cell }
 import ./docket { Docket }
 import ./matches { Match }
-import ./mentions { File, Mention }
+import ./mentions { File, Flow, Mention }
 import ./report { Draft }
 import ./scanned { is_repair, spells }
 import ./sieve { Sieve }
@@ -107,6 +107,18 @@ pub proof fn certain_row_is_as_scanned(row: Row, file_name: [u8]) {
   spec reading = row.found.sighting.reading
   prove row.text(file_name)[0] == 'c' and row.found.verdict is :certain
   scanned.spelling_is_unique(reading.characters, row.number, row.written, row.number)
+}
+
+// Nor does it if the number passed over a dash. Only gaps come between its characters.
+pub proof fn certain_row_has_no_stray(row: Row, file: File, ours: Docket) {
+  require row.found.verdict is :certain, row.found.is_right(file, row.earlier_pages, ours)
+
+  spec reading = row.found.sighting.reading
+  claim any flow: Flow {
+    flow.file == file and reading.is_in(flow) and every place in 0..18 {
+      flow.has_only_gaps(reading.offsets[place] + 1, reading.offsets[place + 1])
+    }
+  }
 }
 
 // No notice, label or file name can forge a row, or push a cell into another column.

@@ -35,7 +35,7 @@ pub spec fn Sieve.follows(self, file: File) -> Bool {
 
   file.layout == @layout
     and @heading.state() == file.heading_at(@position)
-    and @body.track.follows(file.body(), @position, @earlier_pages(file))
+    and @body.follows(file, @position, @earlier_pages(file))
     and (@heading.lines_left == 0
       or @heading.track.follows(file.headings(), @position, @earlier_pages(file)))
 }
@@ -52,7 +52,7 @@ pub spec fn Sieve.awaits(self, mention: Mention) -> Bool {
   opaque
 
   if not mention.flow.is_headings {
-    @body.track.awaits(mention, @position)
+    @body.awaits(mention, @position)
   } else if @heading.lines_left > 0 {
     @heading.track.awaits(mention, @position)
   } else {
@@ -173,6 +173,9 @@ pub fn Sieve.sift(edit self, window: Window, ours: Docket) -> Findings {
     invariant skimmer.is_for(window, ours)
       and skimmer.is_behind(obstacle)
       and skimmer.end <= window.end
+    invariant footer.top < @position - window.offset
+      or footer.is_for(window, @position - window.offset - 1, @layout)
+      or footer.end == 0
 
     // A skim and a piece each keep this, so they can take turns in any way.
     invariant @has_sifted(old self, window, [], findings.matches, ours)
@@ -216,8 +219,10 @@ fn Sieve.next_stop(self, window: Window, from: Size) -> Size {
 fn Sieve.sift_piece(edit self, window: Window, end: Size, ours: Docket, edit findings: Findings) {
   require 0 <= @position - window.offset < end <= window.end
 
-  // Whatever a heading holds, the readings that are under way in the body don't change.
-  claim if old @heading.lines_left > 0 { identical(@body, old @body) }
+  // Whatever a heading holds, the body takes nothing from it but a form feed.
+  claim if old @heading.lines_left > 0 {
+    if @page == old @page { identical(@body, old @body) } else { @body.has_turned_page(old @body) }
+  }
 
   // Every form feed begins a page, and its heading.
   claim @page
@@ -270,7 +275,13 @@ fn Sieve.sift_piece(edit self, window: Window, end: Size, ours: Docket, edit fin
 inline fn Sieve.pass_break(edit self, byte: u8) {
   proved require byte == form_feed or (@heading.lines_left > 0 and byte is '\n' | '\r')
   claim @position == old @position + 1 and @page == old @page + Int(byte == form_feed)
-  claim identical(@body, old @body) and @layout == old @layout
+  claim @layout == old @layout
+  claim if byte == form_feed {
+    @body.has_turned_page(old @body)
+  } else {
+    identical(@body, old @body)
+  }
+
   claim if byte == form_feed { @heading.lines_left == @layout.heading_lines }
   claim @has_passed(old self, byte)
   claim every file: File {

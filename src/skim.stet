@@ -103,7 +103,7 @@ pub spec fn Start.earlier_pages(self, file: File) -> Int {
   file.page_at(@window.offset + @from) - @page
 }
 
-// Whether a skim that has come to `at` has counted each form feed once, is in a page's body, has
+// Whether a skim that has come to `at` has counted each form feed once, is at rest, has
 // found no match that's wrong, and has found each of our cases that begins on the way.
 pub spec fn Start.has_reached(self, at: Int, page: Int, found: [Match]) -> Bool {
   opaque
@@ -114,7 +114,8 @@ pub spec fn Start.has_reached(self, at: Int, page: Int, found: [Match]) -> Bool 
     and @found.is_prefix_of(found)
     and (every file: File {
       if @is_in(file) {
-        not file.is_in_heading(@window.offset + at - 1)
+        file.is_at_rest(@window.offset + @from)
+          and file.is_at_rest(@window.offset + at)
           and if are_right(@found, file, @earlier_pages(file), @ours) {
             are_right(found, file, @earlier_pages(file), @ours)
           }
@@ -128,6 +129,22 @@ pub spec fn Start.has_reached(self, at: Int, page: Int, found: [Match]) -> Bool 
         include(found, mention)
       }
     }
+}
+
+// Whether it has gone on from a rest to `at`, on the same page, and has found each of our cases
+// that lies on that page and has its own dash on the way.
+spec fn Start.has_listed(self, rest: Int, at: Int, found: [Match]) -> Bool {
+  opaque
+
+  claim if result { footers.has_no_feed(@window.bytes, rest, at) }
+
+  footers.has_no_feed(@window.bytes, rest, at) and every mention: Mention {
+    if @is_on_page(mention, rest)
+        and @ours.wants(mention.characters)
+        and mention.offsets[16] < @window.offset + at {
+      include(found, mention)
+    }
+  }
 }
 
 // The byte before `from` has to be in the body of `first_page`, and above its footer.
@@ -145,6 +162,7 @@ pub simd fn Skimmer.skim(
 
   require margin <= from < @end, @end + margin <= window.bytes.size
   proved require @is_for(window, ours), @is_behind(from), ends_run(window.bytes[from - 1])
+  proved require first_footer.is_for(window, from - 1, layout)
   claim @is_for(window, ours), @is_behind(result.obstacle), @end == old @end
   claim result.restart <= result.obstacle <= @end
   claim start.has_reached(result.restart, result.page, findings.matches)
@@ -160,14 +178,15 @@ pub simd fn Skimmer.skim(
 
   // The marks before `done` have been dealt with, and so has the text before `reached`.
   spec var done: Int = first, reached: Int = from
-  proof skim_begins(start)
+  proof skim_begins(start, footer)
   while @marks.get(@doubts[doubt]) is some(mark) {
     invariant @is_between(done, reached, from, first) and @has_no_doubt_before(doubt, done)
-    invariant start.has_reached(reached, page, findings.matches)
-    invariant ends_run(text[reached - 1]) or (done > first and reached == @marks[done - 1] + 1)
+    invariant start.has_reached(rest, page, findings.matches)
+      and start.has_listed(rest, reached, findings.matches)
+    invariant from <= rest and start.has_footer(footer, rest)
 
-    proof theirs_are_passed(start, self, first, doubt, done, reached, page, findings.matches)
-    spec reached = @after_marks(done, @doubts[doubt], reached)
+    proof theirs_are_passed(start, self, first, doubt, done, rest, reached, page, findings.matches)
+    spec reached = mark
     spec done = @doubts[doubt]
     proof is_quiet_around(self, window, ours, done, reached, from, first)
     spec had = findings.matches
@@ -178,24 +197,25 @@ pub simd fn Skimmer.skim(
 
       // A number may pass over the whole of a page that's all footer.
       if next_footer.top < next_rest { break }
-      proof break_is_passed(start, reached, page, had, mark, next_rest)
+      proof break_is_passed(start, rest, page, had, footer, mark, next_rest, next_footer)
       (rest, footer) = (next_rest, next_footer)
       page += 1
       not_numbers.push(mark)
-    } else if follows_misfit(text, mark) {
+    } else if follows_misfit(window, mark) {
+      proof misfit_is_passed(start, rest, page, had, mark)
       not_numbers.push(mark)
     } else {
       places = places_around(text, mark) else break
       if not read_number(window, places, page, ours, edit findings.matches) { break }
+      proof number_is_passed(start, rest, page, had, mark, places, findings.matches)
     }
 
+    spec reached = max(mark + 1, rest)
     spec done = done + 1
     doubt += 1
   }
 
-  proof theirs_are_passed(start, self, first, doubt, done, reached, page, findings.matches)
-  spec reached = @after_marks(done, @doubts[doubt], reached)
-  proof is_quiet_around(self, window, ours, @doubts[doubt], reached, from, first)
+  proof theirs_are_passed(start, self, first, doubt, done, rest, reached, page, findings.matches)
   (@next_mark, @next_doubt) = (@doubts[doubt], doubt)
   obstacle = @marks.get(@next_mark) else @end
 
@@ -204,12 +224,21 @@ pub simd fn Skimmer.skim(
   restart = rest + prose.run_start(text[rest..min(obstacle, footer.top)])
   findings.numbers_seen += @marks[first..@next_mark].partition_point(mark => mark < restart)
     - not_numbers.partition_point(mark => mark < restart)
-  while findings.matches.size > earlier_matches
-      and findings.matches[findings.matches.size - 1].start() >= window.offset + restart {
-    _ = findings.matches.pop()
-  }
-
+  proof comes_to_rest(start, rest, obstacle, page, findings.matches, footer, restart)
+  spec all = findings.matches
+  drop_from(edit findings.matches, window.offset + restart, earlier_matches)
+  proof later_matches_are_dropped(start, restart, page, all, findings.matches)
   Stop { page, obstacle, restart }
+}
+
+// Drops the last matches, as long as they begin at `offset` or later, but keeps the first `kept`.
+fn drop_from(edit found: List<Match>, offset: Int, kept: Size) {
+  claim found.is_prefix_of(old found) and found.size >= min(kept, old found.size)
+  claim every index in found.size..old found.size { (old found)[index].start() >= offset }
+
+  var size = found.size
+  while size > kept and found[size - 1].start() >= offset { size -= 1 }
+  found.truncate(size)
 }
 
 // How far from a mark the skimmer looks.
@@ -222,7 +251,7 @@ claim reach + context.most_bytes <= margin
 // gap is too long to see across, or the check digits may be on the next page.
 inline fn places_around(text: [u8], dash: Size) -> [Int; width]? {
   require reach <= dash, dash + reach < text.size
-  claim if text[dash] == '-' and result is some(places) {
+  claim if is_dash(text[dash]) and result is some(places) {
     are_places_around(places, text, dash)
       and text[places[17]] != form_feed
       and text[places[18]] != form_feed
@@ -288,12 +317,16 @@ inline fn places_around(text: [u8], dash: Size) -> [Int; width]? {
 }
 
 // Whether a dash can't be a number's own, because a character before it doesn't fit the pattern.
-inline fn follows_misfit(text: [u8], dash: Size) -> Bool {
-  require reach <= dash <= text.size
+inline fn follows_misfit(window: Window, dash: Size) -> Bool {
+  require reach <= dash <= window.bytes.size
+  claim if result { is_no_numbers_dash(window, dash) }
 
   var place: Size = characters_before_dash - 1
   for at in reverse dash - reach..dash {
-    byte = text[at]
+    invariant place < characters_before_dash and has_gone_back(window, dash, at, place)
+
+    proof byte_is_gone_over(window, dash, at, place)
+    byte = window.bytes[at]
     if is_plain_gap(byte) or (is_dash(byte) and place < characters_before_dash - 1) { continue }
     if not readings.may_stand(byte, place) { return byte != form_feed }
     if place == 0 { break }
@@ -312,7 +345,7 @@ inline fn read_number(
   edit found: List<Match>,
 ) -> Bool {
   claim result == all_fit(characters_at(places, window.bytes))
-  claim is_read(window, places, page, ours, old found, found)
+  claim is_read(window, places, page, ours, old found, found) and (result or found == old found)
 
   var characters = [u8(0); width], offsets = places
   for place in 0..width { characters[place] = window.bytes[places[place]] }
@@ -354,6 +387,9 @@ inline fn rest_after_break(
   require reach <= footer_top <= feed < next_mark, next_mark + reach <= text.size
   proved require text[feed] == form_feed
     and every at in feed + 1..next_mark { text[at] != form_feed }
+  claim if result is some(rest) {
+    feed < rest <= next_mark and is_clean_to(text, footer_top, feed, rest, layout)
+  }
 
   var body = feed + 1
   spec page = File { bytes: text, layout }
@@ -380,8 +416,8 @@ inline fn rest_after_break(
   (run_before, run_after) = (others_before.leading_zeros(), others_after.trailing_zeros())
   prove if run_before < 32 { has_bit(others_before, 31 - run_before) } by bits
   prove if run_before + run_after < width {
-    is_clean_around(page, feed - 1 - run_before, feed, body, body + run_after + 1)
-      and is_clean_to(text, feed, body + run_after + 1, layout)
+    is_clean_around(page, footer_top - 1 - run_before, footer_top, feed, body, body + run_after + 1)
+      and is_clean_to(text, footer_top, feed, body + run_after + 1, layout)
   }
 
   if run_before + run_after < width { body + run_after + 1 } else { none }

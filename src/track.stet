@@ -2,6 +2,7 @@
 part proofs/track
 
 import ./context { Context }
+import ./dashes
 import ./docket { Docket }
 import ./matches { Match, Sighting }
 import ./mentions { File, Flow, Mention }

@@ -18,6 +18,14 @@ spec fn are_breaks(bits: [u8], text: [u8], start: Int, size: Int) -> Bool {
   }
 }
 
+spec fn are_dashes(bits: [u8], text: [u8], start: Int, from: Int, size: Int) -> Bool {
+  every at in from..size { is_set(bits, at) == has_dash(text, start + at) }
+}
+
+spec fn are_feeds(bits: [u8], text: [u8], start: Int, size: Int) -> Bool {
+  every at in 0..size { is_set(bits, at) == (text.get(start + at) == form_feed) }
+}
+
 spec fn has_needed(bits: [u8], text: [u8], start: Int, size: Int) -> Bool {
   every at in 0..size {
     if is_set(bits, at) {
@@ -66,6 +74,7 @@ proof fn crowded_are_dropped(
   was: [u8; 512],
   now: [u8; 512],
   breaks: [u8; 520],
+  feeds: [u8; 512],
   word: Int,
   crowded: u16,
   text: [u8],
@@ -73,23 +82,43 @@ proof fn crowded_are_dropped(
   size: Int,
 ) {
   require 0 <= word < 256, size % 64 == 0, 0 <= size <= 4096, 0 <= start
-  require are_breaks(breaks, text, start, size),
-    has_needed(was, text, start, size),
-    is_clear(was, size, 4096)
+  require are_breaks(breaks, text, start, size), has_needed(was, text, start, min(16 * word, size))
+  require are_dashes(was, text, start, 16 * word, size), is_clear(was, size, 4096)
+  require are_feeds(feeds, text, start, size), is_clear(feeds, size, 4096)
   require crowded == after_breaks(breaks.load_le16(2 * word + 6), breaks.load_le16(2 * word + 8))
-  require now.load_le16(2 * word) == was.load_le16(2 * word) & ~crowded
+  require now.load_le16(2 * word)
+    == (was.load_le16(2 * word) & ~(was.load_le16(2 * word) <<% 1) & ~crowded)
+      | feeds.load_le16(2 * word)
   require every at in 0..512 { at / 2 == word or now[at] == was[at] }
-  claim has_needed(now, text, start, size) and is_clear(now, size, 4096)
+  claim has_needed(now, text, start, min(16 * word + 16, size))
+  claim are_dashes(now, text, start, 16 * word + 16, size) and is_clear(now, size, 4096)
 
   quarter_has_bits(was, word)
   quarter_has_bits(now, word)
+  quarter_has_bits(feeds, word)
   quarter_has_bits(breaks, word + 3)
   quarter_has_bits(breaks, word + 4)
 
   prove every k in 0..16 {
-    if has_bit(crowded, k) and 16 * word < size { not needs_look(text, start + 16 * word + k) }
+    if has_bit(crowded, k) and is_set(was, 16 * word + k) {
+      not needs_look(text, start + 16 * word + k)
+    }
   } by {
     prove any at in 48 + 16 * word + k..64 + 16 * word + k { is_set(breaks, at) }
+    prove any at in max(start + 16 * word + k - 16, 0)..start + 16 * word + k {
+      text.get(at) is some(byte) and ends_run(byte)
+    }
+  }
+
+  prove every at in 0..4096 {
+    if at / 16 != word { is_set(now, at) == is_set(was, at) }
+  }
+
+  prove every at in 16 * word..16 * word + 16 {
+    k = at - 16 * word
+    is_set(now, at)
+      == (is_set(feeds, at)
+        or (is_set(was, at) and not (k > 0 and is_set(was, at - 1)) and not has_bit(crowded, k)))
   }
 }
 

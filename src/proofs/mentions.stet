@@ -30,7 +30,7 @@ pub proof fn is_in_order(mention: Mention) {
   }
 }
 
-// Each byte in a mention is a gap or one of its characters.
+// Each byte in a mention is a gap, a stray dash or one of its characters.
 pub proof fn is_gap_or_character(mention: Mention, at: Int) {
   require mention.is_real(), mention.offsets[0] <= at < mention.end()
 
@@ -39,6 +39,9 @@ pub proof fn is_gap_or_character(mention: Mention, at: Int) {
     scanned.fits(mention.flow.byte(at), place)
   } else {
     is_gap(mention.flow.byte(at))
+      or (is_dash(mention.flow.byte(at))
+        and place != 15
+        and mention.flow.has_only_gaps(at + 1, mention.offsets[place + 1]))
   }
 }
 
@@ -55,6 +58,13 @@ pub proof fn is_unique(first: Mention, second: Mention, place: Int) {
 pub proof fn reads_on(flow: Flow, characters: [u8], offsets: [Int], at: Int) {
   require (characters.size == 0 and offsets.size == 0) or flow.has(characters, offsets, at)
   claim if is_gap(flow.byte(at)) { flow.has(characters, offsets, at + 1) }
+  claim if is_dash(flow.byte(at))
+      and offsets.size != 16
+      and offsets.last() is some(last)
+      and flow.has_only_gaps(last + 1, at) {
+    flow.has(characters, offsets, at + 1)
+  }
+
   claim if scanned.fits(flow.byte(at), characters.size) {
     flow.has(characters + [flow.byte(at)], offsets + [at], at + 1)
   }
@@ -65,13 +75,10 @@ pub proof fn begins_before_end(flow: Flow, characters: [u8], offsets: [Int], end
   claim offsets[0] < end
 }
 
-// A mention lies in one run, and has one dash.
+// A mention lies in one run.
 pub proof fn has_no_other(mention: Mention) {
   require mention.is_real()
-  claim every at in mention.offsets[0]..mention.end() {
-    not ends_run(mention.flow.byte(at))
-      and (mention.flow.byte(at) == '-') == (at == mention.offsets[16])
-  } by {
+  claim every at in mention.offsets[0]..mention.end() { not ends_run(mention.flow.byte(at)) } by {
     is_gap_or_character(mention, at)
   }
 }
@@ -123,4 +130,61 @@ pub proof fn none_crosses_rest(mention: Mention, at: Int) {
 
   has_no_other(mention)
   prove ends_run(mention.flow.byte(at - 1))
+}
+
+// Gaps begin no line, and leave the line that they're on as it was, unless they end it.
+pub proof fn gaps_begin_no_line(file: File, from: Int, to: Int) {
+  require file.has_no_feed(from, to), every at in from..to { is_gap(file.bytes[at]) }
+  decreases to - from
+  claim file.lines_to_come(to) == file.lines_to_come(from)
+  claim file.line_has_text(to)
+    == (file.line_has_text(from) and every at in from..to { file.bytes[at] is not '\n' | '\r' })
+
+  if from < to { gaps_begin_no_line(file, from, to - 1) }
+}
+
+// A line is counted once, at the first of its bytes that isn't a gap.
+pub proof fn line_counts_once(file: File, from: Int, to: Int) {
+  require file.has_no_feed(from, to), every at in from..to { file.bytes[at] is not '\n' | '\r' }
+  decreases to - from
+  claim file.line_has_text(to)
+    == (file.line_has_text(from) or any at in from..to { not is_gap(file.bytes[at]) })
+  claim file.lines_to_come(from)
+    == file.lines_to_come(to) + Int(file.line_has_text(to) and not file.line_has_text(from))
+  claim every at in from..to {
+    is_gap(file.bytes[at]) or file.lines_to_come(at + 1) == file.lines_to_come(to)
+  }
+
+  if from < to { line_counts_once(file, from, to - 1) }
+}
+
+pub proof fn fewer_lines_are_to_come(file: File, from: Int, to: Int) {
+  require file.has_no_feed(from, to)
+  decreases to - from
+  claim every at in from..=to {
+    file.lines_to_come(to) <= file.lines_to_come(at) <= file.lines_to_come(from)
+  }
+
+  if from < to { fewer_lines_are_to_come(file, from, to - 1) }
+}
+
+// A mention is also one of any other flow that has the same bytes where it lies.
+pub proof fn is_also_in(mention: Mention, flow: Flow) {
+  require mention.is_real()
+  require every at in mention.offsets[0]..mention.end() { flow.byte(at) == mention.flow.byte(at) }
+  claim Mention { ..mention, flow }.is_real()
+
+  is_in_order(mention)
+}
+
+pub proof fn is_by_last_page(mention: Mention, place: Int, at: Int) {
+  require mention.is_real(),
+    not mention.flow.is_headings,
+    0 <= place < width,
+    0 <= at <= mention.offsets[place]
+  claim mention.flow.file.page_at(at) <= mention.flow.last_page
+
+  prove scanned.fits(mention.flow.byte(mention.offsets[place]), place)
+
+  pages_add_up(mention.flow.file, at, mention.offsets[place])
 }

@@ -5,15 +5,16 @@ part of sieve
 spec fn is_piece_of(file: File, piece: Piece, is_in_heading: Bool) -> Bool {
   from = piece.window_offset + piece.from
   to = piece.window_offset + piece.to
-  file.page_at(to) == file.page_at(from)
+  file.has_no_feed(from, to)
+    and file.page_at(to) == file.page_at(from)
     and file.heading_at(to).lines_left == file.heading_at(from).lines_left
     and if is_in_heading {
       piece.is_in(file.headings())
-        and file.body().has_only_gaps(from, to)
+        and (every at in from..to { file.is_in_heading(at) })
         and file.heading_at(to).line_has_text
           == (file.heading_at(from).line_has_text or has_text(piece))
     } else {
-      piece.is_in(file.body()) and every at in from..to { not file.is_in_heading(at) }
+      body.is_in_body(piece, file) and every at in from..to { not file.is_in_heading(at) }
     }
 }
 
@@ -58,7 +59,7 @@ proof fn piece_is_sifted(
       and after.heading.line_has_text == (before.heading.line_has_text or has_text(piece))
   } else {
     identical(after.heading, before.heading)
-      and after.body.track.has_sifted(before.body.track, piece, had, found, ours)
+      and after.body.has_sifted_to(piece.to, before.body, piece, had, found, ours)
   }
 
   claim after.has_sifted(before, window, had, found, ours)
@@ -80,13 +81,7 @@ proof fn piece_is_sifted(
     spec earlier = before.earlier_pages(file)
     prove piece.earlier_pages(file) == earlier == after.earlier_pages(file)
     if is_in_heading {
-      track.follows_over_gaps(
-        after.body.track,
-        file.body(),
-        before.position,
-        after.position,
-        earlier,
-      )
+      body.waits_for_heading(after.body, file, before.position, after.position, earlier)
     }
   }
 
@@ -99,7 +94,14 @@ proof fn piece_is_sifted(
     }
   } by {
     if is_in_heading and not mention.flow.is_headings {
-      track.awaits_over_gaps(after.body.track, mention, before.position, after.position)
+      spec file = mention.flow.file
+      body.waits_for_heading(
+        after.body,
+        file,
+        before.position,
+        after.position,
+        before.earlier_pages(file),
+      )
     }
 
     if not is_in_heading and mention.flow.is_headings { mentions.is_from_the_file(mention) }
@@ -129,13 +131,16 @@ proof fn break_is_passed(before: Sieve, after: Sieve, byte: u8) {
   spec from = before.position
 
   require after.position == from + 1, after.page == before.page + Int(byte == form_feed)
-  require identical(after.body, before.body), after.layout == before.layout
+  require after.layout == before.layout
   require not after.heading.line_has_text
   require if byte == form_feed {
-    after.heading.lines_left == after.layout.heading_lines and after.heading.track.is_new()
+    after.heading.lines_left == after.layout.heading_lines
+      and after.heading.track.is_new()
+      and after.body.has_turned_page(before.body)
   } else {
     byte is '\n' | '\r'
       and before.heading.lines_left > 0
+      and identical(after.body, before.body)
       and identical(after.heading.track, before.heading.track)
       and after.heading.lines_left == before.heading.lines_left - Int(before.heading.line_has_text)
   }
@@ -144,11 +149,22 @@ proof fn break_is_passed(before: Sieve, after: Sieve, byte: u8) {
 
   prove every file: File {
     if file.bytes.get(from) == byte and before.follows(file) {
+      after.body.has_carried(before.body, file, from, from + 1, before.earlier_pages(file))
+    }
+  } by {
+    if byte == form_feed {
+      body.page_is_turned(before.body, after.body, file, from, before.earlier_pages(file))
+    } else {
+      body.waits_for_heading(after.body, file, from, from + 1, before.earlier_pages(file))
+    }
+  }
+
+  prove every file: File {
+    if file.bytes.get(from) == byte and before.follows(file) {
       after.follows(file) and after.earlier_pages(file) == before.earlier_pages(file)
     }
   } by {
     spec earlier = before.earlier_pages(file)
-    track.follows_over_gaps(after.body.track, file.body(), from, from + 1, earlier)
     if byte == form_feed {} else {
       track.follows_over_gaps(after.heading.track, file.headings(), from, from + 1, earlier)
     }
@@ -161,9 +177,7 @@ proof fn break_is_passed(before: Sieve, after: Sieve, byte: u8) {
       after.awaits(mention)
     }
   } by {
-    if not mention.flow.is_headings {
-      track.awaits_over_gaps(after.body.track, mention, from, from + 1)
-    } else {
+    if mention.flow.is_headings {
       if byte != form_feed {
         track.awaits_over_gaps(after.heading.track, mention, from, from + 1)
       }
@@ -246,7 +260,7 @@ proof fn skim_is_sifted(
   } by {
     spec earlier = before.earlier_pages(file)
 
-    track.follows_from_rest(after.body.track, file.body(), before.position, after.position, earlier)
+    body.follows_from_rest(after.body, file, before.position, after.position, earlier)
   }
 
   prove every mention: Mention {

@@ -1,4 +1,4 @@
-// Why a skim may pass each kind of mark. Each step keeps `Start.has_reached`.
+// Why a skim may pass each kind of mark. Each step keeps `Start.has_reached` and `has_listed`.
 part of skim
 
 // Whether its marks and its doubts are those of this window.
@@ -97,24 +97,24 @@ proof fn line_is_passed(file: File, feed: Int, from: Int, end: Int) {
 
 // Whether the run of the body that a page break falls in is too short for a number, and ends just
 // before `rest`.
-spec fn is_clean_to(text: [u8], feed: Int, rest: Int, layout: Layout) -> Bool {
+spec fn is_clean_to(text: [u8], top: Int, feed: Int, rest: Int, layout: Layout) -> Bool {
   opaque
 
-  any other in 0..feed {
+  any other in 0..top {
     any body in feed + 1..rest {
-      is_clean_around(File { bytes: text, layout }, other, feed, body, rest)
+      is_clean_around(File { bytes: text, layout }, other, top, feed, body, rest)
     }
   }
 }
 
-spec fn is_clean_around(file: File, other: Int, feed: Int, body: Int, rest: Int) -> Bool {
+spec fn is_clean_around(file: File, other: Int, top: Int, feed: Int, body: Int, rest: Int) -> Bool {
   opaque
 
-  0 <= other < feed < body < rest <= file.bytes.size
+  0 <= other < top <= feed < body < rest <= file.bytes.size
     and is_heading_to(file, feed, body, 0)
     and ends_run(file.bytes[other])
     and ends_run(file.bytes[rest - 1])
-    and (feed - 1 - other) + (rest - 1 - body) < width
+    and (top - 1 - other) + (rest - 1 - body) < width
 }
 
 spec fn Skimmer.mark_at(self, index: Int) -> Int {
@@ -134,17 +134,100 @@ spec fn Skimmer.has_no_doubt_before(self, doubt: Int, index: Int) -> Bool {
     and (doubt == 0 or @doubts[doubt - 1] < index)
 }
 
-spec fn Skimmer.after_marks(self, from: Int, to: Int, at: Int) -> Int {
-  if from < to { @mark_at(to - 1) + 1 } else { at }
-}
-
 spec fn is_quiet(text: [u8], from: Int, to: Int) -> Bool {
   0 <= from <= to <= text.size and every at in from..to { not marks.needs_look(text, at) }
 }
 
-proof fn skim_begins(start: Start) {
+spec fn Start.has_footer(self, footer: Footer, rest: Int) -> Bool {
+  opaque
+
+  claim if result { rest <= footer.top }
+
+  footer.is_for(@window, rest - 1, @layout)
+}
+
+// Whether it's a mention that begins no earlier than `rest`, and ends on that page.
+spec fn Start.is_on_page(self, mention: Mention, rest: Int) -> Bool {
+  file = mention.flow.file
+  @is_in(file)
+    and mention.is_real()
+    and mention.flow == file.body(file.page_at(@window.offset + rest))
+    and @window.offset + rest <= mention.offsets[0]
+}
+
+// Whether the mention has its own dash there, and is as the window has it up to that.
+spec fn has_dash_at(mention: Mention, window: Window, dash: Int) -> Bool {
+  mention.is_real()
+    and window.offset <= mention.offsets[0]
+    and mention.offsets[16] == window.offset + dash
+    and dash < window.bytes.size
+    and every at in mention.offsets[0]..=mention.offsets[16] {
+      mention.flow.byte(at) == window.bytes[at - window.offset]
+    }
+}
+
+spec fn is_no_numbers_dash(window: Window, dash: Int) -> Bool {
+  opaque
+
+  every mention: Mention { not has_dash_at(mention, window, dash) }
+}
+
+// Whether, in any mention that has this dash, the last character before `at` is in that place.
+spec fn has_gone_back(window: Window, dash: Int, at: Int, place: Int) -> Bool {
+  0 <= place < 16 and every mention: Mention {
+    if has_dash_at(mention, window, dash) {
+      mention.offsets[place] < window.offset + at <= mention.offsets[place + 1]
+    }
+  }
+}
+
+proof fn byte_is_gone_over(window: Window, dash: Int, at: Int, place: Int) {
+  require 0 <= at < window.bytes.size, has_gone_back(window, dash, at + 1, place)
+
+  spec byte = window.bytes[at]
+  spec is_between = mentions.is_gap(byte) or (is_dash(byte) and place < 15)
+  claim if is_between {
+    has_gone_back(window, dash, at, place)
+  } else if scanned.fits(byte, place) {
+    place == 0 or has_gone_back(window, dash, at, place - 1)
+  } else {
+    is_no_numbers_dash(window, dash)
+  }
+
+  prove every mention: Mention {
+    if has_dash_at(mention, window, dash) {
+      if mention.offsets[place] == window.offset + at {
+        scanned.fits(byte, place)
+          and (place == 0 or mention.offsets[place - 1] < window.offset + at)
+      } else {
+        is_between
+      }
+    }
+  } by {
+    mentions.is_in_order(mention)
+    mentions.is_gap_or_character(mention, window.offset + at)
+  }
+}
+
+proof fn skim_begins(start: Start, footer: Footer) {
   require 0 < start.from <= start.window.bytes.size, ends_run(start.window.bytes[start.from - 1])
+  require footer.is_for(start.window, start.from - 1, start.layout)
   claim start.has_reached(start.from, start.page, start.found)
+    and start.has_footer(footer, start.from)
+  claim start.has_listed(start.from, start.from, start.found)
+
+  none_is_listed_yet(start, start.from, start.found)
+}
+
+proof fn none_is_listed_yet(start: Start, rest: Int, found: [Match]) {
+  require 0 <= rest <= start.window.bytes.size
+  claim start.has_listed(rest, rest, found)
+
+  prove every mention: Mention {
+    if start.is_on_page(mention, rest) { mention.offsets[16] >= start.window.offset + rest }
+  } by {
+    mentions.is_in_order(mention)
+  }
 }
 
 proof fn is_quiet_around(
@@ -163,7 +246,7 @@ proof fn is_quiet_around(
   spec mark = skimmer.mark_at(index)
   claim is_quiet(window.bytes, at, mark) and mark <= skimmer.end
   claim if index < skimmer.marks.size {
-    window.bytes[mark] is '-' | 0x0C
+    (is_dash(window.bytes[mark]) or window.bytes[mark] == form_feed)
       and is_quiet(window.bytes, mark + 1, skimmer.mark_at(index + 1))
       and skimmer.mark_at(index + 1) <= skimmer.end
   }
@@ -175,6 +258,7 @@ proof fn theirs_are_passed(
   first: Int,
   doubt: Int,
   index: Int,
+  rest: Int,
   at: Int,
   page: Int,
   found: [Match],
@@ -183,12 +267,14 @@ proof fn theirs_are_passed(
     margin <= start.from < skimmer.end <= start.window.bytes.size
   require skimmer.is_between(index, at, start.from, first),
     skimmer.has_no_doubt_before(doubt, index)
-  require start.has_reached(at, page, found)
+  require start.has_reached(rest, page, found), start.has_listed(rest, at, found)
   decreases skimmer.marks.size - index
 
   spec end = Int(skimmer.doubts[doubt])
-  spec later = skimmer.after_marks(index, end, at)
-  claim start.has_reached(later, page, found) and skimmer.is_between(end, later, start.from, first)
+  spec later = skimmer.mark_at(end)
+  claim start.has_listed(rest, later, found)
+    and skimmer.is_between(end, later, start.from, first)
+    and later <= skimmer.end
   claim if end < skimmer.marks.size { skimmer.has_no_doubt_before(doubt + 1, end + 1) }
 
   prove are_doubts(
@@ -198,149 +284,95 @@ proof fn theirs_are_passed(
     start.ours,
     skimmer.marks.size,
   )
+  is_quiet_around(skimmer, start.window, start.ours, index, at, start.from, first)
+  quiet_is_passed(start, rest, at, page, found, skimmer.mark_at(index))
   if index < end {
     spec text = start.window.bytes
     spec dash = skimmer.marks[index]
-    is_quiet_around(skimmer, start.window, start.ours, index, at, start.from, first)
     prove every places: List<Int> {
       if are_places_around(places, text, dash)
           and all_fit(characters_at(places, text))
           and not start.ours.wants(characters_at(places, text)) {
-        start.has_reached(dash + 1, page, found)
+        start.has_listed(rest, dash + 1, found)
       }
     } by {
-      prove scanned.fits(text[places[16]], 16)
-        and scanned.fits(text[places[17]], 17)
-        and scanned.fits(text[places[18]], 18)
-      number_is_passed(start, at, page, found, dash, places, found)
+      number_is_passed(start, rest, page, found, dash, places, found)
     }
 
-    theirs_are_passed(start, skimmer, first, doubt, index + 1, dash + 1, page, found)
+    theirs_are_passed(start, skimmer, first, doubt, index + 1, rest, dash + 1, page, found)
   }
 }
 
-// What a skim that has reached `at` knows of the file, up to the next form feed.
-proof fn is_in_body(start: Start, at: Int, page: Int, found: [Match], to: Int, file: File) {
+// What a skim that has reached `rest` knows of the file, up to the next form feed.
+proof fn is_in_body(start: Start, rest: Int, page: Int, found: [Match], to: Int, file: File) {
   spec offset = start.window.offset
 
-  require start.has_reached(at, page, found), start.is_in(file), at <= to <= start.window.bytes.size
-  require every each in at..to { start.window.bytes[each] != form_feed }
+  require start.has_reached(rest, page, found),
+    start.is_in(file),
+    footers.has_no_feed(start.window.bytes, rest, to)
 
-  claim every each in offset + at - 1..=offset + to {
+  claim every each in offset + rest - 1..=offset + to {
     not file.is_in_heading(each) and file.page_at(each) == start.earlier_pages(file) + page
   }
 
-  claim every each in offset + at - 1..offset + to {
-    file.body().byte(each) == start.window.bytes[each - offset]
-      and ends_run(file.headings().byte(each))
+  claim every each in offset + rest - 1..offset + to {
+    file.body(file.page_at(offset + rest)).byte(each) == start.window.bytes[each - offset]
   }
 
-  mentions.stays_on_page(file, offset + at - 1, offset + to)
-  mentions.pages_add_up(file, offset + start.from, offset + at)
-  prove file.bytes[offset + start.from..offset + at] == start.window.bytes[start.from..at]
+  mentions.stays_on_page(file, offset + rest - 1, offset + to)
+  mentions.pages_add_up(file, offset + start.from, offset + rest)
+  prove file.bytes[offset + start.from..offset + rest] == start.window.bytes[start.from..rest]
 }
 
-// A mention that begins in a quiet stretch of the body has its dash beyond it.
-proof fn has_later_dash(
-  start: Start,
-  at: Int,
-  page: Int,
-  found: [Match],
-  to: Int,
-  mention: Mention,
-) {
-  spec offset = start.window.offset
-
-  require start.has_reached(at, page, found),
-    start.is_in(mention.flow.file),
-    is_quiet(start.window.bytes, at, to)
-  require mention.is_real(), offset + at <= mention.offsets[0] <= offset + to
-
-  claim mention.flow == mention.flow.file.body() and mention.offsets[16] >= offset + to
-
-  is_in_body(start, at, page, found, to, mention.flow.file)
-  mentions.is_from_the_file(mention)
-  if mention.offsets[16] < offset + to { dash_needs_look(mention, start.window) }
-}
-
-proof fn dash_needs_look(mention: Mention, window: Window) {
-  require mention.is_real(),
-    window.offset <= mention.offsets[0],
-    mention.offsets[16] < window.offset + window.bytes.size
-  require every at in mention.offsets[0]..=mention.offsets[16] {
-    mention.flow.byte(at) == window.bytes[at - window.offset]
-  }
-
-  claim marks.needs_look(window.bytes, mention.offsets[16] - window.offset)
+proof fn dash_needs_look(mention: Mention, window: Window, dash: Int) {
+  require has_dash_at(mention, window, dash)
+  claim marks.needs_look(window.bytes, dash)
 
   mentions.is_in_order(mention)
   mentions.has_no_other(mention)
+  mentions.is_gap_or_character(mention, mention.offsets[16])
+  mentions.is_gap_or_character(mention, mention.offsets[16] - 1)
 }
 
-// A skim may pass a dash or a byte that ends a run, once any number that has that dash is listed.
-proof fn byte_is_passed(
-  start: Start,
-  at: Int,
-  page: Int,
-  had: [Match],
-  byte_at: Int,
-  found: [Match],
-) {
+// No number on the page has its own dash in a quiet stretch.
+proof fn quiet_is_passed(start: Start, rest: Int, at: Int, page: Int, found: [Match], to: Int) {
   spec offset = start.window.offset
-  spec text = start.window.bytes
 
-  require start.has_reached(at, page, had), is_quiet(text, at, byte_at), byte_at < text.size
-  require ends_run(text[byte_at]), had.is_prefix_of(found)
-  require every file: File {
-    if start.is_in(file) and are_right(had, file, start.earlier_pages(file), start.ours) {
-      are_right(found, file, start.earlier_pages(file), start.ours)
+  require start.has_reached(rest, page, found),
+    start.has_listed(rest, at, found),
+    is_quiet(start.window.bytes, at, to)
+
+  claim start.has_listed(rest, to, found)
+
+  prove footers.has_no_feed(start.window.bytes, rest, to)
+  prove every mention: Mention {
+    if start.is_on_page(mention, rest) and mention.offsets[16] < offset + to {
+      mention.offsets[16] < offset + at
     }
-  }
-
-  require text[byte_at] != '-' or every mention: Mention {
-    if start.has_dash(mention, at, byte_at) and start.ours.wants(mention.characters) {
-      include(found, mention)
-    }
-  }
-
-  claim start.has_reached(byte_at + 1, page, found)
-
-  prove text[start.from..byte_at + 1] == text[start.from..at] + text[at..byte_at + 1]
-  prove every file: File {
-    if start.is_in(file) { not file.is_in_heading(offset + byte_at) }
   } by {
-    is_in_body(start, at, page, had, byte_at, file)
+    is_in_body(start, rest, page, found, to, mention.flow.file)
+    dash_needs_look(mention, start.window, mention.offsets[16] - offset)
   }
+}
+
+proof fn misfit_is_passed(start: Start, rest: Int, page: Int, found: [Match], dash: Int) {
+  require start.has_reached(rest, page, found), start.has_listed(rest, dash, found)
+  require dash < start.window.bytes.size,
+    start.window.bytes[dash] != form_feed,
+    is_no_numbers_dash(start.window, dash)
+  claim start.has_listed(rest, dash + 1, found)
 
   prove every mention: Mention {
-    if start.is_in(mention.flow.file)
-        and mention.is_real()
-        and start.ours.wants(mention.characters)
-        and start.from <= mention.offsets[0] - offset <= byte_at {
-      include(found, mention)
-    }
+    if start.is_on_page(mention, rest) { mention.offsets[16] != start.window.offset + dash }
   } by {
-    if mention.offsets[0] >= offset + at {
-      has_later_dash(start, at, page, had, byte_at, mention)
-      is_in_body(start, at, page, had, byte_at + 1, mention.flow.file)
-      mentions.is_in_order(mention)
-      mentions.has_no_other(mention)
-    }
+    is_in_body(start, rest, page, found, dash + 1, mention.flow.file)
+    prove not has_dash_at(mention, start.window, dash)
   }
-}
-
-// Whether it's a mention in the body that has this dash, and begins no earlier than `at`.
-spec fn Start.has_dash(self, mention: Mention, at: Int, dash: Int) -> Bool {
-  @is_in(mention.flow.file)
-    and mention.is_real()
-    and mention.flow == mention.flow.file.body()
-    and @window.offset + at <= mention.offsets[0]
-    and mention.offsets[16] == @window.offset + dash
 }
 
 proof fn number_is_passed(
   start: Start,
-  at: Int,
+  rest: Int,
   page: Int,
   had: [Match],
   dash: Int,
@@ -348,39 +380,55 @@ proof fn number_is_passed(
   found: [Match],
 ) {
   spec text = start.window.bytes
+  spec offset = start.window.offset
   spec characters = characters_at(places, text)
 
-  require start.has_reached(at, page, had), is_quiet(text, at, dash), text.get(dash) == '-'
-  require are_places_around(places, text, dash),
-    text[places[17]] != form_feed,
-    text[places[18]] != form_feed
+  require start.has_reached(rest, page, had), start.has_listed(rest, dash, had)
+  require are_places_around(places, text, dash), all_fit(characters)
   require is_read(start.window, places, page, start.ours, had, found)
 
-  claim start.has_reached(dash + 1, page, found)
+  claim start.has_reached(rest, page, found) and start.has_listed(rest, dash + 1, found)
 
+  prove places.size == width and places[16] == dash
+  prove scanned.fits(text[places[16]], 16)
+    and scanned.fits(text[places[17]], 17)
+    and scanned.fits(text[places[18]], 18)
+  prove dash < places[17] < places[18] and footers.has_no_feed(text, rest, places[18] + 1)
   prove every file: File {
     if start.is_in(file) and are_right(had, file, start.earlier_pages(file), start.ours) {
       are_right(found, file, start.earlier_pages(file), start.ours)
     }
   } by {
     if start.ours.wants(characters) {
-      is_in_body(start, at, page, had, places[18] + 1, file)
+      is_in_body(start, rest, page, had, places[18] + 1, file)
       spec added = found[had.size]
-      places_are_a_mention(added.sighting.reading.in_flow(file.body()), start.window, at, places)
-      matches.is_right_if(added, file.body(), start.earlier_pages(file), start.ours)
+      spec flow = file.body(file.page_at(offset + rest))
+      places_are_a_mention(added.sighting.reading.in_flow(flow), start.window, rest, places)
+      matches.is_right_if(added, flow, start.earlier_pages(file), start.ours)
     }
   }
 
   prove every mention: Mention {
-    if start.has_dash(mention, at, dash) and start.ours.wants(mention.characters) {
+    if start.is_on_page(mention, rest)
+        and mention.offsets[16] == offset + dash
+        and start.ours.wants(mention.characters) {
       include(found, mention)
     }
   } by {
-    is_in_body(start, at, page, had, places[18] + 1, mention.flow.file)
-    mention_is_in_places(mention, start.window, at, places)
+    is_in_body(start, rest, page, had, places[18] + 1, mention.flow.file)
+    spec seen = Mention {
+      flow: mention.flow,
+      characters,
+      offsets: places.map(each => offset + each),
+    }
+
+    places_are_a_mention(seen, start.window, rest, places)
+    mentions.is_unique(mention, seen, 16)
   }
 
-  byte_is_passed(start, at, page, had, dash, found)
+  prove every mention: Mention {
+    if include(had, mention) { include(found, mention) }
+  }
 }
 
 proof fn places_are_a_mention(mention: Mention, window: Window, at: Int, places: [Int]) {
@@ -398,6 +446,9 @@ proof fn places_are_a_mention(mention: Mention, window: Window, at: Int, places:
   }
 
   claim mention.is_real() and at <= places[0] <= places[18]
+  claim every place in 0..width - 1 {
+    mention.flow.has_only_gaps(mention.offsets[place] + 1, mention.offsets[place + 1])
+  }
 
   prove every back in 0..=16 { at <= places[16 - back] <= places[16] }
 
@@ -406,119 +457,196 @@ proof fn places_are_a_mention(mention: Mention, window: Window, at: Int, places:
   }
 }
 
-proof fn mention_is_in_places(mention: Mention, window: Window, at: Int, places: [Int]) {
-  spec text = window.bytes
-  spec offset = window.offset
-
-  require mention.is_real(),
-    places.size == width,
-    are_places_around(places, text, mention.offsets[16] - offset),
-    0 <= at <= mention.offsets[0] - offset
-  require every each in offset + at..=offset + places[18] {
-    mention.flow.byte(each) == text[each - offset] and text[each - offset] != form_feed
-  }
-
-  claim mention.offsets == places.map(each => offset + each)
-    and mention.characters == characters_at(places, text)
-
-  prove every place in 0..width { mention.offsets[place] == offset + places[place] } by {
-    place_is_same(mention, window, at, places, place)
-  }
-}
-
-proof fn place_is_same(mention: Mention, window: Window, at: Int, places: [Int], place: Int) {
-  spec text = window.bytes
-  spec offset = window.offset
-
-  require mention.is_real(),
-    places.size == width,
-    are_places_around(places, text, mention.offsets[16] - offset),
-    0 <= at <= mention.offsets[0] - offset
-  require every each in offset + at..=offset + places[18] {
-    mention.flow.byte(each) == text[each - offset] and text[each - offset] != form_feed
-  }
-
-  require 0 <= place < width
-  decreases (place - 16).abs()
-
-  claim mention.offsets[place] == offset + places[place]
-
-  mentions.is_in_order(mention)
-  prove not mentions.is_gap(mention.flow.byte(mention.offsets[place]))
-  if place != 16 {
-    place_is_same(mention, window, at, places, if place < 16 { place + 1 } else { place - 1 })
-  }
-}
-
-proof fn break_is_passed(start: Start, at: Int, page: Int, found: [Match], feed: Int, rest: Int) {
+// No number crosses prose that's above the footer, so each that begins before it lies on this page.
+proof fn comes_to_rest(
+  start: Start,
+  rest: Int,
+  at: Int,
+  page: Int,
+  found: [Match],
+  footer: Footer,
+  later: Int,
+) {
+  spec offset = start.window.offset
   spec text = start.window.bytes
 
-  require start.has_reached(at, page, found), is_quiet(text, at, feed), text.get(feed) == form_feed
-  require is_quiet(text, feed + 1, rest), is_clean_to(text, feed, rest, start.layout)
+  require start.has_reached(rest, page, found),
+    start.has_listed(rest, at, found),
+    start.has_footer(footer, rest)
+  require rest <= later <= min(at, footer.top), later == rest or ends_run(text[later - 1])
 
-  claim start.has_reached(rest, page + 1, found) and ends_run(text[rest - 1])
+  claim start.has_reached(later, page, found)
 
-  prove every other in 0..feed {
-    every body in feed + 1..rest {
-      if is_clean_around(File { bytes: text, layout: start.layout }, other, feed, body, rest) {
-        start.has_reached(rest, page + 1, found)
+  prove text[start.from..later] == text[start.from..rest] + text[rest..later]
+  prove text[rest..later].count(byte => byte == form_feed) == 0
+  prove every file: File {
+    if start.is_in(file) { file.is_at_rest(offset + later) }
+  } by {
+    is_in_body(start, rest, page, found, later, file)
+  }
+
+  prove every mention: Mention {
+    if start.is_in(mention.flow.file)
+        and mention.is_real()
+        and start.ours.wants(mention.characters)
+        and rest <= mention.offsets[0] - offset < later {
+      include(found, mention)
+    }
+  } by {
+    spec file = mention.flow.file
+    spec flow = file.body(file.page_at(offset + rest))
+    is_in_body(start, rest, page, found, later, file)
+    mentions.none_crosses_rest(mention, offset + later)
+    mentions.is_in_order(mention)
+    prove scanned.fits(mention.flow.byte(mention.offsets[0]), 0)
+    prove every each in offset + rest..offset + later { not file.is_in_footer(each) }
+    mentions.is_also_in(mention, flow)
+    prove start.is_on_page(Mention { ..mention, flow }, rest)
+    prove include(found, Mention { ..mention, flow })
+  }
+}
+
+proof fn later_matches_are_dropped(
+  start: Start,
+  rest: Int,
+  page: Int,
+  all: [Match],
+  kept: [Match],
+) {
+  require start.has_reached(rest, page, all),
+    kept.is_prefix_of(all),
+    kept.size >= min(start.found.size, all.size)
+  require every index in kept.size..all.size { all[index].start() >= start.window.offset + rest }
+  claim start.has_reached(rest, page, kept)
+
+  prove every mention: Mention {
+    if include(all, mention) and mention.offsets[0] < start.window.offset + rest {
+      include(kept, mention)
+    }
+  }
+}
+
+proof fn break_is_passed(
+  start: Start,
+  rest: Int,
+  page: Int,
+  found: [Match],
+  footer: Footer,
+  feed: Int,
+  next_rest: Int,
+  next_footer: Footer,
+) {
+  spec text = start.window.bytes
+  spec top = min(footer.top, feed)
+
+  require start.has_reached(rest, page, found),
+    start.has_listed(rest, feed, found),
+    start.has_footer(footer, rest)
+  require text.get(feed) == form_feed,
+    is_quiet(text, feed + 1, next_rest),
+    is_clean_to(text, top, feed, next_rest, start.layout)
+  require next_footer.is_for(start.window, next_rest - 1, start.layout)
+
+  claim start.has_reached(next_rest, page + 1, found)
+    and start.has_listed(next_rest, next_rest, found)
+  claim start.has_footer(next_footer, next_rest)
+
+  none_is_listed_yet(start, next_rest, found)
+  spec local = File { bytes: text, layout: start.layout }
+  prove every other in 0..top {
+    every body in feed + 1..next_rest {
+      if is_clean_around(local, other, top, feed, body, next_rest) {
+        start.has_reached(next_rest, page + 1, found)
       }
     }
   } by {
-    if is_clean_around(File { bytes: text, layout: start.layout }, other, feed, body, rest) {
-      clean_break_is_passed(start, at, page, found, other, feed, body, rest)
+    if is_clean_around(local, other, top, feed, body, next_rest) {
+      clean_break_is_passed(start, rest, page, found, footer, other, feed, body, next_rest)
     }
   }
 }
 
 proof fn clean_break_is_passed(
   start: Start,
-  at: Int,
+  rest: Int,
   page: Int,
   found: [Match],
+  footer: Footer,
   other: Int,
   feed: Int,
   body: Int,
-  rest: Int,
+  next_rest: Int,
 ) {
   spec text = start.window.bytes
   spec offset = start.window.offset
+  spec top = min(footer.top, feed)
 
-  require start.has_reached(at, page, found), is_quiet(text, at, feed), text.get(feed) == form_feed
-  require is_quiet(text, feed + 1, rest),
-    is_clean_around(File { bytes: text, layout: start.layout }, other, feed, body, rest)
+  require start.has_reached(rest, page, found),
+    start.has_listed(rest, feed, found),
+    start.has_footer(footer, rest)
+  require text.get(feed) == form_feed,
+    is_quiet(text, feed + 1, next_rest),
+    is_clean_around(File { bytes: text, layout: start.layout }, other, top, feed, body, next_rest)
+  require every file: File {
+    if start.is_in(file) { not file.is_in_footer(offset + next_rest - 1) }
+  }
 
-  claim start.has_reached(rest, page + 1, found)
+  claim start.has_reached(next_rest, page + 1, found)
 
-  prove every each in at..rest { each == feed or text[each] != form_feed }
-  prove text[at..feed].count(byte => byte == form_feed) == 0
-    and text[feed + 1..rest].count(byte => byte == form_feed) == 0
+  spec last_rest = max(other + 1, rest)
+  comes_to_rest(start, rest, feed, page, found, footer, last_rest)
+  prove every each in rest..next_rest { each == feed or text[each] != form_feed }
+  prove text[rest..feed].count(byte => byte == form_feed) == 0
+    and text[feed + 1..next_rest].count(byte => byte == form_feed) == 0
   prove every file: File {
     if start.is_in(file) {
-      every each in offset + feed + 1..offset + rest {
+      every each in offset + feed + 1..offset + next_rest {
         file.is_in_heading(each) == (each < offset + body)
       }
     }
   } by {
-    prove every each in offset + feed + 1..offset + rest {
+    prove every each in offset + feed + 1..offset + next_rest {
       file.is_in_heading(each) == (each < offset + body)
     } by {
       heading_is_local(file, start.window, feed, each - offset)
     }
   }
 
+  prove every file: File {
+    if start.is_in(file) { file.is_at_rest(offset + next_rest) }
+  }
+
+  // What begins in between lies on the old page, with its footer as ordinary text.
   prove every mention: Mention {
-    if start.is_in(mention.flow.file) and mention.is_real() {
-      not at <= mention.offsets[0] - offset < rest
+    if start.is_in(mention.flow.file)
+        and mention.is_real()
+        and last_rest <= mention.offsets[0] - offset < next_rest {
+      start.is_on_page(mention, rest) and mention.offsets[16] < offset + feed
     }
   } by {
-    if at <= mention.offsets[0] - offset < rest {
-      is_in_body(start, at, page, found, feed, mention.flow.file)
-      if mention.offsets[0] <= offset + feed {
-        has_later_dash(start, at, page, found, feed, mention)
+    spec file = mention.flow.file
+    is_in_body(start, rest, page, found, feed, file)
+    mentions.stays_on_page(file, offset + feed, offset + feed)
+    mentions.none_crosses_rest(mention, offset + next_rest)
+    prove scanned.fits(mention.flow.byte(mention.offsets[0]), 0)
+      and scanned.fits(mention.flow.byte(mention.offsets[16]), 16)
+    if mention.flow.is_headings {
+      heading_is_not_quiet(mention, start.window, feed + 1, next_rest)
+    } else if mention.flow.last_page > file.page_at(offset + feed) {
+      prove footers.has_fewer_lines_to_come(
+        file,
+        offset + top,
+        offset + feed,
+        start.layout.footer_lines,
+      )
+      prove every each in offset + top..offset + body {
+        mentions.is_gap(mention.flow.byte(each)) or ends_run(mention.flow.byte(each))
       }
 
-      none_is_near_break(mention, start.window, other, feed, body, rest)
+      has_room_around(mention, offset + top, offset + body)
+    } else {
+      mentions.is_by_last_page(mention, 0, offset + rest)
+      mentions.is_by_last_page(mention, 16, min(mention.offsets[16], offset + feed + 1))
     }
   }
 }
@@ -533,54 +661,30 @@ proof fn heading_is_local(file: File, window: Window, feed: Int, at: Int) {
   if at > feed + 1 { heading_is_local(file, window, feed, at - 1) }
 }
 
-// No mention begins in a quiet heading, or in a run of the body that's too short.
-proof fn none_is_near_break(
-  mention: Mention,
-  window: Window,
-  other: Int,
-  feed: Int,
-  body: Int,
-  rest: Int,
-) {
-  spec text = window.bytes
-  spec offset = window.offset
-  spec file = mention.flow.file
-  spec first = mention.offsets[0]
+proof fn heading_is_not_quiet(mention: Mention, window: Window, from: Int, to: Int) {
+  require mention.is_real(), mention.flow.is_headings, window.is_in(mention.flow.file)
+  require 0 <= from <= mention.offsets[0] - window.offset,
+    mention.end() - window.offset <= to <= window.bytes.size
+  claim not is_quiet(window.bytes, from, to)
 
-  require mention.is_real(),
-    window.is_in(file),
-    0 <= other < feed < body < rest,
-    is_quiet(text, feed + 1, rest),
-    text[feed] == form_feed
-  require ends_run(text[other]),
-    ends_run(text[rest - 1]),
-    (feed - 1 - other) + (rest - 1 - body) < width
-  require every each in offset + feed + 1..offset + rest {
-    file.is_in_heading(each) == (each < offset + body)
+  mentions.is_from_the_file(mention)
+  mentions.is_in_order(mention)
+  dash_needs_look(mention, window, mention.offsets[16] - window.offset)
+}
+
+// A mention's 19 characters have to fit on the two sides of a stretch that has none.
+proof fn has_room_around(mention: Mention, from: Int, to: Int) {
+  require mention.is_real(), from <= to
+  require every at in from..to {
+    mentions.is_gap(mention.flow.byte(at)) or ends_run(mention.flow.byte(at))
   }
 
-  require every each in first..=offset + feed { not file.is_in_heading(each) }
-  require first > offset + feed or mention.offsets[16] >= offset + feed
+  claim max(from - mention.offsets[0], 0) + max(mention.end() - to, 0) >= width
 
-  claim first >= offset + rest
-
-  if first < offset + rest {
-    mentions.is_from_the_file(mention)
-    mentions.is_in_order(mention)
-    mentions.has_no_other(mention)
-    prove ends_run(mention.flow.byte(offset + rest - 1))
-    if mention.flow.is_headings {
-      dash_needs_look(mention, window)
-    } else if first <= offset + feed {
-      prove first > offset + other by {
-        if first <= offset + other { prove ends_run(mention.flow.byte(offset + other)) }
-      }
-
-      prove every place in 0..width {
-        not offset + feed <= mention.offsets[place] < offset + body
-      } by {
-        prove scanned.fits(mention.characters[place], place)
-      }
-    }
+  mentions.is_in_order(mention)
+  prove every place in 0..width { not from <= mention.offsets[place] < to } by {
+    prove scanned.fits(mention.flow.byte(mention.offsets[place]), place)
   }
+
+  if mention.offsets[0] < from < mention.end() { mentions.place_is_found(mention, from) }
 }

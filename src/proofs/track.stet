@@ -5,9 +5,7 @@ part of track
 spec fn Track.has_read(self, flow: Flow, piece: Piece, end: Int) -> Bool {
   piece.is_in(flow)
     and @knows_pages(flow.file, piece.earlier_pages(flow.file))
-    and @readings.has_completed()
-    and @readings.last_mention(flow).is_real()
-    and @readings.last_mention(flow).end() == piece.window_offset + end
+    and @readings.has_read(flow, piece.window_offset + end)
 }
 
 proof fn prose_has_no_mention(none_yet: Readings, text: [u8], offset: Int, from: Int, length: Int) {
@@ -29,7 +27,8 @@ proof fn prose_has_no_mention(none_yet: Readings, text: [u8], offset: Int, from:
 
     if mention.offsets[0] < offset + from + length {
       spec dash = mention.offsets[16] - offset
-      prove mention.flow.byte(offset + dash) == '-' and text[from..][dash - from] == '-'
+      prove dashes.is_dash(mention.flow.byte(offset + dash))
+        and dashes.is_dash(text[from..][dash - from])
     }
   }
 }
@@ -63,7 +62,9 @@ pub proof fn awaits_over_gaps(track: Track, mention: Mention, from: Int, to: Int
 // After a byte that ends a run, no reading is under way.
 pub proof fn follows_from_rest(track: Track, flow: Flow, from: Int, to: Int, earlier_pages: Int) {
   require track.follows(flow, from, earlier_pages), mentions.ends_run(flow.byte(from - 1))
-  claim track.follows(flow, to, earlier_pages)
+  claim every other: Flow {
+    if other.file == flow.file { track.follows(other, to, earlier_pages) }
+  }
 
-  readings.none_is_under_way(track.readings, flow, from, to)
+  readings.none_is_under_way(track.readings, flow, from)
 }
