@@ -96,6 +96,7 @@ pub fn Body.new(footer_lines: Size, line_has_text: Bool) -> Body {
 pub fn Body.sift(edit self, piece: Piece, ours: Docket, edit findings: Findings) {
   claim @has_sifted_to(piece.to, old self, piece, (old findings).matches, findings.matches, ours)
 
+  // Only the piece's last lines can be a footer, so the rest is sifted all at once.
   window = Window { bytes: piece.window, offset: piece.window_offset, end: piece.to }
   var from = if @footer_lines == 0 {
     piece.to
@@ -107,15 +108,13 @@ pub fn Body.sift(edit self, piece: Piece, ours: Docket, edit findings: Findings)
   if from > piece.from {
     @track.sift(Piece { ..piece, to: from }, ours, edit findings)
     @line_has_text = true
-    prove every file: File {
-      if is_in_body(piece, file) { footers.has_page(window, file, piece.from, piece.to) }
-    }
-
     proof top_is_sifted(old self, self, piece, from, had, findings.matches, ours)
   }
 
   while from < piece.to {
     invariant piece.from <= from <= piece.to and (from == piece.to or @footer_lines > 0)
+
+    // Each line keeps this, whether or not it turns out to be in the footer.
     invariant @has_sifted_to(from, old self, piece, had, findings.matches, ours)
 
     spec was = (self, from, findings.matches)

@@ -38,10 +38,6 @@ pub inline fn find(window: Window, from: Size, layout: Layout) -> Footer {
   if layout.footer_lines == 0 { return Footer { top: text.size, end: text.size } }
 
   end = page_end(text, from)
-  prove every file: File {
-    if window.is_in(file) { file.has_no_feed(window.offset + from, window.offset + end) }
-  }
-
   Footer { top: above_last_lines(window, from, end, layout.footer_lines), end }
 }
 
@@ -51,8 +47,6 @@ simd fn page_end(text: [u8], from: Size) -> Size {
 
   var at = from
   while at + 64 <= text.size {
-    invariant has_no_feed(text, from, at)
-
     feeds = masks.bitmask_x64(k => text[at + k] == form_feed)
     if feeds != 0 { return at + masks.first_set_bit(feeds) }
     at += 64
@@ -84,7 +78,6 @@ pub simd fn above_last_lines(window: Window, from: Size, to: Size, count: Size) 
   var top = text_end(text, from, to)
   proof gaps_are_passed(window, from, top, to)
   for passed in 0..count {
-    invariant from <= top <= to
     invariant every file: File {
       if has_page(window, file, from, to) { is_top(file, window, from, top, to, passed) }
     }
@@ -114,8 +107,6 @@ inline fn last_line_end(text: [u8], from: Size, to: Size) -> Size? {
 
   var end = to
   while end >= from + 64 {
-    invariant every at in end..to { text[at] is not '\n' | '\r' }
-
     ends = masks.bitmask_x64(k => (text[end - 64 + k] == '\n') | (text[end - 64 + k] == '\r'))
     if ends != 0 { return end - 1 - ends.leading_zeros() }
     end -= 64

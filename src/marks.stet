@@ -76,6 +76,7 @@ pub simd fn find(text: [u8], from: Size, to: Size) -> List<Size> {
   var breaks = [u8(0); 8 * (group_blocks + 1)]
   var marks = [u8(0); 8 * group_blocks], feeds = [u8(0); 8 * group_blocks]
   for start in from..to by group_blocks * block_bytes {
+    // The list is complete up to this group.
     invariant are_marks(found, text, from, min(start, to))
     invariant if start < to { are_breaks(breaks, text, start, 0) }
 
@@ -105,6 +106,7 @@ pub simd fn find(text: [u8], from: Size, to: Size) -> List<Size> {
 
     // So far the marks are all the dashes. This drops most of them, and adds the form feeds.
     for word in 0..4 * group_blocks {
+      // The words before this one are done, and the rest still have every dash.
       invariant has_needed(marks, text, start, min(16 * word, size))
       invariant are_dashes(marks, text, start, 16 * word, size)
         and is_clear(marks, size, 8 * marks.size)

@@ -191,6 +191,7 @@ pub simd fn Readings.advance(edit self, text: [u8], from: Size, text_offset: Siz
       }
     }
 
+    // No mention that it awaited has lost its reading.
     invariant every mention: Mention {
       if mention.flow.includes(text, text_offset, from, text.size)
           and (old self).await(mention, text_offset + from) {
@@ -201,7 +202,6 @@ pub simd fn Readings.advance(edit self, text: [u8], from: Size, text_offset: Siz
     byte = text[at]
     move = moves[byte]
     proof move_follows_class(byte)
-    prove taken.size == taken_at.size and are_fresh(alive, fresh, taken)
     proof byte_is_read(alive, fresh, taken, taken_at, byte, text_offset + at)
     at += 1
     if move.is_gap { continue }
@@ -284,7 +284,6 @@ pub fn Readings.starts(self) -> List<Int> {
 
       invariant length - place <= @count - index <= 2 * (length - place)
 
-      proof last_is_picked(@taken, @taken_at, index, place + 1)
       index -= 1 + Int(@ends_in_stray(index, place))
     }
 
@@ -348,11 +347,8 @@ pub inline fn Readings.completed(self) -> Reading {
   var end = @count
   for place in reverse 0..width {
     invariant end <= @count and has_enough(@taken[..end], place)
-    invariant @count - end <= 2 * (width - place)
     invariant is_unpacked(reading, @taken, @taken_at, end, place)
 
-    spec was = (reading, end)
-    proof last_is_picked(@taken, @taken_at, end, place + 1)
     if @ends_in_stray(end, place) {
       end -= 1
       reading.strays[place] = @stray_at(end)
@@ -361,7 +357,6 @@ pub inline fn Readings.completed(self) -> Reading {
     end -= 1
     reading.characters[place] = @characters[end % ring_size]
     reading.offsets[place] = @offsets[end % ring_size]
-    proof place_is_unpacked(was.0, reading, @taken, @taken_at, was.1, end, place)
   }
 
   reading

@@ -183,6 +183,8 @@ pub simd fn Skimmer.skim(
     invariant @is_between(done, reached, from, first) and @has_no_doubt_before(doubt, done)
     invariant start.has_reached(rest, page, findings.matches)
       and start.has_listed(rest, reached, findings.matches)
+
+    // The rest is above this page's footer, so no number crosses it.
     invariant from <= rest and start.has_footer(footer, rest)
 
     proof theirs_are_passed(start, self, first, doubt, done, rest, reached, page, findings.matches)
@@ -325,7 +327,6 @@ inline fn follows_misfit(window: Window, dash: Size) -> Bool {
   for at in reverse dash - reach..dash {
     invariant place < characters_before_dash and has_gone_back(window, dash, at, place)
 
-    proof byte_is_gone_over(window, dash, at, place)
     byte = window.bytes[at]
     if is_plain_gap(byte) or (is_dash(byte) and place < characters_before_dash - 1) { continue }
     if not readings.may_stand(byte, place) { return byte != form_feed }
@@ -397,12 +398,7 @@ inline fn rest_after_break(
     invariant feed < body <= next_mark
       and is_heading_to(page, feed, body, layout.heading_lines - line)
 
-    while body < next_mark and is_plain_gap(text[body]) {
-      invariant feed < body <= next_mark
-        and is_heading_to(page, feed, body, layout.heading_lines - line)
-
-      body += 1
-    }
+    while body < next_mark and is_plain_gap(text[body]) { body += 1 }
 
     spec line_start = body
     body = line_end(text, body, next_mark) + 1

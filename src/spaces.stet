@@ -95,18 +95,12 @@ inline fn next_candidate(text: [u8], from: Size) -> Size {
 
   var at = from
   while at + 64 < text.size {
-    invariant has_no_candidate(text, from, at)
-
     found = masks.bitmask_x64(k => is_candidate(text[at + k], text[at + k + 1]))
     if found != 0 { return at + masks.first_set_bit(found) }
     at += 64
   }
 
-  while at < text.size and not is_candidate(text[at], text.get(at + 1) else 0) {
-    invariant has_no_candidate(text, from, at)
-
-    at += 1
-  }
+  while at < text.size and not is_candidate(text[at], text.get(at + 1) else 0) { at += 1 }
 
   at
 }

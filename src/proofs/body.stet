@@ -54,8 +54,6 @@ pub proof fn awaits_if_to_come(body: Body, mention: Mention, at: Int) {
   about body.awaits(mention, at)
   claim if mention.is_real() and not mention.flow.is_headings and 0 <= at <= mention.offsets[0] {
     body.awaits(mention, at)
-  } by {
-    mentions.is_by_last_page(mention, 0, at)
   }
 
   claim if body.awaits(mention, at) { mention.is_real() and at < mention.end() }
@@ -174,11 +172,6 @@ proof fn top_is_sifted(
     }
   } by {
     mentions.stays_on_page(file, start, end)
-    mentions.fewer_lines_are_to_come(file, start, end)
-    prove not file.is_in_footer(end - 1)
-    prove every flow: Flow {
-      if flow.file == file and goes_on(flow, start) { step.is_in(flow) }
-    }
   }
 
   step_is_sifted(before, after, piece, to, had, found, ours)
@@ -246,14 +239,9 @@ proof fn line_is_a_step(before: Body, after: Body, step: Piece, text_start: Int,
   mentions.stays_on_page(file, start, end)
   mentions.gaps_begin_no_line(file, start, middle)
   mentions.line_counts_once(file, middle, end)
-  mentions.fewer_lines_are_to_come(file, start, end)
-  spec is_new_line = middle < end and not file.line_has_text(middle)
   prove file.line_has_text(middle)
     == (before.line_has_text
       and every at in step.from..text_start { step.window[at] is not '\n' | '\r' })
-  prove after.line_has_text == file.line_has_text(end)
-  prove file.lines_to_come(start) == file.lines_to_come(end) + Int(is_new_line)
-  prove if is_new_line { after.has_saved(before) } else { identical(after.saved, before.saved) }
   prove every flow: Flow {
     if flow.file == file and goes_on(flow, start) {
       if file.page_at(start) < flow.last_page
@@ -322,8 +310,6 @@ pub proof fn waits_for_heading(body: Body, file: File, from: Int, to: Int, earli
 
   if from < to {
     mentions.stays_on_page(file, from, to)
-    prove file.is_in_heading(from) and file.is_in_heading(to - 1) and body.saved.size == 0
-    prove body.counts_lines(file, to)
     prove every flow: Flow {
       if flow.file == file and goes_on(flow, to) {
         body.track_for(flow, to).follows(flow, to, earlier_pages)
@@ -372,7 +358,5 @@ pub proof fn follows_from_rest(body: Body, file: File, from: Int, to: Int, earli
   claim body.follows(file, to, earlier_pages)
 
   spec here = file.body(file.page_at(from))
-  prove not file.is_in_heading(from) and not file.is_in_heading(to)
-  prove file.line_has_text(from) and file.line_has_text(to)
   track.follows_from_rest(body.track_for(here, from), here, from, to, earlier_pages)
 }

@@ -64,7 +64,6 @@ proof fn line_is_passed(
     }
   } by {
     spec line_start = window.offset + line_end + 1
-    prove not file.line_has_text(line_start) and file.line_has_text(window.offset + below)
     mentions.gaps_begin_no_line(file, window.offset + top, line_start)
     mentions.line_counts_once(file, line_start, window.offset + below)
   }

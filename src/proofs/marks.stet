@@ -105,20 +105,6 @@ proof fn crowded_are_dropped(
     }
   } by {
     prove any at in 48 + 16 * word + k..64 + 16 * word + k { is_set(breaks, at) }
-    prove any at in max(start + 16 * word + k - 16, 0)..start + 16 * word + k {
-      text.get(at) is some(byte) and ends_run(byte)
-    }
-  }
-
-  prove every at in 0..4096 {
-    if at / 16 != word { is_set(now, at) == is_set(was, at) }
-  }
-
-  prove every at in 16 * word..16 * word + 16 {
-    k = at - 16 * word
-    is_set(now, at)
-      == (is_set(feeds, at)
-        or (is_set(was, at) and not (k > 0 and is_set(was, at - 1)) and not has_bit(crowded, k)))
   }
 }
 
@@ -134,10 +120,4 @@ proof fn group_is_added(
   require are_marks(had, text, from, start), lists_bits(added, bits, start, 4096), 0 <= size <= 4096
   require has_needed(bits, text, start, size), is_clear(bits, size, 4096)
   claim are_marks(had + added, text, from, start + size)
-
-  prove every at in start..start + size {
-    if needs_look(text, at) { is_set(bits, at - start) }
-  }
-
-  prove are_marks(added, text, start, start + size)
 }

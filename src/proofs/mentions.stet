@@ -129,7 +129,6 @@ pub proof fn none_crosses_rest(mention: Mention, at: Int) {
   claim mention.end() < at or at <= mention.offsets[0]
 
   has_no_other(mention)
-  prove ends_run(mention.flow.byte(at - 1))
 }
 
 // Gaps begin no line, and leave the line that they're on as it was, unless they end it.
@@ -183,8 +182,4 @@ pub proof fn is_by_last_page(mention: Mention, place: Int, at: Int) {
     0 <= place < width,
     0 <= at <= mention.offsets[place]
   claim mention.flow.file.page_at(at) <= mention.flow.last_page
-
-  prove scanned.fits(mention.flow.byte(mention.offsets[place]), place)
-
-  pages_add_up(mention.flow.file, at, mention.offsets[place])
 }

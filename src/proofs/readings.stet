@@ -94,19 +94,6 @@ spec fn strays_of(taken: [u8], length: Int) -> [Bool] {
   strays_of(taken[..last_index(taken, length)], length - 1) + [is_after_stray(taken, length)]
 }
 
-proof fn last_is_picked(taken: [u8], taken_at: [Int], end: Int, length: Int) {
-  require 0 <= end <= taken.size == taken_at.size, length > 0, has_enough(taken[..end], length)
-
-  spec is_stray = is_after_stray(taken[..end], length)
-  spec last = end - 1 - Int(is_stray)
-  claim last >= 0 and has_enough(taken[..last], length - 1)
-  claim characters_of(taken[..end], length)
-    == characters_of(taken[..last], length - 1) + [taken[last]]
-  claim offsets_of(taken[..end], taken_at[..end], length)
-    == offsets_of(taken[..last], taken_at[..last], length - 1) + [taken_at[last]]
-  claim strays_of(taken[..end], length) == strays_of(taken[..last], length - 1) + [is_stray]
-}
-
 // Whether the reading has its places from `length` on, and the rest are in `taken[..end]`.
 spec fn is_unpacked(reading: Reading, taken: [u8], taken_at: [Int], end: Int, length: Int) -> Bool {
   opaque
@@ -123,33 +110,6 @@ spec fn is_unpacked(reading: Reading, taken: [u8], taken_at: [Int], end: Int, le
         and if strays_of(taken, width)[place] { reading.strays[place] is not none }
     }
   }
-}
-
-proof fn place_is_unpacked(
-  was: Reading,
-  now: Reading,
-  taken: [u8],
-  taken_at: [Int],
-  end: Int,
-  last: Int,
-  place: Int,
-) {
-  require 0 <= place < width,
-    0 <= end <= taken.size == taken_at.size,
-    is_unpacked(was, taken, taken_at, end, place + 1),
-    has_enough(taken[..end], place + 1)
-  require last == end - 1 - Int(is_after_stray(taken[..end], place + 1)), last >= 0
-  require now.characters[place] == taken[last], now.offsets[place] == taken_at[last]
-  require last == end - 1 or now.strays[place] is not none
-  require every later in place + 1..width {
-    now.characters[later] == was.characters[later]
-      and now.offsets[later] == was.offsets[later]
-      and now.strays[later] == was.strays[later]
-  }
-
-  claim is_unpacked(now, taken, taken_at, last, place)
-
-  last_is_picked(taken, taken_at, end, place + 1)
 }
 
 // Whether the fresh readings are just those whose last character is the last that was taken.
@@ -406,7 +366,6 @@ proof fn gap_is_in_flow(alive: Lengths, taken: [u8], taken_at: [Int], flow: Flow
   } by {
     spec offsets = offsets_of(taken, taken_at, place + 1)
     mentions.reads_on(flow, characters_of(taken, place + 1), offsets, at)
-    strays_go_on(flow, offsets, strays_of(taken, place + 1), at)
   }
 }
 

@@ -181,34 +181,6 @@ spec fn has_gone_back(window: Window, dash: Int, at: Int, place: Int) -> Bool {
   }
 }
 
-proof fn byte_is_gone_over(window: Window, dash: Int, at: Int, place: Int) {
-  require 0 <= at < window.bytes.size, has_gone_back(window, dash, at + 1, place)
-
-  spec byte = window.bytes[at]
-  spec is_between = mentions.is_gap(byte) or (is_dash(byte) and place < 15)
-  claim if is_between {
-    has_gone_back(window, dash, at, place)
-  } else if scanned.fits(byte, place) {
-    place == 0 or has_gone_back(window, dash, at, place - 1)
-  } else {
-    is_no_numbers_dash(window, dash)
-  }
-
-  prove every mention: Mention {
-    if has_dash_at(mention, window, dash) {
-      if mention.offsets[place] == window.offset + at {
-        scanned.fits(byte, place)
-          and (place == 0 or mention.offsets[place - 1] < window.offset + at)
-      } else {
-        is_between
-      }
-    }
-  } by {
-    mentions.is_in_order(mention)
-    mentions.is_gap_or_character(mention, window.offset + at)
-  }
-}
-
 proof fn skim_begins(start: Start, footer: Footer) {
   require 0 < start.from <= start.window.bytes.size, ends_run(start.window.bytes[start.from - 1])
   require footer.is_for(start.window, start.from - 1, start.layout)
@@ -284,7 +256,6 @@ proof fn theirs_are_passed(
     start.ours,
     skimmer.marks.size,
   )
-  is_quiet_around(skimmer, start.window, start.ours, index, at, start.from, first)
   quiet_is_passed(start, rest, at, page, found, skimmer.mark_at(index))
   if index < end {
     spec text = start.window.bytes
@@ -330,8 +301,6 @@ proof fn dash_needs_look(mention: Mention, window: Window, dash: Int) {
 
   mentions.is_in_order(mention)
   mentions.has_no_other(mention)
-  mentions.is_gap_or_character(mention, mention.offsets[16])
-  mentions.is_gap_or_character(mention, mention.offsets[16] - 1)
 }
 
 // No number on the page has its own dash in a quiet stretch.
@@ -344,7 +313,6 @@ proof fn quiet_is_passed(start: Start, rest: Int, at: Int, page: Int, found: [Ma
 
   claim start.has_listed(rest, to, found)
 
-  prove footers.has_no_feed(start.window.bytes, rest, to)
   prove every mention: Mention {
     if start.is_on_page(mention, rest) and mention.offsets[16] < offset + to {
       mention.offsets[16] < offset + at
@@ -366,7 +334,6 @@ proof fn misfit_is_passed(start: Start, rest: Int, page: Int, found: [Match], da
     if start.is_on_page(mention, rest) { mention.offsets[16] != start.window.offset + dash }
   } by {
     is_in_body(start, rest, page, found, dash + 1, mention.flow.file)
-    prove not has_dash_at(mention, start.window, dash)
   }
 }
 
@@ -390,9 +357,6 @@ proof fn number_is_passed(
   claim start.has_reached(rest, page, found) and start.has_listed(rest, dash + 1, found)
 
   prove places.size == width and places[16] == dash
-  prove scanned.fits(text[places[16]], 16)
-    and scanned.fits(text[places[17]], 17)
-    and scanned.fits(text[places[18]], 18)
   prove dash < places[17] < places[18] and footers.has_no_feed(text, rest, places[18] + 1)
   prove every file: File {
     if start.is_in(file) and are_right(had, file, start.earlier_pages(file), start.ours) {
@@ -424,10 +388,6 @@ proof fn number_is_passed(
 
     places_are_a_mention(seen, start.window, rest, places)
     mentions.is_unique(mention, seen, 16)
-  }
-
-  prove every mention: Mention {
-    if include(had, mention) { include(found, mention) }
   }
 }
 
@@ -477,8 +437,6 @@ proof fn comes_to_rest(
 
   claim start.has_reached(later, page, found)
 
-  prove text[start.from..later] == text[start.from..rest] + text[rest..later]
-  prove text[rest..later].count(byte => byte == form_feed) == 0
   prove every file: File {
     if start.is_in(file) { file.is_at_rest(offset + later) }
   } by {
@@ -499,9 +457,7 @@ proof fn comes_to_rest(
     mentions.none_crosses_rest(mention, offset + later)
     mentions.is_in_order(mention)
     prove scanned.fits(mention.flow.byte(mention.offsets[0]), 0)
-    prove every each in offset + rest..offset + later { not file.is_in_footer(each) }
     mentions.is_also_in(mention, flow)
-    prove start.is_on_page(Mention { ..mention, flow }, rest)
     prove include(found, Mention { ..mention, flow })
   }
 }
@@ -518,12 +474,6 @@ proof fn later_matches_are_dropped(
     kept.size >= min(start.found.size, all.size)
   require every index in kept.size..all.size { all[index].start() >= start.window.offset + rest }
   claim start.has_reached(rest, page, kept)
-
-  prove every mention: Mention {
-    if include(all, mention) and mention.offsets[0] < start.window.offset + rest {
-      include(kept, mention)
-    }
-  }
 }
 
 proof fn break_is_passed(
@@ -668,7 +618,6 @@ proof fn heading_is_not_quiet(mention: Mention, window: Window, from: Int, to: I
   claim not is_quiet(window.bytes, from, to)
 
   mentions.is_from_the_file(mention)
-  mentions.is_in_order(mention)
   dash_needs_look(mention, window, mention.offsets[16] - window.offset)
 }
 
@@ -681,10 +630,5 @@ proof fn has_room_around(mention: Mention, from: Int, to: Int) {
 
   claim max(from - mention.offsets[0], 0) + max(mention.end() - to, 0) >= width
 
-  mentions.is_in_order(mention)
-  prove every place in 0..width { not from <= mention.offsets[place] < to } by {
-    prove scanned.fits(mention.flow.byte(mention.offsets[place]), place)
-  }
-
-  if mention.offsets[0] < from < mention.end() { mentions.place_is_found(mention, from) }
+  prove every place in 0..width { not from <= mention.offsets[place] < to }
 }
