@@ -75,9 +75,10 @@ joined to a docket's bare `#`, since it looks retired.
    feed (src/body.stet). The skim looks ahead for each footer instead (src/footers.stet).
 
 `bench/load.py FOLDER` writes a docket of 20,000 cases, and 500 MB of notices with 800,000 numbers.
-On four cores of a Xeon, with the file in memory, they take about 0.04 s, of which over half is the
-system's reading. That's 0.06 s without AVX-512, and 0.14 s on one core. The peak is 5 to 7 MB, and
-doesn't grow with the notices, though a file of nothing but our own cases takes 17 MB.
+On four cores with AVX-512 and the file in memory, they take about 0.02 s, and 0.06 s on one core. Two
+lines of footer add a tenth to a fifth. The peak is 5 to 7 MB, and doesn't grow with the notices, though
+a file of nothing but our own cases may take 55 MB. Each line of `--footer-lines` may add about 1 KB
+for each core, and pages that are all footer are sifted on one, at 100 to 400 MB a second.
 
 ## What's proved
 The claims are about a *mention*: 19 characters that follow the pattern, with nothing between them but
