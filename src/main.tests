@@ -212,7 +212,7 @@ const file_middles: List<Text> = ["", "", "\u{0}", "\u{0}", "x", "à", "—", "0
 
 test "a file fails just if it isn't text, and is sifted either way" (seed: u32) with scenarios {
   var rng = random.new(seed)
-  blanks = " \t\n\u{B}\u{C}\r\u{A0}".char_list() + damage.wide_spaces
+  blanks = model.blanks
   var text = file_starts[rng.below(file_starts.size)]
   lead = [0, 1020, 5000][rng.below(3)] + rng.below(6)
   while text.size < lead { text.push_char(blanks[rng.below(blanks.size)]) }
@@ -222,7 +222,7 @@ test "a file fails just if it isn't text, and is sifted either way" (seed: u32) 
   with_tool(() => {
     write_file("day", text)
     for result in [run_command("docket day"), run_command("docket", input: text)] {
-      expect result.exit_code == if model.is_text(text, blanks) { 0 } else { 1 }
+      expect result.exit_code == if model.is_text(text) { 0 } else { 1 }
       expect result.stdout.contains("certain") == text.contains("031-32")
     }
   })
@@ -368,9 +368,15 @@ test "the rows and the summary are the model's, with each mention once and in or
 
     certain = mentions.count(mention => mention.is_certain)
     seen = model.numbers_seen(text, layout)
-    expect result.exit_code == 0 and left == []
+    (exit_code, last_line) = if model.is_text(text) {
+      (0, "")
+    } else {
+      (1, "sieve: the list is incomplete: 1 of the files couldn't be read\n")
+    }
+
+    expect result.exit_code == exit_code and left == []
     expect result.stderr.ends_with(
-      "sieve: {certain} certain, {mentions.size - certain} for review, {seen} seen\n"
+      "sieve: {certain} certain, {mentions.size - certain} for review, {seen} seen\n{last_line}"
     )
   })
 }

@@ -184,9 +184,11 @@ fn values_of(digits: [u8]) -> List<Int> {
   values
 }
 
-// Whether a file may pass for a day's notices. `blanks` has all the spaces, line ends and form
-// feeds.
-pub fn is_text(file: [u8], blanks: [Char]) -> Bool {
+// All the spaces, line ends and form feeds.
+pub const blanks: List<Char> = " \t\n\u{B}\u{C}\r\u{A0}".char_list() + damage.wide_spaces
+
+// Whether a file may pass for a day's notices.
+pub fn is_text(file: [u8]) -> Bool {
   not file.starts_with("%PDF-")
     and not file.first_items(1024).has(0)
     and file.utf8_lossy().char_list().any(each => not blanks.has(each))
