@@ -14,6 +14,11 @@ None.
 6. A mistyped docket or a file that couldn't be read never looks like a day with no notices. Nor does
    a file that isn't text: one that begins with `%PDF-`, has a zero byte in its first 1,024 bytes, or
    has nothing but spaces, line ends and form feeds.
+7. With `--near`, no near miss of ours goes unlisted, unless its place has a mention of the same case, a
+   number that's certain or would be on our docket, or a better near miss of the same case.
+8. A near miss is never called certain, and `--near` never adds, drops or changes a `certain` or
+   `review` row.
+9. A heading or footer never gives a character to a near miss that it falls inside.
 
 ## Other rules
 - A repair that isn't on the docket is shown when another repair of the same text is.
@@ -40,4 +45,14 @@ None.
 - The file that the list is being written to isn't sifted, and counts as one that can't be read. So does
   a file whose size or time changes while it's sifted, though its rows have been listed by then.
 - A summary on standard error counts the mentions that are certain, those for review, and all the
-  numbers seen, whoever's they are.
+  numbers seen, whoever's they are. With `--near` it also counts the near rows, which add nothing to
+  the other figures. A file with a near row gets no warning that it has no case numbers.
+- Text is a near miss if mending its one fault, and nothing else, would get it listed. So a dash may be
+  the wrong character, and one too many in a run is an extra one. `00123-x-45` has two faults, since
+  taking out the `x` leaves a run of two.
+- A near miss never begins or ends with a stray dash. A wrong first or last character has to touch the
+  digit next to it, so a stray dash parts them as a space does.
+- A character is one of Unicode's code points, or one byte that isn't UTF-8.
+- Stray dashes, and a wrong or extra character, count among the ten that two readings share.
+- A better near miss leaves out a worse one even if it's left out itself.
+- If a read fails partway through a file, the near misses in the part that was sifted are still listed.
