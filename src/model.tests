@@ -14,8 +14,8 @@ pub data Expected {
   in_brackets: List<u8> = [],
 }
 
-// A visible byte, or else a dash of that size, whose byte is given as `-`.
-data Mark { byte: u8, offset: Int, size: Int, page: Int }
+// A visible character. The byte of any dash is given as `-`, and that of any other wide one as `x`.
+pub data Mark { byte: u8, offset: Int, size: Int, page: Int }
 
 pub const dashes: List<Text> = [
   "-",
@@ -48,7 +48,7 @@ pub fn expected_matches(stored: [u8], ours: [Int], layout: Layout) -> List<Expec
 }
 
 // A context shows all the bytes from 0xF7 up as U+FFFD, so it needn't keep them apart.
-fn as_shown(stored: [u8]) -> List<u8> {
+pub fn as_shown(stored: [u8]) -> List<u8> {
   var text = stored.map(byte => min(byte, 0xF7))
   for space in damage.wide_spaces {
     text = text.replace("{space}", if space is '\u{2028}' | '\u{2029}' { "\n\n\n" } else { "   " })
@@ -58,7 +58,7 @@ fn as_shown(stored: [u8]) -> List<u8> {
 }
 
 // Returns the marks of each number, with any stray dashes.
-fn numbers_in(text: [u8], layout: Layout) -> List<List<Mark>> {
+pub fn numbers_in(text: [u8], layout: Layout) -> List<List<Mark>> {
   var numbers = List<List<Mark>>(), earlier = List<Mark>()
   for page in pages(text, layout) {
     numbers += numbers_ending_in(page.heading, [])
@@ -82,9 +82,9 @@ fn numbers_ending_in(last: [Mark], earlier: [Mark]) -> List<List<Mark>> {
   numbers
 }
 
-data Page { heading: List<Mark>, middle: List<Mark>, footer: List<Mark> }
+pub data Page { heading: List<Mark>, middle: List<Mark>, footer: List<Mark> }
 
-fn pages(text: [u8], layout: Layout) -> List<Page> {
+pub fn pages(text: [u8], layout: Layout) -> List<Page> {
   var all = List<Page>(), offset = 0
   for index, page in text.split_bytes("\u{C}") {
     var lines = List<List<Mark>>()
@@ -109,9 +109,11 @@ fn joined(lines: [List<Mark>]) -> List<Mark> { lines.flat_map(line => line) }
 fn marks_in(line: [u8], offset: Int, page: Int) -> List<Mark> {
   var marks = List<Mark>(), at = 0
   while at < line.size {
-    size = dashes.first_where(dash => line[at..].starts_with(dash))?.size else 1
-    byte = if size > 1 { u8('-') } else { line[at] }
-    if not " \t\u{B}\u{A0}".bytes.has(byte) {
+    size = line.decode_char(at).map(decoded => decoded.1) else 1
+    character = line[at..at + size]
+    is_dash = dashes.any(dash => character == dash.bytes)
+    byte = if is_dash { u8('-') } else if size > 1 { u8('x') } else { line[at] }
+    if not character.all(each => " \t\u{B}\u{A0}".bytes.has(each)) {
       marks.push(Mark { byte, offset: offset + at, size, page })
     }
 
@@ -141,17 +143,23 @@ fn number_length(marks: [Mark]) -> Int? {
   at
 }
 
-fn may_be_digit(byte: u8) -> Bool { spellings.any(letters => letters.bytes.has(byte)) }
+pub fn may_be_digit(byte: u8) -> Bool { spellings.any(letters => letters.bytes.has(byte)) }
 
-fn match_for(marks: [Mark], text: [u8]) -> Expected {
-  (first, last) = (marks[0], marks[marks.size - 1])
-  var in_brackets = List<u8>(), end = first.offset
+pub fn as_scanned(marks: [Mark], text: [u8]) -> List<u8> {
+  var scanned = List<u8>(), end = marks[0].offset
   for mark in marks {
-    if mark.offset > end { in_brackets.push(' ') }
+    if mark.offset > end { scanned.push(' ') }
     end = mark.offset + mark.size
-    in_brackets.extend(text[mark.offset..end])
+    scanned.extend(text[mark.offset..end])
   }
 
+  scanned
+}
+
+pub fn match_for(marks: [Mark], text: [u8]) -> Expected {
+  (first, last) = (marks[0], marks[marks.size - 1])
+  end = last.offset + last.size
+  in_brackets = as_scanned(marks, text)
   digits = marks.map(mark => mark.byte).filter(byte => may_be_digit(byte))
   before = without_cut_start(text[..first.offset].last_items(48))
   after = copy text[end..].first_items(48)
