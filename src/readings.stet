@@ -375,13 +375,19 @@ fn Readings.has_gap_after(self, index: Size) -> Bool {
   end < @offsets[(index + 1) % ring_size]
 }
 
-// Returns the characters that stand where the pattern has digits.
 pub fn Reading.digits(self) -> [u8; 16] {
   claim result[..]
     == @characters[..7] + @characters[8..12] + @characters[13..16] + @characters[17..]
 
+  digits_in(@characters)
+}
+
+// Returns the characters that stand where the pattern has digits.
+pub inline fn digits_in(characters: [u8; width]) -> [u8; 16] {
+  claim result[..] == characters[..7] + characters[8..12] + characters[13..16] + characters[17..]
+
   var digits = [u8(0); 16]
-  for k in 0..16 { digits[k] = @characters[digit_places[k]] }
+  for k in 0..16 { digits[k] = characters[digit_places[k]] }
   digits
 }
 
