@@ -2,7 +2,7 @@
 import ./classes
 import ./context { Context }
 import ./dashes { first_code }
-import ./window { Window }
+import ./track { Piece }
 
 // It has all that a row needs, so no text has to be kept while a reading waits.
 pub data Character { bytes: [u8; 4], size: Size, offset: Size, page: Int, before: Context }
@@ -10,19 +10,26 @@ pub data Character { bytes: [u8; 4], size: Size, offset: Size, page: Int, before
 
 // Returns the character that begins at that byte, or none if it's a gap. A byte that isn't UTF-8 is
 // a character of its own.
-pub inline fn Character.at(window: Window, at: Size, page: Int) -> Character? {
-  text = window.bytes
+pub inline fn Character.at(piece: Piece, at: Size) -> Character? {
+  text = piece.window
   size = if text[at] < 0x80 { 1 } else { wide_size(text, at) }
   if text[at..at + size].all(byte => classes.is_gap(byte)) { return none }
 
   var bytes = [u8(0); 4]
   for k in 0..size { bytes[k] = text[at + k] }
-  Character { bytes, size, offset: window.offset + at, page, before: context.before(text, at) }
+  offset = piece.window_offset + at
+  Character { bytes, size, offset, page: piece.page, before: context.before(text, at) }
 }
 
 fn wide_size(text: [u8], at: Size) -> Size {
   if text[at] >= first_code { return dashes.scanned_size(text[at]) }
   text.decode_char(at).map(decoded => decoded.1) else 1
+}
+
+// Returns a place that's inside no character, at most three bytes on from `at`.
+pub fn next_boundary(text: [u8], at: Size) -> Size {
+  next = text[at..].first_items(3)
+  at + (next.find_where(byte => byte is not 0x80..=0xBF) else next.size)
 }
 
 // Its first byte, which is enough to tell what it may stand for in a number.

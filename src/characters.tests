@@ -4,7 +4,8 @@ pub fn characters_in(stored: [u8]) -> List<Character> {
   var text = copy stored, all = List<Character>(), at: Size = 0
   spaces.make_plain(edit text)
   while at < text.size {
-    if Character.at(Window.new(text, 0, true), at, 1) is some(character) {
+    piece = Piece { window: text, window_offset: 0, from: at, to: text.size, page: 1 }
+    if Character.at(piece, at) is some(character) {
       all.push(character)
       at += character.size
     } else {

@@ -167,3 +167,70 @@ pub fn with_wide_spaces(edit rng: random.Rng, text: [u8]) -> (List<u8>, List<u8>
 
   (wide, plain)
 }
+
+// What a scanner may add to a number, or put for one of its characters.
+pub const specks: List<Text> = [
+  "0",
+  "4",
+  "8",
+  "o",
+  "S",
+  "x",
+  "'",
+  ".",
+  ",",
+  "-",
+  "–",
+  "\u{AD}",
+  "°",
+  "à",
+  "€",
+  "😀",
+  "\u{0}",
+]
+
+// Gives a number one of the four faults, though that may happen to leave it readable.
+pub fn with_fault(edit rng: random.Rng, number: Str) -> Text {
+  at = rng.below(number.size)
+  match rng.below(4) {
+    0 => number[..max(at, 1)] + one_of(edit rng, specks) + number[max(at, 1)..]
+    1 => number[..at] + one_of(edit rng, specks) + number[at + 1..]
+    2 => number[..at] + number[at + 1..]
+    else =>
+      number.replace(".", one_of(edit rng, ["", "."])).replace("-", one_of(edit rng, ["", "-"]))
+  }
+}
+
+// Breaks the text anywhere but next to its first and last characters.
+pub fn with_breaks(edit rng: random.Rng, text: Str, layout: Layout) -> Text {
+  odds = rng.below(4)
+  characters = text.char_list()
+  var broken = ""
+  for index, character in characters {
+    if 1 < index < characters.size - 1 { broken.add(maybe_gap(edit rng, odds, layout)) }
+    broken.push_char(character)
+  }
+
+  broken
+}
+
+// Returns words, page breaks and damaged numbers, most of which have a fault or two.
+pub fn faulty_notices(edit rng: random.Rng, layout: Layout) -> List<u8> {
+  var text = List<u8>()
+  for _ in 0..rng.below(6) {
+    for _ in 0..rng.below(12) { text.extend(one_of(edit rng, words)) }
+    if rng.below(4) == 0 { text.extend(page_break(edit rng, layout)) }
+
+    var scanned = recoverable(edit rng, one_of(edit rng, numbers), layout).char_list()
+    for _ in 0..rng.below(3) {
+      at = rng.below(scanned.size)
+      if rng.below(3) > 0 { scanned.remove(at) }
+      if rng.below(3) > 0 { scanned.insert(at, one_of(edit rng, specks).char_list()[0]) }
+    }
+
+    if rng.below(4) == 0 { scanned.retain(character => character is not '.' | ',') }
+    for character in scanned { text.extend("{character}") }
+  }
+
+  text
+}

@@ -110,14 +110,23 @@ pub fn Match.new(take sighting: Sighting) -> Match {
 pub fn Match.start(self) -> Int { @sighting.reading.offsets[0] }
 
 fn verdict_for(sighting: Sighting) -> Verdict {
-  if not sighting.reading.characters.all(character => character is '0'..='9' | '.' | '-')
+  if not is_exact(sighting.reading.characters)
       or sighting.reading.strays.any(stray => stray is not none) {
     :repaired
-  } else if is_digit(sighting.before.text().last()) or is_digit(sighting.after.text().first()) {
+  } else if touches_digit(sighting.before, sighting.after) {
     :touches_digit
   } else {
     :certain
   }
+}
+
+// Whether nothing is substituted.
+pub fn is_exact(characters: [u8]) -> Bool {
+  characters.all(character => character is '0'..='9' | '.' | '-')
+}
+
+pub fn touches_digit(before: Context, after: Context) -> Bool {
+  is_digit(before.text().last()) or is_digit(after.text().first())
 }
 
 fn is_digit(neighbor: u8?) -> Bool { neighbor is some('0'..='9') }

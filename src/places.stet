@@ -39,6 +39,8 @@ pub data Stretch { first: Size, last: Size }
 // The readings that a later one could still share a place with, in the order that they end.
 pub type Places { open: List<Occupant> = [] }
 
+pub fn Places.new() -> Places { Places {} }
+
 pub fn Places.add(edit self, take newcomer: Occupant) {
   for index in reverse 0..@open.size {
     edit earlier = @open[index]

@@ -1,0 +1,72 @@
+// Follows the last characters of a text that arrives in pieces, and notes the readings in them.
+import ./case_number { width }
+import ./characters { Character }
+import ./context { Context }
+import ./docket { Docket }
+import ./faults { Mending, longest_reading }
+import ./matches
+import ./misses { Miss }
+import ./places { Occupant, Places, Standing, Stretch }
+import ./sketch { Sketch }
+import ./track { Piece }
+
+// It has every character that a later reading could begin with or take.
+pub type Trail { characters: List<Character> = [] }
+
+pub fn Trail.new() -> Trail { Trail {} }
+
+pub fn Trail.stretch(self) -> Stretch? {
+  Stretch { first: (try @characters.first()).offset, last: (try @characters.last()).offset }
+}
+
+// The piece may end inside a character, but only if the rest of that would pass for gaps.
+pub fn Trail.sift(edit self, piece: Piece, ours: Docket, edit places: Places) {
+  var at = piece.from
+  while at < piece.to {
+    character = Character.at(piece, at) else {
+      at += 1
+      continue
+    }
+
+    at += character.size
+    @push(character)
+    @note_readings(context.after(piece.window, at), ours, edit places)
+  }
+}
+
+fn Trail.push(edit self, character: Character) {
+  if @characters.size == 2 * longest_reading { @characters.remove_range(0, longest_reading) }
+  @characters.push(character)
+}
+
+// Notes the readings that end with the last character.
+fn Trail.note_readings(self, after: Context, ours: Docket, edit places: Places) {
+  var mendings = List<Mending>()
+  faults.add_mendings(edit mendings, @characters)
+  for mending in mendings {
+    text = @characters.last_items(mending.length)
+    if is_certain(mending, text[0].before, after) { places.add(occupant(:certain, text)) }
+
+    for number in misses.cases_for(mending, ours) {
+      if mending.fault is some(fault) {
+        miss = Miss.new(number, fault, text, after)
+        places.add(Occupant { ..occupant(:near(number, fault), text), miss })
+      } else {
+        places.add(occupant(:mention(number), text))
+      }
+    }
+  }
+}
+
+fn occupant(standing: Standing, text: [Character]) -> Occupant {
+  Occupant { standing, offsets: text.map(character => character.offset) }
+}
+
+// Whether it's a number that's certain, or would be if it were on the docket.
+fn is_certain(mending: Mending, before: Context, after: Context) -> Bool {
+  mending.fault is none
+    and mending.length == width
+    and matches.is_exact(mending.characters)
+    and not matches.touches_digit(before, after)
+    and Sketch.of(mending.characters).remainder() == 1
+}
