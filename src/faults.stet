@@ -34,7 +34,7 @@ pub fn add_mendings(edit found: List<Mending>, text: [Character]) {
 fn read_back(
   edit found: List<Mending>,
   text: [Character],
-  take so_far: Mending,
+  so_far: Mending,
   places: Size,
   may_stray: Bool,
 ) {

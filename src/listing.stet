@@ -2,6 +2,8 @@
 import io
 import printf
 import ./cells
+import ./docket { Docket }
+import ./misses { Miss }
 import ./report { Draft, Tally }
 import ./rows { Row }
 
@@ -37,4 +39,9 @@ pub fn Listing.add(edit self, draft: Draft, earlier_pages: Int) {
   @tally.add(draft.tally)
   @listed = proof_only(@listed + draft.rows(earlier_pages))
   if draft.size() > 0 { print(draft.fill_in(@file_name, earlier_pages)) }
+}
+
+pub fn Listing.add_misses(edit self, found: [Miss], ours: Docket) {
+  @tally.near += found.size
+  for miss in found { print(report.near_row(miss, @file_name, ours)) }
 }

@@ -1,4 +1,4 @@
-// sieve [--heading-lines N] [--footer-lines N] DOCKET [FILE...]
+// sieve [--near] [--heading-lines N] [--footer-lines N] DOCKET [FILE...]
 import cli
 import io
 import system
@@ -8,6 +8,7 @@ import ./inspection { Flaw, Inspection, is_text }
 import ./layout { Layout }
 import ./listing { Listing }
 import ./mentions { File, is_input }
+import ./near { Search }
 import ./report { Draft, Tally }
 import ./rows
 import ./sieve { Sieve }
@@ -21,12 +22,19 @@ data Options {
   files: List<cli.FileOrDash>,  // the notices, or standard input if there are none
   heading_lines: Size = 1,      // how many lines of heading follow each form feed
   footer_lines: Size = 0,       // how many lines of footer come before each form feed
+  near: Bool,                   // also list text that is one fault away from one of our cases
 }
 
 Options is cli.Cli { docket as "DOCKET", files as "FILE" }
 
 // Nothing else can print what looks like a row.
-claim never uses Stdout except [listing.print_header, Listing.add, cli.read, cli.report]
+claim never uses Stdout except [
+  listing.print_header,
+  Listing.add,
+  Listing.add_misses,
+  cli.read,
+  cli.report,
+]
 
 // Notices are only ever sifted against a docket that was accepted.
 claim before sift_all(_, ours) {
@@ -39,7 +47,13 @@ const shortest_shared_file = 1024 * 1024
 type Summary { tally: Tally = Tally {}, unread_files: Int = 0 }
 
 // Sifts the input as it arrives. Returns why it isn't text, if it isn't.
-fn sift_stream(take input: io.Reader, layout: Layout, ours: Docket, edit list: Listing) -> Flaw? {
+fn sift_stream(
+  take input: io.Reader,
+  layout: Layout,
+  ours: Docket,
+  edit search: Search?,
+  edit list: Listing,
+) -> Flaw? {
   proved require list.listed.is_empty() and input.position() == 0 and input.end == system.no_limit
   claim never uses files except [files.read]
 
@@ -91,6 +105,7 @@ fn sift_stream(take input: io.Reader, layout: Layout, ours: Docket, edit list: L
     list.add(draft, 0)
     proof rows.keep_up_with_window(had, draft, before, sieve, buffered, 0, ours)
     proof rows.keep_up_to_the_end(list.listed, sieve, 0, ours)
+    if edit search is some(near_misses) { near_misses.sift(buffered, ours) }
     if is_last { return inspection.flaw() }
 
     next_offset = window.read_start_for(sieve.position)
@@ -108,7 +123,14 @@ fn output_file() -> io.Stat? {
   if output.kind is :file { output } else { none }
 }
 
-fn sift_input(path: Path?, layout: Layout, ours: Docket, output: io.Stat?, edit list: Listing) {
+fn sift_input(
+  path: Path?,
+  layout: Layout,
+  ours: Docket,
+  output: io.Stat?,
+  edit search: Search?,
+  edit list: Listing,
+) {
   proved require list.listed.is_empty()
 
   claim if succeeds {
@@ -117,19 +139,20 @@ fn sift_input(path: Path?, layout: Layout, ours: Docket, output: io.Stat?, edit 
 
   opened = if path is some(named) { io.open(named) } else { io.open_stdin() }
   file = take opened else {
-    if sift_stream(io.stdin(), layout, ours, edit list) is some(flaw) { fail flaw }
+    if sift_stream(io.stdin(), layout, ours, edit search, edit list) is some(flaw) { fail flaw }
     return
   }
 
   at_first = file.stat()
   if output is some(written) and written.is_same_file(at_first) { fail IsOutput {} }
 
+  // The search for near misses takes a file in order, so it isn't shared among the cores.
   input = file.reader()
-  found = if input.size() is some(size) and size >= shortest_shared_file {
+  found = if search is none and input.size() is some(size) and size >= shortest_shared_file {
     spans.sift(file, size, layout, ours, edit list)
     spans.find_flaw(file, size, layout, ours)
   } else {
-    sift_stream(input, layout, ours, edit list)
+    sift_stream(input, layout, ours, edit search, edit list)
   }
 
   // The reads may have seen part of one version and part of another, or stopped at an earlier end.
@@ -142,6 +165,7 @@ fn sift_file(
   path: Path?,
   name: Str,
   layout: Layout,
+  lists_near: Bool,
   ours: Docket,
   output: io.Stat?,
   edit summary: Summary,
@@ -151,12 +175,10 @@ fn sift_file(
     summary.unread_files == old summary.unread_files + Int(sift_input failed _)
   }
 
-  var list = Listing.new(name)
-  {
-    sift_input(path, layout, ours, output, edit list)
-
-    // It may be a quiet day, or a scan that came out as nonsense.
-    if list.tally.numbers_seen == 0 { Log.line("sieve: {name}: it has no case numbers at all") }
+  var list = Listing.new(name), search = if lists_near { Search.new(layout) } else { none }
+  is_read = {
+    sift_input(path, layout, ours, output, edit search, edit list)
+    true
   } catch e {
     match e {
       io.Error(cause) => Log.line("sieve: {cause}")
@@ -166,6 +188,14 @@ fn sift_file(
     }
 
     summary.unread_files += 1
+    false
+  }
+
+  if take search is some(near_misses) { list.add_misses(near_misses.finish(), ours) }
+
+  // It may be a quiet day, or a scan that came out as nonsense.
+  if is_read and list.tally.numbers_seen == 0 and list.tally.near == 0 {
+    Log.line("sieve: {name}: it has no case numbers at all")
   }
 
   summary.tally.add(list.tally)
@@ -179,10 +209,12 @@ fn sift_all(options: Options, ours: Docket) -> Summary {
   layout = Layout { heading_lines: options.heading_lines, footer_lines: options.footer_lines }
   output = output_file()
   listing.print_header()
-  if options.files.is_empty() { sift_file(none, "-", layout, ours, output, edit summary) }
+  if options.files.is_empty() {
+    sift_file(none, "-", layout, options.near, ours, output, edit summary)
+  }
 
   for file in options.files {
-    sift_file(file.path(), file.text(), layout, ours, output, edit summary)
+    sift_file(file.path(), file.text(), layout, options.near, ours, output, edit summary)
   }
 
   summary
@@ -194,6 +226,17 @@ fn warn_of_citations(name: Str, ours: Docket) {
     Log.line(
       "sieve: {name}: line {citation.line_number}: {number} is only in a {citation.place.name}, and isn't searched for"
     )
+  }
+}
+
+fn print_summary(tally: Tally, lists_near: Bool) {
+  Tally { certain, for_review, numbers_seen, .. } = tally
+  if lists_near {
+    Log.line(
+      "sieve: {certain} certain, {for_review} for review, {tally.near} near, {numbers_seen} seen"
+    )
+  } else {
+    Log.line("sieve: {certain} certain, {for_review} for review, {numbers_seen} seen")
   }
 }
 
@@ -215,9 +258,7 @@ fn main() -> u8 {
     return io.report(3, "sieve: the list is incomplete: {e.cause}")
   }
 
-  Log.line(
-    "sieve: {tally.certain} certain, {tally.for_review} for review, {tally.numbers_seen} seen"
-  )
+  print_summary(tally, options.near)
   if unread_files == 0 { return 0 }
   io.report(1, "sieve: the list is incomplete: {unread_files} of the files couldn't be read")
 }

@@ -3,21 +3,24 @@ part proofs/report
 
 import ./case_number
 import ./cells
+import ./context { Context }
 import ./dashes { add_as_scanned, scanned_size }
 import ./docket { Docket }
 import ./matches { Match, Sighting }
+import ./misses { Miss }
 import ./rows { Row }
 import ./scanned
 import ./track { Findings }
 
 pub const header = "verdict\tnumber\tcase\tfile\tpage\treason\tcontext\n"
 
-pub data Tally { numbers_seen: Int = 0, certain: Int = 0, for_review: Int = 0 }
+pub data Tally { numbers_seen: Int = 0, certain: Int = 0, for_review: Int = 0, near: Int = 0 }
 
 pub fn Tally.add(edit self, other: Tally) {
   @numbers_seen += other.numbers_seen
   @certain += other.certain
   @for_review += other.for_review
+  @near += other.near
 }
 
 // Rows that still lack their file and page, since a core that begins in the middle of a file can't
@@ -173,14 +176,11 @@ fn add_reason(edit out: List<u8>, found: Match, index: Int) {
   }
 }
 
-// Shows the number in brackets as it was scanned, with a space wherever it was broken. The leading
-// ellipsis also keeps a spreadsheet from taking a notice's text for a formula.
+// Shows the number in brackets as it was scanned, with a space wherever it was broken.
 fn add_context(edit out: List<u8>, sighting: Sighting) {
   claim if scanned.all_fit(sighting.reading.characters) { cells.continues(old out, out) }
 
-  out.extend("…")
-  cells.add_part(edit out, from_first_whole_char(sighting.before.as_scanned().text()))
-  out.push('[')
+  open_brackets(edit out, sighting.before)
   offsets = sighting.reading.offsets
   for place, character in sighting.reading.characters {
     invariant if scanned.all_fit(sighting.reading.characters) { cells.continues(old out, out) }
@@ -196,11 +196,60 @@ fn add_context(edit out: List<u8>, sighting: Sighting) {
     }
   }
 
+  close_brackets(edit out, sighting.after)
+}
+
+// The leading ellipsis also keeps a spreadsheet from taking a notice's text for a formula.
+inline fn open_brackets(edit out: List<u8>, before: Context) {
+  claim cells.continues(old out, out)
+
+  out.extend("…")
+  cells.add_part(edit out, from_first_whole_char(before.as_scanned().text()))
+  out.push('[')
+}
+
+inline fn close_brackets(edit out: List<u8>, after: Context) {
+  claim cells.continues(old out, out)
+
   out.push(']')
-  cells.add_part(edit out, sighting.after.as_scanned().text().trim_partial_char())
+  cells.add_part(edit out, after.as_scanned().text().trim_partial_char())
   out.extend("…")
 }
 
 fn from_first_whole_char(text: [u8]) -> [u8] {
   text[text.find_where(byte => byte is not 0x80..=0xBF) else text.size..]
+}
+
+// Returns a near miss's whole row. The file's name has to be safe to show.
+pub fn near_row(miss: Miss, file: Str, ours: Docket) -> List<u8> {
+  var label = List<u8>(), pages = List<u8>(), context = List<u8>()
+  cells.add(edit label, ours.label(miss.number) else panic("a near miss is of one of our cases"))
+
+  pages.extend_number(miss.first_page, 10)
+  if miss.last_page != miss.first_page {
+    pages.extend(" to ")
+    pages.extend_number(miss.last_page, 10)
+  }
+
+  open_brackets(edit context, miss.before)
+  cells.add_part(edit context, miss.scanned)
+  close_brackets(edit context, miss.after)
+
+  written = case_number.spell(miss.number)
+  reason = miss.fault.reason
+  concat([
+    "near\t",
+    written,
+    "\t",
+    label,
+    "\t",
+    file,
+    "\t",
+    pages,
+    "\t",
+    reason,
+    "\t",
+    context,
+    "\n",
+  ])
 }
