@@ -2,6 +2,7 @@
 import ./case_number { width }
 import ./characters { Character }
 import ./context { Context }
+import ./digit_counts { DigitCounts }
 import ./docket { Docket }
 import ./faults { Mending, longest_reading }
 import ./matches
@@ -11,7 +12,7 @@ import ./sketch { Sketch }
 import ./track { Piece }
 
 // It has every character that a later reading could begin with or take.
-pub type Trail { characters: List<Character> = [] }
+pub type Trail { characters: List<Character> = [], counts: DigitCounts = DigitCounts.new() }
 
 pub fn Trail.new() -> Trail { Trail {} }
 
@@ -23,14 +24,24 @@ pub fn Trail.stretch(self) -> Stretch? {
 pub fn Trail.sift(edit self, piece: Piece, ours: Docket, edit places: Places) {
   var at = piece.from
   while at < piece.to {
-    character = Character.at(piece, at) else {
-      at += 1
-      continue
+    stop = at + @counts.advance(piece.window[at..piece.to])
+    if digit_counts.second_last_blot(piece.window[at..stop]) is some(blot) {
+      @characters.clear()
+      at += blot
     }
 
-    at += character.size
-    @push(character)
-    @note_readings(context.after(piece.window, at), ours, edit places)
+    while at < stop {
+      character = Character.at(piece, at) else {
+        at += 1
+        continue
+      }
+
+      at += character.size
+      @push(character)
+      if at >= stop and @counts.are_enough() {
+        @note_readings(context.after(piece.window, at), ours, edit places)
+      }
+    }
   }
 }
 
