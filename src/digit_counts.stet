@@ -27,29 +27,29 @@ fn all_kinds() -> [Kind; 256] {
   all_bytes
 }
 
-// The digits and look-alikes since the last blot, and since the one before it.
-pub type DigitCounts { in_run: u64 = 0, in_two_runs: u64 = 0 }
+// The digits and look-alikes since the last blot, and between that and the one before it.
+pub type DigitCounts { in_run: u64 = 0, in_earlier_run: u64 = 0 }
 
 pub fn DigitCounts.new() -> DigitCounts { DigitCounts {} }
 
 // Whether a near miss could end here.
-pub fn DigitCounts.are_enough(self) -> Bool { @in_two_runs >= fewest_digits }
+pub fn DigitCounts.are_enough(self) -> Bool { @in_earlier_run + @in_run >= fewest_digits }
 
 // Counts bytes up to the first at which a near miss could end. Returns how many it took.
 pub fn DigitCounts.advance(edit self, text: [u8]) -> Size {
-  var in_run = @in_run, in_two_runs = @in_two_runs, at: Size = 0
+  var in_run = @in_run, in_earlier_run = @in_earlier_run, at: Size = 0
   while at < text.size {
     kind = kinds[text[at]]
     at += 1
 
     // A branch here would be mispredicted in every word.
     kept = u64(kind.is_blot) -% 1
-    in_two_runs = in_run + ((in_two_runs - in_run) & kept) + kind.digits
+    in_earlier_run = (in_earlier_run & kept) | (in_run & ~kept)
     in_run = (in_run & kept) + kind.digits
-    if in_two_runs >= fewest_digits { break }
+    if in_earlier_run + in_run >= fewest_digits { break }
   }
 
-  (@in_run, @in_two_runs) = (in_run, in_two_runs)
+  (@in_run, @in_earlier_run) = (in_run, in_earlier_run)
   at
 }
 

@@ -27,54 +27,71 @@ pub type Place = Size where it < width
 
 // Adds each mending that ends with the text's last character. Some may be added twice.
 pub fn add_mendings(edit found: List<Mending>, text: [Character]) {
-  read_back(edit found, text, Mending {}, width, may_stray: false)
+  var mended = [u8(0); width]
+  read_back(edit found, text, edit mended, Cursor { left: text.size })
 }
 
-// Goes on back through the text, with the pattern's first `places` still to fill.
-fn read_back(
-  edit found: List<Mending>,
-  text: [Character],
-  so_far: Mending,
-  places: Size,
-  may_stray: Bool,
-) {
-  if places == 0 { return add_whole(edit found, text, so_far) }
-
-  place = places - 1
-  is_digit = pattern[place].is_letter()
-  is_faultless = so_far.fault is none
-  if is_digit and is_faultless {
-    read_back(edit found, text, so_far.mend(place, :lost_digit), place, so_far.length > 0)
-  } else if not is_digit and so_far.fault is none | some(:lost_punctuation) {
-    read_back(edit found, text, so_far.mend(place, :lost_punctuation), place, may_stray: true)
-  }
-
-  if so_far.length == text.size { return }
-  byte = text[text.size - 1 - so_far.length].byte()
-  var longer = Mending { ..so_far, length: so_far.length + 1 }
-
-  // Of two dashes at the place of the number's own, the second is the stray.
-  if may_stray and is_dash(byte) and pattern[places] != '-' {
-    read_back(edit found, text, longer, places, may_stray: false)
-  }
-
-  if is_faultless and places < width {
-    read_back(edit found, text, Mending { ..longer, fault: :extra_character }, places, may_stray)
-  }
-
-  if may_stand(byte, place) {
-    longer.characters[place] = byte
-    read_back(edit found, text, longer, place, may_stray: true)
-  } else if is_faultless {
-    read_back(edit found, text, longer.mend(place, :wrong_character), place, may_stray: true)
-  }
+// The text's first `left` characters are still to be read, and the pattern's first `places` filled.
+data Cursor {
+  left: Size,
+  places: Size = width,
+  may_stray: Bool = false,
+  fault: Fault? = none,
+  unknown: Place? = none,
 }
 
-fn Mending.mend(self, place: Place, fault: Fault) -> Mending {
-  is_digit = pattern[place].is_letter()
-  var mended = Mending { ..self, fault, unknown: if is_digit { place } else { none } }
-  mended.characters[place] = if is_digit { '0' } else { pattern[place] }
-  mended
+// Reads back for as long as the characters fit, and tries each other way on at every step. They all
+// share `mended`, since each only writes the places that are still to be filled.
+fn read_back(edit found: List<Mending>, text: [Character], edit mended: [u8; width], from: Cursor) {
+  var at = from
+  while at.places > 0 {
+    place = at.places - 1
+    if at.fault is none or (at.fault is some(:lost_punctuation) and not has_digit(place)) {
+      lost: Fault = if has_digit(place) { :lost_digit } else { :lost_punctuation }
+      next = at.mend(lost, edit mended)
+      read_back(edit found, text, edit mended, Cursor { ..next, may_stray: at.left < text.size })
+    }
+
+    if at.left == 0 { return }
+    at.left -= 1
+    byte = text[at.left].byte()
+
+    // Of two dashes at the place of the number's own, the second is the stray.
+    if is_dash(byte) and at.may_stray and pattern[at.places] != '-' {
+      read_back(edit found, text, edit mended, Cursor { ..at, may_stray: false })
+    }
+
+    if at.fault is none and at.places < width {
+      read_back(edit found, text, edit mended, Cursor { ..at, fault: :extra_character })
+    }
+
+    if may_stand(byte, place) {
+      mended[place] = byte
+      (at.places, at.may_stray) = (place, true)
+    } else if at.fault is none {
+      at = at.mend(:wrong_character, edit mended)
+    } else {
+      return
+    }
+  }
+
+  Cursor { left, fault, unknown, .. } = at
+  add_whole(edit found, text, Mending {
+    length: text.size - left,
+    fault,
+    characters: mended,
+    unknown,
+  })
+}
+
+inline fn has_digit(place: Place) -> Bool { may_stand('0', place) }
+
+// Fills the next place with what the pattern has there.
+inline fn Cursor.mend(self, fault: Fault, edit mended: [u8; width]) -> Cursor {
+  place = @places - 1
+  mended[place] = if has_digit(place) { '0' } else { pattern[place] }
+  unknown: Place? = if has_digit(place) { place } else { none }
+  Cursor { left: @left, places: place, may_stray: true, fault, unknown }
 }
 
 fn add_whole(edit found: List<Mending>, text: [Character], mending: Mending) {
@@ -84,9 +101,8 @@ fn add_whole(edit found: List<Mending>, text: [Character], mending: Mending) {
 
   // Text that follows the pattern may still have one digit in another's place.
   for place in 0..width {
-    if not pattern[place].is_letter() { continue }
-    wrong = mending.mend(place, :wrong_character)
-    if has_good_ends(taken, wrong) { found.push(wrong) }
+    wrong = Mending { ..mending, fault: :wrong_character, unknown: place }
+    if has_digit(place) and has_good_ends(taken, wrong) { found.push(wrong) }
   }
 }
 

@@ -37,7 +37,10 @@ pub fn Miss.new(number: CaseNumber, fault: Fault, text: [Character], after: Cont
 pub fn cases_for(mending: Mending, ours: Docket) -> List<CaseNumber> {
   place = mending.unknown else return our_repairs(mending.characters, ours)
   var found = List<CaseNumber>(), written = mending.characters
+  written[place] = '0'
+  with_zero = Sketch.of(written)
   for digit in 0..10 {
+    if not ours.may_have_shape(with_zero.shape_with(place, u8(digit))) { continue }
     written[place] = '0' + u8(digit)
     found += our_repairs(written, ours)
   }

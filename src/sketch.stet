@@ -108,6 +108,11 @@ pub type Shape = u32
 
 pub inline fn Sketch.shape(self) -> Shape { u32(@fields >> 32) }
 
+// The shape that it would have with this digit in that place, where it has a zero.
+pub inline fn Sketch.shape_with(self, place: Size, digit: Digit) -> Shape {
+  @shape() + u32(steps[place]['0' + digit] >> 32)
+}
+
 // A Bloom filter of shapes, in which a shape has three bits of one word. It wrongly has about one
 // in 200 of those that weren't added.
 pub type Shapes { words: List<u64> } where words.size > 0

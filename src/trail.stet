@@ -54,10 +54,15 @@ fn Trail.push(edit self, character: Character) {
 fn Trail.note_readings(self, after: Context, ours: Docket, edit places: Places) {
   var mendings = List<Mending>()
   faults.add_mendings(edit mendings, @characters)
+  if mendings.any(mending => @is_certain(mending, after)) {
+    places.add(occupant(:certain, @characters.last_items(width)))
+
+    // It leaves out the readings that lie inside it, and all that those would leave out.
+    mendings.retain(mending => mending.length > width)
+  }
+
   for mending in mendings {
     text = @characters.last_items(mending.length)
-    if is_certain(mending, text[0].before, after) { places.add(occupant(:certain, text)) }
-
     for number in misses.cases_for(mending, ours) {
       if mending.fault is some(fault) {
         miss = Miss.new(number, fault, text, after)
@@ -74,10 +79,10 @@ fn occupant(standing: Standing, text: [Character]) -> Occupant {
 }
 
 // Whether it's a number that's certain, or would be if it were on the docket.
-fn is_certain(mending: Mending, before: Context, after: Context) -> Bool {
+fn Trail.is_certain(self, mending: Mending, after: Context) -> Bool {
   mending.fault is none
     and mending.length == width
     and matches.is_exact(mending.characters)
-    and not matches.touches_digit(before, after)
+    and not matches.touches_digit(@characters[@characters.size - width].before, after)
     and Sketch.of(mending.characters).remainder() == 1
 }
