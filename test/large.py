@@ -1,7 +1,7 @@
 #!/usr/bin/env python3
 # Runs $PROGRAM on a large day: a docket of 20,000 cases, and about 65,000 pages of notices. It must
-# list exactly the cases that were planted, both without footers and with them. An argument
-# multiplies the pages, for timing.
+# list exactly the cases that were planted, both without footers and with them, and with --near
+# exactly the near misses too. An argument multiplies the pages, for timing.
 import os
 import random
 import subprocess
@@ -35,15 +35,33 @@ def scanned(number, footer):
     return text[:at] + hyphen + gap + text[at:], text == number and not hyphen
 
 
+def with_fault(number, footer):
+    """Faults go in the year, where the words around the number can't suggest another reading."""
+    at = rng.randrange(8, 12)
+    reason, text = rng.choice([
+        ("extra character", number[:at] + rng.choice("§'7") + number[at:]),
+        ("wrong character", number[:at] + rng.choice("°x") + number[at + 1:]),
+        ("lost punctuation", number.replace(".", "").replace("-", rng.choice(["", "-"]))),
+        ("lost digit", number[:at] + number[at + 1:]),
+    ])
+    at = rng.randrange(1, len(text))
+    return text[:at] + rng.choice(["", " ", "\n", page_break(footer)]) + text[at:], reason
+
+
 def write_pile(docket, copies, footer):
-    """Returns the verdict, number and first page of each of our cases."""
-    parts, planted, breaks = [], [], 0
+    """Returns the verdict, number and first page of each of our cases, and the same for each near
+    miss, with its reason for a verdict."""
+    parts, planted, near, breaks = [], [], [], 0
     for index in range(NOTICES):
         is_ours = rng.random() < 0.01
         number = rng.choice(docket) if is_ours else new_number()
         text, is_exact = scanned(number, footer)
         if is_ours:
             planted.append(("certain" if is_exact else "review", number, breaks + 1))
+        elif rng.random() < 0.01:
+            number = rng.choice(docket)
+            text, reason = with_fault(number, footer)
+            near.append((reason, number, breaks + 1))
         lines = (" ".join(rng.choices(WORDS, k=12)) for _ in range(rng.randrange(2, 14)))
         end = page_break(footer) if index % 6 == 5 else "\n"
         notice = f"Processo {text} - " + "\n".join(lines) + end
@@ -54,22 +72,41 @@ def write_pile(docket, copies, footer):
     with open("pile", "wb") as pile:
         for _ in range(copies):
             pile.write(block)
-    return [(v, number, page + n * breaks) for n in range(copies) for v, number, page in planted]
+    return [
+        [(v, number, page + n * breaks) for n in range(copies) for v, number, page in rows]
+        for rows in [planted, near]
+    ]
+
+
+def run_timed(name, command, **options):
+    start = time.monotonic()
+    run = subprocess.run(command, check=True, capture_output=True, encoding="utf-8", **options)
+    print(f"{name}: {os.path.getsize('pile') / 1e6:.0f} MB in {time.monotonic() - start:.2f} s")
+    return run
 
 
 def check_day(docket, copies, footer):
-    expected = write_pile(docket, copies, footer)
+    expected, near = write_pile(docket, copies, footer)
     options = ["--footer-lines", str(footer.count("\n"))] if footer else []
 
-    start = time.monotonic()
-    command = [os.environ["PROGRAM"], "docket", "pile", *options]
-    run = subprocess.run(command, check=True, capture_output=True, encoding="utf-8")
-    print(f"{os.path.getsize('pile') / 1e6:.0f} MB in {time.monotonic() - start:.2f} s")
+    command = [os.environ["PROGRAM"], "docket", *options]
+    run = run_timed("file", [*command, "pile"])
 
     rows = [line.split("\t") for line in run.stdout.split("\n")[1:-1]]
     ours = [(row[0], row[1], int(row[4].split()[0])) for row in rows if row[2].startswith("Client")]
     assert len(expected) > 1000 and ours == expected, "the list differs from what was planted"
-    assert run.stderr.endswith(f" {NOTICES * copies} seen\n"), run.stderr
+    assert run.stderr.endswith(f" {NOTICES * copies - len(near)} seen\n"), run.stderr
+
+    with_near = run_timed("file, with --near", [*command, "--near", "pile"])
+    assert with_near.stdout.startswith(run.stdout), "--near changed the other rows"
+    rows = [line.split("\t") for line in with_near.stdout[len(run.stdout):].split("\n")[:-1]]
+    listed = [(row[5], row[1], int(row[4].split()[0])) for row in rows if row[0] == "near"]
+    assert len(near) > 1000 and listed == near, "the near rows differ from what was planted"
+    assert with_near.stderr == run.stderr.replace("review,", f"review, {len(near)} near,")
+
+    with subprocess.Popen(["cat", "pile"], stdout=subprocess.PIPE) as cat:
+        piped = run_timed("pipe, with --near", [*command, "--near"], stdin=cat.stdout)
+    assert piped.stdout == with_near.stdout.replace("\tpile\t", "\t-\t"), "a pipe gives other rows"
 
 
 docket = [new_number() for _ in range(20_000)]
