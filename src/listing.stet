@@ -42,6 +42,12 @@ pub fn Listing.add(edit self, draft: Draft, earlier_pages: Int) {
 }
 
 pub fn Listing.add_misses(edit self, found: [Miss], ours: Docket) {
+  // It prints a row for each miss, and nothing that could pass for a certain or a review row.
+  claim if succeeds { print.calls.size == found.size }
+  claim before print(text) {
+    any miss in found { rows.is_near_row(text, miss.number) }
+  }
+
   @tally.near += found.size
   for miss in found { print(report.near_row(miss, @file_name, ours)) }
 }

@@ -1,10 +1,12 @@
 // A near miss of one of our cases.
-import ./case_number { CaseNumber }
+import ./case_number { CaseNumber, width }
 import ./characters { Character }
+import ./classes { Digit }
 import ./context { Context }
 import ./docket { Docket }
-import ./faults { Fault, Mending }
+import ./faults { Fault, Mending, Place }
 import ./repairs { repairs }
+import ./scanned { is_repair }
 import ./sketch { Sketch }
 import ./readings
 
@@ -33,22 +35,58 @@ pub fn Miss.new(number: CaseNumber, fault: Fault, text: [Character], after: Cont
   }
 }
 
+// Whether the number is a repair of the mended text, with some digit in any place that's unknown.
+spec fn could_say(mending: Mending, number: Int) -> Bool {
+  place = mending.unknown else return is_repair(mending.characters, number)
+  could_say_below(mending, place, 10, number)
+}
+
+spec fn could_say_below(mending: Mending, place: Place, limit: Int, number: Int) -> Bool {
+  0 < limit <= 10
+    and (is_repair(with_digit(mending.characters, place, u8(limit - 1)), number)
+      or could_say_below(mending, place, limit - 1, number))
+}
+
 // Returns each of our cases that the mended text could be.
 pub fn cases_for(mending: Mending, ours: Docket) -> List<CaseNumber> {
+  claim every number: CaseNumber {
+    result.has(number) == (ours.lists(number) and could_say(mending, number))
+  }
+
   place = mending.unknown else return our_repairs(mending.characters, ours)
-  var found = List<CaseNumber>(), written = mending.characters
-  written[place] = '0'
-  with_zero = Sketch.of(written)
+  with_zero = Sketch.of(with_digit(mending.characters, place, 0))
+  var found = List<CaseNumber>()
   for digit in 0..10 {
-    if not ours.may_have_shape(with_zero.shape_with(place, u8(digit))) { continue }
-    written[place] = '0' + u8(digit)
-    found += our_repairs(written, ours)
+    invariant every number: CaseNumber {
+      found.has(number) == (ours.lists(number) and could_say_below(mending, place, digit, number))
+    }
+
+    written = with_digit(mending.characters, place, u8(digit))
+    shape = with_zero.shape_with(place, u8(digit))
+    prove if ours.wants(written) { ours.has_shape(shape) } by {
+      docket.lets_through(ours, written)
+      sketch.digit_adds_to_shape(with_digit(mending.characters, place, 0), written, place, width)
+    }
+
+    if ours.may_have_shape(shape) { found += our_repairs(written, ours) }
   }
 
   found
 }
 
-fn our_repairs(written: [u8; case_number.width], ours: Docket) -> List<CaseNumber> {
-  if not ours.may_have(Sketch.of(written)) { return [] }
+inline fn with_digit(characters: [u8; width], place: Place, digit: Digit) -> [u8; width] {
+  var written = characters
+  written[place] = '0' + digit
+  written
+}
+
+fn our_repairs(written: [u8; width], ours: Docket) -> List<CaseNumber> {
+  claim every number: CaseNumber {
+    result.has(number) == (ours.lists(number) and is_repair(written, number))
+  }
+
+  proof if ours.wants(written) { docket.lets_through(ours, written) }
+  sketched = Sketch.of(written)
+  if not (sketched.fits() and ours.may_have(sketched)) { return [] }
   repairs(readings.digits_in(written)).filter(number => ours.has(number))
 }

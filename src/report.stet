@@ -222,6 +222,8 @@ fn from_first_whole_char(text: [u8]) -> [u8] {
 
 // Returns a near miss's whole row. The file's name has to be safe to show.
 pub fn near_row(miss: Miss, file: Str, ours: Docket) -> List<u8> {
+  claim if cells.is_cell(file.bytes) { rows.is_near_row(result, miss.number) }
+
   var label = List<u8>(), pages = List<u8>(), context = List<u8>()
   cells.add(edit label, ours.label(miss.number) else panic("a near miss is of one of our cases"))
 
@@ -237,19 +239,22 @@ pub fn near_row(miss: Miss, file: Str, ours: Docket) -> List<u8> {
 
   written = case_number.spell(miss.number)
   reason = miss.fault.reason
-  concat([
-    "near\t",
-    written,
-    "\t",
-    label,
-    "\t",
-    file,
-    "\t",
-    pages,
-    "\t",
-    reason,
-    "\t",
-    context,
-    "\n",
-  ])
+  proof if cells.is_cell(file.bytes) {
+    rows.cells_make_near_row(miss.number, written, label, file.bytes, pages, reason.bytes, context)
+  }
+
+  var out = copy "near\t".bytes
+  out.extend(written)
+  add_after_tab(edit out, label)
+  add_after_tab(edit out, file)
+  add_after_tab(edit out, pages)
+  add_after_tab(edit out, reason)
+  add_after_tab(edit out, context)
+  out.push('\n')
+  out
+}
+
+fn add_after_tab(edit out: List<u8>, cell: [u8]) {
+  out.push('\t')
+  out.extend(cell)
 }

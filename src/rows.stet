@@ -136,3 +136,13 @@ pub proof fn row_is_one_line(row: Row, file_name: [u8]) {
     and "review\t".bytes.count(byte => byte == '\t') == 1
   prove row.head().count(byte => byte == '\t') == 3 and row.tail().count(byte => byte == '\t') == 2
 }
+
+// Whether the text is one line of seven cells that calls this number a near miss.
+pub spec fn is_near_row(text: [u8], number: CaseNumber) -> Bool {
+  "near\t".bytes.is_prefix_of(text)
+    and text.size >= 24
+    and spells(text[5..24], number)
+    and text.count(byte => byte == '\t') == 6
+    and text.count(byte => byte == '\n') == 1
+    and text.last() == '\n'
+}

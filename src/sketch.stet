@@ -110,6 +110,10 @@ pub inline fn Sketch.shape(self) -> Shape { u32(@fields >> 32) }
 
 // The shape that it would have with this digit in that place, where it has a zero.
 pub inline fn Sketch.shape_with(self, place: Size, digit: Digit) -> Shape {
+  require place < width
+  claim if fits('0', place) { result == @shape() + shape_part('0' + digit, place) }
+
+  proof step_is_in_table(place, '0' + digit)
   @shape() + u32(steps[place]['0' + digit] >> 32)
 }
 

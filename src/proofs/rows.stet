@@ -97,3 +97,30 @@ pub proof fn keep_up_with_window(
     follow_matches(had, draft.rows(earlier_pages), draft.matches, earlier_pages, file, ours)
   }
 }
+
+pub proof fn cells_make_near_row(
+  number: CaseNumber,
+  written: [u8],
+  label: [u8],
+  file_name: [u8],
+  pages: [u8],
+  reason: [u8],
+  context: [u8],
+) {
+  require spells(written, number), is_cell(label), is_cell(file_name)
+  require is_cell(pages), is_cell(reason), is_cell(context)
+
+  spec tab = "\t".bytes
+  spec head = "near\t".bytes + written + tab + label + tab
+  spec text = head + file_name + tab + pages + tab + reason + tab + context + "\n".bytes
+  claim is_near_row(text, number)
+
+  prove written.size == 19 and is_cell(written)
+  prove every cell in [written, label, file_name, pages, reason, context] {
+    cell.count(byte => byte == '\n') == 0 and cell.count(byte => byte == '\t') == 0
+  }
+
+  prove "near\t".bytes.count(byte => byte == '\t') == 1
+  prove head.count(byte => byte == '\t') == 3
+  prove text[5..24] == written
+}

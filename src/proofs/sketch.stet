@@ -58,3 +58,14 @@ pub proof fn repairs_share_shape(first: [u8], second: [u8], number: Int) {
     scanned.repairs_share_meanings(first, second, number, place)
   }
 }
+
+// A zero adds nothing to a shape, so another character in its place adds just its own part.
+pub proof fn digit_adds_to_shape(with_zero: [u8], other: [u8], place: Int, count: Int) {
+  require 0 <= place < other.size, 0 <= count <= other.size
+  require with_zero == other.with_item_at(place, '0')
+  claim shape_of(other[..count])
+    == shape_of(with_zero[..count])
+      + if place < count { shape_part(other[place], place) } else { 0 }
+
+  if count > 0 { digit_adds_to_shape(with_zero, other, place, count - 1) }
+}
