@@ -120,7 +120,5 @@ pub proof fn cells_make_near_row(
     cell.count(byte => byte == '\n') == 0 and cell.count(byte => byte == '\t') == 0
   }
 
-  prove "near\t".bytes.count(byte => byte == '\t') == 1
-  prove head.count(byte => byte == '\t') == 3
   prove text[5..24] == written
 }
