@@ -2,7 +2,7 @@
 
 Finds a firm's case numbers in the text of scanned legal notices, despite stray spaces, line breaks,
 dashes, page headings, footers and letters mistaken for digits. It lists each match with its page and
-context.
+context, and with `--near` each near miss too.
 
 ## Running it
     stet build -o tmp/sieve
@@ -42,6 +42,26 @@ That prints these rows, separated by tabs. The file and most of the context are 
 |-|-|-|-|-|-|-|-|-|-|-|
 | May be scanned as | O o D Q G | I l i \| ! T | Z z | B | A | S s | b G | T Z z | B S s g | q g |
 
+## Near misses
+`--near` also lists text that would be listed for one of our cases, but for one of these faults. The
+best comes first.
+
+| reason | The fault | 0012345.2026.104-86 scanned as |
+|-|-|-|
+| extra character | One too many inside the number | 00123§45.2026.104-86 |
+| wrong character | One in another's place. The first or last has to touch the rest | 0012845.2026.104-86 |
+| lost punctuation | Any of the dots and the dash are missing | 0012345202610486 |
+| lost digit | One digit is missing | 0012345.226.104-86 |
+
+- **The row** has the verdict `near`, and the docket's number and label. Text that's near several of our
+  cases gets a row for each. A file's near rows follow its other rows, in the order that they end, and
+  then by number. The summary counts them, as in `1 certain, 0 for review, 2 near, 40 seen`.
+- **Spaces, breaks, look-alikes, commas, dashes, headings and footers** are seen through as above.
+- **Each case gets one row in each place.** Two readings are in the same place if they share ten of the
+  text's characters. A near miss is left out if its place has a mention of the same case, a number
+  that's certain or would be on our docket, or a better near miss of the same case. Of two with the same
+  fault, the better ends first, or else is shorter.
+
 ## Limits
 These are missed, with no warning:
 - A number that's broken across a page with no heading or no footer, or a shorter one than the options
@@ -49,8 +69,10 @@ These are missed, with no warning:
   between the first two lines of a page with no heading.
 - A number that's broken across a longer heading or footer than the options say. The extra lines count
   as body, so their digits may even be taken for the number's.
-- A number with a wrong, lost or extra digit, a lost dot or dash, too long a run of dashes, or any other
-  stray character.
+- Without `--near`, a number with a wrong, lost or extra digit, a lost dot or dash, too long a run of
+  dashes, or any other stray character.
+- With `--near`, a number with two of those faults, or with one that turns it into another number that
+  would be certain. Lost dots and a lost dash count as one fault, and so does one dash too many.
 - A number in any other pattern, such as the courts' real one of 20 digits.
 
 Any other file that isn't text, or a scan that came out as nonsense, only gets a warning if it has no
@@ -73,12 +95,21 @@ joined to a docket's bare `#`, since it looks retired.
    dropped.
 6. The readings are saved before each line that may begin a footer, and taken up again at the form
    feed (src/body.stet). The skim looks ahead for each footer instead (src/footers.stet).
+7. With `--near`, one core takes the file in order, and makes a second pass over each window
+   (src/near.stet). Wherever 15 digits lie close enough (src/digit_counts.stet), it reads back through
+   the pattern with one fault to spare (src/faults.stet), and looks each mending up on the docket
+   (src/misses.stet). A reading is held until no later one can share its place (src/places.stet).
 
 `bench/load.py FOLDER` writes a docket of 20,000 cases, and 500 MB of notices with 800,000 numbers.
 On four cores with AVX-512 and the file in memory, they take about 0.02 s, and 0.06 s on one core. Two
 lines of footer add a tenth to a fifth. The peak is 5 to 7 MB, and doesn't grow with the notices, though
 a file of nothing but our own cases may take 55 MB. Each line of `--footer-lines` may add about 1 KB
 for each core, and pages that are all footer are sifted on one, at 100 to 400 MB a second.
+
+With `--near` that load takes about 2 s, from a file or a pipe. The peak is 4 MB, and about 200 bytes
+more for each near row, since those wait for the end of their file. Each line of `--footer-lines` may add
+about 4 KB. Text that's nearly all numbers goes at 2 to 20 MB a second, and a long jumble of letters with
+two meanings, such as `SZBG`, at about 1.
 
 ## What's proved
 The claims are about a *mention*: 19 characters that follow the pattern, with nothing between them but
@@ -87,7 +118,8 @@ that, and pages, headings and footers, a byte at a time. src/rows.stet defines a
 numbered as in NOTES.md.
 
 For a pipe or a file under 1 MB, these hold from the bytes that are read to the bytes that are printed.
-They cover the vector code and the skim as well as the byte-by-byte path.
+They cover the vector code and the skim as well as the byte-by-byte path. They're about the `certain` and
+`review` rows, and hold of those with `--near` too, for a file of any size.
 
 1. Every mention that has a repair on the docket is listed. No mark, lane, shape or running remainder
    rules one out.
@@ -105,6 +137,10 @@ For any input:
 - Apart from `--help`, the exit code is only 0 if the docket was accepted and no input failed (rule 6).
   An input of the three kinds that aren't text always fails, and no other is taken for one of them.
 - A row is one line of seven cells, whatever a notice, a label or a file's name holds.
+- Each near miss that was found is printed as one row, which says `near` and gives its number. So it's
+  never called certain (rule 8).
+- Once a fault has been mended, the cases that are taken for it are exactly those on the docket that the
+  mended text could be, with any digit for a wrong or lost one. Finding the mendings is only tested.
 
 ### Where the proofs stop
 - **For a larger file, each step is proved, but the loop that runs them is only tested.** A core's
@@ -124,13 +160,17 @@ The lemmas are in src/proofs/. `stet prove --list-claims` lists the claims.
 - That a mention is listed just once and in order, and that an exact one is called certain unless it
   touches a digit.
 - That a number on one page gets the same rows with `--footer-lines` as without.
+- That every near miss is found, that just the right ones are left out, and that none takes a character
+  from a heading or a footer (rules 7 and 9). So are the near rows' order and pages, and that the other
+  rows are the same to the byte with `--near` as without.
 - A row's label, reason and context, the summary and the warnings.
 - That a file fails if it changes during the run, or is the one that the list goes to.
 - That a good docket is accepted, that the files and options on the command line are the ones that are
   used, and which exit code a failure gets.
 
-Tests compare the matches and the printed rows with those of a plain model, on randomly damaged scans.
-They compare spans of random sizes with one pass, and the vector code, the docket, the repairs and the
-cleaning of text with plain versions. The command and the spans also run while reads fail. A script
-checks that 230 MB of notices give exactly the cases that were planted. Others change files while
-they're sifted, and try files that aren't text at each size and through a slow pipe.
+Tests compare the matches, the near misses and the printed rows with those of plain models, on randomly
+damaged scans. They compare spans of random sizes with one pass, and the vector code, the docket, the
+repairs and the cleaning of text with plain versions. The command and the spans also run while reads
+fail. A script checks that 230 MB of notices give exactly the cases and near misses that were planted.
+Others change files while they're sifted, and try files that aren't text at each size and through a slow
+pipe.
