@@ -137,8 +137,8 @@ For any input:
 - Apart from `--help`, the exit code is only 0 if the docket was accepted and no input failed (rule 6).
   An input of the three kinds that aren't text always fails, and no other is taken for one of them.
 - A row is one line of seven cells, whatever a notice, a label or a file's name holds.
-- Each near miss that was found is printed as one row, which says `near` and gives its number. So it's
-  never called certain (rule 8).
+- As many rows are printed for near misses as were found. Each says `near` and gives the number of one
+  of them, so none is ever called certain (rule 8).
 - Once a fault has been mended, the cases that are taken for it are exactly those on the docket that the
   mended text could be, with any digit for a wrong or lost one. Finding the mendings is only tested.
 

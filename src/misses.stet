@@ -5,10 +5,10 @@ import ./classes { Digit }
 import ./context { Context }
 import ./docket { Docket }
 import ./faults { Fault, Mending, Place }
+import ./readings
 import ./repairs { repairs }
 import ./scanned { is_repair }
 import ./sketch { Sketch }
-import ./readings
 
 pub data Miss {
   number: CaseNumber,
