@@ -1,7 +1,10 @@
 # Notes
 
 ## Open questions
-None.
+- With `--once`, when is a mention with several repairs a repeat? The ticket speaks of "its case", as if
+  it had one. Leaving it out because one repair has been listed would hide the others, against rule 3.
+  So it's a repeat only if every repair has been listed, even those that aren't on the docket. Counting
+  just the docket's would leave out a few more rows, but rule 3 would have to allow that.
 
 ## Rules that must always hold
 1. None of our cases is missed because of stray spaces, line breaks, page breaks, footers or
@@ -19,6 +22,8 @@ None.
 8. A near miss is never called certain, and `--near` never adds, drops or changes a `certain` or
    `review` row.
 9. A heading or footer never gives a character to a near miss that it falls inside.
+10. `--once` only leaves rows out. Those that stay are the same as without it, and in the same order.
+11. A case that has a `certain` row for a page without `--once` still has one with it.
 
 ## Other rules
 - A repair that isn't on the docket is shown when another repair of the same text is.
@@ -32,7 +37,10 @@ None.
 - A number that begins in a footer and goes on past the form feed isn't listed. If a footer completes
   a number, and the next page does too, those are two mentions.
 - Each file is separate. Its pages count from 1, and no number continues into the next file.
-- Every mention is listed, in the order that the mentions end.
+- Every mention is listed, in the order that the mentions end, except for the repeats with `--once`.
+- A mention is a repeat if each of its repairs has already been listed with the same page column in the
+  same file, and with a verdict at least as good. It's left out whole, or else keeps all its rows. Near
+  rows are never repeats, and make nothing else one.
 - The context is 48 bytes on each side, with white space squeezed. Control characters and bytes that
   aren't UTF-8 are shown as U+FFFD.
 - LF, CR LF and CR each end a line of the docket.
@@ -46,7 +54,9 @@ None.
   a file whose size or time changes while it's sifted, though its rows have been listed by then.
 - A summary on standard error counts the mentions that are certain, those for review, and all the
   numbers seen, whoever's they are. With `--near` it also counts the near rows, which add nothing to
-  the other figures. A file with a near row gets no warning that it has no case numbers.
+  the other figures. A file with a near row gets no warning that it has no case numbers. With `--once`
+  the repeats have a figure of their own, and don't count as certain or for review. Each counts once,
+  however many rows it has.
 - Text is a near miss if mending its one fault, and nothing else, would get it listed. So a dash may be
   the wrong character, and one too many in a run is an extra one. `00123-x-45` has two faults, since
   taking out the `x` leaves a run of two.
