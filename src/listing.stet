@@ -4,7 +4,7 @@ import printf
 import ./cells
 import ./docket { Docket }
 import ./misses { Miss }
-import ./report { Draft, Tally }
+import ./report { Draft }
 import ./rows { Row }
 
 // This has its own type so that it's never taken for a file that couldn't be read.
@@ -14,6 +14,15 @@ pub fn print_header() { print(report.header) }
 
 fn print(text: [u8]) {
   io.write_stdout(text) catch cause { fail OutputLost { cause } }
+}
+
+pub data Tally { numbers_seen: Int = 0, certain: Int = 0, for_review: Int = 0, near: Int = 0 }
+
+pub fn Tally.add(edit self, other: Tally) {
+  @numbers_seen += other.numbers_seen
+  @certain += other.certain
+  @for_review += other.for_review
+  @near += other.near
 }
 
 pub type Listing {
@@ -36,9 +45,16 @@ pub fn Listing.add(edit self, draft: Draft, earlier_pages: Int) {
     io.printed() == rows.text_of(draft.rows(earlier_pages), @file_name.bytes)
   }
 
-  @tally.add(draft.tally)
+  var text = List<u8>()
+  text.reserve(draft.size() + draft.entries.size * (@file_name.size + 8))
+  for entry in draft.entries {
+    if entry.is_certain { @tally.certain += 1 } else { @tally.for_review += 1 }
+    draft.fill_in(edit text, entry, @file_name, earlier_pages)
+  }
+
+  @tally.numbers_seen += draft.numbers_seen
   @listed = proof_only(@listed + draft.rows(earlier_pages))
-  if draft.size() > 0 { print(draft.fill_in(@file_name, earlier_pages)) }
+  if not text.is_empty() { print(text) }
 }
 
 pub fn Listing.add_misses(edit self, found: [Miss], ours: Docket) {

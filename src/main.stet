@@ -6,10 +6,10 @@ import ./case_number
 import ./docket { Docket }
 import ./inspection { Flaw, Inspection, is_text }
 import ./layout { Layout }
-import ./listing { Listing }
+import ./listing { Listing, Tally }
 import ./mentions { File, is_input }
 import ./near { Search }
-import ./report { Draft, Tally }
+import ./report { Draft }
 import ./rows
 import ./sieve { Sieve }
 import ./spaces

@@ -1,7 +1,7 @@
 // Writes matches as tab-separated rows.
 part proofs/report
 
-import ./case_number
+import ./case_number { CaseNumber }
 import ./cells
 import ./context { Context }
 import ./dashes { add_as_scanned, scanned_size }
@@ -14,26 +14,19 @@ import ./track { Findings }
 
 pub const header = "verdict\tnumber\tcase\tfile\tpage\treason\tcontext\n"
 
-pub data Tally { numbers_seen: Int = 0, certain: Int = 0, for_review: Int = 0, near: Int = 0 }
-
-pub fn Tally.add(edit self, other: Tally) {
-  @numbers_seen += other.numbers_seen
-  @certain += other.certain
-  @for_review += other.for_review
-  @near += other.near
-}
-
 // Rows that still lack their file and page, since a core that begins in the middle of a file can't
 // know how many pages came before.
 pub type Draft {
   text: List<u8> = [],
   blanks: List<Blank> = [],
-  pub readonly tally: Tally = Tally {},
+  pub readonly entries: List<Entry> = [],
+  pub readonly numbers_seen: Int = 0,
   pub readonly matches: ProofOnly<List<Match>> = proof_only([]),
   drafted: ProofOnly<List<Row>> = proof_only([]),
 }
   claim rows.are_for(@drafted, @matches)
   claim is_draft_of(@text, @blanks, @drafted)
+  claim are_entries_of(@entries, @drafted)
 
 // Its rows, if `earlier_pages` came before the one that the matches call page 1.
 pub spec fn Draft.rows(self, earlier_pages: Int) -> [Row] {
@@ -43,7 +36,11 @@ pub spec fn Draft.rows(self, earlier_pages: Int) -> [Row] {
   @drafted.map(row => Row { ..row, earlier_pages })
 }
 
-data Blank { at: Size, first_page: Int, last_page: Int }
+// A row's text is at `from..to`, and its file and page go in at `at`.
+data Blank { from: Size, at: Size, to: Size }
+
+// One match, whose rows are those at `from..to` in the draft.
+pub data Entry { from: Size, to: Size, first_page: Int, last_page: Int, is_certain: Bool }
 
 pub fn Draft.new() -> Draft { Draft {} }
 
@@ -60,28 +57,25 @@ pub fn Draft.clear(edit self) {
 
   @text.clear()
   @blanks.clear()
-  @tally = Tally {}
+  @entries.clear()
+  @numbers_seen = 0
   (@matches, @drafted) = (proof_only([]), proof_only([]))
 }
 
-pub fn Draft.size(self) -> Size {
-  claim if result == 0 { @drafted.is_empty() }
-
-  @text.size
-}
+pub fn Draft.size(self) -> Size { @text.size }
 
 // Adds a row for each repair of each match.
 pub fn Draft.add(edit self, findings: Findings, ours: Docket) {
   claim @matches == old @matches + findings.matches
 
-  @tally.numbers_seen += findings.numbers_seen
+  @numbers_seen += findings.numbers_seen
   for found in findings.matches { @add_match(found, ours) }
 }
 
 fn Draft.add_match(edit self, found: Match, ours: Docket) {
   claim @matches == old @matches + [found]
 
-  if found.verdict is :certain { @tally.certain += 1 } else { @tally.for_review += 1 }
+  from = @blanks.size
   for index in 0..found.numbers.size {
     invariant every row in @drafted { row.is_well_formed() }
     invariant @drafted.map(row => (row.found, row.number))
@@ -91,6 +85,9 @@ fn Draft.add_match(edit self, found: Match, ours: Docket) {
     add_row(edit @text, edit @blanks, edit @drafted, found, index, ours)
   }
 
+  Sighting { first_page, last_page, .. } = found.sighting
+  is_certain = found.verdict is :certain
+  @entries.push(Entry { from, to: @blanks.size, first_page, last_page, is_certain })
   @matches = proof_only(@matches + [found])
 }
 
@@ -111,6 +108,7 @@ fn add_row(
     and found.numbers.get(index) == row.number
 
   number = found.numbers[index]
+  from = out.size
   out.extend(if found.verdict is :certain { "certain\t" } else { "review\t" })
   written = case_number.spell(number)
   out.extend(written)
@@ -119,8 +117,7 @@ fn add_row(
   cells.add(edit out, ours.label(number) else "(not on the docket)".bytes)
   spec label = added(before_label, out)
   out.push('\t')
-  Sighting { first_page, last_page, .. } = found.sighting
-  blanks.push(Blank { at: out.size, first_page, last_page })
+  at = out.size
   out.push('\t')
   spec before_reason = out
   add_reason(edit out, found, index)
@@ -130,40 +127,34 @@ fn add_row(
   add_context(edit out, found.sighting)
   spec context = added(before_context, out)
   out.push('\n')
+  blanks.push(Blank { from, at, to: out.size })
   spec row = Row { found, number, earlier_pages: 0, written, label, reason, context }
   proof row_is_drafted(old out, old blanks, drafted, row)
   drafted = proof_only(drafted + [row])
 }
 
-// Returns the whole rows. The file's name has to be safe to show, and `earlier_pages` came before
-// the one that the matches call page 1.
-pub fn Draft.fill_in(self, file: Str, earlier_pages: Int) -> List<u8> {
-  claim result == rows.text_of(@rows(earlier_pages), file.bytes)
+// Adds the whole rows of one of its entries. The file's name has to be safe to show, and
+// `earlier_pages` came before the one that the matches call page 1.
+pub fn Draft.fill_in(self, edit out: List<u8>, entry: Entry, file: Str, earlier_pages: Int) {
+  proved require @entries.has(entry)
+  claim out == old out + rows.text_of(@rows(earlier_pages)[entry.from..entry.to], file.bytes)
 
   spec all = @rows(earlier_pages)
-  var out = List<u8>(), from: Size = 0
-  out.reserve(@text.size + @blanks.size * (file.size + 8))
-  for done, blank in @blanks {
-    // The earlier rows are whole, but for what follows the last blank.
-    invariant is_filled_to(out, from, self, done, rows.text_of(all[..done], file.bytes))
+  for index in entry.from..entry.to {
+    invariant out == old out + rows.text_of(all[entry.from..index], file.bytes)
 
-    spec was = out
-    out.extend(@text[from..blank.at])
+    blank = @blanks[index]
+    out.extend(@text[blank.from..blank.at])
     out.extend(file)
     out.push('\t')
-    out.extend_number(earlier_pages + blank.first_page, 10)
-    if blank.last_page != blank.first_page {
+    out.extend_number(earlier_pages + entry.first_page, 10)
+    if entry.last_page != entry.first_page {
       out.extend(" to ")
-      out.extend_number(earlier_pages + blank.last_page, 10)
+      out.extend_number(earlier_pages + entry.last_page, 10)
     }
 
-    prove out == was + @text[from..blank.at] + file.bytes + "\t".bytes + all[done].pages()
-    proof blank_is_filled(was, from, self, done, all, file.bytes, earlier_pages)
-    from = blank.at
+    out.extend(@text[blank.at..blank.to])
   }
-
-  out.extend(@text[from..])
-  out
 }
 
 fn add_reason(edit out: List<u8>, found: Match, index: Int) {

@@ -66,6 +66,15 @@ pub spec fn are_for(all: [Row], found: [Match]) -> Bool {
       == found.flat_map(each => each.numbers.map(number => (each, number)))
 }
 
+// Whether each match that has a row has one for each of its repairs.
+pub spec fn are_whole(all: [Row]) -> Bool {
+  every row in all {
+    every number in row.found.numbers {
+      any other in all { other.found == row.found and other.number == number }
+    }
+  }
+}
+
 // Whether each row is of a real mention in the file that includes one of our cases, on its pages.
 pub spec fn are_right(all: [Row], file: File, ours: Docket) -> Bool {
   every row in all {

@@ -7,7 +7,7 @@ with Fs, Disk, FileInfo, FileControl = FakeDisk.new(), Stdout = FakeStdout.new()
 fn our_docket() -> Docket { docket.parse(damage.numbers[..3].join("\n").into_bytes()) }
 
 // Returns what one sieve prints and counts, when it has the whole text in one window.
-fn in_one_pass(stored: [u8], layout: Layout) -> (List<u8>, report.Tally) {
+fn in_one_pass(stored: [u8], layout: Layout) -> (List<u8>, listing.Tally) {
   var text = copy stored
   spaces.make_plain(edit text)
   var sieve = Sieve.new(layout), rows = Listing.new("day")
@@ -17,7 +17,7 @@ fn in_one_pass(stored: [u8], layout: Layout) -> (List<u8>, report.Tally) {
   (Stdout.out, rows.tally)
 }
 
-fn in_spans(text: [u8], layout: Layout, sizes: Sizes) -> (List<u8>, report.Tally) {
+fn in_spans(text: [u8], layout: Layout, sizes: Sizes) -> (List<u8>, listing.Tally) {
   var rows = Listing.new("day")
   Fs.files["day"] = copy text
   Stdout.out = []
