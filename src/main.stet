@@ -1,4 +1,4 @@
-// sieve [--near] [--heading-lines N] [--footer-lines N] DOCKET [FILE...]
+// sieve [--near] [--once] [--heading-lines N] [--footer-lines N] DOCKET [FILE...]
 import cli
 import io
 import system
@@ -23,6 +23,7 @@ data Options {
   heading_lines: Size = 1,      // how many lines of heading follow each form feed
   footer_lines: Size = 0,       // how many lines of footer come before each form feed
   near: Bool,                   // also list text that is one fault away from one of our cases
+  once: Bool,                   // leave out a page's repeats of a case, unless one is more certain
 }
 
 Options is cli.Cli { docket as "DOCKET", files as "FILE" }
@@ -165,7 +166,7 @@ fn sift_file(
   path: Path?,
   name: Str,
   layout: Layout,
-  lists_near: Bool,
+  options: Options,
   ours: Docket,
   output: io.Stat?,
   edit summary: Summary,
@@ -175,7 +176,8 @@ fn sift_file(
     summary.unread_files == old summary.unread_files + Int(sift_input failed _)
   }
 
-  var list = Listing.new(name), search = if lists_near { Search.new(layout) } else { none }
+  var list = Listing.new(name, leaves_out_repeats: options.once)
+  var search = if options.near { Search.new(layout) } else { none }
   is_read = {
     sift_input(path, layout, ours, output, edit search, edit list)
     true
@@ -210,11 +212,11 @@ fn sift_all(options: Options, ours: Docket) -> Summary {
   output = output_file()
   listing.print_header()
   if options.files.is_empty() {
-    sift_file(none, "-", layout, options.near, ours, output, edit summary)
+    sift_file(none, "-", layout, options, ours, output, edit summary)
   }
 
   for file in options.files {
-    sift_file(file.path(), file.text(), layout, options.near, ours, output, edit summary)
+    sift_file(file.path(), file.text(), layout, options, ours, output, edit summary)
   }
 
   summary
@@ -229,15 +231,11 @@ fn warn_of_citations(name: Str, ours: Docket) {
   }
 }
 
-fn print_summary(tally: Tally, lists_near: Bool) {
-  Tally { certain, for_review, numbers_seen, .. } = tally
-  if lists_near {
-    Log.line(
-      "sieve: {certain} certain, {for_review} for review, {tally.near} near, {numbers_seen} seen"
-    )
-  } else {
-    Log.line("sieve: {certain} certain, {for_review} for review, {numbers_seen} seen")
-  }
+fn print_summary(tally: Tally, options: Options) {
+  var figures = "{tally.certain} certain, {tally.for_review} for review"
+  if options.near { figures.add(", {tally.near} near") }
+  if options.once { figures.add(", {tally.left_out} left out") }
+  Log.line("sieve: {system.unquoted_line(figures)}, {tally.numbers_seen} seen")
 }
 
 fn main() -> u8 {
@@ -258,7 +256,7 @@ fn main() -> u8 {
     return io.report(3, "sieve: the list is incomplete: {e.cause}")
   }
 
-  print_summary(tally, options.near)
+  print_summary(tally, options)
   if unread_files == 0 { return 0 }
   io.report(1, "sieve: the list is incomplete: {unread_files} of the files couldn't be read")
 }

@@ -19,6 +19,7 @@ pub const header = "verdict\tnumber\tcase\tfile\tpage\treason\tcontext\n"
 pub type Draft {
   text: List<u8> = [],
   blanks: List<Blank> = [],
+  numbers: List<CaseNumber> = [],  // Each row's.
   pub readonly entries: List<Entry> = [],
   pub readonly numbers_seen: Int = 0,
   pub readonly matches: ProofOnly<List<Match>> = proof_only([]),
@@ -26,6 +27,7 @@ pub type Draft {
 }
   claim rows.are_for(@drafted, @matches)
   claim is_draft_of(@text, @blanks, @drafted)
+  claim @numbers == @drafted.map(row => row.number)
   claim are_entries_of(@entries, @drafted)
 
 // Its rows, if `earlier_pages` came before the one that the matches call page 1.
@@ -57,6 +59,7 @@ pub fn Draft.clear(edit self) {
 
   @text.clear()
   @blanks.clear()
+  @numbers.clear()
   @entries.clear()
   @numbers_seen = 0
   (@matches, @drafted) = (proof_only([]), proof_only([]))
@@ -85,6 +88,7 @@ fn Draft.add_match(edit self, found: Match, ours: Docket) {
     add_row(edit @text, edit @blanks, edit @drafted, found, index, ours)
   }
 
+  @numbers.extend(found.numbers)
   Sighting { first_page, last_page, .. } = found.sighting
   is_certain = found.verdict is :certain
   @entries.push(Entry { from, to: @blanks.size, first_page, last_page, is_certain })
@@ -132,6 +136,9 @@ fn add_row(
   proof row_is_drafted(old out, old blanks, drafted, row)
   drafted = proof_only(drafted + [row])
 }
+
+// Returns the number in each of an entry's rows.
+pub fn Draft.numbers_of(self, entry: Entry) -> [CaseNumber] { @numbers[entry.from..entry.to] }
 
 // Adds the whole rows of one of its entries. The file's name has to be safe to show, and
 // `earlier_pages` came before the one that the matches call page 1.
