@@ -146,6 +146,30 @@ pub fn notices(edit rng: random.Rng, layout: Layout, parts: Int) -> List<u8> {
   text
 }
 
+// The first has two repairs, and the second is the one that isn't among `numbers`.
+const two_ways: List<Text> = ["001Z345.2026.104-BG", "0017345.2026.104-30"]
+
+// Returns pages that each give a few cases many times, in every way.
+pub fn repetitive_notices(edit rng: random.Rng, layout: Layout) -> List<u8> {
+  var text = List<u8>()
+  for _ in 0..rng.below(40) {
+    number = one_of(edit rng, numbers[..2])
+    at = 1 + rng.below(number.size - 1)
+    text.extend(match rng.below(12) {
+      0 => page_break(edit rng, layout)
+      1 => number[..at] + page_break(edit rng, layout) + number[at..]
+      2 => with_fault(edit rng, number)
+      3..=5 => one_of(edit rng, two_ways)
+      6..=8 => recoverable(edit rng, number, layout)
+      else => number
+    })
+
+    text.extend(one_of(edit rng, [" e ", " que\n", " e\nque ", "7 e "]))
+  }
+
+  text
+}
+
 // Unicode's white space of three bytes, which is all that's above U+00A0, and its zero-width
 // spaces.
 pub const wide_spaces: List<Char> = List

@@ -760,3 +760,53 @@ test "a mention with several repairs keeps all its rows, until each of them has 
     }
   })
 }
+
+test "just the model's repeats are left out, and nothing else changes" (
+  seed: u32,
+  heading_lines: damage.LineCount,
+  footer_lines: damage.LineCount,
+  lists_near: Bool,
+) with scenarios {
+  layout = Layout { heading_lines, footer_lines }
+  var rng = random.new(seed)
+  text = concat([damage.numbers[3], " e ", damage.repetitive_notices(edit rng, layout), "fim"])
+  mentions = model.expected_matches(text, labels.map(case => case.0), layout)
+  repeats = model.repeats_in(mentions)
+  with_tool(() => {
+    var arguments = "docket --heading-lines {heading_lines} --footer-lines {footer_lines}"
+    if lists_near { arguments.add(" --near") }
+    plain = run_command(arguments, input: text)
+    result = run_command("{arguments} --once", input: text)
+
+    var left = copy plain.stdout.lines()[1..], kept = List<Str>(), certain = 0, for_review = 0
+    for index, mention in mentions {
+      later = left.split_off(mention.numbers.size)
+      if not repeats[index] {
+        kept += left
+        if mention.is_certain { certain += 1 } else { for_review += 1 }
+      }
+
+      left = later
+    }
+
+    near = if lists_near { "{left.size} near, " } else { "" }
+    left_out = repeats.count(is_repeat => is_repeat)
+    all_certain = mentions.count(mention => mention.is_certain)
+    expect result.exit_code == plain.exit_code and result.stdout.lines()[1..] == kept + left
+    expect result.stderr == plain.stderr.replace(
+      "sieve: {all_certain} certain, {mentions.size - all_certain} for review, {near}",
+      "sieve: {certain} certain, {for_review} for review, {near}{left_out} left out, ",
+    )
+    expect result.stderr.contains("left out")
+
+    // Whatever the model says, no page loses a number, or a certain row for one.
+    expect places_in(result.stdout, "") == places_in(plain.stdout, "")
+    expect places_in(result.stdout, "certain") == places_in(plain.stdout, "certain")
+  })
+}
+
+// Returns the number and page of each row that begins with this.
+fn places_in(list: Str, start: Str) -> Set<Text> {
+  rows = list.lines().filter(row => row.starts_with(start)).map(row => row.split('\t').list())
+  Set.of(rows.map(row => "{row[1]}|{row[4]}"))
+}

@@ -47,6 +47,22 @@ pub fn expected_matches(stored: [u8], ours: [Int], layout: Layout) -> List<Expec
     .sorted_by(expected => expected.end)
 }
 
+// Says for each of a file's matches whether it's a repeat. It forgets nothing.
+pub fn repeats_in(mentions: [Expected]) -> List<Bool> {
+  var listed = List<Expected>(), repeats = List<Bool>()
+  for mention in mentions {
+    as_good = listed.filter(earlier => {
+      earlier.pages == mention.pages and (earlier.is_certain or not mention.is_certain)
+    })
+
+    is_repeat = mention.numbers.all(number => as_good.any(earlier => earlier.numbers.has(number)))
+    repeats.push(is_repeat)
+    if not is_repeat { listed.push(mention) }
+  }
+
+  repeats
+}
+
 // A context shows all the bytes from 0xF7 up as U+FFFD, so it needn't keep them apart.
 pub fn as_shown(stored: [u8]) -> List<u8> {
   var text = stored.map(byte => min(byte, 0xF7))

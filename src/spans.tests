@@ -7,18 +7,23 @@ with Fs, Disk, FileInfo, FileControl = FakeDisk.new(), Stdout = FakeStdout.new()
 fn our_docket() -> Docket { docket.parse(damage.numbers[..3].join("\n").into_bytes()) }
 
 // Returns what one sieve prints and counts, when it has the whole text in one window.
-fn in_one_pass(stored: [u8], layout: Layout) -> (List<u8>, listing.Tally) {
+fn in_one_pass(stored: [u8], layout: Layout, once: Bool = false) -> (List<u8>, listing.Tally) {
   var text = copy stored
   spaces.make_plain(edit text)
-  var sieve = Sieve.new(layout), rows = Listing.new("day")
+  var sieve = Sieve.new(layout), rows = Listing.new("day", leaves_out_repeats: once)
   findings = sieve.sift(Window.new(text, 0, true), our_docket())
   Stdout.out = []
   rows.add(Draft.of(findings, our_docket()), 0)
   (Stdout.out, rows.tally)
 }
 
-fn in_spans(text: [u8], layout: Layout, sizes: Sizes) -> (List<u8>, listing.Tally) {
-  var rows = Listing.new("day")
+fn in_spans(
+  text: [u8],
+  layout: Layout,
+  sizes: Sizes,
+  once: Bool = false,
+) -> (List<u8>, listing.Tally) {
+  var rows = Listing.new("day", leaves_out_repeats: once)
   Fs.files["day"] = copy text
   Stdout.out = []
   sift(io.open("day"), text.size, layout, our_docket(), edit rows, sizes)
@@ -41,6 +46,24 @@ test "spans of any size give what one pass does" (
   }
 
   expect in_spans(text, layout, sizes) == in_one_pass(text, layout)
+}
+
+test "a repeat is left out whichever span it's in" (
+  seed: u32,
+  heading_lines: damage.LineCount,
+  footer_lines: damage.LineCount,
+) {
+  layout = Layout { heading_lines, footer_lines }
+  var rng = random.new(seed)
+  text = damage.repetitive_notices(edit rng, layout)
+  sizes = Sizes {
+    window: 8 + rng.below(200),
+    shortest_span: 1,
+    longest_span: 1 + rng.below(300),
+    longest_draft: rng.below(1000),
+  }
+
+  expect in_spans(text, layout, sizes, once: true) == in_one_pass(text, layout, once: true)
 }
 
 test "a span or a window may begin or end inside a wide space" (
