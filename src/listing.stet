@@ -5,7 +5,7 @@ import ./cells
 import ./docket { Docket }
 import ./misses { Miss }
 import ./repeats { Recent }
-import ./report { Draft }
+import ./report { Draft, Entry }
 import ./rows { Row }
 
 // This has its own type so that it's never taken for a file that couldn't be read.
@@ -38,44 +38,85 @@ pub type Listing {
   pub readonly leaves_out_repeats: Bool,
   recent: Recent = Recent.new(),
   pub readonly tally: Tally = Tally {},
+  pub readonly offered: ProofOnly<List<Row>> = proof_only([]),  // These include any repeats.
   pub readonly listed: ProofOnly<List<Row>> = proof_only([]),
 }
   claim cells.is_cell(@file_name.bytes)
+  claim rows.abridge(@listed, @offered) and (@leaves_out_repeats or @listed == @offered)
+  claim @recent.is_from(@listed)
 
 pub fn Listing.new(file_name: Str, leaves_out_repeats: Bool = false) -> Listing {
-  claim result.listed.is_empty()
+  claim result.offered.is_empty() and result.listed.is_empty()
+  claim result.leaves_out_repeats == leaves_out_repeats
 
   Listing { file_name: printf.replace_control_chars(file_name), leaves_out_repeats }
 }
 
 // `earlier_pages` came before the one that the draft calls page 1.
 pub fn Listing.add(edit self, draft: Draft, earlier_pages: Int) {
-  claim @file_name == old @file_name and @listed == old @listed + draft.rows(earlier_pages)
+  claim @file_name == old @file_name and @leaves_out_repeats == old @leaves_out_repeats
+  claim @offered == old @offered + draft.rows(earlier_pages) and (old @listed).is_prefix_of(@listed)
   claim if succeeds {
-    io.printed() == rows.text_of(draft.rows(earlier_pages), @file_name.bytes)
+    io.printed() == rows.text_of(@listed[(old @listed).size..], @file_name.bytes)
   }
 
+  spec all = draft.rows(earlier_pages)
   var text = List<u8>()
   text.reserve(draft.size() + draft.entries.size * (@file_name.size + 8))
-  for entry in draft.entries {
-    if @leaves_out_repeats {
-      numbers = draft.numbers_of(entry)
-      pages = (earlier_pages + entry.first_page, earlier_pages + entry.last_page)
-      if @recent.is_repeat(numbers, pages, entry.is_certain) {
-        @tally.left_out += 1
-        continue
-      }
+  for done, entry in draft.entries {
+    invariant @file_name == old @file_name and @leaves_out_repeats == old @leaves_out_repeats
+    invariant @offered == old @offered + all[..report.rows_in(draft.entries, done)]
+    invariant (old @listed).is_prefix_of(@listed)
+      and text == rows.text_of(@listed[(old @listed).size..], @file_name.bytes)
 
-      @recent.add(numbers, pages, entry.is_certain)
-    }
-
-    if entry.is_certain { @tally.certain += 1 } else { @tally.for_review += 1 }
-    draft.fill_in(edit text, entry, @file_name, earlier_pages)
+    spec before = @listed
+    spec own = all[entry.from..entry.to]
+    @add_entry(edit text, draft, entry, earlier_pages)
+    prove (before + own)[(old @listed).size..] == before[(old @listed).size..] + own
   }
 
   @tally.numbers_seen += draft.numbers_seen
-  @listed = proof_only(@listed + draft.rows(earlier_pages))
   if not text.is_empty() { print(text) }
+}
+
+// Counts one of the draft's matches, and adds its rows to the text unless it's left out.
+inline fn Listing.add_entry(
+  edit self,
+  edit text: List<u8>,
+  draft: Draft,
+  entry: Entry,
+  earlier_pages: Int,
+) {
+  proved require draft.entries.has(entry)
+
+  spec own = draft.rows(earlier_pages)[entry.from..entry.to]
+  claim @file_name == old @file_name and @leaves_out_repeats == old @leaves_out_repeats
+  claim @offered == old @offered + own
+  claim (@listed == old @listed and text == old text)
+    or (@listed == old @listed + own and text == old text + rows.text_of(own, @file_name.bytes))
+
+  proof report.entry_is_for_rows(draft, entry, earlier_pages)
+  if @leaves_out_repeats {
+    numbers = draft.numbers_of(entry)
+    pages = (earlier_pages + entry.first_page, earlier_pages + entry.last_page)
+    prove numbers == own.map(row => row.number)
+    if @recent.is_repeat(numbers, pages, entry.is_certain) {
+      proof rows.match_is_left_out(@listed, @offered, own, pages)
+      @offered = proof_only(@offered + own)
+      @tally.left_out += 1
+      return
+    }
+
+    prove @recent.is_from(@listed + own)
+    prove every number in numbers { rows.have(@listed + own, number, pages, entry.is_certain) }
+    @recent.add(numbers, pages, entry.is_certain)
+    prove @recent.is_from(@listed + own)
+  }
+
+  if entry.is_certain { @tally.certain += 1 } else { @tally.for_review += 1 }
+  draft.fill_in(edit text, entry, @file_name, earlier_pages)
+  proof rows.match_is_kept(@listed, @offered, own)
+  (@offered, @listed) = (proof_only(@offered + own), proof_only(@listed + own))
 }
 
 pub fn Listing.add_misses(edit self, found: [Miss], ours: Docket) {

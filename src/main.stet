@@ -55,17 +55,25 @@ fn sift_stream(
   edit search: Search?,
   edit list: Listing,
 ) -> Flaw? {
-  proved require list.listed.is_empty() and input.position() == 0 and input.end == system.no_limit
+  proved require list.offered.is_empty() and list.listed.is_empty()
+  proved require input.position() == 0 and input.end == system.no_limit
   claim never uses files except [files.read]
 
-  // It prints the rows that it lists and nothing else, and those are exactly the file's.
+  // It prints the rows that it lists and nothing else, and those are exactly the file's, but for
+  // any repeats that it was asked to leave out.
   claim if succeeds {
     io.printed() == rows.text_of(list.listed, list.file_name.bytes)
   }
 
+  claim if (old list).leaves_out_repeats {
+    rows.abridge(list.listed, list.offered)
+  } else {
+    list.listed == list.offered
+  }
+
   claim every file: File {
     if succeeds and is_input(input.name, file, layout) {
-      rows.are_complete(list.listed, file, ours) and (result is none) == is_text(file)
+      rows.are_complete(list.offered, file, ours) and (result is none) == is_text(file)
     }
   }
 
@@ -75,6 +83,7 @@ fn sift_stream(
   spec name = input.name
   loop {
     invariant input.name == name and list.file_name == (old list).file_name
+    invariant list.leaves_out_repeats == (old list).leaves_out_repeats
     invariant input.position() == offset and input.end == system.no_limit
     invariant io.printed() == rows.text_of(list.listed, list.file_name.bytes)
     invariant every file: File {
@@ -82,11 +91,11 @@ fn sift_stream(
     }
 
     invariant every file: File {
-      if is_input(name, file, layout) { rows.keep_up(list.listed, sieve, 0, file, ours) }
+      if is_input(name, file, layout) { rows.keep_up(list.offered, sieve, 0, file, ours) }
     }
 
     spec before = sieve
-    spec had = list.listed
+    spec had = list.offered
     kept = input.buffered().size
     is_last = input.fill(kept + 1) == kept
     text.clear()
@@ -105,7 +114,7 @@ fn sift_stream(
     draft = Draft.of(sieve.sift(buffered, ours), ours)
     list.add(draft, 0)
     proof rows.keep_up_with_window(had, draft, before, sieve, buffered, 0, ours)
-    proof rows.keep_up_to_the_end(list.listed, sieve, 0, ours)
+    proof rows.keep_up_to_the_end(list.offered, sieve, 0, ours)
     if edit search is some(near_misses) { near_misses.sift(buffered, ours) }
     if is_last { return inspection.flaw() }
 
@@ -132,7 +141,7 @@ fn sift_input(
   edit search: Search?,
   edit list: Listing,
 ) {
-  proved require list.listed.is_empty()
+  proved require list.offered.is_empty() and list.listed.is_empty()
 
   claim if succeeds {
     sift_stream returned none or (spans.sift returned _ and spans.find_flaw returned none)

@@ -6,6 +6,7 @@ import ./cells { is_cell }
 import ./docket { Docket }
 import ./matches { Match }
 import ./mentions { File, Flow, Mention }
+import ./repeats { Pages }
 import ./report { Draft }
 import ./scanned { is_repair, spells }
 import ./sieve { Sieve }
@@ -53,6 +54,11 @@ pub spec fn Row.pages(self) -> [u8] {
   }
 }
 
+pub spec fn Row.is_on(self, pages: Pages) -> Bool {
+  pages.0 == @earlier_pages + @found.sighting.first_page
+    and pages.1 == @earlier_pages + @found.sighting.last_page
+}
+
 pub spec fn Row.tail(self) -> [u8] { "\t".bytes + @reason + "\t".bytes + @context + "\n".bytes }
 
 pub spec fn text_of(all: [Row], file_name: [u8]) -> [u8] {
@@ -68,9 +74,41 @@ pub spec fn are_for(all: [Row], found: [Match]) -> Bool {
 
 // Whether each match that has a row has one for each of its repairs.
 pub spec fn are_whole(all: [Row]) -> Bool {
+  opaque
+
   every row in all {
     every number in row.found.numbers {
       any other in all { other.found == row.found and other.number == number }
+    }
+  }
+}
+
+// Whether the number has a row for those pages, with a verdict at least as good.
+pub spec fn have(all: [Row], number: CaseNumber, pages: Pages, is_certain: Bool) -> Bool {
+  opaque
+
+  any row in all {
+    row.number == number and row.is_on(pages) and (row.found.verdict is :certain or not is_certain)
+  }
+}
+
+// Whether `kept` is `all` with any rows left out, and the rest unchanged and in order.
+pub spec fn are_among(kept: [Row], all: [Row]) -> Bool {
+  last = all.last() else return kept.is_empty()
+  earlier = all[..all.size - 1]
+  are_among(kept, earlier) or (kept.last() == last and are_among(kept[..kept.size - 1], earlier))
+}
+
+// Whether only whole matches are left out of `all`, and no page loses a number or a certain row for
+// one.
+pub spec fn abridge(kept: [Row], all: [Row]) -> Bool {
+  opaque
+
+  are_among(kept, all) and are_whole(kept) and every row in all {
+    any other in kept {
+      other.number == row.number
+        and other.pages() == row.pages()
+        and if row.found.verdict is :certain { other.found.verdict is :certain }
     }
   }
 }

@@ -207,12 +207,12 @@ type Relay {
 
 // Whether its rows are right, its pages add up, and it has listed or awaits each of our mentions.
 spec fn Relay.keeps_up(self, file: File, ours: Docket) -> Bool {
-  rows.keep_up(@listing.listed, @sieve, @earlier_pages, file, ours)
+  rows.keep_up(@listing.offered, @sieve, @earlier_pages, file, ours)
 }
 
 fn Relay.new(take listing: Listing, job: Job) -> Relay {
   claim every file: File {
-    if listing.listed.is_empty() and file.layout == job.layout { result.keeps_up(file, job.ours) }
+    if listing.offered.is_empty() and file.layout == job.layout { result.keeps_up(file, job.ours) }
   } by {
     rows.none_keep_up(result.sieve, job.ours)
   }
@@ -255,12 +255,12 @@ fn Relay.finish(take self, job: Job, edit listing: Listing) {
   claim if @failure is not none { fails }
   claim every file: File {
     if succeeds and job.is_reading(file) and @keeps_up(file, job.ours) {
-      rows.are_complete(listing.listed, file, job.ours)
+      rows.are_complete(listing.offered, file, job.ours)
     }
   }
 
   @catch_up(job.size, job)
-  proof rows.keep_up_to_the_end(@listing.listed, @sieve, @earlier_pages, job.ours)
+  proof rows.keep_up_to_the_end(@listing.offered, @sieve, @earlier_pages, job.ours)
   listing = @listing
   if @failure is some(failure) { fail failure }
 }
@@ -280,7 +280,7 @@ fn Relay.catch_up(edit self, to: Size, job: Job) {
   var buffer = Buffer {}
   while @sieve.position < to and @failure is none {
     spec before = @sieve
-    spec had = @listing.listed
+    spec had = @listing.offered
     buffer.load(Span { from: @sieve.position, to }, job) catch failure {
       @failure = failure
       return

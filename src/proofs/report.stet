@@ -55,3 +55,25 @@ pub spec fn are_entries_of(entries: [Entry], all: [Row]) -> Bool {
       and entry.is_for(all[entry.from..entry.to])
   }
 }
+
+// An entry's rows are the same whichever page the draft begins on.
+pub proof fn entry_is_for_rows(draft: Draft, entry: Entry, earlier_pages: Int) {
+  require draft.entries.has(entry)
+  claim entry.from <= entry.to <= draft.rows(earlier_pages).size
+
+  spec own = draft.rows(earlier_pages)[entry.from..entry.to]
+  claim entry.is_for(own) and draft.numbers_of(entry) == own.map(row => row.number)
+
+  spec drafted = draft.drafted[entry.from..entry.to]
+  prove entry.is_for(drafted)
+  prove own == drafted.map(row => Row { ..row, earlier_pages })
+  stay_whole(drafted, earlier_pages)
+}
+
+proof fn stay_whole(own: [Row], earlier_pages: Int) {
+  require rows.are_whole(own)
+  claim rows.are_whole(own.map(row => Row { ..row, earlier_pages }))
+
+  spec moved = own.map(row => Row { ..row, earlier_pages })
+  prove every row in own { moved.has(Row { ..row, earlier_pages }) }
+}

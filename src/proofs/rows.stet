@@ -98,6 +98,31 @@ pub proof fn keep_up_with_window(
   }
 }
 
+proof fn are_among_longer(kept: [Row], all: [Row], more: [Row]) {
+  require are_among(kept, all)
+  claim are_among(kept, all + more) and are_among(kept + more, all + more)
+
+  if more.size > 0 { are_among_longer(kept, all, more[..more.size - 1]) }
+}
+
+pub proof fn match_is_kept(kept: [Row], all: [Row], own: [Row]) {
+  require abridge(kept, all), are_whole(own)
+  claim abridge(kept + own, all + own)
+
+  are_among_longer(kept, all, own)
+}
+
+pub proof fn match_is_left_out(kept: [Row], all: [Row], own: [Row], pages: Pages) {
+  require abridge(kept, all)
+  require every row in own {
+    row.is_on(pages) and have(kept, row.number, pages, row.found.verdict is :certain)
+  }
+
+  claim abridge(kept, all + own)
+
+  are_among_longer(kept, all, own)
+}
+
 pub proof fn cells_make_near_row(
   number: CaseNumber,
   written: [u8],

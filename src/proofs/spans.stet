@@ -5,11 +5,11 @@ proof fn leg_is_taken(before: Relay, leg: Leg, after: Relay, file: File, ours: D
   require before.keeps_up(file, ours), leg.is_right(file, ours), before.sieve.position == leg.start
   require after.earlier_pages == before.earlier_pages + before.sieve.page - 1,
     identical(after.sieve, leg.sieve)
-  require after.listing.listed == before.listing.listed + leg.draft.rows(after.earlier_pages)
+  require after.listing.offered == before.listing.offered + leg.draft.rows(after.earlier_pages)
   claim after.keeps_up(file, ours)
 
   rows.follow_matches(
-    before.listing.listed,
+    before.listing.offered,
     leg.draft.rows(after.earlier_pages),
     leg.draft.matches,
     after.earlier_pages,
