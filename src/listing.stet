@@ -64,7 +64,6 @@ pub fn Listing.add(edit self, draft: Draft, earlier_pages: Int) {
   var text = List<u8>()
   text.reserve(draft.size() + draft.entries.size * (@file_name.size + 8))
   for done, entry in draft.entries {
-    invariant @file_name == old @file_name and @leaves_out_repeats == old @leaves_out_repeats
     invariant @offered == old @offered + all[..report.rows_in(draft.entries, done)]
     invariant (old @listed).is_prefix_of(@listed)
       and text == rows.text_of(@listed[(old @listed).size..], @file_name.bytes)
@@ -99,7 +98,6 @@ inline fn Listing.add_entry(
   if @leaves_out_repeats {
     numbers = draft.numbers_of(entry)
     pages = (earlier_pages + entry.first_page, earlier_pages + entry.last_page)
-    prove numbers == own.map(row => row.number)
     if @recent.is_repeat(numbers, pages, entry.is_certain) {
       proof rows.match_is_left_out(@listed, @offered, own, pages)
       @offered = proof_only(@offered + own)

@@ -133,7 +133,6 @@ fn add_row(
   out.push('\n')
   blanks.push(Blank { from, at, to: out.size })
   spec row = Row { found, number, earlier_pages: 0, written, label, reason, context }
-  proof row_is_drafted(old out, old blanks, drafted, row)
   drafted = proof_only(drafted + [row])
 }
 

@@ -23,17 +23,6 @@ spec fn is_draft_of(text: [u8], blanks: [Blank], drafted: [Row]) -> Bool {
     and every index, blank in blanks { blank.is_for(drafted[index], text) }
 }
 
-proof fn row_is_drafted(text: [u8], blanks: [Blank], drafted: [Row], row: Row) {
-  require is_draft_of(text, blanks, drafted)
-  claim every blank: Blank {
-    if blank.from == text.size
-        and blank.at == blank.from + row.head().size
-        and blank.to == blank.at + row.tail().size {
-      is_draft_of(text + row.head() + row.tail(), blanks + [blank], drafted + [row])
-    }
-  }
-}
-
 // Whether these are all the rows of one match, which has the entry's pages and verdict.
 pub spec fn Entry.is_for(self, own: [Row]) -> Bool {
   rows.are_whole(own) and every row in own {
@@ -65,8 +54,6 @@ pub proof fn entry_is_for_rows(draft: Draft, entry: Entry, earlier_pages: Int) {
   claim entry.is_for(own) and draft.numbers_of(entry) == own.map(row => row.number)
 
   spec drafted = draft.drafted[entry.from..entry.to]
-  prove entry.is_for(drafted)
-  prove own == drafted.map(row => Row { ..row, earlier_pages })
   stay_whole(drafted, earlier_pages)
 }
 

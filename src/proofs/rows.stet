@@ -120,6 +120,7 @@ pub proof fn match_is_left_out(kept: [Row], all: [Row], own: [Row], pages: Pages
 
   claim abridge(kept, all + own)
 
+  // The rows that stay are still in order among the longer list.
   are_among_longer(kept, all, own)
 }
 
