@@ -14,6 +14,8 @@ import ./track { Findings }
 
 pub const header = "verdict\tnumber\tcase\tfile\tpage\treason\tcontext\n"
 
+const usual_row_bytes = 200
+
 // Rows that still lack their file and page, since a core that begins in the middle of a file can't
 // know how many pages came before.
 pub type Draft {
@@ -70,6 +72,12 @@ pub fn Draft.size(self) -> Size { @text.size }
 // Adds a row for each repair of each match.
 pub fn Draft.add(edit self, findings: Findings, ours: Docket) {
   claim @matches == old @matches + findings.matches
+
+  // Nearly every match has one row, and growing the lists a row at a time is slow.
+  @text.reserve(findings.matches.size * usual_row_bytes)
+  @blanks.reserve(findings.matches.size)
+  @numbers.reserve(findings.matches.size)
+  @entries.reserve(findings.matches.size)
 
   @numbers_seen += findings.numbers_seen
   for found in findings.matches { @add_match(found, ours) }
