@@ -211,6 +211,7 @@ spec fn Relay.keeps_up(self, file: File, ours: Docket) -> Bool {
 }
 
 fn Relay.new(take listing: Listing, job: Job) -> Relay {
+  claim result.listing.leaves_out_repeats == listing.leaves_out_repeats
   claim every file: File {
     if listing.offered.is_empty() and file.layout == job.layout { result.keeps_up(file, job.ours) }
   } by {
@@ -223,6 +224,7 @@ fn Relay.new(take listing: Listing, job: Job) -> Relay {
 fn Relay.take_over(edit self, take leg: Leg, job: Job) {
   require @sieve.position <= leg.start
   claim if old @failure is not none { @failure is not none }
+  claim @listing.leaves_out_repeats == old @listing.leaves_out_repeats
   claim every file: File {
     if succeeds
         and job.is_reading(file)
@@ -253,6 +255,7 @@ fn Relay.take_over(edit self, take leg: Leg, job: Job) {
 // Sifts what the last leg left, and hands the listing back.
 fn Relay.finish(take self, job: Job, edit listing: Listing) {
   claim if @failure is not none { fails }
+  claim if succeeds { listing.leaves_out_repeats == @listing.leaves_out_repeats }
   claim every file: File {
     if succeeds and job.is_reading(file) and @keeps_up(file, job.ours) {
       rows.are_complete(listing.offered, file, job.ours)
@@ -271,6 +274,7 @@ fn Relay.catch_up(edit self, to: Size, job: Job) {
   }
 
   claim if old @failure is not none { @failure is not none }
+  claim @listing.leaves_out_repeats == old @listing.leaves_out_repeats
   claim every file: File {
     if succeeds and job.is_reading(file) and (old self).keeps_up(file, job.ours) {
       @keeps_up(file, job.ours)
