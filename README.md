@@ -2,7 +2,7 @@
 
 Finds a firm's case numbers in the text of scanned legal notices, despite stray spaces, line breaks,
 dashes, page headings, footers and letters mistaken for digits. It lists each match with its page and
-context, and with `--near` each near miss too.
+context, and with `--near` each near miss too. `--once` leaves out a page's repeats of a case.
 
 ## Running it
     stet build -o tmp/sieve
@@ -62,6 +62,19 @@ best comes first.
   that's certain or would be on our docket, or a better near miss of the same case. Of two with the same
   fault, the better ends first, or else is shorter.
 
+## Repeats
+`--once` leaves out a mention if its case has already been listed for the same page of the same file,
+with a verdict at least as good. The rows that stay are unchanged, and in the same order.
+
+- **`certain` is better than `review`,** so a certain mention is still listed after one for review.
+- **The same page** has the same page column, so `1`, `1 to 2` and `2` are three pages. A mention in a
+  heading or a footer counts as any other. Each file starts afresh, even one that's named twice.
+- **A mention with several repairs** is only left out if every one has been listed for that page,
+  whether or not it's on the docket. Otherwise it keeps all its rows.
+- **Near rows** are never repeats, and make nothing else one.
+- **The summary** reads `2 certain, 1 for review, 3 left out, 40 seen`, or with `--near`
+  `2 certain, 1 for review, 1 near, 3 left out, 40 seen`. Its first two figures leave the repeats out.
+
 ## Limits
 These are missed, with no warning:
 - A number that's broken across a page with no heading or no footer, or a shorter one than the options
@@ -99,6 +112,8 @@ joined to a docket's bare `#`, since it looks retired.
    (src/near.stet). Wherever 15 digits lie close enough (src/digit_counts.stet), it reads back through
    the pattern with one fault to spare (src/faults.stet), and looks each mending up on the docket
    (src/misses.stet). A reading is held until no later one can share its place (src/places.stet).
+8. With `--once`, the cores work as before, and repeats are dropped as the rows are printed
+   (src/listing.stet). Only the numbers that end on the latest page are remembered (src/repeats.stet).
 
 `bench/load.py FOLDER` writes a docket of 20,000 cases, and 500 MB of notices with 800,000 numbers.
 On four cores with AVX-512 and the file in memory, they take about 0.02 s, and 0.06 s on one core. Two
@@ -111,6 +126,9 @@ more for each near row, since those wait for the end of their file. Each line of
 about 4 KB. Text that's nearly all numbers goes at 2 to 20 MB a second, and a long jumble of letters with
 two meanings, such as `SZBG`, at about 1.
 
+`--once` adds no time that can be measured to that load. It takes about 120 bytes for each different
+number that's listed on the fullest page, however many pages there are.
+
 ## What's proved
 The claims are about a *mention*: 19 characters that follow the pattern, with nothing between them but
 spaces, line breaks, headings, footers and the stray dashes described above. src/mentions.stet defines
@@ -119,7 +137,8 @@ numbered as in NOTES.md.
 
 For a pipe or a file under 1 MB, these hold from the bytes that are read to the bytes that are printed.
 They cover the vector code and the skim as well as the byte-by-byte path. They're about the `certain` and
-`review` rows, and hold of those with `--near` too, for a file of any size.
+`review` rows, and hold of those with `--near` too, for a file of any size. With `--once`, the first is
+about the rows before the repeats are left out.
 
 1. Every mention that has a repair on the docket is listed. No mark, lane, shape or running remainder
    rules one out.
@@ -130,6 +149,12 @@ They cover the vector code and the skim as well as the byte-by-byte path. They'r
    the same one. None is in a footer, except on the page where the number ends.
 5. Every listed mention has a repair on the docket, and its rows give the pages that it begins and
    ends on. Each form feed counts once.
+
+For the same inputs, these hold of the `certain` and `review` rows that are printed with `--once`:
+- The rows are some of that full list, unchanged and in order (rule 10), and a mention keeps all its rows
+  or none (rule 3).
+- A number that has a row for a page in the full list still has one with the same page column, and a
+  `certain` one if it had one (rule 11).
 
 For any input:
 - A docket is only accepted if it has a case, and each line that isn't blank or a comment begins with
@@ -146,7 +171,8 @@ For any input:
 - **For a larger file, each step is proved, but the loop that runs them is only tested.** A core's
   rows are right for its span. The relay keeps rules 1 to 5 when it takes them over or sifts what lies
   between, and has listed everything if it finishes without a failure. The `cores.fold_stream` in
-  `spans.sift` joins those steps. That the spans arrive in order is checked at run time.
+  `spans.sift` joins those steps. That the spans arrive in order is checked at run time. The rules of
+  `--once` are proved of each batch of rows that the relay prints.
 - **The tables of look-alikes, spaces and dashes are taken as given** (`classify` and `stand_in`), since
   the claims use them too. Tests compare them with the model's own lists, and with Unicode's spaces.
 - **They assume that a file doesn't change while it's read.** If its size or its time has changed by
@@ -163,14 +189,16 @@ The lemmas are in src/proofs/. `stet prove --list-claims` lists the claims.
 - That every near miss is found, that just the right ones are left out, and that none takes a character
   from a heading or a footer (rules 7 and 9). So are the near rows' order and pages, and that the other
   rows are the same to the byte with `--near` as without.
+- That `--once` leaves out every repeat, and that the rows that stay are the same to the byte as in a run
+  without it. The proofs only compare them with the same run's full list.
 - A row's label, reason and context, the summary and the warnings.
 - That a file fails if it changes during the run, or is the one that the list goes to.
 - That a good docket is accepted, that the files and options on the command line are the ones that are
   used, and which exit code a failure gets.
 
-Tests compare the matches, the near misses and the printed rows with those of plain models, on randomly
-damaged scans. They compare spans of random sizes with one pass, and the vector code, the docket, the
-repairs and the cleaning of text with plain versions. The command and the spans also run while reads
-fail. A script checks that 230 MB of notices give exactly the cases and near misses that were planted.
-Others change files while they're sifted, and try files that aren't text at each size and through a slow
-pipe.
+Tests compare the matches, the near misses, the repeats and the printed rows with plain models, on
+randomly damaged scans. They compare spans of random sizes with one pass, and the vector code, the
+docket, the repairs and the cleaning of text with plain versions. The command and the spans also run
+while reads fail. A script checks that 230 MB of notices give exactly the cases and near misses that
+were planted. Others plant repeats in large files, change files while they're sifted, and try files that
+aren't text at each size and through a slow pipe.
