@@ -1,0 +1,53 @@
+# Reviews
+
+## 2027-01-07, of 7bfddc0 (after `--once`)
+**No bug was found.**
+
+### What was tried
+All of it ran on the built program.
+- **A separate Python model,** written from README.md and NOTES.md, on about 14,000 randomly damaged
+  scans and 16 long ones. It agreed on the verdicts, numbers, pages and summary, by file and by pipe,
+  with and without `--once`, and with 0 to 2 lines of heading and 0 to 5 of footer. On 4,600 of the
+  scans it also checked the near rows.
+- **About 3,000 scans with bytes that aren't UTF-8,** a tenth of them over 1 MB. A file on 1 to 8 cores
+  gave the same bytes as a pipe that was fed in small pieces, and `--near` changed no other row.
+- **Files** that were cut short, overwritten, renamed over or removed during the run, or named twice.
+  Also links, FIFOs, a folder, gzip, UTF-16, standard input that was partly read, a full disk, odd
+  names, odd dockets, and the list piped back in.
+- **Sizes:** the 500 MB load with each option, a docket of a million cases, a page with a million
+  different numbers and 500,000 pages after it, a gap of 40 MB inside a number, and two million pages
+  that are all footer. None took over 6 s.
+- The 21 given cases.
+
+### For the owner to decide
+These aren't bugs, since README.md or NOTES.md allows each. But each could hurt, and exits with 0. The
+worst come first. The docket has 0012345.2026.104-86 and 1555088.2026.007-59. Unless a warning is
+mentioned, there's none, as long as the file has some other number in it.
+
+1. **A footer that the options don't mention loses a case, or invents one.** By default there's no
+   footer, so a bare page number is enough.
+   - `Autos 00123\n12\n\fDiario\n45.2026.104-86` gives no row, even with `--near`.
+   - `Autos 058\n155\n\fDiario\n5088.2026.007-59` is another firm's 0585088.2026.007-59 at the foot of
+     page 155. It's listed as our 1555088.2026.007-59, and as `certain`.
+
+   Should `--footer-lines` have to be given, or a number that crosses a page without it go to review?
+2. **A page that lacks its heading or footer loses a case.** `fim\fAutos 00123\n45.2026.104-86` gives no
+   row. Nor does `Autos 00123\n\fDiario\n45.2026.104-86` with `--footer-lines 1`. `--near` doesn't help.
+   One setting has to fit every page of a run. Should such numbers be listed for review?
+3. **A scan that partly failed looks like a good one.** Blank pages among others, a file that ends at
+   `Autos 0012345.20`, one whose last 5,000 bytes are zeros, and a pipe whose writer failed all pass.
+   Should blank pages be counted in a warning, and a late zero byte fail the file?
+4. **A case that's joined to the docket's line before isn't searched for.** After a label it gets a
+   warning. After a bare `#`, as in `#1555088.2026.007-59 Lima`, it gets none. Should a warning about
+   the docket change the exit code?
+5. **Without `--near`, a character that looks harmless hides a case.** `0012345.2026.104–86` in a
+   Windows-1252 file, where the dash is the byte 0x96, gives no row, and nothing says that the file
+   isn't UTF-8. Nor does a number with an invisible U+200C, U+200D or U+2060 in it, though U+200B and
+   U+FEFF are passed over. Should those count as spaces, and a file that isn't UTF-8 get a warning?
+6. **With `--near`, a digit that stands before a damaged number can hide it.** `fls. 3 155588.2026.007-59`
+   is our 1555088.2026.007-59 with a digit lost. It gives no row, because 3155588.2026.007-59 passes the
+   check. Should a number only leave out a near miss if it isn't broken by a space?
+7. **`--once` lists a case again if the mention has a repair that's new to the page** (the open question
+   in NOTES.md). `0012345.2026.104-86 e OO1Z345.2026.104-BG` gives the certain row and both review rows,
+   and `0 left out`. The ticket could be read as leaving those two out. It costs a second look at the
+   page, and loses nothing.
