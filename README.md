@@ -130,71 +130,71 @@ two meanings, such as `SZBG`, at about 1.
 number that's listed on the fullest page, however many pages there are.
 
 ## What's proved
-The claims are about a *mention*: 19 characters that follow the pattern, with nothing between them but
-spaces, line breaks, headings, footers and the stray dashes described above. src/mentions.stet defines
-that, and pages, headings and footers, a byte at a time. src/rows.stet defines a row. The rules are
-numbered as in NOTES.md.
+A *mention* is 19 characters that follow the pattern, with nothing between them but spaces, line breaks,
+headings, footers and the stray dashes described above. Its *repairs* are the numbers that it could be
+a scan of, and that pass the check. The rules are numbered as in NOTES.md.
 
-For a pipe or a file under 1 MB, these hold from the bytes that are read to the bytes that are printed.
-They cover the vector code and the skim as well as the byte-by-byte path. They're about the `certain` and
-`review` rows, and hold of those with `--near` too, for a file of any size. With `--once`, the first is
-about the rows before the repeats are left out.
+These hold of the `certain` and `review` rows, from the bytes that are read to the bytes that are
+printed. They're proved for a pipe, a file under 1 MB, or any file with `--near`. **For a larger file
+without `--near`, they're only proved in part,** as "Where the proofs stop" explains.
 
-1. Every mention that has a repair on the docket is listed. No mark, lane, shape or running remainder
-   rules one out.
+1. Every mention that has a repair on the docket is listed, unless `--once` leaves it out.
 2. A row only says `certain` if its number is what was scanned, character for character, with no
    stray dash, and passes the check.
-3. A listed mention has a row for every repair that passes the check, and for no other number.
-4. A row's characters are the file's own, in order. Either none of them is in a heading, or all are in
-   the same one. None is in a footer, except on the page where the number ends.
+3. A listed mention has a row for each of its repairs, and for no other number.
+4. A listed mention's characters are the file's own, in order. Either none of them is in a heading, or
+   all are in the same one. None is in a footer, except on the page where the number ends.
 5. Every listed mention has a repair on the docket, and its rows give the pages that it begins and
-   ends on. Each form feed counts once.
+   ends on.
 
-For the same inputs, these hold of the `certain` and `review` rows that are printed with `--once`:
-- The rows are some of that full list, unchanged and in order (rule 10), and a mention keeps all its rows
-  or none (rule 3).
-- A number that has a row for a page in the full list still has one with the same page column, and a
-  `certain` one if it had one (rule 11).
+For the same inputs, this is proved of those rows with `--once`:
+- It only leaves rows out, and the rest are unchanged and in order (rule 10). A mention keeps all its
+  rows or none (rule 3).
+- A number that had a row for a page still has one with the same page column, and a `certain` one if it
+  had one (rule 11).
 
 For any input:
 - A docket is only accepted if it has a case, and each line that isn't blank or a comment begins with
   a number that passes the check. Its cases are then exactly those numbers, and none from a label.
-- Apart from `--help`, the exit code is only 0 if the docket was accepted and no input failed (rule 6).
-  An input of the three kinds that aren't text always fails, and no other is taken for one of them.
+- Once the command line has been accepted, the exit code is only 0 if the docket was accepted too, and
+  no input failed (rule 6). A file that isn't text, as defined above, always fails.
 - A row is one line of seven cells, whatever a notice, a label or a file's name holds.
-- As many rows are printed for near misses as were found. Each says `near` and gives the number of one
-  of them, so none is ever called certain (rule 8).
-- Once a fault has been mended, the cases that are taken for it are exactly those on the docket that the
-  mended text could be, with any digit for a wrong or lost one. Finding the mendings is only tested.
+- A near miss's row always says `near`, so it's never called certain (rule 8).
+- Once a near miss's fault has been mended, looking it up gives exactly those of our cases that it
+  could be. Finding the faults, and getting each near miss onto the list, are only tested.
 
 ### Where the proofs stop
-- **For a larger file, each step is proved, but the loop that runs them is only tested.** A core's
-  rows are right for its span. The relay keeps rules 1 to 5 when it takes them over or sifts what lies
-  between, and has listed everything if it finishes without a failure. The `cores.fold_stream` in
-  `spans.sift` joins those steps. That the spans arrive in order is checked at run time. The rules of
-  `--once` are proved of each batch of rows that the relay prints.
+- **A file of 1 MB or more is shared among the cores, unless you give `--near`.** Each core's rows are
+  proved right, and so is each step that joins them, fills a gap between them or leaves out repeats.
+  The loop that runs those steps (in `spans.sift`) is only tested. That the parts arrive in order is
+  checked at run time.
+- **Rules 1 to 5 are about an input that's read to its end.** That a good docket, file or command line
+  is never refused is only tested.
+- **Headings and footers are whatever the options say.** If the pages differ, a case may be missed, or a
+  wrong one called certain (see "Limits").
 - **The tables of look-alikes, spaces and dashes are taken as given** (`classify` and `stand_in`), since
   the claims use them too. Tests compare them with the model's own lists, and with Unicode's spaces.
-- **They assume that a file doesn't change while it's read.** If its size or its time has changed by
-  the end, the run fails.
+- **The proofs assume that a file doesn't change while it's read.** If its size or its time has changed
+  by the end, the run fails.
 - **They're about runs that end without a panic.** Indexes and sums that aren't proved are checked at
-  run time, and so is that a reading's first page is still on record. A panic exits with 101.
+  run time. A panic exits with 101.
 
-The lemmas are in src/proofs/. `stet prove --list-claims` lists the claims.
+src/mentions.stet defines mentions, pages, headings and footers, and src/rows.stet defines a row. The
+lemmas are in src/proofs/. `stet prove --list-claims` lists the claims.
 
 ## What's only tested
 - That a mention is listed just once and in order, and that an exact one is called certain unless it
   touches a digit.
 - That a number on one page gets the same rows with `--footer-lines` as without.
-- That every near miss is found, that just the right ones are left out, and that none takes a character
-  from a heading or a footer (rules 7 and 9). So are the near rows' order and pages, and that the other
-  rows are the same to the byte with `--near` as without.
+- That every near miss is found and printed, that just the right ones are left out, and that none takes a
+  character from a heading or a footer (rules 7 and 9). So are the near rows' order and pages, and that
+  the other rows are the same to the byte with `--near` as without.
 - That `--once` leaves out every repeat, and that the rows that stay are the same to the byte as in a run
-  without it. The proofs only compare them with the same run's full list.
-- A row's label, reason and context, the summary and the warnings.
+  without it. The proofs only compare them with what the same run found.
+- A row's label, file name, reason and context, the summary and the warnings.
 - That a file fails if it changes during the run, or is the one that the list goes to.
-- That a good docket is accepted, that the files and options on the command line are the ones that are
-  used, and which exit code a failure gets.
+- That the files and options on the command line are the ones that are used, that a bad option doesn't
+  exit with 0, and which exit code each failure gets.
 
 Tests compare the matches, the near misses, the repeats and the printed rows with plain models, on
 randomly damaged scans. They compare spans of random sizes with one pass, and the vector code, the
