@@ -51,3 +51,49 @@ mentioned, there's none, as long as the file has some other number in it.
    in NOTES.md). `0012345.2026.104-86 e OO1Z345.2026.104-BG` gives the certain row and both review rows,
    and `0 left out`. The ticket could be read as leaving those two out. It costs a second look at the
    page, and loses nothing.
+
+## 2027-01-08, of 438f491 (the same code, where the last review didn't look)
+**No bug was found.**
+
+### What was tried
+All of it ran on the built program.
+- **Every cell of every row,** including the label, reason and context, against a new Python model. It
+  agreed on about 2,800 scans with `--near` and 30,000 rows, though it didn't check the order of a
+  mention's repairs. The dockets had cases a few digits apart. The prose had CPFs, CNPJs, real court
+  numbers, emoji and control characters, with up to 7 lines of heading and 9 of footer.
+- **The joins between reads and between cores.** Damaged scans were slid over the 64, 128 and 256 KB
+  marks of a large file, with and without `--near`. No byte of the list changed in 14,000 runs.
+- **A processor without AVX-512,** by way of Valgrind. The lists were the same to the byte.
+- **Waits of five minutes** for the docket, the notices, a FIFO's writer and the list's reader. Also a
+  terminal, a socket that's reset, non-blocking pipes, closed streams and a limit on the list's size.
+- **Sizes:** 60,000 files with 32 descriptors, a large file named 5,000 times among bad ones, 60,000
+  warnings to a slow reader, a number across the 4 GB mark, a docket of 20,000 consecutive cases, and
+  2 MB each of 26 kinds of scanner debris.
+- Repeated, misspelled and huge options, odd values of `STET_CORES`, and odd labels.
+
+### For the owner to decide
+The seven gaps above still stand. These are new. None breaks a rule in NOTES.md, but each could hurt, and
+exits with 0. The docket is as above, and there's no warning as long as the file has some other number.
+
+8. **Two columns side by side, or line numbers in the margin, lose a case or invent one.** README.md's
+   limits don't name either layout.
+   - `autos 00123      Vistos. Defiro o pedido\n45.2026.104-86, em 5 dias.` gives no row, even with
+     `--near`. Nor does `11 Autos 00123\n12 45.2026.104-86`.
+   - `Autos 058          conforme fls. 155\n5088.2026.007-59   Intime-se.` has another firm's
+     0585088.2026.007-59 in its left column. It's listed as our 1555088.2026.007-59, and as `certain`.
+
+   Does the scanner always give one column after the other? If so, README.md should say that it has to.
+9. **A label with an opening quote and no closing one hides later rows from a CSV reader.** With the
+   docket line `0012345.2026.104-86 "Silva v. Fone`, three rows are printed, but Python's `csv` module
+   reads them as one. A label such as `=1+1` is also printed as it is, though the context is guarded
+   against formulas. Does the list go into a spreadsheet, and should labels be made safe for one?
+10. **A scan that's saved as one file for each page loses the numbers that cross pages.** `Autos 00123\n\f`
+    in one file and `Diario\n45.2026.104-86` in the next give no row, as NOTES.md says. Piping both
+    through `cat` finds it. Should README.md's limits say so?
+11. **A second docket, or an old list, is taken for notices.** `sieve docket1 docket2 notices`, as from
+    `docket*`, doesn't search for the second docket's cases. Yesterday's list among today's files gives
+    `certain` rows for yesterday's cases. Should a file that looks like either get a warning?
+12. **With `--near` and an unlucky docket, a run of one letter is very slow.** With just the case
+    4958549.2024.547-05, 1,250 lines of 79 `G`s (100 KB) take 24 s, against 0.02 s with just
+    0012345.2026.104-86. README.md gives about 1 MB a second for a jumble of such letters. It isn't
+    counted as a bug, since a real scan is unlikely to have so many, and such dockets were rare.
