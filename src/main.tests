@@ -810,3 +810,23 @@ fn places_in(list: Str, start: Str) -> Set<Text> {
   rows = list.lines().filter(row => row.starts_with(start)).map(row => row.split('\t').list())
   Set.of(rows.map(row => "{row[1]}|{row[4]}"))
 }
+
+test "a copy that ends in zero bytes fails the run, and is still sifted" with scenarios {
+  with_tool(() => {
+    write_file("cases", three_cases)
+    write_file(
+      "a",
+      "Autos 0012345.2026.104-86 fim\n{"Cumpra-se.\n".repeat(120)}{"\u{0}".repeat(8)}",
+    )
+    write_file("b", "Autos 1555088.2026.007-59 fim\n")
+    result = run_command("cases a b")
+    expect result.exit_code == 1
+    expect lines_of(result) == [
+      "certain|0012345.2026.104-86|Silva|a|1|exact|…Autos [0012345.2026.104-86] fim Cumpra-se. Cumpra-se. Cumpra-se. Cumpra-se.…",
+      "certain|1555088.2026.007-59|Lima|b|1|exact|…Autos [1555088.2026.007-59] fim …",
+      "sieve: a: it has a zero byte, so it isn't UTF-8 text",
+      "sieve: 2 certain, 0 for review, 2 seen",
+      "sieve: the list is incomplete: 1 of the files couldn't be read",
+    ]
+  })
+}
