@@ -214,6 +214,6 @@ pub const blanks: List<Char> = " \t\n\u{B}\u{C}\r\u{A0}".char_list() + damage.wi
 // Whether a file may pass for a day's notices.
 pub fn is_text(file: [u8]) -> Bool {
   not file.starts_with("%PDF-")
-    and not file.first_items(1024).has(0)
+    and not file.has(0)
     and file.utf8_lossy().char_list().any(each => not blanks.has(each))
 }

@@ -2,12 +2,20 @@
 # Checks that $PROGRAM knows which files aren't text, whatever their size and however they arrive.
 import itertools
 import os
+import random
 import subprocess
 import time
 
 COMMAND = [os.environ["PROGRAM"], "docket"]
 SILVA = b"Autos 0012345.2026.104-86\n"
 BLANKS = " \t\r\n\f\u00a0\u2009\u2028\ufeff".encode()
+PROSE = "Intime-se o réu, em 5 dias.\n".encode()
+rng = random.Random(1)
+
+
+def with_zero(text):
+    at = rng.randrange(len(text))
+    return text[:at] + b"\0" + text[at:]
 
 
 def cases(padding):
@@ -17,7 +25,9 @@ def cases(padding):
         (b"%PDF 1.7\n" + padding + SILVA, None),
         (b"x" + b"%PDF-" * (len(padding) // 5), None),
         (b" " * 1023 + b"\0" + padding + SILVA, b"zero byte"),
-        (b" " * 1024 + b"\0" * len(padding), None),
+        (b" " * 1024 + b"\0" * len(padding), b"zero byte"),
+        (SILVA + padding + b"\0", b"zero byte"),
+        *((with_zero(PROSE * (len(padding) // 30 + 1)) + SILVA, b"zero byte") for _ in range(8)),
         (padding, b"blank"),
         (padding + b"x", None),
         (padding + SILVA + padding, None),
