@@ -15,8 +15,8 @@
 4. A page's heading or footer never contributes digits to a number that it falls inside.
 5. Every match includes a case from our docket, and sends me to the right page.
 6. A mistyped docket or a file that couldn't be read never looks like a day with no notices. Nor does
-   a file that isn't text: one that begins with `%PDF-`, has a zero byte in its first 1,024 bytes, or
-   has nothing but spaces, line ends and form feeds.
+   a file that isn't text: one that begins with `%PDF-`, has a zero byte anywhere, or has nothing but
+   spaces, line ends and form feeds.
 7. With `--near`, no near miss of ours goes unlisted, unless its place has a mention of the same case, a
    number that's certain or would be on our docket, or a better near miss of the same case.
 8. A near miss is never called certain, and `--near` never adds, drops or changes a `certain` or

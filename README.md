@@ -32,7 +32,7 @@ That prints these rows, separated by tabs. The file and most of the context are 
   that carries on to a later page passes over the footer, which isn't a repair. On the page where a
   number ends, the footer is ordinary text.
 - **A file that isn't text** is still sifted, but counts as one that couldn't be read. That's one that
-  begins with `%PDF-`, has a zero byte in its first 1,024 bytes, or is empty or blank.
+  begins with `%PDF-`, has a zero byte anywhere, or is empty or blank.
 - **The exit code** is 0 if everything was read, even with no matches. It's 1 if a file couldn't be
   read, 2 for a bad docket or option, and 3 if the list couldn't be written. It's also 1 if a file
   changed during the run, or is the one that the list goes to. Read the warnings on standard error too,

@@ -1,6 +1,7 @@
 // Finds out whether a file isn't text, so that it never looks like a day with no notices.
 import ./classes
 import ./mentions { File, is_gap }
+import ./survey { Survey }
 import ./window { Window }
 
 pub table Flaw | message: LogLine {
@@ -9,19 +10,19 @@ pub table Flaw | message: LogLine {
   blank        | "it's empty or blank"
 }
 
-pub spec fn is_text(file: File) -> Bool {
+pub spec fn is_text(file: File) -> Bool { begins_as_text(file) and not file.bytes.has(0) }
+
+pub spec fn begins_as_text(file: File) -> Bool {
   not "%PDF-".bytes.is_prefix_of(file.bytes)
-    and (every at in 0..min(file.bytes.size, 1024) { file.bytes[at] != 0 })
     and any at in 0..file.bytes.size { not is_gap(file.bytes[at]) }
 }
 
 const pdf_start = "%PDF-"
-const head_bytes = 1024  // A zero byte only counts among these.
 
+// It only needs the start of a file. Zero bytes are left to the survey, which sees it all.
 pub type Inspection {
   pub readonly position: Size = 0,  // The first byte in the file that it hasn't seen.
   is_pdf: Bool = false,
-  has_zero: Bool = false,
   is_blank: Bool = true,
 }
 
@@ -31,7 +32,6 @@ pub spec fn Inspection.follows(self, file: File) -> Bool {
 
   @position <= file.bytes.size
     and @is_pdf == (@position >= pdf_start.size and pdf_start.bytes.is_prefix_of(file.bytes))
-    and @has_zero == (any at in 0..min(@position, head_bytes) { file.bytes[at] == 0 })
     and @is_blank == every at in 0..@position { is_gap(file.bytes[at]) }
 }
 
@@ -53,20 +53,27 @@ pub fn Inspection.look_at(edit self, window: Window) {
 
   text = window.bytes[..window.end]
   if window.offset == 0 and text.starts_with(pdf_start) { @is_pdf = true }
-  if text.first_items(max(head_bytes - window.offset, 0)).has(0) { @has_zero = true }
   @is_blank = @is_blank and text.all(byte => classes.is_gap(byte))
   @position = max(@position, window.offset + window.end)
 }
 
 // Whether the rest of the file can make no difference.
-pub fn Inspection.is_settled(self) -> Bool { @position >= head_bytes and not @is_blank }
+pub fn Inspection.is_settled(self) -> Bool { @position >= pdf_start.size and not @is_blank }
 
-pub fn Inspection.flaw(self) -> Flaw? {
+pub fn Inspection.flaw(self, survey: Survey) -> Flaw? {
   claim every file: File {
     if @follows(file) and (@is_settled() or @position >= file.bytes.size) {
-      (result is none) == is_text(file)
+      (result is none) == (begins_as_text(file) and not survey.has_zero)
     }
   }
 
-  if @is_pdf { :pdf } else if @has_zero { :zero_byte } else if @is_blank { :blank } else { none }
+  if @is_pdf {
+    :pdf
+  } else if survey.has_zero {
+    :zero_byte
+  } else if @is_blank {
+    :blank
+  } else {
+    none
+  }
 }

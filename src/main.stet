@@ -14,6 +14,7 @@ import ./rows
 import ./sieve { Sieve }
 import ./spaces
 import ./spans
+import ./survey { Survey }
 import ./window { Window }
 
 // Finds the docket's case numbers in the text of scanned notices.
@@ -78,16 +79,19 @@ fn sift_stream(
   }
 
   var sieve = Sieve.new(layout), offset: Size = 0, text = List<u8>()
-  var inspection = Inspection.new()
+  var inspection = Inspection.new(), survey = Survey.new()
   proof rows.none_keep_up(sieve, ours)
   spec name = input.name
   loop {
     invariant input.name == name and list.file_name == (old list).file_name
     invariant list.leaves_out_repeats == (old list).leaves_out_repeats
     invariant input.position() == offset and input.end == system.no_limit
+    invariant survey.start == 0 and survey.position == sieve.position
     invariant io.printed() == rows.text_of(list.listed, list.file_name.bytes)
     invariant every file: File {
-      if is_input(name, file, layout) { offset <= file.bytes.size and inspection.follows(file) }
+      if is_input(name, file, layout) {
+        offset <= file.bytes.size and inspection.follows(file) and survey.follows(file)
+      }
     }
 
     invariant every file: File {
@@ -111,12 +115,13 @@ fn sift_stream(
     }
 
     inspection.look_at(buffered)
+    survey.look_at(buffered)
     draft = Draft.of(sieve.sift(buffered, ours), ours)
     list.add(draft, 0)
     proof rows.keep_up_with_window(had, draft, before, sieve, buffered, 0, ours)
     proof rows.keep_up_to_the_end(list.offered, sieve, 0, ours)
     if edit search is some(near_misses) { near_misses.sift(buffered, ours) }
-    if is_last { return inspection.flaw() }
+    if is_last { return inspection.flaw(survey) }
 
     next_offset = window.read_start_for(sieve.position)
     input.skip(next_offset - offset)
@@ -159,8 +164,8 @@ fn sift_input(
   // The search for near misses takes a file in order, so it isn't shared among the cores.
   input = file.reader()
   found = if search is none and input.size() is some(size) and size >= shortest_shared_file {
-    spans.sift(file, size, layout, ours, edit list)
-    spans.find_flaw(file, size, layout, ours)
+    survey = spans.sift(file, size, layout, ours, edit list)
+    spans.find_flaw(file, size, layout, ours, survey)
   } else {
     sift_stream(input, layout, ours, edit search, edit list)
   }

@@ -8,7 +8,7 @@ part proofs/spans
 import cores
 import io
 import ./docket { Docket }
-import ./inspection { Flaw, Inspection, is_text }
+import ./inspection { Flaw, Inspection, begins_as_text }
 import ./layout { Layout }
 import ./listing { Listing }
 import ./matches { Match }
@@ -17,6 +17,7 @@ import ./report { Draft }
 import ./rows
 import ./sieve { Sieve }
 import ./spaces { overhang }
+import ./survey { Survey }
 import ./track { are_right, include }
 import ./window { Window, margin }
 
@@ -41,7 +42,7 @@ spec fn Job.is_reading(self, file: File) -> Bool {
   is_input(@file.name, file, @layout) and file.bytes.size == @size
 }
 
-// Lists the matches in the file's first `size` bytes.
+// Lists the matches in the file's first `size` bytes, and returns the survey of those bytes.
 pub fn sift(
   file: io.File,
   size: Size,
@@ -49,7 +50,7 @@ pub fn sift(
   ours: Docket,
   edit listing: Listing,
   sizes: Sizes = Sizes {},
-) {
+) -> Survey {
   claim if succeeds { Relay.finish returned _ }
 
   job = Job { file, size, layout, ours, sizes }
@@ -69,10 +70,10 @@ pub fn sift(
 }
 
 // Returns why the file isn't text, if it isn't. One small read nearly always settles that.
-pub fn find_flaw(file: io.File, size: Size, layout: Layout, ours: Docket) -> Flaw? {
+pub fn find_flaw(file: io.File, size: Size, layout: Layout, ours: Docket, survey: Survey) -> Flaw? {
   claim every whole: File {
     if succeeds and is_input(file.name, whole, layout) and whole.bytes.size == size {
-      (result is none) == is_text(whole)
+      (result is none) == (begins_as_text(whole) and not survey.has_zero)
     }
   }
 
@@ -87,7 +88,7 @@ pub fn find_flaw(file: io.File, size: Size, layout: Layout, ours: Docket) -> Fla
     inspection.look_at(buffer.window())
   }
 
-  inspection.flaw()
+  inspection.flaw(survey)
 }
 
 // Drafts are used again, because memory that one core allocates and another frees piles up in the
@@ -116,7 +117,7 @@ fn Job.next_span(self, edit from: Size, core_count: Int) -> Span? {
 }
 
 // What one core did with a span. Its pages count from 1 at `start`.
-data Leg { start: Size, draft: Draft, sieve: Sieve }
+data Leg { start: Size, draft: Draft, sieve: Sieve, survey: Survey }
 
 // Whether it begins at rest, has only right matches, and has or awaits each of ours from there on.
 spec fn Leg.is_right(self, file: File, ours: Docket) -> Bool {
@@ -126,6 +127,8 @@ spec fn Leg.is_right(self, file: File, ours: Docket) -> Bool {
   file.is_at_rest(@start)
     and @sieve.follows(file)
     and @sieve.earlier_pages(file) == earlier_pages
+    and @survey.follows(file)
+    and (@survey.start, @survey.position) == (@start, @sieve.position)
     and are_right(@draft.matches, file, earlier_pages, ours)
     and every mention: Mention {
       if rows.concerns(mention, file, ours) and @start <= mention.offsets[0] {
@@ -143,22 +146,23 @@ fn Job.sift_span(self, span: Span) -> Leg? {
   buffer.load(span, self)
   var sieve = try Sieve.from_next_rest(@layout, span.from, buffer.window(), @ours)
   start = sieve.position
-  var draft = Spares.borrow()
+  var draft = Spares.borrow(), survey = Survey.new(start)
   draft.clear()
   loop {
     invariant every file: File {
       if @is_reading(file) {
-        buffer.is_in(file) and Leg { start, draft, sieve }.is_right(file, @ours)
+        buffer.is_in(file) and Leg { start, draft, sieve, survey }.is_right(file, @ours)
       }
     }
 
     findings = sieve.sift(buffer.window(), @ours)
     draft.add(findings, @ours)
+    survey.look_at(buffer.window())
     if sieve.position == span.to or draft.size() >= @sizes.longest_draft { break }
     buffer.load(Span { from: sieve.position, to: span.to }, self)
   }
 
-  Leg { start, draft, sieve }
+  Leg { start, draft, sieve, survey }
 }
 
 // Holds one window at a time.
@@ -197,17 +201,20 @@ fn Buffer.window(self) -> Window {
   Window { ..whole, end: @end - whole.offset }
 }
 
-// Everything before its sieve's position has been listed.
+// Everything before its sieve's position has been listed and surveyed.
 type Relay {
   sieve: Sieve,
   earlier_pages: Int = 0,  // Those before the one that the sieve calls page 1.
   listing: Listing,
+  survey: Survey = Survey.new(),
   failure: io.Error? = none,  // It's kept here because a fold that fails drops the listing's tally.
 }
 
 // Whether its rows are right, its pages add up, and it has listed or awaits each of our mentions.
 spec fn Relay.keeps_up(self, file: File, ours: Docket) -> Bool {
   rows.keep_up(@listing.offered, @sieve, @earlier_pages, file, ours)
+    and @survey.follows(file)
+    and (@survey.start, @survey.position) == (0, @sieve.position)
 }
 
 fn Relay.new(take listing: Listing, job: Job) -> Relay {
@@ -241,6 +248,7 @@ fn Relay.take_over(edit self, take leg: Leg, job: Job) {
   spec before = self
   @earlier_pages += @sieve.page - 1
   @listing.add(leg.draft, @earlier_pages)
+  @survey.join(leg.survey)
   @sieve = take leg.sieve
   Spares.give_back(take leg.draft)
   prove every file: File {
@@ -253,12 +261,12 @@ fn Relay.take_over(edit self, take leg: Leg, job: Job) {
 }
 
 // Sifts what the last leg left, and hands the listing back.
-fn Relay.finish(take self, job: Job, edit listing: Listing) {
+fn Relay.finish(take self, job: Job, edit listing: Listing) -> Survey {
   claim if @failure is not none { fails }
   claim if succeeds { listing.leaves_out_repeats == @listing.leaves_out_repeats }
   claim every file: File {
     if succeeds and job.is_reading(file) and @keeps_up(file, job.ours) {
-      rows.are_complete(listing.offered, file, job.ours)
+      rows.are_complete(listing.offered, file, job.ours) and result.is_of(file)
     }
   }
 
@@ -266,6 +274,7 @@ fn Relay.finish(take self, job: Job, edit listing: Listing) {
   proof rows.keep_up_to_the_end(@listing.offered, @sieve, @earlier_pages, job.ours)
   listing = @listing
   if @failure is some(failure) { fail failure }
+  @survey
 }
 
 fn Relay.catch_up(edit self, to: Size, job: Job) {
@@ -293,6 +302,7 @@ fn Relay.catch_up(edit self, to: Size, job: Job) {
     piece = buffer.window()
     draft = Draft.of(@sieve.sift(piece, job.ours), job.ours)
     @listing.add(draft, @earlier_pages)
+    @survey.look_at(piece)
     proof rows.keep_up_with_window(had, draft, before, @sieve, piece, @earlier_pages, job.ours)
   }
 }

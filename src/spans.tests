@@ -26,7 +26,7 @@ fn in_spans(
   var rows = Listing.new("day", leaves_out_repeats: once)
   Fs.files["day"] = copy text
   Stdout.out = []
-  sift(io.open("day"), text.size, layout, our_docket(), edit rows, sizes)
+  _ = sift(io.open("day"), text.size, layout, our_docket(), edit rows, sizes)
   (Stdout.out, rows.tally)
 }
 
@@ -137,10 +137,30 @@ test "whichever reads fail, it lists the whole file or else fails after a start 
 
   var rows = Listing.new("day")
   is_read = simulate(() => {
-    sift(file, text.size, Layout {}, our_docket(), edit rows, small) catch _ { return false }
+    _ = sift(file, text.size, Layout {}, our_docket(), edit rows, small) catch _ { return false }
     true
   })
 
   expect whole.count(byte => byte == '\n') > 5
   expect if is_read { Stdout.out == whole } else { whole.starts_with(Stdout.out) }
+}
+
+fn survey_in_spans(text: [u8], edit rng: random.Rng) -> Survey {
+  sizes = Sizes {
+    window: 1 + rng.below(300),
+    shortest_span: 1,
+    longest_span: 1 + rng.below(600),
+    longest_draft: rng.below(1000),
+  }
+
+  var rows = Listing.new("day")
+  Fs.files["day"] = copy text
+  layout = Layout { heading_lines: rng.below(3), footer_lines: rng.below(3) }
+  sift(io.open("day"), text.size, layout, our_docket(), edit rows, sizes)
+}
+
+test "a zero byte is found in whichever span it is, or between two" (seed: u32) {
+  var rng = random.new(seed), text = damage.notices(edit rng, Layout {}, 200)
+  if rng.below(4) > 0 { text.insert(rng.below(text.size + 1), 0) }
+  expect survey_in_spans(text, edit rng).has_zero == text.has(0)
 }

@@ -6,6 +6,8 @@ proof fn leg_is_taken(before: Relay, leg: Leg, after: Relay, file: File, ours: D
   require after.earlier_pages == before.earlier_pages + before.sieve.page - 1,
     identical(after.sieve, leg.sieve)
   require after.listing.offered == before.listing.offered + leg.draft.rows(after.earlier_pages)
+  require after.survey.follows(file), after.survey.start == 0
+  require after.survey.position == leg.survey.position
   claim after.keeps_up(file, ours)
 
   rows.follow_matches(
