@@ -830,3 +830,27 @@ test "a copy that ends in zero bytes fails the run, and is still sifted" with sc
     ]
   })
 }
+
+test "blank pages get one warning, which counts them and names the first" with scenarios {
+  with_tool(() => {
+    files: List<Text> = [
+      "Autos 0012345.2026.104-86 fim\n\u{C}Diário\n\u{C}\u{C} \t\r\n\n\u{C}Diário\nAutos 1555088.2026.007-59 fim\n\u{C}\n",
+    ]
+
+    expect lines_for("", files) == [
+      "certain|0012345.2026.104-86|Silva|a|1|exact|…Autos [0012345.2026.104-86] fim Diário Diário Autos 1555088.2026…",
+      "certain|1555088.2026.007-59|Lima|a|5|exact|….2026.104-86 fim Diário Diário Autos [1555088.2026.007-59] fim …",
+      "sieve: a: blank pages: 2 (the first is page 3)",
+      "sieve: 2 certain, 0 for review, 2 seen",
+    ]
+
+    input = "Autos 00123\n\u{C}\n\u{C}Diário\n45.2026.104-86 fim\n"
+    result = run_command("--near --once cases", input: input)
+    expect result.exit_code == 0
+    expect lines_of(result) == [
+      "certain|0012345.2026.104-86|Silva|-|1 to 3|exact|…Autos [00123 45.2026.104-86] fim …",
+      "sieve: -: blank pages: 1 (the first is page 2)",
+      "sieve: 1 certain, 0 for review, 0 near, 0 left out, 1 seen",
+    ]
+  })
+}
