@@ -258,3 +258,33 @@ pub fn faulty_notices(edit rng: random.Rng, layout: Layout) -> List<u8> {
 
   text
 }
+
+// Returns pages that are blank, or have one character, or are ordinary. The last has no form feed.
+pub fn patchy_pages(edit rng: random.Rng) -> List<u8> {
+  var text = List<u8>()
+  for page in 0..rng.below(10) {
+    if page > 0 { text.extend("\u{C}") }
+    text.extend(blank_run(edit rng))
+    match rng.below(5) {
+      0 => text.extend(one_of(edit rng, ["x", "7", "-", "\u{AD}", "à", "º", "\u{85}"]))
+      1 => text.extend(notices(edit rng, Layout {}, 40))
+      2 => text.extend(one_of(edit rng, numbers) + " que")
+      else => {}
+    }
+
+    text.extend(blank_run(edit rng))
+  }
+
+  text
+}
+
+fn blank_run(edit rng: random.Rng) -> List<u8> {
+  var text = List<u8>()
+  for _ in 0..[0, 2, 100][rng.below(3)] {
+    blank = model.blanks[rng.below(model.blanks.size)]
+    if blank != '\u{C}' { text.extend("{blank}") }
+  }
+
+  if rng.below(20) == 0 { text.push(0xA0) }
+  text
+}

@@ -854,3 +854,28 @@ test "blank pages get one warning, which counts them and names the first" with s
     ]
   })
 }
+
+// Runs the command on the text as a file, or as standard input, or with `--near`. Returns the name
+// that it goes by, and what's said of it on standard error.
+fn messages_about(text: [u8], route: Int) -> (Str, List<Text>) {
+  write_file("day", text)
+  name = if route == 0 { "-" } else { "day" }
+  result = run_command("docket {name}{if route == 2 { " --near" } else { "" }}", input: text)
+  expect result.exit_code == if model.is_text(text) { 0 } else { 1 }
+  (name, result.stderr.lines().map(line => "{line}"))
+}
+
+test "a file of text is warned of just if it has blank pages" (seed: u32) with scenarios {
+  var rng = random.new(seed)
+  text = concat([if rng.below(10) == 0 { "%PDF-" } else { "" }, damage.patchy_pages(edit rng)])
+  blank = model.blank_pages(text)
+  with_tool(() => {
+    (name, messages) = messages_about(text, rng.below(3))
+    warnings = messages.filter(line => line.contains("blank pages"))
+    if model.is_text(text) and blank.first() is some(first) {
+      expect warnings == ["sieve: {name}: blank pages: {blank.size} (the first is page {first})"]
+    } else {
+      expect warnings == []
+    }
+  })
+}

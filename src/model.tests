@@ -213,7 +213,18 @@ pub const blanks: List<Char> = " \t\n\u{B}\u{C}\r\u{A0}".char_list() + damage.wi
 
 // Whether a file may pass for a day's notices.
 pub fn is_text(file: [u8]) -> Bool {
-  not file.starts_with("%PDF-")
-    and not file.has(0)
-    and file.utf8_lossy().char_list().any(each => not blanks.has(each))
+  not file.starts_with("%PDF-") and not file.has(0) and not is_blank(file)
+}
+
+// A lone 0xA0 is a space too.
+fn is_blank(text: [u8]) -> Bool {
+  var rest = copy text
+  for each in blanks { rest = rest.replace("{each}", " ") }
+  rest.all(byte => byte is ' ' | 0xA0)
+}
+
+// Returns the number of each page that ends in a form feed, and has only spaces and line ends.
+pub fn blank_pages(file: [u8]) -> List<Int> {
+  all = file.split(0x0C).list()
+  List.filled_by(all.size - 1, index => index + 1).filter(page => is_blank(all[page - 1]))
 }

@@ -1,5 +1,6 @@
 #!/usr/bin/env python3
-# Checks that $PROGRAM knows which files aren't text, whatever their size and however they arrive.
+# Checks that $PROGRAM knows which files aren't text, and which have blank pages, whatever their size
+# and however they arrive.
 import itertools
 import os
 import random
@@ -61,3 +62,13 @@ for copies, route in itertools.product([1, 100_000], [by_name, by_slow_pipe]):
         is_right = code == 0 if reason is None else code == 1 and reason in messages
         is_sifted = rows.count(b"\ncertain") == contents.count(SILVA)
         assert is_right and is_sifted, (copies, route.__name__, contents[:12], messages)
+        assert reason is None or b"blank pages" not in messages, messages
+
+# Some of the pages are longer than the part of a file that one core takes.
+for count, route in itertools.product([5, 1000], [by_name, by_slow_pipe]):
+    blank = sorted(rng.sample(range(1, count + 1), count // 50 + 1))
+    lengths = rng.choices([1, 100, 30_000], [50, 50, 1], k=count)
+    pages = [BLANKS.replace(b"\f", b"") if n + 1 in blank else PROSE for n in range(count)]
+    code, _, messages = route(b"".join(p * n + b"\f" for p, n in zip(pages, lengths)) + SILVA)
+    warning = f"blank pages: {len(blank)} (the first is page {blank[0]})\n".encode()
+    assert code == 0 and messages.count(warning) == 1 and messages.count(b"\n") == 2, messages
