@@ -33,6 +33,8 @@ That prints these rows, separated by tabs. The file and most of the context are 
   number ends, the footer is ordinary text.
 - **A file that isn't text** is still sifted, but counts as one that couldn't be read. That's one that
   begins with `%PDF-`, has a zero byte anywhere, or is empty or blank.
+- **A blank page** ends in a form feed, and has only spaces and line ends. A file of text with any gets
+  one warning, such as `blank pages: 2 (the first is page 3)`.
 - **The exit code** is 0 if everything was read, even with no matches. It's 1 if a file couldn't be
   read, 2 for a bad docket or option, and 3 if the list couldn't be written. It's also 1 if a file
   changed during the run, or is the one that the list goes to. Read the warnings on standard error too,
@@ -89,8 +91,7 @@ These are missed, with no warning:
 - A number in any other pattern, such as the courts' real one of 20 digits.
 
 Any other file that isn't text, or a scan that came out as nonsense, only gets a warning if it has no
-numbers, and exits with 0. Blank pages in a file that has some text get none. Nor does a case that's
-joined to a docket's bare `#`, since it looks retired.
+numbers, and exits with 0. A case that's joined to a docket's bare `#` gets none, since it looks retired.
 
 ## How it works
 1. A large file is cut into spans, which all the cores read and sift (src/spans.stet). Set

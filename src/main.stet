@@ -48,14 +48,14 @@ const shortest_shared_file = 1024 * 1024
 
 type Summary { tally: Tally = Tally {}, unread_files: Int = 0 }
 
-// Sifts the input as it arrives. Returns why it isn't text, if it isn't.
+// Sifts the input as it arrives. Returns why it isn't text, if it isn't, and its survey.
 fn sift_stream(
   take input: io.Reader,
   layout: Layout,
   ours: Docket,
   edit search: Search?,
   edit list: Listing,
-) -> Flaw? {
+) -> (Flaw?, Survey) {
   proved require list.offered.is_empty() and list.listed.is_empty()
   proved require input.position() == 0 and input.end == system.no_limit
   claim never uses files except [files.read]
@@ -74,7 +74,9 @@ fn sift_stream(
 
   claim every file: File {
     if succeeds and is_input(input.name, file, layout) {
-      rows.are_complete(list.offered, file, ours) and (result is none) == is_text(file)
+      rows.are_complete(list.offered, file, ours)
+        and (result.0 is none) == is_text(file)
+        and result.1.is_of(file)
     }
   }
 
@@ -121,7 +123,7 @@ fn sift_stream(
     proof rows.keep_up_with_window(had, draft, before, sieve, buffered, 0, ours)
     proof rows.keep_up_to_the_end(list.offered, sieve, 0, ours)
     if edit search is some(near_misses) { near_misses.sift(buffered, ours) }
-    if is_last { return inspection.flaw(survey) }
+    if is_last { return (inspection.flaw(survey), survey) }
 
     next_offset = window.read_start_for(sieve.position)
     input.skip(next_offset - offset)
@@ -145,17 +147,19 @@ fn sift_input(
   output: io.Stat?,
   edit search: Search?,
   edit list: Listing,
-) {
+) -> Survey {
   proved require list.offered.is_empty() and list.listed.is_empty()
 
   claim if succeeds {
-    sift_stream returned none or (spans.sift returned _ and spans.find_flaw returned none)
+    (any sift_stream returned (flaw, survey) { flaw is none and survey == result })
+      or ((any spans.sift returned survey { survey == result }) and spans.find_flaw returned none)
   }
 
   opened = if path is some(named) { io.open(named) } else { io.open_stdin() }
   file = take opened else {
-    if sift_stream(io.stdin(), layout, ours, edit search, edit list) is some(flaw) { fail flaw }
-    return
+    (found, survey) = sift_stream(io.stdin(), layout, ours, edit search, edit list)
+    if found is some(flaw) { fail flaw }
+    return survey
   }
 
   at_first = file.stat()
@@ -163,9 +167,11 @@ fn sift_input(
 
   // The search for near misses takes a file in order, so it isn't shared among the cores.
   input = file.reader()
-  found = if search is none and input.size() is some(size) and size >= shortest_shared_file {
-    survey = spans.sift(file, size, layout, ours, edit list)
-    spans.find_flaw(file, size, layout, ours, survey)
+  (found, survey) = if search is none
+      and input.size() is some(size)
+      and size >= shortest_shared_file {
+    joined = spans.sift(file, size, layout, ours, edit list)
+    (spans.find_flaw(file, size, layout, ours, joined), joined)
   } else {
     sift_stream(input, layout, ours, edit search, edit list)
   }
@@ -173,6 +179,13 @@ fn sift_input(
   // The reads may have seen part of one version and part of another, or stopped at an earlier end.
   if at_first.kind is :file and file.stat() != at_first { fail file.error(:changed) }
   if found is some(flaw) { fail flaw }
+  survey
+}
+
+fn warn_of_damage(name: Str, survey: Survey) {
+  if survey.first_blank_page is some(first) {
+    Log.line("sieve: {name}: blank pages: {survey.blank_pages} (the first is page {first})")
+  }
 }
 
 // A file that can't be read is reported, and doesn't keep the others from being sifted.
@@ -193,7 +206,8 @@ fn sift_file(
   var list = Listing.new(name, leaves_out_repeats: options.once)
   var search = if options.near { Search.new(layout) } else { none }
   is_read = {
-    sift_input(path, layout, ours, output, edit search, edit list)
+    survey = sift_input(path, layout, ours, output, edit search, edit list)
+    warn_of_damage(name, survey)
     true
   } catch e {
     match e {

@@ -146,7 +146,7 @@ fn Job.sift_span(self, span: Span) -> Leg? {
   buffer.load(span, self)
   var sieve = try Sieve.from_next_rest(@layout, span.from, buffer.window(), @ours)
   start = sieve.position
-  var draft = Spares.borrow(), survey = Survey.new(start)
+  var draft = Spares.borrow(), survey = Survey.from_rest(start)
   draft.clear()
   loop {
     invariant every file: File {

@@ -1,6 +1,7 @@
 import random
 import system { FakeDisk, FakeStdout }
 import ./damage
+import ./model
 
 with Fs, Disk, FileInfo, FileControl = FakeDisk.new(), Stdout = FakeStdout.new()
 
@@ -163,4 +164,12 @@ test "a zero byte is found in whichever span it is, or between two" (seed: u32) 
   var rng = random.new(seed), text = damage.notices(edit rng, Layout {}, 200)
   if rng.below(4) > 0 { text.insert(rng.below(text.size + 1), 0) }
   expect survey_in_spans(text, edit rng).has_zero == text.has(0)
+}
+
+test "a blank page is counted once, however the spans divide it" (seed: u32) {
+  var rng = random.new(seed)
+  text = damage.patchy_pages(edit rng)
+  blank = model.blank_pages(text)
+  found = survey_in_spans(text, edit rng)
+  expect (found.blank_pages, found.first_blank_page) == (blank.size, blank.first())
 }

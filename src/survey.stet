@@ -1,14 +1,31 @@
 // Looks at every byte of a file for signs that its scan partly failed.
 //
 // Each core surveys what it sifts, while that's in the processor's cache, and the parts are joined.
-import ./mentions { File }
+import ./classes { form_feed }
+import ./mentions { File, is_gap }
 import ./window { Window }
 
-// It's of the file's bytes at `start..position`.
+// It's of the file's bytes at `start..position`, and calls the page at `start` page 1.
 pub type Survey {
   pub readonly start: Size = 0,
   pub readonly position: Size = 0,
   pub readonly has_zero: Bool = false,
+  pub readonly blank_pages: Int = 0,
+  pub readonly first_blank_page: Int? = none,
+  page: Int = 1,
+  page_has_text: Bool = false,
+}
+
+// Whether a page has more than spaces and line ends before this place.
+spec fn page_has_text(file: File, at: Int) -> Bool {
+  byte = file.bytes.get(at - 1) else return false
+  byte != form_feed and (not is_gap(byte) or page_has_text(file, at - 1))
+}
+
+// How many form feeds before this place end a page that has no text.
+spec fn blank_pages_before(file: File, at: Int) -> Int {
+  byte = file.bytes.get(at - 1) else return 0
+  blank_pages_before(file, at - 1) + Int(byte == form_feed and not page_has_text(file, at - 1))
 }
 
 // Whether it's right about its part of the file.
@@ -16,7 +33,10 @@ pub spec fn Survey.follows(self, file: File) -> Bool {
   opaque
 
   @start <= @position <= file.bytes.size
-    and @has_zero == any at in @start..@position { file.bytes[at] == 0 }
+    and @has_zero == (any at in @start..@position { file.bytes[at] == 0 })
+    and @page_has_text == page_has_text(file, @position)
+    and @blank_pages == blank_pages_before(file, @position) - blank_pages_before(file, @start)
+    and (@first_blank_page is none) == (@blank_pages == 0)
 }
 
 // Whether it's right about all of the file.
@@ -24,13 +44,21 @@ pub spec fn Survey.is_of(self, file: File) -> Bool {
   @follows(file) and @start == 0 and @position == file.bytes.size
 }
 
-pub fn Survey.new(start: Size = 0) -> Survey {
+pub fn Survey.new() -> Survey {
+  claim result.start == 0 and result.position == 0
+  claim every file: File { result.follows(file) }
+
+  Survey {}
+}
+
+// Begins just after some prose, so its first page isn't blank.
+pub fn Survey.from_rest(start: Size) -> Survey {
   claim result.start == start and result.position == start
   claim every file: File {
-    if start <= file.bytes.size { result.follows(file) }
+    if file.is_at_rest(start) { result.follows(file) }
   }
 
-  Survey { start, position: start }
+  Survey { start, position: start, page_has_text: true }
 }
 
 // Surveys the window from `position` to its end.
@@ -43,7 +71,27 @@ pub fn Survey.look_at(edit self, window: Window) {
 
   text = window.bytes[min(@position - window.offset, window.end)..window.end]
   if text.has(0) { @has_zero = true }
+
+  var at: Size = 0
+  loop {
+    end = at + text[at..].find_or_end(form_feed)
+    @page_has_text = @page_has_text or text[at..end].any(byte => not classes.is_gap(byte))
+    if end == text.size { break }
+    @end_page()
+    at = end + 1
+  }
+
   @position += text.size
+}
+
+fn Survey.end_page(edit self) {
+  if not @page_has_text {
+    @blank_pages += 1
+    @first_blank_page = @first_blank_page else @page
+  }
+
+  @page += 1
+  @page_has_text = false
 }
 
 // Adds the survey of the part that comes next.
@@ -56,4 +104,8 @@ pub fn Survey.join(edit self, next: Survey) {
 
   @position = next.position
   @has_zero = @has_zero or next.has_zero
+  @blank_pages += next.blank_pages
+  @first_blank_page = @first_blank_page else next.first_blank_page.map(page => @page + page - 1)
+  @page += next.page - 1
+  @page_has_text = next.page_has_text
 }
