@@ -879,3 +879,36 @@ test "a file of text is warned of just if it has blank pages" (seed: u32) with s
     }
   })
 }
+
+test "a label or a file's name that a spreadsheet would misread gets an apostrophe" with scenarios {
+  with_tool(() => {
+    write_file(
+      "cases",
+      "0012345.2026.104-86 \"Silva v. Fone\n1555088.2026.007-59 =1+1\n0481907.2025.031-32 - Souza\n",
+    )
+    write_file("a", "Autos 0012345.2026.104-86 fim\n")
+    write_file("@b", "Autos 1555088.2026.007-59 fim\n")
+    write_file("+c", "Autos 0481907.2025.031-32 fim\n")
+    result = run_command("cases a @b +c")
+    expect result.exit_code == 0
+    expect lines_of(result) == [
+      "certain|0012345.2026.104-86|'\"Silva v. Fone|a|1|exact|…Autos [0012345.2026.104-86] fim …",
+      "certain|1555088.2026.007-59|'=1+1|'@b|1|exact|…Autos [1555088.2026.007-59] fim …",
+      "certain|0481907.2025.031-32|'- Souza|'+c|1|exact|…Autos [0481907.2025.031-32] fim …",
+      "sieve: 3 certain, 0 for review, 3 seen",
+    ]
+  })
+}
+
+test "only a cell's start counts, in a near row too, and standard input is still -" with scenarios {
+  with_tool(() => {
+    write_file(
+      "cases",
+      "0012345.2026.104-86 @Silva\n0012345.2026.104-86 =Fone\n1555088.2026.007-59 Lima \"Sul\" - 2\n",
+    )
+    expect rows_for("Ver 0012845.2026.104-86 e 1555088.2026.007-59\n", "--near cases") == [
+      "certain|1555088.2026.007-59|Lima \"Sul\" - 2|-|1|exact|…Ver 0012845.2026.104-86 e [1555088.2026.007-59] …",
+      "near|0012345.2026.104-86|'@Silva; =Fone|-|1|wrong character|…Ver [0012845.2026.104-86] e 1555088.2026.007-59 …",
+    ]
+  })
+}
