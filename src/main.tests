@@ -1,5 +1,6 @@
 // These tests run the real main on a simulated machine.
 import random
+import shlex
 import server/scenarios { CommandResult, run_command, write_file }
 import ./damage
 import ./model
@@ -910,5 +911,66 @@ test "only a cell's start counts, in a near row too, and standard input is still
       "certain|1555088.2026.007-59|Lima \"Sul\" - 2|-|1|exact|…Ver 0012845.2026.104-86 e [1555088.2026.007-59] …",
       "near|0012345.2026.104-86|'@Silva; =Fone|-|1|wrong character|…Ver [0012845.2026.104-86] e 1555088.2026.007-59 …",
     ]
+  })
+}
+
+const cell_pieces: List<Text> = [
+  "\"",
+  "=",
+  "+",
+  "-",
+  "@",
+  "'",
+  "A",
+  "é",
+  " ",
+  "\t",
+  "\u{B}",
+  "\u{C}",
+]
+
+fn any_cell(edit rng: random.Rng) -> Text {
+  List.filled_by(1 + rng.below(3), _ => cell_pieces[rng.below(cell_pieces.size)]).join("")
+}
+
+fn looks_like_formula(cell: Str) -> Bool {
+  cell.bytes.first() is some(first) and "\"=+-@".has(first)
+}
+
+fn made_safe(cell: Str) -> Text {
+  if looks_like_formula(cell) { "'{cell}" } else { cell }
+}
+
+test "no label or file's name begins a cell with a quotation mark or a formula" (seed: u32)
+    with scenarios {
+  var rng = random.new(seed)
+  (label, name) = (any_cell(edit rng), any_cell(edit rng))
+  notice = "Ver 0012345.2026.104-86 e 0012345.2026.1O4-86 e 0012845.2026.104-86"
+  with_tool(() => {
+    // A case that's listed again takes its label from the later line.
+    write_file(
+      "cases",
+      "0012345.2026.104-86\n".repeat(rng.below(2)) + "0012345.2026.104-86 {label}",
+    )
+    write_file(name, notice)
+    result = run_command(shlex.join(["--near", "--", "cases", name]), input: notice)
+    listed = result.stdout.lines()[1..].map(row => row.split('\t').list())
+    expect listed.map(row => "{row[0]}") == ["certain", "review", "near"]
+
+    words = label.split_in(ascii_set(" \t\u{B}\u{C}")).filter(word => not word.is_empty())
+    shown_name =
+      name.replace("\t", "\u{FFFD}").replace("\u{B}", "\u{FFFD}").replace("\u{C}", "\u{FFFD}")
+    for row in listed {
+      expect row.count(cell => looks_like_formula(cell)) == Int(name == "-")
+      expect row[2] == made_safe(words.join(" "))
+      expect row[3] == if name == "-" { name } else { made_safe(shown_name) }
+    }
+  })
+}
+
+test "a file's name gets no apostrophe on standard error" with scenarios {
+  with_tool(() => {
+    write_file("+c", "Sem expediente.")
+    expect run_command("docket +c").stderr.starts_with("sieve: \"+c\": it has no case")
   })
 }
