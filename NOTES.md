@@ -25,6 +25,7 @@
 10. `--once` only leaves rows out. Those that stay are the same as without it, and in the same order.
 11. A case that has a `certain` row for a page without `--once` still has one with it.
 12. A file with a zero byte or a blank page never passes in silence.
+13. No label or file name makes a cell begin with a quotation mark or a formula.
 
 ## Other rules
 - A repair that isn't on the docket is shown when another repair of the same text is.

@@ -14,11 +14,31 @@ pub spec fn continues(was: [u8], now: [u8]) -> Bool {
   was.is_prefix_of(now) and every at in was.size..now.size { now[at] >= ' ' }
 }
 
+// Whether a spreadsheet would take the cell for a formula, or for a quotation that may run on into
+// later rows.
+pub spec fn is_misread(cell: [u8]) -> Bool { cell.first() is some('"' | '=' | '+' | '-' | '@') }
+
+const needs_apostrophe = ascii_set("\"=+-@")
+
 // Adds a whole cell, without the white space at its ends.
 pub fn add(edit out: List<u8>, text: [u8]) {
-  claim continues(old out, out)
+  claim continues(old out, out) and not is_misread(out[old out.size..])
 
+  start = out.size
   add_part(edit out, text.trim_chars(white_space))
+  if out.get(start) is some(first) and needs_apostrophe.has(first) { out.insert(start, '\'') }
+}
+
+// Returns the cell for a file's name. Standard input's is `-`.
+pub fn for_file(name: Str) -> Text {
+  claim is_cell(result.bytes) and (result == "-" or not is_misread(result.bytes))
+
+  cell = printf.replace_control_chars(name)
+  if cell != "-" and cell.get(0) is some(first) and needs_apostrophe.has(first) {
+    "'{cell}"
+  } else {
+    cell
+  }
 }
 
 // Adds the text with each run of white space as one space. Control characters and bytes that aren't

@@ -9,7 +9,14 @@ fn plain_cell(text: [u8]) -> Text {
 fn expect_same_as_plain(text: [u8]) {
   var cell = List<u8>(), part = copy "[".bytes
   add(edit cell, text)
-  expect cell == plain_cell(text).bytes
+  plain = plain_cell(text)
+  apostrophe = if ["\"", "=", "+", "-", "@"].any(start => plain.starts_with(start)) {
+    "'"
+  } else {
+    ""
+  }
+
+  expect cell == concat([apostrophe, plain])
 
   add_part(edit part, text)
   part.push(']')

@@ -1,6 +1,5 @@
 // Prints one file's matches, and counts them.
 import io
-import printf
 import ./cells
 import ./docket { Docket }
 import ./misses { Miss }
@@ -42,6 +41,7 @@ pub type Listing {
   pub readonly listed: ProofOnly<List<Row>> = proof_only([]),
 }
   claim cells.is_cell(@file_name.bytes)
+  claim @file_name == "-" or not cells.is_misread(@file_name.bytes)
   claim rows.abridge(@listed, @offered) and (@leaves_out_repeats or @listed == @offered)
   claim @recent.is_from(@listed)
 
@@ -49,7 +49,7 @@ pub fn Listing.new(file_name: Str, leaves_out_repeats: Bool = false) -> Listing 
   claim result.offered.is_empty() and result.listed.is_empty()
   claim result.leaves_out_repeats == leaves_out_repeats
 
-  Listing { file_name: printf.replace_control_chars(file_name), leaves_out_repeats }
+  Listing { file_name: cells.for_file(file_name), leaves_out_repeats }
 }
 
 // `earlier_pages` came before the one that the draft calls page 1.

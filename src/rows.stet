@@ -2,7 +2,7 @@
 part proofs/rows
 
 import ./case_number { CaseNumber }
-import ./cells { is_cell }
+import ./cells { is_cell, is_misread }
 import ./docket { Docket }
 import ./matches { Match }
 import ./mentions { File, Flow, Mention }
@@ -28,6 +28,7 @@ pub spec fn Row.is_well_formed(self) -> Bool {
   @found.numbers.has(@number)
     and spells(@written, @number)
     and is_cell(@label)
+    and not is_misread(@label)
     and is_cell(@reason)
     and is_cell(@context)
 }
@@ -184,11 +185,13 @@ pub proof fn row_is_one_line(row: Row, file_name: [u8]) {
   prove row.head().count(byte => byte == '\t') == 3 and row.tail().count(byte => byte == '\t') == 2
 }
 
-// Whether the text is one line of seven cells that calls this number a near miss.
+// Whether the text is one line of seven cells that calls this number a near miss, with a label that
+// no spreadsheet would misread.
 pub spec fn is_near_row(text: [u8], number: CaseNumber) -> Bool {
   "near\t".bytes.is_prefix_of(text)
-    and text.size >= 24
+    and text.size >= 25
     and spells(text[5..24], number)
+    and not is_misread(text[25..])
     and text.count(byte => byte == '\t') == 6
     and text.count(byte => byte == '\n') == 1
     and text.last() == '\n'

@@ -133,7 +133,7 @@ pub proof fn cells_make_near_row(
   reason: [u8],
   context: [u8],
 ) {
-  require spells(written, number), is_cell(label), is_cell(file_name)
+  require spells(written, number), is_cell(label), not is_misread(label), is_cell(file_name)
   require is_cell(pages), is_cell(reason), is_cell(context)
 
   spec tab = "\t".bytes
