@@ -974,3 +974,22 @@ test "a file's name gets no apostrophe on standard error" with scenarios {
     expect run_command("docket +c").stderr.starts_with("sieve: \"+c\": it has no case")
   })
 }
+
+test "a file in Windows-1252 gets a warning, and its encoding isn't guessed" with scenarios {
+  with_tool(() => {
+    write_file("day", concat([
+      "0012345.2026.104",
+      [0x96],
+      "86 e 0481907.2025.031-32, r",
+      [0xE9],
+      "u",
+    ]))
+    result = run_command("docket day")
+    expect result.exit_code == 0
+    expect lines_of(result) == [
+      "certain|0481907.2025.031-32||day|1|exact|…0012345.2026.104\u{FFFD}86 e [0481907.2025.031-32], r\u{FFFD}u…",
+      "sieve: day: it isn't UTF-8, so some numbers may be missed",
+      "sieve: 1 certain, 0 for review, 1 seen",
+    ]
+  })
+}
