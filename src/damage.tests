@@ -288,3 +288,48 @@ fn blank_run(edit rng: random.Rng) -> List<u8> {
   if rng.below(20) == 0 { text.push(0xA0) }
   text
 }
+
+// Lone bytes, characters that are cut short or run on, overlong forms, a surrogate, and a code
+// point that's too high.
+pub const bad_bytes: List<List<u8>> = [
+  [0x96],
+  [0xA0],
+  [0xC2],
+  [0xC3],
+  [0xF8, 0xA0, 0xA0],
+  [0xFF],
+  [0xE2, 0x80],
+  [0xF0, 0x9F, 0x98],
+  [0xE2, 0x80, 0x93, 0xA0],
+  [0xF0, 0x9F, 0x98, 0x80, 0x80],
+  [0x80, 0x80, 0x80, 0x80, 0x80, 0x80, 0x80],
+  [0xC0, 0xAD],
+  [0xE0, 0x80, 0xAD],
+  [0xED, 0xA0, 0x80],
+  [0xF4, 0x90, 0x80, 0x80],
+]
+
+const wide_prose: List<Text> = [
+  "que ",
+  "\n",
+  "é",
+  "º",
+  "\u{A0}",
+  "\u{AD}",
+  "–",
+  "€",
+  "\u{2009}",
+  "\u{FFFD}",
+  "😀",
+  "\u{10FFFF}",
+]
+
+// Returns characters of every size. Half the time it has some bad bytes, often at one end.
+pub fn maybe_misencoded(edit rng: random.Rng) -> List<u8> {
+  var text = List<u8>()
+  for _ in 0..rng.below([5, 400][rng.below(2)]) { text.extend(one_of(edit rng, wide_prose)) }
+  if rng.below(2) == 0 { return text }
+
+  at = if rng.below(3) == 0 { rng.below(2) * text.size } else { rng.below(text.size + 1) }
+  concat([text[..at], bad_bytes[rng.below(bad_bytes.size)], text[at..]])
+}

@@ -993,3 +993,14 @@ test "a file in Windows-1252 gets a warning, and its encoding isn't guessed" wit
     ]
   })
 }
+
+test "a file of text is warned of just if it has a byte that isn't UTF-8" (seed: u32)
+    with scenarios {
+  var rng = random.new(seed)
+  text = concat([if rng.below(10) == 0 { "\u{0}" } else { "" }, damage.maybe_misencoded(edit rng)])
+  with_tool(() => {
+    (name, messages) = messages_about(text, rng.below(3))
+    warnings = messages.count(line => line.starts_with("sieve: {name}: it isn't UTF-8"))
+    expect warnings == Int(model.is_text(text) and text.utf8() is none)
+  })
+}

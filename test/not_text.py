@@ -1,6 +1,6 @@
 #!/usr/bin/env python3
-# Checks that $PROGRAM knows which files aren't text, and which have blank pages, whatever their size
-# and however they arrive.
+# Checks that $PROGRAM knows which files aren't text, have blank pages or aren't UTF-8, whatever
+# their size and however they arrive.
 import itertools
 import os
 import random
@@ -63,6 +63,7 @@ for copies, route in itertools.product([1, 100_000], [by_name, by_slow_pipe]):
         is_sifted = rows.count(b"\ncertain") == contents.count(SILVA)
         assert is_right and is_sifted, (copies, route.__name__, contents[:12], messages)
         assert reason is None or b"blank pages" not in messages, messages
+        assert b"it isn't UTF-8," not in messages, messages
 
 # Some of the pages are longer than the part of a file that one core takes.
 for count, route in itertools.product([5, 1000], [by_name, by_slow_pipe]):
@@ -72,3 +73,14 @@ for count, route in itertools.product([5, 1000], [by_name, by_slow_pipe]):
     code, _, messages = route(b"".join(p * n + b"\f" for p, n in zip(pages, lengths)) + SILVA)
     warning = f"blank pages: {len(blank)} (the first is page {blank[0]})\n".encode()
     assert code == 0 and messages.count(warning) == 1 and messages.count(b"\n") == 2, messages
+
+# Reads end inside characters of every size, and bad bytes are put where they do.
+for copies, route in itertools.product([2, 200_000], [by_name, by_slow_pipe]):
+    for lead in range(13):
+        good = ("😀é–€x" * copies).encode()
+        good = b"x" * lead + good + SILVA + good
+        at = min(128 * 1024 * rng.randrange(20) + rng.randrange(-4, 4), len(good)) % (len(good) + 1)
+        bad = good[:at] + rng.choice([b"\x96", b"\xc2", b"\xf0\x9f\x98"]) + good[at:]
+        for contents, warnings in [(good, 0), (bad, 1), (good + b"\xc3", 1)]:
+            code, _, messages = route(contents)
+            assert code == 0 and messages.count(b"isn't UTF-8") == warnings, (lead, at, messages)
