@@ -24,7 +24,7 @@
 9. A heading or footer never gives a character to a near miss that it falls inside.
 10. `--once` only leaves rows out. Those that stay are the same as without it, and in the same order.
 11. A case that has a `certain` row for a page without `--once` still has one with it.
-12. A file with a zero byte or a blank page never passes in silence.
+12. A file with a zero byte, a blank page or a byte that isn't UTF-8 never passes in silence.
 13. No label or file name makes a cell begin with a quotation mark or a formula.
 
 ## Other rules
@@ -51,7 +51,8 @@
 - A number in a label or a comment isn't a case. It gets a warning unless it also has a line of its own,
   since two lines may have been joined. There's none for a retired case, which has only spaces between
   it and its line's `#`.
-- A file that can't be read doesn't stop the others. It gets no warning of blank pages.
+- A file that can't be read doesn't stop the others. It gets no warning of blank pages or of
+  bytes that aren't UTF-8.
 - A page with just a heading or a footer isn't blank. The first page is, if the file begins with a form
   feed.
 - The file that the list is being written to isn't sifted, and counts as one that can't be read. So does

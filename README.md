@@ -35,6 +35,7 @@ That prints these rows, separated by tabs. The file and most of the context are 
   begins with `%PDF-`, has a zero byte anywhere, or is empty or blank.
 - **A blank page** ends in a form feed, and has only spaces and line ends. A file of text with any gets
   one warning, such as `blank pages: 2 (the first is page 3)`.
+- **A file of text with any byte that isn't UTF-8** gets one warning too. Its encoding isn't guessed.
 - **A `case` or `file` cell** that would begin with `"`, `=`, `+`, `-` or `@` gets `'` before it, so that
   a spreadsheet takes it for plain text. Standard input is still `-`.
 - **The exit code** is 0 if everything was read, even with no matches. It's 1 if a file couldn't be

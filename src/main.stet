@@ -4,6 +4,7 @@ import io
 import system
 import ./case_number
 import ./docket { Docket }
+import ./encoding
 import ./inspection { Flaw, Inspection, is_text }
 import ./layout { Layout }
 import ./listing { Listing, Tally }
@@ -106,6 +107,7 @@ fn sift_stream(
     is_last = input.fill(kept + 1) == kept
     text.clear()
     text.extend(input.buffered())
+    is_utf8 = encoding.is_utf8_inside(text, offset, is_last)
     spaces.make_plain(edit text)
     buffered = Window.inside(text, offset, is_last)
     prove every file: File {
@@ -117,7 +119,7 @@ fn sift_stream(
     }
 
     inspection.look_at(buffered)
-    survey.look_at(buffered)
+    survey.look_at(buffered, is_utf8)
     draft = Draft.of(sieve.sift(buffered, ours), ours)
     list.add(draft, 0)
     proof rows.keep_up_with_window(had, draft, before, sieve, buffered, 0, ours)
@@ -185,6 +187,10 @@ fn sift_input(
 fn warn_of_damage(name: Str, survey: Survey) {
   if survey.first_blank_page is some(first) {
     Log.line("sieve: {name}: blank pages: {survey.blank_pages} (the first is page {first})")
+  }
+
+  if not survey.is_utf8 {
+    Log.line("sieve: {name}: it isn't UTF-8, so some numbers may be missed")
   }
 }
 

@@ -5,8 +5,8 @@
 import masks
 import ./dashes { filler, first_code }
 
-// How far a wide character may reach beyond a byte of it.
-pub const overhang = 2
+// How far a character may reach beyond a byte of it.
+pub const overhang = 3
 
 // What takes the place of a character's first byte, and of each of the rest.
 data StandIn { first: u8, rest: u8, size: Size = 3 }

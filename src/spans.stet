@@ -8,6 +8,7 @@ part proofs/spans
 import cores
 import io
 import ./docket { Docket }
+import ./encoding
 import ./inspection { Flaw, Inspection, begins_as_text }
 import ./layout { Layout }
 import ./listing { Listing }
@@ -157,7 +158,7 @@ fn Job.sift_span(self, span: Span) -> Leg? {
 
     findings = sieve.sift(buffer.window(), @ours)
     draft.add(findings, @ours)
-    survey.look_at(buffer.window())
+    survey.look_at(buffer.window(), buffer.is_utf8)
     if sieve.position == span.to or draft.size() >= @sizes.longest_draft { break }
     buffer.load(Span { from: sieve.position, to: span.to }, self)
   }
@@ -171,9 +172,12 @@ type Buffer {
   offset: Size = 0,  // Where the bytes begin in the file, and where the part to be sifted ends.
   end: Size = 0,
   is_last: Bool = false,
+  is_utf8: Bool = true,
 }
 
-spec fn Buffer.is_in(self, file: File) -> Bool { @window().is_in(file) }
+spec fn Buffer.is_in(self, file: File) -> Bool {
+  @window().is_in(file) and encoding.is_checked(@is_utf8, file.as_stored, @window().offset, @end)
+}
 
 // Reads the first window of a span.
 fn Buffer.load(edit self, span: Span, job: Job) {
@@ -193,6 +197,7 @@ fn Buffer.load(edit self, span: Span, job: Job) {
 
   // A file that has become shorter mustn't pass for one that was read to its end.
   if job.file.read_at(@offset, edit @bytes) < size { fail job.file.error(:busy) }
+  @is_utf8 = encoding.is_utf8_inside(@bytes, @offset, @is_last)
   spaces.make_plain(edit @bytes)
 }
 
@@ -302,7 +307,7 @@ fn Relay.catch_up(edit self, to: Size, job: Job) {
     piece = buffer.window()
     draft = Draft.of(@sieve.sift(piece, job.ours), job.ours)
     @listing.add(draft, @earlier_pages)
-    @survey.look_at(piece)
+    @survey.look_at(piece, buffer.is_utf8)
     proof rows.keep_up_with_window(had, draft, before, @sieve, piece, @earlier_pages, job.ours)
   }
 }

@@ -173,3 +173,11 @@ test "a blank page is counted once, however the spans divide it" (seed: u32) {
   found = survey_in_spans(text, edit rng)
   expect (found.blank_pages, found.first_blank_page) == (blank.size, blank.first())
 }
+
+test "a bad byte is found in whichever span it is, and a character that one cuts is good" (
+  seed: u32,
+) {
+  var rng = random.new(seed)
+  text = damage.maybe_misencoded(edit rng)
+  expect survey_in_spans(text, edit rng).is_utf8 == (text.utf8() is not none)
+}

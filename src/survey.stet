@@ -1,7 +1,9 @@
-// Looks at every byte of a file for signs that its scan partly failed.
+// Looks at every byte of a file for signs that its scan partly failed, or was saved in another
+// encoding.
 //
 // Each core surveys what it sifts, while that's in the processor's cache, and the parts are joined.
 import ./classes { form_feed }
+import ./encoding { is_checked }
 import ./mentions { File, is_gap }
 import ./window { Window }
 
@@ -10,6 +12,7 @@ pub type Survey {
   pub readonly start: Size = 0,
   pub readonly position: Size = 0,
   pub readonly has_zero: Bool = false,
+  pub readonly is_utf8: Bool = true,
   pub readonly blank_pages: Int = 0,
   pub readonly first_blank_page: Int? = none,
   page: Int = 1,
@@ -34,6 +37,7 @@ pub spec fn Survey.follows(self, file: File) -> Bool {
 
   @start <= @position <= file.bytes.size
     and @has_zero == (any at in @start..@position { file.bytes[at] == 0 })
+    and is_checked(@is_utf8, file.as_stored, @start, @position)
     and @page_has_text == page_has_text(file, @position)
     and @blank_pages == blank_pages_before(file, @position) - blank_pages_before(file, @start)
     and (@first_blank_page is none) == (@blank_pages == 0)
@@ -61,16 +65,21 @@ pub fn Survey.from_rest(start: Size) -> Survey {
   Survey { start, position: start, page_has_text: true }
 }
 
-// Surveys the window from `position` to its end.
-pub fn Survey.look_at(edit self, window: Window) {
+// Surveys the window from `position` to its end, given whether it was UTF-8 as it was read.
+pub fn Survey.look_at(edit self, window: Window, is_utf8: Bool) {
   require window.offset <= @position
   claim @start == old @start and @position == max(old @position, window.offset + window.end)
   claim every file: File {
-    if window.is_in(file) and (old self).follows(file) { @follows(file) }
+    if window.is_in(file)
+        and is_checked(is_utf8, file.as_stored, window.offset, window.offset + window.end)
+        and (old self).follows(file) {
+      @follows(file)
+    }
   }
 
   text = window.bytes[min(@position - window.offset, window.end)..window.end]
   if text.has(0) { @has_zero = true }
+  @is_utf8 = @is_utf8 and is_utf8
 
   var at: Size = 0
   loop {
@@ -104,6 +113,7 @@ pub fn Survey.join(edit self, next: Survey) {
 
   @position = next.position
   @has_zero = @has_zero or next.has_zero
+  @is_utf8 = @is_utf8 and next.is_utf8
   @blank_pages += next.blank_pages
   @first_blank_page = @first_blank_page else next.first_blank_page.map(page => @page + page - 1)
   @page += next.page - 1

@@ -30,7 +30,7 @@ pub fn start_for(position: Size) -> Size { max(position - margin, 0) }
 pub fn read_start_for(position: Size) -> Size { max(start_for(position) - overhang, 0) }
 
 // Returns the window in some bytes that were read and then made plain. It leaves out each end that
-// isn't the file's, since the read may have cut a wide space there.
+// isn't the file's, since the read may have cut a character there.
 pub fn Window.inside(plain: [u8], offset: Size, is_last: Bool) -> Window {
   from = if offset == 0 { 0 } else { overhang }
   to = if is_last { plain.size } else { max(plain.size - overhang, from) }
