@@ -1004,3 +1004,16 @@ test "a file of text is warned of just if it has a byte that isn't UTF-8" (seed:
     expect warnings == Int(model.is_text(text) and text.utf8() is none)
   })
 }
+
+test "a lone 0xC2 is a stray character, and a lone 0xA0 is a space" with scenarios {
+  with_tool(() => {
+    stray = concat(["Autos 00123", [0xC2], "45.2026.104-86"])
+    expect rows_for(stray) == []
+    expect rows_for(stray, "--near docket") == [
+      "near|0012345.2026.104-86|Silva v. Fone|-|1|extra character|…Autos [00123\u{FFFD}45.2026.104-86]…",
+    ]
+
+    expect rows_for(concat(["Autos 00123", [0xA0], "45.2026.104-86"]))
+      == ["certain|0012345.2026.104-86|Silva v. Fone|-|1|exact|…Autos [00123 45.2026.104-86]…"]
+  })
+}
