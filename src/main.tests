@@ -1017,3 +1017,47 @@ test "a lone 0xC2 is a stray character, and a lone 0xA0 is a space" with scenari
       == ["certain|0012345.2026.104-86|Silva v. Fone|-|1|exact|…Autos [00123 45.2026.104-86]…"]
   })
 }
+
+// These are the bytes that the wide spaces and dashes are made of.
+const space_bytes: List<u8> = [' ', 0xC2, 0xC2, 0xA0, 0xAD, 0xE2, 0x80, 0x8B, 0xEF, 0xBB, 0xBF]
+
+test "a number is certain just if all that's inside it is spaces" (seed: u32) with scenarios {
+  var rng = random.new(seed), text = List<u8>(), expected = List<Text>()
+  number = damage.numbers[0]
+  for page in 1..=128 {
+    var inside = List.filled_by(rng.below(3), _ => space_bytes[rng.below(space_bytes.size)])
+    if inside.is_empty() { inside.push(u8(127 + page)) }
+
+    at = 1 + rng.below(number.size - 1)
+    text.extend(concat(["que ", number[..at], inside, number[at..], " que\u{C}Diário\n"]))
+    if model.is_blank(inside) { expected.push("{page}") }
+  }
+
+  with_tool(() => {
+    certain = rows_for(text).filter(row => row.starts_with("certain"))
+    expect certain.map(row => "{row.split('|').list()[4]}") == expected
+  })
+}
+
+test "a lone 0xC2 gives just what a lone 0xC3 does" (
+  seed: u32,
+  heading_lines: damage.LineCount,
+  footer_lines: damage.LineCount,
+) with scenarios {
+  layout = Layout { heading_lines, footer_lines }
+  var rng = random.new(seed), with_c2 = List<u8>(), with_c3 = List<u8>()
+  for byte in concat([damage.faulty_notices(edit rng, layout), damage.patchy_pages(edit rng)]) {
+    if byte is not 0x80..=0xBF and rng.below(30) == 0 {
+      with_c2.push(0xC2)
+      with_c3.push(0xC3)
+    }
+
+    with_c2.push(byte)
+    with_c3.push(byte)
+  }
+
+  with_tool(() => {
+    arguments = "--near docket --heading-lines {heading_lines} --footer-lines {footer_lines}"
+    expect run_command(arguments, input: with_c2) == run_command(arguments, input: with_c3)
+  })
+}

@@ -63,9 +63,14 @@ pub fn repeats_in(mentions: [Expected]) -> List<Bool> {
   repeats
 }
 
-// A context shows all the bytes from 0xF7 up as U+FFFD, so it needn't keep them apart.
+// A context shows all the bytes from 0xF7 up as U+FFFD, so it needn't keep them apart. Nor does
+// it tell a lone 0xC2 from a lone 0xC3.
 pub fn as_shown(stored: [u8]) -> List<u8> {
   var text = stored.map(byte => min(byte, 0xF7))
+  for at, byte in stored {
+    if byte == 0xC2 and stored.decode_char(at) is none { text[at] = 0xC3 }
+  }
+
   for space in damage.wide_spaces {
     text = text.replace("{space}", if space is '\u{2028}' | '\u{2029}' { "\n\n\n" } else { "   " })
   }
@@ -129,9 +134,7 @@ fn marks_in(line: [u8], offset: Int, page: Int) -> List<Mark> {
     character = line[at..at + size]
     is_dash = dashes.any(dash => character == dash.bytes)
     byte = if is_dash { u8('-') } else if size > 1 { u8('x') } else { line[at] }
-    if not character.all(each => " \t\u{B}\u{A0}".bytes.has(each)) {
-      marks.push(Mark { byte, offset: offset + at, size, page })
-    }
+    if not is_blank(character) { marks.push(Mark { byte, offset: offset + at, size, page }) }
 
     at += size
   }
@@ -217,10 +220,15 @@ pub fn is_text(file: [u8]) -> Bool {
 }
 
 // A lone 0xA0 is a space too.
-fn is_blank(text: [u8]) -> Bool {
-  var rest = copy text
-  for each in blanks { rest = rest.replace("{each}", " ") }
-  rest.all(byte => byte is ' ' | 0xA0)
+pub fn is_blank(text: [u8]) -> Bool {
+  var at = 0
+  while at < text.size {
+    (character, size) = text.decode_char(at) else (Char(text[at]), Size(1))
+    if not blanks.has(character) { return false }
+    at += size
+  }
+
+  true
 }
 
 // Returns the number of each page that ends in a form feed, and has only spaces and line ends.
