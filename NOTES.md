@@ -26,6 +26,7 @@
 11. A case that has a `certain` row for a page without `--once` still has one with it.
 12. A file with a zero byte, a blank page or a byte that isn't UTF-8 never passes in silence.
 13. No label or file name makes a cell begin with a quotation mark or a formula.
+14. A number with a stray character inside it is never called certain.
 
 ## Other rules
 - A repair that isn't on the docket is shown when another repair of the same text is.
@@ -67,7 +68,8 @@
   taking out the `x` leaves a run of two.
 - A near miss never begins or ends with a stray dash. A wrong first or last character has to touch the
   digit next to it, so a stray dash parts them as a space does.
-- A character is one of Unicode's code points, or one byte that isn't UTF-8.
+- A character is one of Unicode's code points, or one byte that isn't UTF-8. Of those bytes, only a lone
+  0xA0 is a space.
 - Stray dashes, and a wrong or extra character, count among the ten that two readings share.
 - A better near miss leaves out a worse one even if it's left out itself.
 - If a read fails partway through a file, the near misses in the part that was sifted are still listed.

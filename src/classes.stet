@@ -15,8 +15,8 @@ pub type Class =
   | other  // Never part of a number.
 
 // 0xC2 0xA0 is a no-break space in UTF-8. Any other character with one of those bytes also has a
-// byte that's `other`, so it still ends a number. The wider spaces are in spaces.stet, and the
-// codes for the other dashes in dashes.stet.
+// byte that's `other`, so it still ends a number. The wider spaces are in spaces.stet, which also
+// replaces a lone 0xC2. The codes for the other dashes are in dashes.stet.
 pub table classify(byte: u8) -> Class {
   '0'..='9'                          => :digit(byte - '0')
   'O' or 'o' or 'D' or 'Q'           => :look_alike(0)

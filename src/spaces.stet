@@ -41,10 +41,16 @@ spec fn rest_at(text: [u8], at: Int) -> u8? {
   if stand_in_at(text, at - 2) is some(wide) and wide.size == 3 { wide.rest } else { none }
 }
 
-// The text's byte, unless it's part of a wide character. One that would pass for a dash's code
-// becomes another that isn't UTF-8 either.
+// A byte that isn't UTF-8, and would pass for a gap or a dash's code, becomes another that isn't
+// UTF-8 either. Only a lone 0xA0 stays a gap.
+inline fn unmistakable(byte: u8, next: u8) -> u8 {
+  if byte == 0xC2 and next is not 0x80..=0xBF { 0xC3 } else { min(byte, first_code - 1) }
+}
+
 pub spec fn plain_byte(text: [u8], at: Int) -> u8 {
-  stand_in_at(text, at)?.first else rest_at(text, at) else min(text.get(at) else 0, first_code - 1)
+  stand_in_at(text, at)?.first
+    else rest_at(text, at)
+    else unmistakable(text.get(at) else 0, text.get(at + 1) else 0)
 }
 
 pub spec fn is_plain_of(plain: [u8], text: [u8]) -> Bool {
@@ -68,7 +74,7 @@ pub simd fn make_plain(edit text: [u8]) {
       text[at + wide.size - 1] = wide.rest
       at = next_candidate(text, at + wide.size)
     } else {
-      text[at] = min(text[at], first_code - 1)
+      text[at] = unmistakable(text[at], text.get(at + 1) else 0)
       at = next_candidate(text, at + 1)
     }
   }
@@ -77,9 +83,9 @@ pub simd fn make_plain(edit text: [u8]) {
 // Whether a byte may have to be replaced, given the next one. Portuguese letters have none that
 // may.
 inline fn is_candidate(byte: u8, next: u8) -> Bool {
-  claim result == (byte >= 0xE1 or (byte == 0xC2 and next == 0xAD))
+  claim result == (byte >= 0xE1 or (byte == 0xC2 and (next == 0xAD or next is not 0x80..=0xBF)))
 
-  min((byte ^ 0xC2) | (next ^ 0xAD), u8(0xE1).saturating_sub(byte)) == 0
+  (byte >= 0xE1) | ((byte == 0xC2) & ((next == 0xAD) | ((next & 0xC0) != 0x80)))
 }
 
 spec fn has_no_candidate(text: [u8], from: Int, to: Int) -> Bool {
