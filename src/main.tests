@@ -1061,3 +1061,20 @@ test "a lone 0xC2 gives just what a lone 0xC3 does" (
     expect run_command(arguments, input: with_c2) == run_command(arguments, input: with_c3)
   })
 }
+
+test "an invisible character inside a number or above a heading is a space" with scenarios {
+  with_tool(() => {
+    files: List<Text> = [
+      "Autos 00123\u{200C}45.2026\u{200D}.104-86 fim\n",
+      "Autos\u{200E}15550\u{2060}88.2026.007-\u{200F}59 fim\n",
+      "Autos 04819\n\u{C}\u{2060}\nDiário 7\n07.2025.031-32 fim\n",
+    ]
+
+    expect lines_for("", files) == [
+      "certain|0012345.2026.104-86|Silva|a|1|exact|…Autos [00123 45.2026 .104-86] fim …",
+      "certain|1555088.2026.007-59|Lima|b|1|exact|…Autos [15550 88.2026.007- 59] fim …",
+      "certain|0481907.2025.031-32|Souza|c|1 to 2|exact|…Autos [04819 07.2025.031-32] fim …",
+      "sieve: 3 certain, 0 for review, 3 seen",
+    ]
+  })
+}
