@@ -170,11 +170,14 @@ pub fn repetitive_notices(edit rng: random.Rng, layout: Layout) -> List<u8> {
   text
 }
 
-// Unicode's white space of three bytes, which is all that's above U+00A0, and its zero-width
-// spaces.
+// Unicode's white space of three bytes, which is all that's above U+00A0, and the invisible
+// characters that count as spaces.
 pub const wide_spaces: List<Char> = List
   .filled_by(0x1_0000, code => Char.of(u32(code)) else 'x')
-  .filter(each => Int(each) > 0xA0 and (each.is_space() or each is '\u{200B}' | '\u{FEFF}'))
+  .filter(
+    each => Int(each) > 0xA0
+      and (each.is_space() or each is '\u{200B}'..='\u{200F}' | '\u{2060}' | '\u{FEFF}')
+  )
 
 // Scatters those in the text. It also returns the text with as many bytes of ASCII in their places.
 pub fn with_wide_spaces(edit rng: random.Rng, text: [u8]) -> (List<u8>, List<u8>) {

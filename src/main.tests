@@ -1078,3 +1078,30 @@ test "an invisible character inside a number or above a heading is a space" with
     ]
   })
 }
+
+test "each invisible character is treated as U+200B is, in notices, the docket and a file's name" (
+  seed: u32,
+) with scenarios {
+  var rng = random.new(seed), text = List<u8>()
+  for byte in concat([damage.faulty_notices(edit rng, Layout {}), damage.patchy_pages(edit rng)]) {
+    text.push(byte)
+    if byte < 0x80 and rng.below(10) == 0 { text.extend("§") }
+  }
+
+  other = ["\u{200C}", "\u{200D}", "\u{200E}", "\u{200F}", "\u{2060}"][rng.below(5)]
+  with_tool(() => {
+    var results = List<CommandResult>()
+    for invisible in ["\u{200B}", other] {
+      write_file(
+        "cases",
+        "0012345.2026.104-86 §Sil§va§\n#§ 0481907.2025.031-32\n".replace("§", invisible),
+      )
+      write_file("day{invisible}", "Autos 0012345.2026.104-86")
+      input = text.replace("§", invisible)
+      results.push(run_command("--near cases - day{invisible}", input: input))
+    }
+
+    expect results[1]
+      == CommandResult { ..results[0], stdout: results[0].stdout.replace("\u{200B}", other) }
+  })
+}
