@@ -33,8 +33,10 @@
 - The top of a file has no heading.
 - A number that directly touches another digit goes to review, since it may be part of a longer one.
   A digit that's a space away doesn't count.
-- Tabs and all of Unicode's spaces count as spaces, even the no-break and zero-width ones. LF, CR LF,
-  CR, U+2028 and U+2029 each end a line of a notice. The control character U+0085 doesn't.
+- Tabs and all of Unicode's spaces count as spaces, even the no-break and zero-width ones. So do the
+  invisible U+200C to U+200F and U+2060. A label or a `file` cell keeps those as they are, as it does
+  U+200B.
+- LF, CR LF, CR, U+2028 and U+2029 each end a line of a notice. The control character U+0085 doesn't.
 - A number that's wholly inside a heading is listed. One that begins in a heading and ends below it
   isn't.
 - A number that begins in a footer and goes on past the form feed isn't listed. If a footer completes

@@ -1,6 +1,5 @@
 // Makes any bytes safe to show in one cell of a row.
 import masks
-import printf
 
 const white_space = ascii_set(" \t\n\u{B}\u{C}\r")
 
@@ -33,7 +32,7 @@ pub fn add(edit out: List<u8>, text: [u8]) {
 pub fn for_file(name: Str) -> Text {
   claim is_cell(result.bytes) and (result == "-" or not is_misread(result.bytes))
 
-  cell = printf.replace_control_chars(name)
+  cell = printable(name)
   if cell != "-" and cell.get(0) is some(first) and needs_apostrophe.has(first) {
     "'{cell}"
   } else {
@@ -64,8 +63,22 @@ fn add_word(edit out: List<u8>, word: [u8]) {
   if word.all(byte => byte is '!'..='~') {
     out.extend(word)
   } else {
-    out.extend(printf.replace_control_chars(word.utf8_lossy()))
+    out.extend(printable(word.utf8_lossy()))
   }
+}
+
+// Puts U+FFFD for each character that a terminal would obey. Two direction marks stay, since they
+// count as spaces, like U+200B.
+fn printable(text: Str) -> Text {
+  claim is_cell(result.bytes)
+
+  var shown = ""
+  for character in text.chars {
+    is_safe = not character.is_unsafe_to_print() or character is '\u{200E}' | '\u{200F}'
+    shown.push_char(if is_safe { character } else { '\u{FFFD}' })
+  }
+
+  shown
 }
 
 const row_bytes = 64

@@ -20,9 +20,9 @@ fn dash(index: u8, size: Size = 3) -> StandIn {
 
 table stand_in(first: u8, second: u8, third: u8) -> StandIn? {
   0xE1 | 0x9A | 0x80                => space               // U+1680
-  0xE2 | 0x80 | 0x80..=0x8B or 0xAF => space               // U+2000 to U+200B, and U+202F
+  0xE2 | 0x80 | 0x80..=0x8F or 0xAF => space               // U+2000 to U+200F, and U+202F
   0xE2 | 0x80 | 0xA8 or 0xA9        => line_end            // U+2028 and U+2029
-  0xE2 | 0x81 | 0x9F                => space               // U+205F
+  0xE2 | 0x81 | 0x9F or 0xA0        => space               // U+205F and U+2060
   0xE3 | 0x80 | 0x80                => space               // U+3000
   0xEF | 0xBB | 0xBF                => space               // U+FEFF
   0xE2 | 0x80 | 0x90..=0x95         => dash(third - 0x90)  // U+2010 to U+2015
