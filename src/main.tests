@@ -1105,3 +1105,14 @@ test "each invisible character is treated as U+200B is, in notices, the docket a
       == CommandResult { ..results[0], stdout: results[0].stdout.replace("\u{200B}", other) }
   })
 }
+
+test "a run of one letter doesn't stall the search for near misses" with scenarios {
+  with_tool(() => {
+    files: List<Text> = ["{"G".repeat(79)}\n".repeat(1250), "Autos 4958549.2024.547-06 fim\n"]
+    expect lines_for("--near", files, "4958549.2024.547-05 Rocha\n") == [
+      "near|4958549.2024.547-05|Rocha|b|1|wrong character|…Autos [4958549.2024.547-06] fim …",
+      "sieve: a: it has no case numbers at all",
+      "sieve: 0 certain, 0 for review, 1 near, 1 seen",
+    ]
+  })
+}
