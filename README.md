@@ -106,7 +106,8 @@ numbers, and exits with 0. A case that's joined to a docket's bare `#` gets none
    running remainder (src/lanes.stet). Each also carries a *shape* that all its repairs share, so one
    look at the docket rules out nearly every number that isn't ours (src/sketch.stet).
 4. The marks that are left get a closer look, one at a time (src/skim.stet). A letter's second meaning
-   is only tried for a number whose shape may be on the docket (src/repairs.stet).
+   is only tried for a number whose shape may be on the docket (src/repairs.stet). If the docket has
+   fewer such cases than the letters have meanings, the cases are tried instead (src/shelves.stet).
 5. Where a number may cross a page break, a long gap or a stray dash, every partial reading is
    followed byte by byte (src/readings.stet). There's room for one of each length, so none is ever
    dropped.

@@ -3,23 +3,32 @@ part proofs/docket
 
 import ./case_number { CaseNumber, width }
 import ./classes { form_feed }
+import ./readings
+import ./repairs { is_among_repairs, repairs }
 import ./scanned { is_repair, spells }
+import ./shelves { Shelves }
 import ./sketch { Shape, Shapes, Sketch, shape_of }
 import ./spaces
 
-// Numbers and labels stay where they are in the docket's text, so a case costs only its slot.
+// Numbers and labels stay where they are in the docket's text, so a case costs only its slot and
+// its place on a shelf.
 pub type Docket {
   contents: List<u8>,
 
   slots: List<Slot>,  // A hash table with linear probing, which is never full.
   shapes: Shapes,
+  shelves: Shelves,
   joined_labels: Map<CaseNumber, List<u8>> = Map(),  // For the cases that are listed twice or more.
   citations: List<Citation> = [],
   cases: ProofOnly<List<Int>>,  // The number in each slot, or 0.
 }
   claim @cases.size == @slots.size
   claim every at, slot in @slots {
-    if slot == 0 { @cases[at] == 0 } else { is_slot_for(slot, @cases[at], @contents, @shapes) }
+    if slot == 0 {
+      @cases[at] == 0
+    } else {
+      is_slot_for(slot, @cases[at], @contents, @shapes, @shelves)
+    }
   }
 
   // No free slot comes between a case and the place where a search for it begins.
@@ -93,6 +102,7 @@ pub fn parse(take contents: List<u8>) -> Docket {
     contents,
     slots,
     shapes: Shapes.with_room_for(most_cases),
+    shelves: Shelves.with_room_for(most_cases),
     cases: proof_only(cases),
   }
 
@@ -215,9 +225,11 @@ fn Docket.add(edit self, number: CaseNumber, number_end: Size) {
   }
 
   written = @contents[number_end - width..number_end]
-  @shapes.add(Sketch.of(written).shape())
+  shape = Sketch.of(written).shape()
+  @shapes.add(shape)
   slot = @slot_for(number, written)
   if @slots[slot] == 0 {
+    @shelves.add(shape, number)
     @slots[slot] = (u64(number_end) << 8) | (hash(number) & 0xFF)
     @cases = proof_only(@cases.with_item_at(slot, number))
     return
@@ -292,6 +304,26 @@ pub fn Docket.has(self, number: CaseNumber) -> Bool {
   claim result == @lists(number)
 
   @number_end(number) is not none
+}
+
+// Returns each of our cases that the characters could be a scan of.
+pub fn Docket.repairs_of(self, characters: [u8; width]) -> List<CaseNumber> {
+  claim every number: CaseNumber {
+    result.has(number) == (@lists(number) and is_repair(characters, number))
+  }
+
+  proof if @wants(characters) { lets_through(self, characters) }
+  sketched = Sketch.of(characters)
+  if not (sketched.fits() and @may_have(sketched)) { return [] }
+
+  // It tries whichever are fewer. A run of consecutive cases can make a shelf long.
+  digits = readings.digits_in(characters)
+  shelf = @shelves.shelf_for(sketched.shape())
+  if sketched.meanings() <= shelf.size {
+    repairs(digits).filter(number => @has(number))
+  } else {
+    shelf.filter(number => is_among_repairs(digits, number))
+  }
 }
 
 // Returns none if the case isn't ours, and no bytes if it's ours but has no label.

@@ -96,3 +96,17 @@ test "it agrees with a plain version" (seed: u32) {
     expect docket.label(number).map(label => copy label) == labels.get(number)
   }
 }
+
+test "the cases that some text could be are those of its repairs that are ours" (seed: u32) {
+  var rng = random.new(seed), characters = case_number.spell(12345_2026_104_86)
+  letter_odds = 1 + rng.below(4)
+  for edit character in characters {
+    if character.is_digit() and rng.below(5) < letter_odds { character = "GTZBSg"[rng.below(6)] }
+  }
+
+  all = repairs(readings.digits_in(characters))
+  kept = all.filter(_ => rng.below(2) == 0)
+  others = List.filled_by(rng.below(100) + 1, index => CaseNumber(97 * index + 1))
+  ours = parse((kept + others + kept).map(number => copy case_number.spell(number)[..]).join("\n"))
+  expect ours.repairs_of(characters).sorted() == kept.sorted()
+}

@@ -14,16 +14,7 @@ pub fn is_ours(reading: Reading, ours: Docket) -> Bool {
 
   proof if ours.wants(reading.characters) { docket.lets_through(ours, reading.characters) }
   if not ours.may_have(Sketch.of(reading.characters)) { return false }
-  if reading.is_ambiguous() {
-    prove reading.digits()[..] == scanned.digits_of(reading.characters)
-    prove every number: CaseNumber {
-      if reading.is_valid() {
-        is_repair(reading.characters, number) == could_be(reading.digits(), number)
-      }
-    }
-
-    return repairs(reading.digits()).any(number => ours.has(number))
-  }
+  if reading.is_ambiguous() { return not ours.repairs_of(reading.characters).is_empty() }
 
   prove every number: Int {
     if reading.is_valid() {

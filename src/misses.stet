@@ -5,8 +5,6 @@ import ./classes { Digit }
 import ./context { Context }
 import ./docket { Docket }
 import ./faults { Fault, Mending, Place }
-import ./readings
-import ./repairs { repairs }
 import ./scanned { is_repair }
 import ./sketch { Sketch }
 
@@ -53,7 +51,7 @@ pub fn cases_for(mending: Mending, ours: Docket) -> List<CaseNumber> {
     result.has(number) == (ours.lists(number) and could_say(mending, number))
   }
 
-  place = mending.unknown else return our_repairs(mending.characters, ours)
+  place = mending.unknown else return ours.repairs_of(mending.characters)
   with_zero = Sketch.of(with_digit(mending.characters, place, 0))
   var found = List<CaseNumber>()
   for digit in 0..10 {
@@ -68,7 +66,7 @@ pub fn cases_for(mending: Mending, ours: Docket) -> List<CaseNumber> {
       sketch.digit_adds_to_shape(with_digit(mending.characters, place, 0), written, place, width)
     }
 
-    if ours.may_have_shape(shape) { found += our_repairs(written, ours) }
+    if ours.may_have_shape(shape) { found += ours.repairs_of(written) }
   }
 
   found
@@ -78,15 +76,4 @@ inline fn with_digit(characters: [u8; width], place: Place, digit: Digit) -> [u8
   var written = characters
   written[place] = '0' + digit
   written
-}
-
-fn our_repairs(written: [u8; width], ours: Docket) -> List<CaseNumber> {
-  claim every number: CaseNumber {
-    result.has(number) == (ours.lists(number) and is_repair(written, number))
-  }
-
-  proof if ours.wants(written) { docket.lets_through(ours, written) }
-  sketched = Sketch.of(written)
-  if not (sketched.fits() and ours.may_have(sketched)) { return [] }
-  repairs(readings.digits_in(written)).filter(number => ours.has(number))
 }

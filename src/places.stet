@@ -46,8 +46,8 @@ pub fn Places.add(edit self, take newcomer: Occupant) {
     edit earlier = @open[index]
     if earlier.last() < newcomer.first() { break }
     if earlier.standing == newcomer.standing and earlier.offsets == newcomer.offsets { return }
-    if earlier.leaves_out(newcomer) { newcomer.miss = none }
-    if newcomer.leaves_out(earlier) { earlier.miss = none }
+    if newcomer.miss is not none and earlier.leaves_out(newcomer) { newcomer.miss = none }
+    if earlier.miss is not none and newcomer.leaves_out(earlier) { earlier.miss = none }
   }
 
   @open.push(newcomer)

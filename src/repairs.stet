@@ -57,6 +57,28 @@ fn add_repairs(edit found: List<CaseNumber>, characters: [u8; 16], from: Size, s
   if CaseNumber.of(value) is some(number) { found.push(number) }
 }
 
+// Whether the number is one of those repairs.
+pub fn is_among_repairs(characters: [u8; 16], number: CaseNumber) -> Bool {
+  claim result == could_be(characters, number)
+
+  var rest: Int = number
+  for at in reverse 0..16 {
+    invariant rest >= 0 and could_be(characters, number) == could_be(characters[..at], rest)
+
+    digit = rest % 10
+    is_meant = match classes.classify(characters[at]) {
+      :digit(only) | :look_alike(only) => digit == only
+      :two_way(first, second) => digit == first or digit == second
+      :dot | :comma | :dash | :gap | :other => false
+    }
+
+    if not is_meant { return false }
+    rest /= 10
+  }
+
+  rest == 0
+}
+
 // Whether each character may stand for the digit that the value has in its place.
 pub spec fn could_be(characters: [u8], value: Int) -> Bool {
   claim if result { value >= 0 }

@@ -104,6 +104,9 @@ pub inline fn Sketch.may_pass(self) -> Bool {
   ((@fields & (0xFF * one_two_way)) != 0) | (@remainder() == 1)
 }
 
+// How many ways there are to read its letters, whether or not they pass the check.
+pub inline fn Sketch.meanings(self) -> Int { 1 << Int((@fields / one_two_way) & 0xFF) }
+
 pub type Shape = u32
 
 pub inline fn Sketch.shape(self) -> Shape { u32(@fields >> 32) }

@@ -26,13 +26,20 @@ pub proof fn lets_through(ours: Docket, characters: [u8]) {
   }
 }
 
-spec fn is_slot_for(slot: Slot, number: Int, contents: [u8], shapes: Shapes) -> Bool {
+spec fn is_slot_for(
+  slot: Slot,
+  number: Int,
+  contents: [u8],
+  shapes: Shapes,
+  shelves: Shelves,
+) -> Bool {
   end = Int(slot >> 8)
   CaseNumber.of(number) is some(case)
     and width <= end <= contents.size
     and spells(contents[end - width..end], number)
     and (slot & 0xFF) == (hash(case) & 0xFF)
     and shapes.has(shape_of(contents[end - width..end]))
+    and shelves.has(shape_of(contents[end - width..end]), number)
 }
 
 spec fn home_of(number: Int, slots: Size) -> Int {

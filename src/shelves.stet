@@ -1,0 +1,36 @@
+// Our cases, shelved by their shape.
+//
+// A reading of 16 letters may have 65,536 meanings, but they all have one shape. So it's far
+// quicker to try the few cases on that shape's shelf.
+import ./case_number { CaseNumber }
+import ./sketch { Shape }
+
+const cases_per_shelf = 16
+
+pub type Shelves { shelves: List<List<CaseNumber>> } where shelves.size > 0
+
+pub spec fn Shelves.has(self, shape: Int, number: Int) -> Bool {
+  opaque
+
+  0 <= shape < 1 << 32 and any case in @shelf_for(u32(shape)) { case == number }
+}
+
+pub fn Shelves.with_room_for(count: Size) -> Shelves {
+  Shelves { shelves: List.filled(count / cases_per_shelf + 1, []) }
+}
+
+pub fn Shelves.add(edit self, shape: Shape, number: CaseNumber) {
+  claim @has(shape, number)
+  claim every other_shape: Int, other: Int {
+    if (old self).has(other_shape, other) { @has(other_shape, other) }
+  }
+
+  @shelves[@place_of(shape)].push(number)
+}
+
+// It has every case of that shape, and some of others.
+pub fn Shelves.shelf_for(self, shape: Shape) -> [CaseNumber] { @shelves[@place_of(shape)] }
+
+fn Shelves.place_of(self, shape: Shape) -> Size {
+  Size((u64(shape) *% 0x9E37_79B9_7F4A_7C15).mul_high(u64(@shelves.size)))
+}
