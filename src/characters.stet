@@ -28,6 +28,11 @@ fn wide_size(text: [u8], at: Size) -> Size {
 
 // Returns a place that's inside no character, at most three bytes on from `at`.
 pub fn next_boundary(text: [u8], at: Size) -> Size {
+  require at <= text.size
+  claim at <= result <= min(at + 3, text.size)
+  claim every earlier in at..result { is_continuation_byte(text, earlier) }
+  claim result == at + 3 or not is_continuation_byte(text, result)
+
   next = text[at..].first_items(3)
   at + (next.find_where(byte => byte is not 0x80..=0xBF) else next.size)
 }

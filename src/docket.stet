@@ -4,7 +4,7 @@ part proofs/docket
 import ./case_number { CaseNumber, width }
 import ./classes { form_feed }
 import ./readings
-import ./repairs { is_among_repairs, repairs }
+import ./repairs { could_be, is_among_repairs, repairs }
 import ./scanned { is_repair, spells }
 import ./shelves { Shelves }
 import ./sketch { Shape, Shapes, Sketch, shape_of }
@@ -29,6 +29,10 @@ pub type Docket {
     } else {
       is_slot_for(slot, @cases[at], @contents, @shapes, @shelves)
     }
+  }
+
+  claim every shape: Int, number: Int {
+    if @shelves.has(shape, number) { @cases.has(number) }
   }
 
   // No free slot comes between a case and the place where a search for it begins.
@@ -319,6 +323,18 @@ pub fn Docket.repairs_of(self, characters: [u8; width]) -> List<CaseNumber> {
   // It tries whichever are fewer. A run of consecutive cases can make a shelf long.
   digits = readings.digits_in(characters)
   shelf = @shelves.shelf_for(sketched.shape())
+  prove digits[..] == scanned.digits_of(characters)
+  prove every number: CaseNumber { is_repair(characters, number) == could_be(digits, number) }
+  prove every number: CaseNumber {
+    shelf.has(number) == @shelves.has(shape_of(characters), number)
+  }
+
+  prove every number: CaseNumber {
+    if @lists(number) and is_repair(characters, number) { shelf.has(number) }
+  } by {
+    is_on_shelf(self, characters, number)
+  }
+
   if sketched.meanings() <= shelf.size {
     repairs(digits).filter(number => @has(number))
   } else {

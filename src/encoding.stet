@@ -1,7 +1,11 @@
 // Checks that a file is UTF-8, one read at a time. That has to come before the bytes are made
 // plain.
+part proofs/encoding
+
 import ./characters { next_boundary }
+import ./mentions { File }
 import ./spaces { overhang }
+import ./window { Window }
 
 // Whether the byte in that place is part of a whole and well-formed character.
 spec fn is_in_character(stored: [u8], at: Int) -> Bool {
@@ -12,6 +16,8 @@ spec fn is_in_character(stored: [u8], at: Int) -> Bool {
 
 // Whether a check of `from..to` was right. It may also have seen a bad byte outside that part.
 pub spec fn is_checked(passed: Bool, stored: [u8], from: Int, to: Int) -> Bool {
+  opaque
+
   if passed {
     every at in from..to { is_in_character(stored, at) }
   } else {
@@ -19,21 +25,43 @@ pub spec fn is_checked(passed: Bool, stored: [u8], from: Int, to: Int) -> Bool {
   }
 }
 
+// Whether the bytes are that part of the file, and end it if `is_last`.
+pub spec fn is_read_of(read: [u8], offset: Int, is_last: Bool, stored: [u8]) -> Bool {
+  end = offset + read.size
+  0 <= offset
+    and end <= stored.size
+    and stored[offset..end] == read
+    and (not is_last or end == stored.size)
+}
+
 // Checks the part of a read that `Window.inside` keeps, so a character that it cuts doesn't count.
 pub fn is_utf8_inside(read: [u8], offset: Size, is_last: Bool) -> Bool {
-  claim every stored: List<u8> {
-    end = offset + read.size
-    if end <= stored.size and stored[offset..end] == read and (not is_last or end == stored.size) {
+  claim every file: File {
+    if is_read_of(read, offset, is_last, file.as_stored) {
       is_checked(
         result,
-        stored,
+        file.as_stored,
         if offset == 0 { 0 } else { offset + overhang },
-        if is_last { end } else { end - overhang },
+        offset + if is_last { read.size } else { read.size - overhang },
       )
     }
   }
 
   from = if offset == 0 { 0 } else { next_boundary(read, 0) }
   to = if is_last { read.size } else { next_boundary(read, max(read.size - overhang, from)) }
+  prove every file: File {
+    if is_read_of(read, offset, is_last, file.as_stored) {
+      is_checked(is_utf8(read[from..to]), file.as_stored, offset + from, offset + to)
+    }
+  } by {
+    prove file.as_stored[offset + from..offset + to] == read[from..to]
+    if is_utf8(file.as_stored) {
+      has_no_long_tail(file.as_stored, offset + from)
+      has_no_long_tail(file.as_stored, offset + to)
+    }
+
+    part_is_checked(file.as_stored, offset + from, offset + to)
+  }
+
   read[from..to].utf8() is not none
 }

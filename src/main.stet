@@ -107,9 +107,28 @@ fn sift_stream(
     is_last = input.fill(kept + 1) == kept
     text.clear()
     text.extend(input.buffered())
+    prove every file: File {
+      if is_input(name, file, layout) { encoding.is_read_of(text, offset, is_last, file.as_stored) }
+    }
+
+    spec read = text
     is_utf8 = encoding.is_utf8_inside(text, offset, is_last)
     spaces.make_plain(edit text)
     buffered = Window.inside(text, offset, is_last)
+    prove every file: File {
+      if is_input(name, file, layout) {
+        buffered.is_in(file)
+          and encoding.is_checked(
+            is_utf8,
+            file.as_stored,
+            buffered.offset,
+            buffered.offset + buffered.end,
+          )
+      }
+    } by {
+      encoding.window_is_known(read, text, offset, is_last, is_utf8, buffered, file)
+    }
+
     prove every file: File {
       if is_input(name, file, layout) {
         rows.keep_up(had, sieve, 0, file, ours)
@@ -185,6 +204,8 @@ fn sift_input(
 }
 
 fn warn_of_damage(name: Str, survey: Survey) {
+  claim Log.line.calls.size == Int(survey.first_blank_page is not none) + Int(not survey.is_utf8)
+
   if survey.first_blank_page is some(first) {
     Log.line("sieve: {name}: blank pages: {survey.blank_pages} (the first is page {first})")
   }
@@ -205,6 +226,7 @@ fn sift_file(
   edit summary: Summary,
 ) {
   claim sift_input(path, layout) called
+  claim after sift_input returned survey { warn_of_damage(name, survey) called }
   claim if succeeds {
     summary.unread_files == old summary.unread_files + Int(sift_input failed _)
   }

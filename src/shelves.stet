@@ -16,6 +16,8 @@ pub spec fn Shelves.has(self, shape: Int, number: Int) -> Bool {
 }
 
 pub fn Shelves.with_room_for(count: Size) -> Shelves {
+  claim every shape: Int, number: Int { not result.has(shape, number) }
+
   Shelves { shelves: List.filled(count / cases_per_shelf + 1, []) }
 }
 
@@ -23,6 +25,10 @@ pub fn Shelves.add(edit self, shape: Shape, number: CaseNumber) {
   claim @has(shape, number)
   claim every other_shape: Int, other: Int {
     if (old self).has(other_shape, other) { @has(other_shape, other) }
+  }
+
+  claim every other_shape: Int, other: Int {
+    if @has(other_shape, other) { other == number or (old self).has(other_shape, other) }
   }
 
   @shelves[@place_of(shape)].push(number)

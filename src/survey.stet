@@ -2,6 +2,8 @@
 // encoding.
 //
 // Each core surveys what it sifts, while that's in the processor's cache, and the parts are joined.
+part proofs/survey
+
 import ./classes { form_feed }
 import ./encoding { is_checked }
 import ./mentions { File, is_gap }
@@ -38,9 +40,7 @@ pub spec fn Survey.follows(self, file: File) -> Bool {
   @start <= @position <= file.bytes.size
     and @has_zero == (any at in @start..@position { file.bytes[at] == 0 })
     and is_checked(@is_utf8, file.as_stored, @start, @position)
-    and @page_has_text == page_has_text(file, @position)
-    and @blank_pages == blank_pages_before(file, @position) - blank_pages_before(file, @start)
-    and (@first_blank_page is none) == (@blank_pages == 0)
+    and @knows_pages(file, @position)
 }
 
 // Whether it's right about all of the file.
@@ -83,8 +83,18 @@ pub fn Survey.look_at(edit self, window: Window, is_utf8: Bool) {
 
   var at: Size = 0
   loop {
+    invariant every file: File {
+      if window.is_in(file) and (old self).follows(file) { @knows_pages(file, @position + at) }
+    }
+
     end = at + text[at..].find_or_end(form_feed)
     @page_has_text = @page_has_text or text[at..end].any(byte => not classes.is_gap(byte))
+    prove every file: File {
+      if window.is_in(file) and (old self).follows(file) { @knows_pages(file, @position + end) }
+    } by {
+      stays_on_page(file, @position + at, @position + end)
+    }
+
     if end == text.size { break }
     @end_page()
     at = end + 1

@@ -26,6 +26,16 @@ pub proof fn lets_through(ours: Docket, characters: [u8]) {
   }
 }
 
+proof fn is_on_shelf(ours: Docket, characters: [u8], number: CaseNumber) {
+  require ours.lists(number), is_repair(characters, number)
+  claim ours.shelves.has(shape_of(characters), number)
+
+  if ours.cases.find(number) is some(at) {
+    end = Int(ours.slots[at] >> 8)
+    sketch.repairs_share_shape(characters, ours.contents[end - width..end], number)
+  }
+}
+
 spec fn is_slot_for(
   slot: Slot,
   number: Int,
