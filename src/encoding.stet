@@ -54,11 +54,7 @@ pub fn is_utf8_inside(read: [u8], offset: Size, is_last: Bool) -> Bool {
       is_checked(is_utf8(read[from..to]), file.as_stored, offset + from, offset + to)
     }
   } by {
-    prove file.as_stored[offset + from..offset + to] == read[from..to]
-    if is_utf8(file.as_stored) {
-      has_no_long_tail(file.as_stored, offset + from)
-      has_no_long_tail(file.as_stored, offset + to)
-    }
+    if is_utf8(file.as_stored) { has_no_long_tail(file.as_stored, offset + from) }
 
     part_is_checked(file.as_stored, offset + from, offset + to)
   }

@@ -89,8 +89,10 @@ fn sift_stream(
     invariant input.name == name and list.file_name == (old list).file_name
     invariant list.leaves_out_repeats == (old list).leaves_out_repeats
     invariant input.position() == offset and input.end == system.no_limit
-    invariant survey.start == 0 and survey.position == sieve.position
     invariant io.printed() == rows.text_of(list.listed, list.file_name.bytes)
+
+    // The survey has seen all that the sieve has.
+    invariant survey.start == 0 and survey.position == sieve.position
     invariant every file: File {
       if is_input(name, file, layout) {
         offset <= file.bytes.size and inspection.follows(file) and survey.follows(file)

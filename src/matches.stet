@@ -14,7 +14,16 @@ pub fn is_ours(reading: Reading, ours: Docket) -> Bool {
 
   proof if ours.wants(reading.characters) { docket.lets_through(ours, reading.characters) }
   if not ours.may_have(Sketch.of(reading.characters)) { return false }
-  if reading.is_ambiguous() { return not ours.repairs_of(reading.characters).is_empty() }
+  if reading.is_ambiguous() {
+    cases = ours.repairs_of(reading.characters)
+
+    // Its first case shows that the docket wants the reading.
+    prove if cases.first() is some(case) {
+      ours.lists(case) and is_repair(reading.characters, case)
+    }
+
+    return not cases.is_empty()
+  }
 
   prove every number: Int {
     if reading.is_valid() {

@@ -197,20 +197,8 @@ fn Buffer.load(edit self, span: Span, job: Job) {
 
   // A file that has become shorter mustn't pass for one that was read to its end.
   if job.file.read_at(@offset, edit @bytes) < size { fail job.file.error(:busy) }
-  prove every file: File {
-    if job.is_reading(file) {
-      encoding.is_read_of(@bytes, @offset, @is_last, file.as_stored)
-    }
-  }
-
-  spec read = @bytes
   @is_utf8 = encoding.is_utf8_inside(@bytes, @offset, @is_last)
   spaces.make_plain(edit @bytes)
-  prove every file: File {
-    if job.is_reading(file) { @is_in(file) }
-  } by {
-    encoding.window_is_known(read, @bytes, @offset, @is_last, @is_utf8, @window(), file)
-  }
 }
 
 fn Buffer.window(self) -> Window {

@@ -9,7 +9,6 @@ proof fn part_is_checked(stored: [u8], from: Int, to: Int) {
 
   claim is_checked(is_utf8(stored[from..to]), stored, from, to)
 
-  if is_utf8(stored) { utf8_part(stored, from, to) }
   if is_utf8(stored[from..to]) { has_only_characters(stored, from, to) }
 }
 
@@ -19,8 +18,6 @@ proof fn has_only_characters(stored: [u8], from: Int, to: Int) {
   claim every at in from..to { is_in_character(stored, at) }
 
   if from < to {
-    utf8_rest(stored[from..to])
-    prove utf8_whole(stored, from)
     has_only_characters(stored, from + utf8_width(stored[from]), to)
   }
 }
@@ -33,7 +30,6 @@ proof fn has_no_long_tail(stored: [u8], at: Int) {
   }
 
   has_only_characters(stored, 0, stored.size)
-  prove if is_continuation_byte(stored, at) { is_in_character(stored, at) }
 }
 
 // The window inside a read is the file's once it's plain, and the check has covered it.
@@ -58,10 +54,4 @@ pub proof fn window_is_known(
 
   claim window.is_in(file)
   claim is_checked(passed, file.as_stored, window.offset, window.offset + window.end)
-
-  prove every at in from..to {
-    spaces.plain_byte(read, at) == spaces.plain_byte(file.as_stored, offset + at)
-  } by {
-    prove every near in at - 2..=at + 2 { read.get(near) == file.as_stored.get(offset + near) }
-  }
 }
