@@ -1,10 +1,9 @@
 # Notes
 
 ## Open questions
-- With `--once`, when is a mention with several repairs a repeat? The ticket speaks of "its case", as if
-  it had one. Leaving it out because one repair has been listed would hide the others, against rule 3.
-  So it's a repeat only if every repair has been listed, even those that aren't on the docket. Counting
-  just the docket's would leave out a few more rows, but rule 3 would have to allow that.
+- Should a docket that isn't UTF-8 get the warning too? "A file" is taken to mean a file of notices, so
+  it gets none. A bad byte in one of its numbers refuses the docket, and one in a label is shown as
+  U+FFFD.
 
 ## Rules that must always hold
 1. None of our cases is missed because of stray spaces, line breaks, page breaks, footers or

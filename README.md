@@ -19,6 +19,7 @@ That prints these rows, separated by tabs. The file and most of the context are 
 
 - **A case number** is `NNNNNNN.YYYY.CCC-DD`, and passes its check if its 16 digits leave 1 when
   divided by 97.
+- **A space** is a tab or any of Unicode's spaces, or the invisible U+200B to U+200F, U+2060 or U+FEFF.
 - **A dash** is `-`, U+2010 to U+2015, U+2212 or the soft hyphen U+00AD, and any of them may stand for
   the number's own. A stray one inside a number is passed over if it stands alone, or is one of two at
   the place of the number's own. A longer run ends the number, whatever spaces or breaks are in it. A
@@ -92,9 +93,15 @@ These are missed, with no warning:
 - With `--near`, a number with two of those faults, or with one that turns it into another number that
   would be certain. Lost dots and a lost dash count as one fault, and so does one dash too many.
 - A number in any other pattern, such as the courts' real one of 20 digits.
+- A number that's broken where columns stand side by side, or where the margin has line numbers. Those
+  layouts can also make up a number that's called certain.
+- A number that goes on from one file into the next. If a scan has a file for each page, join them first.
+- A case that's only on a second docket. Every file after the docket is taken for notices, even another
+  docket or an old list, so our cases in it get rows.
 
 Any other file that isn't text, or a scan that came out as nonsense, only gets a warning if it has no
-numbers, and exits with 0. A case that's joined to a docket's bare `#` gets none, since it looks retired.
+numbers, has a blank page or isn't UTF-8, and exits with 0. A file that's merely cut short gets none. Nor
+does a case that's joined to a docket's bare `#`, since it looks retired.
 
 ## How it works
 1. A large file is cut into spans, which all the cores read and sift (src/spans.stet). Set
@@ -119,17 +126,21 @@ numbers, and exits with 0. A case that's joined to a docket's bare `#` gets none
    (src/misses.stet). A reading is held until no later one can share its place (src/places.stet).
 8. With `--once`, the cores work as before, and repeats are dropped as the rows are printed
    (src/listing.stet). Only the numbers that end on the latest page are remembered (src/repeats.stet).
+9. Each read is checked for UTF-8 (src/encoding.stet), and surveyed for zero bytes and blank pages
+   (src/survey.stet). Each core does that for what it sifts, so the file is only read once.
 
 `bench/load.py FOLDER` writes a docket of 20,000 cases, and 500 MB of notices with 800,000 numbers.
-On four cores with AVX-512 and the file in memory, they take about 0.02 s, and 0.06 s on one core. Two
+On four cores with AVX-512 and the file in memory, they take about 0.03 s, and 0.1 s on one core. Two
 lines of footer add a tenth to a fifth. The peak is 5 to 7 MB, and doesn't grow with the notices, though
 a file of nothing but our own cases may take 55 MB. Each line of `--footer-lines` may add about 1 KB
 for each core, and pages that are all footer are sifted on one, at 100 to 400 MB a second.
 
 With `--near` that load takes about 2 s, from a file or a pipe. The peak is 4 MB, and about 200 bytes
 more for each near row, since those wait for the end of their file. Each line of `--footer-lines` may add
-about 4 KB. Text that's nearly all numbers goes at 2 to 20 MB a second, and a long jumble of letters with
-two meanings, such as `SZBG`, at about 1.
+about 4 KB. Text that's nearly all numbers goes at 2 to 20 MB a second, and a long run or jumble of
+look-alike letters, such as `SZBG`, at about 8. A run is slower if it could really be some of our cases,
+as `G`s could be any that has only 0s and 6s. 100 KB then takes 0.04 s with one such case, 0.5 s with ten
+and 20 s with a hundred.
 
 `--once` adds no time that can be measured to that load. It takes about 120 bytes for each different
 number that's listed on the fullest page, however many pages there are.
@@ -158,27 +169,34 @@ For the same inputs, this is proved of those rows with `--once`:
 - A number that had a row for a page still has one with the same page column, and a `certain` one if it
   had one (rule 11).
 
+So is this, of a file of notices that's read to its end:
+- It fails if it has a zero byte. If it doesn't fail, it gets a warning just if it has a blank page, and
+  another just if it has a byte that isn't UTF-8 (rule 12). What they say is only tested.
+
 For any input:
 - A docket is only accepted if it has a case, and each line that isn't blank or a comment begins with
   a number that passes the check. Its cases are then exactly those numbers, and none from a label.
 - Once the command line has been accepted, the exit code is only 0 if the docket was accepted too, and
-  no input failed (rule 6). A file that isn't text, as defined above, always fails.
+  no input failed (rule 6). A PDF, or a file that's empty or blank, always fails.
 - A row is one line of seven cells, whatever a notice, a label or a file's name holds.
+- In a `certain` or `review` row, the `case` and `file` cells never begin with `"`, `=`, `+`, `-` or `@`,
+  but for a `file` of just `-` (rule 13). In a near row, that's only proved of the `case` cell.
 - A near miss's row always says `near`, so it's never called certain (rule 8).
 - Once a near miss's fault has been mended, looking it up gives exactly those of our cases that it
   could be. Finding the faults, and getting each near miss onto the list, are only tested.
 
 ### Where the proofs stop
 - **A file of 1 MB or more is shared among the cores, unless you give `--near`.** Each core's rows are
-  proved right, and so is each step that joins them, fills a gap between them or leaves out repeats.
-  The loop that runs those steps (in `spans.sift`) is only tested. That the parts arrive in order is
-  checked at run time.
+  proved right, as is its search for zero bytes, blank pages and bytes that aren't UTF-8. So is each step
+  that joins them, fills a gap between them or leaves out repeats. The loop that runs those steps (in
+  `spans.sift`) is only tested. That the parts arrive in order is checked at run time.
 - **Rules 1 to 5 are about an input that's read to its end.** That a good docket, file or command line
   is never refused is only tested.
 - **Headings and footers are whatever the options say.** If the pages differ, a case may be missed, or a
   wrong one called certain (see "Limits").
-- **The tables of look-alikes, spaces and dashes are taken as given** (`classify` and `stand_in`), since
-  the claims use them too. Tests compare them with the model's own lists, and with Unicode's spaces.
+- **The tables of look-alikes, spaces and dashes are taken as given** (`classify`, `stand_in` and
+  `unmistakable`), since the claims use them too. Tests compare them with the model's own lists, and with
+  Unicode's spaces. So which characters count as stray inside a number (rule 14) is only tested.
 - **The proofs assume that a file doesn't change while it's read.** If its size or its time has changed
   by the end, the run fails.
 - **They're about runs that end without a panic.** Indexes and sums that aren't proved are checked at
@@ -197,6 +215,7 @@ lemmas are in src/proofs/. `stet prove --list-claims` lists the claims.
 - That `--once` leaves out every repeat, and that the rows that stay are the same to the byte as in a run
   without it. The proofs only compare them with what the same run found.
 - A row's label, file name, reason and context, the summary and the warnings.
+- That no text of look-alike letters stalls the run.
 - That a file fails if it changes during the run, or is the one that the list goes to.
 - That the files and options on the command line are the ones that are used, that a bad option doesn't
   exit with 0, and which exit code each failure gets.
@@ -205,5 +224,6 @@ Tests compare the matches, the near misses, the repeats and the printed rows wit
 randomly damaged scans. They compare spans of random sizes with one pass, and the vector code, the
 docket, the repairs and the cleaning of text with plain versions. The command and the spans also run
 while reads fail. A script checks that 230 MB of notices give exactly the cases and near misses that
-were planted. Others plant repeats in large files, change files while they're sifted, and try files that
-aren't text at each size and through a slow pipe.
+were planted. Others plant repeats in large files, change files while they're sifted, and time runs of
+letters. One tries files that aren't text, have blank pages or aren't UTF-8, at each size and through a
+slow pipe.
