@@ -19,6 +19,7 @@ That prints these rows, separated by tabs. The file and most of the context are 
 
 - **A case number** is `NNNNNNN.YYYY.CCC-DD`, and passes its check if its 16 digits leave 1 when
   divided by 97.
+- **A number that directly touches another digit** goes to review, since it may be part of a longer one.
 - **A space** is a tab or any of Unicode's spaces, or the invisible U+200B to U+200F, U+2060 or U+FEFF.
 - **A dash** is `-`, U+2010 to U+2015, U+2212 or the soft hyphen U+00AD, and any of them may stand for
   the number's own. A stray one inside a number is passed over if it stands alone, or is one of two at
@@ -26,6 +27,8 @@ That prints these rows, separated by tabs. The file and most of the context are 
   stray dash, or an own one other than `-`, is a repair, as a comma for a dot is.
 - **The docket** has a number on each line, and then any label. Lines that begin with `#` are comments.
 - **The notices** are any number of UTF-8 text files, or standard input. A form feed ends each page.
+  Each file's pages count from 1, and its first has no heading. One that can't be read doesn't stop the
+  others.
 - **A page's heading** is the first line after the form feed that isn't blank. Set `--heading-lines N`
   if your headings are longer, or to 0 if there are none.
 - **A page's footer** is its last `--footer-lines N` lines that aren't blank or its heading, or all of
@@ -164,14 +167,14 @@ without `--near`, they're only proved in part,** as "Where the proofs stop" expl
    ends on.
 
 For the same inputs, this is proved of those rows with `--once`:
-- It only leaves rows out, and the rest are unchanged and in order (rule 10). A mention keeps all its
+- It only leaves rows out, and the rest are unchanged and in order (rule 9). A mention keeps all its
   rows or none (rule 3).
 - A number that had a row for a page still has one with the same page column, and a `certain` one if it
-  had one (rule 11).
+  had one (rule 9).
 
 So is this, of a file of notices that's read to its end:
 - It fails if it has a zero byte. If it doesn't fail, it gets a warning just if it has a blank page, and
-  another just if it has a byte that isn't UTF-8 (rule 12). What they say is only tested.
+  another just if it has a byte that isn't UTF-8 (rule 6). What they say is only tested.
 
 For any input:
 - A docket is only accepted if it has a case, and each line that isn't blank or a comment begins with
@@ -180,8 +183,8 @@ For any input:
   no input failed (rule 6). A PDF, or a file that's empty or blank, always fails.
 - A row is one line of seven cells, whatever a notice, a label or a file's name holds.
 - In a `certain` or `review` row, the `case` and `file` cells never begin with `"`, `=`, `+`, `-` or `@`,
-  but for a `file` of just `-` (rule 13). In a near row, that's only proved of the `case` cell.
-- A near miss's row always says `near`, so it's never called certain (rule 8).
+  but for a `file` of just `-` (rule 10). In a near row, that's only proved of the `case` cell.
+- A near miss's row always says `near`, so it's never called certain (rule 2).
 - Once a near miss's fault has been mended, looking it up gives exactly those of our cases that it
   could be. Finding the faults, and getting each near miss onto the list, are only tested.
 
@@ -196,7 +199,7 @@ For any input:
   wrong one called certain (see "Limits").
 - **The tables of look-alikes, spaces and dashes are taken as given** (`classify`, `stand_in` and
   `unmistakable`), since the claims use them too. Tests compare them with the model's own lists, and with
-  Unicode's spaces. So which characters count as stray inside a number (rule 14) is only tested.
+  Unicode's spaces. So which characters count as stray inside a number (rule 2) is only tested.
 - **The proofs assume that a file doesn't change while it's read.** If its size or its time has changed
   by the end, the run fails.
 - **They're about runs that end without a panic.** Indexes and sums that aren't proved are checked at
@@ -210,7 +213,7 @@ lemmas are in src/proofs/. `stet prove --list-claims` lists the claims.
   touches a digit.
 - That a number on one page gets the same rows with `--footer-lines` as without.
 - That every near miss is found and printed, that just the right ones are left out, and that none takes a
-  character from a heading or a footer (rules 7 and 9). So are the near rows' order and pages, and that
+  character from a heading or a footer (rules 7 and 4). So are the near rows' order and pages, and that
   the other rows are the same to the byte with `--near` as without.
 - That `--once` leaves out every repeat, and that the rows that stay are the same to the byte as in a run
   without it. The proofs only compare them with what the same run found.
