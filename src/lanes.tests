@@ -1,9 +1,8 @@
 import random
 import ./damage
+import ./fixtures { our_docket }
 import ./layout { Layout }
 import ./sketch { Sketch }
-
-fn our_docket() -> Docket { docket.parse(damage.numbers[..3].join("\n").into_bytes()) }
 
 // Returns the characters on one side of a dash, from the nearest, as far as a lane looks for them.
 fn nearest(outward: [u8], wanted: Size) -> List<u8> {

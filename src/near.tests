@@ -1,27 +1,12 @@
 import random
 import ./case_number
 import ./damage
+import ./fixtures { ChunkSize }
 import ./model
 import ./near_model
-import ./spaces
 
 // The first and last differ in two digits, so some text is near both.
-const our_numbers: List<Text> = damage.numbers[..3] + ["0012442.2026.104-86"]
-
-fn search_in_chunks(stored: [u8], chunk_size: Int, layout: Layout) -> Search {
-  ours = docket.parse(our_numbers.join("\n").into_bytes())
-  var text = copy stored
-  spaces.make_plain(edit text)
-  var search = Search.new(layout), size: Size = 0
-  while search.position < text.size {
-    start = window.start_for(search.position)
-    is_last = size == text.size
-    size = min(size + chunk_size, text.size)
-    search.sift(Window.new(text[start..size], start, is_last), ours)
-  }
-
-  search
-}
+const our_numbers: List<Text> = fixtures.our_numbers + ["0012442.2026.104-86"]
 
 fn as_model(miss: Miss) -> near_model.Expected {
   near_model.Expected {
@@ -36,15 +21,20 @@ fn as_model(miss: Miss) -> near_model.Expected {
 }
 
 fn misses_in(text: [u8], chunk_size: Int, layout: Layout) -> List<near_model.Expected> {
-  search_in_chunks(text, chunk_size, layout).finish().map(miss => as_model(miss))
+  ours = docket.parse(our_numbers.join("\n").into_bytes())
+  var search = Search.new(layout)
+  fixtures.for_each_window(text, chunk_size, next => {
+    search.sift(next, ours)
+    search.position
+  })
+
+  search.finish().map(miss => as_model(miss))
 }
 
 fn expect_same_as_model(text: [u8], chunk_size: Int, layout: Layout) {
   expect misses_in(text, chunk_size, layout)
     == near_model.expected_misses(text, our_numbers, layout)
 }
-
-type ChunkSize = Int where 1 <= it <= 400
 
 test "the search agrees with a plain model" (
   seed: u32,

@@ -1,5 +1,5 @@
-// A slow and plain version of `--near`, written from the ticket. It writes out each case with every
-// fault that it could have, and tries all of those at every position.
+// A slow and plain version of `--near`, written from README.md and NOTES.md. It writes out each
+// case with every fault that it could have, and tries all of those at every position.
 import ./layout { Layout }
 import ./model { Mark }
 

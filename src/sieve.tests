@@ -1,25 +1,19 @@
 import random
 import ./case_number
 import ./damage
+import ./fixtures { ChunkSize, our_numbers }
 import ./matches { Match }
 import ./model
-import ./spaces
 
-const our_numbers: List<Text> = damage.numbers[..3]
-
-fn findings_in(stored: [u8], chunk_size: Int, layout: Layout) -> Findings {
-  ours = docket.parse(our_numbers.join("\n").into_bytes())
-  var text = copy stored
-  spaces.make_plain(edit text)
-  var sieve = Sieve.new(layout), findings = Findings {}, size: Size = 0
-  while sieve.position < text.size {
-    start = window.start_for(sieve.position)
-    is_last = size == text.size
-    size = min(size + chunk_size, text.size)
-    more = sieve.sift(Window.new(text[start..size], start, is_last), ours)
+fn findings_in(text: [u8], chunk_size: Int, layout: Layout) -> Findings {
+  ours = fixtures.our_docket()
+  var sieve = Sieve.new(layout), findings = Findings {}
+  fixtures.for_each_window(text, chunk_size, next => {
+    more = sieve.sift(next, ours)
     findings.matches += more.matches
     findings.numbers_seen += more.numbers_seen
-  }
+    sieve.position
+  })
 
   findings
 }
@@ -109,8 +103,6 @@ test "a heading may have several lines, or none" {
   expect sift(text, heading_lines: 1) == ""
   expect sift("00123\u{C}45.2026\n.104-86", heading_lines: 0) == "certain 0012345.2026.104-86 p1-2"
 }
-
-type ChunkSize = Int where 1 <= it <= 400
 
 fn as_model(found: Match) -> model.Expected {
   sighting = found.sighting

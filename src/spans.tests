@@ -1,11 +1,10 @@
 import random
 import system { FakeDisk, FakeStdout }
 import ./damage
+import ./fixtures { our_docket }
 import ./model
 
 with Fs, Disk, FileInfo, FileControl = FakeDisk.new(), Stdout = FakeStdout.new()
-
-fn our_docket() -> Docket { docket.parse(damage.numbers[..3].join("\n").into_bytes()) }
 
 // Returns what one sieve prints and counts, when it has the whole text in one window.
 fn in_one_pass(stored: [u8], layout: Layout, once: Bool = false) -> (List<u8>, listing.Tally) {
