@@ -3,19 +3,38 @@ import random
 import shlex
 import server/scenarios { CommandResult, run_command, write_file }
 import ./damage
+import ./fixtures
 import ./model
 import ./near_model
 
-fn with_tool(scene: fn()) {
-  docket_file = "0012345.2026.104-86 Silva v. Fone\n0481907.2025.031-32\n"
-  scenarios.run(main, autostart: false, files: [("docket", docket_file)], scene)
+// The machine starts with our cases in the file `docket`.
+pub fn with_tool(scene: fn()) {
+  scenarios.run(main, autostart: false, files: [("docket", fixtures.docket_text)], scene)
 }
 
-// Returns the rows after the header, with bars for tabs.
-fn rows_for(input: [u8], arguments: Str = "docket") -> List<Text> {
-  result = run_command(arguments, input: input)
-  expect result.exit_code == 0
-  result.stdout.lines()[1..].map(row => row.replace("\t", "|"))
+pub data Output {
+  rows: List<Text>,      // Those after the header, with bars for tabs.
+  messages: List<Text>,  // The lines of standard error.
+}
+
+pub fn Output.lines(self) -> List<Text> { @rows + @messages }
+
+// Runs the command, and expects that exit code. It first writes any `files` as a, b and so on, and
+// adds their names to the arguments.
+pub fn run(arguments: Str, files: [Text] = [], input: [u8] = [], exit_code: Int = 0) -> Output {
+  var command = "{arguments}"
+  for index, text in files {
+    name = "abcdef"[index..index + 1]
+    write_file("{name}", text)
+    command.add(" {name}")
+  }
+
+  result = run_command(command, input: input)
+  expect result.exit_code == exit_code
+  Output {
+    rows: result.stdout.lines()[1..].map(row => row.replace("\t", "|")),
+    messages: result.stderr.lines().map(line => "{line}"),
+  }
 }
 
 test "a match is listed with its label, file, page and context" with scenarios {
@@ -23,7 +42,7 @@ test "a match is listed with its label, file, page and context" with scenarios {
     write_file("day", "Autos 7000618.2024.210-69\n\u{C}Diário\nAutos 00123\n  45.2026.104-86, réu")
     expect run_command("docket day") == CommandResult {
       stdout: "verdict\tnumber\tcase\tfile\tpage\treason\tcontext\n"
-        + "certain\t0012345.2026.104-86\tSilva v. Fone\tday\t2\texact\t"
+        + "certain\t0012345.2026.104-86\tSilva\tday\t2\texact\t"
         + "…Autos 7000618.2024.210-69 Diário Autos [00123 45.2026.104-86], réu…\n",
       stderr: "sieve: 1 certain, 0 for review, 2 seen\n",
     }
@@ -36,19 +55,34 @@ const demo_notices: [u8] = embed "../demo/notices.txt"
 test "the demo gives the rows that README.md shows" with scenarios {
   with_tool(() => {
     write_file("demo", demo_docket)
-    expect rows_for(demo_notices, "demo").map(row => row.cut_last('|').0.replace("|-|", "|")) == [
-      "certain|1555088.2026.007-59|Lima v. Aérea Sul|1|exact",
-      "certain|0481907.2025.031-32|Souza v. Banco Azul|1 to 2|exact",
-      "review|0012345.2026.104-86|Silva v. Fone|2|repair 1 of 2",
-      "review|0017345.2026.104-30|(not on the docket)|2|repair 2 of 2",
+    expect run("demo", input: demo_notices).rows.map(row => row.cut_last('|').0.replace("|-|", "|"))
+      == [
+        "certain|1555088.2026.007-59|Lima v. Aérea Sul|1|exact",
+        "certain|0481907.2025.031-32|Souza v. Banco Azul|1 to 2|exact",
+        "review|0012345.2026.104-86|Silva v. Fone|2|repair 1 of 2",
+        "review|0017345.2026.104-30|(not on the docket)|2|repair 2 of 2",
+      ]
+  })
+}
+
+test "each kind of row has all of its case's label, or an empty cell if it has none"
+    with scenarios {
+  label = each("", "Silva v. Fone")
+  with_tool(() => {
+    write_file("docket", "0012345.2026.104-86 {label}".trim())
+    input = "0012345.2026.104-86 e 0012345.2026.1O4-86 e 0012845.2026.104-86"
+    expect run("--near docket", input: input).rows.map(row => row.cut_text("|…").0) == [
+      "certain|0012345.2026.104-86|{label}|-|1|exact",
+      "review|0012345.2026.104-86|{label}|-|1|repair 1 of 1",
+      "near|0012345.2026.104-86|{label}|-|1|wrong character",
     ]
   })
 }
 
 test "every repair that passes gets a row" with scenarios {
   with_tool(() => {
-    expect rows_for("001Z345.2026.104-BG") == [
-      "review|0012345.2026.104-86|Silva v. Fone|-|1|repair 1 of 2|…[001Z345.2026.104-BG]…",
+    expect run("docket", input: "001Z345.2026.104-BG").rows == [
+      "review|0012345.2026.104-86|Silva|-|1|repair 1 of 2|…[001Z345.2026.104-BG]…",
       "review|0017345.2026.104-30|(not on the docket)|-|1|repair 2 of 2|…[001Z345.2026.104-BG]…",
     ]
   })
@@ -57,8 +91,8 @@ test "every repair that passes gets a row" with scenarios {
 test "a number around a heading is listed with both its pages" with scenarios {
   with_tool(() => {
     input = "Autos 04819\n\u{C}Diário\n2\n07.2025.031-32"
-    expect rows_for(input, "docket --heading-lines 2")
-      == ["certain|0481907.2025.031-32||-|1 to 2|exact|…Autos [04819 07.2025.031-32]…"]
+    expect run("docket --heading-lines 2", input: input).rows
+      == ["certain|0481907.2025.031-32|Souza|-|1 to 2|exact|…Autos [04819 07.2025.031-32]…"]
     expect run_command("docket --heading-lines -1").exit_code == 2
   })
 }
@@ -67,17 +101,17 @@ test "a number passes over a footer, and takes nothing from it" with scenarios {
   with_tool(() => {
     arguments = "docket --footer-lines 1"
     for footer in ["7\n", "\n- 7 -"] {
-      expect rows_for("Autos 04819\n{footer}\u{C}Diário\n07.2025.031-32 fim\n", arguments)
-        == ["certain|0481907.2025.031-32||-|1 to 2|exact|…Autos [04819 07.2025.031-32] fim …"]
+      expect run(arguments, input: "Autos 04819\n{footer}\u{C}Diário\n07.2025.031-32 fim\n").rows
+        == ["certain|0481907.2025.031-32|Souza|-|1 to 2|exact|…Autos [04819 07.2025.031-32] fim …"]
     }
 
-    expect rows_for("Autos 00123\n45\n\u{C}Diário\n.2026.104-86 fim\n", arguments) == []
+    expect run(arguments, input: "Autos 00123\n45\n\u{C}Diário\n.2026.104-86 fim\n").rows == []
     expect run_command("docket --footer-lines -1").exit_code == 2
 
     input = "Autos OO1Z3-\n12\n\u{C}Diário\n13\n45.2026.104−BG fim\n"
     context = "…Autos [OO1Z3- 45.2026.104−BG] fim …"
-    expect rows_for(input, "{arguments} --heading-lines 2") == [
-      "review|0012345.2026.104-86|Silva v. Fone|-|1 to 2|repair 1 of 2|{context}",
+    expect run("{arguments} --heading-lines 2", input: input).rows == [
+      "review|0012345.2026.104-86|Silva|-|1 to 2|repair 1 of 2|{context}",
       "review|0017345.2026.104-30|(not on the docket)|-|1 to 2|repair 2 of 2|{context}",
     ]
   })
@@ -88,19 +122,19 @@ test "a footer is ordinary text on the page where a number ends" with scenarios 
     write_file("a", "Autos 04819\nTribunal\n\n7\n\u{C}Diário\n8\n\u{C}Diário\n07.2025.031-32 fim\n")
     write_file("b", "Autos 00123\n45.2026.104-86 fim\n7\n\u{C}Diário\n")
     write_file("c", "Autos 00123\nVer 0481907.2025.031-32\n7\n\u{C}Diário\n45.2026.104-86 fim\n")
-    expect rows_for("", "--footer-lines 2 docket a b c") == [
-      "certain|0481907.2025.031-32||a|1 to 3|exact|…Autos [04819 07.2025.031-32] fim …",
-      "certain|0012345.2026.104-86|Silva v. Fone|b|1|exact|…Autos [00123 45.2026.104-86] fim 7 Diário …",
-      "certain|0481907.2025.031-32||c|1|exact|…Autos 00123 Ver [0481907.2025.031-32] 7 Diário 45.2026.104-86 fim …",
-      "certain|0012345.2026.104-86|Silva v. Fone|c|1 to 2|exact|…Autos [00123 45.2026.104-86] fim …",
+    expect run("--footer-lines 2 docket a b c").rows == [
+      "certain|0481907.2025.031-32|Souza|a|1 to 3|exact|…Autos [04819 07.2025.031-32] fim …",
+      "certain|0012345.2026.104-86|Silva|b|1|exact|…Autos [00123 45.2026.104-86] fim 7 Diário …",
+      "certain|0481907.2025.031-32|Souza|c|1|exact|…Autos 00123 Ver [0481907.2025.031-32] 7 Diário 45.2026.104-86 fim …",
+      "certain|0012345.2026.104-86|Silva|c|1 to 2|exact|…Autos [00123 45.2026.104-86] fim …",
     ]
   })
 }
 
 test "a thin space or a narrow no-break space is a space" with scenarios {
   with_tool(() => {
-    expect rows_for("04819\u{2009}07.2025.\u{202F}031-32")
-      == ["certain|0481907.2025.031-32||-|1|exact|…[04819 07.2025. 031-32]…"]
+    expect run("docket", input: "04819\u{2009}07.2025.\u{202F}031-32").rows
+      == ["certain|0481907.2025.031-32|Souza|-|1|exact|…[04819 07.2025. 031-32]…"]
   })
 }
 
@@ -113,24 +147,25 @@ test "another dash, or a stray one, is a repair that's shown as it was scanned" 
       "0481907.2025.031-\n-32",
     ] {
       context = "…Autos [{scanned.replace("\n", " ")}] — fim …"
-      expect rows_for("Autos {scanned} — fim\n")
-        == ["review|0481907.2025.031-32||-|1|repair 1 of 1|{context}"]
+      expect run("docket", input: "Autos {scanned} — fim\n").rows
+        == ["review|0481907.2025.031-32|Souza|-|1|repair 1 of 1|{context}"]
     }
   })
 }
 
 test "a dash beside a number is no repair, and a longer run ends one" with scenarios {
   with_tool(() => {
-    expect rows_for("Autos –0481907.2025.031-\n32- fim\n")
-      == ["certain|0481907.2025.031-32||-|1|exact|…Autos –[0481907.2025.031- 32]- fim …"]
-    expect rows_for("Autos 00123-\n-45.2026.104-86 e 0481907.2025.031---32 fim\n") == []
+    expect run("docket", input: "Autos –0481907.2025.031-\n32- fim\n").rows
+      == ["certain|0481907.2025.031-32|Souza|-|1|exact|…Autos –[0481907.2025.031- 32]- fim …"]
+    expect run("docket", input: "Autos 00123-\n-45.2026.104-86 e 0481907.2025.031---32 fim\n").rows
+      == []
   })
 }
 
 test "a number that touches a digit says so" with scenarios {
   with_tool(() => {
-    expect rows_for("0481907.2025.031-321", "docket -")
-      == ["review|0481907.2025.031-32||-|1|touches a digit|…[0481907.2025.031-32]1…"]
+    expect run("docket -", input: "0481907.2025.031-321").rows
+      == ["review|0481907.2025.031-32|Souza|-|1|touches a digit|…[0481907.2025.031-32]1…"]
   })
 }
 
@@ -138,7 +173,8 @@ test "the context has whole characters, and nothing that a terminal would obey" 
   with_tool(() => {
     input = concat(["é".repeat(30), "\u{1B}0481907.2025.031-32", [0xFF], "é".repeat(30)])
     context = "…{"é".repeat(23)}\u{FFFD}[0481907.2025.031-32]\u{FFFD}{"é".repeat(23)}…"
-    expect rows_for(input) == ["certain|0481907.2025.031-32||-|1|exact|{context}"]
+    expect run("docket", input: input).rows
+      == ["certain|0481907.2025.031-32|Souza|-|1|exact|{context}"]
   })
 }
 
@@ -146,8 +182,8 @@ test "no number runs from one file into the next" with scenarios {
   with_tool(() => {
     write_file("a", "\u{C}0012345.2026")
     write_file("b", ".104-86 0481907.2025.031-32")
-    expect rows_for("", "docket a b")
-      == ["certain|0481907.2025.031-32||b|1|exact|….104-86 [0481907.2025.031-32]…"]
+    expect run("docket a b").rows
+      == ["certain|0481907.2025.031-32|Souza|b|1|exact|….104-86 [0481907.2025.031-32]…"]
   })
 }
 
@@ -181,13 +217,12 @@ test "a PDF, UTF-16 text and bare form feeds fail the run, and are still sifted"
     write_file("blank", "\u{C} \n\u{C}\r\n\u{C}")
     write_file("quiet", "Sem expediente hoje.\n")
     write_file("good", "Autos 0012345.2026.104-86 fim\n")
-    result = run_command("docket pdf wide blank quiet good")
-    expect result.exit_code == 1
-    expect result.stdout.replace("\t", "|").lines()[1..] == [
-      "certain|0481907.2025.031-32||pdf|1|exact|…%PDF-1.7 /Title ([0481907.2025.031-32]) …",
-      "certain|0012345.2026.104-86|Silva v. Fone|good|1|exact|…Autos [0012345.2026.104-86] fim …",
+    output = run("docket pdf wide blank quiet good", exit_code: 1)
+    expect output.rows == [
+      "certain|0481907.2025.031-32|Souza|pdf|1|exact|…%PDF-1.7 /Title ([0481907.2025.031-32]) …",
+      "certain|0012345.2026.104-86|Silva|good|1|exact|…Autos [0012345.2026.104-86] fim …",
     ]
-    expect result.stderr.lines() == [
+    expect output.messages == [
       "sieve: pdf: it's a PDF, and not text",
       "sieve: wide: it has a zero byte, so it isn't UTF-8 text",
       "sieve: blank: it's empty or blank",
@@ -224,7 +259,7 @@ test "a file fails just if it isn't text, and is sifted either way" (seed: u32) 
   with_tool(() => {
     write_file("day", text)
     for result in [run_command("docket day"), run_command("docket", input: text)] {
-      expect result.exit_code == if model.is_text(text) { 0 } else { 1 }
+      expect result.exit_code == model_exit_code(text)
       expect result.stdout.contains("certain") == text.contains("031-32")
     }
   })
@@ -333,7 +368,7 @@ test "a number in a comment is named unless it's retired there, or searched for"
   })
 }
 
-const labels: List<(Int, Text)> = [(12345_2026_104_86, "Silva v. Fone"), (481907_2025_031_32, "")]
+const our_values: List<Int> = fixtures.our_numbers.map(number => Int(case_number.parse(number)))
 
 // Returns the first five cells of each of a match's rows, sorted by number.
 fn model_rows(expected: model.Expected) -> List<Text> {
@@ -343,7 +378,7 @@ fn model_rows(expected: model.Expected) -> List<Text> {
   expected.numbers.map(number => {
     digits = number.zero_pad(16)
     written = "{digits[..7]}.{digits[7..11]}.{digits[11..14]}-{digits[14..]}"
-    label = labels.first_where(case => case.0 == number).map(case => case.1)
+    label = fixtures.our_cases.first_where(case => case.number == written).map(case => case.label)
     "{verdict}|{written}|{label else "(not on the docket)"}|day|{pages}"
   })
 }
@@ -356,7 +391,7 @@ test "the rows and the summary are the model's, with each mention once and in or
   layout = Layout { heading_lines, footer_lines }
   var rng = random.new(seed)
   text = concat([damage.notices(edit rng, layout, 150), damage.scan(edit rng, layout)])
-  mentions = model.expected_matches(text, labels.map(case => case.0), layout)
+  mentions = model.expected_matches(text, our_values, layout)
   with_tool(() => {
     write_file("day", text)
     result = run_command("docket day --heading-lines {heading_lines} --footer-lines {footer_lines}")
@@ -421,29 +456,6 @@ test "whatever fails, exit code 0 means that every near row was printed" with sc
   })
 }
 
-const three_cases =
-  "0012345.2026.104-86 Silva\n1555088.2026.007-59 Lima\n0481907.2025.031-32 Souza\n"
-
-// Runs the command on files that are named a, b and so on. Returns the rows after the header, with
-// bars for tabs, and then the lines of standard error.
-fn lines_for(arguments: Str, files: [Text], cases: Str = three_cases) -> List<Text> {
-  write_file("cases", cases)
-  var command = "{arguments} cases"
-  for index, text in files {
-    name = "abcdef"[index..index + 1]
-    write_file("{name}", text)
-    command.add(" {name}")
-  }
-
-  result = run_command(command.trim())
-  expect result.exit_code == 0
-  lines_of(result)
-}
-
-fn lines_of(result: CommandResult) -> List<Text> {
-  (result.stdout + result.stderr).lines()[1..].map(line => line.replace("\t", "|"))
-}
-
 test "a wrong character gives a near row, and two give none" with scenarios {
   with_tool(() => {
     files: List<Text> = [
@@ -454,7 +466,7 @@ test "a wrong character gives a near row, and two give none" with scenarios {
       "Autos 0012845.2026.104-87 fim\n",
     ]
 
-    expect lines_for("--near", files) == [
+    expect run("--near docket", files).lines() == [
       "near|0012345.2026.104-86|Silva|a|1|wrong character|…Autos [0012845.2026.104-86] fim …",
       "near|1555088.2026.007-59|Lima|b|1|wrong character|…Autos [1555088°2026.007-59] fim …",
       "near|0481907.2025.031-32|Souza|c|1|wrong character|…Autos [0481907.2025.031-37] fim …",
@@ -475,7 +487,7 @@ test "an extra character, lost punctuation and a lost digit each give a near row
       "Autos 0481907.225.031-32 fim\n",
     ]
 
-    expect lines_for("--near", files) == [
+    expect run("--near docket", files).lines() == [
       "near|0012345.2026.104-86|Silva|a|1|extra character|…Autos [00123445.2026.104-86] fim …",
       "near|1555088.2026.007-59|Lima|b|1|extra character|…Autos [15550§88.2026.007-59] fim …",
       "near|0481907.2025.031-32|Souza|c|1|extra character|…Autos [0481907.2025.031-3'2] fim …",
@@ -496,7 +508,7 @@ test "a fault may be at either end of a number" with scenarios {
       "Autos 0012345.2026.104-8\n\u{C}Diário\nCumpra-se\n",
     ]
 
-    expect lines_for("--near", files) == [
+    expect run("--near docket", files).lines() == [
       "near|0012345.2026.104-86|Silva|a|1|lost digit|…Autos nº [012345.2026.104-86] fim …",
       "near|0012345.2026.104-86|Silva|b|1|lost digit|…Autos [0012345.2026.104-8] fim …",
       "near|0012345.2026.104-86|Silva|c|1|wrong character|…Autos [X012345.2026.104-86] fim …",
@@ -515,7 +527,7 @@ test "a near miss passes over footers and headings, and takes nothing from them"
       "Autos 0012345.2026.104-8\n7\n\u{C}Diário\n6 fim\n",
     ]
 
-    expect lines_for("--near --footer-lines 1", files) == [
+    expect run("--near --footer-lines 1 docket", files).lines() == [
       "near|0012345.2026.104-86|Silva|a|1 to 2|wrong character|…Autos [OO1Z8- 45,2026.104–B6] fim …",
       "near|0012345.2026.104-86|Silva|b|1 to 2|lost digit|…Autos [00123 5.2026.104-86] fim …",
       "near|1555088.2026.007-59|Lima|c|1 to 2|lost digit|…Autos [15550 8.2026.007-59] fim …",
@@ -532,7 +544,7 @@ test "near rows come after a file's other rows" with scenarios {
       "Ver 0012345.2026.104 86 e 0012345.2026.104-86\n",
     ]
 
-    expect lines_for("--near", files) == [
+    expect run("--near docket", files).lines() == [
       "certain|0012345.2026.104-86|Silva|a|1|exact|…Ver 0481907.2025.031-37 e [0012345.2026.104-86] e 155508B.2026.007-59 …",
       "review|1555088.2026.007-59|Lima|a|1|repair 1 of 1|…Ver 0481907.2025.031-37 e 0012345.2026.104-86 e [155508B.2026.007-59] …",
       "near|0481907.2025.031-32|Souza|a|1|wrong character|…Ver [0481907.2025.031-37] e 0012345.2026.104-86 e 155508B.2026.007-59 …",
@@ -552,7 +564,8 @@ test "a near miss of two cases gets two rows, and another case's number gets non
       "Autos 00012345.2026.104-86 fim\n",
     ]
 
-    expect lines_for("--near", files, three_cases + "0012442.2026.104-86 Rocha\n") == [
+    write_file("docket", fixtures.docket_text + "0012442.2026.104-86 Rocha\n")
+    expect run("--near docket", files).lines() == [
       "near|0012345.2026.104-86|Silva|a|1|wrong character|…Autos [0012445.2026.104-86] fim …",
       "near|0012442.2026.104-86|Rocha|a|1|wrong character|…Autos [0012445.2026.104-86] fim …",
       "near|1555088.2026.007-59|Lima|c|1|lost digit|…Autos nº [155588.2026.007-59] fim …",
@@ -566,7 +579,7 @@ test "without the option there are no near rows" with scenarios {
   with_tool(() => {
     files: List<Text> = ["Autos 0012845.2026.104-86 e 1555088202600759 e 0481907.2025.031-32\n"]
 
-    expect lines_for("", files) == [
+    expect run("docket", files).lines() == [
       "certain|0481907.2025.031-32|Souza|a|1|exact|…Autos 0012845.2026.104-86 e 1555088202600759 e [0481907.2025.031-32] …",
       "sieve: 1 certain, 0 for review, 2 seen",
     ]
@@ -575,7 +588,7 @@ test "without the option there are no near rows" with scenarios {
 
 test "only a file with no near row is warned of for having no numbers" with scenarios {
   with_tool(() => {
-    expect lines_for("--near", ["0012345202610486", "Sem expediente."]) == [
+    expect run("--near docket", ["0012345202610486", "Sem expediente."]).lines() == [
       "near|0012345.2026.104-86|Silva|a|1|lost punctuation|…[0012345202610486]…",
       "sieve: b: it has no case numbers at all",
       "sieve: 0 certain, 0 for review, 1 near, 0 seen",
@@ -586,8 +599,8 @@ test "only a file with no near row is warned of for having no numbers" with scen
 test "a wrong character that a terminal would obey isn't shown" with scenarios {
   with_tool(() => {
     for wrong in [[u8(0x1B)][..], [u8(0xFF)][..], "\u{85}".bytes] {
-      expect rows_for(concat(["04819", wrong, "7.2025.031-32"]), "--near docket")
-        == ["near|0481907.2025.031-32||-|1|wrong character|…[04819\u{FFFD}7.2025.031-32]…"]
+      expect run("--near docket", input: concat(["04819", wrong, "7.2025.031-32"])).rows
+        == ["near|0481907.2025.031-32|Souza|-|1|wrong character|…[04819\u{FFFD}7.2025.031-32]…"]
     }
   })
 }
@@ -611,7 +624,7 @@ test "the option adds the model's near rows, and changes nothing else" (
     damage.faulty_notices(edit rng, layout),
     damage.scan(edit rng, layout),
   ])
-  expected = near_model.expected_misses(text, damage.numbers[..2], layout)
+  expected = near_model.expected_misses(text, fixtures.our_numbers, layout)
   with_tool(() => {
     arguments = "docket --heading-lines {heading_lines} --footer-lines {footer_lines}"
     plain = run_command(arguments, input: text)
@@ -634,7 +647,7 @@ test "a page's repeats of a case are left out, and counted" with scenarios {
       "Autos 0012345.2026.104-86 e 1555088.2026.007-59\nVer 0012345.2026.104-86\nVer 00123 45.2026.\n104-86 fim\n",
     ]
 
-    expect lines_for("--once", files) == [
+    expect run("--once docket", files).lines() == [
       "certain|0012345.2026.104-86|Silva|a|1|exact|…Autos [0012345.2026.104-86] e 1555088.2026.007-59 Ver 0012345.2026.104-86 V…",
       "certain|1555088.2026.007-59|Lima|a|1|exact|…Autos 0012345.2026.104-86 e [1555088.2026.007-59] Ver 0012345.2026.104-86 Ver 00123 45.2026. 104-…",
       "sieve: 2 certain, 0 for review, 2 left out, 4 seen",
@@ -644,22 +657,19 @@ test "a page's repeats of a case are left out, and counted" with scenarios {
 
 test "each page and each file starts afresh, even one that's named twice" with scenarios {
   with_tool(() => {
-    write_file("cases", three_cases)
     write_file(
       "a",
       "Autos 0012345.2026.104-86 e 0012345.2026.104-86\n\u{C}Diário\nAutos 0012345.2026.104-86 e 0012345.2026.104-86\n",
     )
     write_file("b", "Autos 0012345.2026.104-86 fim\n")
-    result = run_command("--once cases a b a")
-    expect result.exit_code == 0
-      and lines_of(result) == [
-        "certain|0012345.2026.104-86|Silva|a|1|exact|…Autos [0012345.2026.104-86] e 0012345.2026.104-86 Diário Autos 0012345.20…",
-        "certain|0012345.2026.104-86|Silva|a|2|exact|…026.104-86 e 0012345.2026.104-86 Diário Autos [0012345.2026.104-86] e 0012345.2026.104-86 …",
-        "certain|0012345.2026.104-86|Silva|b|1|exact|…Autos [0012345.2026.104-86] fim …",
-        "certain|0012345.2026.104-86|Silva|a|1|exact|…Autos [0012345.2026.104-86] e 0012345.2026.104-86 Diário Autos 0012345.20…",
-        "certain|0012345.2026.104-86|Silva|a|2|exact|…026.104-86 e 0012345.2026.104-86 Diário Autos [0012345.2026.104-86] e 0012345.2026.104-86 …",
-        "sieve: 5 certain, 0 for review, 4 left out, 9 seen",
-      ]
+    expect run("--once docket a b a").lines() == [
+      "certain|0012345.2026.104-86|Silva|a|1|exact|…Autos [0012345.2026.104-86] e 0012345.2026.104-86 Diário Autos 0012345.20…",
+      "certain|0012345.2026.104-86|Silva|a|2|exact|…026.104-86 e 0012345.2026.104-86 Diário Autos [0012345.2026.104-86] e 0012345.2026.104-86 …",
+      "certain|0012345.2026.104-86|Silva|b|1|exact|…Autos [0012345.2026.104-86] fim …",
+      "certain|0012345.2026.104-86|Silva|a|1|exact|…Autos [0012345.2026.104-86] e 0012345.2026.104-86 Diário Autos 0012345.20…",
+      "certain|0012345.2026.104-86|Silva|a|2|exact|…026.104-86 e 0012345.2026.104-86 Diário Autos [0012345.2026.104-86] e 0012345.2026.104-86 …",
+      "sieve: 5 certain, 0 for review, 4 left out, 9 seen",
+    ]
   })
 }
 
@@ -671,7 +681,7 @@ test "a certain mention is listed after one for review, but not the other way ar
       "Ver 0012345.2026.104-86 e 70012345.2026.104-86 e 70481907.2025.031-32\n",
     ]
 
-    expect lines_for("--once", files) == [
+    expect run("--once docket", files).lines() == [
       "review|1555088.2026.007-59|Lima|a|1|repair 1 of 1|…Ver [155508B.2026.007-59] e l555088.2026.007-59 e 1555088.2026.007-59 e 1…",
       "certain|1555088.2026.007-59|Lima|a|1|exact|…Ver 155508B.2026.007-59 e l555088.2026.007-59 e [1555088.2026.007-59] e 1555088.2026.007-59 e 1555088,2026.007-59 …",
       "certain|0012345.2026.104-86|Silva|b|1|exact|…Ver [0012345.2026.104-86] e 70012345.2026.104-86 e 70481907.2025.031-32 …",
@@ -687,7 +697,7 @@ test "a heading or a footer is on its page, and two pages make another" with sce
       "Autos 0012345.2026.104-86 e 00123\nPé 0012345.2026.104-86\n\u{C}Diário 0012345.2026.104-86\n45.2026.104-86 e 0012345.2026.104-86 fim\n",
     ]
 
-    expect lines_for("--once --footer-lines 1", files) == [
+    expect run("--once --footer-lines 1 docket", files).lines() == [
       "certain|0012345.2026.104-86|Silva|a|1|exact|…Autos [0012345.2026.104-86] e 00123 Pé 0012345.2026.104-86 Diário 001234…",
       "certain|0012345.2026.104-86|Silva|a|2|exact|…104-86 e 00123 Pé 0012345.2026.104-86 Diário [0012345.2026.104-86] 45.2026.104-86 e 0012345.2026.104-86 fim …",
       "certain|0012345.2026.104-86|Silva|a|1 to 2|exact|…Autos 0012345.2026.104-86 e [00123 45.2026.104-86] e 0012345.2026.104-86 fim …",
@@ -698,36 +708,30 @@ test "a heading or a footer is on its page, and two pages make another" with sce
 
 test "near rows are never repeats, and make none" with scenarios {
   with_tool(() => {
-    write_file("cases", three_cases)
     input = "Ver 0012845.2026.104-86 e 0012345.2026.104-86 e 0012845.2026.104-86 e 0012345.2026.104-86 fim\n"
-    result = run_command("--once --near cases", input: input)
-    expect result.exit_code == 0
-      and lines_of(result) == [
-        "certain|0012345.2026.104-86|Silva|-|1|exact|…Ver 0012845.2026.104-86 e [0012345.2026.104-86] e 0012845.2026.104-86 e 0012345.2026.104-86 fim…",
-        "near|0012345.2026.104-86|Silva|-|1|wrong character|…Ver [0012845.2026.104-86] e 0012345.2026.104-86 e 0012845.2026.104-86 e 0…",
-        "near|0012345.2026.104-86|Silva|-|1|wrong character|…Ver 0012845.2026.104-86 e 0012345.2026.104-86 e [0012845.2026.104-86] e 0012345.2026.104-86 fim …",
-        "sieve: 1 certain, 0 for review, 2 near, 1 left out, 4 seen",
-      ]
+    expect run("--once --near docket", input: input).lines() == [
+      "certain|0012345.2026.104-86|Silva|-|1|exact|…Ver 0012845.2026.104-86 e [0012345.2026.104-86] e 0012845.2026.104-86 e 0012345.2026.104-86 fim…",
+      "near|0012345.2026.104-86|Silva|-|1|wrong character|…Ver [0012845.2026.104-86] e 0012345.2026.104-86 e 0012845.2026.104-86 e 0…",
+      "near|0012345.2026.104-86|Silva|-|1|wrong character|…Ver 0012845.2026.104-86 e 0012345.2026.104-86 e [0012845.2026.104-86] e 0012345.2026.104-86 fim …",
+      "sieve: 1 certain, 0 for review, 2 near, 1 left out, 4 seen",
+    ]
   })
 }
 
 test "other firms' numbers aren't counted as left out, and a missing file still fails"
     with scenarios {
   with_tool(() => {
-    write_file("cases", three_cases)
     write_file(
       "a",
       "Autos 0012345.2026.104-86 e 3155588.2026.007-59 e 3155588.2026.007-59 e 0481907.2025.031-32\n",
     )
-    result = run_command("--once cases gone a")
-    expect result.exit_code == 1
-      and lines_of(result) == [
-        "certain|0012345.2026.104-86|Silva|a|1|exact|…Autos [0012345.2026.104-86] e 3155588.2026.007-59 e 3155588.2026.007-59 e 0…",
-        "certain|0481907.2025.031-32|Souza|a|1|exact|…6 e 3155588.2026.007-59 e 3155588.2026.007-59 e [0481907.2025.031-32] …",
-        "sieve: \"gone\": no such file or folder",
-        "sieve: 2 certain, 0 for review, 0 left out, 4 seen",
-        "sieve: the list is incomplete: 1 of the files couldn't be read",
-      ]
+    expect run("--once docket gone a", exit_code: 1).lines() == [
+      "certain|0012345.2026.104-86|Silva|a|1|exact|…Autos [0012345.2026.104-86] e 3155588.2026.007-59 e 3155588.2026.007-59 e 0…",
+      "certain|0481907.2025.031-32|Souza|a|1|exact|…6 e 3155588.2026.007-59 e 3155588.2026.007-59 e [0481907.2025.031-32] …",
+      "sieve: \"gone\": no such file or folder",
+      "sieve: 2 certain, 0 for review, 0 left out, 4 seen",
+      "sieve: the list is incomplete: 1 of the files couldn't be read",
+    ]
   })
 }
 
@@ -735,7 +739,7 @@ test "repeats are listed unless they're asked to be left out" with scenarios {
   with_tool(() => {
     files: List<Text> = ["Autos 1555088.2026.007-59 e 1555088.2026.007-59 e 155508B.2026.007-59\n"]
 
-    expect lines_for("", files) == [
+    expect run("docket", files).lines() == [
       "certain|1555088.2026.007-59|Lima|a|1|exact|…Autos [1555088.2026.007-59] e 1555088.2026.007-59 e 155508B.2026.007-59 …",
       "certain|1555088.2026.007-59|Lima|a|1|exact|…Autos 1555088.2026.007-59 e [1555088.2026.007-59] e 155508B.2026.007-59 …",
       "review|1555088.2026.007-59|Lima|a|1|repair 1 of 1|…tos 1555088.2026.007-59 e 1555088.2026.007-59 e [155508B.2026.007-59] …",
@@ -749,10 +753,11 @@ test "a mention with several repairs keeps all its rows, until each of them has 
   with_tool(() => {
     input = "0012345.2026.104-86 e 001Z345.2026.104-BG e 001Z345.2026.104-BG e 0017345.2026.1O4-30"
     for (cases, label, left_out) in [
-      (three_cases[..], "(not on the docket)", 1),
+      (fixtures.docket_text[..], "(not on the docket)", 1),
       ("0012345.2026.104-86 Silva\n0017345.2026.104-30 Rocha\n", "Rocha", 2),
     ] {
-      expect lines_for("--once", [input], cases).map(line => line.cut_text("|…").0) == [
+      write_file("docket", cases)
+      expect run("--once docket", [input]).lines().map(line => line.cut_text("|…").0) == [
         "certain|0012345.2026.104-86|Silva|a|1|exact",
         "review|0012345.2026.104-86|Silva|a|1|repair 1 of 2",
         "review|0017345.2026.104-30|{label}|a|1|repair 2 of 2",
@@ -771,7 +776,7 @@ test "just the model's repeats are left out, and nothing else changes" (
   layout = Layout { heading_lines, footer_lines }
   var rng = random.new(seed)
   text = concat([damage.numbers[3], " e ", damage.repetitive_notices(edit rng, layout), "fim"])
-  mentions = model.expected_matches(text, labels.map(case => case.0), layout)
+  mentions = model.expected_matches(text, our_values, layout)
   repeats = model.repeats_in(mentions)
   with_tool(() => {
     var arguments = "docket --heading-lines {heading_lines} --footer-lines {footer_lines}"
@@ -814,15 +819,12 @@ fn places_in(list: Str, start: Str) -> Set<Text> {
 
 test "a copy that ends in zero bytes fails the run, and is still sifted" with scenarios {
   with_tool(() => {
-    write_file("cases", three_cases)
     write_file(
       "a",
       "Autos 0012345.2026.104-86 fim\n{"Cumpra-se.\n".repeat(120)}{"\u{0}".repeat(8)}",
     )
     write_file("b", "Autos 1555088.2026.007-59 fim\n")
-    result = run_command("cases a b")
-    expect result.exit_code == 1
-    expect lines_of(result) == [
+    expect run("docket a b", exit_code: 1).lines() == [
       "certain|0012345.2026.104-86|Silva|a|1|exact|…Autos [0012345.2026.104-86] fim Cumpra-se. Cumpra-se. Cumpra-se. Cumpra-se.…",
       "certain|1555088.2026.007-59|Lima|b|1|exact|…Autos [1555088.2026.007-59] fim …",
       "sieve: a: it has a zero byte, so it isn't UTF-8 text",
@@ -838,7 +840,7 @@ test "blank pages get one warning, which counts them and names the first" with s
       "Autos 0012345.2026.104-86 fim\n\u{C}Diário\n\u{C}\u{C} \t\r\n\n\u{C}Diário\nAutos 1555088.2026.007-59 fim\n\u{C}\n",
     ]
 
-    expect lines_for("", files) == [
+    expect run("docket", files).lines() == [
       "certain|0012345.2026.104-86|Silva|a|1|exact|…Autos [0012345.2026.104-86] fim Diário Diário Autos 1555088.2026…",
       "certain|1555088.2026.007-59|Lima|a|5|exact|….2026.104-86 fim Diário Diário Autos [1555088.2026.007-59] fim …",
       "sieve: a: blank pages: 2 (the first is page 3)",
@@ -846,9 +848,7 @@ test "blank pages get one warning, which counts them and names the first" with s
     ]
 
     input = "Autos 00123\n\u{C}\n\u{C}Diário\n45.2026.104-86 fim\n"
-    result = run_command("--near --once cases", input: input)
-    expect result.exit_code == 0
-    expect lines_of(result) == [
+    expect run("--near --once docket", input: input).lines() == [
       "certain|0012345.2026.104-86|Silva|-|1 to 3|exact|…Autos [00123 45.2026.104-86] fim …",
       "sieve: -: blank pages: 1 (the first is page 2)",
       "sieve: 1 certain, 0 for review, 0 near, 0 left out, 1 seen",
@@ -856,22 +856,26 @@ test "blank pages get one warning, which counts them and names the first" with s
   })
 }
 
-// Runs the command on the text as a file, or as standard input, or with `--near`. Returns the name
-// that it goes by, and what's said of it on standard error.
-fn messages_about(text: [u8], route: Int) -> (Str, List<Text>) {
-  write_file("day", text)
-  name = if route == 0 { "-" } else { "day" }
-  result = run_command("docket {name}{if route == 2 { " --near" } else { "" }}", input: text)
-  expect result.exit_code == if model.is_text(text) { 0 } else { 1 }
-  (name, result.stderr.lines().map(line => "{line}"))
+// The ways in which a small file is sifted. A test gives its text as both `day` and standard input.
+table Route | file: Str | arguments: Str {
+  piped     | "-"       | "docket -"
+  named     | "day"     | "docket day"
+  with_near | "day"     | "docket day --near"
+}
+
+fn model_exit_code(text: [u8]) -> Int {
+  if model.is_text(text) { 0 } else { 1 }
 }
 
 test "a file of text is warned of just if it has blank pages" (seed: u32) with scenarios {
   var rng = random.new(seed)
   text = concat([if rng.below(10) == 0 { "%PDF-" } else { "" }, damage.patchy_pages(edit rng)])
   blank = model.blank_pages(text)
+  route = Route.all[rng.below(Route.all.size)]
+  name = route.file
   with_tool(() => {
-    (name, messages) = messages_about(text, rng.below(3))
+    write_file("day", text)
+    messages = run(route.arguments, input: text, exit_code: model_exit_code(text)).messages
     warnings = messages.filter(line => line.contains("blank pages"))
     if model.is_text(text) and blank.first() is some(first) {
       expect warnings == ["sieve: {name}: blank pages: {blank.size} (the first is page {first})"]
@@ -890,9 +894,7 @@ test "a label or a file's name that a spreadsheet would misread gets an apostrop
     write_file("a", "Autos 0012345.2026.104-86 fim\n")
     write_file("@b", "Autos 1555088.2026.007-59 fim\n")
     write_file("+c", "Autos 0481907.2025.031-32 fim\n")
-    result = run_command("cases a @b +c")
-    expect result.exit_code == 0
-    expect lines_of(result) == [
+    expect run("cases a @b +c").lines() == [
       "certain|0012345.2026.104-86|'\"Silva v. Fone|a|1|exact|…Autos [0012345.2026.104-86] fim …",
       "certain|1555088.2026.007-59|'=1+1|'@b|1|exact|…Autos [1555088.2026.007-59] fim …",
       "certain|0481907.2025.031-32|'- Souza|'+c|1|exact|…Autos [0481907.2025.031-32] fim …",
@@ -907,7 +909,7 @@ test "only a cell's start counts, in a near row too, and standard input is still
       "cases",
       "0012345.2026.104-86 @Silva\n0012345.2026.104-86 =Fone\n1555088.2026.007-59 Lima \"Sul\" - 2\n",
     )
-    expect rows_for("Ver 0012845.2026.104-86 e 1555088.2026.007-59\n", "--near cases") == [
+    expect run("--near cases", input: "Ver 0012845.2026.104-86 e 1555088.2026.007-59\n").rows == [
       "certain|1555088.2026.007-59|Lima \"Sul\" - 2|-|1|exact|…Ver 0012845.2026.104-86 e [1555088.2026.007-59] …",
       "near|0012345.2026.104-86|'@Silva; =Fone|-|1|wrong character|…Ver [0012845.2026.104-86] e 1555088.2026.007-59 …",
     ]
@@ -984,10 +986,8 @@ test "a file in Windows-1252 gets a warning, and its encoding isn't guessed" wit
       [0xE9],
       "u",
     ]))
-    result = run_command("docket day")
-    expect result.exit_code == 0
-    expect lines_of(result) == [
-      "certain|0481907.2025.031-32||day|1|exact|…0012345.2026.104\u{FFFD}86 e [0481907.2025.031-32], r\u{FFFD}u…",
+    expect run("docket day").lines() == [
+      "certain|0481907.2025.031-32|Souza|day|1|exact|…0012345.2026.104\u{FFFD}86 e [0481907.2025.031-32], r\u{FFFD}u…",
       "sieve: day: it isn't UTF-8, so some numbers may be missed",
       "sieve: 1 certain, 0 for review, 1 seen",
     ]
@@ -998,8 +998,11 @@ test "a file of text is warned of just if it has a byte that isn't UTF-8" (seed:
     with scenarios {
   var rng = random.new(seed)
   text = concat([if rng.below(10) == 0 { "\u{0}" } else { "" }, damage.maybe_misencoded(edit rng)])
+  route = Route.all[rng.below(Route.all.size)]
+  name = route.file
   with_tool(() => {
-    (name, messages) = messages_about(text, rng.below(3))
+    write_file("day", text)
+    messages = run(route.arguments, input: text, exit_code: model_exit_code(text)).messages
     warnings = messages.count(line => line.starts_with("sieve: {name}: it isn't UTF-8"))
     expect warnings == Int(model.is_text(text) and text.utf8() is none)
   })
@@ -1008,13 +1011,13 @@ test "a file of text is warned of just if it has a byte that isn't UTF-8" (seed:
 test "a lone 0xC2 is a stray character, and a lone 0xA0 is a space" with scenarios {
   with_tool(() => {
     stray = concat(["Autos 00123", [0xC2], "45.2026.104-86"])
-    expect rows_for(stray) == []
-    expect rows_for(stray, "--near docket") == [
-      "near|0012345.2026.104-86|Silva v. Fone|-|1|extra character|…Autos [00123\u{FFFD}45.2026.104-86]…",
+    expect run("docket", input: stray).rows == []
+    expect run("--near docket", input: stray).rows == [
+      "near|0012345.2026.104-86|Silva|-|1|extra character|…Autos [00123\u{FFFD}45.2026.104-86]…",
     ]
 
-    expect rows_for(concat(["Autos 00123", [0xA0], "45.2026.104-86"]))
-      == ["certain|0012345.2026.104-86|Silva v. Fone|-|1|exact|…Autos [00123 45.2026.104-86]…"]
+    expect run("docket", input: concat(["Autos 00123", [0xA0], "45.2026.104-86"])).rows
+      == ["certain|0012345.2026.104-86|Silva|-|1|exact|…Autos [00123 45.2026.104-86]…"]
   })
 }
 
@@ -1034,7 +1037,7 @@ test "a number is certain just if all that's inside it is spaces" (seed: u32) wi
   }
 
   with_tool(() => {
-    certain = rows_for(text).filter(row => row.starts_with("certain"))
+    certain = run("docket", input: text).rows.filter(row => row.starts_with("certain"))
     expect certain.map(row => "{row.split('|').list()[4]}") == expected
   })
 }
@@ -1070,7 +1073,7 @@ test "an invisible character inside a number or above a heading is a space" with
       "Autos 04819\n\u{C}\u{2060}\nDiário 7\n07.2025.031-32 fim\n",
     ]
 
-    expect lines_for("", files) == [
+    expect run("docket", files).lines() == [
       "certain|0012345.2026.104-86|Silva|a|1|exact|…Autos [00123 45.2026 .104-86] fim …",
       "certain|1555088.2026.007-59|Lima|b|1|exact|…Autos [15550 88.2026.007- 59] fim …",
       "certain|0481907.2025.031-32|Souza|c|1 to 2|exact|…Autos [04819 07.2025.031-32] fim …",
@@ -1109,7 +1112,8 @@ test "each invisible character is treated as U+200B is, in notices, the docket a
 test "a run of one letter doesn't stall the search for near misses" with scenarios {
   with_tool(() => {
     files: List<Text> = ["{"G".repeat(79)}\n".repeat(1250), "Autos 4958549.2024.547-06 fim\n"]
-    expect lines_for("--near", files, "4958549.2024.547-05 Rocha\n") == [
+    write_file("docket", "4958549.2024.547-05 Rocha\n")
+    expect run("--near docket", files).lines() == [
       "near|4958549.2024.547-05|Rocha|b|1|wrong character|…Autos [4958549.2024.547-06] fim …",
       "sieve: a: it has no case numbers at all",
       "sieve: 0 certain, 0 for review, 1 near, 1 seen",
