@@ -1,4 +1,5 @@
 // What several modules' tests start from.
+import ./case_number
 import ./damage
 import ./docket { Docket }
 import ./spaces
@@ -13,6 +14,7 @@ pub const our_cases: List<Case> = [
 ]
 
 pub const our_numbers: List<Text> = our_cases.map(case => case.number)
+pub const our_values: List<Int> = our_numbers.map(number => Int(case_number.parse(number)))
 
 pub const docket_text: Text = our_cases.map(case => "{case.number} {case.label}\n").join("")
 
