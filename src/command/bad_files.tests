@@ -112,6 +112,18 @@ test "a file that isn't text still fails, and its near misses are listed" with s
   })
 }
 
+test "a PDF is only called that, even with a zero byte and a blank page" with scenarios {
+  with_tool(() => {
+    write_file("a", "%PDF-1.7\u{0}\n\u{C}\u{C}Diário\nAutos 0012845.2026.104-86 fim\n")
+    expect run("--near docket a", exit_code: 1).lines() == [
+      "near|0012345.2026.104-86|Silva|a|3|wrong character|…%PDF-1.7\u{FFFD} Diário Autos [0012845.2026.104-86] fim …",
+      "sieve: a: it's a PDF, and not text",
+      "sieve: 0 certain, 0 for review, 1 near, 1 seen",
+      "sieve: the list is incomplete: 1 of the files couldn't be read",
+    ]
+  })
+}
+
 const file_starts: List<Text> = ["", "", "", "%PDF-", "%PDF", " %PDF-", "\u{FEFF}%PDF-"]
 const file_middles: List<Text> = ["", "", "\u{0}", "\u{0}", "x", "à", "—", "0481907.2025.031-32"]
 
@@ -151,6 +163,17 @@ test "blank pages get one warning, which counts them and names the first" with s
       "certain|0012345.2026.104-86|Silva|-|1 to 3|exact|…Autos [00123 45.2026.104-86] fim …",
       "sieve: -: blank pages: 1 (the first is page 2)",
       "sieve: 1 certain, 0 for review, 0 near, 0 left out, 1 seen",
+    ]
+  })
+}
+
+test "the first page is blank if the file begins with a form feed" with scenarios {
+  with_tool(() => {
+    write_file("=a", "\u{C}Diário\nAutos 0481907202503132 fim\n")
+    expect run("--near docket =a").lines() == [
+      "near|0481907.2025.031-32|Souza|'=a|2|lost punctuation|… Diário Autos [0481907202503132] fim …",
+      "sieve: \"=a\": blank pages: 1 (the first is page 1)",
+      "sieve: 0 certain, 0 for review, 1 near, 0 seen",
     ]
   })
 }

@@ -2,7 +2,7 @@
 import random
 import server/scenarios { CommandResult, run_command, write_file }
 import ../damage
-import ../main { with_tool }
+import ../main { run, with_tool }
 import ../report
 
 test "a docket that's missing or mistyped stops the run" with scenarios {
@@ -15,6 +15,45 @@ test "a docket that's missing or mistyped stops the run" with scenarios {
       exit_code: 2,
       stderr: "sieve: typo: line 1: the check digits don't match the rest of the number\n",
     }
+  })
+}
+
+test "one mistyped line refuses the whole docket, and nothing is listed" with scenarios {
+  with_tool(() => {
+    write_file("docket", "0012345.2026.104-86 Silva\n1555088.2026.007-95 Lima\n")
+    write_file("a", "Autos 0012345.2026.104-86 fim\n")
+    expect run_command("docket a") == CommandResult {
+      exit_code: 2,
+      stderr: "sieve: docket: line 2: the check digits don't match the rest of the number\n",
+    }
+  })
+}
+
+test "a docket with only comments is refused" with scenarios {
+  with_tool(() => {
+    write_file("docket", "# Nothing yet\n\n# 0012345.2026.104-86 Silva\n")
+    write_file("a", "Autos 0012345.2026.104-86 fim\n")
+    expect run_command("docket a")
+      == CommandResult { exit_code: 2, stderr: "sieve: docket: the docket has no cases\n" }
+  })
+}
+
+test "a docket may mix its line ends, and list a case twice" with scenarios {
+  with_tool(() => {
+    write_file(
+      "docket",
+      "\u{FEFF}0012345.2026.104-86\t Silva   v. Fone \r\n\r\n  0481907.2025.031-32\r0012345.2026.104-86 Ana, ver 1555088.2026.007-59",
+    )
+    write_file(
+      "a",
+      "Autos 0012345.2026.104-86 fim\n\u{C}Diário\nVer 1555088.2026.007-59 e 0481907.2025.031-32\n",
+    )
+    expect run("docket a").lines() == [
+      "certain|0012345.2026.104-86|Silva v. Fone; Ana, ver 1555088.2026.007-59|a|1|exact|…Autos [0012345.2026.104-86] fim Diário Ver 1555088.2026.007-59 e 0481907.…",
+      "certain|0481907.2025.031-32||a|2|exact|…6.104-86 fim Diário Ver 1555088.2026.007-59 e [0481907.2025.031-32] …",
+      "sieve: docket: line 4: 1555088.2026.007-59 is only in a label, and isn't searched for",
+      "sieve: 2 certain, 0 for review, 3 seen",
+    ]
   })
 }
 

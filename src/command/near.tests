@@ -126,6 +126,14 @@ test "a near miss of two cases gets two rows, and another case's number gets non
   })
 }
 
+test "a digit before a damaged number hides it, if together they pass the check" with scenarios {
+  with_tool(() => {
+    expect run("--near docket", input: "fls. 3 155588.2026.007-59").rows == []
+    expect run("--near docket", input: "fls. 4 155588.2026.007-59").rows
+      == ["near|1555088.2026.007-59|Lima|-|1|lost digit|…fls. 4 [155588.2026.007-59]…"]
+  })
+}
+
 test "without the option there are no near rows" with scenarios {
   with_tool(() => {
     files: List<Text> = ["Autos 0012845.2026.104-86 e 1555088202600759 e 0481907.2025.031-32\n"]

@@ -11,6 +11,21 @@ test "a number around a heading is listed with both its pages" with scenarios {
   })
 }
 
+test "with no heading, a number or a near miss goes on at the top of the next page" with scenarios {
+  with_tool(() => {
+    files: List<Text> = [
+      "Autos 00123\n\u{C}45.2026.104-86 fim\n",
+      "Autos 15550\n\u{C}8.2026.007-59 fim\n",
+    ]
+
+    expect run("--heading-lines 0 --near docket", files).lines() == [
+      "certain|0012345.2026.104-86|Silva|a|1 to 2|exact|…Autos [00123 45.2026.104-86] fim …",
+      "near|1555088.2026.007-59|Lima|b|1 to 2|lost digit|…Autos [15550 8.2026.007-59] fim …",
+      "sieve: 1 certain, 0 for review, 1 near, 2 seen",
+    ]
+  })
+}
+
 test "a number passes over a footer, and takes nothing from it" with scenarios {
   with_tool(() => {
     arguments = "docket --footer-lines 1"

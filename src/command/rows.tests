@@ -66,6 +66,19 @@ test "a number that touches a digit says so" with scenarios {
   })
 }
 
+test "standard input is listed in its turn among the files" with scenarios {
+  with_tool(() => {
+    write_file("a", "Autos 00123\u{2009}45.2026\u{2028}.104-86\u{1B} fim\n")
+    write_file("b", "Autos 0481907.2025.031-327 fim\n")
+    expect run("docket a - b", input: "Autos l555O88,2026.007-59 fim\n").lines() == [
+      "certain|0012345.2026.104-86|Silva|a|1|exact|…Autos [00123 45.2026 .104-86]\u{FFFD} fim …",
+      "review|1555088.2026.007-59|Lima|-|1|repair 1 of 1|…Autos [l555O88,2026.007-59] fim …",
+      "review|0481907.2025.031-32|Souza|b|1|touches a digit|…Autos [0481907.2025.031-32]7 fim …",
+      "sieve: 1 certain, 2 for review, 3 seen",
+    ]
+  })
+}
+
 test "the context has whole characters, and nothing that a terminal would obey" with scenarios {
   with_tool(() => {
     input = concat(["é".repeat(30), "\u{1B}0481907.2025.031-32", [0xFF], "é".repeat(30)])
