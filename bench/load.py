@@ -3,8 +3,12 @@
 # FOLDER/pile, with about 500 MB of notices.
 #
 #     bench/load.py FOLDER [MEGABYTES [FOOTER_LINES]]
+import pathlib
 import random
 import sys
+
+sys.path.append(str(pathlib.Path(__file__).resolve().parent.parent / "test"))
+from case_numbers import new_number
 
 WORDS = """a a o o de de de da do dos das que que e em no na para por com se ao à os as não parte
 autora réu ré prazo dias manifeste sobre documentos fls. Procedimento Juizado Especial Cível
@@ -22,11 +26,6 @@ rng = random.Random(1)
 
 def digits(count):
     return f"{rng.randrange(10**count):0{count}}"
-
-
-def new_number():
-    body = f"{digits(7)}{rng.randrange(2015, 2028)}{digits(3)}"
-    return f"{body[:7]}.{body[7:11]}.{body[11:]}-{98 - int(body) * 100 % 97:02}"
 
 
 def word():
@@ -67,7 +66,7 @@ def block(docket):
         if rng.randrange(85) > 0:
             text = word()
         else:
-            text = rng.choice(docket) if rng.random() < 0.02 else new_number()
+            text = rng.choice(docket) if rng.random() < 0.02 else new_number(rng)
             if rng.random() < 0.2:
                 text = with_letters(text)
             if rng.random() < 0.2:
@@ -92,7 +91,7 @@ def block(docket):
 folder = sys.argv[1]
 megabytes = int(sys.argv[2]) if len(sys.argv) > 2 else 500
 footer_lines = int(sys.argv[3]) if len(sys.argv) > 3 else 0
-docket = [new_number() for _ in range(20_000)]
+docket = [new_number(rng) for _ in range(20_000)]
 with open(f"{folder}/docket", "w", encoding="utf-8") as file:
     for index, number in enumerate(docket):
         file.write(f"{number} Cliente {index} v. {rng.choice(['Banco Azul', 'Aérea Sul', 'Fone'])}\n")

@@ -8,6 +8,8 @@ import subprocess
 import sys
 import time
 
+from case_numbers import new_number, write_large_docket
+
 WORDS = """Intime-se a parte autora para que no prazo de 15 dias se manifeste sobre os documentos de
 fls. 128/131. Procedimento do Juizado Especial Cível - Indenização por Dano Moral - MARIA DA SILVA
 Telefonia Brasil S.A. Vistos, etc. Defiro o pedido e condeno o réu ao pagamento de R$ 4.500,00 nos
@@ -16,11 +18,6 @@ audiência de conciliação sentença recurso consumidor contrato cobrança inde
 LETTERS = {"0": "O", "1": "l", "2": "Z", "5": "S", "6": "G", "8": "B"}
 NOTICES = 6000
 rng = random.Random(1)
-
-
-def new_number():
-    body = f"{rng.randrange(10**7):07}{rng.randrange(2015, 2028)}{rng.randrange(1000):03}"
-    return f"{body[:7]}.{body[7:11]}.{body[11:]}-{98 - int(body) * 100 % 97:02}"
 
 
 def page_break(footer):
@@ -54,7 +51,7 @@ def write_pile(docket, copies, footer):
     parts, planted, near, breaks = [], [], [], 0
     for index in range(NOTICES):
         is_ours = rng.random() < 0.01
-        number = rng.choice(docket) if is_ours else new_number()
+        number = rng.choice(docket) if is_ours else new_number(rng)
         text, is_exact = scanned(number, footer)
         if is_ours:
             planted.append(("certain" if is_exact else "review", number, breaks + 1))
@@ -109,9 +106,7 @@ def check_day(docket, copies, footer):
     assert piped.stdout == with_near.stdout.replace("\tpile\t", "\t-\t"), "a pipe gives other rows"
 
 
-docket = [new_number() for _ in range(20_000)]
-with open("docket", "w") as file:
-    file.writelines(f"{number} Client {index}\n" for index, number in enumerate(docket))
+docket = write_large_docket(rng)
 copies = 64 * int(sys.argv[1] if len(sys.argv) > 1 else 1)
 for footer in ["", "Publicação Oficial do Tribunal\n– 86 –\n"]:
     check_day(docket, copies, footer)

@@ -5,14 +5,11 @@ import os
 import random
 import subprocess
 
+from case_numbers import write_large_docket
+
 MENTIONS = 100_000
 PROSE = "Intime-se a parte autora para que no prazo de 15 dias se manifeste sobre os autos.\n" * 6
 rng = random.Random(1)
-
-
-def new_number():
-    body = f"{rng.randrange(10**7):07}{rng.randrange(2015, 2028)}{rng.randrange(1000):03}"
-    return f"{body[:7]}.{body[7:11]}.{body[11:]}-{98 - int(body) * 100 % 97:02}"
 
 
 def write_pile(docket, mentions_per_page):
@@ -53,8 +50,6 @@ def check(docket, mentions_per_page):
         assert run("--once", stdin=cat.stdout) == expected, "a pipe gives other rows"
 
 
-docket = [new_number() for _ in range(20_000)]
-with open("docket", "w") as file:
-    file.writelines(f"{number} Client {index}\n" for index, number in enumerate(docket))
+docket = write_large_docket(rng)
 for mentions_per_page in [4, MENTIONS]:
     check(docket, mentions_per_page)

@@ -5,6 +5,8 @@ import random
 import resource
 import subprocess
 
+from case_numbers import new_number, with_check
+
 LETTERS = "OoDQGIli|!TZzBASsbgq"
 MEANINGS = {"G": "60", "T": "71", "Z": "27", "B": "83", "S": "58", "g": "98"}
 FAMILIES = ["G", "TZz", "BSsg"]  # Letters whose meanings overlap.
@@ -12,14 +14,6 @@ LAYOUTS = ["N" * 79 + "\n", "NNNNNNN.NNNN.NNN-NN ", "NNNNNNN.NNNN.NNN-", "NNNNNN
 SIZE = 100_000
 MOST_SECONDS = 2  # Of the processor's time. This leaves room for a slow machine.
 rng = random.Random(1)
-
-
-def with_check(body):
-    return f"{body[:7]}.{body[7:11]}.{body[11:]}-{98 - int(body) * 100 % 97:02}"
-
-
-def ordinary_number():
-    return with_check(f"{rng.randrange(10**7):07}{rng.randrange(2015, 2028)}{rng.randrange(1000):03}")
 
 
 def number_of(digits):
@@ -46,7 +40,7 @@ def check(docket, layout, letters):
 
 DOCKETS = {
     "single": ["4958549.2024.547-05"],
-    "ordinary": [ordinary_number() for _ in range(20_000)],
+    "ordinary": [new_number(rng) for _ in range(20_000)],
     "unlucky": [number_of(digits) for digits in MEANINGS.values() for _ in range(3)],
 }
 for name, cases in DOCKETS.items():
