@@ -2,9 +2,9 @@
 import cli
 import io
 import system
+import ./buffer { Buffer }
 import ./case_number
 import ./docket { Docket }
-import ./encoding
 import ./inspection { Flaw, Inspection, is_text }
 import ./layout { Layout }
 import ./listing { Listing, Tally }
@@ -13,10 +13,8 @@ import ./near { Search }
 import ./report { Draft }
 import ./rows
 import ./sieve { Sieve }
-import ./spaces
 import ./spans
 import ./survey { Survey }
-import ./window { Window }
 
 // Finds the docket's case numbers in the text of scanned notices.
 data Options {
@@ -81,22 +79,20 @@ fn sift_stream(
     }
   }
 
-  var sieve = Sieve.new(layout), offset: Size = 0, text = List<u8>()
+  var sieve = Sieve.new(layout), buffer = Buffer.new()
   var inspection = Inspection.new(), survey = Survey.new()
   proof rows.none_keep_up(sieve, ours)
   spec name = input.name
   loop {
     invariant input.name == name and list.file_name == (old list).file_name
     invariant list.leaves_out_repeats == (old list).leaves_out_repeats
-    invariant input.position() == offset and input.end == system.no_limit
+    invariant buffer.end <= sieve.position and input.end == system.no_limit
     invariant io.printed() == rows.text_of(list.listed, list.file_name.bytes)
 
     // The survey has seen all that the sieve has.
     invariant survey.start == 0 and survey.position == sieve.position
     invariant every file: File {
-      if is_input(name, file, layout) {
-        offset <= file.bytes.size and inspection.follows(file) and survey.follows(file)
-      }
+      if is_input(name, file, layout) { inspection.follows(file) and survey.follows(file) }
     }
 
     invariant every file: File {
@@ -105,52 +101,16 @@ fn sift_stream(
 
     spec before = sieve
     spec had = list.offered
-    kept = input.buffered().size
-    is_last = input.fill(kept + 1) == kept
-    text.clear()
-    text.extend(input.buffered())
-    prove every file: File {
-      if is_input(name, file, layout) { encoding.is_read_of(text, offset, is_last, file.as_stored) }
-    }
-
-    spec read = text
-    is_utf8 = encoding.is_utf8_inside(text, offset, is_last)
-    spaces.make_plain(edit text)
-    buffered = Window.inside(text, offset, is_last)
-    prove every file: File {
-      if is_input(name, file, layout) {
-        buffered.is_in(file)
-          and encoding.is_checked(
-            is_utf8,
-            file.as_stored,
-            buffered.offset,
-            buffered.offset + buffered.end,
-          )
-      }
-    } by {
-      encoding.window_is_known(read, text, offset, is_last, is_utf8, buffered, file)
-    }
-
-    prove every file: File {
-      if is_input(name, file, layout) {
-        rows.keep_up(had, sieve, 0, file, ours)
-          and buffered.is_in(file)
-          and (not is_last or buffered.offset + buffered.end == file.bytes.size)
-      }
-    }
-
+    buffer.read_next(edit input)
+    buffered = buffer.window()
     inspection.look_at(buffered)
-    survey.look_at(buffered, is_utf8)
+    survey.look_at(buffer)
     draft = Draft.of(sieve.sift(buffered, ours), ours)
     list.add(draft, 0)
     proof rows.keep_up_with_window(had, draft, before, sieve, buffered, 0, ours)
     proof rows.keep_up_to_the_end(list.offered, sieve, 0, ours)
     if edit search is some(near_misses) { near_misses.sift(buffered, ours) }
-    if is_last { return (inspection.flaw(survey), survey) }
-
-    next_offset = window.read_start_for(sieve.position)
-    input.skip(next_offset - offset)
-    offset = next_offset
+    if buffer.is_last { return (inspection.flaw(survey), survey) }
   }
 }
 

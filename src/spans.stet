@@ -7,8 +7,8 @@ part proofs/spans
 
 import cores
 import io
+import ./buffer { Buffer }
 import ./docket { Docket }
-import ./encoding
 import ./inspection { Flaw, Inspection, begins_as_text }
 import ./layout { Layout }
 import ./listing { Listing }
@@ -17,10 +17,8 @@ import ./mentions { File, Mention, is_input }
 import ./report { Draft }
 import ./rows
 import ./sieve { Sieve }
-import ./spaces { overhang }
 import ./survey { Survey }
 import ./track { are_right, include }
-import ./window { Window, margin }
 
 type ByteCount = Size where it > 0
 
@@ -79,13 +77,13 @@ pub fn find_flaw(file: io.File, size: Size, layout: Layout, ours: Docket, survey
   }
 
   job = Job { file, size, layout, ours, sizes: Sizes { window: 4096 } }
-  var inspection = Inspection.new(), buffer = Buffer {}
+  var inspection = Inspection.new(), buffer = Buffer.new()
   while inspection.position < size and not inspection.is_settled() {
     invariant every whole: File {
       if job.is_reading(whole) { inspection.follows(whole) }
     }
 
-    buffer.load(Span { from: inspection.position, to: size }, job)
+    job.load(edit buffer, Span { from: inspection.position, to: size })
     inspection.look_at(buffer.window())
   }
 
@@ -143,8 +141,8 @@ fn Job.sift_span(self, span: Span) -> Leg? {
     if succeeds and result is some(leg) and @is_reading(file) { leg.is_right(file, @ours) }
   }
 
-  var buffer = Buffer {}
-  buffer.load(span, self)
+  var buffer = Buffer.new()
+  @load(edit buffer, span)
   var sieve = try Sieve.from_next_rest(@layout, span.from, buffer.window(), @ours)
   start = sieve.position
   var draft = Spares.borrow(), survey = Survey.from_rest(start)
@@ -158,52 +156,22 @@ fn Job.sift_span(self, span: Span) -> Leg? {
 
     findings = sieve.sift(buffer.window(), @ours)
     draft.add(findings, @ours)
-    survey.look_at(buffer.window(), buffer.is_utf8)
+    survey.look_at(buffer)
     if sieve.position == span.to or draft.size() >= @sizes.longest_draft { break }
-    buffer.load(Span { from: sieve.position, to: span.to }, self)
+    @load(edit buffer, Span { from: sieve.position, to: span.to })
   }
 
   Leg { start, draft, sieve, survey }
 }
 
-// Holds one window at a time.
-type Buffer {
-  bytes: List<u8> = [],
-  offset: Size = 0,  // Where the bytes begin in the file, and where the part to be sifted ends.
-  end: Size = 0,
-  is_last: Bool = false,
-  is_utf8: Bool = true,
-}
-
-spec fn Buffer.is_in(self, file: File) -> Bool {
-  @window().is_in(file) and encoding.is_checked(@is_utf8, file.as_stored, @window().offset, @end)
-}
-
 // Reads the first window of a span.
-fn Buffer.load(edit self, span: Span, job: Job) {
-  require span.from < span.to <= job.size
-  claim never uses files except [files.read]
-  claim if succeeds { @end <= span.to }
+fn Job.load(self, edit buffer: Buffer, span: Span) {
+  claim if succeeds { buffer.end <= span.to }
   claim every file: File {
-    if succeeds and job.is_reading(file) { @is_in(file) }
+    if succeeds and @is_reading(file) { buffer.is_in(file) }
   }
 
-  @end = min(span.from + job.sizes.window, span.to)
-  @offset = window.read_start_for(span.from)
-  size = min(@end + margin + overhang, job.size) - @offset
-  @is_last = @offset + size == job.size
-  @bytes.truncate(size)
-  @bytes.grow_to(size, 0)
-
-  // A file that has become shorter mustn't pass for one that was read to its end.
-  if job.file.read_at(@offset, edit @bytes) < size { fail job.file.error(:busy) }
-  @is_utf8 = encoding.is_utf8_inside(@bytes, @offset, @is_last)
-  spaces.make_plain(edit @bytes)
-}
-
-fn Buffer.window(self) -> Window {
-  whole = Window.inside(@bytes, @offset, @is_last)
-  Window { ..whole, end: @end - whole.offset }
+  buffer.read_part(@file, @size, span.from, min(span.from + @sizes.window, span.to))
 }
 
 // Everything before its sieve's position has been listed and surveyed.
@@ -295,11 +263,11 @@ fn Relay.catch_up(edit self, to: Size, job: Job) {
     }
   }
 
-  var buffer = Buffer {}
+  var buffer = Buffer.new()
   while @sieve.position < to and @failure is none {
     spec before = @sieve
     spec had = @listing.offered
-    buffer.load(Span { from: @sieve.position, to }, job) catch failure {
+    job.load(edit buffer, Span { from: @sieve.position, to }) catch failure {
       @failure = failure
       return
     }
@@ -307,7 +275,7 @@ fn Relay.catch_up(edit self, to: Size, job: Job) {
     piece = buffer.window()
     draft = Draft.of(@sieve.sift(piece, job.ours), job.ours)
     @listing.add(draft, @earlier_pages)
-    @survey.look_at(piece, buffer.is_utf8)
+    @survey.look_at(buffer)
     proof rows.keep_up_with_window(had, draft, before, @sieve, piece, @earlier_pages, job.ours)
   }
 }

@@ -3,6 +3,8 @@ import system { FakeDisk, FakeStdout }
 import ./damage
 import ./fixtures { our_docket }
 import ./model
+import ./spaces
+import ./window { Window }
 
 with Fs, Disk, FileInfo, FileControl = FakeDisk.new(), Stdout = FakeStdout.new()
 

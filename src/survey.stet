@@ -4,10 +4,10 @@
 // Each core surveys what it sifts, while that's in the processor's cache, and the parts are joined.
 part proofs/survey
 
+import ./buffer { Buffer }
 import ./classes { form_feed }
 import ./encoding { is_checked }
 import ./mentions { File, is_gap }
-import ./window { Window }
 
 // It's of the file's bytes at `start..position`, and calls the page at `start` page 1.
 pub type Survey {
@@ -65,21 +65,18 @@ pub fn Survey.from_rest(start: Size) -> Survey {
   Survey { start, position: start, page_has_text: true }
 }
 
-// Surveys the window from `position` to its end, given whether it was UTF-8 as it was read.
-pub fn Survey.look_at(edit self, window: Window, is_utf8: Bool) {
-  require window.offset <= @position
-  claim @start == old @start and @position == max(old @position, window.offset + window.end)
+// Surveys the buffer's window from `position` to its end.
+pub fn Survey.look_at(edit self, buffer: Buffer) {
+  require buffer.window().offset <= @position
+  claim @start == old @start and @position == max(old @position, buffer.end)
   claim every file: File {
-    if window.is_in(file)
-        and is_checked(is_utf8, file.as_stored, window.offset, window.offset + window.end)
-        and (old self).follows(file) {
-      @follows(file)
-    }
+    if buffer.is_in(file) and (old self).follows(file) { @follows(file) }
   }
 
+  window = buffer.window()
   text = window.bytes[min(@position - window.offset, window.end)..window.end]
   if text.has(0) { @has_zero = true }
-  @is_utf8 = @is_utf8 and is_utf8
+  @is_utf8 = @is_utf8 and buffer.is_utf8
 
   var at: Size = 0
   loop {
