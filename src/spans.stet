@@ -50,22 +50,49 @@ pub fn sift(
   edit listing: Listing,
   sizes: Sizes = Sizes {},
 ) -> Survey {
+  proved require listing.offered.is_empty()
+  claim never uses files except [files.read]
   claim if succeeds { Relay.finish returned _ }
+  claim every whole: File {
+    if succeeds and is_input(file.name, whole, layout) and whole.bytes.size == size {
+      rows.are_complete(listing.offered, whole, ours) and result.is_of(whole)
+    }
+  }
+
+  claim if succeeds {
+    listing.leaves_out_repeats == (old listing).leaves_out_repeats
+  }
 
   job = Job { file, size, layout, ours, sizes }
+  Relay.new(listing, job).take_every_leg(job).finish(job, edit listing)
+}
+
+// Shares the spans among the cores. An invariant can't name a fold's accumulator, but the prover
+// finds one from these claims, so the fold needs this function to itself.
+fn Relay.take_every_leg(take self, job: Job) -> Relay {
+  claim if succeeds {
+    result.listing.leaves_out_repeats == @listing.leaves_out_repeats
+  }
+
+  claim every file: File {
+    if succeeds and job.is_reading(file) and @keeps_up(file, job.ours) {
+      result.keeps_up(file, job.ours)
+    }
+  }
+
   core_count = cores.count()
   (relay, _) = cores.fold_stream(
     Size(0),
     (edit from) => job.next_span(edit from, core_count),
     :in_order,
-    Relay.new(listing, job),
+    self,
     (take span) => job.sift_span(span) catch _ { none },  // The relay tries again, and reports it.
     (edit so_far, take leg) => {
       if take leg is some(finished) { so_far.take_over(finished, job) }
     },
   )
 
-  relay.finish(job, edit listing)
+  relay
 }
 
 // Returns why the file isn't text, if it isn't. One small read nearly always settles that.
