@@ -14,11 +14,12 @@ pub type Buffer {
   pub readonly is_utf8: Bool = true,   // Whether they were UTF-8, before they were made plain.
 }
 
-// Whether its window is that part of the file, and it's right about that part's encoding.
+// Whether its window is that part of the file and has its margin, and `is_utf8` is right about it.
 pub spec fn Buffer.is_in(self, file: File) -> Bool {
   held = @window()
   held.is_in(file)
     and @end == held.offset + held.end
+    and (held.end == 0 or held.offset + held.bytes.size >= min(@end + margin, file.bytes.size))
     and is_checked(@is_utf8, file.as_stored, held.offset, @end)
 }
 

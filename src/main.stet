@@ -5,7 +5,6 @@ import system
 import ./buffer { Buffer }
 import ./case_number
 import ./docket { Docket }
-import ./inspection { Flaw, Inspection, is_text }
 import ./layout { Layout }
 import ./listing { Listing, Tally }
 import ./mentions { File, is_input }
@@ -14,7 +13,7 @@ import ./report { Draft }
 import ./rows
 import ./sieve { Sieve }
 import ./spans
-import ./survey { Survey }
+import ./survey { Flaw, Survey }
 
 // Finds the docket's case numbers in the text of scanned notices.
 data Options {
@@ -47,14 +46,14 @@ const shortest_shared_file = 1024 * 1024
 
 type Summary { tally: Tally = Tally {}, unread_files: Int = 0 }
 
-// Sifts the input as it arrives. Returns why it isn't text, if it isn't, and its survey.
+// Sifts the input as it arrives. Returns its survey.
 fn sift_stream(
   take input: io.Reader,
   layout: Layout,
   ours: Docket,
   edit search: Search?,
   edit list: Listing,
-) -> (Flaw?, Survey) {
+) -> Survey {
   proved require list.offered.is_empty() and list.listed.is_empty()
   proved require input.position() == 0 and input.end == system.no_limit
   claim never uses files except [files.read]
@@ -73,14 +72,12 @@ fn sift_stream(
 
   claim every file: File {
     if succeeds and is_input(input.name, file, layout) {
-      rows.are_complete(list.offered, file, ours)
-        and (result.0 is none) == is_text(file)
-        and result.1.is_of(file)
+      rows.are_complete(list.offered, file, ours) and result.is_of(file)
     }
   }
 
   var sieve = Sieve.new(layout), buffer = Buffer.new()
-  var inspection = Inspection.new(), survey = Survey.new()
+  var survey = Survey.new()
   proof rows.none_keep_up(sieve, ours)
   spec name = input.name
   loop {
@@ -92,7 +89,7 @@ fn sift_stream(
     // The survey has seen all that the sieve has.
     invariant survey.start == 0 and survey.position == sieve.position
     invariant every file: File {
-      if is_input(name, file, layout) { inspection.follows(file) and survey.follows(file) }
+      if is_input(name, file, layout) { survey.follows(file) }
     }
 
     invariant every file: File {
@@ -103,14 +100,13 @@ fn sift_stream(
     spec had = list.offered
     buffer.read_next(edit input)
     buffered = buffer.window()
-    inspection.look_at(buffered)
     survey.look_at(buffer)
     draft = Draft.of(sieve.sift(buffered, ours), ours)
     list.add(draft, 0)
     proof rows.keep_up_with_window(had, draft, before, sieve, buffered, 0, ours)
     proof rows.keep_up_to_the_end(list.offered, sieve, 0, ours)
     if edit search is some(near_misses) { near_misses.sift(buffered, ours) }
-    if buffer.is_last { return (inspection.flaw(survey), survey) }
+    if buffer.is_last { return survey }
   }
 }
 
@@ -134,14 +130,15 @@ fn sift_input(
   proved require list.offered.is_empty() and list.listed.is_empty()
 
   claim if succeeds {
-    (any sift_stream returned (flaw, survey) { flaw is none and survey == result })
-      or ((any spans.sift returned survey { survey == result }) and spans.find_flaw returned none)
+    result.flaw() is none
+      and ((any sift_stream returned survey { survey == result })
+        or (any spans.sift returned survey { survey == result }))
   }
 
   opened = if path is some(named) { io.open(named) } else { io.open_stdin() }
   file = take opened else {
-    (found, survey) = sift_stream(io.stdin(), layout, ours, edit search, edit list)
-    if found is some(flaw) { fail flaw }
+    survey = sift_stream(io.stdin(), layout, ours, edit search, edit list)
+    if survey.flaw() is some(flaw) { fail flaw }
     return survey
   }
 
@@ -150,18 +147,15 @@ fn sift_input(
 
   // The search for near misses takes a file in order, so it isn't shared among the cores.
   input = file.reader()
-  (found, survey) = if search is none
-      and input.size() is some(size)
-      and size >= shortest_shared_file {
-    joined = spans.sift(file, size, layout, ours, edit list)
-    (spans.find_flaw(file, size, layout, ours, joined), joined)
+  survey = if search is none and input.size() is some(size) and size >= shortest_shared_file {
+    spans.sift(file, size, layout, ours, edit list)
   } else {
     sift_stream(input, layout, ours, edit search, edit list)
   }
 
   // The reads may have seen part of one version and part of another, or stopped at an earlier end.
   if at_first.kind is :file and file.stat() != at_first { fail file.error(:changed) }
-  if found is some(flaw) { fail flaw }
+  if survey.flaw() is some(flaw) { fail flaw }
   survey
 }
 

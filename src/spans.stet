@@ -9,7 +9,6 @@ import cores
 import io
 import ./buffer { Buffer }
 import ./docket { Docket }
-import ./inspection { Flaw, Inspection, begins_as_text }
 import ./layout { Layout }
 import ./listing { Listing }
 import ./matches { Match }
@@ -93,28 +92,6 @@ fn Relay.take_every_leg(take self, job: Job) -> Relay {
   )
 
   relay
-}
-
-// Returns why the file isn't text, if it isn't. One small read nearly always settles that.
-pub fn find_flaw(file: io.File, size: Size, layout: Layout, ours: Docket, survey: Survey) -> Flaw? {
-  claim every whole: File {
-    if succeeds and is_input(file.name, whole, layout) and whole.bytes.size == size {
-      (result is none) == (begins_as_text(whole) and not survey.has_zero)
-    }
-  }
-
-  job = Job { file, size, layout, ours, sizes: Sizes { window: 4096 } }
-  var inspection = Inspection.new(), buffer = Buffer.new()
-  while inspection.position < size and not inspection.is_settled() {
-    invariant every whole: File {
-      if job.is_reading(whole) { inspection.follows(whole) }
-    }
-
-    job.load(edit buffer, Span { from: inspection.position, to: size })
-    inspection.look_at(buffer.window())
-  }
-
-  inspection.flaw(survey)
 }
 
 // Drafts are used again, because memory that one core allocates and another frees piles up in the

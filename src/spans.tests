@@ -167,6 +167,15 @@ test "a zero byte is found in whichever span it is, or between two" (seed: u32) 
   expect survey_in_spans(text, edit rng).has_zero == text.has(0)
 }
 
+test "a PDF and a blank file are known, however the spans divide them" (seed: u32) {
+  var rng = random.new(seed)
+  gaps = " \n\u{C}".repeat(rng.below(200))
+  rest = concat([gaps, damage.patchy_pages(edit rng)])
+  expect survey_in_spans(concat(["%PDF-", rest]), edit rng).flaw() == :pdf
+  expect survey_in_spans(gaps, edit rng).flaw() == :blank
+  expect survey_in_spans("{gaps} %PDF-{gaps}", edit rng).flaw() is none
+}
+
 test "a blank page is counted once, however the spans divide it" (seed: u32) {
   var rng = random.new(seed)
   text = damage.patchy_pages(edit rng)

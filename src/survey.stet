@@ -1,5 +1,5 @@
-// Looks at every byte of a file for signs that its scan partly failed, or was saved in another
-// encoding.
+// Looks at every byte of a file for what's wrong with it, so that a bad one never looks like a day
+// with no notices. It may not be text at all, or have blank pages, or be in another encoding.
 //
 // Each core surveys what it sifts, while that's in the processor's cache, and the parts are joined.
 part proofs/survey
@@ -9,11 +9,30 @@ import ./classes { form_feed }
 import ./encoding { is_checked }
 import ./mentions { File, is_gap }
 
+// Why a file isn't text.
+pub table Flaw | message: LogLine {
+  pdf          | "it's a PDF, and not text"
+  zero_byte    | "it has a zero byte, so it isn't UTF-8 text"
+  blank        | "it's empty or blank"
+}
+
+pub spec fn is_text(file: File) -> Bool {
+  not is_pdf(file) and not file.bytes.has(0) and has_text_before(file, file.bytes.size)
+}
+
+spec fn is_pdf(file: File) -> Bool { "%PDF-".bytes.is_prefix_of(file.bytes) }
+
+spec fn has_text_before(file: File, end: Int) -> Bool {
+  any at in 0..min(end, file.bytes.size) { not is_gap(file.bytes[at]) }
+}
+
 // It's of the file's bytes at `start..position`, and calls the page at `start` page 1.
 pub type Survey {
   pub readonly start: Size = 0,
   pub readonly position: Size = 0,
+  is_pdf: Bool = false,
   pub readonly has_zero: Bool = false,
+  has_text: Bool = false,
   pub readonly is_utf8: Bool = true,
   pub readonly blank_pages: Int = 0,
   pub readonly first_blank_page: Int? = none,
@@ -38,6 +57,8 @@ pub spec fn Survey.follows(self, file: File) -> Bool {
   opaque
 
   @start <= @position <= file.bytes.size
+    and (if @is_pdf { is_pdf(file) } else { not (is_pdf(file) and @start == 0 and @position > 0) })
+    and @has_text == has_text_before(file, @position)
     and @has_zero == (any at in @start..@position { file.bytes[at] == 0 })
     and is_checked(@is_utf8, file.as_stored, @start, @position)
     and @knows_pages(file, @position)
@@ -55,14 +76,14 @@ pub fn Survey.new() -> Survey {
   Survey {}
 }
 
-// Begins just after some prose, so its first page isn't blank.
+// Begins just after some prose, so neither the file nor its first page is blank.
 pub fn Survey.from_rest(start: Size) -> Survey {
   claim result.start == start and result.position == start
   claim every file: File {
     if file.is_at_rest(start) { result.follows(file) }
   }
 
-  Survey { start, position: start, page_has_text: true }
+  Survey { start, position: start, has_text: true, page_has_text: true }
 }
 
 // Surveys the buffer's window from `position` to its end.
@@ -73,9 +94,13 @@ pub fn Survey.look_at(edit self, buffer: Buffer) {
     if buffer.is_in(file) and (old self).follows(file) { @follows(file) }
   }
 
+  // The margin has the rest of a PDF's start, however little of it is to be surveyed.
   window = buffer.window()
+  if window.offset == 0 and window.bytes.starts_with("%PDF-") { @is_pdf = true }
+
   text = window.bytes[min(@position - window.offset, window.end)..window.end]
   if text.has(0) { @has_zero = true }
+  @has_text = @has_text or text.any(byte => not classes.is_gap(byte))
   @is_utf8 = @is_utf8 and buffer.is_utf8
 
   var at: Size = 0
@@ -119,10 +144,28 @@ pub fn Survey.join(edit self, next: Survey) {
   }
 
   @position = next.position
+  @is_pdf = @is_pdf or next.is_pdf
   @has_zero = @has_zero or next.has_zero
+  @has_text = @has_text or next.has_text
   @is_utf8 = @is_utf8 and next.is_utf8
   @blank_pages += next.blank_pages
   @first_blank_page = @first_blank_page else next.first_blank_page.map(page => @page + page - 1)
   @page += next.page - 1
   @page_has_text = next.page_has_text
+}
+
+pub fn Survey.flaw(self) -> Flaw? {
+  claim every file: File {
+    if @is_of(file) { (result is none) == is_text(file) }
+  }
+
+  if @is_pdf {
+    :pdf
+  } else if @has_zero {
+    :zero_byte
+  } else if not @has_text {
+    :blank
+  } else {
+    none
+  }
 }
