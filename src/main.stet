@@ -2,17 +2,12 @@
 import cli
 import io
 import system
-import ./buffer { Buffer }
 import ./case_number
 import ./docket { Docket }
+import ./inputs { IsOutput, Settings }
 import ./layout { Layout }
 import ./listing { Listing, Tally }
-import ./mentions { File, is_input }
 import ./near { Search }
-import ./report { Draft }
-import ./rows
-import ./sieve { Sieve }
-import ./spans
 import ./survey { Flaw, Survey }
 
 // Finds the docket's case numbers in the text of scanned notices.
@@ -41,123 +36,8 @@ claim before sift_all(_, ours) {
   last docket.parse returned parsed and identical(parsed, ours)
 }
 
-// A shorter file is sifted in less time than it takes to start the other cores.
-const shortest_shared_file = 1024 * 1024
-
-type Summary { tally: Tally = Tally {}, unread_files: Int = 0 }
-
-// Sifts the input as it arrives. Returns its survey.
-fn sift_stream(
-  take input: io.Reader,
-  layout: Layout,
-  ours: Docket,
-  edit search: Search?,
-  edit list: Listing,
-) -> Survey {
-  proved require list.offered.is_empty() and list.listed.is_empty()
-  proved require input.position() == 0 and input.end == system.no_limit
-  claim never uses files except [files.read]
-
-  // It prints the rows that it lists and nothing else, and those are exactly the file's, but for
-  // any repeats that it was asked to leave out.
-  claim if succeeds {
-    io.printed() == rows.text_of(list.listed, list.file_name.bytes)
-  }
-
-  claim if (old list).leaves_out_repeats {
-    rows.abridge(list.listed, list.offered)
-  } else {
-    list.listed == list.offered
-  }
-
-  claim every file: File {
-    if succeeds and is_input(input.name, file, layout) {
-      rows.are_complete(list.offered, file, ours) and result.is_of(file)
-    }
-  }
-
-  var sieve = Sieve.new(layout), buffer = Buffer.new()
-  var survey = Survey.new()
-  proof rows.none_keep_up(sieve, ours)
-  spec name = input.name
-  loop {
-    invariant input.name == name and list.file_name == (old list).file_name
-    invariant list.leaves_out_repeats == (old list).leaves_out_repeats
-    invariant buffer.end <= sieve.position and input.end == system.no_limit
-    invariant io.printed() == rows.text_of(list.listed, list.file_name.bytes)
-
-    // The survey has seen all that the sieve has.
-    invariant survey.start == 0 and survey.position == sieve.position
-    invariant every file: File {
-      if is_input(name, file, layout) { survey.follows(file) }
-    }
-
-    invariant every file: File {
-      if is_input(name, file, layout) { rows.keep_up(list.offered, sieve, 0, file, ours) }
-    }
-
-    spec before = sieve
-    spec had = list.offered
-    buffer.read_next(edit input)
-    buffered = buffer.window()
-    survey.look_at(buffer)
-    draft = Draft.of(sieve.sift(buffered, ours), ours)
-    list.add(draft, 0)
-    proof rows.keep_up_with_window(had, draft, before, sieve, buffered, 0, ours)
-    proof rows.keep_up_to_the_end(list.offered, sieve, 0, ours)
-    if edit search is some(near_misses) { near_misses.sift(buffered, ours) }
-    if buffer.is_last { return survey }
-  }
-}
-
-// An input that the list is being written to. Its rows would be taken for notices.
-type IsOutput {}
-
-// Returns none if the list goes to a pipe or a terminal, or if the system won't say where it goes.
-fn output_file() -> io.Stat? {
-  output = try (io.stat("/dev/stdout") catch _ { none })
-  if output.kind is :file { output } else { none }
-}
-
-fn sift_input(
-  path: Path?,
-  layout: Layout,
-  ours: Docket,
-  output: io.Stat?,
-  edit search: Search?,
-  edit list: Listing,
-) -> Survey {
-  proved require list.offered.is_empty() and list.listed.is_empty()
-
-  claim if succeeds {
-    result.flaw() is none
-      and ((any sift_stream returned survey { survey == result })
-        or (any spans.sift returned survey { survey == result }))
-  }
-
-  opened = if path is some(named) { io.open(named) } else { io.open_stdin() }
-  file = take opened else {
-    survey = sift_stream(io.stdin(), layout, ours, edit search, edit list)
-    if survey.flaw() is some(flaw) { fail flaw }
-    return survey
-  }
-
-  at_first = file.stat()
-  if output is some(written) and written.is_same_file(at_first) { fail IsOutput {} }
-
-  // The search for near misses takes a file in order, so it isn't shared among the cores.
-  input = file.reader()
-  survey = if search is none and input.size() is some(size) and size >= shortest_shared_file {
-    spans.sift(file, size, layout, ours, edit list)
-  } else {
-    sift_stream(input, layout, ours, edit search, edit list)
-  }
-
-  // The reads may have seen part of one version and part of another, or stopped at an earlier end.
-  if at_first.kind is :file and file.stat() != at_first { fail file.error(:changed) }
-  if survey.flaw() is some(flaw) { fail flaw }
-  survey
-}
+// A file fails if it can't be read, isn't text, changes during the run or is the list itself.
+type Summary { tally: Tally = Tally {}, failed_files: Int = 0 }
 
 fn warn_of_damage(name: Str, survey: Survey) {
   claim Log.line.calls.size == Int(survey.first_blank_page is not none) + Int(not survey.is_utf8)
@@ -171,26 +51,18 @@ fn warn_of_damage(name: Str, survey: Survey) {
   }
 }
 
-// A file that can't be read is reported, and doesn't keep the others from being sifted.
-fn sift_file(
-  path: Path?,
-  name: Str,
-  layout: Layout,
-  options: Options,
-  ours: Docket,
-  output: io.Stat?,
-  edit summary: Summary,
-) {
-  claim sift_input(path, layout) called
-  claim after sift_input returned survey { warn_of_damage(name, survey) called }
+// A file that fails is reported, and doesn't keep the others from being sifted.
+fn sift_file(path: Path?, name: Str, settings: Settings, edit summary: Summary) {
+  claim inputs.sift(path, settings) called
+  claim after inputs.sift returned survey { warn_of_damage(name, survey) called }
   claim if succeeds {
-    summary.unread_files == old summary.unread_files + Int(sift_input failed _)
+    summary.failed_files == old summary.failed_files + Int(inputs.sift failed _)
   }
 
-  var list = Listing.new(name, leaves_out_repeats: options.once)
-  var search = if options.near { Search.new(layout) } else { none }
-  is_read = {
-    survey = sift_input(path, layout, ours, output, edit search, edit list)
+  var list = Listing.new(name, settings.leaves_out_repeats)
+  var search = if settings.lists_near { Search.new(settings.layout) } else { none }
+  has_passed = {
+    survey = inputs.sift(path, settings, edit search, edit list)
     warn_of_damage(name, survey)
     true
   } catch e {
@@ -201,14 +73,14 @@ fn sift_file(
       listing.OutputLost(lost) => fail lost
     }
 
-    summary.unread_files += 1
+    summary.failed_files += 1
     false
   }
 
-  if take search is some(near_misses) { list.add_misses(near_misses.finish(), ours) }
+  if take search is some(near_misses) { list.add_misses(near_misses.finish(), settings.ours) }
 
   // It may be a quiet day, or a scan that came out as nonsense.
-  if is_read and list.tally.numbers_seen == 0 and list.tally.near == 0 {
+  if has_passed and list.tally.numbers_seen == 0 and list.tally.near == 0 {
     Log.line("sieve: {name}: it has no case numbers at all")
   }
 
@@ -217,19 +89,20 @@ fn sift_file(
 
 fn sift_all(options: Options, ours: Docket) -> Summary {
   claim if succeeds { sift_file.calls.size == max(options.files.size, 1) }
-  claim if succeeds and result.unread_files == 0 { sift_input never failed }
+  claim if succeeds and result.failed_files == 0 { inputs.sift never failed }
+
+  settings = Settings {
+    ours,
+    layout: Layout { heading_lines: options.heading_lines, footer_lines: options.footer_lines },
+    lists_near: options.near,
+    leaves_out_repeats: options.once,
+    output: inputs.output_file(),
+  }
 
   var summary = Summary {}
-  layout = Layout { heading_lines: options.heading_lines, footer_lines: options.footer_lines }
-  output = output_file()
   listing.print_header()
-  if options.files.is_empty() {
-    sift_file(none, "-", layout, options, ours, output, edit summary)
-  }
-
-  for file in options.files {
-    sift_file(file.path(), file.text(), layout, options, ours, output, edit summary)
-  }
+  if options.files.is_empty() { sift_file(none, "-", settings, edit summary) }
+  for file in options.files { sift_file(file.path(), file.text(), settings, edit summary) }
 
   summary
 }
@@ -254,7 +127,7 @@ fn main() -> u8 {
   // Exit code 0 means that the docket was accepted and every input was text and was sifted to its
   // end, unless only help was asked for.
   claim if result == 0 {
-    cli.read failed _ or (sift_all returned _ and sift_input never failed)
+    cli.read failed _ or (sift_all returned _ and inputs.sift never failed)
   }
 
   options = cli.read<Options>("sieve") catch e { return cli.report(e) }
@@ -264,11 +137,11 @@ fn main() -> u8 {
   }
 
   warn_of_citations(options.docket.text(), ours)
-  Summary { tally, unread_files } = sift_all(options, ours) catch e {
+  Summary { tally, failed_files } = sift_all(options, ours) catch e {
     return io.report(3, "sieve: the list is incomplete: {e.cause}")
   }
 
   print_summary(tally, options)
-  if unread_files == 0 { return 0 }
-  io.report(1, "sieve: the list is incomplete: {unread_files} of the files couldn't be read")
+  if failed_files == 0 { return 0 }
+  io.report(1, "sieve: the list is incomplete: {failed_files} of the files couldn't be read")
 }
