@@ -17,27 +17,29 @@ pub spec fn continues(was: [u8], now: [u8]) -> Bool {
 // later rows.
 pub spec fn is_misread(cell: [u8]) -> Bool { cell.first() is some('"' | '=' | '+' | '-' | '@') }
 
-const needs_apostrophe = ascii_set("\"=+-@")
-
 // Adds a whole cell, without the white space at its ends.
 pub fn add(edit out: List<u8>, text: [u8]) {
   claim continues(old out, out) and not is_misread(out[old out.size..])
 
   start = out.size
   add_part(edit out, text.trim_chars(white_space))
-  if out.get(start) is some(first) and needs_apostrophe.has(first) { out.insert(start, '\'') }
+  mark_as_text(edit out, start)
 }
 
 // Returns the cell for a file's name. Standard input's is `-`.
-pub fn for_file(name: Str) -> Text {
-  claim is_cell(result.bytes) and (result == "-" or not is_misread(result.bytes))
+pub fn for_file(name: Str) -> List<u8> {
+  claim is_cell(result) and (result == "-".bytes or not is_misread(result))
 
-  cell = printable(name)
-  if cell != "-" and cell.get(0) is some(first) and needs_apostrophe.has(first) {
-    "'{cell}"
-  } else {
-    cell
-  }
+  var cell = printable(name).into_bytes()
+  if cell != "-".bytes { mark_as_text(edit cell, 0) }
+  cell
+}
+
+const needs_apostrophe = ascii_set("\"=+-@")
+
+// Puts an apostrophe before the cell that begins at `start`, if a spreadsheet would misread it.
+inline fn mark_as_text(edit out: List<u8>, start: Size) {
+  if out.get(start) is some(first) and needs_apostrophe.has(first) { out.insert(start, '\'') }
 }
 
 // Adds the text with each run of white space as one space. Control characters and bytes that aren't
@@ -55,6 +57,43 @@ pub fn add_part(edit out: List<u8>, text: [u8]) {
     if at < text.size { out.push(' ') }
     at = text.skip(at, white_space)
   }
+}
+
+const block_bytes = 64
+
+// Does the job of `add_part` with vector code, if the text is short and has only white space and
+// the printable characters of Latin-1. Otherwise it adds nothing, and returns false.
+simd fn add_if_ordinary(edit out: List<u8>, text: [u8]) -> Bool {
+  claim continues(old out, out)
+
+  if text.size >= block_bytes { return false }
+
+  var block = [u8('x'); block_bytes]
+  block[..text.size].copy_from(text)
+  white = masks.bitmask_x64(k => (block[k] == ' ') | (block[k] -% '\t' <= '\r' - '\t'))
+  visible = masks.bitmask_x64(k => block[k] -% '!' <= '~' - '!')
+  signs = masks.bitmask_x64(k => block[k] == 0xC2)
+  letters = masks.bitmask_x64(k => block[k] == 0xC3)
+  seconds = masks.bitmask_x64(k => (block[k] & 0xC0) == 0x80)
+  controls = masks.bitmask_x64(k => (block[k] & 0xE0) == 0x80) & (signs <<% 1)
+  if (white | visible | signs | letters | seconds) != u64.max_value()
+      or (signs | letters) <<% 1 != seconds
+      or controls != 0 {
+    return false
+  }
+
+  for k in 0..block_bytes { block[k] = max(block[k], ' ') }
+
+  var repeats = white & (white <<% 1), from: Size = 0
+  while repeats != 0 {
+    at = masks.first_set_bit(repeats)
+    out.extend(block[from..at])
+    from = at + 1
+    repeats = masks.clear_first_set_bit(repeats)
+  }
+
+  out.extend(block[from..text.size])
+  true
 }
 
 fn add_word(edit out: List<u8>, word: [u8]) {
@@ -79,41 +118,4 @@ fn printable(text: Str) -> Text {
   }
 
   shown
-}
-
-const row_bytes = 64
-
-// Does the same with vector code, if the text is short and has only white space and the printable
-// characters of Latin-1. Otherwise it adds nothing, and returns false.
-simd fn add_if_ordinary(edit out: List<u8>, text: [u8]) -> Bool {
-  claim continues(old out, out)
-
-  if text.size >= row_bytes { return false }
-
-  var row = [u8('x'); row_bytes]
-  row[..text.size].copy_from(text)
-  white = masks.bitmask_x64(k => (row[k] == ' ') | (row[k] -% '\t' <= '\r' - '\t'))
-  visible = masks.bitmask_x64(k => row[k] -% '!' <= '~' - '!')
-  signs = masks.bitmask_x64(k => row[k] == 0xC2)
-  letters = masks.bitmask_x64(k => row[k] == 0xC3)
-  seconds = masks.bitmask_x64(k => (row[k] & 0xC0) == 0x80)
-  controls = masks.bitmask_x64(k => (row[k] & 0xE0) == 0x80) & (signs <<% 1)
-  if (white | visible | signs | letters | seconds) != u64.max_value()
-      or (signs | letters) <<% 1 != seconds
-      or controls != 0 {
-    return false
-  }
-
-  for k in 0..row_bytes { row[k] = max(row[k], ' ') }
-
-  var repeats = white & (white <<% 1), from: Size = 0
-  while repeats != 0 {
-    at = masks.first_set_bit(repeats)
-    out.extend(row[from..at])
-    from = at + 1
-    repeats = masks.clear_first_set_bit(repeats)
-  }
-
-  out.extend(row[from..text.size])
-  true
 }

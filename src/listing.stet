@@ -33,15 +33,15 @@ pub fn Tally.add(edit self, other: Tally) {
 }
 
 pub type Listing {
-  pub readonly file_name: Text,
+  pub readonly file_name: List<u8>,
   pub readonly leaves_out_repeats: Bool,
   recent: Recent = Recent.new(),
   pub readonly tally: Tally = Tally {},
   pub readonly offered: ProofOnly<List<Row>> = proof_only([]),  // These include any repeats.
   pub readonly listed: ProofOnly<List<Row>> = proof_only([]),
 }
-  claim cells.is_cell(@file_name.bytes)
-  claim @file_name == "-" or not cells.is_misread(@file_name.bytes)
+  claim cells.is_cell(@file_name)
+  claim @file_name == "-".bytes or not cells.is_misread(@file_name)
   claim rows.abridge(@listed, @offered) and (@leaves_out_repeats or @listed == @offered)
   claim @recent.is_from(@listed)
 
@@ -57,7 +57,7 @@ pub fn Listing.add(edit self, draft: Draft, earlier_pages: Int) {
   claim @file_name == old @file_name and @leaves_out_repeats == old @leaves_out_repeats
   claim @offered == old @offered + draft.rows(earlier_pages) and (old @listed).is_prefix_of(@listed)
   claim if succeeds {
-    io.printed() == rows.text_of(@listed[(old @listed).size..], @file_name.bytes)
+    io.printed() == rows.text_of(@listed[(old @listed).size..], @file_name)
   }
 
   spec all = draft.rows(earlier_pages)
@@ -66,7 +66,7 @@ pub fn Listing.add(edit self, draft: Draft, earlier_pages: Int) {
   for done, entry in draft.entries {
     invariant @offered == old @offered + all[..report.rows_in(draft.entries, done)]
     invariant (old @listed).is_prefix_of(@listed)
-      and text == rows.text_of(@listed[(old @listed).size..], @file_name.bytes)
+      and text == rows.text_of(@listed[(old @listed).size..], @file_name)
 
     spec before = @listed
     spec own = all[entry.from..entry.to]
@@ -92,7 +92,7 @@ inline fn Listing.add_entry(
   claim @file_name == old @file_name and @leaves_out_repeats == old @leaves_out_repeats
   claim @offered == old @offered + own
   claim (@listed == old @listed and text == old text)
-    or (@listed == old @listed + own and text == old text + rows.text_of(own, @file_name.bytes))
+    or (@listed == old @listed + own and text == old text + rows.text_of(own, @file_name))
 
   proof report.entry_is_for_rows(draft, entry, earlier_pages)
   if @leaves_out_repeats {

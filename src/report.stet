@@ -149,13 +149,13 @@ pub fn Draft.numbers_of(self, entry: Entry) -> [CaseNumber] { @numbers[entry.fro
 
 // Adds the whole rows of one of its entries. The file's name has to be safe to show, and
 // `earlier_pages` came before the one that the matches call page 1.
-pub fn Draft.fill_in(self, edit out: List<u8>, entry: Entry, file: Str, earlier_pages: Int) {
+pub fn Draft.fill_in(self, edit out: List<u8>, entry: Entry, file: [u8], earlier_pages: Int) {
   proved require @entries.has(entry)
-  claim out == old out + rows.text_of(@rows(earlier_pages)[entry.from..entry.to], file.bytes)
+  claim out == old out + rows.text_of(@rows(earlier_pages)[entry.from..entry.to], file)
 
   spec all = @rows(earlier_pages)
   for index in entry.from..entry.to {
-    invariant out == old out + rows.text_of(all[entry.from..index], file.bytes)
+    invariant out == old out + rows.text_of(all[entry.from..index], file)
 
     blank = @blanks[index]
     out.extend(@text[blank.from..blank.at])
@@ -226,8 +226,8 @@ fn from_first_whole_char(text: [u8]) -> [u8] {
 }
 
 // Returns a near miss's whole row. The file's name has to be safe to show.
-pub fn near_row(miss: Miss, file: Str, ours: Docket) -> List<u8> {
-  claim if cells.is_cell(file.bytes) { rows.is_near_row(result, miss.number) }
+pub fn near_row(miss: Miss, file: [u8], ours: Docket) -> List<u8> {
+  claim if cells.is_cell(file) { rows.is_near_row(result, miss.number) }
 
   var label = List<u8>(), pages = List<u8>(), context = List<u8>()
   cells.add(edit label, ours.label(miss.number) else panic("a near miss is of one of our cases"))
@@ -244,8 +244,8 @@ pub fn near_row(miss: Miss, file: Str, ours: Docket) -> List<u8> {
 
   written = case_number.spell(miss.number)
   reason = miss.fault.reason
-  proof if cells.is_cell(file.bytes) {
-    rows.cells_make_near_row(miss.number, written, label, file.bytes, pages, reason.bytes, context)
+  proof if cells.is_cell(file) {
+    rows.cells_make_near_row(miss.number, written, label, file, pages, reason.bytes, context)
   }
 
   var out = copy "near\t".bytes

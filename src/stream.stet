@@ -27,9 +27,7 @@ pub fn sift(
 
   // It prints the rows that it lists and nothing else, and those are exactly the file's, but for
   // any repeats that it was asked to leave out.
-  claim if succeeds {
-    io.printed() == rows.text_of(list.listed, list.file_name.bytes)
-  }
+  claim if succeeds { io.printed() == rows.text_of(list.listed, list.file_name) }
 
   claim if (old list).leaves_out_repeats {
     rows.abridge(list.listed, list.offered)
@@ -51,7 +49,7 @@ pub fn sift(
     invariant input.name == name and list.file_name == (old list).file_name
     invariant list.leaves_out_repeats == (old list).leaves_out_repeats
     invariant buffer.end <= sieve.position and input.end == system.no_limit
-    invariant io.printed() == rows.text_of(list.listed, list.file_name.bytes)
+    invariant io.printed() == rows.text_of(list.listed, list.file_name)
 
     // The survey has seen all that the sieve has.
     invariant survey.start == 0 and survey.position == sieve.position
