@@ -97,7 +97,7 @@ inline fn Listing.add_entry(
   proof report.entry_is_for_rows(draft, entry, earlier_pages)
   if @leaves_out_repeats {
     numbers = draft.numbers_of(entry)
-    pages = (earlier_pages + entry.first_page, earlier_pages + entry.last_page)
+    pages = entry.pages(earlier_pages)
     if @recent.is_repeat(numbers, pages, entry.is_certain) {
       proof rows.match_is_left_out(@listed, @offered, own, pages)
       @offered = proof_only(@offered + own)

@@ -8,6 +8,8 @@ import ./dashes { add_as_scanned, scanned_size }
 import ./docket { Docket }
 import ./matches { Match, Sighting }
 import ./misses { Miss }
+import ./outline { Outline }
+import ./repeats { Pages }
 import ./rows { Row }
 import ./scanned
 import ./track { Findings }
@@ -20,7 +22,7 @@ const usual_row_bytes = 200
 // know how many pages came before.
 pub type Draft {
   text: List<u8> = [],
-  blanks: List<Blank> = [],
+  outlines: List<Outline> = [],
   numbers: List<CaseNumber> = [],  // Each row's.
   pub readonly entries: List<Entry> = [],
   pub readonly numbers_seen: Int = 0,
@@ -28,7 +30,7 @@ pub type Draft {
   drafted: ProofOnly<List<Row>> = proof_only([]),
 }
   claim rows.are_for(@drafted, @matches)
-  claim is_draft_of(@text, @blanks, @drafted)
+  claim is_draft_of(@text, @outlines, @drafted)
   claim @numbers == @drafted.map(row => row.number)
   claim are_entries_of(@entries, @drafted)
 
@@ -40,11 +42,13 @@ pub spec fn Draft.rows(self, earlier_pages: Int) -> [Row] {
   @drafted.map(row => Row { ..row, earlier_pages })
 }
 
-// A row's text is at `from..to`, and its file and page go in at `at`.
-data Blank { from: Size, at: Size, to: Size }
-
 // One match, whose rows are those at `from..to` in the draft.
 pub data Entry { from: Size, to: Size, first_page: Int, last_page: Int, is_certain: Bool }
+
+// `earlier_pages` came before the one that the draft calls page 1.
+pub inline fn Entry.pages(self, earlier_pages: Int) -> Pages {
+  (earlier_pages + @first_page, earlier_pages + @last_page)
+}
 
 pub fn Draft.new() -> Draft { Draft {} }
 
@@ -60,7 +64,7 @@ pub fn Draft.clear(edit self) {
   claim @matches.is_empty()
 
   @text.clear()
-  @blanks.clear()
+  @outlines.clear()
   @numbers.clear()
   @entries.clear()
   @numbers_seen = 0
@@ -75,7 +79,7 @@ pub fn Draft.add(edit self, findings: Findings, ours: Docket) {
 
   // Nearly every match has one row, and growing the lists a row at a time is slow.
   @text.reserve(findings.matches.size * usual_row_bytes)
-  @blanks.reserve(findings.matches.size)
+  @outlines.reserve(findings.matches.size)
   @numbers.reserve(findings.matches.size)
   @entries.reserve(findings.matches.size)
 
@@ -86,33 +90,33 @@ pub fn Draft.add(edit self, findings: Findings, ours: Docket) {
 fn Draft.add_match(edit self, found: Match, ours: Docket) {
   claim @matches == old @matches + [found]
 
-  from = @blanks.size
+  from = @outlines.size
   for index in 0..found.numbers.size {
     invariant every row in @drafted { row.is_well_formed() }
     invariant @drafted.map(row => (row.found, row.number))
       == (old @drafted).map(row => (row.found, row.number))
         + found.numbers[..index].map(number => (found, number))
 
-    add_row(edit @text, edit @blanks, edit @drafted, found, index, ours)
+    add_row(edit @text, edit @outlines, edit @drafted, found, index, ours)
   }
 
   @numbers.extend(found.numbers)
   Sighting { first_page, last_page, .. } = found.sighting
   is_certain = found.verdict is :certain
-  @entries.push(Entry { from, to: @blanks.size, first_page, last_page, is_certain })
+  @entries.push(Entry { from, to: @outlines.size, first_page, last_page, is_certain })
   @matches = proof_only(@matches + [found])
 }
 
 fn add_row(
   edit out: List<u8>,
-  edit blanks: List<Blank>,
+  edit outlines: List<Outline>,
   edit drafted: ProofOnly<List<Row>>,
   found: Match,
   index: Size,
   ours: Docket,
 ) {
-  proved require is_draft_of(out, blanks, drafted)
-  claim is_draft_of(out, blanks, drafted)
+  proved require is_draft_of(out, outlines, drafted)
+  claim is_draft_of(out, outlines, drafted)
   claim drafted.last() is some(row)
     and drafted == old drafted + [row]
     and row.is_well_formed()
@@ -120,27 +124,17 @@ fn add_row(
     and found.numbers.get(index) == row.number
 
   number = found.numbers[index]
-  from = out.size
-  out.extend(if found.verdict is :certain { "certain\t" } else { "review\t" })
-  written = case_number.spell(number)
-  out.extend(written)
-  out.push('\t')
-  spec before_label = out
-  cells.add(edit out, ours.label(number) else "(not on the docket)".bytes)
-  spec label = added(before_label, out)
-  out.push('\t')
-  at = out.size
-  out.push('\t')
-  spec before_reason = out
-  add_reason(edit out, found, index)
-  spec reason = added(before_reason, out)
-  out.push('\t')
-  spec before_context = out
-  add_context(edit out, found.sighting)
-  spec context = added(before_context, out)
-  out.push('\n')
-  blanks.push(Blank { from, at, to: out.size })
-  spec row = Row { found, number, earlier_pages: 0, written, label, reason, context }
+  outline = Outline.write(
+    edit out,
+    if found.verdict is :certain { "certain" } else { "review" },
+    number,
+    ours.label(number) else "(not on the docket)".bytes,
+    (edit text) => add_reason(edit text, found, index),
+    (edit text) => add_context(edit text, found.sighting),
+  )
+
+  outlines.push(outline)
+  spec row = Row { found, number, earlier_pages: 0, cells: outline.cells }
   drafted = proof_only(drafted + [row])
 }
 
@@ -157,17 +151,7 @@ pub fn Draft.fill_in(self, edit out: List<u8>, entry: Entry, file: [u8], earlier
   for index in entry.from..entry.to {
     invariant out == old out + rows.text_of(all[entry.from..index], file)
 
-    blank = @blanks[index]
-    out.extend(@text[blank.from..blank.at])
-    out.extend(file)
-    out.push('\t')
-    out.extend_number(earlier_pages + entry.first_page, 10)
-    if entry.last_page != entry.first_page {
-      out.extend(" to ")
-      out.extend_number(earlier_pages + entry.last_page, 10)
-    }
-
-    out.extend(@text[blank.at..blank.to])
+    @outlines[index].fill_in(edit out, @text, file, entry.pages(earlier_pages))
   }
 }
 
@@ -229,37 +213,28 @@ fn from_first_whole_char(text: [u8]) -> [u8] {
 pub fn near_row(miss: Miss, file: [u8], ours: Docket) -> List<u8> {
   claim if cells.is_cell(file) { rows.is_near_row(result, miss.number) }
 
-  var label = List<u8>(), pages = List<u8>(), context = List<u8>()
-  cells.add(edit label, ours.label(miss.number) else panic("a near miss is of one of our cases"))
+  var text = List<u8>(), out = List<u8>()
+  outline = Outline.write(
+    edit text,
+    "near",
+    miss.number,
+    ours.label(miss.number) else panic("a near miss is of one of our cases"),
+    (edit so_far) => so_far.extend(miss.fault.reason),
+    (edit so_far) => add_near_context(edit so_far, miss),
+  )
 
-  pages.extend_number(miss.first_page, 10)
-  if miss.last_page != miss.first_page {
-    pages.extend(" to ")
-    pages.extend_number(miss.last_page, 10)
-  }
-
-  open_brackets(edit context, miss.before)
-  cells.add_part(edit context, miss.scanned)
-  close_brackets(edit context, miss.after)
-
-  written = case_number.spell(miss.number)
-  reason = miss.fault.reason
+  outline.fill_in(edit out, text, file, (miss.first_page, miss.last_page))
   proof if cells.is_cell(file) {
-    rows.cells_make_near_row(miss.number, written, label, file, pages, reason.bytes, context)
+    rows.cells_make_near_row(miss.number, outline.cells, file, (miss.first_page, miss.last_page))
   }
 
-  var out = copy "near\t".bytes
-  out.extend(written)
-  add_after_tab(edit out, label)
-  add_after_tab(edit out, file)
-  add_after_tab(edit out, pages)
-  add_after_tab(edit out, reason)
-  add_after_tab(edit out, context)
-  out.push('\n')
   out
 }
 
-fn add_after_tab(edit out: List<u8>, cell: [u8]) {
-  out.push('\t')
-  out.extend(cell)
+fn add_near_context(edit out: List<u8>, miss: Miss) {
+  claim cells.continues(old out, out)
+
+  open_brackets(edit out, miss.before)
+  cells.add_part(edit out, miss.scanned)
+  close_brackets(edit out, miss.after)
 }

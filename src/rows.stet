@@ -13,41 +13,37 @@ import ./sieve { Sieve }
 import ./track
 import ./window { Window }
 
-// One repair of a match, and the cells that are written for it.
-pub spec data Row {
-  found: Match,
-  number: CaseNumber,
-  earlier_pages: Int,  // Those before the one that the match calls page 1.
+// All of a row's cells but its file and page.
+pub spec data Cells {
+  verdict: List<u8>,
   written: List<u8>,
   label: List<u8>,
   reason: List<u8>,
   context: List<u8>,
 }
 
-pub spec fn Row.is_well_formed(self) -> Bool {
-  @found.numbers.has(@number)
-    and spells(@written, @number)
+pub spec fn Cells.are_well_formed(self, number: CaseNumber) -> Bool {
+  is_cell(@verdict)
+    and spells(@written, number)
     and is_cell(@label)
     and not is_misread(@label)
     and is_cell(@reason)
     and is_cell(@context)
 }
 
-pub spec fn Row.text(self, file_name: [u8]) -> [u8] {
-  @head() + file_name + "\t".bytes + @pages() + @tail()
+pub spec fn Cells.text(self, file_name: [u8], pages: [u8]) -> [u8] {
+  @head() + file_name + "\t".bytes + pages + @tail()
 }
 
-pub spec fn Row.head(self) -> [u8] {
-  (if @found.verdict is :certain { "certain\t".bytes } else { "review\t".bytes })
-    + @written
-    + "\t".bytes
-    + @label
-    + "\t".bytes
+pub spec fn Cells.head(self) -> [u8] {
+  @verdict + "\t".bytes + @written + "\t".bytes + @label + "\t".bytes
 }
 
-pub spec fn Row.pages(self) -> [u8] {
-  first = @earlier_pages + @found.sighting.first_page
-  last = @earlier_pages + @found.sighting.last_page
+pub spec fn Cells.tail(self) -> [u8] { "\t".bytes + @reason + "\t".bytes + @context + "\n".bytes }
+
+pub spec fn page_cell(first: Int, last: Int) -> [u8] {
+  claim is_cell(result)
+
   if first == last {
     signed_decimal(first)
   } else {
@@ -55,12 +51,30 @@ pub spec fn Row.pages(self) -> [u8] {
   }
 }
 
+// One repair of a match, and the cells that are written for it.
+pub spec data Row {
+  found: Match,
+  number: CaseNumber,
+  earlier_pages: Int,  // Those before the one that the match calls page 1.
+  cells: Cells,
+}
+
+pub spec fn Row.is_well_formed(self) -> Bool {
+  @found.numbers.has(@number)
+    and @cells.are_well_formed(@number)
+    and @cells.verdict == if @found.verdict is :certain { "certain".bytes } else { "review".bytes }
+}
+
+pub spec fn Row.text(self, file_name: [u8]) -> [u8] { @cells.text(file_name, @pages()) }
+
+pub spec fn Row.pages(self) -> [u8] {
+  page_cell(@earlier_pages + @found.sighting.first_page, @earlier_pages + @found.sighting.last_page)
+}
+
 pub spec fn Row.is_on(self, pages: Pages) -> Bool {
   pages.0 == @earlier_pages + @found.sighting.first_page
     and pages.1 == @earlier_pages + @found.sighting.last_page
 }
-
-pub spec fn Row.tail(self) -> [u8] { "\t".bytes + @reason + "\t".bytes + @context + "\n".bytes }
 
 pub spec fn text_of(all: [Row], file_name: [u8]) -> [u8] {
   all.flat_map(row => row.text(file_name))
@@ -154,7 +168,7 @@ pub proof fn certain_row_is_as_scanned(row: Row, file_name: [u8]) {
 
   spec reading = row.found.sighting.reading
   prove row.text(file_name)[0] == 'c' and row.found.verdict is :certain
-  scanned.spelling_is_unique(reading.characters, row.number, row.written, row.number)
+  scanned.spelling_is_unique(reading.characters, row.number, row.cells.written, row.number)
 }
 
 // Nor does it if the number passed over a dash. Only gaps come between its characters.
@@ -175,14 +189,7 @@ pub proof fn row_is_one_line(row: Row, file_name: [u8]) {
   claim row.text(file_name).count(byte => byte == '\n') == 1 and row.text(file_name).last() == '\n'
   claim row.text(file_name).count(byte => byte == '\t') == 6
 
-  prove is_cell(row.written) and is_cell(row.pages())
-  prove every cell in [row.written, row.label, file_name, row.pages(), row.reason, row.context] {
-    cell.count(byte => byte == '\n') == 0 and cell.count(byte => byte == '\t') == 0
-  }
-
-  prove "certain\t".bytes.count(byte => byte == '\t') == 1
-    and "review\t".bytes.count(byte => byte == '\t') == 1
-  prove row.head().count(byte => byte == '\t') == 3 and row.tail().count(byte => byte == '\t') == 2
+  cells_make_one_line(row.number, row.cells, file_name, row.pages())
 }
 
 // Whether the text is one line of seven cells that calls this number a near miss, with a label that

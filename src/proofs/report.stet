@@ -1,26 +1,14 @@
 // Lemmas for report.stet.
 part of report
 
-spec fn added(was: [u8], now: [u8]) -> [u8] {
-  require cells.continues(was, now)
-  claim now == was + result and cells.is_cell(result)
-
-  now[was.size..]
-}
-
-spec fn Blank.is_for(self, row: Row, text: [u8]) -> Bool {
-  @from <= @at <= @to <= text.size
-    and text[@from..@at] == row.head()
-    and text[@at..@to] == row.tail()
-}
-
-spec fn is_draft_of(text: [u8], blanks: [Blank], drafted: [Row]) -> Bool {
+spec fn is_draft_of(text: [u8], outlines: [Outline], drafted: [Row]) -> Bool {
   opaque
 
-  claim if result { blanks.size == drafted.size }
+  claim if result { outlines.size == drafted.size }
 
-  blanks.size == drafted.size
-    and every index, blank in blanks { blank.is_for(drafted[index], text) }
+  outlines.size == drafted.size and every index, outline in outlines {
+    outline.is_in(text) and outline.cells == drafted[index].cells
+  }
 }
 
 // Whether these are all the rows of one match, which has the entry's pages and verdict.

@@ -124,27 +124,36 @@ pub proof fn match_is_left_out(kept: [Row], all: [Row], own: [Row], pages: Pages
   are_among_longer(kept, all, own)
 }
 
-pub proof fn cells_make_near_row(
-  number: CaseNumber,
-  written: [u8],
-  label: [u8],
-  file_name: [u8],
-  pages: [u8],
-  reason: [u8],
-  context: [u8],
-) {
-  require spells(written, number), is_cell(label), not is_misread(label), is_cell(file_name)
-  require is_cell(pages), is_cell(reason), is_cell(context)
+proof fn cells_make_one_line(number: CaseNumber, all: Cells, file_name: [u8], pages: [u8]) {
+  require all.are_well_formed(number), is_cell(file_name), is_cell(pages)
 
-  spec tab = "\t".bytes
-  spec head = "near\t".bytes + written + tab + label + tab
-  spec text = head + file_name + tab + pages + tab + reason + tab + context + "\n".bytes
-  claim is_near_row(text, number)
+  spec text = all.text(file_name, pages)
+  claim text.count(byte => byte == '\n') == 1 and text.last() == '\n'
+  claim text.count(byte => byte == '\t') == 6
 
-  prove written.size == 19 and is_cell(written)
-  prove every cell in [written, label, file_name, pages, reason, context] {
+  prove is_cell(all.written)
+  prove every cell in [
+    all.verdict,
+    all.written,
+    all.label,
+    file_name,
+    pages,
+    all.reason,
+    all.context,
+  ] {
     cell.count(byte => byte == '\n') == 0 and cell.count(byte => byte == '\t') == 0
   }
 
-  prove text[5..24] == written
+  prove all.head().count(byte => byte == '\t') == 3 and all.tail().count(byte => byte == '\t') == 2
+}
+
+pub proof fn cells_make_near_row(number: CaseNumber, all: Cells, file_name: [u8], pages: Pages) {
+  require all.verdict == "near".bytes, all.are_well_formed(number), is_cell(file_name)
+
+  spec text = all.text(file_name, page_cell(pages.0, pages.1))
+  claim is_near_row(text, number)
+
+  cells_make_one_line(number, all, file_name, page_cell(pages.0, pages.1))
+  prove all.written.size == 19
+  prove text[5..24] == all.written
 }
