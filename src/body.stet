@@ -4,15 +4,12 @@
 // ordinary text, and at the form feed the track goes back to what it was before them.
 part proofs/body
 
-import ./classes { form_feed }
+import ./classes { form_feed, line_ends }
 import ./docket { Docket }
 import ./footers
 import ./matches { Match }
 import ./mentions { File, Flow, Mention, is_gap }
 import ./track { Findings, Piece, Track, are_right, include }
-import ./window { Window }
-
-const line_ends = ascii_set("\n\r")
 
 pub type Body {
   footer_lines: Size,
@@ -67,7 +64,7 @@ pub spec fn Body.has_sifted_to(
   opaque
 
   start = piece.start()
-  end = piece.window_offset + to
+  end = piece.window.offset + to
   had.is_prefix_of(found)
     and (every file: File {
       earlier = piece.earlier_pages(file)
@@ -97,13 +94,7 @@ pub fn Body.sift(edit self, piece: Piece, ours: Docket, edit findings: Findings)
   claim @has_sifted_to(piece.to, old self, piece, (old findings).matches, findings.matches, ours)
 
   // Only the piece's last lines can be a footer, so the rest is sifted all at once.
-  window = Window { bytes: piece.window, offset: piece.window_offset, end: piece.to }
-  var from = if @footer_lines == 0 {
-    piece.to
-  } else {
-    footers.above_last_lines(window, piece.from, piece.to, @footer_lines)
-  }
-
+  var from = footers.top_in(piece, @footer_lines)
   spec had = findings.matches
   if from > piece.from {
     @track.sift(Piece { ..piece, to: from }, ours, edit findings)
@@ -140,7 +131,7 @@ fn Body.sift_line(edit self, piece: Piece, ours: Docket, edit findings: Findings
   claim piece.from <= result <= piece.to and @footer_lines == old @footer_lines
   claim @has_sifted_to(result, old self, piece, (old findings).matches, findings.matches, ours)
 
-  rest = piece.window[piece.from..piece.to]
+  rest = piece.window.bytes[piece.from..piece.to]
   gaps = rest.find_where(byte => not classes.is_gap(byte)) else rest.size
   if rest[..gaps].any(byte => line_ends.has(byte)) { @line_has_text = false }
   if gaps < rest.size and not @line_has_text {

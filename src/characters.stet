@@ -11,13 +11,13 @@ pub data Character { bytes: [u8; 4], size: Size, offset: Size, page: Int, before
 // Returns the character that begins at that byte, or none if it's a gap. A byte that isn't UTF-8 is
 // a character of its own.
 pub inline fn Character.at(piece: Piece, at: Size) -> Character? {
-  text = piece.window
+  text = piece.window.bytes
   size = if text[at] < 0x80 { 1 } else { wide_size(text, at) }
   if text[at..at + size].all(byte => classes.is_gap(byte)) { return none }
 
   var bytes = [u8(0); 4]
   for k in 0..size { bytes[k] = text[at + k] }
-  offset = piece.window_offset + at
+  offset = piece.window.offset + at
   Character { bytes, size, offset, page: piece.page, before: context.before(text, at) }
 }
 

@@ -1,10 +1,11 @@
 import ./spaces
+import ./window { Window }
 
 pub fn characters_in(stored: [u8]) -> List<Character> {
   var text = copy stored, all = List<Character>(), at: Size = 0
   spaces.make_plain(edit text)
   while at < text.size {
-    piece = Piece { window: text, window_offset: 0, from: at, to: text.size, page: 1 }
+    piece = Piece { window: Window.new(text, 0, is_last: true), from: at, to: text.size, page: 1 }
     if Character.at(piece, at) is some(character) {
       all.push(character)
       at += character.size

@@ -1,6 +1,8 @@
 // What each byte of a scan may stand for.
 
 pub const form_feed: u8 = 0x0C  // It ends a page.
+pub const line_ends = ascii_set("\n\r")
+pub const line_or_page_ends = ascii_set("\n\r\u{C}")
 
 pub type Digit = u8 where it <= 9
 

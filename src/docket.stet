@@ -2,7 +2,7 @@
 part proofs/docket
 
 import ./case_number { CaseNumber, width }
-import ./classes { form_feed }
+import ./classes { form_feed, line_ends }
 import ./readings
 import ./repairs { could_be, is_among_repairs, repairs }
 import ./scanned { is_repair, spells }
@@ -77,9 +77,6 @@ pub Invalid is Shown {
 
 const byte_order_mark: [u8] = [0xEF, 0xBB, 0xBF]
 const blanks = ascii_set(" \t")
-
-// If a lone CR didn't end a line, the cases after it would be taken for part of a label.
-const line_ends = ascii_set("\n\r")
 
 // One bad line refuses the whole docket, because a mistyped case would silently never be found.
 pub fn parse(take contents: List<u8>) -> Docket {
@@ -277,6 +274,7 @@ inline fn Docket.slot_for(self, number: CaseNumber, written: [u8]) -> Size {
 
 inline fn hash(number: CaseNumber) -> u64 { u64(number) *% 0x9E37_79B9_7F4A_7C15 }
 
+// If a lone CR didn't end a line, the cases after it would be taken for part of a label.
 fn Docket.line_from(self, at: Size) -> [u8] {
   rest = @contents[at..]
   rest[..rest.find_in_or_end(line_ends)]

@@ -5,6 +5,7 @@ import masks
 import ./classes { form_feed }
 import ./layout { Layout }
 import ./mentions { File, is_gap }
+import ./track { Piece }
 import ./window { Window }
 
 // The last lines of a page, with the gaps before them. If `end` is the end of the window's bytes
@@ -41,6 +42,13 @@ pub inline fn find(window: Window, from: Size, layout: Layout) -> Footer {
   Footer { top: above_last_lines(window, from, end, layout.footer_lines), end }
 }
 
+// Returns where the footer would begin in the piece, if the page ended with it. No text before that
+// can be in the footer, however the page goes on.
+pub inline fn top_in(piece: Piece, footer_lines: Size) -> Size {
+  if footer_lines == 0 { return piece.to }
+  above_last_lines(piece.window, piece.from, piece.to, footer_lines)
+}
+
 simd fn page_end(text: [u8], from: Size) -> Size {
   require from <= text.size
   claim has_no_feed(text, from, result) and (result == text.size or text[result] == form_feed)
@@ -57,7 +65,7 @@ simd fn page_end(text: [u8], from: Size) -> Size {
 
 // Returns where the text ends that's above the last `count` lines to begin in `from..to`, not
 // counting blank ones. Returns `from` if there's no such text.
-pub simd fn above_last_lines(window: Window, from: Size, to: Size, count: Size) -> Size {
+simd fn above_last_lines(window: Window, from: Size, to: Size, count: Size) -> Size {
   require from <= to <= window.bytes.size
   claim from <= result <= to
   claim every file: File {

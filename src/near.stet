@@ -3,7 +3,7 @@
 // It's a second pass over each window, and shares no state with the sieve, so it can't change what
 // that finds. Headings and footers are handled as they are there: a heading has a trail of its own,
 // and at a form feed the body's trail goes back to what it was before the footer.
-import ./classes { form_feed }
+import ./classes { form_feed, line_ends }
 import ./docket { Docket }
 import ./footers
 import ./layout { Layout }
@@ -13,8 +13,6 @@ import ./track { Piece }
 import ./trail { Trail }
 import ./window { Window }
 import ./characters
-
-const line_ends = ascii_set("\n\r")
 
 pub type Search {
   layout: Layout,
@@ -53,16 +51,7 @@ pub fn Search.sift(edit self, window: Window, ours: Docket) {
   end = characters.next_boundary(window.bytes, window.end)
   while at < end {
     page_end = at + window.bytes[at..end].find_or_end(form_feed)
-    @sift_page(
-      Piece {
-        window: window.bytes,
-        window_offset: window.offset,
-        from: at,
-        to: page_end,
-        page: @page,
-      },
-      ours,
-    )
+    @sift_page(Piece { window, from: at, to: page_end, page: @page }, ours)
     if page_end < end { @turn_page() }
     at = page_end + 1
   }
@@ -80,13 +69,7 @@ fn Search.sift_page(edit self, piece: Piece, ours: Docket) {
   }
 
   // Only the last lines can be a footer, so the rest is sifted all at once.
-  window = Window { bytes: piece.window, offset: piece.window_offset, end: piece.to }
-  top = if @layout.footer_lines == 0 {
-    piece.to
-  } else {
-    footers.above_last_lines(window, from, piece.to, @layout.footer_lines)
-  }
-
+  top = footers.top_in(Piece { ..piece, from }, @layout.footer_lines)
   if top > from {
     @body.sift(Piece { ..piece, from, to: top }, ours)
     @line_has_text = true
@@ -98,7 +81,7 @@ fn Search.sift_page(edit self, piece: Piece, ours: Docket) {
 
 // Sifts the rest of a line that's in a heading, or may be in a footer. Returns where it stopped.
 fn Search.sift_line(edit self, piece: Piece, ours: Docket) -> Size {
-  rest = piece.window[piece.from..piece.to]
+  rest = piece.window.bytes[piece.from..piece.to]
   line = rest[..rest.find_in_or_end(line_ends)]
   begins_text = not @line_has_text and line.any(byte => not classes.is_gap(byte))
   if begins_text { @line_has_text = true }

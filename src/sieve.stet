@@ -5,7 +5,7 @@
 part proofs/sieve
 
 import ./body { Body }
-import ./classes { form_feed }
+import ./classes { form_feed, line_or_page_ends }
 import ./docket { Docket }
 import ./footers { Footer }
 import ./layout { Layout }
@@ -15,8 +15,6 @@ import ./prose
 import ./skim { Skimmer }
 import ./track { Findings, Piece, Track, are_right, include }
 import ./window { Window, margin }
-
-const line_ends = ascii_set("\n\r\u{C}")
 
 pub type Sieve {
   layout: Layout,
@@ -240,9 +238,14 @@ fn Sieve.sift_piece(edit self, window: Window, end: Size, ours: Docket, edit fin
   is_in_heading = @heading.lines_left > 0
   from = @position - window.offset
   rest = window.bytes[from..end]
-  size = if is_in_heading { rest.find_in_or_end(line_ends) } else { rest.find_or_end(form_feed) }
+  size = if is_in_heading {
+    rest.find_in_or_end(line_or_page_ends)
+  } else {
+    rest.find_or_end(form_feed)
+  }
+
   to = from + size
-  piece = Piece { window: window.bytes, window_offset: window.offset, from, to, page: @page }
+  piece = Piece { window, from, to, page: @page }
   if is_in_heading {
     @heading.track.sift(piece, ours, edit findings)
     if rest[..size].any(byte => classes.classify(byte) is not :gap) {

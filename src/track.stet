@@ -8,26 +8,22 @@ import ./matches { Match, Sighting }
 import ./mentions { File, Flow, Mention }
 import ./prose
 import ./readings { Readings }
+import ./window { Window }
 
-// The bytes `window[from..to]`, which are all on one page. The window has a context's worth more on
-// each side, unless the file ends first.
-pub data Piece {
-  window: [u8],
-  window_offset: Size,  // Where the window begins in the file.
-  from: Size,
-  to: Size,
-  page: Int,
-} where from <= to <= window.size
+// The window's bytes at `from..to`, which are all on one page. The window has a context's worth
+// more on each side, unless the file ends first.
+pub data Piece { window: Window, from: Size, to: Size, page: Int }
+  where from <= to <= window.bytes.size
 
 // Whether its bytes are that part of the flow, and are all on one page.
 pub spec fn Piece.is_in(self, flow: Flow) -> Bool {
-  flow.includes(@window, @window_offset, @from, @to)
-    and every at in @start()..@window_offset + @to {
+  flow.includes(@window.bytes, @window.offset, @from, @to)
+    and every at in @start()..@window.offset + @to {
       flow.file.page_at(at) == flow.file.page_at(@start())
     }
 }
 
-pub spec fn Piece.start(self) -> Int { @window_offset + @from }
+pub spec fn Piece.start(self) -> Int { @window.offset + @from }
 
 // How many of the file's pages came before the one that the piece calls page 1.
 pub spec fn Piece.earlier_pages(self, file: File) -> Int { file.page_at(@start()) - @page }
@@ -91,7 +87,7 @@ pub spec fn Track.has_sifted(
   ours: Docket,
 ) -> Bool {
   start = piece.start()
-  end = piece.window_offset + piece.to
+  end = piece.window.offset + piece.to
   had.is_prefix_of(found)
     and (every flow: Flow {
       earlier = piece.earlier_pages(flow.file)
@@ -116,7 +112,7 @@ pub fn Track.sift(edit self, piece: Piece, ours: Docket, edit findings: Findings
   claim @has_sifted(old self, piece, (old findings).matches, findings.matches, ours)
 
   spec start = piece.start()
-  text = piece.window[..piece.to]
+  text = piece.window.bytes[..piece.to]
   var at = piece.from
   while at < text.size {
     invariant piece.from <= at <= piece.to and @origins == old @origins
@@ -124,7 +120,7 @@ pub fn Track.sift(edit self, piece: Piece, ours: Docket, edit findings: Findings
     invariant every flow: Flow {
       earlier = piece.earlier_pages(flow.file)
       if piece.is_in(flow) and (old self).follows(flow, start, earlier) {
-        @readings.are_from(flow, piece.window_offset + at)
+        @readings.are_from(flow, piece.window.offset + at)
           and if are_right((old findings).matches, flow.file, earlier, ours) {
             are_right(findings.matches, flow.file, earlier, ours)
           }
@@ -136,15 +132,15 @@ pub fn Track.sift(edit self, piece: Piece, ours: Docket, edit findings: Findings
           and (old self).follows(mention.flow, start, piece.earlier_pages(mention.flow.file))
           and (old self).awaits(mention, start)
           and ours.wants(mention.characters) {
-        @readings.await(mention, piece.window_offset + at) or include(findings.matches, mention)
+        @readings.await(mention, piece.window.offset + at) or include(findings.matches, mention)
       }
     }
 
-    at = @readings.advance(text, at, piece.window_offset)
+    at = @readings.advance(text, at, piece.window.offset)
     if @readings.has_completed() { @finish_reading(piece, at, ours, edit findings) }
     if @readings.is_empty() and at < text.size {
       length = prose.length(text[at..])
-      proof prose_has_no_mention(@readings, text, piece.window_offset, at, length)
+      proof prose_has_no_mention(@readings, text, piece.window.offset, at, length)
       at += length
     }
   }
@@ -167,7 +163,7 @@ fn Track.finish_reading(self, piece: Piece, end: Size, ours: Docket, edit findin
   claim every mention: Mention {
     if @has_read(mention.flow, piece, end)
         and mention.is_real()
-        and mention.end() == piece.window_offset + end
+        and mention.end() == piece.window.offset + end
         and ours.wants(mention.characters) {
       include(findings.matches, mention)
     }
@@ -178,7 +174,7 @@ fn Track.finish_reading(self, piece: Piece, end: Size, ours: Docket, edit findin
   prove every mention: Mention {
     if @has_read(mention.flow, piece, end)
         and mention.is_real()
-        and mention.end() == piece.window_offset + end {
+        and mention.end() == piece.window.offset + end {
       reading.in_flow(mention.flow) == mention
     }
   } by {
@@ -188,7 +184,7 @@ fn Track.finish_reading(self, piece: Piece, end: Size, ours: Docket, edit findin
   if not matches.is_ours(reading, ours) { return }
 
   Origin { page, before, .. } = @origin(reading.offsets[0], piece)
-  after = context.after(piece.window, end)
+  after = context.after(piece.window.bytes, end)
   sighting = Sighting { reading, first_page: page, last_page: piece.page, before, after }
   found = Match.new(sighting)
   prove every flow: Flow {
@@ -208,16 +204,16 @@ fn Track.origin(self, start: Int, piece: Piece) -> Origin {
     earlier = piece.earlier_pages(flow.file)
     if piece.is_in(flow)
         and @knows_pages(flow.file, earlier)
-        and start < piece.window_offset + piece.to {
+        and start < piece.window.offset + piece.to {
       earlier + result.page == flow.file.page_at(start)
     }
   }
 
-  at = start - piece.window_offset
+  at = start - piece.window.offset
   if at < piece.from {
     return @origins.first_where(origin => origin.offset == start)
       else panic("an unfinished reading's origin is always kept")
   }
 
-  Origin { offset: start, page: piece.page, before: context.before(piece.window, at) }
+  Origin { offset: start, page: piece.page, before: context.before(piece.window.bytes, at) }
 }

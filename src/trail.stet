@@ -24,8 +24,8 @@ pub fn Trail.stretch(self) -> Stretch? {
 pub fn Trail.sift(edit self, piece: Piece, ours: Docket, edit places: Places) {
   var at = piece.from
   while at < piece.to {
-    stop = at + @counts.advance(piece.window[at..piece.to])
-    if digit_counts.second_last_blot(piece.window[at..stop]) is some(blot) {
+    stop = at + @counts.advance(piece.window.bytes[at..piece.to])
+    if digit_counts.second_last_blot(piece.window.bytes[at..stop]) is some(blot) {
       @characters.clear()
       at += blot
     }
@@ -39,7 +39,7 @@ pub fn Trail.sift(edit self, piece: Piece, ours: Docket, edit places: Places) {
       at += character.size
       @push(character)
       if at >= stop and @counts.are_enough() {
-        @note_readings(context.after(piece.window, at), ours, edit places)
+        @note_readings(context.after(piece.window.bytes, at), ours, edit places)
       }
     }
   }

@@ -7,8 +7,8 @@ spec fn goes_on(flow: Flow, at: Int) -> Bool {
 
 // Whether the piece's window is in the file, and the piece is in the body of one page.
 pub spec fn is_in_body(piece: Piece, file: File) -> Bool {
-  Window { bytes: piece.window, offset: piece.window_offset, end: piece.to }.is_in(file)
-    and file.has_no_feed(piece.start(), piece.window_offset + piece.to)
+  piece.window.is_in(file)
+    and file.has_no_feed(piece.start(), piece.window.offset + piece.to)
     and not file.is_in_heading(piece.start())
 }
 
@@ -62,7 +62,7 @@ pub proof fn awaits_if_to_come(body: Body, mention: Mention, at: Int) {
 // Whether each flow either has the piece and gave it to the main track, or has only gaps there and
 // keeps the track that it had.
 spec fn Body.has_stepped(self, before: Body, piece: Piece, file: File) -> Bool {
-  (start, end) = (piece.start(), piece.window_offset + piece.to)
+  (start, end) = (piece.start(), piece.window.offset + piece.to)
   @counts_lines(file, end) and every flow: Flow {
     if flow.file == file and goes_on(flow, start) {
       (piece.is_in(flow)
@@ -88,7 +88,7 @@ proof fn step_is_sifted(
 
   spec step = Piece { ..piece, to }
   spec start = piece.start()
-  spec end = piece.window_offset + to
+  spec end = piece.window.offset + to
 
   require after.track.has_sifted(before.track, step, had, found, ours)
   require every file: File {
@@ -153,13 +153,13 @@ proof fn top_is_sifted(
 
   spec step = Piece { ..piece, to }
   spec start = piece.start()
-  spec end = piece.window_offset + to
+  spec end = piece.window.offset + to
 
   require after.track.has_sifted(before.track, step, had, found, ours)
   require identical(after, Body { ..before, track: after.track, line_has_text: true })
   require every file: File {
     if is_in_body(piece, file) and before.footer_lines > 0 {
-      not is_gap(piece.window[to - 1])
+      not is_gap(piece.window.bytes[to - 1])
         and footers.has_lines_to_come(file, start, end, before.footer_lines)
     }
   }
@@ -181,7 +181,7 @@ proof fn top_is_sifted(
 spec fn Body.has_taken_line(self, before: Body, step: Piece, text_start: Int) -> Bool {
   if not step.from <= text_start <= step.to { return false }
 
-  text = step.window
+  text = step.window.bytes
   has_text = text_start < step.to
   had_text = before.line_has_text
     and every at in step.from..text_start { text[at] is not '\n' | '\r' }
@@ -227,8 +227,8 @@ proof fn line_is_sifted(
 // A line is either wholly above the footer, or is all gaps to the flows that go beyond its page.
 proof fn line_is_a_step(before: Body, after: Body, step: Piece, text_start: Int, file: File) {
   spec start = step.start()
-  spec middle = step.window_offset + text_start
-  spec end = step.window_offset + step.to
+  spec middle = step.window.offset + text_start
+  spec end = step.window.offset + step.to
 
   require after.has_taken_line(before, step, text_start),
     is_in_body(step, file),
@@ -241,7 +241,7 @@ proof fn line_is_a_step(before: Body, after: Body, step: Piece, text_start: Int,
   mentions.line_counts_once(file, middle, end)
   prove file.line_has_text(middle)
     == (before.line_has_text
-      and every at in step.from..text_start { step.window[at] is not '\n' | '\r' })
+      and every at in step.from..text_start { step.window.bytes[at] is not '\n' | '\r' })
   prove every flow: Flow {
     if flow.file == file and goes_on(flow, start) {
       if file.page_at(start) < flow.last_page

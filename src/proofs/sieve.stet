@@ -3,8 +3,8 @@ part of sieve
 
 // What the file says of a piece that's all in a page's body, or on one line of its heading.
 spec fn is_piece_of(file: File, piece: Piece, is_in_heading: Bool) -> Bool {
-  from = piece.window_offset + piece.from
-  to = piece.window_offset + piece.to
+  from = piece.window.offset + piece.from
+  to = piece.window.offset + piece.to
   file.has_no_feed(from, to)
     and file.page_at(to) == file.page_at(from)
     and file.heading_at(to).lines_left == file.heading_at(from).lines_left
@@ -19,10 +19,10 @@ spec fn is_piece_of(file: File, piece: Piece, is_in_heading: Bool) -> Bool {
 }
 
 proof fn piece_is_in_flow(file: File, window: Window, piece: Piece) {
-  spec from = piece.window_offset + piece.from
-  spec to = piece.window_offset + piece.to
+  spec from = piece.window.offset + piece.from
+  spec to = piece.window.offset + piece.to
 
-  require window.is_in(file), piece.window == window.bytes, piece.window_offset == window.offset
+  require window.is_in(file), piece.window == window
   require every at in piece.from..piece.to {
     window.bytes[at] != form_feed
       and not (file.is_in_heading(from) and window.bytes[at] is '\n' | '\r')
@@ -45,7 +45,7 @@ proof fn piece_is_sifted(
 ) {
   spec is_in_heading = before.heading.lines_left > 0
 
-  require piece.window == window.bytes, piece.window_offset == window.offset
+  require piece.window == window
   require before.position == window.offset + piece.from, after.position == window.offset + piece.to
   require before.page == piece.page == after.page, after.layout == before.layout
   require after.heading.lines_left == before.heading.lines_left
@@ -109,7 +109,7 @@ proof fn piece_is_sifted(
 }
 
 spec fn has_text(piece: Piece) -> Bool {
-  any at in piece.from..piece.to { not mentions.is_gap(piece.window[at]) }
+  any at in piece.from..piece.to { not mentions.is_gap(piece.window.bytes[at]) }
 }
 
 spec fn Sieve.has_passed(self, before: Sieve, byte: u8) -> Bool {
@@ -206,7 +206,7 @@ proof fn piece_outlasts_heading(
   spec is_in_heading = before.heading.lines_left > 0
 
   require window.is_in(file), before.outlasts_heading(file)
-  require piece.window == window.bytes, piece.window_offset == window.offset
+  require piece.window == window
   require before.position == window.offset + piece.from, after.position == window.offset + piece.to
   require after.layout == before.layout, after.heading.lines_left == before.heading.lines_left
   require every at in piece.from..piece.to {

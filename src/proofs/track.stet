@@ -5,7 +5,7 @@ part of track
 spec fn Track.has_read(self, flow: Flow, piece: Piece, end: Int) -> Bool {
   piece.is_in(flow)
     and @knows_pages(flow.file, piece.earlier_pages(flow.file))
-    and @readings.has_read(flow, piece.window_offset + end)
+    and @readings.has_read(flow, piece.window.offset + end)
 }
 
 proof fn prose_has_no_mention(none_yet: Readings, text: [u8], offset: Int, from: Int, length: Int) {
