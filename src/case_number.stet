@@ -8,6 +8,9 @@ pub const pattern = "NNNNNNN.YYYY.CCC-DD"
 pub const width = 19  // The characters in the pattern.
 pub const modulus = 97
 
+// A *place* is always an index into the pattern, and never one into a text.
+pub type Place = Size where it < width
+
 // A number's 16 digits, read as one integer. Only those that pass the check have this type.
 pub type CaseNumber = Int where 0 <= it < 10_000_000_000_000_000 and it % modulus == 1
 

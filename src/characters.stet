@@ -26,7 +26,7 @@ fn wide_size(text: [u8], at: Size) -> Size {
   text.decode_char(at).map(decoded => decoded.1) else 1
 }
 
-// Returns a place that's inside no character, at most three bytes on from `at`.
+// Returns a point that's inside no character, at most three bytes on from `at`.
 pub fn next_boundary(text: [u8], at: Size) -> Size {
   require at <= text.size
   claim at <= result <= min(at + 3, text.size)

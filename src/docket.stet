@@ -11,7 +11,7 @@ import ./sketch { Shape, Shapes, Sketch, shape_of }
 import ./spaces
 
 // Numbers and labels stay where they are in the docket's text, so a case costs only its slot and
-// its place on a shelf.
+// its room on a shelf.
 pub type Docket {
   contents: List<u8>,
 
@@ -35,7 +35,7 @@ pub type Docket {
     if @shelves.has(shape, number) { @cases.has(number) }
   }
 
-  // No free slot comes between a case and the place where a search for it begins.
+  // No free slot comes between a case and the slot where a search for it begins.
   claim every at, number in @cases {
     every other in 0..@slots.size {
       if number != 0 and is_on_way(other, home_of(number, @slots.size), at) { @slots[other] != 0 }
@@ -61,8 +61,8 @@ pub spec fn Docket.wants(self, characters: [u8]) -> Bool {
 type Slot = u64
 
 // A case number inside a label or a comment.
-pub data Citation { line_number: Int, number: CaseNumber, place: Place }
-pub type Place = label | comment
+pub data Citation { line_number: Int, number: CaseNumber, found_in: Remark }
+pub type Remark = label | comment
 
 pub type Invalid = bad_line(line_number: Int, case_number.Problem) | no_cases
 
@@ -155,7 +155,7 @@ spec fn begins_entry(contents: [u8], at: Int) -> Bool {
     and is_indent(contents, at)
 }
 
-// Whether a line has only white space before this place.
+// Whether a line has only white space before this point.
 spec fn is_indent(contents: [u8], at: Int) -> Bool {
   text_start(contents) <= at <= contents.size
     and (is_line_start(contents, at)
@@ -196,14 +196,14 @@ fn leading_number(entry: [u8]) -> CaseNumber {
 }
 
 fn citations_in(entry: [u8], line_number: Int) -> List<Citation> {
-  place: Place = if entry.starts_with("#") { :comment } else { :label }
+  found_in: Remark = if entry.starts_with("#") { :comment } else { :label }
 
   // The line's own case isn't a citation, and nor is one that's retired by a `#` and some spaces.
-  first = if place is :label { width } else { "#".size + leading_spaces(entry[1..]) + 1 }
+  first = if found_in is :label { width } else { "#".size + leading_spaces(entry[1..]) + 1 }
   var citations = List<Citation>()
   for start in first..=entry.size - width {
     number = case_number.parse(entry[start..start + width]) catch _ { continue }
-    citations.push(Citation { line_number, number, place })
+    citations.push(Citation { line_number, number, found_in })
   }
 
   citations

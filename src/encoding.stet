@@ -7,7 +7,7 @@ import ./mentions { File }
 import ./spaces { overhang }
 import ./window { Window }
 
-// Whether the byte in that place is part of a whole and well-formed character.
+// Whether the byte at that point is part of a whole and well-formed character.
 spec fn is_in_character(stored: [u8], at: Int) -> Bool {
   any start in max(at - overhang, 0)..min(at + 1, stored.size) {
     utf8_whole(stored, start) and at < start + utf8_width(stored[start])

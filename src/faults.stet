@@ -1,5 +1,5 @@
 // Finds the ways in which some text would follow the pattern, but for one fault at most.
-import ./case_number { pattern, width }
+import ./case_number { Place, pattern, width }
 import ./characters { Character }
 import ./dashes { is_dash }
 import ./readings { may_stand }
@@ -22,8 +22,6 @@ pub data Mending {
   characters: [u8; width] = [0; width],
   unknown: Place? = none,  // The place of a wrong or lost digit, which could be any.
 }
-
-pub type Place = Size where it < width
 
 // Adds each mending that ends with the text's last character. Some may be added twice.
 pub fn add_mendings(edit found: List<Mending>, text: [Character]) {

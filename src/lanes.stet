@@ -6,7 +6,7 @@ import masks
 import ./case_number { modulus }
 import ./classes { Digit, form_feed }
 import ./docket { Docket }
-import ./mentions { are_places_around, characters_at, is_space }
+import ./mentions { are_positions_around, characters_at, is_space }
 import ./prose { characters_before_dash }
 import ./scanned { all_fit, fits, is_two_way, likelier, likeliest }
 import ./sketch { Shape, shape_of }
@@ -73,10 +73,10 @@ fn by_place(entry: fn(Int, Digit) -> u8) -> [[u8; 16]; 16] {
 pub spec fn is_theirs(text: [u8], mark: Int, ours: Docket) -> Bool {
   opaque
 
-  any places: List<Int> {
-    are_places_around(places, text, mark)
-      and all_fit(characters_at(places, text))
-      and not ours.wants(characters_at(places, text))
+  any positions: List<Int> {
+    are_positions_around(positions, text, mark)
+      and all_fit(characters_at(positions, text))
+      and not ours.wants(characters_at(positions, text))
   }
 }
 

@@ -111,7 +111,7 @@ fn warn_of_citations(name: Str, ours: Docket) {
   for citation in ours.unlisted_citations() {
     number = case_number.spell(citation.number).utf8_lossy()
     Log.line(
-      "sieve: {name}: line {citation.line_number}: {number} is only in a {citation.place.name}, and isn't searched for"
+      "sieve: {name}: line {citation.line_number}: {number} is only in a {citation.found_in.name}, and isn't searched for"
     )
   }
 }

@@ -54,7 +54,7 @@ pub spec fn File.heading_at(self, at: Int) -> Heading {
 
 pub spec fn File.is_in_heading(self, at: Int) -> Bool { @heading_at(at).lines_left > 0 }
 
-// Whether a line has more than gaps before this place.
+// Whether a line has more than gaps before this point.
 pub spec fn File.line_has_text(self, at: Int) -> Bool {
   if not 0 < at <= @bytes.size { return false }
 
@@ -98,21 +98,21 @@ pub spec fn ends_run(byte: u8) -> Bool { classes.classify(byte) is :other }
 // A gap that isn't a form feed.
 pub spec fn is_space(byte: u8) -> Bool { is_gap(byte) and byte != form_feed }
 
-// Whether these are the places of the 19 nearest bytes around a dash that aren't spaces.
-pub spec fn are_places_around(places: [Int], text: [u8], dash: Int) -> Bool {
+// Whether these are the positions of the 19 nearest bytes around a dash that aren't spaces.
+pub spec fn are_positions_around(positions: [Int], text: [u8], dash: Int) -> Bool {
   opaque
 
-  places.size == width
-    and places[16] == dash
-    and (every at in places { text.get(at) is some(byte) and not is_space(byte) })
+  positions.size == width
+    and positions[16] == dash
+    and (every at in positions { text.get(at) is some(byte) and not is_space(byte) })
     and every place in 1..width {
-      places[place - 1] < places[place]
-        and every at in places[place - 1] + 1..places[place] { is_space(text[at]) }
+      positions[place - 1] < positions[place]
+        and every at in positions[place - 1] + 1..positions[place] { is_space(text[at]) }
     }
 }
 
-pub spec fn characters_at(places: [Int], text: [u8]) -> [u8] {
-  places.map(at => text.get(at) else 0)
+pub spec fn characters_at(positions: [Int], text: [u8]) -> [u8] {
+  positions.map(at => text.get(at) else 0)
 }
 
 // A number lies wholly in one *flow* of a file's text. That's its headings, or else its body as far

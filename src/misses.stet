@@ -1,10 +1,10 @@
 // A near miss of one of our cases.
-import ./case_number { CaseNumber, width }
+import ./case_number { CaseNumber, Place, width }
 import ./characters { Character }
 import ./classes { Digit }
 import ./context { Context }
 import ./docket { Docket }
-import ./faults { Fault, Mending, Place }
+import ./faults { Fault, Mending }
 import ./scanned { is_repair }
 import ./sketch { Sketch }
 

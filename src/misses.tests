@@ -1,4 +1,4 @@
-fn cases_near(written: Str, unknown: faults.Place?) -> List<Int> {
+fn cases_near(written: Str, unknown: Place?) -> List<Int> {
   ours = docket.parse("0012345.2026.104-86\n0012442.2026.104-86\n".bytes)
   var mending = Mending { unknown }
   mending.characters.copy_from(written)

@@ -8,7 +8,7 @@ import ./docket { Docket }
 import ./footers
 import ./layout { Layout }
 import ./misses { Miss }
-import ./places { Places }
+import ./rivals { Rivals }
 import ./track { Piece }
 import ./trail { Trail }
 import ./window { Window }
@@ -20,23 +20,24 @@ pub type Search {
   page: Int = 1,
   heading_lines_left: Size = 0,
   line_has_text: Bool = false,
-  heading: Flow = Flow {},
-  body: Flow = Flow {},
+  heading: Section = Section {},
+  body: Section = Section {},
 
   // The body's trail before each of the lines that would be the footer, if the page ended here.
   saved: Deque<Trail> = Deque(),
   listed: List<Miss> = [],
 }
 
-type Flow { trail: Trail = Trail.new(), places: Places = Places.new() }
+// The headings or the body, which are searched apart.
+type Section { trail: Trail = Trail.new(), rivals: Rivals = Rivals.new() }
 
-fn Flow.sift(edit self, piece: Piece, ours: Docket) { @trail.sift(piece, ours, edit @places) }
+fn Section.sift(edit self, piece: Piece, ours: Docket) { @trail.sift(piece, ours, edit @rivals) }
 
-// Settles the places that no reading from its trail, or from the earlier ones, can share.
-fn Flow.settle(edit self, earlier: Deque<Trail>, edit listed: List<Miss>) {
+// Settles the readings that none from its trail, or from the earlier ones, can overlap.
+fn Section.settle(edit self, earlier: Deque<Trail>, edit listed: List<Miss>) {
   var stretches = earlier.filter_map(trail => trail.stretch())
   if @trail.stretch() is some(stretch) { stretches.push(stretch) }
-  @places.settle(stretches, edit listed)
+  @rivals.settle(stretches, edit listed)
 }
 
 pub fn Search.new(layout: Layout) -> Search { Search { layout } }
@@ -109,7 +110,7 @@ fn Search.turn_page(edit self) {
   if @saved.pop_front() is some(above_footer) { @body.trail = above_footer }
   @saved.clear()
   @body.settle(@saved, edit @listed)
-  if @body.trail.stretch() is some(stretch) { @body.places.forget_repeats(stretch.last) }
+  if @body.trail.stretch() is some(stretch) { @body.rivals.drop_redundant(stretch.last) }
 
   @heading.trail = Trail.new()
   @page += 1
@@ -119,8 +120,8 @@ fn Search.turn_page(edit self) {
 
 // Returns the misses in the order that they end, and then by number.
 pub fn Search.finish(take self) -> List<Miss> {
-  @heading.places.settle([], edit @listed)
-  @body.places.settle([], edit @listed)
+  @heading.rivals.settle([], edit @listed)
+  @body.rivals.settle([], edit @listed)
   @listed.sort_by(miss => (miss.end, miss.number))
   @listed
 }

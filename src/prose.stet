@@ -72,7 +72,7 @@ inline fn next_dash(text: [u8], from: Size) -> Size {
     invariant has_only_short_runs(text, from, at)
 
     others = masks.bitmask_x64(k => is_other(text[at + k]))
-    found = masks.bitmask_x64(k => is_dash(text[at + k])) & ~next_16_places(others)
+    found = masks.bitmask_x64(k => is_dash(text[at + k])) & ~next_16_bits(others)
     prove every k in 0..64 {
       if is_dash(text[at + k]) and not has_bit(found, k) { is_in_short_run(text, at + k) }
     }
@@ -85,7 +85,7 @@ inline fn next_dash(text: [u8], from: Size) -> Size {
 }
 
 // Sets the 16 bits above each bit that's set.
-inline fn next_16_places(mask: u64) -> u64 {
+inline fn next_16_bits(mask: u64) -> u64 {
   claim every k in 0..64 {
     if has_bit(result, k) {
       any earlier in 0..64 { k - 16 <= earlier < k and has_bit(mask, earlier) }

@@ -31,12 +31,12 @@ pub fn Shelves.add(edit self, shape: Shape, number: CaseNumber) {
     if @has(other_shape, other) { other == number or (old self).has(other_shape, other) }
   }
 
-  @shelves[@place_of(shape)].push(number)
+  @shelves[@index_of(shape)].push(number)
 }
 
 // It has every case of that shape, and some of others.
-pub fn Shelves.shelf_for(self, shape: Shape) -> [CaseNumber] { @shelves[@place_of(shape)] }
+pub fn Shelves.shelf_for(self, shape: Shape) -> [CaseNumber] { @shelves[@index_of(shape)] }
 
-fn Shelves.place_of(self, shape: Shape) -> Size {
+fn Shelves.index_of(self, shape: Shape) -> Size {
   Size((u64(shape) *% 0x9E37_79B9_7F4A_7C15).mul_high(u64(@shelves.size)))
 }

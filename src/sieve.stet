@@ -105,8 +105,8 @@ pub fn Sieve.new(layout: Layout) -> Sieve {
   Sieve { layout, body: Body.new(layout.footer_lines, line_has_text: false) }
 }
 
-// Returns a sieve at a place after `position` where one that began at the top of the file would be
-// at rest too, or none if it finds no such place in the window. It calls that place's page 1.
+// Returns a sieve at a point after `position` where one that began at the top of the file would be
+// at rest too, or none if it finds no such point in the window. It calls that point's page 1.
 pub fn Sieve.from_next_rest(
   layout: Layout,
   position: Size,
@@ -206,7 +206,7 @@ fn Sieve.is_after_prose(self, window: Window) -> Bool {
   @heading.lines_left == 0 and prose.is_other(window.bytes[@position - window.offset - 1])
 }
 
-// Returns how far a piece may go, if it isn't to pass a place after `from` where it's at rest.
+// Returns how far a piece may go, if it isn't to pass a point after `from` where it's at rest.
 fn Sieve.next_stop(self, window: Window, from: Size) -> Size {
   if @heading.lines_left > 0 { return window.end }
 

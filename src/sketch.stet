@@ -31,7 +31,7 @@ const one_two_way: u64 = 1 << 16
 const one_misfit: u64 = 1 << 24
 
 // `steps[place][byte]` is what that byte adds in that place of the pattern. The rows are padded so
-// that their digits don't compete for the same few places in the processor's cache.
+// that their digits don't compete for the same few lines in the processor's cache.
 const steps: [Row; width] = all_steps()
 
 type Row = [u64; 256 + 16]
@@ -134,14 +134,14 @@ pub inline fn Shapes.add(edit self, shape: Shape) {
     if (old self).has(other) { @has(other) }
   }
 
-  (word, bits) = @place_of(shape)
+  (word, bits) = @word_and_bits(shape)
   @words[word] |= bits
 }
 
 pub inline fn Shapes.may_have(self, shape: Shape) -> Bool {
   claim result == @has(shape)
 
-  (word, bits) = @place_of(shape)
+  (word, bits) = @word_and_bits(shape)
   (@words[word] & bits) == bits
 }
 
@@ -149,11 +149,11 @@ pub spec fn Shapes.has(self, shape: Int) -> Bool {
   opaque
 
   if not 0 <= shape < 1 << 32 { return false }
-  (word, bits) = @place_of(u32(shape))
+  (word, bits) = @word_and_bits(u32(shape))
   (@words[word] & bits) == bits
 }
 
-inline fn Shapes.place_of(self, shape: Shape) -> (Size, u64) {
+inline fn Shapes.word_and_bits(self, shape: Shape) -> (Size, u64) {
   hash = u64(shape) *% 0x9E37_79B9_7F4A_7C15
   word = Size(hash.mul_high(u64(@words.size)))
   (word, one_bit(hash >> 26) | one_bit(hash >> 32) | one_bit(hash >> 38))

@@ -14,7 +14,7 @@ import ./lanes
 import ./layout { Layout }
 import ./marks { block_bytes }
 import ./matches { Match, Sighting }
-import ./mentions { File, Mention, are_places_around, characters_at, ends_run, is_space }
+import ./mentions { File, Mention, are_positions_around, characters_at, ends_run, is_space }
 import ./prose { characters_before_dash }
 import ./readings { Reading }
 import ./scanned { all_fit }
@@ -174,7 +174,7 @@ pub simd fn Skimmer.skim(
   first = @next_mark
   earlier_matches = findings.matches.size
   var doubt = @next_doubt, page = first_page, not_numbers = List<Size>()
-  var rest = from, footer = first_footer  // A place on the page where the file is at rest.
+  var rest = from, footer = first_footer  // A point on the page where the file is at rest.
 
   // The marks before `done` have been dealt with, and so has the text before `reached`.
   spec var done: Int = first, reached: Int = from
@@ -207,9 +207,9 @@ pub simd fn Skimmer.skim(
       proof misfit_is_passed(start, rest, page, had, mark)
       not_numbers.push(mark)
     } else {
-      places = places_around(text, mark) else break
-      if not read_number(window, places, page, ours, edit findings.matches) { break }
-      proof number_is_passed(start, rest, page, had, mark, places, findings.matches)
+      positions = positions_around(text, mark) else break
+      if not read_number(window, positions, page, ours, edit findings.matches) { break }
+      proof number_is_passed(start, rest, page, had, mark, positions, findings.matches)
     }
 
     spec reached = max(mark + 1, rest)
@@ -251,34 +251,35 @@ claim reach + context.most_bytes <= margin
 
 // Returns where the characters are of the one number that could have this dash. Returns none if a
 // gap is too long to see across, or the check digits may be on the next page.
-inline fn places_around(text: [u8], dash: Size) -> [Int; width]? {
+inline fn positions_around(text: [u8], dash: Size) -> [Int; width]? {
   require reach <= dash, dash + reach < text.size
-  claim if is_dash(text[dash]) and result is some(places) {
-    are_places_around(places, text, dash)
-      and text[places[17]] != form_feed
-      and text[places[18]] != form_feed
+  claim if is_dash(text[dash]) and result is some(positions) {
+    are_positions_around(positions, text, dash)
+      and text[positions[17]] != form_feed
+      and text[positions[18]] != form_feed
   }
 
   var before = u64(masks.bitmask_x32(k => not is_plain_gap(text[dash - 1 - k])))
   var after = u64(masks.bitmask_x32(k => not is_plain_gap(text[dash + 1 + k])))
   if before.count_ones() < characters_before_dash or after.count_ones() < 2 { return none }
 
-  var places: [Int; width] = [dash; width]
+  var positions: [Int; width] = [dash; width]
   for place in reverse 0..characters_before_dash {
-    invariant before.count_ones() >= place and dash - reach <= places[place] <= dash
-    invariant every later in characters_before_dash..width { places[later] == dash }
+    invariant before.count_ones() >= place and dash - reach <= positions[place] <= dash
+    invariant every later in characters_before_dash..width { positions[later] == dash }
     invariant every k in 0..64 {
       has_bit(before, k)
-        == (dash - reach <= dash - 1 - k < places[place] and not is_space(text[dash - 1 - k]))
+        == (dash - reach <= dash - 1 - k < positions[place] and not is_space(text[dash - 1 - k]))
     }
 
     invariant every later in place..characters_before_dash {
-      are_neighbors(text, places[later], places[later + 1]) and not is_space(text[places[later]])
+      are_neighbors(text, positions[later], positions[later + 1])
+        and not is_space(text[positions[later]])
     }
 
     proof clearing_takes_one(before)
-    places[place] = dash - 1 - masks.first_set_bit(before)
-    prove every at in places[place] + 1..places[place + 1] { is_space(text[at]) } by {
+    positions[place] = dash - 1 - masks.first_set_bit(before)
+    prove every at in positions[place] + 1..positions[place + 1] { is_space(text[at]) } by {
       prove not has_bit(before, dash - 1 - at)
     }
 
@@ -287,35 +288,36 @@ inline fn places_around(text: [u8], dash: Size) -> [Int; width]? {
 
   for place in characters_before_dash + 1..width {
     invariant after.count_ones() >= width - place
-      and dash <= places[place - 1] <= dash + reach
-      and places[characters_before_dash] == dash
+      and dash <= positions[place - 1] <= dash + reach
+      and positions[characters_before_dash] == dash
     invariant every k in 0..64 {
       has_bit(after, k)
-        == (places[place - 1] < dash + 1 + k <= dash + reach and not is_space(text[dash + 1 + k]))
+        == (positions[place - 1] < dash + 1 + k <= dash + reach
+          and not is_space(text[dash + 1 + k]))
     }
 
     invariant every earlier in 0..place - 1 {
-      are_neighbors(text, places[earlier], places[earlier + 1])
+      are_neighbors(text, positions[earlier], positions[earlier + 1])
     }
 
     invariant every earlier in 0..place {
       earlier == characters_before_dash
-        or (text.get(places[earlier]) is some(byte)
+        or (text.get(positions[earlier]) is some(byte)
           and not is_space(byte)
           and (earlier < characters_before_dash or byte != form_feed))
     }
 
     proof clearing_takes_one(after)
-    places[place] = dash + 1 + masks.first_set_bit(after)
-    prove every at in places[place - 1] + 1..places[place] { is_space(text[at]) } by {
+    positions[place] = dash + 1 + masks.first_set_bit(after)
+    prove every at in positions[place - 1] + 1..positions[place] { is_space(text[at]) } by {
       prove not has_bit(after, at - dash - 1)
     }
 
-    if text[places[place]] == form_feed { return none }
+    if text[positions[place]] == form_feed { return none }
     after = masks.clear_first_set_bit(after)
   }
 
-  places
+  positions
 }
 
 // Whether a dash can't be a number's own, because a character before it doesn't fit the pattern.
@@ -337,20 +339,20 @@ inline fn follows_misfit(window: Window, dash: Size) -> Bool {
   false
 }
 
-// Returns whether the characters in those places are a number, and adds a match if it's ours.
+// Returns whether the characters in those positions are a number, and adds a match if it's ours.
 inline fn read_number(
   window: Window,
-  places: [Int; width],
+  positions: [Int; width],
   page: Int,
   ours: Docket,
   edit found: List<Match>,
 ) -> Bool {
-  claim result == all_fit(characters_at(places, window.bytes))
-  claim is_read(window, places, page, ours, old found, found) and (result or found == old found)
+  claim result == all_fit(characters_at(positions, window.bytes))
+  claim is_read(window, positions, page, ours, old found, found) and (result or found == old found)
 
-  var characters = [u8(0); width], offsets = places
-  for place in 0..width { characters[place] = window.bytes[places[place]] }
-  prove characters[..] == characters_at(places, window.bytes)
+  var characters = [u8(0); width], offsets = positions
+  for place in 0..width { characters[place] = window.bytes[positions[place]] }
+  prove characters[..] == characters_at(positions, window.bytes)
   proof if ours.wants(characters) { docket.lets_through(ours, characters) }
   sketched = Sketch.of(characters)
   if not sketched.fits() { return false }
@@ -359,8 +361,8 @@ inline fn read_number(
   for edit offset in offsets { offset += window.offset }
   reading = Reading { characters, offsets, remainder: sketched.remainder() }
   if matches.is_ours(reading, ours) {
-    before = context.before(window.bytes, places[0])
-    after = context.after(window.bytes, places[width - 1] + 1)
+    before = context.before(window.bytes, positions[0])
+    after = context.after(window.bytes, positions[width - 1] + 1)
     found.push(Match.new(Sighting { reading, first_page: page, last_page: page, before, after }))
   }
 
@@ -419,7 +421,7 @@ inline fn rest_after_break(
   if run_before + run_after < width { body + run_after + 1 } else { none }
 }
 
-// Returns where the next line ends, or else any place from `limit` on.
+// Returns where the next line ends, or else any point from `limit` on.
 inline fn line_end(text: [u8], from: Size, limit: Size) -> Size {
   require limit + reach <= text.size
   claim if result < limit {

@@ -1,6 +1,6 @@
 // Sifts a large file on every core, with the same result as one pass from its start.
 //
-// Each core takes a span of the file, and begins at the first place in it where a sieve is sure to
+// Each core takes a span of the file, and begins at the first point in it where a sieve is sure to
 // be at rest. A relay takes their rows in order, and itself sifts whatever lies between them.
 // That's usually about a line.
 part proofs/spans

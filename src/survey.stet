@@ -40,13 +40,13 @@ pub type Survey {
   page_has_text: Bool = false,
 }
 
-// Whether a page has more than spaces and line ends before this place.
+// Whether a page has more than spaces and line ends before this point.
 spec fn page_has_text(file: File, at: Int) -> Bool {
   byte = file.bytes.get(at - 1) else return false
   byte != form_feed and (not is_gap(byte) or page_has_text(file, at - 1))
 }
 
-// How many form feeds before this place end a page that has no text.
+// How many form feeds before this point end a page that has no text.
 spec fn blank_pages_before(file: File, at: Int) -> Int {
   byte = file.bytes.get(at - 1) else return 0
   blank_pages_before(file, at - 1) + Int(byte == form_feed and not page_has_text(file, at - 1))

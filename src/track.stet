@@ -41,7 +41,7 @@ pub spec fn include(found: [Match], mention: Mention) -> Bool {
   any each in found { each.is_of(mention) }
 }
 
-// What a match needs to know about the place where its reading began.
+// What a match needs to know about the point where its reading began.
 data Origin { offset: Int, page: Int, before: Context }
 
 pub type Track {

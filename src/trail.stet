@@ -7,7 +7,7 @@ import ./docket { Docket }
 import ./faults { Mending, longest_reading }
 import ./matches
 import ./misses { Miss }
-import ./places { Occupant, Places, Standing, Stretch }
+import ./rivals { Rival, Rivals, Standing, Stretch }
 import ./sketch { Sketch }
 import ./track { Piece }
 
@@ -21,7 +21,7 @@ pub fn Trail.stretch(self) -> Stretch? {
 }
 
 // The piece may end inside a character, but only if the rest of that would pass for gaps.
-pub fn Trail.sift(edit self, piece: Piece, ours: Docket, edit places: Places) {
+pub fn Trail.sift(edit self, piece: Piece, ours: Docket, edit rivals: Rivals) {
   var at = piece.from
   while at < piece.to {
     stop = at + @counts.advance(piece.window.bytes[at..piece.to])
@@ -39,7 +39,7 @@ pub fn Trail.sift(edit self, piece: Piece, ours: Docket, edit places: Places) {
       at += character.size
       @push(character)
       if at >= stop and @counts.are_enough() {
-        @note_readings(context.after(piece.window.bytes, at), ours, edit places)
+        @note_readings(context.after(piece.window.bytes, at), ours, edit rivals)
       }
     }
   }
@@ -51,11 +51,11 @@ fn Trail.push(edit self, character: Character) {
 }
 
 // Notes the readings that end with the last character.
-fn Trail.note_readings(self, after: Context, ours: Docket, edit places: Places) {
+fn Trail.note_readings(self, after: Context, ours: Docket, edit rivals: Rivals) {
   var mendings = List<Mending>()
   faults.add_mendings(edit mendings, @characters)
   if mendings.any(mending => @is_certain(mending, after)) {
-    places.add(occupant(:certain, @characters.last_items(width)))
+    rivals.add(rival(:certain, @characters.last_items(width)))
 
     // It leaves out the readings that lie inside it, and all that those would leave out.
     mendings.retain(mending => mending.length > width)
@@ -66,16 +66,16 @@ fn Trail.note_readings(self, after: Context, ours: Docket, edit places: Places) 
     for number in misses.cases_for(mending, ours) {
       if mending.fault is some(fault) {
         miss = Miss.new(number, fault, text, after)
-        places.add(Occupant { ..occupant(:near(number, fault), text), miss })
+        rivals.add(Rival { ..rival(:near(number, fault), text), miss })
       } else {
-        places.add(occupant(:mention(number), text))
+        rivals.add(rival(:mention(number), text))
       }
     }
   }
 }
 
-fn occupant(standing: Standing, text: [Character]) -> Occupant {
-  Occupant { standing, offsets: text.map(character => character.offset) }
+fn rival(standing: Standing, text: [Character]) -> Rival {
+  Rival { standing, offsets: text.map(character => character.offset) }
 }
 
 // Whether it's a number that's certain, or would be if it were on the docket.

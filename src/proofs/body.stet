@@ -288,7 +288,7 @@ proof fn sifts_add_up(
   }
 }
 
-// Whether it has gone from one place in the file to another, and lost nothing that `before` had.
+// Whether it has gone from one point in the file to another, and lost nothing that `before` had.
 pub spec fn Body.has_carried(
   self,
   before: Body,

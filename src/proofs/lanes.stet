@@ -287,13 +287,14 @@ proof fn lane_is_theirs(gathered: Gathered, lane: Int, text: [u8], mark: Int, ou
 
   sources_are_in_order(gathered, lane, most_gaps)
   spec columns_read = sources(gathered, lane, most_gaps)
-  spec places = columns_read[most_gaps..most_gaps + 19].map(source => mark - dash_column + source)
+  spec positions =
+    columns_read[most_gaps..most_gaps + 19].map(source => mark - dash_column + source)
   prove every place in 0..19 {
-    text.get(places[place]) == characters[place] and fits(characters[place], place)
+    text.get(positions[place]) == characters[place] and fits(characters[place], place)
   }
 
-  prove characters_at(places, text) == characters
+  prove characters_at(positions, text) == characters
 
-  prove are_places_around(places, text, mark)
+  prove are_positions_around(positions, text, mark)
   if ours.wants(characters) { docket.lets_through(ours, characters) }
 }

@@ -54,23 +54,23 @@ proof fn clearing_takes_one(mask: u64) {
   claim mask != 0 and masks.clear_first_set_bit(mask).count_ones() == mask.count_ones() - 1
 }
 
-// Whether `found` has one more match than `had`, for the characters in those places, if they're
+// Whether `found` has one more match than `had`, for the characters in those positions, if they're
 // ours.
 spec fn is_read(
   window: Window,
-  places: [Int],
+  positions: [Int],
   page: Int,
   ours: Docket,
   had: [Match],
   found: [Match],
 ) -> Bool {
-  characters = characters_at(places, window.bytes)
+  characters = characters_at(positions, window.bytes)
   if not ours.wants(characters) { return found == had }
 
   found.last() is some(added)
     and found == had + [added]
     and added.sighting.reading.characters[..] == characters
-    and added.sighting.reading.offsets[..] == places.map(at => window.offset + at)
+    and added.sighting.reading.offsets[..] == positions.map(at => window.offset + at)
     and added.sighting.first_page == page
     and added.sighting.last_page == page
 }
@@ -260,14 +260,14 @@ proof fn theirs_are_passed(
   if index < end {
     spec text = start.window.bytes
     spec dash = skimmer.marks[index]
-    prove every places: List<Int> {
-      if are_places_around(places, text, dash)
-          and all_fit(characters_at(places, text))
-          and not start.ours.wants(characters_at(places, text)) {
+    prove every positions: List<Int> {
+      if are_positions_around(positions, text, dash)
+          and all_fit(characters_at(positions, text))
+          and not start.ours.wants(characters_at(positions, text)) {
         start.has_listed(rest, dash + 1, found)
       }
     } by {
-      number_is_passed(start, rest, page, found, dash, places, found)
+      number_is_passed(start, rest, page, found, dash, positions, found)
     }
 
     theirs_are_passed(start, skimmer, first, doubt, index + 1, rest, dash + 1, page, found)
@@ -343,31 +343,31 @@ proof fn number_is_passed(
   page: Int,
   had: [Match],
   dash: Int,
-  places: [Int],
+  positions: [Int],
   found: [Match],
 ) {
   spec text = start.window.bytes
   spec offset = start.window.offset
-  spec characters = characters_at(places, text)
+  spec characters = characters_at(positions, text)
 
   require start.has_reached(rest, page, had), start.has_listed(rest, dash, had)
-  require are_places_around(places, text, dash), all_fit(characters)
-  require is_read(start.window, places, page, start.ours, had, found)
+  require are_positions_around(positions, text, dash), all_fit(characters)
+  require is_read(start.window, positions, page, start.ours, had, found)
 
   claim start.has_reached(rest, page, found) and start.has_listed(rest, dash + 1, found)
 
-  prove places.size == width and places[16] == dash
-  prove dash < places[17] < places[18] and footers.has_no_feed(text, rest, places[18] + 1)
+  prove positions.size == width and positions[16] == dash
+  prove dash < positions[17] < positions[18] and footers.has_no_feed(text, rest, positions[18] + 1)
   prove every file: File {
     if start.is_in(file) and are_right(had, file, start.earlier_pages(file), start.ours) {
       are_right(found, file, start.earlier_pages(file), start.ours)
     }
   } by {
     if start.ours.wants(characters) {
-      is_in_body(start, rest, page, had, places[18] + 1, file)
+      is_in_body(start, rest, page, had, positions[18] + 1, file)
       spec added = found[had.size]
       spec flow = file.body(file.page_at(offset + rest))
-      places_are_a_mention(added.sighting.reading.in_flow(flow), start.window, rest, places)
+      positions_are_a_mention(added.sighting.reading.in_flow(flow), start.window, rest, positions)
       matches.is_right_if(added, flow, start.earlier_pages(file), start.ours)
     }
   }
@@ -379,38 +379,38 @@ proof fn number_is_passed(
       include(found, mention)
     }
   } by {
-    is_in_body(start, rest, page, had, places[18] + 1, mention.flow.file)
+    is_in_body(start, rest, page, had, positions[18] + 1, mention.flow.file)
     spec seen = Mention {
       flow: mention.flow,
       characters,
-      offsets: places.map(each => offset + each),
+      offsets: positions.map(each => offset + each),
     }
 
-    places_are_a_mention(seen, start.window, rest, places)
+    positions_are_a_mention(seen, start.window, rest, positions)
     mentions.is_unique(mention, seen, 16)
   }
 }
 
-proof fn places_are_a_mention(mention: Mention, window: Window, at: Int, places: [Int]) {
+proof fn positions_are_a_mention(mention: Mention, window: Window, at: Int, positions: [Int]) {
   spec text = window.bytes
 
-  require places.size == width,
-    are_places_around(places, text, places[16]),
-    0 < at <= places[16],
+  require positions.size == width,
+    are_positions_around(positions, text, positions[16]),
+    0 < at <= positions[16],
     ends_run(text[at - 1])
-  require mention.characters == characters_at(places, text),
-    mention.offsets == places.map(each => window.offset + each),
+  require mention.characters == characters_at(positions, text),
+    mention.offsets == positions.map(each => window.offset + each),
     all_fit(mention.characters)
-  require every each in window.offset + at..=window.offset + places[18] {
+  require every each in window.offset + at..=window.offset + positions[18] {
     mention.flow.byte(each) == text[each - window.offset]
   }
 
-  claim mention.is_real() and at <= places[0] <= places[18]
+  claim mention.is_real() and at <= positions[0] <= positions[18]
   claim every place in 0..width - 1 {
     mention.flow.has_only_gaps(mention.offsets[place] + 1, mention.offsets[place + 1])
   }
 
-  prove every back in 0..=16 { at <= places[16 - back] <= places[16] }
+  prove every back in 0..=16 { at <= positions[16 - back] <= positions[16] }
 
   prove every place in 1..width {
     mention.flow.has_only_gaps(mention.offsets[place - 1] + 1, mention.offsets[place])

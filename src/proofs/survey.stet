@@ -1,7 +1,7 @@
 // Lemmas for survey.stet.
 part of survey
 
-// Whether it's right about the pages from its start to that place.
+// Whether it's right about the pages from its start to that point.
 spec fn Survey.knows_pages(self, file: File, at: Int) -> Bool {
   @page_has_text == page_has_text(file, at)
     and @blank_pages == blank_pages_before(file, at) - blank_pages_before(file, @start)

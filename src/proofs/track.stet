@@ -1,7 +1,7 @@
 // Lemmas for track.stet.
 part of track
 
-// Whether the reading that's just been completed is a mention that ends at that place in the piece.
+// Whether the reading that's just been completed is a mention that ends at that point in the piece.
 spec fn Track.has_read(self, flow: Flow, piece: Piece, end: Int) -> Bool {
   piece.is_in(flow)
     and @knows_pages(flow.file, piece.earlier_pages(flow.file))
