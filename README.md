@@ -109,7 +109,7 @@ does a case that's joined to a docket's bare `#`, since it looks retired.
 ## How it works
 1. A large file is cut into spans, which all the cores read and sift (src/spans.stet). Set
    `STET_CORES` to use fewer. A pipe or a small file takes one core. As the bytes are read,
-   Unicode's wide spaces become ASCII ones, and its dashes one-byte codes (src/spaces.stet).
+   Unicode's wide spaces become ASCII ones, and its dashes one-byte codes (src/plain_text.stet).
 2. Vector code skips the prose, and marks each form feed and each dash that could be a number's
    (src/marks.stet).
 3. The readings at those dashes advance through a table of classes, 64 side by side, each with its
@@ -126,7 +126,7 @@ does a case that's joined to a docket's bare `#`, since it looks retired.
 7. With `--near`, one core takes the file in order, and makes a second pass over each window
    (src/near.stet). Wherever 15 digits lie close enough (src/digit_counts.stet), it reads back through
    the pattern with one fault to spare (src/faults.stet), and looks each mending up on the docket
-   (src/misses.stet). A reading is held until no later one can share its place (src/places.stet).
+   (src/misses.stet). A reading is held until no later one can share its place (src/rivals.stet).
 8. With `--once`, the cores work as before, and repeats are dropped as the rows are printed
    (src/listing.stet). Only the numbers that end on the latest page are remembered (src/repeats.stet).
 9. Each read is checked for UTF-8 (src/encoding.stet), and surveyed for zero bytes and blank pages

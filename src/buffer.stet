@@ -3,7 +3,7 @@ import io
 import system
 import ./encoding { is_checked, is_read_of }
 import ./mentions { File, is_input }
-import ./spaces { is_plain_of, overhang }
+import ./plain_text { is_plain_of }
 import ./window { Window, margin }
 
 pub type Buffer {
@@ -42,7 +42,7 @@ pub fn Buffer.read_part(edit self, input: io.File, size: Size, from: Size, to: S
   }
 
   offset = window.read_start_for(from)
-  length = min(to + margin + overhang, size) - offset
+  length = min(to + margin + encoding.overhang, size) - offset
   @bytes.truncate(length)
   @bytes.grow_to(length, 0)
 
@@ -86,7 +86,7 @@ fn Buffer.prepare(edit self, offset: Size, is_last: Bool) {
   // The order matters. Plain text isn't UTF-8, so the check comes first. A character that the
   // window cuts has to be whole to be made plain, so the cut comes last.
   @is_utf8 = encoding.is_utf8_inside(@bytes, offset, is_last)
-  spaces.make_plain(edit @bytes)
+  plain_text.make_plain(edit @bytes)
   whole = Window.inside(@bytes, offset, is_last)
   (@offset, @end, @is_last) = (offset, whole.offset + whole.end, is_last)
   prove every file: File {

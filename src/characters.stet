@@ -26,17 +26,6 @@ fn wide_size(text: [u8], at: Size) -> Size {
   text.decode_char(at).map(decoded => decoded.1) else 1
 }
 
-// Returns a point that's inside no character, at most three bytes on from `at`.
-pub fn next_boundary(text: [u8], at: Size) -> Size {
-  require at <= text.size
-  claim at <= result <= min(at + 3, text.size)
-  claim every earlier in at..result { is_continuation_byte(text, earlier) }
-  claim result == at + 3 or not is_continuation_byte(text, result)
-
-  next = text[at..].first_items(3)
-  at + (next.find_where(byte => byte is not 0x80..=0xBF) else next.size)
-}
-
 // Its first byte, which is enough to tell what it may stand for in a number.
 pub inline fn Character.byte(self) -> u8 { @bytes[0] }
 

@@ -1,9 +1,9 @@
-import ./spaces
+import ./plain_text
 import ./window { Window }
 
 pub fn characters_in(stored: [u8]) -> List<Character> {
   var text = copy stored, all = List<Character>(), at: Size = 0
-  spaces.make_plain(edit text)
+  plain_text.make_plain(edit text)
   while at < text.size {
     piece = Piece { window: Window.new(text, 0, is_last: true), from: at, to: text.size, page: 1 }
     if Character.at(piece, at) is some(character) {

@@ -6,7 +6,7 @@ import ./classes
 pub const first_code: u8 = 0xF8
 
 // It's a gap, and like the bytes that it replaces, it can't begin a character.
-pub const filler: u8 = 0xA0
+pub const filler: u8 = classes.no_break_second
 
 const by_code: List<Text> = [
   "\u{2010}",

@@ -8,7 +8,7 @@ import ./repairs { could_be, is_among_repairs, repairs }
 import ./scanned { is_repair, spells }
 import ./shelves { Shelves }
 import ./sketch { Shape, Shapes, Sketch, shape_of }
-import ./spaces
+import ./plain_text
 
 // Numbers and labels stay where they are in the docket's text, so a case costs only its slot and
 // its room on a shelf.
@@ -212,7 +212,7 @@ fn citations_in(entry: [u8], line_number: Int) -> List<Citation> {
 // Returns how many bytes of spaces the text begins with.
 fn leading_spaces(text: [u8]) -> Size {
   var plain = copy text
-  spaces.make_plain(edit plain)
+  plain_text.make_plain(edit plain)
   plain.find_where(byte => classes.classify(byte) is not :gap or byte == '\n' or byte == form_feed)
     else text.size
 }

@@ -1,11 +1,23 @@
-// Checks that a file is UTF-8, one read at a time. That has to come before the bytes are made
-// plain.
+// Finds where UTF-8's characters begin, and checks that a file is UTF-8, one read at a time.
 part proofs/encoding
 
-import ./characters { next_boundary }
 import ./mentions { File }
-import ./spaces { overhang }
+import ./plain_text
 import ./window { Window }
+
+// How far a character may reach beyond a byte of it.
+pub const overhang = 3
+
+// Returns a point that's inside no character, at most three bytes on from `at`.
+pub fn next_boundary(text: [u8], at: Size) -> Size {
+  require at <= text.size
+  claim at <= result <= min(at + 3, text.size)
+  claim every earlier in at..result { is_continuation_byte(text, earlier) }
+  claim result == at + 3 or not is_continuation_byte(text, result)
+
+  next = text[at..].first_items(3)
+  at + (next.find_where(byte => byte is not 0x80..=0xBF) else next.size)
+}
 
 // Whether the byte at that point is part of a whole and well-formed character.
 spec fn is_in_character(stored: [u8], at: Int) -> Bool {

@@ -2,7 +2,7 @@
 import ./case_number
 import ./damage
 import ./docket { Docket }
-import ./spaces
+import ./plain_text
 import ./window { Window }
 
 pub data Case { number: Text, label: Text }
@@ -25,7 +25,7 @@ pub type ChunkSize = Int where 1 <= it <= 400
 // Gives `sift` the windows of a text that arrives in chunks. It has to return its new position.
 pub fn for_each_window(stored: [u8], chunk_size: Int, sift: fn(Window) -> Size) {
   var text = copy stored, position: Size = 0, size: Size = 0
-  spaces.make_plain(edit text)
+  plain_text.make_plain(edit text)
   while position < text.size {
     start = window.start_for(position)
     is_last = size == text.size

@@ -9,7 +9,7 @@ import ./classes { form_feed }
 import ./dashes { is_dash }
 import ./layout { Layout }
 import ./scanned { all_fit }
-import ./spaces
+import ./plain_text
 
 // A whole file of notices with its wide spaces made plain, and the layout that it's read with.
 pub spec data File { bytes: List<u8>, layout: Layout, as_stored: List<u8> = [] }
@@ -17,7 +17,7 @@ pub spec data File { bytes: List<u8>, layout: Layout, as_stored: List<u8> = [] }
 // Whether each read of that name has agreed with the file, which is to be read with this layout.
 pub spec fn is_input(name: Str, file: File, layout: Layout) -> Bool {
   io.holds(name, file.as_stored)
-    and spaces.is_plain_of(file.bytes, file.as_stored)
+    and plain_text.is_plain_of(file.bytes, file.as_stored)
     and file.bytes.size <= system.no_limit
     and file.layout == layout
 }

@@ -5,6 +5,7 @@
 // and at a form feed the body's trail goes back to what it was before the footer.
 import ./classes { form_feed, line_ends }
 import ./docket { Docket }
+import ./encoding
 import ./footers
 import ./layout { Layout }
 import ./misses { Miss }
@@ -12,7 +13,6 @@ import ./rivals { Rivals }
 import ./track { Piece }
 import ./trail { Trail }
 import ./window { Window }
-import ./characters
 
 pub type Search {
   layout: Layout,
@@ -49,7 +49,7 @@ pub fn Search.sift(edit self, window: Window, ours: Docket) {
   var at = @position - window.offset
   if at >= window.end { return }
 
-  end = characters.next_boundary(window.bytes, window.end)
+  end = encoding.next_boundary(window.bytes, window.end)
   while at < end {
     page_end = at + window.bytes[at..end].find_or_end(form_feed)
     @sift_page(Piece { window, from: at, to: page_end, page: @page }, ours)

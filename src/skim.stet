@@ -259,8 +259,8 @@ inline fn positions_around(text: [u8], dash: Size) -> [Int; width]? {
       and text[positions[18]] != form_feed
   }
 
-  var before = u64(masks.bitmask_x32(k => not is_plain_gap(text[dash - 1 - k])))
-  var after = u64(masks.bitmask_x32(k => not is_plain_gap(text[dash + 1 + k])))
+  var before = u64(masks.bitmask_x32(k => not classes.is_space(text[dash - 1 - k])))
+  var after = u64(masks.bitmask_x32(k => not classes.is_space(text[dash + 1 + k])))
   if before.count_ones() < characters_before_dash or after.count_ones() < 2 { return none }
 
   var positions: [Int; width] = [dash; width]
@@ -330,7 +330,7 @@ inline fn follows_misfit(window: Window, dash: Size) -> Bool {
     invariant place < characters_before_dash and has_gone_back(window, dash, at, place)
 
     byte = window.bytes[at]
-    if is_plain_gap(byte) or (is_dash(byte) and place < characters_before_dash - 1) { continue }
+    if classes.is_space(byte) or (is_dash(byte) and place < characters_before_dash - 1) { continue }
     if not readings.may_stand(byte, place) { return byte != form_feed }
     if place == 0 { break }
     place -= 1
@@ -369,15 +369,6 @@ inline fn read_number(
   true
 }
 
-// Whether a byte is a gap, and not a form feed.
-inline fn is_plain_gap(byte: u8) -> Bool {
-  claim result == is_space(byte)
-
-  (gaps_by_low_bits[byte & 15] == byte) | (byte == 0xA0)
-}
-
-const gaps_by_low_bits: [u8; 16] = [' ', 0, 0xC2, 0, 0, 0, 0, 0, 0, '\t', '\n', 0x0B, 0, '\r', 0, 0]
-
 // Returns where the first run of the new page's body ends. Returns none if a number may be in the
 // heading, or go on after it from above the footer, or even seems to begin in it.
 inline fn rest_after_break(
@@ -400,7 +391,7 @@ inline fn rest_after_break(
     invariant feed < body <= next_mark
       and is_heading_to(page, feed, body, layout.heading_lines - line)
 
-    while body < next_mark and is_plain_gap(text[body]) { body += 1 }
+    while body < next_mark and classes.is_space(text[body]) { body += 1 }
 
     spec line_start = body
     body = line_end(text, body, next_mark) + 1

@@ -30,12 +30,6 @@ fn skim(middle: Str, heading_lines: Size = 1, footer_lines: Size = 0) -> (Int, I
   (stop.page - 1, findings.numbers_seen, left)
 }
 
-test "a plain gap is any gap but a form feed" {
-  for byte in 0..256 {
-    expect is_plain_gap(u8(byte)) == (classes.classify(u8(byte)) is :gap and byte != 0x0C)
-  }
-}
-
 test "it counts pages and other people's numbers, however they're broken or misread" {
   expect skim("{theirs}, e\u{C}Diário\nvistos 7OOO 6IB,2O24.\r\n210-\u{A0}6 9") == (1, 2, "")
   expect skim("0012345.2026.104-87, e 123.456.789.012.345-67") == (0, 1, "")

@@ -3,7 +3,7 @@ import system { FakeDisk, FakeStdout }
 import ./damage
 import ./fixtures { our_docket }
 import ./model
-import ./spaces
+import ./plain_text
 import ./window { Window }
 
 with Fs, Disk, FileInfo, FileControl = FakeDisk.new(), Stdout = FakeStdout.new()
@@ -11,7 +11,7 @@ with Fs, Disk, FileInfo, FileControl = FakeDisk.new(), Stdout = FakeStdout.new()
 // Returns what one sieve prints and counts, when it has the whole text in one window.
 fn in_one_pass(stored: [u8], layout: Layout, once: Bool = false) -> (List<u8>, listing.Tally) {
   var text = copy stored
-  spaces.make_plain(edit text)
+  plain_text.make_plain(edit text)
   var sieve = Sieve.new(layout), rows = Listing.new("day", leaves_out_repeats: once)
   findings = sieve.sift(Window.new(text, 0, true), our_docket())
   Stdout.out = []

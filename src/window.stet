@@ -1,6 +1,6 @@
 // The part of a file that's in memory.
+import ./encoding { overhang }
 import ./mentions { File }
-import ./spaces { overhang }
 
 // How many bytes a window has on each side of those to be sifted, unless the file ends first. They
 // give a match its context, and let vector code look around a mark.

@@ -46,7 +46,7 @@ pub proof fn window_is_known(
   spec to = if is_last { read.size } else { read.size - overhang }
 
   require is_read_of(read, offset, is_last, file.as_stored)
-  require spaces.is_plain_of(file.bytes, file.as_stored), spaces.is_plain_of(plain, read)
+  require plain_text.is_plain_of(file.bytes, file.as_stored), plain_text.is_plain_of(plain, read)
   require is_checked(passed, file.as_stored, offset + from, offset + to)
   require window.offset == offset + from,
     from <= max(from, to) <= plain.size,

@@ -1,12 +1,12 @@
+// Makes a notice *plain* as soon as it's read, so that each byte can be classified by itself.
+//
 // Unicode's *wide* spaces, line ends and dashes take up to three bytes in UTF-8, and share each of
-// them with other characters, so no table of bytes can tell them apart. They're made *plain* as
-// soon as they're read, by putting as many other bytes in their place, which keeps every offset as
-// it was.
+// them with other characters, so no table of bytes can tell them apart. They're replaced with as
+// many other bytes, which keeps every offset as it was. So is a byte that isn't UTF-8, if it would
+// pass for a gap or a dash.
 import masks
+import ./classes { no_break_first }
 import ./dashes { filler, first_code }
-
-// How far a character may reach beyond a byte of it.
-pub const overhang = 3
 
 // What takes the place of a character's first byte, and of each of the rest.
 data StandIn { first: u8, rest: u8, size: Size = 3 }
@@ -41,10 +41,10 @@ spec fn rest_at(text: [u8], at: Int) -> u8? {
   if stand_in_at(text, at - 2) is some(wide) and wide.size == 3 { wide.rest } else { none }
 }
 
-// A byte that isn't UTF-8, and would pass for a gap or a dash's code, becomes another that isn't
-// UTF-8 either. Only a lone 0xA0 stays a gap.
+// A lone `no_break_first` would pass for a gap, and a byte from `first_code` up for a dash. Each
+// becomes one that's `other` and isn't UTF-8 either, so a row still shows it as U+FFFD.
 inline fn unmistakable(byte: u8, next: u8) -> u8 {
-  if byte == 0xC2 and next is not 0x80..=0xBF { 0xC3 } else { min(byte, first_code - 1) }
+  if byte == no_break_first and next is not 0x80..=0xBF { 0xC3 } else { min(byte, first_code - 1) }
 }
 
 pub spec fn plain_byte(text: [u8], at: Int) -> u8 {
@@ -83,9 +83,10 @@ pub simd fn make_plain(edit text: [u8]) {
 // Whether a byte may have to be replaced, given the next one. Portuguese letters have none that
 // may.
 inline fn is_candidate(byte: u8, next: u8) -> Bool {
-  claim result == (byte >= 0xE1 or (byte == 0xC2 and (next == 0xAD or next is not 0x80..=0xBF)))
+  claim result
+    == (byte >= 0xE1 or (byte == no_break_first and (next == 0xAD or next is not 0x80..=0xBF)))
 
-  (byte >= 0xE1) | ((byte == 0xC2) & ((next == 0xAD) | ((next & 0xC0) != 0x80)))
+  (byte >= 0xE1) | ((byte == no_break_first) & ((next == 0xAD) | ((next & 0xC0) != 0x80)))
 }
 
 spec fn has_no_candidate(text: [u8], from: Int, to: Int) -> Bool {
