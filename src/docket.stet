@@ -2,6 +2,7 @@
 part proofs/docket
 
 import ./case_number { CaseNumber, width }
+import ./case_table { CaseTable }
 import ./classes { form_feed, line_ends }
 import ./readings
 import ./repairs { could_be, is_among_repairs, repairs }
@@ -10,36 +11,19 @@ import ./shelves { Shelves }
 import ./sketch { Shape, Shapes, Sketch, shape_of }
 import ./plain_text
 
-// Numbers and labels stay where they are in the docket's text, so a case costs only its slot and
-// its room on a shelf.
 pub type Docket {
-  contents: List<u8>,
-
-  slots: List<Slot>,  // A hash table with linear probing, which is never full.
+  cases: CaseTable,  // It has the docket's text, where the labels stay too.
   shapes: Shapes,
   shelves: Shelves,
   joined_labels: Map<CaseNumber, List<u8>> = Map(),  // For the cases that are listed twice or more.
   citations: List<Citation> = [],
-  cases: ProofOnly<List<Int>>,  // The number in each slot, or 0.
 }
-  claim @cases.size == @slots.size
-  claim every at, slot in @slots {
-    if slot == 0 {
-      @cases[at] == 0
-    } else {
-      is_slot_for(slot, @cases[at], @contents, @shapes, @shelves)
-    }
+  claim every number: CaseNumber {
+    if @cases.has(number) { is_filed(number, @shapes, @shelves) }
   }
 
-  claim every shape: Int, number: Int {
+  claim every shape: Int, number: CaseNumber {
     if @shelves.has(shape, number) { @cases.has(number) }
-  }
-
-  // No free slot comes between a case and the slot where a search for it begins.
-  claim every at, number in @cases {
-    every other in 0..@slots.size {
-      if number != 0 and is_on_way(other, home_of(number, @slots.size), at) { @slots[other] != 0 }
-    }
   }
 
 // Whether the number is one of our cases.
@@ -55,10 +39,6 @@ pub spec fn Docket.wants(self, characters: [u8]) -> Bool {
 
   any number: CaseNumber { is_repair(characters, number) and @lists(number) }
 }
-
-// Where in the contents a case's number ends, times 256, plus a byte of its hash, which saves most
-// looks at other cases' text. A free slot has 0.
-type Slot = u64
 
 // A case number inside a label or a comment.
 pub data Citation { line_number: Int, number: CaseNumber, found_in: Remark }
@@ -97,22 +77,18 @@ pub fn parse(take contents: List<u8>) -> Docket {
 
   most_cases = min(count_line_ends(contents), contents.size / width) + 1
   var at: Size = if contents.starts_with(byte_order_mark) { byte_order_mark.size } else { 0 }
-  slots = List<Slot>.filled(most_cases * 4 / 3 + 1, 0)
-  spec cases = slots.map(_ => 0)
   var docket = Docket {
-    contents,
-    slots,
+    cases: CaseTable.new(contents, most_cases),
     shapes: Shapes.with_room_for(most_cases),
     shelves: Shelves.with_room_for(most_cases),
-    cases: proof_only(cases),
   }
 
   var line_number = 0, has_cases = false, citations = List<Citation>()
-  while at < docket.contents.size {
-    invariant docket.contents == old contents
+  while at < docket.cases.text.size {
+    invariant docket.cases.text == old contents
     invariant at >= text_start(old contents)
-      and (at > docket.contents.size or is_line_start(old contents, at))
-    invariant every earlier in 0..min(at, docket.contents.size) {
+      and (at > docket.cases.text.size or is_line_start(old contents, at))
+    invariant every earlier in 0..min(at, docket.cases.text.size) {
       if begins_entry(old contents, earlier) { docket.lists_entry(old contents, earlier) }
     }
 
@@ -129,7 +105,7 @@ pub fn parse(take contents: List<u8>) -> Docket {
     start = line_end - line.trim_start().size
     entry = line.trim()
     proof has_one_entry(old contents, at, start, line_end)
-    at = line_end + if docket.contents[line_end..].starts_with("\r\n") { 2 } else { 1 }
+    at = line_end + if docket.cases.text[line_end..].starts_with("\r\n") { 2 } else { 1 }
     line_number += 1
     citations += citations_in(entry, line_number)
     if entry.is_empty() or entry.starts_with("#") { continue }
@@ -218,74 +194,38 @@ fn leading_spaces(text: [u8]) -> Size {
 }
 
 fn Docket.add(edit self, number: CaseNumber, number_end: Size) {
-  proved require width <= number_end <= @contents.size
-  proved require spells(@contents[number_end - width..number_end], number)
-  claim @contents == old @contents
+  proved require width <= number_end <= @cases.text.size
+  proved require spells(@cases.text[number_end - width..number_end], number)
+  claim @cases.text == old @cases.text
   claim every other: CaseNumber {
     @lists(other) == (other == number or (old self).lists(other))
   }
 
-  written = @contents[number_end - width..number_end]
+  written = @cases.text[number_end - width..number_end]
   shape = Sketch.of(written).shape()
   @shapes.add(shape)
-  slot = @slot_for(number, written)
-  if @slots[slot] == 0 {
+  proof stay_filed(old @shapes, old @shelves, @shapes, @shelves)
+  earlier_end = @cases.add(number, number_end) else {
     @shelves.add(shape, number)
-    @slots[slot] = (u64(number_end) << 8) | (hash(number) & 0xFF)
-    @cases = proof_only(@cases.with_item_at(slot, number))
+    prove is_filed(number, @shapes, @shelves)
+    proof stay_filed(old @shapes, old @shelves, @shapes, @shelves)
     return
   }
 
-  first = copy @label_from(Size(@slots[slot] >> 8))
+  first = copy @label_from(earlier_end)
   another = copy @label_from(number_end)
   edit joined = @joined_labels.get_or_insert(number, first)
   if not joined.is_empty() and not another.is_empty() { joined.extend("; ") }
   joined.extend(another)
 }
 
-// Returns the slot that has the case, or else the free one where it belongs.
-inline fn Docket.slot_for(self, number: CaseNumber, written: [u8]) -> Size {
-  proved require spells(written, number)
-  claim result < @slots.size
-  claim if @slots[result] == 0 { not @lists(number) } else { @cases[result] == number }
-  claim every other in 0..@slots.size {
-    if is_on_way(other, home_of(number, @slots.size), result) { @slots[other] != 0 }
-  }
-
-  var slot = Size(hash(number).mul_high(u64(@slots.size)))
-  loop {
-    invariant every other in 0..@slots.size {
-      if is_on_way(other, home_of(number, @slots.size), slot) {
-        @slots[other] != 0 and @cases[other] != number
-      }
-    }
-
-    end = Size(@slots[slot] >> 8)
-    has_same_byte = ((@slots[slot] ^ hash(number)) & 0xFF) == 0
-    prove has_same_byte == ((@slots[slot] & 0xFF) == (hash(number) & 0xFF))
-    proof if end != 0 {
-      scanned.spelling_is_unique(@contents[end - width..end], @cases[slot], written, number)
-    }
-
-    if end == 0 or (has_same_byte and @contents[end - width..end] == written) { return slot }
-    slot = if slot + 1 == @slots.size { 0 } else { slot + 1 }
-  }
-}
-
-inline fn hash(number: CaseNumber) -> u64 { u64(number) *% 0x9E37_79B9_7F4A_7C15 }
-
 // If a lone CR didn't end a line, the cases after it would be taken for part of a label.
 fn Docket.line_from(self, at: Size) -> [u8] {
-  rest = @contents[at..]
+  rest = @cases.text[at..]
   rest[..rest.find_in_or_end(line_ends)]
 }
 
 fn Docket.label_from(self, number_end: Size) -> [u8] { @line_from(number_end).trim() }
-
-fn Docket.number_end(self, number: CaseNumber) -> Size? {
-  end = Size(@slots[@slot_for(number, case_number.spell(number))] >> 8)
-  if end == 0 { none } else { end }
-}
 
 // Returns false only if no repair of the sketched reading is one of our cases.
 pub inline fn Docket.may_have(self, reading: Sketch) -> Bool {
@@ -305,7 +245,7 @@ pub spec fn Docket.has_shape(self, shape: Int) -> Bool { @shapes.has(shape) }
 pub fn Docket.has(self, number: CaseNumber) -> Bool {
   claim result == @lists(number)
 
-  @number_end(number) is not none
+  @cases.number_end(number) is not none
 }
 
 // Returns each of our cases that the characters could be a scan of.
@@ -343,7 +283,7 @@ pub fn Docket.repairs_of(self, characters: [u8; width]) -> List<CaseNumber> {
 // Returns none if the case isn't ours, and no bytes if it's ours but has no label.
 pub fn Docket.label(self, number: CaseNumber) -> [u8]? {
   if @joined_labels.get(number) is some(joined) { return joined[..] }
-  @label_from(try @number_end(number))
+  @label_from(try @cases.number_end(number))
 }
 
 // Returns the numbers that a label or a comment has, but that no line begins with. Each may be a

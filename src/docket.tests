@@ -1,4 +1,5 @@
 import random
+import ./case_table
 
 const silva = 12345_2026_104_86
 const souza = 481907_2025_031_32
@@ -8,7 +9,7 @@ fn parse_text(text: Str) -> Docket { parse(copy text.bytes) }
 test "a docket has numbers, labels, comments and blank lines" {
   docket =
     parse_text("\u{FEFF}# Ours\r\n\r\n0012345.2026.104-86\t Silva v. Fone \r\n0481907.2025.031-32")
-  expect docket.slots.count(slot => slot != 0) == 2
+  expect case_table.taken_slots(docket.cases) == 2
   expect docket.label(silva) == "Silva v. Fone".bytes
   expect docket.label(souza) == "".bytes
   expect docket.label(1) is none

@@ -3,6 +3,7 @@
 // A reading of 16 letters may have 65,536 meanings, but they all have one shape. So it's far
 // quicker to try the few cases on that shape's shelf.
 import ./case_number { CaseNumber }
+import ./hashing { hash_of, index_for }
 import ./sketch { Shape }
 
 const cases_per_shelf = 16
@@ -37,6 +38,4 @@ pub fn Shelves.add(edit self, shape: Shape, number: CaseNumber) {
 // It has every case of that shape, and some of others.
 pub fn Shelves.shelf_for(self, shape: Shape) -> [CaseNumber] { @shelves[@index_of(shape)] }
 
-fn Shelves.index_of(self, shape: Shape) -> Size {
-  Size((u64(shape) *% 0x9E37_79B9_7F4A_7C15).mul_high(u64(@shelves.size)))
-}
+fn Shelves.index_of(self, shape: Shape) -> Size { index_for(hash_of(shape), @shelves.size) }

@@ -7,6 +7,7 @@ part proofs/sketch
 
 import ./case_number { modulus, pattern, width }
 import ./classes { Digit }
+import ./hashing { hash_of, index_for }
 import ./scanned { all_fit, fits, is_two_way, likelier, likeliest }
 
 pub table family(digit: Digit) -> u64 {
@@ -154,8 +155,10 @@ pub spec fn Shapes.has(self, shape: Int) -> Bool {
 }
 
 inline fn Shapes.word_and_bits(self, shape: Shape) -> (Size, u64) {
-  hash = u64(shape) *% 0x9E37_79B9_7F4A_7C15
-  word = Size(hash.mul_high(u64(@words.size)))
+  hash = hash_of(shape)
+  word = index_for(hash, @words.size)
+
+  // The highest bits chose the word, so lower ones choose the bits in it.
   (word, one_bit(hash >> 26) | one_bit(hash >> 32) | one_bit(hash >> 38))
 }
 

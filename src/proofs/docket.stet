@@ -15,11 +15,7 @@ pub proof fn lets_through(ours: Docket, characters: [u8]) {
           or characters.any(each => scanned.is_two_way(each)))
     }
   } by {
-    if ours.cases.find(number) is some(at) {
-      end = Int(ours.slots[at] >> 8)
-      sketch.repairs_share_shape(characters, ours.contents[end - width..end], number)
-    }
-
+    is_on_shelf(ours, characters, number)
     if not characters.any(each => scanned.is_two_way(each)) {
       scanned.has_one_repair(characters, number)
     }
@@ -28,41 +24,38 @@ pub proof fn lets_through(ours: Docket, characters: [u8]) {
 
 proof fn is_on_shelf(ours: Docket, characters: [u8], number: CaseNumber) {
   require ours.lists(number), is_repair(characters, number)
-  claim ours.shelves.has(shape_of(characters), number)
+  claim ours.has_shape(shape_of(characters)) and ours.shelves.has(shape_of(characters), number)
 
-  if ours.cases.find(number) is some(at) {
-    end = Int(ours.slots[at] >> 8)
-    sketch.repairs_share_shape(characters, ours.contents[end - width..end], number)
+  prove every written: List<u8> {
+    if spells(written, number) { shape_of(written) == shape_of(characters) }
+  } by {
+    sketch.repairs_share_shape(characters, written, number)
   }
 }
 
-spec fn is_slot_for(
-  slot: Slot,
-  number: Int,
-  contents: [u8],
-  shapes: Shapes,
-  shelves: Shelves,
-) -> Bool {
-  end = Int(slot >> 8)
-  CaseNumber.of(number) is some(case)
-    and width <= end <= contents.size
-    and spells(contents[end - width..end], number)
-    and (slot & 0xFF) == (hash(case) & 0xFF)
-    and shapes.has(shape_of(contents[end - width..end]))
-    and shelves.has(shape_of(contents[end - width..end]), number)
-}
-
-spec fn home_of(number: Int, slots: Size) -> Int {
+// Whether the filter and the shelves both have the case, by the shape that it's written in.
+spec fn is_filed(number: CaseNumber, shapes: Shapes, shelves: Shelves) -> Bool {
   opaque
 
-  case = CaseNumber.of(number) else return 0
-  Int(hash(case).mul_high(u64(slots)))
+  any written: List<u8> {
+    spells(written, number)
+      and shapes.has(shape_of(written))
+      and shelves.has(shape_of(written), number)
+  }
 }
 
-// Whether a search from one slot to another passes this one, going round the table's end if need
-// be.
-spec fn is_on_way(slot: Int, from: Int, to: Int) -> Bool {
-  if from <= to { from <= slot < to } else { slot >= from or slot < to }
+proof fn stay_filed(had_shapes: Shapes, had_shelves: Shelves, shapes: Shapes, shelves: Shelves) {
+  require every shape: Shape {
+    if had_shapes.has(shape) { shapes.has(shape) }
+  }
+
+  require every shape: Int, number: Int {
+    if had_shelves.has(shape, number) { shelves.has(shape, number) }
+  }
+
+  claim every number: CaseNumber {
+    if is_filed(number, had_shapes, had_shelves) { is_filed(number, shapes, shelves) }
+  }
 }
 
 proof fn has_one_entry(contents: [u8], from: Int, start: Int, to: Int) {
