@@ -11,7 +11,7 @@
 6. Bad input never looks like a day with no notices. A mistyped docket, a file that couldn't be read and
    a file that isn't text each fail the run. Any other file of notices gets a warning if it has a blank
    page, or a byte that isn't UTF-8.
-7. With `--near`, no near miss of ours goes unlisted, unless its place has a mention of the same case, a
+7. With `--near`, no near miss of ours goes unlisted, unless it overlaps a mention of the same case, a
    number that's certain or would be on our docket, or a better near miss of the same case.
 8. `--near` never adds, drops or changes a `certain` or `review` row.
 9. `--once` only leaves rows out, and the rest are unchanged and in the same order. A case that has a

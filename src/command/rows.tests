@@ -36,6 +36,22 @@ test "the demo gives the rows that README.md shows" with scenarios {
   })
 }
 
+const readme: [u8] = embed "../../README.md"
+
+test "README.md's examples print just what it shows" with scenarios {
+  with_tool(() => {
+    write_file("demo/docket.txt", demo_docket)
+    write_file("demo/notices.txt", demo_notices)
+    for result in [
+      run_command("demo/docket.txt demo/notices.txt"),
+      run_command("--near demo/docket.txt", input: "Autos 0012845.2026.104-86\n"),
+    ] {
+      shown = (result.stdout + result.stderr).lines().map(line => "    {line}\n").join("")
+      expect result.exit_code == 0 and readme.contains("\n\n{shown}\n")
+    }
+  })
+}
+
 test "each kind of row has all of its case's label, or an empty cell if it has none"
     with scenarios {
   label = each("", "Silva v. Fone")
