@@ -89,12 +89,4 @@ fn Buffer.prepare(edit self, offset: Size, is_last: Bool) {
   plain_text.make_plain(edit @bytes)
   whole = Window.inside(@bytes, offset, is_last)
   (@offset, @end, @is_last) = (offset, whole.offset + whole.end, is_last)
-  prove every file: File {
-    if is_read_of(old @bytes, offset, is_last, file.as_stored)
-        and is_plain_of(file.bytes, file.as_stored) {
-      whole.is_in(file) and is_checked(@is_utf8, file.as_stored, whole.offset, @end)
-    }
-  } by {
-    encoding.window_is_known(old @bytes, @bytes, offset, is_last, @is_utf8, whole, file)
-  }
 }

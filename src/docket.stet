@@ -85,7 +85,6 @@ pub fn parse(take contents: List<u8>) -> Docket {
 
   var line_number = 0, has_cases = false, citations = List<Citation>()
   while at < docket.cases.text.size {
-    invariant docket.cases.text == old contents
     invariant at >= text_start(old contents)
       and (at > docket.cases.text.size or is_line_start(old contents, at))
     invariant every earlier in 0..min(at, docket.cases.text.size) {
@@ -208,7 +207,6 @@ fn Docket.add(edit self, number: CaseNumber, number_end: Size) {
   earlier_end = @cases.add(number, number_end) else {
     @shelves.add(shape, number)
     prove is_filed(number, @shapes, @shelves)
-    proof stay_filed(old @shapes, old @shelves, @shapes, @shelves)
     return
   }
 

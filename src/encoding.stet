@@ -2,8 +2,6 @@
 part proofs/encoding
 
 import ./mentions { File }
-import ./plain_text
-import ./window { Window }
 
 // How far a character may reach beyond a byte of it.
 pub const overhang = 3

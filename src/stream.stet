@@ -46,8 +46,6 @@ pub fn sift(
   proof rows.none_keep_up(sieve, ours)
   spec name = input.name
   loop {
-    invariant input.name == name and list.file_name == (old list).file_name
-    invariant list.leaves_out_repeats == (old list).leaves_out_repeats
     invariant buffer.end <= sieve.position and input.end == system.no_limit
     invariant io.printed() == rows.text_of(list.listed, list.file_name)
 

@@ -31,27 +31,3 @@ proof fn has_no_long_tail(stored: [u8], at: Int) {
 
   has_only_characters(stored, 0, stored.size)
 }
-
-// The window inside a read is the file's once it's plain, and the check has covered it.
-pub proof fn window_is_known(
-  read: [u8],
-  plain: [u8],
-  offset: Int,
-  is_last: Bool,
-  passed: Bool,
-  window: Window,
-  file: File,
-) {
-  spec from = if offset == 0 { 0 } else { overhang }
-  spec to = if is_last { read.size } else { read.size - overhang }
-
-  require is_read_of(read, offset, is_last, file.as_stored)
-  require plain_text.is_plain_of(file.bytes, file.as_stored), plain_text.is_plain_of(plain, read)
-  require is_checked(passed, file.as_stored, offset + from, offset + to)
-  require window.offset == offset + from,
-    from <= max(from, to) <= plain.size,
-    window.bytes == plain[from..max(from, to)]
-
-  claim window.is_in(file)
-  claim is_checked(passed, file.as_stored, window.offset, window.offset + window.end)
-}

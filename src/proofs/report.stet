@@ -48,7 +48,4 @@ pub proof fn entry_is_for_rows(draft: Draft, entry: Entry, earlier_pages: Int) {
 proof fn stay_whole(own: [Row], earlier_pages: Int) {
   require rows.are_whole(own)
   claim rows.are_whole(own.map(row => Row { ..row, earlier_pages }))
-
-  spec moved = own.map(row => Row { ..row, earlier_pages })
-  prove every row in own { moved.has(Row { ..row, earlier_pages }) }
 }

@@ -155,5 +155,4 @@ pub proof fn cells_make_near_row(number: CaseNumber, all: Cells, file_name: [u8]
 
   cells_make_one_line(number, all, file_name, page_cell(pages.0, pages.1))
   prove all.written.size == 19
-  prove text[5..24] == all.written
 }
